@@ -1,0 +1,104 @@
+// The vector kernels, which work on blocks of coverage bits.
+//
+// A block has the bits of 64 lines for 64 tests, as one little-endian word for each test, with the
+// first line in the lowest bit. An edit moves every test's bits in the same way, so the masks are
+// worked out once and each test is a vector lane.
+
+pub const block_lines = 64
+pub const block_tests = 64
+pub const block_bytes = 512
+
+// The position of a line or a test in its block.
+pub type Lane = Int where 0 <= it < 64
+
+// Returns a word in which `count` bits are set, starting at bit `first`.
+pub fn bit_run(first: Lane, count: Int) -> u64 {
+  require 1 <= count <= 64 - first
+
+  (u64.max_value() >> (64 - count)) <<% first
+}
+
+// Packs the bits under a mask together, or spreads them out again, in six rounds of shifts. Round r
+// moves the bits in `rounds[r]` by 2^r places (Hacker's Delight, sections 7-4 and 7-5). Processors
+// can do this to a single word with PEXT and PDEP, but shifts work on a whole vector.
+type Network { mask: u64, rounds: [u64; 6] }
+
+fn Network.new(mask: u64) -> Network {
+  // A bit has to move down by the number of gaps below it, and round r handles bit r of that count.
+  var rounds = [u64(0); 6], positions = mask, gaps = ~mask <<% 1
+  for round in 0..6 {
+    var is_odd = gaps
+    for step in 0..6 { is_odd ^= is_odd <<% (1 << step) }
+    moving = is_odd & positions
+    rounds[round] = moving
+    positions = (positions ^ moving) | (moving >> (1 << round))
+    gaps &= ~is_odd
+  }
+
+  Network { mask, rounds }
+}
+
+// Returns the word's bits that are under the mask, in order, starting at the lowest bit.
+inline fn Network.compact(self, word: u64) -> u64 {
+  var bits = word & @mask
+  for round in 0..6 {
+    moving = bits & @rounds[round]
+    bits = (bits ^ moving) | (moving >> (1 << round))
+  }
+
+  bits
+}
+
+// Returns the word's lowest bits, in order, at the mask's positions. All other bits are 0.
+inline fn Network.expand(self, word: u64) -> u64 {
+  var bits = word
+  for round in reverse 0..6 { bits ^= (bits ^ (bits <<% (1 << round))) & @rounds[round] }
+
+  bits & @mask
+}
+
+// Takes some lines of one block to their places in another.
+pub type Shuffle { steps: Steps }
+
+// Most blocks have no edit in them, so their lines stay together and one rotation moves them all.
+type Steps = slide(kept: u64, distance: Lane) | repack(Box<Networks>)
+data Networks { kept: Network, placed: Network }
+
+// The lines in `kept` go to the positions in `placed`, in order.
+pub fn Shuffle.new(kept: u64, placed: u64) -> Shuffle {
+  require kept != 0, kept.count_ones() == placed.count_ones()
+
+  kept_start = kept.trailing_zeros()
+  placed_start = placed.trailing_zeros()
+  if kept >> kept_start == placed >> placed_start {
+    return Shuffle { steps: :slide(kept, (placed_start - kept_start).floor_mod(64)) }
+  }
+
+  Shuffle { steps: :repack(Box.of(Networks { kept: Network(kept), placed: Network(placed) })) }
+}
+
+// Adds the kept lines of the block `source` to the block `target`, for all 64 tests.
+pub inline fn Shuffle.apply(self, source: [u8], edit target: [u8]) {
+  require source.size == block_bytes, target.size == block_bytes
+
+  match @steps {
+    :slide(kept, distance) =>
+      add_words(source, edit target, word => { (word & kept).rotate_left(distance) })
+    :repack(networks) => add_words(source, edit target, word => {
+      networks.placed.expand(networks.kept.compact(word))
+    })
+  }
+}
+
+// Eight tests at a time are loaded, moved and stored, in loops that become vector instructions.
+inline fn add_words(source: [u8], edit target: [u8], moved: fn(u64) -> u64) {
+  require source.size == block_bytes, target.size == block_bytes
+
+  for at in 0..block_bytes by 64 {
+    var words = [u64(0); 8]
+    for k in 0..8 { words[k] = source.load_le64(at + 8 * k) }
+    for k in 0..8 { words[k] = moved(words[k]) }
+    for k in 0..8 { words[k] |= target.load_le64(at + 8 * k) }
+    for k in 0..8 { target.store_le64(at + 8 * k, words[k]) }
+  }
+}
