@@ -102,3 +102,63 @@ inline fn add_words(source: [u8], edit target: [u8], moved: fn(u64) -> u64) {
     for k in 0..8 { target.store_le64(at + 8 * k, words[k]) }
   }
 }
+
+// Transposes a square of bits, so that bit j of word i becomes bit i of word j.
+//
+// It swaps the square's top right and bottom left quarters, then does the same within each quarter,
+// and so on. The words are held as eight vectors of eight, so the first three rounds swap bits
+// between two vectors, and the last three between the lanes of one.
+pub simd fn transpose(edit square: [u64; 64]) {
+  var rows = [[u64(0); 8]; 8]
+  for row in 0..8 {
+    for k in 0..8 { rows[row][k] = square[8 * row + k] }
+  }
+
+  swap_between_rows(edit rows, 4, 0x0000_0000_ffff_ffff)
+  swap_between_rows(edit rows, 2, 0x0000_ffff_0000_ffff)
+  swap_between_rows(edit rows, 1, 0x00ff_00ff_00ff_00ff)
+  for row in 0..8 {
+    swap_between_lanes(edit rows[row], 4, 0x0f0f_0f0f_0f0f_0f0f)
+    swap_between_lanes(edit rows[row], 2, 0x3333_3333_3333_3333)
+    swap_between_lanes(edit rows[row], 1, 0x5555_5555_5555_5555)
+    for k in 0..8 { square[8 * row + k] = rows[row][k] }
+  }
+}
+
+inline fn swap_between_rows(edit rows: [[u64; 8]; 8], apart: Int, low_bits: u64) {
+  require apart is 1 | 2 | 4
+
+  for row in 0..8 {
+    if (row & apart) == 0 {
+      for k in 0..8 {
+        difference = ((rows[row][k] >> (8 * apart)) ^ rows[row | apart][k]) & low_bits
+        rows[row][k] ^= difference <<% (8 * apart)
+        rows[row | apart][k] ^= difference
+      }
+    }
+  }
+}
+
+inline fn swap_between_lanes(edit row: [u64; 8], apart: Int, low_bits: u64) {
+  require apart is 1 | 2 | 4
+
+  var partner = [u64(0); 8]
+  for k in 0..8 { partner[k] = row[k ^ apart] }
+  for k in 0..8 {
+    row[k] = if (k & apart) == 0 {
+      (row[k] & low_bits) | ((partner[k] & low_bits) <<% apart)
+    } else {
+      (row[k] & ~low_bits) | ((partner[k] >> apart) & low_bits)
+    }
+  }
+}
+
+// Returns a word for each of the block's lines, with a bit for each test that ran it.
+pub fn tests_by_line(block: [u8]) -> [u64; 64] {
+  require block.size == block_bytes
+
+  var square = [u64(0); 64]
+  for lane in 0..64 { square[lane] = block.load_le64(8 * lane) }
+  transpose(edit square)
+  square
+}

@@ -69,3 +69,14 @@ test "lines stay in order when one mask is a rotation of the other" {
   check_shuffle(0b11, 0x8000_0000_0000_0001, edit rng)
   check_shuffle(u64.max_value(), u64.max_value(), edit rng)
 }
+
+test "a transposed block has each test's bit under each line" (seed: u32) {
+  var rng = random.new(seed)
+  block = rng.bytes(block_bytes)
+  by_line = tests_by_line(block)
+  for lane in 0..64 {
+    for line in 0..64 {
+      expect bit(by_line[line], lane) == bit(block.load_le64(8 * lane), line)
+    }
+  }
+}
