@@ -1,0 +1,64 @@
+// The syntax that coverage listings and edit lists share. Each line is `KEYWORD VALUE NAME`, where
+// the name runs to the end of the line, so it may contain spaces.
+import time
+import ./spans { Lines, Span, max_lines }
+
+// What's wrong with a line of the input.
+pub data Mistake { line_number: Size, message: Text }
+
+// A file's path or a test's name. It's safe to print, and reads back from a listing unchanged.
+pub type Name = Text where is_name(it)
+
+pub type RunTime = Duration where it >= 0s, "can't be negative"
+
+pub data Entry { line_number: Size, keyword: Str, value: Str, name: Str }
+
+fn is_name(text: Str) -> Bool {
+  not text.is_empty() and text.trim() == text and not text.chars.any(c => c.is_unsafe_to_print())
+}
+
+const blank = ascii_set(" \t")
+
+fn first_word(text: Str) -> (Str, Str) {
+  (word, rest) = text.cut_in(blank)
+  (word, (rest else "").trim_start())
+}
+
+// Returns none for a blank line or a comment.
+pub fn Entry.parse(line: [u8], line_number: Size) -> Entry? {
+  text = line.trim().utf8() else fail Mistake { line_number, message: "the line isn't UTF-8" }
+  if text.is_empty() or text.starts_with("#") { return none }
+  (keyword, rest) = first_word(text)
+  (value, name) = first_word(rest)
+  entry = Entry { line_number, keyword, value, name }
+  if name.is_empty() { fail entry.mistake("expected a keyword, a value and a name") }
+  entry
+}
+
+pub fn Entry.mistake(self, message: Str) -> Mistake {
+  Mistake { line_number: @line_number, message }
+}
+
+// Returns the name, for a line that introduces it.
+pub fn Entry.new_name(self) -> Name {
+  Name.of(@name) else fail @mistake("a name can't contain control characters")
+}
+
+pub fn Entry.line_count(self) -> Lines {
+  if @value.parse_digits(10) is some(count) and count <= max_lines { return count }
+  fail @mistake("expected a number of lines up to {max_lines}, but found {@value}")
+}
+
+pub fn Entry.run_time(self) -> RunTime {
+  if time.parse_duration(@value) is some(duration) and duration >= 0s { return duration }
+  fail @mistake("expected a time such as 90s or 1h30m, but found {@value}")
+}
+
+// Reads a value such as `7,10-12`.
+pub fn Entry.each_span<E>(self, visit: fn(Span) fails E) {
+  for part in @value.split(',') {
+    span =
+      Span.parse(part) else fail @mistake("expected lines such as 7 or 10-12, but found `{part}`")
+    visit(span)
+  }
+}
