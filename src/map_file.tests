@@ -1,0 +1,70 @@
+import random
+import system { FakeDisk }
+
+with Fs, Disk, FileInfo, FileControl = FakeDisk.new()
+
+fn catalog_of(lines: Size, tests: Size) -> Catalog {
+  Catalog {
+    files: [SourceFile { path: "a.c", lines }],
+    tests: List.filled_by(tests, n => Test { name: "t{n}", time: 1s }),
+  }
+}
+
+fn save_pages(catalog: Catalog, pages: [List<u8>]) {
+  save("map", add_page => {
+    for page in pages { add_page(page) }
+    catalog
+  })
+}
+
+fn read_pages() -> List<List<u8>> {
+  map = open("map")
+  var pages = List<List<u8>>(), buffer = List<u8>()
+  for band in 0..map.band_count() {
+    for page in 0..layout.page_count(map.sources.total_lines) {
+      map.read_page(band, page, edit buffer)
+      pages.push(buffer)
+    }
+  }
+
+  pages
+}
+
+test "a map of two bands and two pages reads back" {
+  var rng = random.new(1)
+  catalog = catalog_of(layout.page_lines + 1, 65)
+  pages = [layout.page_bytes, 512, layout.page_bytes, 512].map(size => rng.bytes(size))
+  save_pages(catalog, pages)
+  expect read_pages() == pages
+  expect open("map").tests == catalog.tests
+  expect open("map").sources.files == catalog.files
+}
+
+test "a change to any byte is noticed, and so is a cut at any byte" {
+  save_pages(catalog_of(3, 1), [List.filled(512, u8(5))])
+  whole = io.read("map")
+  for at in 0..whole.size {
+    var changed = copy whole
+    changed[at] ^= 0x10
+    io.save("map", changed)
+    expect read_pages() fails Damage(_)
+    io.save("map", whole[..at])
+    expect read_pages() fails Damage(_)
+  }
+}
+
+test "pages that changed places are noticed" {
+  save_pages(catalog_of(3, 65), [List.filled(512, u8(1)), List.filled(512, u8(2))])
+  whole = io.read("map")
+  io.save("map", concat([whole[..8], whole[524..1040], whole[8..524], whole[1040..]]))
+  expect read_pages() fails Damage.bad_page
+}
+
+test "a catalog has to match the pages, and name each file once" {
+  save_pages(catalog_of(65, 1), [List.filled(512, u8(0))])
+  expect read_pages() fails Damage.wrong_size
+
+  file = SourceFile { path: "a.c", lines: 1 }
+  save_pages(Catalog { files: [file, file], tests: [] }, [])
+  expect read_pages() fails Damage.bad_catalog
+}
