@@ -10,6 +10,8 @@ pub type Lines = Int where 0 <= it <= max_lines
 // The lines from `start` up to, but not including, `end`.
 pub data Span { start: Lines, end: Lines } where start <= end
 
+pub fn Span.empty_at(position: Lines) -> Span { Span { start: position, end: position } }
+
 pub fn Span.size(self) -> Lines { @end - @start }
 
 pub fn Span.is_empty(self) -> Bool { @start == @end }
