@@ -2,21 +2,29 @@
 import cli
 import io
 import system
+import ./carry
+import ./edits { EditList, Revision }
 import ./listing
-import ./map_file { Damage }
+import ./map_file { Damage, MapFile }
 import ./syntax { Entry, Mistake }
 
 // Carries recorded test coverage across source edits, and picks tests for the changed lines.
 type Command =
   | pack(listing: cli.File, PackOptions)  // make a map from a listing of recorded coverage
-  | show(map: cli.File)                   // print a map as a listing
+  | show(map: cli.File)  // print a map as a listing
+  | carry(map: cli.File, edits: cli.File, CarryOptions)  // carry a map across edits
 
 data PackOptions {
   out: cli.File,  // where to save the map
 }
 
+data CarryOptions {
+  out: cli.File,  // where to save the updated map
+}
+
 Command is cli.Cli
 PackOptions is cli.Cli { out as "-o --out MAP" }
+CarryOptions is cli.Cli { out as "-o --out MAP" }
 
 // An input whose contents are wrong. The message says where.
 data BadInput { message: Text }
@@ -65,10 +73,29 @@ fn show(file: cli.File) {
   })
 }
 
+fn read_revision(map: MapFile, file: cli.File) -> Revision {
+  blaming_text(file, () => {
+    var list = EditList(map.sources)
+    read_entries(file, entry => list.add(entry))
+    list.finish()
+  })
+}
+
+fn carry_map(file: cli.File, edits_file: cli.File, options: CarryOptions) {
+  blaming_map(file, () => {
+    map = map_file.open(file.path())
+    revision = read_revision(map, edits_file)
+    refuse_overwriting(file, options.out)
+    refuse_overwriting(edits_file, options.out)
+    map_file.save(options.out.path(), add_page => carry.carry(map, revision, add_page))
+  })
+}
+
 fn run(command: Command) {
   match command {
     :pack(listing_file, options) => pack(listing_file, options.out)
     :show(map) => show(map)
+    :carry(map, edits_file, options) => carry_map(map, edits_file, options)
   }
 }
 

@@ -1,4 +1,5 @@
 // These tests run the real main on a simulated machine.
+import ./model
 import server/scenarios {
   CommandResult, check_all_or_nothing, read_file, read_file_bytes, run_command, write_file,
 }
@@ -19,9 +20,19 @@ const recorded = """
 
   """
 
-// Runs a test's commands on a machine that has the listing above, and the map that it packs into.
+const changes = """
+  remove 10-12,95 src/brake.c
+  insert 10-14 src/brake.c
+  insert 41-42 src/wheel speed.c
+  remove 3 src/wheel speed.c
+  insert 3 src/wheel speed.c
+  create 25 src/traction.c
+
+  """
+
+// Runs a test's commands on a machine that has the two texts above, and the listing's map.
 fn with_tool(scene: fn()) {
-  scenarios.run(main, autostart: false, files: [("listing", recorded)], () => {
+  scenarios.run(main, autostart: false, files: [("listing", recorded), ("edits", changes)], () => {
     expect run_command("pack listing -o map") == CommandResult {}
     scene()
   })
@@ -94,4 +105,83 @@ test "whatever fails, a map is packed whole or not at all" with scenarios {
     write_file("other", "file 3 a\ntest 1s t\nran 2 a\n")
     check_all_or_nothing("pack other -o map", reads: ["show map"])
   })
+}
+
+test "surviving lines keep their bits, and new lines have none" with scenarios {
+  with_tool(() => {
+    expect run_command("carry map edits -o new").exit_code == 0
+    expect run_command("show new").stdout == """
+      file 101 src/brake.c
+      file 0 src/empty.c
+      file 42 src/wheel speed.c
+      file 25 src/traction.c
+      test 90s cold start
+      ran 1-9,15-22,62-101 src/brake.c
+      ran 1-2,4-5 src/wheel speed.c
+      test 30s sensor fault
+      ran 72 src/brake.c
+      ran 30-40 src/wheel speed.c
+      test 7200s track day
+      ran 1-9,15-92 src/brake.c
+      test 500ms idle
+
+      """
+  })
+}
+
+// Packs and carries a made-up project, and compares what comes out with the plain version.
+fn check_against_model(project: model.Project) {
+  scenarios.run(main, autostart: false, () => {
+    write_file("listing", project.listing())
+    write_file("edits", project.edit_list())
+    expect run_command("pack listing -o map") == CommandResult {}
+    expect run_command("carry map edits -o new") == CommandResult {}
+    expect run_command("show new") == CommandResult { stdout: project.carried().listing() }
+  })
+}
+
+test "a small project matches the plain version" (seed: u32) with scenarios {
+  check_against_model(model.random_project(seed, max_file_lines: 200, tests: Int(seed % 7)))
+}
+
+test "a project of several bands matches the plain version" (seed: u32) with scenarios {
+  check_against_model(model.random_project(seed, max_file_lines: 40, tests: 63 + Int(seed % 70)))
+}
+
+test "a project of several pages matches the plain version" with scenarios {
+  set_time_limit(120s)
+  check_against_model(model.random_project(each(0..4), max_file_lines: 40_000, tests: 2))
+}
+
+test "edits that don't fit the map give no new map" with scenarios {
+  with_tool(() => {
+    write_file("edits", "insert 1 src/brake.c\nremove 101 src/brake.c\n")
+    expect run_command("carry map edits -o new")
+      == refusal("edits:2: the old file has no line 101, since it has 100")
+    expect read_file_bytes("new") is none
+  })
+}
+
+test "a damaged page gives no new map" with scenarios {
+  with_tool(() => {
+    var bytes = read_file_bytes("map") else panic("it was packed")
+    bytes[8] ^= 1
+    write_file("map", bytes)
+    expect run_command("carry map edits -o new")
+      == refusal("map: the map is damaged: a page of bits doesn't match its checksum")
+    expect read_file_bytes("new") is none
+  })
+}
+
+test "carrying never replaces an input" with scenarios {
+  input = each("map", "edits")
+  with_tool(() => {
+    before = read_file_bytes(input)
+    expect run_command("carry map edits -o ./{input}").exit_code == 2
+    expect read_file_bytes(input) == before
+  })
+}
+
+test "whatever fails, a map is carried whole or not at all" with scenarios {
+  with_tool(() => check_all_or_nothing("carry map edits -o new", reads: ["show new", "show map"]))
 }
