@@ -1,0 +1,49 @@
+fn candidate(time: RunTime, areas: [Size]) -> Candidate {
+  Candidate { time, areas: BitSet.of(areas) }
+}
+
+fn picked(tests: [Candidate], budget: RunTime) -> List<Size> {
+  select(tests, 4, budget).picks.map(pick => pick.index)
+}
+
+test "the most areas for the time come first, counted afresh after each pick" {
+  tests = [candidate(2s, [0, 1, 2]), candidate(1s, [0, 1]), candidate(3s, [2, 3])]
+  selection = select(tests, 5, 1h)
+  expect selection.picks == [Pick { index: 1, adds: [0, 1] }, Pick { index: 2, adds: [2, 3] }]
+  expect selection.unchecked.list() == [4]
+}
+
+test "a test that doesn't fit is passed over for one that does" {
+  tests = [candidate(10s, [0, 1, 2, 3]), candidate(9s, [0])]
+  expect picked(tests, 10s) == [0]
+  expect picked(tests, 10s - 1us) == [1]
+  expect picked(tests, 0s) == []
+}
+
+test "a tie goes to more areas, and then to the earlier test" {
+  expect picked([candidate(1s, [0]), candidate(2s, [0, 1]), candidate(2s, [0, 1])], 1h) == [1]
+}
+
+test "a test that takes no time is picked only if it adds an area" {
+  expect picked([candidate(0s, []), candidate(0s, [1]), candidate(0s, [1, 2])], 0s) == [2]
+}
+
+test "the longest times don't overflow" {
+  longest = Duration.checked_from_micros(1 << 60) else panic("it's in range")
+  expect picked([candidate(longest, [0]), candidate(longest, [1, 2])], longest) == [1]
+}
+
+type Area = Int where 0 <= it < 70
+type Seconds = Int where 0 <= it <= 9
+
+test "no area is left unchecked while a test for it would fit" (
+  drawn: List<(Seconds, List<Area>)>,
+  budget: u8,
+) {
+  tests = drawn.map(((seconds, areas)) => candidate(seconds * 1s, areas.map(area => Size(area))))
+  selection = select(tests, 70, Int(budget) * 1s)
+  left = Int(budget) - selection.picks.sum(pick => drawn[pick.index].0)
+  for (seconds, areas) in drawn {
+    expect seconds > left or not areas.any(area => selection.unchecked.has(area))
+  }
+}
