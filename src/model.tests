@@ -40,6 +40,40 @@ fn carry_flags(ran: [Bool], file: File) -> List<Bool> {
   carried
 }
 
+// The indexes of an area's removed and inserted lines, and of the old lines on either side of it.
+pub data Area { file: Size, removed: List<Int>, inserted: List<Int>, neighbors: List<Int> }
+
+pub fn Project.areas(self) -> List<Area> {
+  var areas = List<Area>()
+  for index, file in @files {
+    var old_line = 0, new_line = 0
+    while old_line <= file.removed.size {
+      var area = Area { file: index, removed: [], inserted: [], neighbors: [old_line - 1] }
+      while file.removed.get(old_line) == true {
+        area.removed.push(old_line)
+        old_line += 1
+      }
+
+      while file.inserted.get(new_line) == true {
+        area.inserted.push(new_line)
+        new_line += 1
+      }
+
+      area.neighbors.push(old_line)
+      if area.removed.size + area.inserted.size > 0 { areas.push(area) }
+      old_line += 1
+      new_line += 1
+    }
+  }
+
+  areas
+}
+
+pub fn Test.touches(self, area: Area) -> Bool {
+  lines = if area.removed.is_empty() { area.neighbors } else { area.removed }
+  lines.any(line => @ran[area.file].get(line) == true)
+}
+
 pub fn Project.listing(self) -> Text {
   var text = ""
   for file in @files {

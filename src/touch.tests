@@ -1,0 +1,63 @@
+import io
+import system { FakeDisk }
+import ./edits { EditList }
+import ./listing { Packer }
+import ./map_file
+import ./model
+import ./syntax { Entry }
+
+with Fs, Disk, FileInfo, FileControl = FakeDisk.new()
+
+fn each_entry<E>(text: Str, visit: fn(Entry) fails E) {
+  for index, line in text.lines() {
+    if Entry.parse(line, index + 1) is some(entry) { visit(entry) }
+  }
+}
+
+// Returns the areas that each test touches.
+fn touched(listing: Str, edit_list: Str) -> List<List<Size>> {
+  map_file.save("map", add_page => {
+    var packer = Packer()
+    each_entry(listing, entry => packer.add(entry, add_page))
+    packer.finish(add_page)
+  })
+
+  map = map_file.open("map")
+  var list = EditList(map.sources)
+  each_entry(edit_list, entry => list.add(entry))
+  areas_by_test(map, list.finish()).map(areas => areas.list())
+}
+
+const two_files = """
+  file 5 a
+  file 5 b
+  test 1s middle of a
+  ran 3 a
+  test 1s end of a
+  ran 5 a
+  test 1s start of b
+  ran 1 b
+  """
+
+test "a replacement is touched by a test that ran a removed line, and not one beside it" {
+  expect touched(two_files, "remove 3-4 a\ninsert 3 a") == [[0], [], []]
+}
+
+test "an insertion is touched by a test that ran the line before or after it" {
+  expect touched(two_files, "insert 5-6 a") == [[], [0], []]
+  expect touched(two_files, "insert 3,5 a") == [[0, 1], [], []]
+}
+
+test "a line of the next or the last file isn't a neighbor" {
+  expect touched(two_files, "insert 6 a\ninsert 1 b\ncreate 2 c") == [[], [0], [1]]
+}
+
+test "the areas and their tests match the plain version's" (seed: u32, has_many_tests: Bool) {
+  tests = if has_many_tests { 70 } else { 3 }
+  project = model.random_project(seed, max_file_lines: 400, tests: tests)
+  areas = project.areas()
+  for n, found in touched(project.listing(), project.edit_list()) {
+    all = List.filled_by(areas.size, index => Size(index))
+    expect found == all.filter(index => project.tests[n].touches(areas[index]))
+  }
+}
