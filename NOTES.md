@@ -18,5 +18,5 @@
 3. The selection stays within the budget.
 4. Each chosen test adds a changed area that the earlier choices missed.
 5. Every changed area that no chosen test touches is reported as unchecked, and no other is.
-6. A damaged map, or edits that don't fit it, give an error and never a selection or a new map.
+6. No selection or new map is made from damaged bits, or from edits that don't fit the map.
 7. The recorded map is never lost, and a new map is written whole or not at all.

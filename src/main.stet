@@ -6,25 +6,28 @@ import ./carry
 import ./edits { EditList, Revision }
 import ./listing
 import ./map_file { Damage, MapFile }
-import ./syntax { Entry, Mistake }
+import ./report { report }
+import ./syntax { Entry, Mistake, RunTime }
+import ./touch
 
 // Carries recorded test coverage across source edits, and picks tests for the changed lines.
 type Command =
   | pack(listing: cli.File, PackOptions)  // make a map from a listing of recorded coverage
   | show(map: cli.File)  // print a map as a listing
-  | carry(map: cli.File, edits: cli.File, CarryOptions)  // carry a map across edits
+  | carry(map: cli.File, edits: cli.File, CarryOptions)  // update a map, and pick tests
 
 data PackOptions {
   out: cli.File,  // where to save the map
 }
 
 data CarryOptions {
-  out: cli.File,  // where to save the updated map
+  budget: RunTime,  // how long the chosen tests may take in all, such as 90m
+  out: cli.File?,   // where to save the updated map
 }
 
 Command is cli.Cli
 PackOptions is cli.Cli { out as "-o --out MAP" }
-CarryOptions is cli.Cli { out as "-o --out MAP" }
+CarryOptions is cli.Cli { budget as "-b --budget TIME", out as "-o --out MAP" }
 
 // An input whose contents are wrong. The message says where.
 data BadInput { message: Text }
@@ -85,9 +88,15 @@ fn carry_map(file: cli.File, edits_file: cli.File, options: CarryOptions) {
   blaming_map(file, () => {
     map = map_file.open(file.path())
     revision = read_revision(map, edits_file)
-    refuse_overwriting(file, options.out)
-    refuse_overwriting(edits_file, options.out)
-    map_file.save(options.out.path(), add_page => carry.carry(map, revision, add_page))
+    touched = touch.areas_by_test(map, revision)
+    if options.out is some(out) {
+      refuse_overwriting(file, out)
+      refuse_overwriting(edits_file, out)
+      map_file.save(out.path(), add_page => carry.carry(map, revision, add_page))
+    }
+
+    // This comes last, so that a run that fails prints no selection.
+    io.with_stdout(print => print(report(map.tests, touched, revision, options.budget)))
   })
 }
 

@@ -1,7 +1,8 @@
 // These tests run the real main on a simulated machine.
 import ./model
 import server/scenarios {
-  CommandResult, check_all_or_nothing, read_file, read_file_bytes, run_command, write_file,
+  CommandResult, check_all_or_nothing, check_concurrent, read_file, read_file_bytes, run_command,
+  write_file,
 }
 
 const recorded = """
@@ -109,7 +110,7 @@ test "whatever fails, a map is packed whole or not at all" with scenarios {
 
 test "surviving lines keep their bits, and new lines have none" with scenarios {
   with_tool(() => {
-    expect run_command("carry map edits -o new").exit_code == 0
+    expect run_command("carry map edits -b 1h -o new").exit_code == 0
     expect run_command("show new").stdout == """
       file 101 src/brake.c
       file 0 src/empty.c
@@ -130,44 +131,51 @@ test "surviving lines keep their bits, and new lines have none" with scenarios {
 }
 
 // Packs and carries a made-up project, and compares what comes out with the plain version.
-fn check_against_model(project: model.Project) {
+fn check_against_model(project: model.Project, budget: Int) {
   scenarios.run(main, autostart: false, () => {
     write_file("listing", project.listing())
     write_file("edits", project.edit_list())
     expect run_command("pack listing -o map") == CommandResult {}
-    expect run_command("carry map edits -o new") == CommandResult {}
+    expect run_command("carry map edits -b {budget}s -o new")
+      == CommandResult { stdout: project.report(budget) }
     expect run_command("show new") == CommandResult { stdout: project.carried().listing() }
   })
 }
 
 test "a small project matches the plain version" (seed: u32) with scenarios {
-  check_against_model(model.random_project(seed, max_file_lines: 200, tests: Int(seed % 7)))
+  check_against_model(
+    model.random_project(seed, max_file_lines: 200, tests: Int(seed % 7)),
+    Int(seed % 23),
+  )
 }
 
 test "a project of several bands matches the plain version" (seed: u32) with scenarios {
-  check_against_model(model.random_project(seed, max_file_lines: 40, tests: 63 + Int(seed % 70)))
+  check_against_model(
+    model.random_project(seed, max_file_lines: 40, tests: 63 + Int(seed % 70)),
+    Int(seed % 23),
+  )
 }
 
 test "a project of several pages matches the plain version" with scenarios {
   set_time_limit(120s)
-  check_against_model(model.random_project(each(0..4), max_file_lines: 40_000, tests: 2))
+  check_against_model(model.random_project(each(0..4), max_file_lines: 40_000, tests: 2), 20)
 }
 
 test "edits that don't fit the map give no new map" with scenarios {
   with_tool(() => {
     write_file("edits", "insert 1 src/brake.c\nremove 101 src/brake.c\n")
-    expect run_command("carry map edits -o new")
+    expect run_command("carry map edits -b 1h -o new")
       == refusal("edits:2: the old file has no line 101, since it has 100")
     expect read_file_bytes("new") is none
   })
 }
 
-test "a damaged page gives no new map" with scenarios {
+test "a damaged page gives no selection and no new map" with scenarios {
   with_tool(() => {
     var bytes = read_file_bytes("map") else panic("it was packed")
     bytes[8] ^= 1
     write_file("map", bytes)
-    expect run_command("carry map edits -o new")
+    expect run_command("carry map edits -b 1h {each("-o new", "")}")
       == refusal("map: the map is damaged: a page of bits doesn't match its checksum")
     expect read_file_bytes("new") is none
   })
@@ -177,11 +185,67 @@ test "carrying never replaces an input" with scenarios {
   input = each("map", "edits")
   with_tool(() => {
     before = read_file_bytes(input)
-    expect run_command("carry map edits -o ./{input}").exit_code == 2
+    expect run_command("carry map edits -b 1h -o ./{input}").exit_code == 2
     expect read_file_bytes(input) == before
   })
 }
 
 test "whatever fails, a map is carried whole or not at all" with scenarios {
-  with_tool(() => check_all_or_nothing("carry map edits -o new", reads: ["show new", "show map"]))
+  with_tool(() => check_all_or_nothing("carry map edits -b 1h -o new", reads: [
+    "show new", "show map",
+  ]))
+}
+
+test "the report has the chosen tests, and why each other change is unchecked" with scenarios {
+  with_tool(() => {
+    expect run_command("carry map edits --budget 1m").stdout == """
+      run 30s sensor fault
+        touches src/brake.c: removed 10-12, inserted 10-14
+        beside src/wheel speed.c: inserted 41-42
+      unchecked src/brake.c: removed 95
+        over budget: the quickest test takes 90s: cold start
+      unchecked src/wheel speed.c: removed 3, inserted 3
+        over budget: the quickest test takes 90s: cold start
+      unchecked src/traction.c: inserted 1-25
+        no test touches it
+      tests: 1 of 4, taking 30s of the 60s budget
+      changed areas: 5, with 3 unchecked
+      new lines: 33, with no recorded coverage
+
+      """
+  })
+}
+
+test "with no edits, the map is unchanged and nothing is picked" with scenarios {
+  with_tool(() => {
+    write_file("edits", "")
+    expect run_command("carry map edits -b 1h -o new").stdout
+      .starts_with("tests: 0 of 4, taking 0s")
+    expect read_file_bytes("new") == read_file_bytes("map")
+  })
+}
+
+test "a carried map can be carried again, and its new lines are still uncovered" with scenarios {
+  with_tool(() => {
+    expect run_command("carry map edits -b 1h -o new").exit_code == 0
+    write_file("later", "remove 11 src/brake.c")
+    expect run_command("carry new later -b 9h").stdout
+      .starts_with("unchecked src/brake.c: removed 11\n  no test touches it\n")
+  })
+}
+
+test "a budget has to be given, as a time that isn't negative" with scenarios {
+  options = each("", "--budget=-1s", "--budget=soon")
+  with_tool(() => {
+    outcome = run_command("carry map edits {options}")
+    expect outcome.exit_code == 2 and outcome.stdout == "" and outcome.stderr.contains("--budget")
+  })
+}
+
+test "two runs that save to one name act as if one ran after the other" with scenarios {
+  with_tool(() => {
+    write_file("other", "remove 1 src/brake.c")
+    second = each("carry map other -b 1h -o new", "show new")
+    check_concurrent("carry map edits -b 1h -o new", second)
+  })
 }

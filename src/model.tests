@@ -74,6 +74,59 @@ pub fn Test.touches(self, area: Area) -> Bool {
   lines.any(line => @ran[area.file].get(line) == true)
 }
 
+// Returns what the program should print. It counts every test's gain again for each pick.
+pub fn Project.report(self, budget: Int) -> Text {
+  areas = @areas()
+  var text = "", unchecked = copy areas, spent = 0, picks = 0
+  while @best_test(unchecked, budget - spent) is some(best) {
+    text.add("run {best.seconds}s {best.name}\n")
+    for area in unchecked.filter(area => best.touches(area)) {
+      text.add("  {if area.removed.is_empty() { "beside" } else { "touches" }} {@describe(area)}\n")
+    }
+
+    unchecked.retain(area => not best.touches(area))
+    spent += best.seconds
+    picks += 1
+  }
+
+  for area in unchecked {
+    text.add("unchecked {@describe(area)}\n")
+    if @tests.filter(each => each.touches(area)).min_by(each => each.seconds) is some(quickest) {
+      text.add("  over budget: the quickest test takes {quickest.seconds}s: {quickest.name}\n")
+    } else {
+      text.add("  no test touches it\n")
+    }
+  }
+
+  new_lines = @files.sum(file => file.inserted.count(is_new => is_new))
+  text.add("tests: {picks} of {@tests.size}, taking {spent}s of the {budget}s budget\n")
+  text.add("changed areas: {areas.size}, with {unchecked.size} unchecked\n")
+  text + "new lines: {new_lines}, with no recorded coverage\n"
+}
+
+fn Project.best_test(self, unchecked: [Area], seconds_left: Int) -> Test? {
+  var best: Test? = none, best_score = (0.0, 0)
+  for each in @tests {
+    gain = unchecked.count(area => each.touches(area))
+    if gain == 0 or each.seconds > seconds_left { continue }
+    score = (F64(gain) / F64(each.seconds), gain)
+    if score > best_score { (best, best_score) = (each, score) }
+  }
+
+  best
+}
+
+fn Project.describe(self, area: Area) -> Text {
+  var parts = List<Text>()
+  for (verb, lines) in [("removed", area.removed), ("inserted", area.inserted)] {
+    if lines.size > 0 {
+      parts.push("{verb} {run_text(lines[0] + 1, lines[0] + lines.size)}")
+    }
+  }
+
+  "{@files[area.file].path}: {parts.join(", ")}"
+}
+
 pub fn Project.listing(self) -> Text {
   var text = ""
   for file in @files {
