@@ -1,0 +1,104 @@
+#!/usr/bin/env python3
+# Runs the built program, $PROGRAM, on a large made-up project, and checks its map and its selection
+# against a line-by-line version. It prints how long each command took.
+#
+# usage: large.py [FILES TESTS], where each file has about 1,000 lines
+import itertools
+import os
+import random
+import re
+import subprocess
+import sys
+import time
+
+file_count, test_count = map(int, sys.argv[1:] or [2000, 500])
+budget = 20 * test_count
+rng = random.Random(1)
+
+
+def run(*arguments):
+    start = time.monotonic()
+    output = subprocess.check_output([os.environ["PROGRAM"], *arguments], text=True)
+    print(f"{time.monotonic() - start:6.2f} s  {' '.join(arguments)}")
+    return output
+
+
+def entry(keyword, flags, path):
+    """Lists the lines whose flag is 1, or returns nothing if there are none."""
+    runs = [(found.start() + 1, found.end()) for found in re.finditer("1+", flags)]
+    spans = ",".join(f"{first}" if first == last else f"{first}-{last}" for first, last in runs)
+    return f"{keyword} {spans} {path}\n" if runs else ""
+
+
+def random_runs(letters, weights, longest, size):
+    runs = ""
+    while len(runs) < size:
+        runs += rng.choices(letters, weights)[0] * rng.randint(1, longest)
+    return runs[:size]
+
+
+class File:
+    """Its script has a letter for each line: = if it's kept, - if removed and + if inserted."""
+
+    def __init__(self, number):
+        self.path = f"src/unit{number}.c"
+        weights, longest = rng.choices([([1, 0, 0], 999), ([9, 1, 1], 30), ([2, 1, 1], 3)], [6, 3, 1])[0]
+        self.script = random_runs("=-+", weights, longest, rng.randint(1, 2000))
+        self.old, self.new = self.script.replace("+", ""), self.script.replace("-", "")
+
+        # For each area, the old lines that a test has to have run one of.
+        self.witnesses, at = [], 0
+        for is_kept, letters in itertools.groupby(self.script, lambda letter: letter == "="):
+            old_lines = sum(letter != "+" for letter in letters)
+            if not is_kept:
+                self.witnesses.append(slice(at, at + old_lines) if old_lines else slice(max(at - 1, 0), at + 1))
+            at += old_lines
+
+    def edits(self):
+        flags = str.maketrans("=-+", "011")
+        return (entry("remove", self.old.translate(flags), self.path)
+                + entry("insert", self.new.translate(flags), self.path))
+
+    def carry(self, ran):
+        surviving = (flag for flag, letter in zip(ran, self.old) if letter == "=")
+        return "".join("0" if letter == "+" else next(surviving) for letter in self.new)
+
+
+files = [File(number) for number in range(file_count)]
+recorded = [f"file {len(file.old)} {file.path}\n" for file in files]
+carried = [f"file {len(file.new)} {file.path}\n" for file in files]
+tests = {}
+for number in range(test_count):
+    seconds, areas = rng.randint(1, 600), set()
+    tests[f"case {number}"] = (seconds, areas)
+    for listing in recorded, carried:
+        listing.append(f"test {seconds}s case {number}\n")
+    for index in sorted(rng.sample(range(file_count), 20)):
+        file = files[index]
+        ran = random_runs("01", [1, 1], 20, len(file.old))
+        recorded.append(entry("ran", ran, file.path))
+        carried.append(entry("ran", file.carry(ran), file.path))
+        areas.update((index, nth) for nth, lines in enumerate(file.witnesses) if "1" in ran[lines])
+
+with open("listing", "w") as out:
+    out.writelines(recorded)
+with open("edits", "w") as out:
+    out.writelines(file.edits() for file in files)
+
+area_count = sum(len(file.witnesses) for file in files)
+print(f"{sum(len(file.old) for file in files)} lines, {test_count} tests, {area_count} changed areas")
+run("pack", "listing", "--out", "old.map")
+report = run("carry", "old.map", "edits", "--budget", f"{budget}s", "--out", "new.map")
+assert run("carry", "old.map", "edits", "--budget", f"{budget}s") == report
+assert run("show", "new.map") == "".join(carried), "the carried map is wrong"
+
+checked, left = set(), budget
+for name, added in re.findall(r"^run \S+ (.*)\n((?:  .*\n)*)", report, re.MULTILINE):
+    seconds, areas = tests[name]
+    assert added.count("\n") == len(areas - checked) > 0, f"{name} adds the wrong areas"
+    checked |= areas
+    left -= seconds
+
+assert left >= 0, "the selection is over budget"
+assert all(seconds > left or areas <= checked for seconds, areas in tests.values()), "a test was missed"
+assert report.count("\nunchecked ") == area_count - len(checked)
