@@ -25,6 +25,9 @@ data Piece { old_block: Size, new_block: Size, kept: u64, placed: u64 }
 
 // Passes each page of the new map to `add_page`, and returns its catalog.
 pub fn carry(map: MapFile, revision: Revision, add_page: fn([u8]) fails io.Error) -> Catalog {
+  catalog = Catalog { files: revision.after.files, tests: map.tests }
+  if map.tests.is_empty() { return catalog }  // There are no bits, however many lines there are.
+
   plan = Plan(revision)
   var source = List<u8>(), target = List<u8>()
   for band in 0..map.band_count() {
@@ -45,7 +48,7 @@ pub fn carry(map: MapFile, revision: Revision, add_page: fn([u8]) fails io.Error
     }
   }
 
-  Catalog { files: revision.after.files, tests: map.tests }
+  catalog
 }
 
 simd fn run_moves(moves: [Move], source: [u8], edit target: [u8]) {
@@ -57,7 +60,7 @@ simd fn run_moves(moves: [Move], source: [u8], edit target: [u8]) {
 
 fn Plan.new(revision: Revision) -> Plan {
   var plan = Plan { pages: List.filled(layout.page_count(revision.after.total_lines), List()) }
-  for piece in pieces(revision) { plan.add(piece) }
+  each_piece(survivors(revision), piece => plan.add(piece))
   plan
 }
 
@@ -72,35 +75,42 @@ fn Plan.add(edit self, piece: Piece) {
   })
 }
 
-fn pieces(revision: Revision) -> List<Piece> {
-  var found = List<Piece>(), old_at: Lines = 0, new_at: Lines = 0
+// Old lines that stay together, the first of which goes to `new_start`.
+data Survivors { lines: Span, new_start: Lines }
+
+fn survivors(revision: Revision) -> List<Survivors> {
+  var runs = List<Survivors>(), start: Lines = 0, new_start: Lines = 0
   for area in revision.areas {
     removed = area.removed.shifted(revision.before.span(area.file).start)
-    add_survivors(edit found, Span { start: old_at, end: removed.start }, new_at)
-    old_at = removed.end
-    new_at = revision.after.span(area.file).start + area.inserted.end
+    runs.push(Survivors { lines: Span { start, end: removed.start }, new_start })
+    start = removed.end
+    new_start = revision.after.span(area.file).start + area.inserted.end
   }
 
-  add_survivors(edit found, Span { start: old_at, end: revision.before.total_lines }, new_at)
-  found
+  runs.push(Survivors { lines: Span { start, end: revision.before.total_lines }, new_start })
+  runs
 }
 
-// Adds a span of old lines that stay together, the first of which goes to `new_start`.
-fn add_survivors(edit found: List<Piece>, survivors: Span, new_start: Lines) {
-  var from = survivors.start, to = new_start
-  while from < survivors.end {
-    (old_block, old_lane) = (from / block_lines, from % block_lines)
-    (new_block, new_lane) = (to / block_lines, to % block_lines)
-    count = min(survivors.end - from, block_lines - max(old_lane, new_lane))
-    if not (found.last() is some(last)
-        and (last.old_block, last.new_block) == (old_block, new_block)) {
-      found.push(Piece { old_block, new_block, kept: 0, placed: 0 })
-    }
+// Cuts the runs where blocks end, and gathers those that have both their blocks in common.
+fn each_piece(runs: [Survivors], visit: fn(Piece)) {
+  var piece = Piece { old_block: 0, new_block: 0, kept: 0, placed: 0 }
+  for run in runs {
+    var from = run.lines.start, to = run.new_start
+    while from < run.lines.end {
+      (old_block, old_lane) = (from / block_lines, from % block_lines)
+      (new_block, new_lane) = (to / block_lines, to % block_lines)
+      if old_block != piece.old_block or new_block != piece.new_block {
+        if piece.kept != 0 { visit(piece) }
+        piece = Piece { old_block, new_block, kept: 0, placed: 0 }
+      }
 
-    edit piece = found[found.size - 1]
-    piece.kept |= bit_run(old_lane, count)
-    piece.placed |= bit_run(new_lane, count)
-    from += count
-    to += count
+      count = min(run.lines.end - from, block_lines - max(old_lane, new_lane))
+      piece.kept |= bit_run(old_lane, count)
+      piece.placed |= bit_run(new_lane, count)
+      from += count
+      to += count
+    }
   }
+
+  if piece.kept != 0 { visit(piece) }
 }

@@ -88,7 +88,7 @@ fn carry_map(file: cli.File, edits_file: cli.File, options: CarryOptions) {
   blaming_map(file, () => {
     map = map_file.open(file.path())
     revision = read_revision(map, edits_file)
-    touched = touch.areas_by_test(map, revision)
+    text = report(map.tests, touch.areas_by_test(map, revision), revision, options.budget)
     if options.out is some(out) {
       refuse_overwriting(file, out)
       refuse_overwriting(edits_file, out)
@@ -96,7 +96,7 @@ fn carry_map(file: cli.File, edits_file: cli.File, options: CarryOptions) {
     }
 
     // This comes last, so that a run that fails prints no selection.
-    io.with_stdout(print => print(report(map.tests, touched, revision, options.budget)))
+    io.with_stdout(print => print(text))
   })
 }
 

@@ -249,3 +249,13 @@ test "two runs that save to one name act as if one ran after the other" with sce
     check_concurrent("carry map edits -b 1h -o new", second)
   })
 }
+
+test "a map with no tests can have the most lines" with scenarios {
+  with_tool(() => {
+    write_file("huge", "file 4294967295 a\n")
+    write_file("edits", "remove 1 a\ninsert 4294967295 a\n")
+    expect run_command("pack huge -o map") == CommandResult {}
+    expect run_command("carry map edits -b 1h -o new").stdout.contains("2, with 2 unchecked")
+    expect run_command("show new").stdout == "file 4294967295 a\n"
+  })
+}

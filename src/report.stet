@@ -6,10 +6,16 @@ import ./select { Candidate, select }
 import ./syntax { RunTime }
 
 // Selects among the tests, given the areas that each one touches, and describes the outcome.
-pub fn report(tests: [Test], touched: [BitSet], revision: Revision, budget: RunTime) -> Text {
+pub fn report(
+  tests: [Test],
+  take touched: List<BitSet>,
+  revision: Revision,
+  budget: RunTime,
+) -> Text {
   require touched.size == tests.size
 
-  candidates = List.filled_by(tests.size, n => Candidate { time: tests[n].time, areas: touched[n] })
+  var candidates = List<Candidate>()
+  for n, areas in take touched { candidates.push(Candidate { time: tests[n].time, areas }) }
   selection = select(candidates, revision.areas.size, budget)
   var text = "", spent = 0s
   for pick in selection.picks {
