@@ -259,3 +259,13 @@ test "a map with no tests can have the most lines" with scenarios {
     expect run_command("show new").stdout == "file 4294967295 a\n"
   })
 }
+
+test "whole pages may be removed and inserted" with scenarios {
+  with_tool(() => {
+    write_file("long", "file 60000 a\ntest 1s t\nran 1-40000,59999 a\n")
+    write_file("edits", "remove 2-39999 a\ninsert 3-50002 a\n")
+    expect run_command("pack long -o map") == CommandResult {}
+    expect run_command("carry map edits -b 1s -o new").stdout.contains("2, with 0 unchecked")
+    expect run_command("show new").stdout == "file 70002 a\ntest 1s t\nran 1-2,70001 a\n"
+  })
+}

@@ -23,6 +23,21 @@ expect_exit 0 "$PROGRAM" pack listing --out old.map
 expect_exit 0 "$PROGRAM" show old.map
 diff listing out
 
+printf 'remove 3 a.c\ninsert 3-4 a.c\n' > edits
+expect_exit 0 "$PROGRAM" carry old.map edits --budget 1s --out new.map
+expect_text out 'run 1s quick'
+expect_exit 0 "$PROGRAM" show new.map
+expect_text out 'ran 2,5 a.c'
+
+# Another name for an input is still that input.
+ln -s old.map link.map
+expect_exit 2 "$PROGRAM" carry old.map edits --budget 1s --out link.map
+expect_text err "can't be one of the inputs"
+
+head -c 300 old.map > cut.map
+expect_exit 1 "$PROGRAM" carry cut.map edits --budget 1s
+expect_text err 'the map is damaged'
+
 expect_exit 2 "$PROGRAM" show missing
 expect_text err 'no such file or folder'
 
