@@ -20,3 +20,21 @@
 5. Every changed area that no chosen test touches is reported as unchecked, and no other is.
 6. No selection or new map is made from damaged bits, or from edits that don't fit the map.
 7. The recorded map is never lost, and a new map is written whole or not at all.
+
+## Other rules
+- Tests that add areas at the same rate are ranked by how many they add, and then by their order in
+  the map. A test may take `0s`, and then ranks above any that takes time.
+- The budget is for running the chosen tests one after another. Times are kept to the microsecond.
+- An area counts once however large it is, and one line of it is enough to touch it. Areas never
+  span two files.
+- An edit list that names a line twice on one side, or a line or a file that doesn't exist, is
+  refused. A map doesn't know which version of the source it's for, so edits for another version
+  are accepted if they fit.
+- A file whose lines are all removed stays in the map with 0 lines. To bring it back, use `insert`.
+- A moved line or a renamed file is a removal and an insertion, so it loses its coverage.
+- Names are compared exactly. They have to be UTF-8, with no control characters, and unique.
+- A test's `ran` lines may overlap, and come in any order.
+- Line numbers have 32 bits, so a map's files have at most 4,294,967,295 lines in all.
+- `--out` replaces an existing file, unless it's one of the inputs.
+- `carry` reads only the pages that it needs, so it doesn't notice damage in others. `show` reads
+  them all, and stops with an error where it finds damage.

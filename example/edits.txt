@@ -1,0 +1,4 @@
+remove 10-12,45,95 src/brake.c
+insert 10-14 src/brake.c
+insert 41-42 src/wheel.c
+create 25 src/traction.c
