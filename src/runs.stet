@@ -16,7 +16,7 @@ import ./spans { Lines, Span }
 pub const padding = 8
 
 // The bytes that were to hold a row don't.
-pub type BadRow {}
+pub data BadRow {}
 
 type Code = Int where 0 <= it < 16
 type Width = Int where 0 <= it <= 32
