@@ -3,6 +3,7 @@
 // A block has the bits of 64 lines for 64 tests, as one little-endian word for each test, with the
 // first line in the lowest bit. An edit moves every test's bits in the same way, so the masks are
 // worked out once and each test is a vector lane.
+import masks
 
 pub const block_lines = 64
 pub const block_tests = 64
@@ -161,4 +162,155 @@ pub fn tests_by_line(block: [u8]) -> [u64; 64] {
   for lane in 0..64 { square[lane] = block.load_le64(8 * lane) }
   transpose(edit square)
   square
+}
+
+pub type Block = [u64; 64]
+
+// The networks of eight masks, which are worked out side by side.
+type Networks8 { masks: [u64; 8], rounds: [[u64; 8]; 6] }
+
+inline fn Networks8.new(group: [u64]) -> Networks8 {
+  var eight = [u64(0); 8], rounds = [[u64(0); 8]; 6]
+  for k, mask in group.first_items(8) { eight[k] = mask }
+
+  // A bit has to move down by the number of gaps below it, and round r handles bit r of that count.
+  var positions = copy eight, gaps = [u64(0); 8]
+  for k in 0..8 { gaps[k] = ~eight[k] <<% 1 }
+  for round in 0..6 {
+    for k in 0..8 {
+      var is_odd = gaps[k]
+      for step in 0..6 { is_odd ^= is_odd <<% (1 << step) }
+      moving = is_odd & positions[k]
+      rounds[round][k] = moving
+      positions[k] = (positions[k] ^ moving) | (moving >> (1 << round))
+      gaps[k] &= ~is_odd
+    }
+  }
+
+  Networks8 { masks: eight, rounds }
+}
+
+inline fn Networks8.get(self, k: Int) -> Network {
+  var rounds = [u64(0); 6]
+  for round in 0..6 { rounds[round] = @rounds[round][k] }
+  Network { mask: @masks[k], rounds }
+}
+
+// How many of a block's tests are in use. The kernels take them eight at a time.
+pub type Tests = Int where 0 <= it <= block_tests
+
+inline fn load(block: Block, at: Int) -> [u64; 8] {
+  require 0 <= at <= block_tests - 8
+
+  var words = [u64(0); 8]
+  for k in 0..8 { words[k] = block[at + k] }
+  words
+}
+
+inline fn store(edit block: Block, at: Int, words: [u64; 8]) {
+  require 0 <= at <= block_tests - 8
+
+  for k in 0..8 { block[at + k] = words[k] }
+}
+
+// Zeroes the blocks' tests that are in use.
+pub simd fn clear(edit blocks: [Block], tests: Tests) {
+  for vector in 0..tests.ceil_div(8) {
+    for edit block in blocks { store(edit block, 8 * vector, [u64(0); 8]) }
+  }
+}
+
+// Flips a test's bits from a line to the end of that line's block. `finish_flips` does the rest.
+pub inline fn flip_from(edit blocks: [Block], lane: Lane, line: Size) {
+  blocks[line / block_lines][lane] ^= u64.max_value() <<% (line % block_lines)
+}
+
+// Continues each flip through the later blocks.
+pub simd fn finish_flips(edit blocks: [Block], tests: Tests) {
+  for vector in 0..tests.ceil_div(8) {
+    var before = [u64(0); 8]
+    for edit block in blocks {
+      words = load(block, 8 * vector)
+      for k in 0..8 { before[k] = words[k] ^ (0 -% (before[k] >> 63)) }
+      store(edit block, 8 * vector, before)
+    }
+  }
+}
+
+// Packs the lines under the masks together at the start of `packed`, which has to be clear, and to
+// have a block to spare after the one that they end in.
+pub simd fn compact(blocks: [Block], kept: [u64], tests: Tests, edit packed: [Block]) {
+  var at: Size = 0
+  for first in 0..kept.size by 8 {
+    networks = Networks8(kept[first..])
+    for nth in 0..min(kept.size - first, 8) {
+      network = networks.get(nth)
+      (to, shift) = (at / block_lines, at % block_lines)
+      for vector in 0..tests.ceil_div(8) {
+        var words = load(blocks[first + nth], 8 * vector), low = load(packed[to], 8 * vector)
+        for k in 0..8 { words[k] = network.compact(words[k]) }
+        for k in 0..8 { low[k] |= words[k] <<% shift }
+        for k in 0..8 { words[k] = (words[k] >> 1) >> (63 - shift) }
+        store(edit packed[to], 8 * vector, low)
+        store(edit packed[to + 1], 8 * vector, words)
+      }
+
+      at += network.mask.count_ones()
+    }
+  }
+}
+
+// Spreads the packed lines out to the positions under the masks, and zeroes the other positions.
+pub simd fn expand(packed: [Block], placed: [u64], tests: Tests, edit blocks: [Block]) {
+  var at: Size = 0
+  for first in 0..placed.size by 8 {
+    networks = Networks8(placed[first..])
+    for nth in 0..min(placed.size - first, 8) {
+      network = networks.get(nth)
+      (from, shift) = (at / block_lines, at % block_lines)
+      for vector in 0..tests.ceil_div(8) {
+        var words = load(packed[from], 8 * vector)
+        high = load(packed[from + 1], 8 * vector)
+        for k in 0..8 {
+          words[k] = (words[k] >> shift) | ((high[k] <<% 1) <<% (63 - shift))
+        }
+
+        for k in 0..8 { words[k] = network.expand(words[k]) }
+        store(edit blocks[first + nth], 8 * vector, words)
+      }
+
+      at += network.mask.count_ones()
+    }
+  }
+}
+
+// Writes the lines at which a test's bit differs from the one before, counting from `first_line`,
+// and returns how many there are. A run that reaches the last block's end has its edge there.
+// `edges` needs room for every line and eight more, and those past the answer may be overwritten.
+pub inline fn find_edges(blocks: [Block], lane: Lane, first_line: u32, edit edges: [u32]) -> Size {
+  var count: Size = 0, carry = u64(0), line = first_line
+  for block in blocks {
+    word = block[lane]
+    var changes = word ^ ((word <<% 1) | carry), at = count
+    carry = word >> 63
+    count += changes.count_ones()
+
+    // Writing eight whether or not there are that many saves a branch that can't be predicted. The
+    // spare ones, and the line after the last block, may be past the largest line number.
+    loop {
+      edit eight = edges[at..at + 8]
+      for k in 0..8 {
+        eight[k] = line +% u32(masks.first_set_bit(changes))
+        changes = masks.clear_first_set_bit(changes)
+      }
+
+      if changes == 0 { break }
+      at += 8
+    }
+
+    line = line +% block_lines
+  }
+
+  edges[count] = line
+  count + Int(carry)
 }

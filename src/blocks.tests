@@ -80,3 +80,62 @@ test "a transposed block has each test's bit under each line" (seed: u32) {
     }
   }
 }
+
+fn random_blocks(edit rng: random.Rng, count: Size) -> List<Block> {
+  List.filled_by(count, _ => {
+    var block = [u64(0); 64]
+    for edit word in block { word = rng.bytes(8).load_le64(0) }
+    block
+  })
+}
+
+fn lines_under(masks_in_order: [u64]) -> List<Size> {
+  var lines = List<Size>()
+  for index, mask in masks_in_order {
+    lines.append(set_positions(mask).map(k => Size(64 * index + k)))
+  }
+
+  lines
+}
+
+fn bit_at(blocks: [Block], lane: Lane, line: Size) -> u64 {
+  bit(blocks[line / 64][lane], line % 64)
+}
+
+test "compacting and expanding take each kept line to its place, and zero the rest" (seed: u32) {
+  var rng = random.new(seed)
+  tests = rng.between(1, 64)
+  counts = List.filled_by(rng.between(1, 11), _ => rng.below(65))
+  kept = counts.map(count => if count == 0 { u64(0) } else { random_mask(edit rng, count) })
+  placed =
+    counts.reversed().map(count => if count == 0 { u64(0) } else { random_mask(edit rng, count) })
+  source = random_blocks(edit rng, kept.size)
+  var packed = random_blocks(edit rng, kept.size + 2), target = random_blocks(edit rng, kept.size)
+  clear(edit packed, tests)
+  compact(source, kept, tests, edit packed)
+  expand(packed, placed, tests, edit target)
+
+  (from, to) = (lines_under(kept), lines_under(placed))
+  for lane in [0, rng.below(tests), tests - 1] {
+    for nth, line in from {
+      expect bit_at(target, lane, to[nth]) == bit_at(source, lane, line)
+    }
+
+    for index, mask in placed { expect (target[index][lane] & ~mask) == 0 }
+  }
+}
+
+test "flips set the lines between them, and are found again as edges" (drawn: Set<u8>, lane: Lane) {
+  var blocks = List.filled(4, [u64(0); 64]), found = [u32(0); 264]
+  lines = drawn.keys().sorted()
+  for line in lines { flip_from(edit blocks, lane, line) }
+  finish_flips(edit blocks, lane + 1)
+  for line in 0..256 {
+    expect bit_at(blocks, lane, line) == u64(lines.count(at => at <= line) % 2)
+  }
+
+  var expected = lines.map(line => 1000 + u32(line))
+  if lines.size % 2 == 1 { expected.push(1256) }
+  count = find_edges(blocks, lane, 1000, edit found)
+  expect found[..count] == expected
+}
