@@ -20,6 +20,11 @@ pub fn Span.shifted(self, distance: Int) -> Span {
   Span { start: @start + distance, end: @end + distance }
 }
 
+// Returns the part that's in `outer`, counting from its start. The two have to overlap or meet.
+pub fn Span.within(self, outer: Span) -> Span {
+  Span { start: max(@start, outer.start), end: min(@end, outer.end) }.shifted(-outer.start)
+}
+
 // People number lines from 1, and include both ends.
 pub Span is Shown {
   fn text(self) -> Text {
