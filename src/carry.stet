@@ -8,7 +8,7 @@ import io
 import ./blocks { Shuffle, bit_run, block_bytes, block_lines }
 import ./edits { Revision }
 import ./layout { offset_in_page, page_blocks }
-import ./map_file { Catalog, MapFile }
+import ./dense_map { Catalog, DenseMap }
 import ./spans { Lines, Span }
 
 // `from` and `to` are where the two blocks start in their pages.
@@ -24,7 +24,7 @@ type Plan { pages: List<List<Transfer>> }
 data Piece { old_block: Size, new_block: Size, kept: u64, placed: u64 }
 
 // Passes each page of the new map to `add_page`, and returns its catalog.
-pub fn carry(map: MapFile, revision: Revision, add_page: fn([u8]) fails io.Error) -> Catalog {
+pub fn carry(map: DenseMap, revision: Revision, add_page: fn([u8]) fails io.Error) -> Catalog {
   catalog = Catalog { files: revision.after.files, tests: map.tests }
   if map.tests.is_empty() { return catalog }  // There are no bits, however many lines there are.
 

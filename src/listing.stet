@@ -7,7 +7,7 @@ import io
 import masks
 import ./blocks { bit_run, block_bytes, block_lines, block_tests }
 import ./layout
-import ./map_file { Catalog, MapFile, Test }
+import ./dense_map { Catalog, DenseMap, Test }
 import ./sources { SourceFile, Sources }
 import ./spans { Span }
 import ./syntax { Entry }
@@ -83,7 +83,7 @@ fn Packer.write_band(edit self, add_page: fn([u8]) fails io.Error) {
 }
 
 // Writes the listing that packs into this map.
-pub fn show(map: MapFile, print: fn([u8]) fails io.Error) {
+pub fn show(map: DenseMap, print: fn([u8]) fails io.Error) {
   for file in map.sources.files { print("file {file.lines} {file.path}\n") }
   for band in 0..map.band_count() {
     rows = read_rows(map, band)
@@ -95,7 +95,7 @@ pub fn show(map: MapFile, print: fn([u8]) fails io.Error) {
 }
 
 // Returns a row of words for each test of a band.
-fn read_rows(map: MapFile, band: Size) -> List<List<u64>> {
+fn read_rows(map: DenseMap, band: Size) -> List<List<u64>> {
   var rows = List.filled(block_tests, List<u64>()), buffer = List<u8>()
   for page in 0..layout.page_count(map.sources.total_lines) {
     map.read_page(band, page, edit buffer)

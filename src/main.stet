@@ -5,7 +5,7 @@ import system
 import ./carry
 import ./edits { EditList, Revision }
 import ./listing
-import ./map_file { Damage, MapFile }
+import ./dense_map { Damage, DenseMap }
 import ./report { report }
 import ./syntax { Entry, Mistake, RunTime }
 import ./touch
@@ -62,7 +62,7 @@ fn refuse_overwriting(input: cli.File, out: cli.File) {
 
 fn pack(listing_file: cli.File, out: cli.File) {
   refuse_overwriting(listing_file, out)
-  blaming_text(listing_file, () => map_file.save(out.path(), add_page => {
+  blaming_text(listing_file, () => dense_map.save(out.path(), add_page => {
     var packer = listing.Packer()
     read_entries(listing_file, entry => packer.add(entry, add_page))
     packer.finish(add_page)
@@ -71,12 +71,12 @@ fn pack(listing_file: cli.File, out: cli.File) {
 
 fn show(file: cli.File) {
   blaming_map(file, () => {
-    map = map_file.open(file.path())
+    map = dense_map.open(file.path())
     io.with_stdout(print => listing.show(map, print))
   })
 }
 
-fn read_revision(map: MapFile, file: cli.File) -> Revision {
+fn read_revision(map: DenseMap, file: cli.File) -> Revision {
   blaming_text(file, () => {
     var list = EditList(map.sources)
     read_entries(file, entry => list.add(entry))
@@ -86,13 +86,13 @@ fn read_revision(map: MapFile, file: cli.File) -> Revision {
 
 fn carry_map(file: cli.File, edits_file: cli.File, options: CarryOptions) {
   blaming_map(file, () => {
-    map = map_file.open(file.path())
+    map = dense_map.open(file.path())
     revision = read_revision(map, edits_file)
     text = report(map.tests, touch.areas_by_test(map, revision), revision, options.budget)
     if options.out is some(out) {
       refuse_overwriting(file, out)
       refuse_overwriting(edits_file, out)
-      map_file.save(out.path(), add_page => carry.carry(map, revision, add_page))
+      dense_map.save(out.path(), add_page => carry.carry(map, revision, add_page))
     }
 
     // This comes last, so that a run that fails prints no selection.

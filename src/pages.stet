@@ -192,8 +192,9 @@ fn merge_rows(places: [Place], rows: [u8], edit out: List<u8>) {
 // A segment of a band's test, by its position in that test's coverage.
 data Member { group: Size, lane: Lane, nth: u32 }
 
-// Arranges a band's tests as pages, and passes them on in slabs of about `slab_bytes`.
-pub fn each_slab<E>(tests: [Coverage], slab_bytes: Size, visit: fn(take Slab) fails E) {
+// Arranges a band's tests as pages, and passes them on in slabs of about `slab_bytes`, or else as
+// one.
+pub fn each_slab<E>(tests: [Coverage], slab_bytes: Size?, visit: fn(take Slab) fails E) {
   require tests.size <= band_tests
 
   var members = List<Member>()
@@ -215,8 +216,8 @@ pub fn each_slab<E>(tests: [Coverage], slab_bytes: Size, visit: fn(take Slab) fa
     }
 
     builder.end_page(page[0].group)
-    if builder.bytes.size >= slab_bytes {
-      visit(replace(edit builder, SlabBuilder(2 * slab_bytes)).finish())
+    if slab_bytes is some(enough) and builder.bytes.size >= enough {
+      visit(replace(edit builder, SlabBuilder(2 * enough)).finish())
     }
   }
 

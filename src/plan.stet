@@ -65,7 +65,10 @@ fn Plan.add(edit self, lines: Span, new_start: Lines, is_kept: Bool) {
     if edit @stretches.last() is some(:window(window)) and window.room(to) > 0 {
       count = min(lines.end - from, window.room(to))
       if is_kept {
-        set_bits(edit window.kept, Span { start: from, end: from + count }.shifted(-window.lines.start))
+        set_bits(
+          edit window.kept,
+          Span { start: from, end: from + count }.shifted(-window.lines.start),
+        )
         set_bits(edit window.placed, Span { start: to, end: to + count }.shifted(-window.new_start))
         to += count
       }
@@ -91,8 +94,14 @@ fn Plan.find_witnesses(edit self, areas: [Area], first: Size, end: Size) {
   var low = first, high = first
   for edit stretch in @stretches {
     if edit stretch is :window(window) {
-      while low < end and witness_lines(areas[low], old_lines).end <= window.lines.start { low += 1 }
-      while high < end and witness_lines(areas[high], old_lines).start < window.lines.end { high += 1 }
+      while low < end and witness_lines(areas[low], old_lines).end <= window.lines.start {
+        low += 1
+      }
+
+      while high < end and witness_lines(areas[high], old_lines).start < window.lines.end {
+        high += 1
+      }
+
       (window.first_area, window.end_area) = (low, high)
     }
   }

@@ -1,7 +1,7 @@
 // The report of a selection: the tests to run, and the changes that they leave unchecked.
 import bitset { BitSet }
 import ./edits { Area, Revision }
-import ./map_file { Test }
+import ./dense_map { Test }
 import ./select { Candidate, select }
 import ./syntax { RunTime }
 

@@ -42,7 +42,7 @@ pub fn Span.parse(text: Str) -> Span? {
 
 // Calls `visit` for each block that the span overlaps, with the block's number, the first of its
 // lines that's in the span, and how many are.
-pub fn Span.each_block(self, visit: fn(Size, Lane, Int)) {
+pub fn Span.each_block<E>(self, visit: fn(Size, Lane, Int) fails E) {
   var at = @start
   while at < @end {
     count = min(@end - at, block_lines - at % block_lines)

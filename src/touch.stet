@@ -8,7 +8,7 @@ import cores
 import ./blocks { Lane, block_bytes, block_tests, tests_by_line, transpose }
 import ./edits { Area, Revision }
 import ./layout { offset_in_page, page_blocks }
-import ./map_file { MapFile }
+import ./dense_map { DenseMap }
 import ./spans { Lines, Span }
 
 // Returns the old lines of the area's file of which a test has to have run one, to touch the area.
@@ -23,7 +23,7 @@ fn witness_lines(area: Area, file_lines: Lines) -> Span {
 data Probe { area: Size, block: Size, first: Lane, count: Size }
 
 // Returns a set of areas for each of the map's tests.
-pub fn areas_by_test(map: MapFile, revision: Revision) -> List<BitSet> {
+pub fn areas_by_test(map: DenseMap, revision: Revision) -> List<BitSet> {
   probes = probes_for(revision)
   bands = List.filled_by(map.band_count(), band => Size(band))
   var sets = List<BitSet>()
@@ -51,7 +51,7 @@ fn probes_for(revision: Revision) -> List<Probe> {
 }
 
 // Returns a word for each area, with a bit for each of the band's tests that touches it.
-fn tests_by_area(map: MapFile, band: Size, probes: [Probe], area_count: Size) -> List<u64> {
+fn tests_by_area(map: DenseMap, band: Size, probes: [Probe], area_count: Size) -> List<u64> {
   var touching = List.filled(area_count, u64(0)), page = List<u8>()
   for in_page in probes.chunks_by(probe => probe.block / page_blocks) {
     map.read_page(band, in_page[0].block / page_blocks, edit page)

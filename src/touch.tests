@@ -1,7 +1,7 @@
 import system { FakeDisk }
 import ./edits { EditList }
 import ./listing { Packer }
-import ./map_file
+import ./dense_map
 import ./model
 import ./syntax { Entry }
 
@@ -15,13 +15,13 @@ fn each_entry<E>(text: Str, visit: fn(Entry) fails E) {
 
 // Returns the areas that each test touches.
 fn touched(listing: Str, edit_list: Str) -> List<List<Size>> {
-  map_file.save("map", add_page => {
+  dense_map.save("map", add_page => {
     var packer = Packer()
     each_entry(listing, entry => packer.add(entry, add_page))
     packer.finish(add_page)
   })
 
-  map = map_file.open("map")
+  map = dense_map.open("map")
   var list = EditList(map.sources)
   each_entry(edit_list, entry => list.add(entry))
   areas_by_test(map, list.finish()).map(areas => areas.list())

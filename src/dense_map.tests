@@ -68,3 +68,36 @@ test "a catalog has to match the pages, and name each file once" {
   save_pages(Catalog { files: [file, file], tests: [] }, [])
   expect read_pages() fails Damage.bad_catalog
 }
+
+test "a band's rows have the bits of its blocks, for the files that are asked for" {
+  var rng = random.new(each(0..4))
+  sizes = [70, 0, 1, layout.page_lines, 200]
+  files = List.filled_by(5, n => SourceFile { path: "f{n}", lines: sizes[n] })
+  tests = catalog_of(0, 3).tests
+  band = rng.bytes(layout.band_bytes(sizes.sum()))
+  save_pages(Catalog { files, tests }, band.chunks(layout.page_bytes).map(page => copy page))
+
+  wanted: List<Size> = each([0, 1, 2, 3, 4], [2, 4])
+  var expected = List<(Int, Int, Int)>(), found = List<(Int, Int, Int)>()
+  for lane in 0..3 {
+    for file in wanted {
+      for line in 0..sizes[file] {
+        at = sizes[..file].sum() + line
+        word = band.load_le64(at / 64 * 512 + 8 * lane)
+        if ((word >> (at % 64)) & 1) == 1 { expected.push((lane, file, line)) }
+      }
+    }
+  }
+
+  slab = open("map").read_rows(0, wanted)
+  slab.each_segment(slab.pages[0], 3, 5, (lane, segment) => {
+    segment.each_row(
+      slab.bytes,
+      (file, _, row) => row.each_run(slab.bytes, sizes[file], (start, end) => {
+        for line in start..end { found.push((lane, file, line)) }
+      }),
+    )
+  })
+
+  expect found == expected
+}
