@@ -1,13 +1,14 @@
 // The vector kernels, which work on blocks of coverage bits.
 //
-// A block has the bits of 64 lines for 64 tests, as one little-endian word for each test, with the
+// A block has the bits of 64 lines for 64 tests, as one word for each test, with the
 // first line in the lowest bit. An edit moves every test's bits in the same way, so the masks are
 // worked out once and each test is a vector lane.
 import masks
 
 pub const block_lines = 64
 pub const block_tests = 64
-pub const block_bytes = 512
+
+pub type Block = [u64; 64]
 
 // The position of a line or a test in its block.
 pub type Lane = Int where 0 <= it < 64
@@ -24,19 +25,34 @@ pub fn bit_run(first: Lane, count: Int) -> u64 {
 // can do this to a single word with PEXT and PDEP, but shifts work on a whole vector.
 type Network { mask: u64, rounds: [u64; 6] }
 
-fn Network.new(mask: u64) -> Network {
+// The networks of eight masks, which are worked out side by side.
+type Networks8 { masks: [u64; 8], rounds: [[u64; 8]; 6] }
+
+inline fn Networks8.new(group: [u64]) -> Networks8 {
+  var eight = [u64(0); 8], rounds = [[u64(0); 8]; 6]
+  for k, mask in group.first_items(8) { eight[k] = mask }
+
   // A bit has to move down by the number of gaps below it, and round r handles bit r of that count.
-  var rounds = [u64(0); 6], positions = mask, gaps = ~mask <<% 1
+  var positions = copy eight, gaps = [u64(0); 8]
+  for k in 0..8 { gaps[k] = ~eight[k] <<% 1 }
   for round in 0..6 {
-    var is_odd = gaps
-    for step in 0..6 { is_odd ^= is_odd <<% (1 << step) }
-    moving = is_odd & positions
-    rounds[round] = moving
-    positions = (positions ^ moving) | (moving >> (1 << round))
-    gaps &= ~is_odd
+    for k in 0..8 {
+      var is_odd = gaps[k]
+      for step in 0..6 { is_odd ^= is_odd <<% (1 << step) }
+      moving = is_odd & positions[k]
+      rounds[round][k] = moving
+      positions[k] = (positions[k] ^ moving) | (moving >> (1 << round))
+      gaps[k] &= ~is_odd
+    }
   }
 
-  Network { mask, rounds }
+  Networks8 { masks: eight, rounds }
+}
+
+inline fn Networks8.get(self, k: Int) -> Network {
+  var rounds = [u64(0); 6]
+  for round in 0..6 { rounds[round] = @rounds[round][k] }
+  Network { mask: @masks[k], rounds }
 }
 
 // Returns the word's bits that are under the mask, in order, starting at the lowest bit.
@@ -58,58 +74,12 @@ inline fn Network.expand(self, word: u64) -> u64 {
   bits & @mask
 }
 
-// Takes some lines of one block to their places in another.
-pub type Shuffle { steps: Steps }
-
-// Most blocks have no edit in them, so their lines stay together and one rotation moves them all.
-type Steps = slide(kept: u64, distance: Lane) | repack(Box<Networks>)
-data Networks { kept: Network, placed: Network }
-
-// The lines in `kept` go to the positions in `placed`, in order.
-pub fn Shuffle.new(kept: u64, placed: u64) -> Shuffle {
-  require kept != 0, kept.count_ones() == placed.count_ones()
-
-  kept_start = kept.trailing_zeros()
-  placed_start = placed.trailing_zeros()
-  if kept >> kept_start == placed >> placed_start {
-    return Shuffle { steps: :slide(kept, (placed_start - kept_start).floor_mod(64)) }
-  }
-
-  Shuffle { steps: :repack(Box.of(Networks { kept: Network(kept), placed: Network(placed) })) }
-}
-
-// Adds the kept lines of the block `source` to the block `target`, for all 64 tests.
-pub inline fn Shuffle.apply(self, source: [u8], edit target: [u8]) {
-  require source.size == block_bytes, target.size == block_bytes
-
-  match @steps {
-    :slide(kept, distance) =>
-      add_words(source, edit target, word => { (word & kept).rotate_left(distance) })
-    :repack(networks) => add_words(source, edit target, word => {
-      networks.placed.expand(networks.kept.compact(word))
-    })
-  }
-}
-
-// Eight tests at a time are loaded, moved and stored, in loops that become vector instructions.
-inline fn add_words(source: [u8], edit target: [u8], moved: fn(u64) -> u64) {
-  require source.size == block_bytes, target.size == block_bytes
-
-  for at in 0..block_bytes by 64 {
-    var words = [u64(0); 8]
-    for k in 0..8 { words[k] = source.load_le64(at + 8 * k) }
-    for k in 0..8 { words[k] = moved(words[k]) }
-    for k in 0..8 { words[k] |= target.load_le64(at + 8 * k) }
-    for k in 0..8 { target.store_le64(at + 8 * k, words[k]) }
-  }
-}
-
 // Transposes a square of bits, so that bit j of word i becomes bit i of word j.
 //
 // It swaps the square's top right and bottom left quarters, then does the same within each quarter,
 // and so on. The words are held as eight vectors of eight, so the first three rounds swap bits
 // between two vectors, and the last three between the lanes of one.
-pub simd fn transpose(edit square: [u64; 64]) {
+pub simd fn transpose(edit square: Block) {
   var rows = [[u64(0); 8]; 8]
   for row in 0..8 {
     for k in 0..8 { rows[row][k] = square[8 * row + k] }
@@ -152,48 +122,6 @@ inline fn swap_between_lanes(edit row: [u64; 8], apart: Int, low_bits: u64) {
       (row[k] & ~low_bits) | ((partner[k] >> apart) & low_bits)
     }
   }
-}
-
-// Returns a word for each of the block's lines, with a bit for each test that ran it.
-pub fn tests_by_line(block: [u8]) -> [u64; 64] {
-  require block.size == block_bytes
-
-  var square = [u64(0); 64]
-  for lane in 0..64 { square[lane] = block.load_le64(8 * lane) }
-  transpose(edit square)
-  square
-}
-
-pub type Block = [u64; 64]
-
-// The networks of eight masks, which are worked out side by side.
-type Networks8 { masks: [u64; 8], rounds: [[u64; 8]; 6] }
-
-inline fn Networks8.new(group: [u64]) -> Networks8 {
-  var eight = [u64(0); 8], rounds = [[u64(0); 8]; 6]
-  for k, mask in group.first_items(8) { eight[k] = mask }
-
-  // A bit has to move down by the number of gaps below it, and round r handles bit r of that count.
-  var positions = copy eight, gaps = [u64(0); 8]
-  for k in 0..8 { gaps[k] = ~eight[k] <<% 1 }
-  for round in 0..6 {
-    for k in 0..8 {
-      var is_odd = gaps[k]
-      for step in 0..6 { is_odd ^= is_odd <<% (1 << step) }
-      moving = is_odd & positions[k]
-      rounds[round][k] = moving
-      positions[k] = (positions[k] ^ moving) | (moving >> (1 << round))
-      gaps[k] &= ~is_odd
-    }
-  }
-
-  Networks8 { masks: eight, rounds }
-}
-
-inline fn Networks8.get(self, k: Int) -> Network {
-  var rounds = [u64(0); 6]
-  for round in 0..6 { rounds[round] = @rounds[round][k] }
-  Network { mask: @masks[k], rounds }
 }
 
 // How many of a block's tests are in use. The kernels take them eight at a time.

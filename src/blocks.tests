@@ -19,21 +19,7 @@ fn random_mask(edit rng: random.Rng, count: Int) -> u64 {
   mask
 }
 
-fn check_shuffle(kept: u64, placed: u64, edit rng: random.Rng) {
-  source = rng.bytes(block_bytes)
-  var target = rng.bytes(block_bytes)
-  var expected = copy target
-  places = set_positions(placed)
-  for nth, line in set_positions(kept) {
-    for at in 0..block_bytes by 8 {
-      moved = bit(source.load_le64(at), line) << places[nth]
-      expected.store_le64(at, expected.load_le64(at) | moved)
-    }
-  }
-
-  Shuffle(kept, placed).apply(source, edit target)
-  expect target == expected
-}
+fn Network.new(mask: u64) -> Network { Networks8([0, 0, mask]).get(2) }
 
 test bit_run {
   0, 1  => 1
@@ -56,28 +42,20 @@ test "a network packs and spreads as a bit-by-bit loop does" (mask: u64, word: u
   expect Network(mask).expand(word) == spread
 }
 
-test "a shuffle moves each kept line of each test, and changes nothing else" (seed: u32) {
-  var rng = random.new(seed)
-  count = rng.between(1, 64)
-  kept = random_mask(edit rng, count)
-  check_shuffle(kept, random_mask(edit rng, count), edit rng)
-}
-
 test "lines stay in order when one mask is a rotation of the other" {
   var rng = random.new(1)
-  check_shuffle(0x8000_0000_0000_0001, 0b11, edit rng)
-  check_shuffle(0b11, 0x8000_0000_0000_0001, edit rng)
-  check_shuffle(u64.max_value(), u64.max_value(), edit rng)
+  check_move([0x8000_0000_0000_0001], [0b11], 64, edit rng)
+  check_move([0b11], [0x8000_0000_0000_0001], 64, edit rng)
+  check_move([u64.max_value()], [u64.max_value()], 64, edit rng)
 }
 
 test "a transposed block has each test's bit under each line" (seed: u32) {
   var rng = random.new(seed)
-  block = rng.bytes(block_bytes)
-  by_line = tests_by_line(block)
+  block = random_blocks(edit rng, 1)[0]
+  var by_line = copy block
+  transpose(edit by_line)
   for lane in 0..64 {
-    for line in 0..64 {
-      expect bit(by_line[line], lane) == bit(block.load_le64(8 * lane), line)
-    }
+    for line in 0..64 { expect bit(by_line[line], lane) == bit(block[lane], line) }
   }
 }
 
@@ -105,10 +83,14 @@ fn bit_at(blocks: [Block], lane: Lane, line: Size) -> u64 {
 test "compacting and expanding take each kept line to its place, and zero the rest" (seed: u32) {
   var rng = random.new(seed)
   tests = rng.between(1, 64)
-  counts = List.filled_by(rng.between(1, 11), _ => rng.below(65))
+  counts = List.filled_by(1 + rng.below(1 + rng.below(18)), _ => rng.below(65))
   kept = counts.map(count => if count == 0 { u64(0) } else { random_mask(edit rng, count) })
   placed =
     counts.reversed().map(count => if count == 0 { u64(0) } else { random_mask(edit rng, count) })
+  check_move(kept, placed, tests, edit rng)
+}
+
+fn check_move(kept: [u64], placed: [u64], tests: Tests, edit rng: random.Rng) {
   source = random_blocks(edit rng, kept.size)
   var packed = random_blocks(edit rng, kept.size + 2), target = random_blocks(edit rng, kept.size)
   clear(edit packed, tests)
@@ -116,7 +98,7 @@ test "compacting and expanding take each kept line to its place, and zero the re
   expand(packed, placed, tests, edit target)
 
   (from, to) = (lines_under(kept), lines_under(placed))
-  for lane in [0, rng.below(tests), tests - 1] {
+  for lane in 0..tests {
     for nth, line in from {
       expect bit_at(target, lane, to[nth]) == bit_at(source, lane, line)
     }

@@ -1,116 +1,209 @@
-// Carries a map's bits to their lines' new positions.
+// Carries a map across edits, and finds the changed areas that each test touches.
 //
-// The surviving lines are cut wherever an old or a new block ends. Each piece is one move, which
-// compacts the removed lines out of an old block and expands the rest around a new block's inserted
-// lines. The moves are planned once, and then run on every band. New pages start as zeros and only
-// moves write to them, which is why an inserted line is never covered.
-import io
-import ./blocks { Shuffle, bit_run, block_bytes, block_lines }
-import ./edits { Revision }
-import ./layout { offset_in_page, page_blocks }
-import ./dense_map { Catalog, DenseMap }
-import ./spans { Lines, Span }
+// Both come from one pass over the recorded map, since only that still has the removed lines. Only
+// the rows of edited files are unpacked (see batch.stet), and the others are copied as they are. If
+// there's no new map to save, only the pages with edited files are read.
+import bitset { BitSet }
+import ./batch { AreaBits, Batch }
+import ./blocks { block_tests }
+import ./edits { Area, Revision }
+import ./map_file { Contents, MapFile, Part }
+import ./pages { Lane, Page, Segment, Slab, SlabBuilder, file_bit, group_files }
+import ./plan { Plan }
+import ./relay { Relay }
+import ./runs { Row }
 
-// `from` and `to` are where the two blocks start in their pages.
-data Move { from: Size, to: Size, shuffle: Shuffle }
+const part_bytes = 256 << 10
+const parts_ahead = 8
 
-// The moves that one old page supplies to one new page.
-data Transfer { old_page: Size, moves: List<Move> }
+// Which files of a group are edited, and the plan for each of those in order.
+data Group { files: u32 = 0, plans: List<Plan> = [] }
 
-// The transfers that make each new page, in order.
-type Plan { pages: List<List<Transfer>> }
+// Areas that a test of the part's band touches.
+data Touch { lane: u8, areas: AreaBits }
 
-// The lines that go from one old block to one new block.
-data Piece { old_block: Size, new_block: Size, kept: u64, placed: u64 }
+// What comes of one part. It has no slab if no map is being saved.
+data Carried { band: Size, first_test: Size, touches: List<Touch>, slab: Slab? }
 
-// Passes each page of the new map to `add_page`, and returns its catalog.
-pub fn carry(map: DenseMap, revision: Revision, add_page: fn([u8]) fails io.Error) -> Catalog {
-  catalog = Catalog { files: revision.after.files, tests: map.tests }
-  if map.tests.is_empty() { return catalog }  // There are no bits, however many lines there are.
+locked port Parts = Relay<Carried>
 
-  plan = Plan(revision)
-  var source = List<u8>(), target = List<u8>()
-  for band in 0..map.band_count() {
-    var loaded: Size? = none
-    for page, transfers in plan.pages {
-      target.clear()
-      target.grow_to(layout.page_size(revision.after.total_lines, page), 0)
-      for transfer in transfers {
-        if loaded != transfer.old_page {
-          map.read_page(band, transfer.old_page, edit source)
-          loaded = transfer.old_page
-        }
+// Returns a set of areas for each of the map's tests, and saves the new map if `out` is given.
+pub fn carry(map: MapFile, revision: Revision, out: Path?) -> List<BitSet> {
+  saves = out is not none
+  groups = plan_groups(map, revision.areas)
+  parts = map.parts(part_bytes, group => saves or groups[group].files != 0)
+  with Parts = relay.new(parts.size, parts_ahead) {
+    relay.run(
+      Parts,
+      () => {
+        var worker = Worker { saves }
+        relay.each_job(Parts, job => worker.carry_part(map, parts[job], groups, revision.areas))
+      },
+      () => collect(map, revision, out),
+    )
+  }
+}
 
-        run_moves(transfer.moves, source, edit target)
-      }
+// Created files have no rows, and so need no plan. Nor does any file if there are no tests.
+fn plan_groups(map: MapFile, areas: [Area]) -> List<Group> {
+  files = map.sources.files
+  var groups = List.filled(files.size.ceil_div(group_files), Group {}), first: Size = 0
+  for in_file in areas.chunks_by(area => area.file) {
+    file = in_file[0].file
+    if file >= files.size or map.tests.is_empty() { break }
+    edit group = groups[file / group_files]
+    group.files |= file_bit(file)
+    group.plans.push(Plan(areas, first, first + in_file.size, files[file].lines))
+    first += in_file.size
+  }
 
-      add_page(target)
+  groups
+}
+
+fn collect(map: MapFile, revision: Revision, out: Path?) -> List<BitSet> {
+  var words = List.filled(map.tests.size, List.filled(revision.areas.size.ceil_div(64), u64(0)))
+  if out is some(path) {
+    map_file.save(path, add_slab => {
+      relay.each_result(Parts, carried => {
+        add_touches(carried, edit words)
+        if carried.slab is some(slab) { add_slab(carried.band, slab) }
+      })
+
+      band_sizes = map.bands.map(band => band.tests)
+      Contents { files: revision.after.files, tests: map.tests, band_sizes }
+    })
+  } else {
+    relay.each_result(Parts, carried => add_touches(carried, edit words))
+  }
+
+  var sets = List<BitSet>()
+  for row in take words { sets.push(BitSet.of_words(row)) }
+  sets
+}
+
+fn add_touches(carried: Carried, edit words: [List<u64>]) {
+  for touch in carried.touches {
+    AreaBits { word, bits } = touch.areas
+    words[carried.first_test + touch.lane][word / 2] |= u64(bits) << (32 * Int(word % 2))
+  }
+}
+
+// An edited file's row, which starts at `start` in its slab. `carried` is where its new version
+// starts and ends in the worker's `rows`.
+data Hit { lane: Lane, file: Size, start: Size, row: Row, carried: (Size, Size) = (0, 0) }
+
+// A segment with hits, which are those up to `end_hit`. Its head starts at `head`.
+data Edited { lane: Lane, head: Size, segment: Segment, end_hit: Size }
+
+// The lists are about the page in hand. `by_file` has indexes of `hits`.
+type Worker {
+  saves: Bool,
+  batch: Batch = Batch(),
+  edited: List<Edited> = [],
+  hits: List<Hit> = [],
+  by_file: List<List<Size>> = List.filled(group_files, []),
+  rows: List<u8> = [],
+}
+
+fn Worker.carry_part(
+  edit self,
+  map: MapFile,
+  part: Part,
+  groups: [Group],
+  areas: [Area],
+) -> Carried {
+  slab = map.read(part, file => @saves or (groups[file / group_files].files & file_bit(file)) != 0)
+  var carried = Carried { band: part.band, first_test: part.first_test, touches: [], slab: none }
+  if slab.pages.all(page => groups[page.group].files == 0) { return Carried { ..carried, slab } }
+
+  var builder = SlabBuilder(if @saves { slab.size() + slab.size() / 16 } else { 0 })
+  for page in slab.pages {
+    group = groups[page.group]
+    if group.files == 0 {
+      builder.copy_page(slab, page)
+      continue
     }
+
+    @find_hits(slab, page, map.bands[part.band].tests, map.sources.files.size, group.files)
+    @run_plans(slab.bytes, group, areas, edit carried.touches)
+    if @saves { @rebuild(slab.bytes, page, edit builder) }
   }
 
-  catalog
+  if @saves { carried.slab = builder.finish() }
+  carried
 }
 
-simd fn run_moves(moves: [Move], source: [u8], edit target: [u8]) {
-  for move in moves {
-    block = source[move.from..move.from + block_bytes]
-    move.shuffle.apply(block, edit target[move.to..move.to + block_bytes])
-  }
-}
+fn Worker.find_hits(edit self, slab: Slab, page: Page, tests: Size, files: Size, edited: u32) {
+  @edited.clear()
+  @hits.clear()
+  var head = page.start
+  slab.each_segment(page, tests, files, (lane, segment) => {
+    if (segment.files & edited) != 0 {
+      segment.each_row(slab.bytes, (file, start, row) => if (file_bit(file) & edited) != 0 {
+        @by_file[file % group_files].push(@hits.size)
+        @hits.push(Hit { lane, file, start, row })
+      })
 
-fn Plan.new(revision: Revision) -> Plan {
-  var plan = Plan { pages: List.filled(layout.page_count(revision.after.total_lines), List()) }
-  each_piece(survivors(revision), piece => plan.add(piece))
-  plan
-}
+      @edited.push(Edited { lane, head, segment, end_hit: @hits.size })
+    }
 
-fn Plan.add(edit self, piece: Piece) {
-  old_page = piece.old_block / page_blocks
-  edit transfers = @pages[piece.new_block / page_blocks]
-  if transfers.last()?.old_page != old_page { transfers.push(Transfer { old_page, moves: [] }) }
-  transfers[transfers.size - 1].moves.push(Move {
-    from: offset_in_page(piece.old_block),
-    to: offset_in_page(piece.new_block),
-    shuffle: Shuffle(piece.kept, piece.placed),
+    head = segment.end
   })
 }
 
-// Old lines that stay together, the first of which goes to `new_start`.
-data Survivors { lines: Span, new_start: Lines }
+fn Worker.run_plans(
+  edit self,
+  bytes: [u8],
+  group: Group,
+  areas: [Area],
+  edit touches: List<Touch>,
+) {
+  @rows.clear()
+  var files = group.files
+  for file_plan in group.plans {
+    edit of_file = @by_file[files.trailing_zeros()]
+    for members in of_file.chunks(block_tests) {
+      @batch.clear()
+      for hit in members { @batch.add(@hits[hit].row, bytes, file_plan.old_lines) }
+      @batch.run(file_plan, areas, @saves, (nth, found) => {
+        touches.push(Touch { lane: u8(@hits[members[nth]].lane), areas: found })
+      })
 
-fn survivors(revision: Revision) -> List<Survivors> {
-  var runs = List<Survivors>(), start: Lines = 0, new_start: Lines = 0
-  for area in revision.areas {
-    removed = area.removed.shifted(revision.before.span(area.file).start)
-    runs.push(Survivors { lines: Span { start, end: removed.start }, new_start })
-    start = removed.end
-    new_start = revision.after.span(area.file).start + area.inserted.end
+      for nth, hit in members {
+        start = @rows.size
+        if not @batch.carried(nth).is_empty() { runs.put(@batch.carried(nth), edit @rows) }
+        @hits[hit].carried = (start, @rows.size)
+      }
+    }
+
+    of_file.clear()
+    files &= files - 1
   }
-
-  runs.push(Survivors { lines: Span { start, end: revision.before.total_lines }, new_start })
-  runs
 }
 
-// Cuts the runs where blocks end, and gathers those that have both their blocks in common.
-fn each_piece(runs: [Survivors], visit: fn(Piece)) {
-  var piece = Piece { old_block: 0, new_block: 0, kept: 0, placed: 0 }
-  for run in runs {
-    var from = run.lines.start, to = run.new_start
-    while from < run.lines.end {
-      (old_block, old_lane) = (from / block_lines, from % block_lines)
-      (new_block, new_lane) = (to / block_lines, to % block_lines)
-      if old_block != piece.old_block or new_block != piece.new_block {
-        if piece.kept != 0 { visit(piece) }
-        piece = Piece { old_block, new_block, kept: 0, placed: 0 }
-      }
-
-      count = min(run.lines.end - from, block_lines - max(old_lane, new_lane))
-      piece.kept |= bit_run(old_lane, count)
-      piece.placed |= bit_run(new_lane, count)
-      from += count
-      to += count
+// Copies the page with the new rows in place of the hits. A row or a segment may have become empty.
+fn Worker.rebuild(self, bytes: [u8], page: Page, edit builder: SlabBuilder) {
+  var copied = page.start, first_hit: Size = 0
+  for edited in @edited {
+    hits = @hits[first_hit..edited.end_hit]
+    var files = edited.segment.files, size = edited.segment.end - edited.segment.start
+    for hit in hits {
+      size += (hit.carried.1 - hit.carried.0) - (hit.row.end - hit.start)
+      if hit.carried.0 == hit.carried.1 { files ^= file_bit(hit.file) }
     }
+
+    builder.add(bytes[copied..edited.head])
+    if files != 0 { builder.add_head(edited.lane, files, size) }
+    copied = edited.segment.start
+    for hit in hits {
+      builder.add(bytes[copied..hit.start])
+      builder.add(@rows[hit.carried.0..hit.carried.1])
+      copied = hit.row.end
+    }
+
+    first_hit = edited.end_hit
   }
 
-  if piece.kept != 0 { visit(piece) }
+  builder.add(bytes[copied..page.end])
+  builder.end_page(page.group)
 }

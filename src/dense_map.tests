@@ -1,5 +1,6 @@
 import random
 import system { FakeDisk }
+import ./map_file
 
 with Fs, Disk, FileInfo, FileControl = FakeDisk.new()
 
@@ -10,34 +11,43 @@ fn catalog_of(lines: Size, tests: Size) -> Catalog {
   }
 }
 
-fn save_pages(catalog: Catalog, pages: [List<u8>]) {
-  save("map", add_page => {
-    for page in pages { add_page(page) }
-    catalog
+// Writes a map as the first version of the program did.
+fn save_pages(catalog: Catalog, stored: [List<u8>]) {
+  io.save_with("map", add => {
+    add(signature)
+    for number, page in stored {
+      add(page)
+      add(crc.crc32c(u32(number), page).le_bytes())
+    }
+
+    trailer.write(bytes.encode(catalog), add)
   })
 }
 
 fn read_pages() -> List<List<u8>> {
-  map = open("map")
-  var pages = List<List<u8>>(), buffer = List<u8>()
-  for band in 0..map.band_count() {
-    for page in 0..layout.page_count(map.sources.total_lines) {
-      map.read_page(band, page, edit buffer)
-      pages.push(buffer)
+  map = map_file.open("map")
+  var found = List<List<u8>>()
+  for band in 0..map.bands.size {
+    var reader = BandReader { band, lines: map.sources.total_lines }
+    for page in 0..page_count(reader.lines) {
+      reader.load(io.open("map"), page)
+      found.push(copy reader.bytes[..reader.bytes.size - checksum_bytes])
     }
   }
 
-  pages
+  found
 }
+
+const page_lines = page_blocks * block_lines
 
 test "a map of two bands and two pages reads back" {
   var rng = random.new(1)
-  catalog = catalog_of(layout.page_lines + 1, 65)
-  pages = [layout.page_bytes, 512, layout.page_bytes, 512].map(size => rng.bytes(size))
-  save_pages(catalog, pages)
-  expect read_pages() == pages
-  expect open("map").tests == catalog.tests
-  expect open("map").sources.files == catalog.files
+  catalog = catalog_of(page_lines + 1, 65)
+  stored = [page_bytes, 512, page_bytes, 512].map(size => rng.bytes(size))
+  save_pages(catalog, stored)
+  expect read_pages() == stored
+  expect map_file.open("map").tests == catalog.tests
+  expect map_file.open("map").sources.files == catalog.files
 }
 
 test "a change to any byte is noticed, and so is a cut at any byte" {
@@ -71,11 +81,11 @@ test "a catalog has to match the pages, and name each file once" {
 
 test "a band's rows have the bits of its blocks, for the files that are asked for" {
   var rng = random.new(each(0..4))
-  sizes = [70, 0, 1, layout.page_lines, 200]
+  sizes = [70, 0, 1, page_lines, 200]
   files = List.filled_by(5, n => SourceFile { path: "f{n}", lines: sizes[n] })
   tests = catalog_of(0, 3).tests
-  band = rng.bytes(layout.band_bytes(sizes.sum()))
-  save_pages(Catalog { files, tests }, band.chunks(layout.page_bytes).map(page => copy page))
+  band = rng.bytes(band_bytes(sizes.sum()))
+  save_pages(Catalog { files, tests }, band.chunks(page_bytes).map(page => copy page))
 
   wanted: List<Size> = each([0, 1, 2, 3, 4], [2, 4])
   var expected = List<(Int, Int, Int)>(), found = List<(Int, Int, Int)>()
@@ -89,7 +99,8 @@ test "a band's rows have the bits of its blocks, for the files that are asked fo
     }
   }
 
-  slab = open("map").read_rows(0, wanted)
+  map = map_file.open("map")
+  slab = map.read(map.parts(1, _ => true)[0], file => wanted.has(file))
   slab.each_segment(slab.pages[0], 3, 5, (lane, segment) => {
     segment.each_row(
       slab.bytes,

@@ -4,36 +4,46 @@
 //   test 90s cold start       a test and its running time
 //   ran 1-10,15 src/brake.c   lines that the test above ran
 import io
-import masks
-import ./blocks { bit_run, block_bytes, block_lines, block_tests }
-import ./layout
-import ./dense_map { Catalog, DenseMap, Test }
+import ./dense_map { Test }
+import ./map_file { BandSize, Contents, MapFile }
+import ./pages { Coverage, CoverageBuilder, Slab, band_tests }
+import ./runs
 import ./sources { SourceFile, Sources }
 import ./spans { Span }
 import ./syntax { Entry }
+
+// A band is held in memory to be packed or shown, so it ends early once its rows have this size.
+const band_bytes = 4 << 20
+const slab_bytes = 128 << 10
 
 // Turns a listing into pages, keeping one band in memory.
 pub type Packer {
   sources: Sources = Sources(),
   tests: List<Test> = [],
   test_names: Set<Text> = Set(),
-  band: List<u8> = [],
+  band_sizes: List<BandSize> = [],
+  band: List<Coverage> = [],
+  current: CoverageBuilder = CoverageBuilder(),
 }
 
 pub fn Packer.new() -> Packer { Packer {} }
 
-pub fn Packer.add(edit self, entry: Entry, add_page: fn([u8]) fails io.Error) {
+pub fn Packer.add(edit self, entry: Entry, add_slab: fn(Size, Slab) fails io.Error) {
   match entry.keyword {
     "file" => @add_file(entry)
-    "test" => @add_test(entry, add_page)
+    "test" => @add_test(entry, add_slab)
     "ran" => @add_lines(entry)
     else => fail entry.mistake("expected file, test or ran, but found {entry.keyword}")
   }
 }
 
-pub fn Packer.finish(edit self, add_page: fn([u8]) fails io.Error) -> Catalog {
-  @write_band(add_page)
-  Catalog { files: @sources.files, tests: @tests }
+pub fn Packer.finish(edit self, add_slab: fn(Size, Slab) fails io.Error) -> Contents {
+  if not @tests.is_empty() {
+    @band.push(@current.finish())
+    @write_band(add_slab)
+  }
+
+  Contents { files: @sources.files, tests: @tests, band_sizes: @band_sizes }
 }
 
 fn Packer.add_file(edit self, entry: Entry) {
@@ -45,15 +55,15 @@ fn Packer.add_file(edit self, entry: Entry) {
   @sources.add(file) catch refusal { fail entry.mistake(refusal.text()) }
 }
 
-fn Packer.add_test(edit self, entry: Entry, add_page: fn([u8]) fails io.Error) {
+fn Packer.add_test(edit self, entry: Entry, add_slab: fn(Size, Slab) fails io.Error) {
   added = Test { name: entry.new_name(), time: entry.run_time() }
   if not @test_names.add(added.name) {
     fail entry.mistake("there's already a test named {added.name}")
   }
 
-  if @tests.size % block_tests == 0 {
-    @write_band(add_page)
-    @band.grow_to(layout.band_bytes(@sources.total_lines), 0)
+  if not @tests.is_empty() { @band.push(@current.finish()) }
+  if @band.size == band_tests or @band.sum(coverage => coverage.size()) >= band_bytes {
+    @write_band(add_slab)
   }
 
   @tests.push(added)
@@ -62,80 +72,56 @@ fn Packer.add_test(edit self, entry: Entry, add_page: fn([u8]) fails io.Error) {
 fn Packer.add_lines(edit self, entry: Entry) {
   if @tests.is_empty() { fail entry.mistake("`ran` has to come after a test") }
   file = @sources.find(entry.name) else fail entry.mistake("there's no file named {entry.name}")
-  whole = @sources.span(file)
-  lane = (@tests.size - 1) % block_tests
+  lines = @sources.files[file].lines
+  var loose = List<u32>()
   entry.each_span(span => {
-    if span.end > whole.size() {
-      fail entry.mistake("{entry.name} has no line {span.end}, since it has {whole.size()}")
+    if span.end > lines {
+      fail entry.mistake("{entry.name} has no line {span.end}, since it has {lines}")
     }
 
-    span.shifted(whole.start).each_block((block, first, count) => {
-      at = block * block_bytes + 8 * lane
-      @band.store_le64(at, @band.load_le64(at) | bit_run(first, count))
-    })
+    loose.extend([u32(span.start), u32(span.end)])
   })
+
+  @current.add(file, runs.united(loose))
 }
 
-// The band is empty until the first test.
-fn Packer.write_band(edit self, add_page: fn([u8]) fails io.Error) {
-  for page in @band.chunks(layout.page_bytes) { add_page(page) }
+fn Packer.write_band(edit self, add_slab: fn(Size, Slab) fails io.Error) {
+  pages.each_slab(@band, slab_bytes, slab => add_slab(@band_sizes.size, slab))
+  @band_sizes.push(@band.size)
   @band.clear()
 }
 
 // Writes the listing that packs into this map.
-pub fn show(map: DenseMap, print: fn([u8]) fails io.Error) {
-  for file in map.sources.files { print("file {file.lines} {file.path}\n") }
-  for band in 0..map.band_count() {
-    rows = read_rows(map, band)
-    for lane, shown in map.tests[band * block_tests..].first_items(block_tests) {
+pub fn show(map: MapFile, print: fn([u8]) fails io.Error) {
+  files = map.sources.files
+  for file in files { print("file {file.lines} {file.path}\n") }
+  parts = map.parts(slab_bytes, _ => true)
+  var first_test: Size = 0
+  for number, band in map.bands {
+    var texts = List<Text>.filled(band.tests, "")
+    for part in parts.filter(part => part.band == number) {
+      slab = map.read(part, _ => true)
+      for page in slab.pages {
+        slab.each_segment(page, band.tests, files.size, (lane, segment) => {
+          segment.each_row(slab.bytes, (file, _, row) => {
+            var separator = "ran "
+            row.each_run(slab.bytes, files[file].lines, (start, end) => {
+              texts[lane].add("{separator}{Span { start, end }}")
+              separator = ","
+            })
+
+            texts[lane].add(" {files[file].path}\n")
+          })
+        })
+      }
+    }
+
+    for lane, text in texts {
+      shown = map.tests[first_test + lane]
       print("test {shown.time} {shown.name}\n")
-      print(lines_ran(rows[lane], map.sources))
-    }
-  }
-}
-
-// Returns a row of words for each test of a band.
-fn read_rows(map: DenseMap, band: Size) -> List<List<u64>> {
-  var rows = List.filled(block_tests, List<u64>()), buffer = List<u8>()
-  for page in 0..layout.page_count(map.sources.total_lines) {
-    map.read_page(band, page, edit buffer)
-    for lane in 0..block_tests {
-      for at in 8 * lane..buffer.size by block_bytes { rows[lane].push(buffer.load_le64(at)) }
-    }
-  }
-
-  rows
-}
-
-// Returns a `ran` line for each file in which the row has a bit.
-fn lines_ran(row: [u64], sources: Sources) -> Text {
-  var text = "", start = find_bit(row, true, 0, sources.total_lines)
-  while start < sources.total_lines {
-    file = sources.file_at(start)
-    whole = sources.span(file)
-    var separator = "ran "
-    while start < whole.end {
-      end = find_bit(row, false, start, whole.end)
-      text.add("{separator}{Span { start, end }.shifted(-whole.start)}")
-      separator = ","
-      start = find_bit(row, true, end, sources.total_lines)
+      print(text)
     }
 
-    text.add(" {sources.files[file].path}\n")
+    first_test += band.tests
   }
-
-  text
-}
-
-// Returns the first position from `start` on whose bit is as wanted, or `end` if none comes before.
-fn find_bit(row: [u64], is_set: Bool, start: Size, end: Size) -> Size {
-  var at = start
-  while at < end {
-    word = if is_set { row[at / block_lines] } else { ~row[at / block_lines] }
-    rest = word >> (at % block_lines)
-    if rest != 0 { return min(at + masks.first_set_bit(rest), end) }
-    at += block_lines - at % block_lines
-  }
-
-  end
 }

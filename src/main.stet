@@ -5,10 +5,11 @@ import system
 import ./carry
 import ./edits { EditList, Revision }
 import ./listing
-import ./dense_map { Damage, DenseMap }
+import ./map_file { MapFile }
+import ./relay
+import ./damage { Damage }
 import ./report { report }
 import ./syntax { Entry, Mistake, RunTime }
-import ./touch
 
 // Carries recorded test coverage across source edits, and picks tests for the changed lines.
 type Command =
@@ -62,21 +63,21 @@ fn refuse_overwriting(input: cli.File, out: cli.File) {
 
 fn pack(listing_file: cli.File, out: cli.File) {
   refuse_overwriting(listing_file, out)
-  blaming_text(listing_file, () => dense_map.save(out.path(), add_page => {
+  blaming_text(listing_file, () => map_file.save(out.path(), add_slab => {
     var packer = listing.Packer()
-    read_entries(listing_file, entry => packer.add(entry, add_page))
-    packer.finish(add_page)
+    read_entries(listing_file, entry => packer.add(entry, add_slab))
+    packer.finish(add_slab)
   }))
 }
 
 fn show(file: cli.File) {
   blaming_map(file, () => {
-    map = dense_map.open(file.path())
+    map = map_file.open(file.path())
     io.with_stdout(print => listing.show(map, print))
   })
 }
 
-fn read_revision(map: DenseMap, file: cli.File) -> Revision {
+fn read_revision(map: MapFile, file: cli.File) -> Revision {
   blaming_text(file, () => {
     var list = EditList(map.sources)
     read_entries(file, entry => list.add(entry))
@@ -86,14 +87,15 @@ fn read_revision(map: DenseMap, file: cli.File) -> Revision {
 
 fn carry_map(file: cli.File, edits_file: cli.File, options: CarryOptions) {
   blaming_map(file, () => {
-    map = dense_map.open(file.path())
+    map = map_file.open(file.path())
     revision = read_revision(map, edits_file)
-    text = report(map.tests, touch.areas_by_test(map, revision), revision, options.budget)
     if options.out is some(out) {
       refuse_overwriting(file, out)
       refuse_overwriting(edits_file, out)
-      dense_map.save(out.path(), add_page => carry.carry(map, revision, add_page))
     }
+
+    touched = carry.carry(map, revision, options.out?.path())
+    text = report(map.tests, touched, revision, options.budget)
 
     // This comes last, so that a run that fails prints no selection.
     io.with_stdout(print => print(text))
@@ -114,6 +116,7 @@ fn main() -> u8 {
     return match failure {
       BadInput(bad) => io.report(1, "covmap: {system.unquoted_line(bad.message)}")
       OutputIsInput(_) => cli.report(cli.invalid("covmap", "--out can't be one of the inputs"))
+      relay.Stopped(_) => io.report(2, "covmap: the work was stopped")
       io.Error(e) => io.report(2, "covmap: {e}")
     }
   }

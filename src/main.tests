@@ -1,4 +1,5 @@
 // These tests run the real main on a simulated machine.
+import ./first_format
 import ./model
 import server/scenarios {
   CommandResult, check_all_or_nothing, check_concurrent, read_file, read_file_bytes, run_command,
@@ -130,15 +131,23 @@ test "surviving lines keep their bits, and new lines have none" with scenarios {
   })
 }
 
-// Packs and carries a made-up project, and compares what comes out with the plain version.
+// Packs and carries a made-up project, and compares what comes out with the plain version. It does
+// the same with a map in the first format.
 fn check_against_model(project: model.Project, budget: Int) {
+  listed = CommandResult { stdout: project.listing() }
+  reported = CommandResult { stdout: project.report(budget) }
+  carried = CommandResult { stdout: project.carried().listing() }
   scenarios.run(main, autostart: false, () => {
-    write_file("listing", project.listing())
+    write_file("listing", listed.stdout)
     write_file("edits", project.edit_list())
+    write_file("first", first_format.map_of(project))
     expect run_command("pack listing -o map") == CommandResult {}
-    expect run_command("carry map edits -b {budget}s -o new")
-      == CommandResult { stdout: project.report(budget) }
-    expect run_command("show new") == CommandResult { stdout: project.carried().listing() }
+    for map in ["map", "first"] {
+      expect run_command("show {map}") == listed
+      expect run_command("carry {map} edits -b {budget}s") == reported
+      expect run_command("carry {map} edits -b {budget}s -o new") == reported
+      expect run_command("show new") == carried
+    }
   })
 }
 
@@ -149,14 +158,41 @@ test "a small project matches the plain version" (seed: u32) with scenarios {
   )
 }
 
-test "a project of several bands matches the plain version" (seed: u32) with scenarios {
+test "a project of several batches matches the plain version" (seed: u32) with scenarios {
   check_against_model(
     model.random_project(seed, max_file_lines: 40, tests: 63 + Int(seed % 70)),
     Int(seed % 23),
   )
 }
 
-test "a project of several pages matches the plain version" with scenarios {
+test "a project of several bands matches the plain version" with scenarios {
+  check_against_model(
+    model.random_project(each(0..3), max_file_lines: 40, tests: each(256, 513)),
+    9,
+  )
+}
+
+test "a project of several groups matches the plain version" with scenarios {
+  set_time_limit(120s)
+  check_against_model(
+    model.random_project(each(0..8), max_file_lines: 20, tests: 5, max_files: 100),
+    9,
+  )
+}
+
+const first_format_map: [u8] = embed "../example/first-format.map"
+const example_listing: [u8] = embed "../example/coverage.txt"
+
+test "a map that the first version saved still opens" with scenarios {
+  with_tool(() => {
+    write_file("first", first_format_map)
+    write_file("listing", example_listing)
+    expect run_command("pack listing -o map") == CommandResult {}
+    expect run_command("show first") == run_command("show map")
+  })
+}
+
+test "a project of long files matches the plain version" with scenarios {
   set_time_limit(120s)
   check_against_model(model.random_project(each(0..4), max_file_lines: 40_000, tests: 2), 20)
 }

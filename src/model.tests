@@ -166,9 +166,14 @@ fn run_text(first: Int, last: Int) -> Text {
   if first == last { "{first}" } else { "{first}-{last}" }
 }
 
-pub fn random_project(seed: Int, max_file_lines: Size, tests: Size) -> Project {
+pub fn random_project(
+  seed: Int,
+  max_file_lines: Size,
+  tests: Size,
+  max_files: Size = 4,
+) -> Project {
   var rng = random.new(seed), files = List<File>()
-  for n in 0..rng.between(1, 4) {
+  for n in 0..rng.between(1, max_files) {
     files.push(random_file(edit rng, "old{n}.c", max_file_lines))
   }
 

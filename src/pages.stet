@@ -11,7 +11,8 @@
 import crc
 import leb128
 import masks
-import ./runs { BadRow, Row }
+import ./damage { Damage }
+import ./runs { Row }
 import ./spans { max_lines }
 
 pub const band_tests = 256
@@ -23,7 +24,7 @@ pub type Lane = Int where 0 <= it < band_tests
 pub data Segment { group: Size, files: u32, start: Size, end: Size }
 
 // Calls `visit` with each row's file, where the row starts, and its head.
-pub inline fn Segment.each_row<E>(self, bytes: [u8], visit: fn(Size, Size, Row) fails E | BadRow) {
+pub inline fn Segment.each_row<E>(self, bytes: [u8], visit: fn(Size, Size, Row) fails E | Damage) {
   var at = @start, files = u64(@files)
   while files != 0 {
     row = Row.at(bytes, at, @end)
@@ -32,17 +33,21 @@ pub inline fn Segment.each_row<E>(self, bytes: [u8], visit: fn(Size, Size, Row) 
     files = masks.clear_first_set_bit(files)
   }
 
-  if at != @end { fail BadRow {} }
+  if at != @end { fail Damage.bad_rows }
 }
 
 // Returns a file's bit in its group's segments.
 pub fn file_bit(file: Size) -> u32 { u32(1) << (file % group_files) }
 
-// A page, which is in its slab's bytes from `start` up to `end`.
+// A page, which is in its slab or its file from `start` up to `end`.
 pub data Page { group: Size, start: Size, end: Size, checksum: u32 }
+
+pub fn Page.size(self) -> Size { @end - @start }
 
 // Some pages of one band, in order and end to end, and then `runs.padding`.
 pub data Slab { pages: List<Page>, bytes: List<u8> }
+
+pub fn Slab.size(self) -> Size { @pages.last()?.end else 0 }
 
 pub fn checksum(page: [u8]) -> u32 { crc.crc32c(0, page) }
 
@@ -53,18 +58,18 @@ pub inline fn Slab.each_segment<E>(
   page: Page,
   tests: Size,
   files: Size,
-  visit: fn(Lane, Segment) fails E | BadRow,
+  visit: fn(Lane, Segment) fails E | Damage,
 ) {
   bytes = @bytes[..page.end]
   files_in_group = min(files - page.group * group_files, group_files)
   var at: Int = page.start, first_free_lane = 0
   while at < bytes.size {
     lane = Int(bytes[at])
-    ran = bytes.le32(at + 1) else fail BadRow {}
+    ran = bytes.le32(at + 1) else fail Damage.bad_rows
     at += 5
-    size = leb128.read(bytes, edit at) else fail BadRow {}
-    if not first_free_lane <= lane < tests { fail BadRow {} }
-    if ran.bit_width() > files_in_group or size > u64(bytes.size - at) { fail BadRow {} }
+    size = leb128.read(bytes, edit at) else fail Damage.bad_rows
+    if not first_free_lane <= lane < tests { fail Damage.bad_rows }
+    if ran.bit_width() > files_in_group or size > u64(bytes.size - at) { fail Damage.bad_rows }
     visit(lane, Segment { group: page.group, files: ran, start: at, end: at + Int(size) })
     at += Int(size)
     first_free_lane = lane + 1
@@ -88,6 +93,13 @@ pub inline fn SlabBuilder.add_head(edit self, lane: Lane, files: u32, size: Size
 
 // Adds rows, or whole segments.
 pub inline fn SlabBuilder.add(edit self, bytes: [u8]) { @bytes.extend(bytes) }
+
+// Adds a whole page of another slab, whose checksum still holds.
+pub fn SlabBuilder.copy_page(edit self, slab: Slab, page: Page) {
+  @bytes.extend(slab.bytes[page.start..page.end])
+  @pages.push(Page { ..page, start: @page_start, end: @bytes.size })
+  @page_start = @bytes.size
+}
 
 // Makes a page of what was added since the last one, if anything was.
 pub fn SlabBuilder.end_page(edit self, group: Size) {

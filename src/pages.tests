@@ -72,5 +72,5 @@ test "a page is refused if its segments don't fit its band, its group or their r
     [1, 4, 0],
   )
 
-  expect bits_in(slab_of(page), tests: 2, files: 3) fails BadRow {}
+  expect bits_in(slab_of(page), tests: 2, files: 3) fails Damage.bad_rows
 }

@@ -26,15 +26,31 @@ pub fn new<R: Owned>(jobs: Size, ahead: Size) -> Relay<R> {
   Relay { jobs, slots: List.filled_by(ahead, _ => none), has_room: Notify(), has_result: Notify() }
 }
 
-// Calls `consume`, which has to call `each_result`, and `produce` on each core, which has to call
-// `each_job`.
-pub fn run<R: Owned, E: Copy>(
+// Calls `produce` on each core, and returns what `consume` does. The first has to call `each_job`,
+// and the second `each_result`.
+pub fn run<R: Owned, T: Copy + Owned, E: Copy>(
   relay: port Relay<R>,
   produce: concurrent fn() fails E,
-  consume: concurrent fn() fails E,
-) {
+  consume: concurrent fn() -> T fails E,
+) -> T {
   workers = min(min(cores.count(), cores.most_threads), relay.job_count())
-  cores.each(workers + 1, core => if core == 0 { consume() } else { produce() })
+  with Answer<T> = Kept<T> { value: none } {
+    cores.each(workers + 1, core => if core == 0 { Answer<T>.put(consume()) } else { produce() })
+    Answer<T>.collect() else panic("`consume` has returned")
+  }
+}
+
+port Answer<T: Owned> {
+  put(take value: T)
+  collect() -> T?
+}
+
+locked type Kept<T: Owned> { value: T? }
+
+Kept<T: Owned> is Answer<T> {
+  fn put(edit self, take value: T) { @value = value }
+
+  fn collect(edit self) -> T? { @value.take() }
 }
 
 pub fn each_job<R: Owned, E>(relay: port Relay<R>, work: fn(Size) -> R fails E) {

@@ -10,13 +10,11 @@
 //
 // Each gap and length is stored less 1, as if there were an edge at -1.
 import leb128
+import ./damage { Damage }
 import ./spans { Lines, Span }
 
 // Rows are read a word at a time, so this many bytes have to follow the last one.
 pub const padding = 8
-
-// The bytes that were to hold a row don't.
-pub data BadRow {}
 
 type Code = Int where 0 <= it < 16
 type Width = Int where 0 <= it <= 32
@@ -77,11 +75,11 @@ pub inline fn Row.at(bytes: [u8], at: Size, limit: Size) -> Row {
   require limit + padding <= bytes.size
 
   var next: Int = at
-  count = leb128.read(bytes, edit next) else fail BadRow {}
-  if next >= limit or not 1 <= count <= 1 << 31 { fail BadRow {} }
+  count = leb128.read(bytes, edit next) else fail Damage.bad_rows
+  if next >= limit or not 1 <= count <= 1 << 31 { fail Damage.bad_rows }
   (gap_width, length_width) = (width_of(bytes[next] % 16), width_of(bytes[next] / 16))
   end = next + 1 + (Int(count) * (gap_width + length_width) + 7) / 8
-  if end > limit { fail BadRow {} }
+  if end > limit { fail Damage.bad_rows }
   Row { count: Int(count), gap_width, length_width, start: next + 1, end }
 }
 
@@ -94,7 +92,7 @@ pub inline fn Row.each_run(self, bytes: [u8], lines: Lines, visit: fn(Lines, Lin
     word = bytes.load_le64(bit >> 3) >> (bit & 7)
     start = earliest + Int(word & gap_mask)
     end = start + 1 + Int((word >> @gap_width) & length_mask)
-    if end > lines { fail BadRow {} }
+    if end > lines { fail Damage.bad_rows }
     visit(start, end)
     earliest = end + 1
     bit += width

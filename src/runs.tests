@@ -42,16 +42,16 @@ test "the longest gaps and runs read back" {
 }
 
 test "a row that's cut short, has no runs or passes the file's end is refused" {
-  expect read_back(stored([5, 8, 9, 10])[..each(0..4)]) fails BadRow {}
-  expect read_back([0, 0]) fails BadRow {}
-  expect read_back(stored([5, 8]), lines: 7) fails BadRow {}
+  expect read_back(stored([5, 8, 9, 10])[..each(0..4)]) fails Damage.bad_rows
+  expect read_back([0, 0]) fails Damage.bad_rows
+  expect read_back(stored([5, 8]), lines: 7) fails Damage.bad_rows
   expect read_back(stored([5, 8]), lines: 8) == [5, 8]
 }
 
 test "any bytes are refused, or give edges that rise" (bytes: List<u8>) {
   padded = concat([bytes, [u8(0); padding]])
   var edges = List<u32>()
-  Row.at(padded, 0, bytes.size).add_edges(padded, 1000, edit edges) catch BadRow(_) { return }
+  Row.at(padded, 0, bytes.size).add_edges(padded, 1000, edit edges) catch Damage(_) { return }
   for n in 1..edges.size { expect edges[n - 1] < edges[n] <= 1000 }
 }
 

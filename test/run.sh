@@ -34,7 +34,7 @@ ln -s old.map link.map
 expect_exit 2 "$PROGRAM" carry old.map edits --budget 1s --out link.map
 expect_text err "can't be one of the inputs"
 
-head -c 300 old.map > cut.map
+head -c 30 old.map > cut.map
 expect_exit 1 "$PROGRAM" carry cut.map edits --budget 1s
 expect_text err 'the map is damaged'
 

@@ -1,7 +1,6 @@
 import system { FakeDisk }
 import ./edits { EditList }
 import ./listing { Packer }
-import ./dense_map
 import ./model
 import ./syntax { Entry }
 
@@ -15,16 +14,16 @@ fn each_entry<E>(text: Str, visit: fn(Entry) fails E) {
 
 // Returns the areas that each test touches.
 fn touched(listing: Str, edit_list: Str) -> List<List<Size>> {
-  dense_map.save("map", add_page => {
+  map_file.save("map", add_slab => {
     var packer = Packer()
-    each_entry(listing, entry => packer.add(entry, add_page))
-    packer.finish(add_page)
+    each_entry(listing, entry => packer.add(entry, add_slab))
+    packer.finish(add_slab)
   })
 
-  map = dense_map.open("map")
+  map = map_file.open("map")
   var list = EditList(map.sources)
   each_entry(edit_list, entry => list.add(entry))
-  areas_by_test(map, list.finish()).map(areas => areas.list())
+  carry(map, list.finish(), none).map(areas => areas.list())
 }
 
 const two_files = """

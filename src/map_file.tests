@@ -1,0 +1,89 @@
+import random
+import system { FakeDisk }
+import ./pages { SlabBuilder }
+
+with Fs, Disk, FileInfo, FileControl = FakeDisk.new()
+
+fn contents_of(files: Size, take band_sizes: List<BandSize>) -> Contents {
+  Contents {
+    files: List.filled_by(files, n => SourceFile { path: "f{n}", lines: n }),
+    tests: List.filled_by(band_sizes.sum(size => Int(size)), n => Test { name: "t{n}", time: 1s }),
+    band_sizes,
+  }
+}
+
+data Stored { band: Size, group: Size, bytes: List<u8> }
+
+fn save_pages(contents: Contents, stored: [Stored]) {
+  save("map", add_slab => {
+    for page in stored {
+      var builder = SlabBuilder(0)
+      builder.add(page.bytes)
+      builder.end_page(page.group)
+      add_slab(page.band, builder.finish())
+    }
+
+    contents
+  })
+}
+
+fn read_pages(part_bytes: Size = 100, skipped_group: Int = -1) -> List<Stored> {
+  map = open("map")
+  map.parts(part_bytes, group => group != skipped_group).flat_map(part => {
+    slab = map.read(part, _ => true)
+    slab.pages.map(page => {
+      Stored { band: part.band, group: page.group, bytes: slab.bytes[page.start..page.end] }
+    })
+  })
+}
+
+test "the wanted pages read back, in parts of any size, past a band that has none" {
+  var rng = random.new(1)
+  contents = contents_of(100, [256, 1, 3, 1])
+  stored = [(0, 0), (0, 1), (0, 3), (2, 1)].map(((band, group)) => {
+    Stored { band, group, bytes: rng.bytes(rng.between(1, 60)) }
+  })
+
+  save_pages(contents, stored)
+  skipped = each(-1, 0, 1)
+  expect read_pages(each(0, 70, 999), skipped) == stored.filter(page => page.group != skipped)
+  expect open("map").tests == contents.tests
+  expect open("map").sources.files == contents.files
+}
+
+fn page_at(band: Size, group: Size) -> Stored { Stored { band, group, bytes: [u8(band), 5, 5] } }
+
+test "a change to any byte is noticed, and so is a cut at any byte" {
+  save_pages(contents_of(3, [1]), [page_at(0, 0)])
+  whole = io.read("map")
+  for at in 0..whole.size {
+    var changed = copy whole
+    changed[at] ^= 0x10
+    io.save("map", changed)
+    expect read_pages() fails Damage(_)
+    io.save("map", whole[..at])
+    expect read_pages() fails Damage(_)
+  }
+}
+
+test "pages that changed places, or a byte that went missing, are noticed" {
+  save_pages(contents_of(3, [1, 1]), [page_at(0, 0), page_at(1, 0)])
+  whole = io.read("map")
+  io.save("map", concat([whole[..8], whole[11..14], whole[8..11], whole[14..]]))
+  expect read_pages() fails Damage.bad_page
+  io.save("map", concat([whole[..8], whole[9..]]))
+  expect read_pages() fails Damage.wrong_size
+}
+
+test "an index has to match the pages and the tests, and name each file once" {
+  stored: List<Stored> = each([page_at(0, 1)], [page_at(0, 0), page_at(0, 0)])
+  save_pages(contents_of(32, [1]), stored)
+  expect read_pages() fails Damage.bad_catalog
+
+  save_pages(Contents { ..contents_of(3, [2]), band_sizes: [1] }, [])
+  expect read_pages() fails Damage.wrong_size
+
+  file = SourceFile { path: "a.c", lines: 1 }
+  save_pages(Contents { files: [file, file], tests: [], band_sizes: [] }, [])
+  expect read_pages() fails Damage.bad_catalog
+}
