@@ -46,14 +46,14 @@ pub fn carry(map: MapFile, revision: Revision, out: Path?) -> List<BitSet> {
 
 // Created files have no rows, and so need no plan. Nor does any file if there are no tests.
 fn plan_groups(map: MapFile, areas: [Area]) -> List<Group> {
-  files = map.sources.files
-  var groups = List.filled(files.size.ceil_div(group_files), Group {}), first: Size = 0
+  lines = map.sources.lines
+  var groups = List.filled(lines.size.ceil_div(group_files), Group {}), first: Size = 0
   for in_file in areas.chunks_by(area => area.file) {
     file = in_file[0].file
-    if file >= files.size or map.tests.is_empty() { break }
+    if file >= lines.size or map.tests.count() == 0 { break }
     edit group = groups[file / group_files]
     group.files |= file_bit(file)
-    group.plans.push(Plan(areas, first, first + in_file.size, files[file].lines))
+    group.plans.push(Plan(areas, first, first + in_file.size, lines[file]))
     first += in_file.size
   }
 
@@ -61,7 +61,7 @@ fn plan_groups(map: MapFile, areas: [Area]) -> List<Group> {
 }
 
 fn collect(map: MapFile, revision: Revision, out: Path?) -> List<BitSet> {
-  var words = List.filled(map.tests.size, List.filled(revision.areas.size.ceil_div(64), u64(0)))
+  var words = List.filled(map.tests.count(), List.filled(revision.areas.size.ceil_div(64), u64(0)))
   if out is some(path) {
     map_file.save(path, add_slab => {
       relay.each_result(Parts, carried => {
@@ -70,7 +70,8 @@ fn collect(map: MapFile, revision: Revision, out: Path?) -> List<BitSet> {
       })
 
       band_sizes = map.bands.map(band => band.tests)
-      Contents { files: revision.after.files, tests: map.tests, band_sizes }
+      paths = map.sources.paths.text + revision.created.text
+      Contents { paths, lines: revision.lines, tests: map.tests, band_sizes }
     })
   } else {
     relay.each_result(Parts, carried => add_touches(carried, edit words))
@@ -124,7 +125,7 @@ fn Worker.carry_part(
       continue
     }
 
-    @find_hits(slab, page, map.bands[part.band].tests, map.sources.files.size, group.files)
+    @find_hits(slab, page, map.bands[part.band].tests, map.sources.count(), group.files)
     @run_plans(slab.bytes, group, areas, edit carried.touches)
     if @saves { @rebuild(slab.bytes, page, edit builder) }
   }

@@ -16,7 +16,7 @@ import ./pages { CoverageBuilder, Slab }
 import ./runs
 import ./sources { SourceFile, Sources }
 import ./spans { Lines, Span }
-import ./syntax { Name, RunTime }
+import ./suite { Suite, Test }
 import ./damage { Damage }
 import ./trailer { signature_bytes }
 
@@ -27,7 +27,6 @@ const page_blocks = 256
 const page_bytes = page_blocks * block_bytes
 const checksum_bytes = 4
 
-pub data Test { name: Name, time: RunTime }
 data Catalog { files: List<SourceFile>, tests: List<Test> }
 
 Catalog is Bytes { is_saved = true }
@@ -40,13 +39,23 @@ fn stored_band_bytes(lines: Lines) -> Size {
   band_bytes(lines) + page_count(lines) * checksum_bytes
 }
 
-pub fn read_catalog(file: io.File) -> (Sources, List<Test>) {
+// Where each file's lines are, and how many lines and tests there are in all.
+pub type Layout { pub readonly spans: List<Span>, lines: Lines, tests: Size }
+
+pub fn read_catalog(file: io.File) -> (Sources, Suite, Layout) {
   (encoded, pages_end) = trailer.read(file)
   Catalog { files, tests } = bytes.try_decode<Catalog>(encoded) else fail Damage.bad_catalog
   sources = Sources.of(files) catch _ { fail Damage.bad_catalog }
   size = tests.size.ceil_div(band_tests).checked_mul(stored_band_bytes(sources.total_lines))
   if size != pages_end - signature_bytes { fail Damage.wrong_size }
-  (sources, tests)
+
+  var layout = Layout { spans: [], lines: 0, tests: tests.size }
+  for count in sources.lines {
+    layout.spans.push(Span { start: layout.lines, end: layout.lines + count })
+    layout.lines += count
+  }
+
+  (sources, Suite.of(tests), layout)
 }
 
 // Reads one band of a map with this many lines, and keeps the page that it read last.
@@ -66,18 +75,12 @@ fn BandReader.load(edit self, file: io.File, page: Size) {
 }
 
 // Returns a band's rows for these files, which have to be in order.
-pub fn read_rows(
-  file: io.File,
-  sources: Sources,
-  all_tests: Size,
-  band: Size,
-  files: [Size],
-) -> Slab {
-  tests = min(all_tests - band * band_tests, band_tests)
+pub fn Layout.read_rows(self, file: io.File, band: Size, files: [Size]) -> Slab {
+  tests = min(@tests - band * band_tests, band_tests)
   var builders = List.filled(tests, CoverageBuilder()), rows = List.filled(tests, List<u32>())
-  var reader = BandReader { band, lines: sources.total_lines }
+  var reader = BandReader { band, lines: @lines }
   for index in files {
-    reader.add_edges(file, sources.span(index), edit rows)
+    reader.add_edges(file, @spans[index], edit rows)
     for lane, edit edges in rows {
       if not edges.is_empty() { builders[lane].add(index, edges) }
       edges.clear()

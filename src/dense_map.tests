@@ -46,8 +46,8 @@ test "a map of two bands and two pages reads back" {
   stored = [page_bytes, 512, page_bytes, 512].map(size => rng.bytes(size))
   save_pages(catalog, stored)
   expect read_pages() == stored
-  expect map_file.open("map").tests == catalog.tests
-  expect map_file.open("map").sources.files == catalog.files
+  expect map_file.open("map").tests == Suite.of(catalog.tests)
+  expect map_file.open("map").sources == Sources.of(catalog.files)
 }
 
 test "a change to any byte is noticed, and so is a cut at any byte" {

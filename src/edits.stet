@@ -5,39 +5,48 @@
 //   create 80 src/traction.c      a new file and its number of lines
 //
 // The entries describe one change together, so their order doesn't matter.
+import ./names { Names }
 import ./sources { Refusal, SourceFile, Sources }
-import ./spans { Lines, Span }
+import ./spans { Lines, Span, max_lines }
 import ./syntax { Entry, Mistake }
 
 // Removed and inserted lines with no surviving line between them. Each span counts from the start
 // of the file, in its own version. One of them may be empty, and then says where the other one is.
 pub data Area { file: Size, removed: Span, inserted: Span }
 
-// The source before and after the edits. A file has the same index in both, and a created file is
-// empty in `before`. The areas are in order.
-pub data Revision { before: Sources, after: Sources, areas: List<Area> }
+// The changed areas in order, and each file's number of lines after the edits. The files that were
+// created come after the recorded ones.
+pub data Revision { areas: List<Area>, lines: List<Lines>, created: Names }
+
+pub fn Revision.path(self, file: Size, recorded: Sources) -> Str {
+  if file < recorded.count() {
+    recorded.paths.get(file)
+  } else {
+    @created.get(file - recorded.count())
+  }
+}
 
 // A span, and the line of the edit list that named it.
 data Edit { span: Span, line_number: Size }
 
 data FileEdits { removed: List<Edit> = [], inserted: List<Edit> = [] }
 
-pub type EditList { before: Sources, by_file: List<FileEdits>, recorded_files: Size }
+// A created file is empty until its edits are made. `by_file` has only the files that were named.
+pub type EditList { recorded: read Sources, created: Sources, by_file: Map<Size, FileEdits> }
 
-pub fn EditList.new(take recorded: Sources) -> EditList {
-  count = recorded.files.size
-  EditList { before: recorded, by_file: List.filled(count, FileEdits {}), recorded_files: count }
+pub fn EditList.new(recorded: Sources) -> EditList {
+  EditList { recorded, created: Sources(), by_file: Map() }
 }
 
 pub fn EditList.add(edit self, entry: Entry) {
   match entry.keyword {
     "remove" => {
       file = @recorded_file(entry)
-      push_edits(entry, edit @by_file[file].removed)
+      push_edits(entry, edit @by_file.get_or_insert(file, FileEdits {}).removed)
     }
     "insert" => {
       file = @recorded_file(entry)
-      push_edits(entry, edit @by_file[file].inserted)
+      push_edits(entry, edit @by_file.get_or_insert(file, FileEdits {}).inserted)
     }
     "create" => @create(entry)
     else => fail entry.mistake("expected remove, insert or create, but found {entry.keyword}")
@@ -50,38 +59,47 @@ fn push_edits(entry: Entry, edit edits: List<Edit>) {
 
 // A misspelled path mustn't pass for a new file, or the real file's bits would stay unmoved.
 fn EditList.recorded_file(self, entry: Entry) -> Size {
-  if @before.find(entry.name) is some(file) and file < @recorded_files { return file }
-  fail entry.mistake("the map has no file named {entry.name}")
+  @recorded.find(entry.name) else fail entry.mistake("the map has no file named {entry.name}")
 }
 
 fn EditList.create(edit self, entry: Entry) {
   whole = Edit { span: Span { start: 0, end: entry.line_count() }, line_number: entry.line_number }
   file = SourceFile { path: entry.new_name(), lines: 0 }
-  @before.add(file) catch refusal { fail entry.mistake(refusal.text()) }
-  @by_file.push(FileEdits { inserted: if whole.span.is_empty() { [] } else { [whole] } })
+  if @recorded.find(file.path) is not none {
+    fail entry.mistake(Refusal.duplicate(file.path).text())
+  }
+
+  index = @recorded.count() + @created.count()
+  @created.add(file) catch refusal { fail entry.mistake(refusal.text()) }
+  if not whole.span.is_empty() { @by_file[index] = FileEdits { inserted: [whole] } }
 }
 
 pub fn EditList.finish(self) -> Revision {
-  var after = Sources(), areas = List<Area>()
-  for index, file in @before.files {
-    edits = @by_file[index]
-    removed = merged(edits.removed)
-    check_within(edits.removed, file.lines, "old")
-    inserted = merged(edits.inserted)
-    lines = file.lines - removed.sum(span => span.size()) + inserted.sum(span => span.size())
-    check_within(edits.inserted, lines, "new")
+  var lines = @recorded.lines + @created.lines, areas = List<Area>(), total = 0, counted: Size = 0
+  for file in @by_file.keys().sorted() {
+    total += lines[counted..file].sum(count => Int(count))
+    if total > max_lines { fail @too_many_lines() }
 
-    new_lines = Lines.of(lines) else fail @too_many_lines()
-    after.add(SourceFile { path: file.path, lines: new_lines }) catch _ { fail @too_many_lines() }
-    areas.extend(areas_of(index, removed, inserted))
+    edits = @by_file.get(file) else panic("it's one of the keys")
+    removed = merged(edits.removed)
+    check_within(edits.removed, lines[file], "old")
+    inserted = merged(edits.inserted)
+    count = lines[file] - removed.sum(span => span.size()) + inserted.sum(span => span.size())
+    check_within(edits.inserted, count, "new")
+
+    lines[file] = Lines.of(count) else fail @too_many_lines()
+    counted = file
+    add_areas(file, removed, inserted, edit areas)
   }
 
-  Revision { before: @before, after, areas }
+  if total + lines[counted..].sum(count => Int(count)) > max_lines { fail @too_many_lines() }
+  Revision { areas, lines, created: @created.paths }
 }
 
 // No one entry is at fault, so this blames the largest insertion.
 fn EditList.too_many_lines(self) -> Mistake {
-  largest = @by_file.flat_map(edits => edits.inserted).max_by(each => each.span.size())
+  in_order = @by_file.entry_list().sorted_by(entry => entry.key)
+  largest = in_order.flat_map(entry => entry.value.inserted).max_by(each => each.span.size())
   line_number = largest?.line_number else panic("only an insertion adds lines")
   Mistake { line_number, message: Refusal.too_many_lines.text() }
 }
@@ -114,8 +132,8 @@ fn merged(edits: [Edit]) -> List<Span> {
 }
 
 // Walks through both versions of a file in step, passing the surviving lines up to each next edit.
-fn areas_of(file: Size, removed: [Span], inserted: [Span]) -> List<Area> {
-  var areas = List<Area>(), old_at: Lines = 0, new_at: Lines = 0
+fn add_areas(file: Size, removed: [Span], inserted: [Span], edit areas: List<Area>) {
+  var old_at: Lines = 0, new_at: Lines = 0
   var removals: Size = 0, insertions: Size = 0
   while removals < removed.size or insertions < inserted.size {
     to_removal = removed.get(removals).map(span => span.start - old_at) else Int.max_value()
@@ -140,6 +158,4 @@ fn areas_of(file: Size, removed: [Span], inserted: [Span]) -> List<Area> {
     (old_at, new_at) = (area.removed.end, area.inserted.end)
     areas.push(area)
   }
-
-  areas
 }

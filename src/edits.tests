@@ -1,10 +1,9 @@
-// Applies an edit list to a.c, which has 10 lines, and b.c, which has 5.
-fn revise(text: Str) -> Revision {
-  var list = EditList(Sources.of([
-    SourceFile { path: "a.c", lines: 10 },
-    SourceFile { path: "b.c", lines: 5 },
-  ]))
+const recorded = [SourceFile { path: "a.c", lines: 10 }, SourceFile { path: "b.c", lines: 5 }]
 
+// Applies an edit list to those two files.
+fn revise(text: Str) -> Revision {
+  sources = Sources.of(recorded)
+  var list = EditList(sources)
   for index, line in text.lines() {
     if Entry.parse(line, index + 1) is some(entry) { list.add(entry) }
   }
@@ -39,8 +38,10 @@ test areas_in {
 }
 
 test "the new version has each file's new size" {
-  after = revise("remove 1-5 b.c\ncreate 3 c.c\ninsert 1-2 a.c\nremove 9 a.c").after
-  expect after.files.map(file => "{file.path} {file.lines}") == ["a.c 11", "b.c 0", "c.c 3"]
+  after = revise("remove 1-5 b.c\ncreate 3 c.c\ninsert 1-2 a.c\nremove 9 a.c")
+  sources = Sources.of(recorded)
+  expect List.filled_by(after.lines.size, file => "{after.path(file, sources)} {after.lines[file]}")
+    == ["a.c 11", "b.c 0", "c.c 3"]
 }
 
 test complaint {
@@ -48,6 +49,7 @@ test complaint {
   "insert 1 c.c"                        => "1: the map has no file named c.c"
   "create 1 c.c\ninsert 1 c.c"          => "2: the map has no file named c.c"
   "create 1 a.c"                        => "1: there's already a file named a.c"
+  "create 0 c.c\ncreate 1 c.c"          => "2: there's already a file named c.c"
   "remove 1 a.c\nremove 6 b.c"          => "2: the old file has no line 6, since it has 5"
   "insert 12 a.c"                       => "1: the new file has no line 12, since it has 11"
   "insert 11 a.c\nremove 1 a.c"         => "1: the new file has no line 11, since it has 10"

@@ -4,12 +4,12 @@
 //   test 90s cold start       a test and its running time
 //   ran 1-10,15 src/brake.c   lines that the test above ran
 import io
-import ./dense_map { Test }
 import ./map_file { BandSize, Contents, MapFile }
 import ./pages { Coverage, CoverageBuilder, Slab, band_tests }
 import ./runs
 import ./sources { SourceFile, Sources }
 import ./spans { Span }
+import ./suite { Suite, Test }
 import ./syntax { Entry }
 
 // A band is held in memory to be packed or shown, so it ends early once its rows have this size.
@@ -19,7 +19,7 @@ const slab_bytes = 128 << 10
 // Turns a listing into pages, keeping one band in memory.
 pub type Packer {
   sources: Sources = Sources(),
-  tests: List<Test> = [],
+  tests: Suite = Suite {},
   test_names: Set<Text> = Set(),
   band_sizes: List<BandSize> = [],
   band: List<Coverage> = [],
@@ -38,16 +38,21 @@ pub fn Packer.add(edit self, entry: Entry, add_slab: fn(Size, Slab) fails io.Err
 }
 
 pub fn Packer.finish(edit self, add_slab: fn(Size, Slab) fails io.Error) -> Contents {
-  if not @tests.is_empty() {
+  if @tests.count() > 0 {
     @band.push(@current.finish())
     @write_band(add_slab)
   }
 
-  Contents { files: @sources.files, tests: @tests, band_sizes: @band_sizes }
+  Contents {
+    paths: @sources.paths.text,
+    lines: @sources.lines,
+    tests: @tests,
+    band_sizes: @band_sizes,
+  }
 }
 
 fn Packer.add_file(edit self, entry: Entry) {
-  if not @tests.is_empty() {
+  if @tests.count() > 0 {
     fail entry.mistake("every file has to come before the first test")
   }
 
@@ -61,18 +66,18 @@ fn Packer.add_test(edit self, entry: Entry, add_slab: fn(Size, Slab) fails io.Er
     fail entry.mistake("there's already a test named {added.name}")
   }
 
-  if not @tests.is_empty() { @band.push(@current.finish()) }
+  if @tests.count() > 0 { @band.push(@current.finish()) }
   if @band.size == band_tests or @band.sum(coverage => coverage.size()) >= band_bytes {
     @write_band(add_slab)
   }
 
-  @tests.push(added)
+  @tests.add(added)
 }
 
 fn Packer.add_lines(edit self, entry: Entry) {
-  if @tests.is_empty() { fail entry.mistake("`ran` has to come after a test") }
+  if @tests.count() == 0 { fail entry.mistake("`ran` has to come after a test") }
   file = @sources.find(entry.name) else fail entry.mistake("there's no file named {entry.name}")
-  lines = @sources.files[file].lines
+  lines = @sources.lines[file]
   var loose = List<u32>()
   entry.each_span(span => {
     if span.end > lines {
@@ -93,8 +98,8 @@ fn Packer.write_band(edit self, add_slab: fn(Size, Slab) fails io.Error) {
 
 // Writes the listing that packs into this map.
 pub fn show(map: MapFile, print: fn([u8]) fails io.Error) {
-  files = map.sources.files
-  for file in files { print("file {file.lines} {file.path}\n") }
+  (paths, lines) = (map.sources.paths, map.sources.lines)
+  for file, count in lines { print("file {count} {paths.get(file)}\n") }
   parts = map.parts(slab_bytes, _ => true)
   var first_test: Size = 0
   for number, band in map.bands {
@@ -102,23 +107,23 @@ pub fn show(map: MapFile, print: fn([u8]) fails io.Error) {
     for part in parts.filter(part => part.band == number) {
       slab = map.read(part, _ => true)
       for page in slab.pages {
-        slab.each_segment(page, band.tests, files.size, (lane, segment) => {
+        slab.each_segment(page, band.tests, lines.size, (lane, segment) => {
           segment.each_row(slab.bytes, (file, _, row) => {
             var separator = "ran "
-            row.each_run(slab.bytes, files[file].lines, (start, end) => {
+            row.each_run(slab.bytes, lines[file], (start, end) => {
               texts[lane].add("{separator}{Span { start, end }}")
               separator = ","
             })
 
-            texts[lane].add(" {files[file].path}\n")
+            texts[lane].add(" {paths.get(file)}\n")
           })
         })
       }
     }
 
     for lane, text in texts {
-      shown = map.tests[first_test + lane]
-      print("test {shown.time} {shown.name}\n")
+      shown = first_test + lane
+      print("test {map.tests.times[shown]} {map.tests.names.get(shown)}\n")
       print(text)
     }
 

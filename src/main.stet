@@ -95,7 +95,7 @@ fn carry_map(file: cli.File, edits_file: cli.File, options: CarryOptions) {
     }
 
     touched = carry.carry(map, revision, options.out?.path())
-    text = report(map.tests, touched, revision, options.budget)
+    text = report(map.sources, map.tests, touched, revision, options.budget)
 
     // This comes last, so that a run that fails prints no selection.
     io.with_stdout(print => print(text))

@@ -8,10 +8,14 @@
 // first format (dense_map.stet) is read as if it were in this one.
 import bytes { Bytes }
 import io
-import ./dense_map { Test }
+import ./dense_map
+import ./names { Names }
 import ./pages { Page, Slab, band_tests, group_files }
 import ./runs
-import ./sources { SourceFile, Sources }
+import ./sources { Refusal, Sources }
+import ./spans { Lines }
+import ./suite { Suite }
+import ./syntax { RunTime }
 import ./damage { Damage }
 import ./trailer { signature_bytes }
 
@@ -22,12 +26,19 @@ pub type BandSize = Int where 1 <= it <= band_tests
 // A page's `start` and `end` are offsets in the file.
 pub data Band { tests: BandSize, pages: List<Page> }
 
-data Index { files: List<SourceFile>, tests: List<Test>, bands: List<Band> }
+// The files and the tests are stored as columns, which load far faster than records do.
+data Index {
+  paths: Text,
+  lines: List<Lines>,
+  test_names: Text,
+  times: List<RunTime>,
+  bands: List<Band>,
+}
 
 Index is Bytes { is_saved = true }
 
 // What a map has besides its pages.
-pub data Contents { files: List<SourceFile>, tests: List<Test>, band_sizes: List<BandSize> }
+pub data Contents { paths: Text, lines: List<Lines>, tests: Suite, band_sizes: List<BandSize> }
 
 // Saves a map, all or nothing. `fill` passes each slab, with its band's number, to the function
 // that it's given.
@@ -51,17 +62,19 @@ pub fn save<E>(path: Path, fill: fn(fn(Size, Slab) fails io.Error) -> Contents f
       bands.push(Band { tests: contents.band_sizes[n], pages: saved })
     }
 
-    trailer.write(bytes.encode(Index { files: contents.files, tests: contents.tests, bands }), add)
+    Contents { paths, lines, tests, .. } = take contents
+    index = Index { paths, lines, test_names: tests.names.text, times: tests.times, bands }
+    trailer.write(bytes.encode(index), add)
   })
 }
 
 // An open map. Its pages are read and checked as they're asked for.
 pub type MapFile {
   pub readonly sources: Sources,
-  pub readonly tests: List<Test>,
+  pub readonly tests: Suite,
   pub readonly bands: List<Band>,
   file: io.File,
-  is_dense: Bool,
+  dense: dense_map.Layout?,
 }
 
 pub fn open(path: Path) -> MapFile {
@@ -71,10 +84,21 @@ pub fn open(path: Path) -> MapFile {
   if start != signature.bytes { fail Damage.not_a_map }
 
   (encoded, pages_end) = trailer.read(file)
-  Index { files, tests, bands } = bytes.try_decode<Index>(encoded) else fail Damage.bad_catalog
-  sources = Sources.of(files) catch _ { fail Damage.bad_catalog }
-  check_bands(bands, files.size, tests.size, pages_end)
-  MapFile { sources, tests, bands, file, is_dense: false }
+  Index { paths, lines, test_names, times, bands } =
+    bytes.try_decode<Index>(encoded) else fail Damage.bad_catalog
+  sources = Sources.of_columns(names_of(paths, lines.size), lines) catch Refusal(_) {
+    fail Damage.bad_catalog
+  }
+
+  tests = Suite { names: names_of(test_names, times.size), times }
+  check_bands(bands, sources.count(), tests.count(), pages_end)
+  MapFile { sources, tests, bands, file, dense: none }
+}
+
+fn names_of(take text: Text, count: Size) -> Names {
+  names = Names.parse(text) else fail Damage.bad_catalog
+  if names.count() != count { fail Damage.bad_catalog }
+  names
 }
 
 // The bands have to hold every test, and their pages have to fill the file.
@@ -94,21 +118,22 @@ fn check_bands(bands: [Band], files: Size, tests: Size, pages_end: Size) {
 
 // Any group with lines may have a page, whose size is guessed as a byte for each line.
 fn open_dense(take file: io.File) -> MapFile {
-  (sources, tests) = dense_map.read_catalog(file)
+  (sources, tests, layout) = dense_map.read_catalog(file)
   var guesses = List<Page>()
-  for group in 0..sources.files.size.ceil_div(group_files) {
+  for group in 0..sources.count().ceil_div(group_files) {
     members = files_in(group, sources)
-    (start, end) = (sources.span(members[0]).start, sources.span(members[members.size - 1]).end)
+    (start, end) = (layout.spans[members[0]].start, layout.spans[members[members.size - 1]].end)
     if start < end { guesses.push(Page { group, start, end, checksum: 0 }) }
   }
 
-  bands = tests.chunks(dense_map.band_tests).map(band => Band { tests: band.size, pages: guesses })
-  MapFile { sources, tests, bands, file, is_dense: true }
+  bands =
+    tests.times.chunks(dense_map.band_tests).map(band => Band { tests: band.size, pages: guesses })
+  MapFile { sources, tests, bands, file, dense: layout }
 }
 
 fn files_in(group: Size, sources: Sources) -> List<Size> {
   first = group * group_files
-  List.filled_by(min(sources.files.size - first, group_files), n => first + n)
+  List.filled_by(min(sources.count() - first, group_files), n => first + n)
 }
 
 // Some pages of a band, to be read together.
@@ -138,9 +163,9 @@ pub fn MapFile.parts(self, bytes: Size, is_wanted: fn(Size) -> Bool) -> List<Par
 
 // Reads and checks a part. It may leave out the rows of files that aren't needed.
 pub fn MapFile.read(self, part: Part, is_needed: fn(Size) -> Bool) -> Slab {
-  if @is_dense {
+  if @dense is some(layout) {
     files = part.pages.flat_map(page => files_in(page.group, @sources)).filter(is_needed)
-    return dense_map.read_rows(@file, @sources, @tests.size, part.band, files)
+    return layout.read_rows(@file, part.band, files)
   }
 
   size = part.pages.sum(page => page.size())

@@ -1,13 +1,18 @@
 import random
 import system { FakeDisk }
 import ./pages { SlabBuilder }
+import ./suite { Test }
 
 with Fs, Disk, FileInfo, FileControl = FakeDisk.new()
 
 fn contents_of(files: Size, take band_sizes: List<BandSize>) -> Contents {
   Contents {
-    files: List.filled_by(files, n => SourceFile { path: "f{n}", lines: n }),
-    tests: List.filled_by(band_sizes.sum(size => Int(size)), n => Test { name: "t{n}", time: 1s }),
+    paths: List.filled_by(files, n => "f{n}\n").join(""),
+    lines: List.filled_by(files, n => n),
+    tests: Suite.of(List.filled_by(band_sizes.sum(size => Int(size)), n => Test {
+      name: "t{n}",
+      time: 1s,
+    })),
     band_sizes,
   }
 }
@@ -48,7 +53,8 @@ test "the wanted pages read back, in parts of any size, past a band that has non
   skipped = each(-1, 0, 1)
   expect read_pages(each(0, 70, 999), skipped) == stored.filter(page => page.group != skipped)
   expect open("map").tests == contents.tests
-  expect open("map").sources.files == contents.files
+  expect open("map").sources.paths.text == contents.paths
+  expect open("map").sources.lines == contents.lines
 }
 
 fn page_at(band: Size, group: Size) -> Stored { Stored { band, group, bytes: [u8(band), 5, 5] } }
@@ -83,7 +89,7 @@ test "an index has to match the pages and the tests, and name each file once" {
   save_pages(Contents { ..contents_of(3, [2]), band_sizes: [1] }, [])
   expect read_pages() fails Damage.wrong_size
 
-  file = SourceFile { path: "a.c", lines: 1 }
-  save_pages(Contents { files: [file, file], tests: [], band_sizes: [] }, [])
+  paths = each("a.c\na.c\n", "a.c\n", "a.c\nb\tc\n")
+  save_pages(Contents { ..contents_of(2, []), paths }, [])
   expect read_pages() fails Damage.bad_catalog
 }

@@ -1,53 +1,56 @@
 // The report of a selection: the tests to run, and the changes that they leave unchecked.
 import bitset { BitSet }
 import ./edits { Area, Revision }
-import ./dense_map { Test }
 import ./select { Candidate, select }
+import ./sources { Sources }
+import ./suite { Suite }
 import ./syntax { RunTime }
 
 // Selects among the tests, given the areas that each one touches, and describes the outcome.
 pub fn report(
-  tests: [Test],
+  sources: Sources,
+  tests: Suite,
   take touched: List<BitSet>,
   revision: Revision,
   budget: RunTime,
 ) -> Text {
-  require touched.size == tests.size
+  require touched.size == tests.count()
 
   var candidates = List<Candidate>()
-  for n, areas in take touched { candidates.push(Candidate { time: tests[n].time, areas }) }
+  for n, areas in take touched { candidates.push(Candidate { time: tests.times[n], areas }) }
   selection = select(candidates, revision.areas.size, budget)
   var text = "", spent = 0s
   for pick in selection.picks {
-    chosen = tests[pick.index]
-    spent += chosen.time
-    text.add("run {chosen.time} {chosen.name}\n")
+    spent += tests.times[pick.index]
+    text.add("run {tests.times[pick.index]} {tests.names.get(pick.index)}\n")
     for index in pick.adds {
       area = revision.areas[index]
       relation = if area.removed.is_empty() { "beside" } else { "touches" }
-      text.add("  {relation} {describe(area, revision)}\n")
+      text.add("  {relation} {describe(area, revision, sources)}\n")
     }
   }
 
   quickest = quickest_tests(candidates, selection.unchecked)
   for index in selection.unchecked.iter() {
-    text.add("unchecked {describe(revision.areas[index], revision)}\n")
+    text.add("unchecked {describe(revision.areas[index], revision, sources)}\n")
     if quickest.get(index) is some(n) {
-      text.add("  over budget: the quickest test takes {tests[n].time}: {tests[n].name}\n")
+      text.add("  over budget: the quickest test takes {tests.times[n]}: {tests.names.get(n)}\n")
     } else {
       text.add("  no test touches it\n")
     }
   }
 
   new_lines = revision.areas.sum(area => area.inserted.size())
-  text.add("tests: {selection.picks.size} of {tests.size}, taking {spent} of the {budget} budget\n")
+  text.add(
+    "tests: {selection.picks.size} of {tests.count()}, taking {spent} of the {budget} budget\n"
+  )
   text.add("changed areas: {revision.areas.size}, with {selection.unchecked.count()} unchecked\n")
   text.add("new lines: {new_lines}, with no recorded coverage\n")
   text
 }
 
-fn describe(area: Area, revision: Revision) -> Text {
-  path = revision.after.files[area.file].path
+fn describe(area: Area, revision: Revision, recorded: Sources) -> Text {
+  path = revision.path(area.file, recorded)
   if area.inserted.is_empty() { return "{path}: removed {area.removed}" }
   if area.removed.is_empty() { return "{path}: inserted {area.inserted}" }
   "{path}: removed {area.removed}, inserted {area.inserted}"
