@@ -1,0 +1,95 @@
+// Reads a file's lines into a buffer that scan.stet can work on in place.
+import io
+import ./scan { margin }
+
+const chunk_bytes = 64 << 10
+const byte_order_mark = "\u{feff}"
+
+// The lines in hand are the bytes from `at` up to `whole`, and part of the next goes on to
+// `filled`. There's a margin on either side. `offset` is where the next read starts. A file is read
+// up to the `size` that it had at first, and a pipe has none.
+pub type LineReader {
+  pub readonly bytes: List<u8>,
+  pub readonly at: Size = margin,
+  whole: Size = margin,
+  filled: Size = margin,
+  offset: Size = 0,
+  pub readonly size: Size?,
+  has_ended: Bool = false,
+}
+
+pub fn LineReader.new(size: Size?) -> LineReader {
+  LineReader {
+    bytes: List.filled(2 * margin + min(size else chunk_bytes, chunk_bytes) + 1, 0),
+    size,
+  }
+}
+
+// Starts at a file's first line.
+pub fn LineReader.open(file: io.File) -> LineReader {
+  // Some files, such as those in /proc, have contents although their size is 0.
+  stat = file.stat()
+  var reader = LineReader(if stat.kind is :file and stat.size > 0 { stat.size } else { none })
+  if reader.has_line(file) and reader.line().starts_with(byte_order_mark) {
+    reader.at += byte_order_mark.size
+  }
+
+  reader
+}
+
+// Goes to the first line that starts at `from` or later. It may stop short of that, at a position
+// past `limit`, so that a very long line isn't read to its end by everyone who lands in it.
+pub fn LineReader.seek(edit self, file: io.File, from: Size, limit: Size) {
+  require from > 0
+
+  (@offset, @has_ended) = (from - 1, false)
+  loop {
+    (@at, @whole, @filled) = (margin, margin, margin)
+    @read_more(file)
+    if @at < @whole { return @skip_line() }
+    @at = @filled
+    if @has_ended or @offset > limit { return }
+  }
+}
+
+// Returns the offset in the file of the next line.
+pub fn LineReader.position(self) -> Int { @offset - (@filled - @at) }
+
+// Reads on if it has to, and returns false at the end of the file.
+pub inline fn LineReader.has_line(edit self, file: io.File) -> Bool {
+  while @at >= @whole and not @has_ended { @read_more(file) }
+  @at < @whole
+}
+
+// Returns the next line, without its newline.
+pub fn LineReader.line(self) -> [u8] { @bytes[@at..@whole].cut('\n').0 }
+
+pub fn LineReader.skip_line(edit self) { @at += @line().size + 1 }
+
+// Passes a line whose newline is just before `at`.
+pub fn LineReader.skip_to(edit self, at: Size) { @at = at }
+
+// Returns the whole lines from `at` on.
+pub fn LineReader.lines_from(self, at: Size) -> [u8] { @bytes[at..@whole] }
+
+// A last line that has no newline is given one.
+fn LineReader.read_more(edit self, file: io.File) {
+  kept = @filled - @at
+  @bytes.copy_items(@at, margin, kept)
+  if 2 * kept > @bytes.size - 2 * margin { @bytes.grow_by(kept + 1, 0) }
+  (@at, @whole, @filled) = (margin, margin, margin + kept)
+
+  room = @bytes.size - margin - 1 - @filled
+  wanted = if @size is some(size) { min(room, size - @offset) } else { room }
+  count = file.read_at(@offset, edit @bytes[@filled..@filled + wanted])
+  if count < wanted and @size is not none { fail file.error(:busy) }
+  if @bytes[@filled..@filled + count].find_last('\n') is some(last) { @whole = @filled + last + 1 }
+  @filled += count
+  @offset += count
+
+  @has_ended = count < wanted or @offset == @size
+  if @has_ended and @whole < @filled {
+    @bytes[@filled] = '\n'
+    (@whole, @filled, @offset) = (@filled + 1, @filled + 1, @offset + 1)
+  }
+}

@@ -1,0 +1,66 @@
+import random
+import system { FakeDisk }
+
+with Fs, Disk, FileInfo, FileControl = FakeDisk.new()
+
+// Returns the rest of the lines, each with its position.
+fn rest_of(edit reader: LineReader, file: io.File) -> List<(Int, List<u8>)> {
+  var lines = List<(Int, List<u8>)>()
+  while reader.has_line(file) {
+    lines.push((reader.position(), copy reader.line()))
+    expect reader.at >= margin and reader.at + reader.line().size + margin < reader.bytes.size
+    reader.skip_line()
+  }
+
+  lines
+}
+
+fn plain_lines(text: [u8]) -> List<(Int, List<u8>)> {
+  var lines = List<(Int, List<u8>)>(), at = 0
+  for line in text.split('\n') {
+    if at < text.size { lines.push((at, copy line)) }
+    at += line.size + 1
+  }
+
+  lines
+}
+
+test "lines of any length are read, from the start or from any offset" (seed: u32) {
+  var rng = random.new(seed)
+  text = List
+    .filled_by(rng.below(8), _ => {
+      "x".repeat([0, 1, 9, chunk_bytes - 1, chunk_bytes, 3 * chunk_bytes][rng.below(6)])
+    })
+    .join("\n")
+
+  io.save("text", text)
+  file = io.open("text")
+  var reader = LineReader.open(file), unsized = LineReader(none)
+  expect rest_of(edit reader, file) == plain_lines(text)
+  expect rest_of(edit unsized, file) == plain_lines(text)
+  if text.is_empty() { return }
+
+  starts = plain_lines(text).map(line => line.0)
+  from = (starts[rng.below(starts.size)] + rng.between(-1, 1)).clamp(1, text.size)
+  reader.seek(file, from, text.size)
+  expect rest_of(edit reader, file) == plain_lines(text).filter(line => line.0 >= from)
+}
+
+test "a seek gives up in a line that passes its limit" {
+  io.save("text", "x".repeat(9 * chunk_bytes))
+  file = io.open("text")
+  var reader = LineReader(file.size())
+  reader.seek(file, 1, chunk_bytes)
+  expect chunk_bytes < reader.position() <= 2 * chunk_bytes
+}
+
+test "a byte-order mark is dropped" {
+  io.save("text", "\u{feff}a")
+  expect LineReader.open(io.open("text")).line() == "a".bytes
+}
+
+test "a file that has become shorter is refused" {
+  io.save("text", "a\n")
+  var reader = LineReader(3)
+  expect reader.has_line(io.open("text")) fails io.Error { reason: :busy, .. }
+}
