@@ -1,6 +1,7 @@
+import io
 import system { FakeDisk }
 import ./edits { EditList }
-import ./listing { Packer }
+import ./pack { pack }
 import ./model
 import ./syntax { Entry }
 
@@ -14,12 +15,8 @@ fn each_entry<E>(text: Str, visit: fn(Entry) fails E) {
 
 // Returns the areas that each test touches.
 fn touched(listing: Str, edit_list: Str) -> List<List<Size>> {
-  map_file.save("map", add_slab => {
-    var packer = Packer()
-    each_entry(listing, entry => packer.add(entry, add_slab))
-    packer.finish(add_slab)
-  })
-
+  io.save("listing", listing)
+  pack("listing", "map")
   map = map_file.open("map")
   var list = EditList(map.sources)
   each_entry(edit_list, entry => list.add(entry))

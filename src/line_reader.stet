@@ -37,14 +37,18 @@ pub fn LineReader.open(file: io.File) -> LineReader {
   reader
 }
 
+// Goes to an offset where a line starts.
+pub fn LineReader.jump(edit self, offset: Size) {
+  (@at, @whole, @filled, @offset, @has_ended) = (margin, margin, margin, offset, false)
+}
+
 // Goes to the first line that starts at `from` or later. It may stop short of that, at a position
 // past `limit`, so that a very long line isn't read to its end by everyone who lands in it.
 pub fn LineReader.seek(edit self, file: io.File, from: Size, limit: Size) {
   require from > 0
 
-  (@offset, @has_ended) = (from - 1, false)
+  @jump(from - 1)
   loop {
-    (@at, @whole, @filled) = (margin, margin, margin)
     @read_more(file)
     if @at < @whole { return @skip_line() }
     @at = @filled

@@ -4,7 +4,8 @@ import io
 import system
 import ./carry
 import ./edits { EditList, Revision }
-import ./listing
+import ./pack
+import ./show
 import ./map_file { MapFile }
 import ./relay
 import ./damage { Damage }
@@ -61,19 +62,15 @@ fn refuse_overwriting(input: cli.File, out: cli.File) {
   if io.is_same_file(input.path(), out.path()) { fail OutputIsInput {} }
 }
 
-fn pack(listing_file: cli.File, out: cli.File) {
+fn pack_listing(listing_file: cli.File, out: cli.File) {
   refuse_overwriting(listing_file, out)
-  blaming_text(listing_file, () => map_file.save(out.path(), add_slab => {
-    var packer = listing.Packer()
-    read_entries(listing_file, entry => packer.add(entry, add_slab))
-    packer.finish(add_slab)
-  }))
+  blaming_text(listing_file, () => pack.pack(listing_file.path(), out.path()))
 }
 
-fn show(file: cli.File) {
+fn show_map(file: cli.File) {
   blaming_map(file, () => {
     map = map_file.open(file.path())
-    io.with_stdout(print => listing.show(map, print))
+    io.with_stdout(print => show.show(map, print))
   })
 }
 
@@ -104,8 +101,8 @@ fn carry_map(file: cli.File, edits_file: cli.File, options: CarryOptions) {
 
 fn run(command: Command) {
   match command {
-    :pack(listing_file, options) => pack(listing_file, options.out)
-    :show(map) => show(map)
+    :pack(listing_file, options) => pack_listing(listing_file, options.out)
+    :show(map) => show_map(map)
     :carry(map, edits_file, options) => carry_map(map, edits_file, options)
   }
 }

@@ -26,6 +26,13 @@ fn width_of(code: Code) -> Width {
 
 fn code_for(bits: u32) -> Code { min(bits.bit_width(), 15) }
 
+// Whether these edges rise strictly, and stay within a file of so many lines.
+pub inline fn is_row(edges: [u32], lines: Lines) -> Bool {
+  var faults = 0
+  for n in 1..edges.size { faults += Int(edges[n - 1] >= edges[n]) }
+  faults == 0 and edges[edges.size - 1] <= lines
+}
+
 // Appends a row to `out`.
 pub inline fn put(edges: [u32], edit out: List<u8>) {
   require edges.size > 0, edges.size % 2 == 0

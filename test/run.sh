@@ -23,6 +23,10 @@ expect_exit 0 "$PROGRAM" pack listing --out old.map
 expect_exit 0 "$PROGRAM" show old.map
 diff listing out
 
+# A listing may come through a pipe.
+cat listing | expect_exit 0 "$PROGRAM" pack /dev/stdin --out piped.map
+cmp old.map piped.map
+
 printf 'remove 3 a.c\ninsert 3-4 a.c\n' > edits
 expect_exit 0 "$PROGRAM" carry old.map edits --budget 1s --out new.map
 expect_text out 'run 1s quick'

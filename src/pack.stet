@@ -1,0 +1,267 @@
+// Makes a map from a listing, which is how recorded coverage comes in:
+//
+//   file 120 src/brake.c      a file and its number of lines. These all come first
+//   test 90s cold start       a test and its running time
+//   ran 1-10,15 src/brake.c   lines that the test above ran
+//
+// After the files, the listing is cut into pieces, which are read on all cores. A piece has the
+// tests whose `test` lines start in it, with all their `ran` lines.
+import io
+import ./line_reader { LineReader }
+import ./map_file { BandSize, Contents }
+import ./pages { Coverage, CoverageBuilder, Slab, band_tests }
+import ./relay { Relay }
+import ./runs
+import ./scan
+import ./sources { SourceFile, Sources }
+import ./suite { Suite, Test }
+import ./syntax { Entry, Mistake }
+
+const pieces_ahead = 12
+const slab_bytes = 128 << 10
+
+// A band is held in memory to be packed or shown, so it ends early once its rows have `band_bytes`.
+pub data Sizes { piece_bytes: Size = 1 << 20, band_bytes: Size = 4 << 20 }
+
+// A piece's lines are numbered from its first test's. If it has a mistake, it stops there, and its
+// last test may have no coverage.
+data Piece {
+  tests: List<(Size, Test)> = [],
+  coverages: List<Coverage> = [],
+  lines: Size = 0,
+  mistake: Mistake? = none,
+}
+
+locked port Pieces = Relay<Piece>
+
+pub fn pack(listing: Path, out: Path, sizes: Sizes = Sizes {}) {
+  file = io.open(listing)
+  var reader = LineReader.open(file)
+  (sources, lines) = read_files(edit reader, file)
+  if reader.size is not some(size) {
+    var parser = Parser { reader }
+    return save(
+      out,
+      sources,
+      lines,
+      sizes,
+      add => while parser.reader.has_line(file) {
+        add(parser.read_piece(file, sources, parser.reader.position() + sizes.piece_bytes))
+      },
+    )
+  }
+
+  first = reader.position()
+  with Pieces = relay.new(max(size - first, 0).ceil_div(sizes.piece_bytes), pieces_ahead) {
+    _ = relay.run(
+      Pieces,
+      () => {
+        var parser = Parser { reader: LineReader(size) }
+        relay.each_job(Pieces, job => {
+          start = first + job * sizes.piece_bytes
+          limit = start + sizes.piece_bytes
+          if job == 0 { parser.reader.jump(start) } else { parser.find_test(file, start, limit) }
+          parser.read_piece(file, sources, limit)
+        })
+      },
+      () => save(out, sources, lines, sizes, add => relay.each_result(Pieces, add)),
+    )
+  }
+}
+
+// Reads up to the first test, and also returns the number of lines before it.
+fn read_files(edit reader: LineReader, file: io.File) -> (Sources, Size) {
+  var sources = Sources(), lines: Size = 0
+  while reader.has_line(file) and not is_test(reader.line()) {
+    lines += 1
+    if Entry.parse(reader.line(), lines) is some(entry) {
+      if entry.keyword == "ran" { fail entry.mistake("`ran` has to come after a test") }
+      if entry.keyword != "file" { fail unknown_keyword(entry) }
+      added = SourceFile { path: entry.new_name(), lines: entry.line_count() }
+      sources.add(added) catch refusal { fail entry.mistake(refusal.text()) }
+    }
+
+    reader.skip_line()
+  }
+
+  (sources, lines)
+}
+
+// The line may still have a mistake in it.
+fn is_test(line: [u8]) -> Bool {
+  line.trim_start().strip_prefix("test") is some(rest) and rest.first() is some(' ' | '\t')
+}
+
+fn unknown_keyword(entry: Entry) -> Mistake {
+  entry.mistake("expected file, test or ran, but found {entry.keyword}")
+}
+
+// `edges` is scratch space. `next_file` is a guess, since `ran` lines tend to follow the files'
+// order.
+type Parser {
+  reader: LineReader,
+  coverage: CoverageBuilder = CoverageBuilder(),
+  edges: List<u32> = [],
+  next_file: Size = 0,
+}
+
+// Goes to the first test from `start` on, or stops at `limit` or past it.
+fn Parser.find_test(edit self, file: io.File, start: Size, limit: Size) {
+  @reader.seek(file, start, limit)
+  while @reader.position() < limit and @reader.has_line(file) and not is_test(@reader.line()) {
+    @reader.skip_line()
+  }
+}
+
+// Reads the tests that start before `limit`.
+fn Parser.read_piece(edit self, file: io.File, sources: Sources, limit: Int) -> Piece {
+  var piece = Piece {}
+  while @reader.position() < limit and @reader.has_line(file) {
+    @read_test(file, sources, edit piece) catch Mistake(mistake) {
+      piece.mistake = mistake
+      @coverage = CoverageBuilder()
+      break
+    }
+  }
+
+  piece
+}
+
+fn Parser.read_test(edit self, file: io.File, sources: Sources, edit piece: Piece) {
+  piece.lines += 1
+  entry = Entry.parse(@reader.line(), piece.lines) else panic("it's a test")
+  piece.tests.push((piece.lines, Test { name: entry.new_name(), time: entry.run_time() }))
+  @reader.skip_line()
+  while @reader.has_line(file) {
+    usual_lines = @read_usual_lines(sources)
+    piece.lines += usual_lines
+    if usual_lines > 0 { continue }
+    if is_test(@reader.line()) { break }
+    piece.lines += 1
+    if Entry.parse(@reader.line(), piece.lines) is some(other) {
+      add_entry(other, sources, edit @coverage)
+    }
+
+    @reader.skip_line()
+  }
+
+  piece.coverages.push(@coverage.finish())
+}
+
+// The plain way to read one of a test's lines.
+fn add_entry(entry: Entry, sources: Sources, edit coverage: CoverageBuilder) {
+  if entry.keyword == "file" {
+    fail entry.mistake("every file has to come before the first test")
+  }
+
+  if entry.keyword != "ran" { fail unknown_keyword(entry) }
+  file = sources.find(entry.name) else fail entry.mistake("there's no file named {entry.name}")
+  lines = sources.lines[file]
+  var loose = List<u32>()
+  entry.each_span(span => {
+    if span.end > lines {
+      fail entry.mistake("{entry.name} has no line {span.end}, since it has {lines}")
+    }
+
+    loose.extend([u32(span.start), u32(span.end)])
+  })
+
+  coverage.add(file, runs.united(loose))
+}
+
+// The fast way. It reads the lines in hand while they're sound `ran` lines with single spaces, and
+// returns how many were.
+simd fn Parser.read_usual_lines(edit self, sources: Sources) -> Size {
+  var at = @reader.at, count: Size = 0
+  while @reader.lines_from(at).starts_with("ran ") {
+    found = scan.spans(@reader.bytes, at + 4, edit @edges) else break
+    if @reader.bytes[found.end] != ' ' { break }
+    (file, name_size) = find_file(@reader.lines_from(found.end + 1), sources, @next_file) else break
+    edges = @edges[..found.edges]
+    if runs.is_row(edges, sources.lines[file]) {
+      @coverage.add(file, edges)
+    } else if edges.chunks(2).all(span => span[0] < span[1] <= sources.lines[file]) {
+      @coverage.add(file, runs.united(edges))
+    } else {
+      break
+    }
+
+    (at, count, @next_file) = (found.end + 1 + name_size, count + 1, file + 1)
+  }
+
+  @reader.skip_to(at)
+  count
+}
+
+// Returns the file whose path is the rest of a line, and the size of that with the line's ending.
+inline fn find_file(rest: [u8], sources: Sources, guess: Size) -> (Size, Size)? {
+  if guess < sources.count() and rest.starts_with(sources.paths.line(guess)) {
+    return (guess, sources.paths.line(guess).size)
+  }
+
+  path = rest.cut('\n').0
+  (try sources.find(path.strip_suffix("\r") else path), path.size + 1)
+}
+
+// Saves the map of the pieces that `fill` adds, in order. `lines` is the number before the first.
+fn save<E>(
+  out: Path,
+  sources: Sources,
+  lines: Size,
+  sizes: Sizes,
+  fill: fn(fn(take Piece) fails Mistake | io.Error) fails E | Mistake | io.Error,
+) {
+  map_file.save(out, add_slab => {
+    var packer = Packer { lines, band_limit: sizes.band_bytes }
+    fill(piece => packer.add(piece, add_slab))
+    if not packer.band.is_empty() { packer.write_band(add_slab) }
+    Contents {
+      paths: sources.paths.text,
+      lines: sources.lines,
+      tests: packer.tests,
+      band_sizes: packer.band_sizes,
+    }
+  })
+}
+
+// Gathers tests into bands.
+type Packer {
+  lines: Size,
+  band_limit: Size,
+  tests: Suite = Suite {},
+  test_names: Set<Text> = Set(),
+  band_sizes: List<BandSize> = [],
+  band: List<Coverage> = [],
+  band_bytes: Size = 0,
+}
+
+fn Packer.add(edit self, take piece: Piece, add_slab: fn(Size, Slab) fails io.Error) {
+  for (line, added) in piece.tests {
+    if not @test_names.add(added.name) {
+      fail Mistake {
+        line_number: @lines + line,
+        message: "there's already a test named {added.name}",
+      }
+    }
+
+    @tests.add(added)
+  }
+
+  if piece.mistake is some(mistake) {
+    fail Mistake { ..mistake, line_number: @lines + mistake.line_number }
+  }
+
+  @lines += piece.lines
+  for coverage in take piece.coverages {
+    @band_bytes += coverage.size()
+    @band.push(coverage)
+    if @band.size == band_tests or @band_bytes >= @band_limit { @write_band(add_slab) }
+  }
+}
+
+fn Packer.write_band(edit self, add_slab: fn(Size, Slab) fails io.Error) {
+  pages.each_slab(@band, slab_bytes, slab => add_slab(@band_sizes.size, slab))
+  @band_sizes.push(@band.size)
+  @band.clear()
+  @band_bytes = 0
+}

@@ -1,0 +1,68 @@
+import random
+import system { FakeDisk }
+import ./model
+import ./show
+
+with Fs, Disk, FileInfo, FileControl = FakeDisk.new()
+
+// Returns how the map shows, or else the mistake.
+fn packed(listing: Str, sizes: Sizes = Sizes {}) -> Text {
+  io.save("listing", listing)
+  pack("listing", "map", sizes) catch Mistake(mistake) {
+    return "{mistake.line_number}: {mistake.message}"
+  }
+
+  var shown = List<u8>()
+  show.show(map_file.open("map"), bytes => shown.extend(bytes))
+  shown.utf8_lossy()
+}
+
+fn small_sizes(edit rng: random.Rng) -> Sizes {
+  Sizes { piece_bytes: 1 + rng.below([20, 500][rng.below(2)]), band_bytes: rng.below(200) }
+}
+
+test "pieces and bands may be cut anywhere" (seed: u32) {
+  var rng = random.new(seed)
+  listing = model.random_project(seed, max_file_lines: 60, tests: rng.below(8)).listing()
+  expect packed(listing, small_sizes(edit rng)) == listing
+  expect packed(listing.replace("\n", "\r\n").trim(), small_sizes(edit rng)) == listing
+}
+
+// An indented line is never read the fast way, and a listing this short is usually one piece.
+test "pieces that are read the fast way give the plain way's map or first mistake" (seed: u32) {
+  var rng = random.new(seed)
+  var lines = model.random_project(seed, max_file_lines: 60, tests: 4)
+    .listing()
+    .lines()
+    .map(line => Text(line))
+  for _ in 0..rng.between(1, 3) {
+    at = rng.below(lines.size)
+    if rng.chance(0.3) {
+      lines.insert(rng.below(lines.size), copy lines[at])
+    } else if lines[at].size > 0 {
+      column = rng.below(lines[at].size)
+      slip = ["", "0", "1", "9", "00000", ",", "-", " ", "\t", "\r", "#"][rng.below(11)]
+      lines[at].replace_range(column, column + rng.below(2), slip)
+    }
+  }
+
+  expect packed(lines.join("\n"), small_sizes(edit rng)) == packed(" " + lines.join("\n "))
+}
+
+test "spans may be long, loose or out of order" {
+  (spans, shown) =
+    each(("9999-10000,99999", "9999-10000,99999"), ("1-2,3-4,6", "1-4,6"), ("7,7,2-9,1", "1-9"))
+
+  head = "file 99999 a\ntest 1s t\n"
+  expect packed("{head}ran {spans} a\n") == "{head}ran {shown} a\n"
+}
+
+test "a byte-order mark may come before a file or a test" {
+  listing = each("file 3 a\ntest 1s t\n", "test 1s t\n")
+  expect packed("\u{feff}{listing}") == listing
+}
+
+test "a path isn't taken for a longer one that starts with it" {
+  listing = "file 3 a\nfile 3 a b\ntest 1s t\nran 2 a b\n"
+  expect packed(listing) == listing
+}
