@@ -68,10 +68,7 @@ fn pack_listing(listing_file: cli.File, out: cli.File) {
 }
 
 fn show_map(file: cli.File) {
-  blaming_map(file, () => {
-    map = map_file.open(file.path())
-    io.with_stdout(print => show.show(map, print))
-  })
+  blaming_map(file, () => show.show(map_file.open(file.path())))
 }
 
 fn read_revision(map: MapFile, file: cli.File) -> Revision {

@@ -1,9 +1,9 @@
 import random
-import system { FakeDisk }
+import system { FakeDisk, FakeStdout }
 import ./model
 import ./show
 
-with Fs, Disk, FileInfo, FileControl = FakeDisk.new()
+with Fs, Disk, FileInfo, FileControl = FakeDisk.new(), Stdout = FakeStdout.new()
 
 // Returns how the map shows, or else the mistake.
 fn packed(listing: Str, sizes: Sizes = Sizes {}) -> Text {
@@ -12,9 +12,9 @@ fn packed(listing: Str, sizes: Sizes = Sizes {}) -> Text {
     return "{mistake.line_number}: {mistake.message}"
   }
 
-  var shown = List<u8>()
-  show.show(map_file.open("map"), bytes => shown.extend(bytes))
-  shown.utf8_lossy()
+  Stdout.out.clear()
+  show.show(map_file.open("map"))
+  Stdout.out.utf8_lossy()
 }
 
 fn small_sizes(edit rng: random.Rng) -> Sizes {
@@ -55,6 +55,12 @@ test "spans may be long, loose or out of order" {
 
   head = "file 99999 a\ntest 1s t\n"
   expect packed("{head}ran {spans} a\n") == "{head}ran {shown} a\n"
+}
+
+test "the numbers of a short file and of a long one are shown alike" {
+  lines = each(9999, 10_000)
+  listing = "file {lines} a\ntest 1s t\nran 1,3-9,11-99,101,999-1000,1002,9998-{lines} a\n"
+  expect packed(listing) == listing
 }
 
 test "a byte-order mark may come before a file or a test" {
