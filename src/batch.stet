@@ -4,14 +4,12 @@
 // that ran each line, and so the rows for each area. Transposing those gives the areas for each
 // row. Then the removed lines are compacted out, and the rest are expanded around the inserted
 // lines, which get zeros. That's why an inserted line is never covered.
+import ./area_set { AreaBits }
 import ./blocks { Block, Lane, Tests, block_lines, block_tests }
 import ./edits { Area }
 import ./plan { Plan, Window, window_blocks, window_lines, witness_lines }
 import ./runs { Row }
 import ./spans { Lines, Span }
-
-// Some of the 32 areas whose numbers start at 32 times `word`.
-pub data AreaBits { word: u32, bits: u32 }
 
 // A row's edges before and after the edits. Those before `next` are in stretches that are done.
 type Track { edges: List<u32> = [], next: Size = 0, carried: List<u32> = [] }

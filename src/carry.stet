@@ -3,12 +3,12 @@
 // Both come from one pass over the recorded map, since only that still has the removed lines. Only
 // the rows of edited files are unpacked (see batch.stet), and the others are copied as they are. If
 // there's no new map to save, only the pages with edited files are read.
-import bitset { BitSet }
-import ./batch { AreaBits, Batch }
+import ./area_set { AreaBits, AreaSet }
+import ./batch { Batch }
 import ./blocks { block_tests }
 import ./edits { Area, Revision }
 import ./map_file { Contents, MapFile, Part }
-import ./pages { Lane, Page, Segment, Slab, SlabBuilder, file_bit, group_files }
+import ./pages { Lane, Page, Segment, Slab, SlabBuilder, band_tests, file_bit, group_files }
 import ./plan { Plan }
 import ./relay { Relay }
 import ./runs { Row }
@@ -23,12 +23,12 @@ data Group { files: u32 = 0, plans: List<Plan> = [] }
 data Touch { lane: u8, areas: AreaBits }
 
 // What comes of one part. It has no slab if no map is being saved.
-data Carried { band: Size, first_test: Size, touches: List<Touch>, slab: Slab? }
+data Carried { band: Size, touches: List<Touch>, slab: Slab? }
 
 locked port Parts = Relay<Carried>
 
 // Returns a set of areas for each of the map's tests, and saves the new map if `out` is given.
-pub fn carry(map: MapFile, revision: Revision, out: Path?) -> List<BitSet> {
+pub fn carry(map: MapFile, revision: Revision, out: Path?) -> List<AreaSet> {
   saves = out is not none
   groups = plan_groups(map, revision.areas)
   parts = map.parts(part_bytes, group => saves or groups[group].files != 0)
@@ -60,12 +60,12 @@ fn plan_groups(map: MapFile, areas: [Area]) -> List<Group> {
   groups
 }
 
-fn collect(map: MapFile, revision: Revision, out: Path?) -> List<BitSet> {
-  var words = List.filled(map.tests.count(), List.filled(revision.areas.size.ceil_div(64), u64(0)))
+fn collect(map: MapFile, revision: Revision, out: Path?) -> List<AreaSet> {
+  var touched = Touched {}
   if out is some(path) {
     map_file.save(path, add_slab => {
       relay.each_result(Parts, carried => {
-        add_touches(carried, edit words)
+        touched.add(map, carried)
         if carried.slab is some(slab) { add_slab(carried.band, slab) }
       })
 
@@ -74,19 +74,31 @@ fn collect(map: MapFile, revision: Revision, out: Path?) -> List<BitSet> {
       Contents { paths, lines: revision.lines, tests: map.tests, band_sizes }
     })
   } else {
-    relay.each_result(Parts, carried => add_touches(carried, edit words))
+    relay.each_result(Parts, carried => touched.add(map, carried))
   }
 
-  var sets = List<BitSet>()
-  for row in take words { sets.push(BitSet.of_words(row)) }
-  sets
+  touched.go_to(map, map.bands.size)
+  take touched.done
 }
 
-fn add_touches(carried: Carried, edit words: [List<u64>]) {
-  for touch in carried.touches {
-    AreaBits { word, bits } = touch.areas
-    words[carried.first_test + touch.lane][word / 2] |= u64(bits) << (32 * Int(word % 2))
+// The sets of the tests before `band`, and the sets that are growing for its lanes.
+type Touched {
+  done: List<AreaSet> = [],
+  band: Size = 0,
+  lanes: List<AreaSet> = List.filled(band_tests, AreaSet()),
+}
+
+fn Touched.add(edit self, map: MapFile, carried: Carried) {
+  @go_to(map, carried.band)
+  for touch in carried.touches { @lanes[touch.lane].add(touch.areas) }
+}
+
+fn Touched.go_to(edit self, map: MapFile, band: Size) {
+  for passed in map.bands[@band..band] {
+    for edit set in @lanes[..passed.tests] { @done.push(set.drain()) }
   }
+
+  @band = band
 }
 
 // An edited file's row, which starts at `start` in its slab. `carried` is where its new version
@@ -114,7 +126,7 @@ fn Worker.carry_part(
   areas: [Area],
 ) -> Carried {
   slab = map.read(part, file => @saves or (groups[file / group_files].files & file_bit(file)) != 0)
-  var carried = Carried { band: part.band, first_test: part.first_test, touches: [], slab: none }
+  var carried = Carried { band: part.band, touches: [], slab: none }
   if slab.pages.all(page => groups[page.group].files == 0) { return Carried { ..carried, slab } }
 
   var builder = SlabBuilder(if @saves { slab.size() + slab.size() / 16 } else { 0 })

@@ -20,7 +20,7 @@ fn touched(listing: Str, edit_list: Str) -> List<List<Size>> {
   map = map_file.open("map")
   var list = EditList(map.sources)
   each_entry(edit_list, entry => list.add(entry))
-  carry(map, list.finish(), none).map(areas => areas.list())
+  carry(map, list.finish(), none).map(areas => areas.to_bit_set().list())
 }
 
 const two_files = """

@@ -137,25 +137,23 @@ fn files_in(group: Size, sources: Sources) -> List<Size> {
 }
 
 // Some pages of a band, to be read together.
-pub data Part { band: Size, first_test: Size, pages: List<Page> }
+pub data Part { band: Size, pages: List<Page> }
 
 // Returns the pages of the wanted groups in order, in parts of at most `bytes` or of one page.
 pub fn MapFile.parts(self, bytes: Size, is_wanted: fn(Size) -> Bool) -> List<Part> {
-  var parts = List<Part>(), first_test: Size = 0
+  var parts = List<Part>()
   for number, band in @bands {
     var room = -1
     for page in band.pages {
       if not is_wanted(page.group) { continue }
       if room < page.size() {
-        parts.push(Part { band: number, first_test, pages: [] })
+        parts.push(Part { band: number, pages: [] })
         room = bytes
       }
 
       parts[parts.size - 1].pages.push(page)
       room -= page.size()
     }
-
-    first_test += band.tests
   }
 
   parts

@@ -1,5 +1,6 @@
 // The report of a selection: the tests to run, and the changes that they leave unchecked.
 import bitset { BitSet }
+import ./area_set { AreaSet }
 import ./edits { Area, Revision }
 import ./select { Candidate, select }
 import ./sources { Sources }
@@ -10,7 +11,7 @@ import ./syntax { RunTime }
 pub fn report(
   sources: Sources,
   tests: Suite,
-  take touched: List<BitSet>,
+  take touched: List<AreaSet>,
   revision: Revision,
   budget: RunTime,
 ) -> Text {
@@ -25,15 +26,17 @@ pub fn report(
     text.add("run {tests.times[pick.index]} {tests.names.get(pick.index)}\n")
     for index in pick.adds {
       area = revision.areas[index]
-      relation = if area.removed.is_empty() { "beside" } else { "touches" }
-      text.add("  {relation} {describe(area, revision, sources)}\n")
+      text.add(if area.removed.is_empty() { "  beside " } else { "  touches " })
+      describe(area, revision.path(area.file, sources), edit text)
     }
   }
 
-  quickest = quickest_tests(candidates, selection.unchecked)
+  quickest = quickest_tests(candidates, selection.unchecked, revision.areas.size)
   for index in selection.unchecked.iter() {
-    text.add("unchecked {describe(revision.areas[index], revision, sources)}\n")
-    if quickest.get(index) is some(n) {
+    area = revision.areas[index]
+    text.add("unchecked ")
+    describe(area, revision.path(area.file, sources), edit text)
+    if quickest[index] is some(n) {
       text.add("  over budget: the quickest test takes {tests.times[n]}: {tests.names.get(n)}\n")
     } else {
       text.add("  no test touches it\n")
@@ -49,21 +52,32 @@ pub fn report(
   text
 }
 
-fn describe(area: Area, revision: Revision, recorded: Sources) -> Text {
-  path = revision.path(area.file, recorded)
-  if area.inserted.is_empty() { return "{path}: removed {area.removed}" }
-  if area.removed.is_empty() { return "{path}: inserted {area.inserted}" }
-  "{path}: removed {area.removed}, inserted {area.inserted}"
+// Adds the rest of a line.
+fn describe(area: Area, path: Str, edit text: Text) {
+  text.add(path)
+  if not area.removed.is_empty() {
+    text.add(": removed ")
+    area.removed.add_to(edit text)
+  }
+
+  if not area.inserted.is_empty() {
+    text.add(if area.removed.is_empty() { ": inserted " } else { ", inserted " })
+    area.inserted.add_to(edit text)
+  }
+
+  text.push('\n')
 }
 
-// Maps each of the areas to the quickest test that touches it, if any does.
-fn quickest_tests(candidates: [Candidate], areas: BitSet) -> Map<Size, Size> {
-  var quickest = Map<Size, Size>(), pending = copy areas
-  for n in List.filled_by(candidates.size, n => Size(n)).sorted_by(n => candidates[n].time) {
-    var found = copy candidates[n].areas
-    found.retain_all(pending)
-    for area in found.iter() { quickest[area] = n }
-    pending.remove_all(found)
+// Returns the quickest test that touches each unchecked area, if any does. A tie goes to the
+// earlier.
+fn quickest_tests(candidates: [Candidate], unchecked: BitSet, area_count: Size) -> List<Size?> {
+  var quickest = List<Size?>.filled(area_count, none)
+  for n, candidate in candidates {
+    candidate.areas.each_shared(unchecked, area => {
+      if quickest[area] is not some(best) or candidate.time < candidates[best].time {
+        quickest[area] = n
+      }
+    })
   }
 
   quickest

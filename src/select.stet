@@ -1,9 +1,10 @@
 // Picks the tests to run within a time budget.
 import bitset { BitSet }
+import ./area_set { AreaSet }
 import ./syntax { RunTime }
 
 // A test's running time, and the changed areas that it touches.
-pub data Candidate { time: RunTime, areas: BitSet }
+pub data Candidate { time: RunTime, areas: AreaSet }
 
 // A chosen test's index, and the areas that it's the first to touch.
 pub data Pick { index: Size, adds: List<Size> }
@@ -23,13 +24,13 @@ fn is_better(a: Offer, b: Offer) -> Bool {
 // Keeps picking the best test that still fits, until none adds an area. The areas are numbered from
 // 0 up to `area_count`.
 pub fn select(tests: [Candidate], area_count: Size, budget: RunTime) -> Selection {
-  claim every pick in result.picks { pick.index < tests.size }
+  tested claim every pick in result.picks { pick.index < tests.size }
 
   // The selection stays within the budget.
-  claim total_micros(tests, result.picks) <= budget.micros()
+  tested claim total_micros(tests, result.picks) <= budget.micros()
 
   // Each chosen test adds an area, and it's one that it touches and the earlier choices don't.
-  claim every nth, pick in result.picks {
+  tested claim every nth, pick in result.picks {
     pick.adds.size > 0 and every area in pick.adds {
       area < area_count
         and touches(tests, pick, area)
@@ -38,15 +39,15 @@ pub fn select(tests: [Candidate], area_count: Size, budget: RunTime) -> Selectio
   }
 
   // The unchecked areas are exactly those that no chosen test touches.
-  claim every area: Int {
+  tested claim every area: Int {
     result.unchecked.has(area)
       == (0 <= area < area_count and every pick in result.picks { not touches(tests, pick, area) })
   }
 
   var picks = List<Pick>(), unchecked = BitSet().complement(area_count), time_left = budget
-  var queue = first_offers(tests)
+  var queue = first_offers(tests, unchecked)
   while next_best(edit queue, tests, unchecked, time_left) is some(index) {
-    var added = copy tests[index].areas
+    var added = tests[index].areas.to_bit_set()
     added.retain_all(unchecked)
     picks.push(Pick { index, adds: added.list() })
     unchecked.remove_all(added)
@@ -57,17 +58,17 @@ pub fn select(tests: [Candidate], area_count: Size, budget: RunTime) -> Selectio
 }
 
 spec fn touches(tests: [Candidate], pick: Pick, area: Int) -> Bool {
-  pick.index < tests.size and tests[pick.index].areas.has(area)
+  pick.index < tests.size and tests[pick.index].areas.to_bit_set().has(area)
 }
 
 spec fn total_micros(tests: [Candidate], picks: [Pick]) -> Int {
   picks.sum(pick => if pick.index < tests.size { tests[pick.index].time.micros() } else { 0 })
 }
 
-fn first_offers(tests: [Candidate]) -> Heap<Offer> {
+fn first_offers(tests: [Candidate], unchecked: BitSet) -> Heap<Offer> {
   var offers = List<Offer>()
   for index, candidate in tests {
-    gain = candidate.areas.count()
+    gain = candidate.areas.count_shared(unchecked)
     if gain > 0 { offers.push(Offer { index, gain, time: candidate.time }) }
   }
 
@@ -82,15 +83,15 @@ fn next_best(
   unchecked: BitSet,
   time_left: RunTime,
 ) -> Size? {
-  claim if result is some(index) { index < tests.size and tests[index].time <= time_left }
-  claim if result is some(index) { tests[index].areas.has_any(unchecked) }
+  tested claim if result is some(index) { index < tests.size and tests[index].time <= time_left }
+  tested claim if result is some(index) { tests[index].areas.to_bit_set().has_any(unchecked) }
 
   while queue.pop(is_better) is some(offer) {
     candidate = tests[offer.index]
-    if candidate.time > time_left or not candidate.areas.has_any(unchecked) { continue }
+    if candidate.time > time_left { continue }
     gain = candidate.areas.count_shared(unchecked)
-    if gain == offer.gain { return offer.index }
-    queue.push(Offer { ..offer, gain }, is_better)
+    if gain == offer.gain and candidate.areas.to_bit_set().has_any(unchecked) { return offer.index }
+    if 0 < gain < offer.gain { queue.push(Offer { ..offer, gain }, is_better) }
   }
 
   none

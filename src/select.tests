@@ -1,5 +1,12 @@
+import ./area_set { AreaBits }
+
 fn candidate(time: RunTime, areas: [Size]) -> Candidate {
-  Candidate { time, areas: BitSet.of(areas) }
+  var set = AreaSet()
+  for area in areas.sorted() {
+    set.add(AreaBits { word: u32(area / 32), bits: u32(1) << (area % 32) })
+  }
+
+  Candidate { time, areas: set }
 }
 
 fn picked(tests: [Candidate], budget: RunTime) -> List<Size> {

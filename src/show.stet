@@ -117,7 +117,11 @@ simd fn Output.add_segment(edit self, map: MapFile, segment: Segment, rows: [u8]
 // Adds a row's spans, with a comma after each.
 fn Output.add_spans(edit self, row: Row, rows: [u8], lines: Lines) {
   var text = ""
-  row.each_run(rows, lines, (start, end) => text.add("{Span { start, end }},"))
+  row.each_run(rows, lines, (start, end) => {
+    Span { start, end }.add_to(edit text)
+    text.push(',')
+  })
+
   @add(text)
 }
 

@@ -26,9 +26,15 @@ pub fn Span.within(self, outer: Span) -> Span {
 }
 
 // People number lines from 1, and include both ends.
+pub fn Span.add_to(self, edit text: Text) {
+  if @size() == 1 { text.add("{@end}") } else { text.add("{@start + 1}-{@end}") }
+}
+
 pub Span is Shown {
   fn text(self) -> Text {
-    if @size() == 1 { "{@end}" } else { "{@start + 1}-{@end}" }
+    var text = ""
+    @add_to(edit text)
+    text
   }
 }
 
