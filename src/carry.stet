@@ -1,20 +1,23 @@
 // Carries a map across edits, and finds the changed areas that each test touches.
 //
-// Both come from one pass over the recorded map, since only that still has the removed lines. Only
-// the rows of edited files are unpacked (see batch.stet), and the others are copied as they are. If
-// there's no new map to save, only the pages with edited files are read.
+// Both come from one pass over the recorded map, since only that still has the removed lines. The
+// pages with edited files are worked on by all cores, and in them only those files' rows are
+// unpacked (see batch.stet). The other pages are copied, or left unread if there's no map to save.
+import cores
+import io
 import ./area_set { AreaBits, AreaSet }
 import ./batch { Batch }
 import ./blocks { block_tests }
+import ./damage { Damage }
 import ./edits { Area, Revision }
-import ./map_file { Contents, MapFile, Part }
+import ./map_file { Contents, Draft, MapFile, Part }
 import ./pages { Lane, Page, Segment, Slab, SlabBuilder, band_tests, file_bit, group_files }
 import ./plan { Plan }
 import ./relay { Relay }
 import ./runs { Row }
 
-const part_bytes = 256 << 10
-const parts_ahead = 8
+const part_bytes = 128 << 10
+const parts_ahead = 16
 
 // Which files of a group are edited, and the plan for each of those in order.
 data Group { files: u32 = 0, plans: List<Plan> = [] }
@@ -22,8 +25,9 @@ data Group { files: u32 = 0, plans: List<Plan> = [] }
 // Areas that a test of the part's band touches.
 data Touch { lane: u8, areas: AreaBits }
 
-// What comes of one part. It has no slab if no map is being saved.
-data Carried { band: Size, touches: List<Touch>, slab: Slab? }
+// What comes of one part. If a map is being saved, the slab has a page for each of the part's,
+// though one whose lines were all removed is empty.
+data Carried { band: Size, touches: List<Touch>, slab: Slab }
 
 locked port Parts = Relay<Carried>
 
@@ -31,7 +35,28 @@ locked port Parts = Relay<Carried>
 pub fn carry(map: MapFile, revision: Revision, out: Path?) -> List<AreaSet> {
   saves = out is not none
   groups = plan_groups(map, revision.areas)
-  parts = map.parts(part_bytes, group => saves or groups[group].files != 0)
+
+  // A dense map's pages can't just be copied.
+  parts = map.parts(part_bytes, group => groups[group].files != 0 or (saves and map.is_dense()))
+
+  // With few pages to work on, most of the time goes to saving, which is faster outside a relay.
+  if 4 * parts.sum(part => size_of(part.pages)) <= map.bands.sum(band => size_of(band.pages)) {
+    return collect(
+      map,
+      revision,
+      out,
+      is_in_relay: false,
+      add => for round in parts.chunks(parts_ahead) {
+        for carried in take cores.map(round, part => {
+          var worker = Worker { saves }
+          worker.carry_part(map, part, groups, revision.areas)
+        }) {
+          add(carried)
+        }
+      },
+    )
+  }
+
   with Parts = relay.new(parts.size, parts_ahead) {
     relay.run(
       Parts,
@@ -39,10 +64,12 @@ pub fn carry(map: MapFile, revision: Revision, out: Path?) -> List<AreaSet> {
         var worker = Worker { saves }
         relay.each_job(Parts, job => worker.carry_part(map, parts[job], groups, revision.areas))
       },
-      () => collect(map, revision, out),
+      () => collect(map, revision, out, is_in_relay: true, add => relay.each_result(Parts, add)),
     )
   }
 }
+
+fn size_of(listed: [Page]) -> Size { listed.sum(page => page.size()) }
 
 // Created files have no rows, and so need no plan. Nor does any file if there are no tests.
 fn plan_groups(map: MapFile, areas: [Area]) -> List<Group> {
@@ -60,25 +87,62 @@ fn plan_groups(map: MapFile, areas: [Area]) -> List<Group> {
   groups
 }
 
-fn collect(map: MapFile, revision: Revision, out: Path?) -> List<AreaSet> {
+// Gathers what comes of the parts, which `fill` adds in order.
+fn collect<E>(
+  map: MapFile,
+  revision: Revision,
+  out: Path?,
+  is_in_relay: Bool,
+  fill: fn(fn(take Carried) fails Damage | io.Error) fails E | Damage | io.Error,
+) -> List<AreaSet> {
   var touched = Touched {}
   if out is some(path) {
-    map_file.save(path, add_slab => {
-      relay.each_result(Parts, carried => {
+    map_file.save(path, is_in_relay, (edit draft, add) => {
+      var copier = Copier {}
+      fill(carried => {
         touched.add(map, carried)
-        if carried.slab is some(slab) { add_slab(carried.band, slab) }
+        for page in carried.slab.pages {
+          copier.copy_up_to(map, carried.band, page.group, edit draft, add)
+          if page.size() > 0 { draft.add_page(carried.band, carried.slab, page, add) }
+        }
       })
 
-      band_sizes = map.bands.map(band => band.tests)
+      copier.copy_up_to(map, map.bands.size, 0, edit draft, add)
       paths = map.sources.paths.text + revision.created.text
+      band_sizes = map.bands.map(band => band.tests)
       Contents { paths, lines: revision.lines, tests: map.tests, band_sizes }
     })
   } else {
-    relay.each_result(Parts, carried => touched.add(map, carried))
+    fill(carried => touched.add(map, carried))
   }
 
   touched.go_to(map, map.bands.size)
   take touched.done
+}
+
+// The first of the recorded pages that hasn't been copied or replaced.
+type Copier { band: Size = 0, page: Size = 0 }
+
+// Copies the pages before a band's page for a group, and passes over that one.
+fn Copier.copy_up_to(
+  edit self,
+  map: MapFile,
+  band: Size,
+  group: Size,
+  edit draft: Draft,
+  add: fn([u8]) fails io.Error,
+) {
+  if map.is_dense() { return }
+  while @band < band {
+    draft.copy_pages(@band, map, map.bands[@band].pages[@page..], add)
+    (@band, @page) = (@band + 1, 0)
+  }
+
+  if map.bands.get(band) is some(current) {
+    end = current.pages.partition_point(page => page.group < group)
+    draft.copy_pages(band, map, current.pages[@page..end], add)
+    @page = end + 1
+  }
 }
 
 // The sets of the tests before `band`, and the sets that are growing for its lanes.
@@ -126,24 +190,20 @@ fn Worker.carry_part(
   areas: [Area],
 ) -> Carried {
   slab = map.read(part, file => @saves or (groups[file / group_files].files & file_bit(file)) != 0)
-  var carried = Carried { band: part.band, touches: [], slab: none }
-  if slab.pages.all(page => groups[page.group].files == 0) { return Carried { ..carried, slab } }
+  if slab.pages.all(page => groups[page.group].files == 0) {
+    return Carried { band: part.band, touches: [], slab }
+  }
 
   var builder = SlabBuilder(if @saves { slab.size() + slab.size() / 16 } else { 0 })
+  var touches = List<Touch>()
   for page in slab.pages {
     group = groups[page.group]
-    if group.files == 0 {
-      builder.copy_page(slab, page)
-      continue
-    }
-
     @find_hits(slab, page, map.bands[part.band].tests, map.sources.count(), group.files)
-    @run_plans(slab.bytes, group, areas, edit carried.touches)
+    @run_plans(slab.bytes, group, areas, edit touches)
     if @saves { @rebuild(slab.bytes, page, edit builder) }
   }
 
-  if @saves { carried.slab = builder.finish() }
-  carried
+  Carried { band: part.band, touches, slab: builder.finish() }
 }
 
 fn Worker.find_hits(edit self, slab: Slab, page: Page, tests: Size, files: Size, edited: u32) {

@@ -7,6 +7,8 @@
 // The index comes last so that a map can be written before all its tests are known. A map in the
 // first format (dense_map.stet) is read as if it were in this one.
 import bytes { Bytes }
+import crc
+import file_changes
 import io
 import ./dense_map
 import ./names { Names }
@@ -40,32 +42,120 @@ Index is Bytes { is_saved = true }
 // What a map has besides its pages.
 pub data Contents { paths: Text, lines: List<Lines>, tests: Suite, band_sizes: List<BandSize> }
 
-// Saves a map, all or nothing. `fill` passes each slab, with its band's number, to the function
-// that it's given.
-pub fn save<E>(path: Path, fill: fn(fn(Size, Slab) fails io.Error) -> Contents fails E | io.Error) {
-  io.save_with(path, add => {
-    add(signature)
-    var by_band = List<List<Page>>(), at: Size = signature_bytes
-    contents = fill((band, slab) => {
-      by_band.grow_to(band + 1, [])
-      for page in slab.pages {
-        by_band[band].push(Page { ..page, start: at + page.start, end: at + page.end })
+// The system takes whole chunks of this size, at multiples of it, faster than any other writes.
+const chunk_bytes = 256 << 10
+const bytes_between_syncs = 4 << 20
+
+// A map that's being saved. The first `filled` bytes of `chunk` follow those that were `written`.
+pub type Draft {
+  chunk: List<u8> = List.filled(chunk_bytes, 0),
+  filled: Size = 0,
+  written: Size = 0,
+  by_band: List<List<Page>> = [],
+}
+
+// Saves a map, all or nothing. `fill` adds the pages in order, and returns the rest.
+//
+// A save sends its bytes to the disk as it goes, so that its last sync is short, but not inside a
+// relay. There we sync now and then, while the other threads work.
+pub fn save<E>(
+  path: Path,
+  is_in_relay: Bool,
+  fill: fn(edit Draft, fn([u8]) fails io.Error) -> Contents fails E | io.Error,
+) {
+  // Only `save_with` can write to /dev/null.
+  if not is_in_relay or io.stat(path)?.kind == :char_device {
+    return io.save_with(path, add => write(add, fill))
+  }
+
+  file_changes.save_by_writer(path, writer => {
+    var synced: Size = 0
+    write(bytes => {
+      writer.add(bytes)
+      if writer.position() - synced >= bytes_between_syncs {
+        writer.sync()
+        synced = writer.position()
       }
+    }, fill)
+  })
+}
 
-      add(slab.bytes[..slab.size()])
-      at += slab.size()
-    })
+fn write<E>(
+  add: fn([u8]) fails io.Error,
+  fill: fn(edit Draft, fn([u8]) fails io.Error) -> Contents fails E | io.Error,
+) {
+  var draft = Draft {}
+  draft.add_bytes(signature, add)
+  Contents { paths, lines, tests, band_sizes } = fill(edit draft, add)
+  add(draft.chunk[..draft.filled])
 
-    by_band.grow_to(contents.band_sizes.size, [])
-    var bands = List<Band>()
-    for n, saved in take by_band {
-      bands.push(Band { tests: contents.band_sizes[n], pages: saved })
+  draft.by_band.grow_to(band_sizes.size, [])
+  var bands = List<Band>()
+  for n, saved in take draft.by_band { bands.push(Band { tests: band_sizes[n], pages: saved }) }
+  index = Index { paths, lines, test_names: tests.names.text, times: tests.times, bands }
+  trailer.write(bytes.encode(index), add)
+}
+
+pub fn Draft.add_page(edit self, band: Size, slab: Slab, page: Page, add: fn([u8]) fails io.Error) {
+  @list_pages(band, [page])
+  @add_bytes(slab.bytes[page.start..page.end], add)
+}
+
+// Adds pages that follow each other in a map, by reading them straight into the chunk, where
+// they're checked. A damaged one may have been written in part, but then the save fails.
+pub fn Draft.copy_pages(
+  edit self,
+  band: Size,
+  map: MapFile,
+  run: [Page],
+  add: fn([u8]) fails io.Error,
+) {
+  require not map.is_dense()
+
+  @list_pages(band, run)
+  var at = run.first()?.start else 0, next: Size = 0, sum = u32(0)
+  while next < run.size {
+    edit room = @chunk[@filled..].first_items(run[run.size - 1].end - at)
+    if map.file.read_at(at, edit room) < room.size { fail Damage.wrong_size }
+    while run.get(next) is some(page) and page.start < at + room.size {
+      sum = crc.crc32c(sum, room[max(page.start - at, 0)..min(page.end - at, room.size)])
+      if page.end > at + room.size { break }
+      if sum != page.checksum { fail Damage.bad_page }
+      (next, sum) = (next + 1, 0)
     }
 
-    Contents { paths, lines, tests, .. } = take contents
-    index = Index { paths, lines, test_names: tests.names.text, times: tests.times, bands }
-    trailer.write(bytes.encode(index), add)
-  })
+    count = room.size
+    at += count
+    @advance(count, add)
+  }
+}
+
+// Notes where the pages that are about to be added will be.
+fn Draft.list_pages(edit self, band: Size, added: [Page]) {
+  @by_band.grow_to(band + 1, [])
+  var start = @written + @filled
+  for page in added {
+    @by_band[band].push(Page { ..page, start, end: start + page.size() })
+    start += page.size()
+  }
+}
+
+fn Draft.add_bytes(edit self, added: [u8], add: fn([u8]) fails io.Error) {
+  var at: Size = 0
+  while at < added.size {
+    count = min(added.size - at, chunk_bytes - @filled)
+    @chunk[@filled..@filled + count].copy_from(added[at..at + count])
+    at += count
+    @advance(count, add)
+  }
+}
+
+fn Draft.advance(edit self, count: Size, add: fn([u8]) fails io.Error) {
+  @filled += count
+  if @filled == chunk_bytes {
+    add(@chunk)
+    (@written, @filled) = (@written + chunk_bytes, 0)
+  }
 }
 
 // An open map. Its pages are read and checked as they're asked for.
@@ -135,6 +225,8 @@ fn files_in(group: Size, sources: Sources) -> List<Size> {
   first = group * group_files
   List.filled_by(min(sources.count() - first, group_files), n => first + n)
 }
+
+pub fn MapFile.is_dense(self) -> Bool { @dense is not none }
 
 // Some pages of a band, to be read together.
 pub data Part { band: Size, pages: List<Page> }

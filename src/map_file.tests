@@ -20,12 +20,13 @@ fn contents_of(files: Size, take band_sizes: List<BandSize>) -> Contents {
 data Stored { band: Size, group: Size, bytes: List<u8> }
 
 fn save_pages(contents: Contents, stored: [Stored]) {
-  save("map", add_slab => {
+  save("map", is_in_relay: false, (edit draft, add) => {
     for page in stored {
       var builder = SlabBuilder(0)
       builder.add(page.bytes)
       builder.end_page(page.group)
-      add_slab(page.band, builder.finish())
+      slab = builder.finish()
+      draft.add_page(page.band, slab, slab.pages[0], add)
     }
 
     contents
@@ -55,6 +56,39 @@ test "the wanted pages read back, in parts of any size, past a band that has non
   expect open("map").tests == contents.tests
   expect open("map").sources.paths.text == contents.paths
   expect open("map").sources.lines == contents.lines
+}
+
+fn copy_map() {
+  map = open("map")
+  save("copy", is_in_relay: true, (edit draft, add) => {
+    for number, band in map.bands { draft.copy_pages(number, map, band.pages, add) }
+    band_sizes = map.bands.map(band => band.tests)
+    Contents {
+      paths: map.sources.paths.text,
+      lines: map.sources.lines,
+      tests: map.tests,
+      band_sizes,
+    }
+  })
+}
+
+test "pages are copied and checked, wherever the chunks end" {
+  var rng = random.new(1)
+  sizes = [chunk_bytes - signature_bytes + each(-1, 0, 1), 9, 2 * chunk_bytes, 1]
+  save_pages(
+    contents_of(100, [1, 1]),
+    List.filled_by(4, group => Stored { band: 1, group, bytes: rng.bytes(sizes[group]) }),
+  )
+  copy_map()
+  whole = io.read("map")
+  expect io.read("copy") == whole
+
+  page = open("map").bands[1].pages[each(0..4)]
+  var changed = copy whole
+  changed[each(page.start, page.end - 1)] ^= 1
+  io.save("map", changed)
+  expect copy_map() fails Damage.bad_page
+  expect io.read("copy") == whole
 }
 
 fn page_at(band: Size, group: Size) -> Stored { Stored { band, group, bytes: [u8(band), 5, 5] } }

@@ -8,8 +8,8 @@
 // tests whose `test` lines start in it, with all their `ran` lines.
 import io
 import ./line_reader { LineReader }
-import ./map_file { BandSize, Contents }
-import ./pages { Coverage, CoverageBuilder, Slab, band_tests }
+import ./map_file { BandSize, Contents, Draft }
+import ./pages { Coverage, CoverageBuilder, band_tests }
 import ./relay { Relay }
 import ./runs
 import ./scan
@@ -211,10 +211,10 @@ fn save<E>(
   sizes: Sizes,
   fill: fn(fn(take Piece) fails Mistake | io.Error) fails E | Mistake | io.Error,
 ) {
-  map_file.save(out, add_slab => {
+  map_file.save(out, is_in_relay: true, (edit draft, add) => {
     var packer = Packer { lines, band_limit: sizes.band_bytes }
-    fill(piece => packer.add(piece, add_slab))
-    if not packer.band.is_empty() { packer.write_band(add_slab) }
+    fill(piece => packer.add(piece, edit draft, add))
+    if not packer.band.is_empty() { packer.write_band(edit draft, add) }
     Contents {
       paths: sources.paths.text,
       lines: sources.lines,
@@ -235,7 +235,7 @@ type Packer {
   band_bytes: Size = 0,
 }
 
-fn Packer.add(edit self, take piece: Piece, add_slab: fn(Size, Slab) fails io.Error) {
+fn Packer.add(edit self, take piece: Piece, edit draft: Draft, add: fn([u8]) fails io.Error) {
   for (line, added) in piece.tests {
     if not @test_names.add(added.name) {
       fail Mistake {
@@ -255,12 +255,17 @@ fn Packer.add(edit self, take piece: Piece, add_slab: fn(Size, Slab) fails io.Er
   for coverage in take piece.coverages {
     @band_bytes += coverage.size()
     @band.push(coverage)
-    if @band.size == band_tests or @band_bytes >= @band_limit { @write_band(add_slab) }
+    if @band.size == band_tests or @band_bytes >= @band_limit { @write_band(edit draft, add) }
   }
 }
 
-fn Packer.write_band(edit self, add_slab: fn(Size, Slab) fails io.Error) {
-  pages.each_slab(@band, slab_bytes, slab => add_slab(@band_sizes.size, slab))
+fn Packer.write_band(edit self, edit draft: Draft, add: fn([u8]) fails io.Error) {
+  pages.each_slab(
+    @band,
+    slab_bytes,
+    slab => for page in slab.pages { draft.add_page(@band_sizes.size, slab, page, add) },
+  )
+
   @band_sizes.push(@band.size)
   @band.clear()
   @band_bytes = 0

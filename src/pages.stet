@@ -94,20 +94,10 @@ pub inline fn SlabBuilder.add_head(edit self, lane: Lane, files: u32, size: Size
 // Adds rows, or whole segments.
 pub inline fn SlabBuilder.add(edit self, bytes: [u8]) { @bytes.extend(bytes) }
 
-// Adds a whole page of another slab, whose checksum still holds.
-pub fn SlabBuilder.copy_page(edit self, slab: Slab, page: Page) {
-  @bytes.extend(slab.bytes[page.start..page.end])
-  @pages.push(Page { ..page, start: @page_start, end: @bytes.size })
-  @page_start = @bytes.size
-}
-
-// Makes a page of what was added since the last one, if anything was.
+// Makes a page of what was added since the last one.
 pub fn SlabBuilder.end_page(edit self, group: Size) {
   (start, end) = (@page_start, @bytes.size)
-  if start < end {
-    @pages.push(Page { group, start, end, checksum: checksum(@bytes[start..]) })
-  }
-
+  @pages.push(Page { group, start, end, checksum: checksum(@bytes[start..]) })
   @page_start = end
 }
 
