@@ -6,13 +6,14 @@
 // lines, which get zeros. That's why an inserted line is never covered.
 import ./area_set { AreaBits }
 import ./blocks { Block, Lane, Tests, block_lines, block_tests }
+import ./buffers { Edges }
 import ./edits { Area }
 import ./plan { Plan, Window, window_blocks, window_lines, witness_lines }
 import ./runs { Row }
 import ./spans { Lines, Span }
 
 // A row's edges before and after the edits. Those before `next` are in stretches that are done.
-type Track { edges: List<u32> = [], next: Size = 0, carried: List<u32> = [] }
+type Track { edges: Edges = Edges {}, next: Size = 0, carried: Edges = Edges {} }
 
 // The buffers are kept from one batch to the next.
 pub type Batch {
@@ -20,24 +21,22 @@ pub type Batch {
   tracks: List<Track> = List.filled(block_tests, Track {}),
   bits: List<Block> = [],
   packed: List<Block> = [],
-  found: List<u32> = [],
 }
 
 pub fn Batch.new() -> Batch { Batch {} }
 
 pub fn Batch.clear(edit self) { @size = 0 }
 
-pub fn Batch.add(edit self, row: Row, bytes: [u8], lines: Lines) {
+pub simd fn Batch.add(edit self, row: Row, bytes: [u8], lines: Lines) {
   edit track = @tracks[@size]
-  track.edges.clear()
-  track.carried.clear()
+  track.carried.size = 0
   track.next = 0
-  row.add_edges(bytes, lines, edit track.edges)
+  row.unpack(bytes, lines, edit track.edges)
   @size += 1
 }
 
 // Returns a row's edges after the edits. There are none if all its lines were removed.
-pub fn Batch.carried(self, lane: Lane) -> [u32] { @tracks[lane].carried }
+pub fn Batch.carried(self, lane: Lane) -> read Edges { @tracks[lane].carried }
 
 // Passes each row's areas to `touch` in order, though one may come twice, and carries the rows if
 // that's wanted.
@@ -50,7 +49,7 @@ pub fn Batch.run(edit self, plan: Plan, areas: [Area], carries: Bool, touch: fn(
         if carries { @carry(window) }
       }
       :slide(lines, new_start) => for edit track in @tracks[..@size] {
-        track.next = take_runs(track.edges, track.next, lines, (start, end) => {
+        track.next = take_runs(track.edges.items(), track.next, lines, (start, end) => {
           if carries {
             runs.add_run(edit track.carried, new_start + start, new_start + end)
           }
@@ -88,7 +87,7 @@ simd fn Batch.lay_out(edit self, lines: Span) {
   edit bits = @bits[..count]
   for lane in 0..@size {
     edit track = @tracks[lane]
-    track.next = take_runs(track.edges, track.next, lines, (start, end) => {
+    track.next = take_runs(track.edges.items(), track.next, lines, (start, end) => {
       blocks.flip_from(edit bits, lane, start)
       blocks.flip_from(edit bits, lane, end)
     })
@@ -133,13 +132,15 @@ simd fn Batch.carry(edit self, window: Window) {
   @bits.grow_to(window.placed.size, [0; 64])
   blocks.expand(@packed, window.placed, @size, edit @bits)
 
-  @found.grow_to(window.placed.size * block_lines + 8, 0)
   for lane in 0..@size {
-    count = blocks.find_edges(@bits[..window.placed.size], lane, u32(window.new_start), edit @found)
-    if count >= 2 {
-      edit carried = @tracks[lane].carried
-      runs.add_run(edit carried, @found[0], @found[1])
-      carried.extend(@found[2..count])
+    edit carried = @tracks[lane].carried
+    joint = carried.size
+    blocks.add_edges(@bits[..window.placed.size], lane, u32(window.new_start), edit carried)
+
+    // A run that goes on from the last stretch is joined up again.
+    if 0 < joint < carried.size and carried.room[joint - 1] == carried.room[joint] {
+      carried.room.copy_items(joint + 1, joint - 1, carried.size - joint - 1)
+      carried.size -= 2
     }
   }
 }

@@ -1,3 +1,4 @@
+import ./buffers { Buffer }
 import ./model
 import ./spans { max_lines }
 
@@ -22,10 +23,10 @@ fn edges_of(flags: [Bool]) -> List<u32> {
 fn run_rows(rows: [List<u32>], areas: [Area], lines: Lines) -> List<(List<u32>, Set<Int>)> {
   var batch = Batch(), touched = List.filled(rows.size, Set<Int>())
   for edges in rows {
-    var bytes = List<u8>()
-    runs.put(edges, edit bytes)
-    bytes.grow_by(runs.padding, 0)
-    batch.add(Row.at(bytes, 0, bytes.size - runs.padding), bytes, lines)
+    var bytes = Buffer {}
+    runs.put(Edges.of(edges), edit bytes)
+    bytes.make_room(runs.padding)
+    batch.add(Row.at(bytes.room, 0, bytes.size), bytes.room, lines)
   }
 
   batch.run(
@@ -37,7 +38,7 @@ fn run_rows(rows: [List<u32>], areas: [Area], lines: Lines) -> List<(List<u32>, 
     },
   )
 
-  List.filled_by(rows.size, lane => (copy batch.carried(lane), touched[lane]))
+  List.filled_by(rows.size, lane => (copy batch.carried(lane).items(), touched[lane]))
 }
 
 // Compares the first file of a made-up project with the plain version.

@@ -4,6 +4,7 @@
 // first line in the lowest bit. An edit moves every test's bits in the same way, so the masks are
 // worked out once and each test is a vector lane.
 import masks
+import ./buffers { Edges }
 
 pub const block_lines = 64
 pub const block_tests = 64
@@ -212,21 +213,21 @@ pub simd fn expand(packed: [Block], placed: [u64], tests: Tests, edit blocks: [B
   }
 }
 
-// Writes the lines at which a test's bit differs from the one before, counting from `first_line`,
-// and returns how many there are. A run that reaches the last block's end has its edge there.
-// `edges` needs room for every line and eight more, and those past the answer may be overwritten.
-pub inline fn find_edges(blocks: [Block], lane: Lane, first_line: u32, edit edges: [u32]) -> Size {
-  var count: Size = 0, carry = u64(0), line = first_line
+// Appends the lines at which a test's bit differs from the one before, counting from `first_line`.
+// A run that reaches the last block's end has its edge there.
+pub inline fn add_edges(blocks: [Block], lane: Lane, first_line: u32, edit edges: Edges) {
+  var carry = u64(0), line = first_line
   for block in blocks {
     word = block[lane]
-    var changes = word ^ ((word <<% 1) | carry), at = count
+    var changes = word ^ ((word <<% 1) | carry), at = edges.size
     carry = word >> 63
-    count += changes.count_ones()
+    edges.make_room(block_lines)
+    edges.size += changes.count_ones()
 
     // Writing eight whether or not there are that many saves a branch that can't be predicted. The
     // spare ones, and the line after the last block, may be past the largest line number.
     loop {
-      edit eight = edges[at..at + 8]
+      edit eight = edges.room[at..at + 8]
       for k in 0..8 {
         eight[k] = line +% u32(masks.first_set_bit(changes))
         changes = masks.clear_first_set_bit(changes)
@@ -239,6 +240,5 @@ pub inline fn find_edges(blocks: [Block], lane: Lane, first_line: u32, edit edge
     line = line +% block_lines
   }
 
-  edges[count] = line
-  count + Int(carry)
+  if carry == 1 { edges.push(line) }
 }

@@ -108,7 +108,7 @@ fn check_move(kept: [u64], placed: [u64], tests: Tests, edit rng: random.Rng) {
 }
 
 test "flips set the lines between them, and are found again as edges" (drawn: Set<u8>, lane: Lane) {
-  var blocks = List.filled(4, [u64(0); 64]), found = [u32(0); 264]
+  var blocks = List.filled(4, [u64(0); 64]), found = Edges {}
   lines = drawn.keys().sorted()
   for line in lines { flip_from(edit blocks, lane, line) }
   finish_flips(edit blocks, lane + 1)
@@ -118,6 +118,6 @@ test "flips set the lines between them, and are found again as edges" (drawn: Se
 
   var expected = lines.map(line => 1000 + u32(line))
   if lines.size % 2 == 1 { expected.push(1256) }
-  count = find_edges(blocks, lane, 1000, edit found)
-  expect found[..count] == expected
+  add_edges(blocks, lane, 1000, edit found)
+  expect found.items() == expected
 }

@@ -8,6 +8,7 @@ import io
 import ./area_set { AreaBits, AreaSet }
 import ./batch { Batch }
 import ./blocks { block_tests }
+import ./buffers { Buffer }
 import ./damage { Damage }
 import ./edits { Area, Revision }
 import ./map_file { Contents, Draft, MapFile, Part }
@@ -179,7 +180,7 @@ type Worker {
   edited: List<Edited> = [],
   hits: List<Hit> = [],
   by_file: List<List<Size>> = List.filled(group_files, []),
-  rows: List<u8> = [],
+  rows: Buffer = Buffer {},
 }
 
 fn Worker.carry_part(
@@ -231,7 +232,7 @@ fn Worker.run_plans(
   areas: [Area],
   edit touches: List<Touch>,
 ) {
-  @rows.clear()
+  @rows.size = 0
   var files = group.files
   for file_plan in group.plans {
     edit of_file = @by_file[files.trailing_zeros()]
@@ -244,7 +245,7 @@ fn Worker.run_plans(
 
       for nth, hit in members {
         start = @rows.size
-        if not @batch.carried(nth).is_empty() { runs.put(@batch.carried(nth), edit @rows) }
+        if @batch.carried(nth).size > 0 { runs.put(@batch.carried(nth), edit @rows) }
         @hits[hit].carried = (start, @rows.size)
       }
     }
@@ -270,7 +271,7 @@ fn Worker.rebuild(self, bytes: [u8], page: Page, edit builder: SlabBuilder) {
     copied = edited.segment.start
     for hit in hits {
       builder.add(bytes[copied..hit.start])
-      builder.add(@rows[hit.carried.0..hit.carried.1])
+      builder.add(@rows.room[hit.carried.0..hit.carried.1])
       copied = hit.row.end
     }
 

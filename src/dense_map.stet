@@ -17,6 +17,7 @@ import ./runs
 import ./sources { SourceFile, Sources }
 import ./spans { Lines, Span }
 import ./suite { Suite, Test }
+import ./buffers { Edges }
 import ./damage { Damage }
 import ./trailer { signature_bytes }
 
@@ -77,13 +78,13 @@ fn BandReader.load(edit self, file: io.File, page: Size) {
 // Returns a band's rows for these files, which have to be in order.
 pub fn Layout.read_rows(self, file: io.File, band: Size, files: [Size]) -> Slab {
   tests = min(@tests - band * band_tests, band_tests)
-  var builders = List.filled(tests, CoverageBuilder()), rows = List.filled(tests, List<u32>())
+  var builders = List.filled(tests, CoverageBuilder()), rows = List.filled(tests, Edges {})
   var reader = BandReader { band, lines: @lines }
   for index in files {
     reader.add_edges(file, @spans[index], edit rows)
     for lane, edit edges in rows {
-      if not edges.is_empty() { builders[lane].add(index, edges) }
-      edges.clear()
+      if edges.size > 0 { builders[lane].add(index, edges) }
+      edges.size = 0
     }
   }
 
@@ -94,7 +95,7 @@ pub fn Layout.read_rows(self, file: io.File, band: Size, files: [Size]) -> Slab 
 }
 
 // Adds the edges that each test has in a source file, whose lines in the map are `whole`.
-fn BandReader.add_edges(edit self, file: io.File, whole: Span, edit rows: [List<u32>]) {
+fn BandReader.add_edges(edit self, file: io.File, whole: Span, edit rows: [Edges]) {
   whole.each_block((block, first, count) => {
     @load(file, block / page_blocks)
     words = @bytes[block % page_blocks * block_bytes..][..block_bytes]
@@ -103,7 +104,7 @@ fn BandReader.add_edges(edit self, file: io.File, whole: Span, edit rows: [List<
 }
 
 // Adds the runs under `mask` to each test's row. The block's first line is at `offset` in the file.
-simd fn add_runs(block: [u8], mask: u64, offset: Int, edit rows: [List<u32>]) {
+simd fn add_runs(block: [u8], mask: u64, offset: Int, edit rows: [Edges]) {
   require block.size == block_bytes
 
   var lanes = masks.bitmask_x64(lane => (block.load_le64(8 * lane) & mask) != 0)

@@ -7,13 +7,15 @@
 // After the files, the listing is cut into pieces, which are read on all cores. A piece has the
 // tests whose `test` lines start in it, with all their `ran` lines.
 import io
+import ./buffers { Edges }
 import ./line_reader { LineReader }
 import ./map_file { BandSize, Contents, Draft }
 import ./pages { Coverage, CoverageBuilder, band_tests }
 import ./relay { Relay }
-import ./runs
+import ./runs { Shape }
 import ./scan
 import ./sources { SourceFile, Sources }
+import ./spans { Lines, Span }
 import ./suite { Suite, Test }
 import ./syntax { Entry, Mistake }
 
@@ -101,7 +103,7 @@ fn unknown_keyword(entry: Entry) -> Mistake {
 type Parser {
   reader: LineReader,
   coverage: CoverageBuilder = CoverageBuilder(),
-  edges: List<u32> = [],
+  edges: Edges = Edges {},
   next_file: Size = 0,
 }
 
@@ -157,13 +159,13 @@ fn add_entry(entry: Entry, sources: Sources, edit coverage: CoverageBuilder) {
   if entry.keyword != "ran" { fail unknown_keyword(entry) }
   file = sources.find(entry.name) else fail entry.mistake("there's no file named {entry.name}")
   lines = sources.lines[file]
-  var loose = List<u32>()
+  var loose = List<Span>()
   entry.each_span(span => {
     if span.end > lines {
       fail entry.mistake("{entry.name} has no line {span.end}, since it has {lines}")
     }
 
-    loose.extend([u32(span.start), u32(span.end)])
+    loose.push(span)
   })
 
   coverage.add(file, runs.united(loose))
@@ -174,23 +176,30 @@ fn add_entry(entry: Entry, sources: Sources, edit coverage: CoverageBuilder) {
 simd fn Parser.read_usual_lines(edit self, sources: Sources) -> Size {
   var at = @reader.at, count: Size = 0
   while @reader.lines_from(at).starts_with("ran ") {
-    found = scan.spans(@reader.bytes, at + 4, edit @edges) else break
-    if @reader.bytes[found.end] != ' ' { break }
-    (file, name_size) = find_file(@reader.lines_from(found.end + 1), sources, @next_file) else break
-    edges = @edges[..found.edges]
-    if runs.is_row(edges, sources.lines[file]) {
-      @coverage.add(file, edges)
-    } else if edges.chunks(2).all(span => span[0] < span[1] <= sources.lines[file]) {
-      @coverage.add(file, runs.united(edges))
+    end = scan.spans(@reader.bytes, at + 4, edit @edges) else break
+    if @reader.bytes[end] != ' ' { break }
+    (file, name_size) = find_file(@reader.lines_from(end + 1), sources, @next_file) else break
+    shape = Shape.of(@edges)
+    if shape.rises_gently() and @edges.room[@edges.size - 1] <= sources.lines[file] {
+      @coverage.add_shaped(file, @edges, shape)
     } else {
-      break
+      @coverage.add(
+        file,
+        runs.united(checked_spans(@edges.items(), sources.lines[file]) else break),
+      )
     }
 
-    (at, count, @next_file) = (found.end + 1 + name_size, count + 1, file + 1)
+    (at, count, @next_file) = (end + 1 + name_size, count + 1, file + 1)
   }
 
   @reader.skip_to(at)
   count
+}
+
+// Returns none unless each span has lines, and they're all in the file.
+fn checked_spans(edges: [u32], lines: Lines) -> List<Span>? {
+  if not edges.chunks(2).all(pair => pair[0] < pair[1] <= lines) { return none }
+  edges.chunks(2).map(pair => Span { start: pair[0], end: pair[1] })
 }
 
 // Returns the file whose path is the rest of a line, and the size of that with the line's ending.

@@ -11,9 +11,10 @@
 import crc
 import leb128
 import masks
+import ./buffers { Buffer, Edges }
 import ./damage { Damage }
-import ./runs { Row }
-import ./spans { max_lines }
+import ./runs { Row, Shape }
+import ./spans { Span, max_lines }
 
 pub const band_tests = 256
 pub const group_files = 32
@@ -112,17 +113,25 @@ pub type Coverage { segments: List<Segment>, rows: List<u8> }
 pub fn Coverage.size(self) -> Size { @rows.size }
 
 // Gathers a test's rows, which may come in any order and name a file again.
-pub type CoverageBuilder { segments: List<Segment> = [], rows: List<u8> = [], tidy_size: Size = 0 }
+pub type CoverageBuilder {
+  segments: List<Segment> = [],
+  rows: Buffer = Buffer {},
+  tidy_size: Size = 0,
+}
 
 pub fn CoverageBuilder.new() -> CoverageBuilder { CoverageBuilder {} }
 
-pub inline fn CoverageBuilder.add(edit self, file: Size, edges: [u32]) {
+pub simd fn CoverageBuilder.add(edit self, file: Size, edges: Edges) {
+  @add_shaped(file, edges, Shape.of(edges))
+}
+
+pub inline fn CoverageBuilder.add_shaped(edit self, file: Size, edges: Edges, shape: Shape) {
   (group, bit) = (file / group_files, file_bit(file))
   if @segments.last() is not some(last) or last.group != group or last.files >= bit {
     @add_segment(group)
   }
 
-  runs.put(edges, edit @rows)
+  shape.put(edges, edit @rows)
   edit segment = @segments[@segments.size - 1]
   segment.files |= bit
   segment.end = @rows.size
@@ -137,9 +146,9 @@ fn CoverageBuilder.add_segment(edit self, group: Size) {
 // Returns the rows, and leaves the builder empty for the next test.
 pub fn CoverageBuilder.finish(edit self) -> Coverage {
   @tidy()
-  coverage = Coverage { segments: copy @segments, rows: copy @rows }
+  coverage = Coverage { segments: copy @segments, rows: copy @rows.items() }
   @segments.clear()
-  @rows.clear()
+  @rows.size = 0
   @tidy_size = 0
   coverage
 }
@@ -152,10 +161,11 @@ fn CoverageBuilder.tidy(edit self) {
 
   by_group = @segments.chunks_by(segment => segment.group)
   if by_group.size < @segments.size {
-    @rows.grow_by(runs.padding, 0)
-    var rows = List<u8>()
-    rows.reserve(@rows.size)
-    merged = by_group.map(same => merge(same, @rows, edit rows) catch _ { panic("we wrote them") })
+    @rows.make_room(runs.padding)
+    var rows = Buffer {}
+    rows.make_room(@rows.size)
+    merged =
+      by_group.map(same => merge(same, @rows.room, edit rows) catch _ { panic("we wrote them") })
     (@segments, @rows) = (merged, rows)
   }
 
@@ -166,10 +176,10 @@ fn CoverageBuilder.tidy(edit self) {
 data Place { file: Size, start: Size, row: Row }
 
 // Appends one row for each file that any of a group's segments has, and returns their segment.
-fn merge(segments: [Segment], rows: [u8], edit out: List<u8>) -> Segment {
+fn merge(segments: [Segment], rows: [u8], edit out: Buffer) -> Segment {
   var merged = Segment { ..segments[0], start: out.size }
   if segments.size == 1 {
-    out.extend(rows[segments[0].start..segments[0].end])
+    out.add(rows[segments[0].start..segments[0].end])
   } else {
     var places = List<Place>()
     for segment in segments {
@@ -184,10 +194,13 @@ fn merge(segments: [Segment], rows: [u8], edit out: List<u8>) -> Segment {
   Segment { ..merged, end: out.size }
 }
 
-fn merge_rows(places: [Place], rows: [u8], edit out: List<u8>) {
-  if places is [only] { return out.extend(rows[only.start..only.row.end]) }
-  var loose = List<u32>()
-  for place in places { place.row.add_edges(rows, max_lines, edit loose) }
+fn merge_rows(places: [Place], rows: [u8], edit out: Buffer) {
+  if places is [only] { return out.add(rows[only.start..only.row.end]) }
+  var loose = List<Span>()
+  for place in places {
+    place.row.each_run(rows, max_lines, (start, end) => loose.push(Span { start, end }))
+  }
+
   runs.put(runs.united(loose), edit out)
 }
 

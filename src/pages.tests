@@ -27,7 +27,7 @@ fn check_rows(seed: Int, tests: Size, max_rows: Size) {
     for _ in 0..rng.between(max_rows / 2, max_rows) {
       (file, start) = (rng.below(file_count), rng.below(300))
       end = start + rng.between(1, 4)
-      builder.add(file, [u32(start), u32(end)])
+      builder.add(file, Edges.of([u32(start), u32(end)]))
       for line in start..end { expected.add((lane, file, line)) }
     }
 

@@ -8,13 +8,18 @@
 //   1 byte     a code for the width of the gaps, and above it one for the width of the lengths
 //   the runs   for each, the gap before it and then its length, packed from the lowest bit up
 //
-// Each gap and length is stored less 1, as if there were an edge at -1.
+// Each gap and length is stored less 1, as if there were an edge at -1. Eight runs fill a whole
+// number of bytes, so narrow ones are packed and unpacked eight at a time, as a vector.
 import leb128
+import ./buffers { Buffer, Edges, step_edges }
 import ./damage { Damage }
 import ./spans { Lines, Span }
 
-// Rows are read a word at a time, so this many bytes have to follow the last one.
-pub const padding = 8
+// The widest run that's taken as part of a vector, in bits.
+const narrow = 16
+
+// Rows are read a step at a time, so this many bytes have to follow the last one.
+pub const padding = step_edges / 16 * narrow
 
 type Code = Int where 0 <= it < 16
 type Width = Int where 0 <= it <= 32
@@ -26,37 +31,120 @@ fn width_of(code: Code) -> Width {
 
 fn code_for(bits: u32) -> Code { min(bits.bit_width(), 15) }
 
-// Whether these edges rise strictly, and stay within a file of so many lines.
-pub inline fn is_row(edges: [u32], lines: Lines) -> Bool {
-  var faults = 0
-  for n in 1..edges.size { faults += Int(edges[n - 1] >= edges[n]) }
-  faults == 0 and edges[edges.size - 1] <= lines
+type Vector = [u32; 16]
+type Narrow = Int where 0 <= it <= narrow
+
+// Returns how far each of 16 edges is past the one before it, less 1, or 0 if there's no such edge.
+// The lanes of `before` are the 16 edges before them. Edges that don't rise give huge numbers.
+inline fn distances(edges: Vector, before: Vector, count: Int) -> Vector {
+  require -step_edges <= count <= step_edges
+
+  var found = [u32(0); 16]
+  limit = i32(count)
+  for k in 0..16 {
+    found[k] = if k == 0 { before[15] } else { edges[(k + 15) % 16] }
+  }
+
+  for k in 0..16 {
+    found[k] = if i32(k) < limit { edges[k] -% found[k] -% 1 } else { 0 }
+  }
+
+  found
 }
 
+// Calls `visit` with the distances of each eight runs, as a word for each, with its gap in the low
+// half. It goes on to the end of a step, since a loop that stopped sooner would be mispredicted.
+inline fn each_eight(edges: Edges, visit: fn([u64; 8])) {
+  var before = [u32.max_value(); 16]
+  for first in 0..edges.size by step_edges {
+    step = edges.room[first..first + step_edges]
+    for nth in 0..step_edges / 16 {
+      var vector = [u32(0); 16], pairs = [u64(0); 8]
+      for k in 0..16 { vector[k] = step[16 * nth + k] }
+      halves = distances(vector, before, min(edges.size - first, step_edges) - 16 * nth)
+      for k in 0..8 {
+        pairs[k] = u64(halves[2 * k]) | (u64(halves[2 * k + 1]) << 32)
+      }
+
+      visit(pairs)
+      before = vector
+    }
+  }
+}
+
+// The widths that a row needs.
+pub type Shape { gap: Code, length: Code }
+
+pub inline fn Shape.of(edges: Edges) -> Shape {
+  var lanes = [u64(0); 8], all = u64(0)
+  each_eight(edges, pairs => for k in 0..8 { lanes[k] |= pairs[k] })
+  for k in 0..8 { all |= lanes[k] }
+  Shape { gap: code_for(u32.wrap(all)), length: code_for(u32(all >> 32)) }
+}
+
+// Whether each edge is past the one before it, and by no more than 16,384.
+pub fn Shape.rises_gently(self) -> Bool { @gap < 15 and @length < 15 }
+
 // Appends a row to `out`.
-pub inline fn put(edges: [u32], edit out: List<u8>) {
+pub simd fn put(edges: Edges, edit out: Buffer) { Shape.of(edges).put(edges, edit out) }
+
+pub inline fn Shape.put(self, edges: Edges, edit out: Buffer) {
   require edges.size > 0, edges.size % 2 == 0
 
   count = edges.size / 2
-  var gaps = edges[0], lengths = edges[1] - edges[0] - 1
-  for run in 1..count {
-    gaps |= edges[2 * run] - edges[2 * run - 1] - 1
-    lengths |= edges[2 * run + 1] - edges[2 * run] - 1
+  (gap_width, width) = (width_of(@gap), width_of(@gap) + width_of(@length))
+  size = (count * width + 7) / 8
+  out.make_room(leb128.max_size + 1 + size + padding)
+  var at = out.size, rest = count
+  while rest >= 0x80 {
+    out.room[at] = u8(0x80 + rest % 0x80)
+    (at, rest) = (at + 1, rest / 0x80)
   }
 
-  (gap_code, length_code) = (code_for(gaps), code_for(lengths))
-  (gap_width, length_width) = (width_of(gap_code), width_of(length_code))
-  width = gap_width + length_width
-  leb128.put(edit out, u64(count))
-  out.push(u8(gap_code + 16 * length_code))
+  out.room[at] = u8(rest)
+  out.room[at + 1] = u8(@gap + 16 * @length)
+  out.size = at + 2 + size
+  if width <= narrow {
+    pack_narrow(edges, gap_width, width, edit out.room[at + 2..])
+  } else {
+    pack_wide(edges.items(), gap_width, width, edit out.room[at + 2..])
+  }
+}
 
-  var at = out.size, pending = u64(0), pending_bits = 0, earliest = 0
-  end = at + (count * width).ceil_div(8)
-  out.grow_to(end + 8, 0)
-  for run in 0..count {
-    (start, stop) = (edges[2 * run], edges[2 * run + 1])
-    field = u64(start - earliest) | (u64(stop - start - 1) <<% gap_width)
-    earliest = Int(stop) + 1
+// Returns where each of eight runs starts in its word, when two words hold four each.
+inline fn offsets(width: Narrow) -> [u64; 8] {
+  var found = [u64(0); 8]
+  for k in 0..8 { found[k] = u64(u32(k % 4)) * u64(u32(width)) }
+  found
+}
+
+inline fn pack_narrow(edges: Edges, gap_width: Width, width: Narrow, edit out: [u8]) {
+  shifts = offsets(width)
+  var at: Size = 0
+  each_eight(edges, pairs => {
+    var fields = [u64(0); 8], twos = [u64(0); 8]
+    for k in 0..8 {
+      fields[k] = (pairs[k] & 0xffff_ffff) | ((pairs[k] >> 32) <<% gap_width)
+    }
+
+    for k in 0..8 { fields[k] = fields[k] <<% Int(shifts[k] & 63) }
+    for k in 0..8 { twos[k] = fields[k] | fields[k ^ 1] }
+    for k in 0..8 { fields[k] = twos[k] | twos[k ^ 2] }
+
+    // Each shift is made in two halves, since it may be by all 64 bits.
+    edit words = out[at..at + 16]
+    words.store_le64(0, fields[0] | ((fields[4] <<% (2 * width)) <<% (2 * width)))
+    words.store_le64(8, (fields[4] >> (32 - 2 * width)) >> (32 - 2 * width))
+    at += width
+  })
+}
+
+fn pack_wide(edges: [u32], gap_width: Width, width: Int, edit out: [u8]) {
+  var at = 0, pending = u64(0), pending_bits = 0, earliest = 0
+  for run in 0..edges.size / 2 {
+    (start, end) = (edges[2 * run], edges[2 * run + 1])
+    field = u64(start - earliest) | (u64(end - start - 1) <<% gap_width)
+    earliest = Int(end) + 1
     pending |= field <<% pending_bits
     out.store_le64(at, pending)
     whole_bytes = (pending_bits + width) / 8
@@ -64,8 +152,6 @@ pub inline fn put(edges: [u32], edit out: List<u8>) {
     pending_bits = (pending_bits + width) % 8
     at += whole_bytes
   }
-
-  out.truncate(end)
 }
 
 // A stored row, whose runs are in the bytes from `start` up to `end`.
@@ -106,31 +192,82 @@ pub inline fn Row.each_run(self, bytes: [u8], lines: Lines, visit: fn(Lines, Lin
   }
 }
 
-// Appends the row's edges.
-pub fn Row.add_edges(self, bytes: [u8], lines: Lines, edit edges: List<u32>) {
-  @each_run(bytes, lines, (start, end) => {
-    edges.push(u32(start))
-    edges.push(u32(end))
-  })
+// Replaces `edges` with the row's, and fails if one is past `lines`.
+pub inline fn Row.unpack(self, bytes: [u8], lines: Lines, edit edges: Edges) {
+  if @count > lines { fail Damage.bad_rows }
+  edges.size = 0
+  edges.make_room(2 * @count)
+
+  // With these limits the edges can't wrap around, so the last is the largest.
+  if @gap_width + @length_width <= narrow and @count <= 1 << 16 {
+    @unpack_narrow(bytes, edit edges.room)
+    edges.size = 2 * @count
+    if edges.room[edges.size - 1] > lines { fail Damage.bad_rows }
+  } else {
+    @unpack_wide(bytes, lines, edit edges)
+  }
+}
+
+inline fn Row.unpack_narrow(self, bytes: [u8], edit edges: [u32]) {
+  width: Narrow = @gap_width + @length_width
+  (gap_mask, length_mask) = ((u64(1) << @gap_width) - 1, (u64(1) << @length_width) - 1)
+  shifts = offsets(width)
+  var at = @start, before = [u32.max_value(); 16]
+  for first in 0..2 * @count by step_edges {
+    words = bytes[at..at + padding]
+    edit step = edges[first..first + step_edges]
+    for nth in 0..step_edges / 16 {
+      low = words.load_le64(nth * width)
+      high = words.load_le64(nth * width + width / 2) >> (4 * (width % 2))
+      var pairs = [u64(0); 8], sums = [u32(0); 16]
+      for k in 0..8 {
+        pairs[k] = (if k < 4 { low } else { high }) >> Int(shifts[k] & 63)
+      }
+
+      for k in 0..8 {
+        pairs[k] = (pairs[k] & gap_mask) | (((pairs[k] >> @gap_width) & length_mask) <<% 32)
+      }
+
+      for k in 0..16 { sums[k] = u32.wrap(pairs[k / 2] >> (32 * (k % 2))) +% 1 }
+      for round in 0..4 { add_earlier(edit sums, 1 << round) }
+      for k in 0..16 { sums[k] = sums[k] +% before[k] }
+      for k in 0..16 { step[16 * nth + k] = sums[k] }
+      for k in 0..16 { before[k] = sums[15] }
+    }
+
+    at += step_edges / 16 * width
+  }
+}
+
+// Adds to each lane the one that's `distance` before it.
+inline fn add_earlier(edit lanes: Vector, distance: Int) {
+  var earlier = [u32(0); 16]
+  for k in 0..16 {
+    earlier[k] = if k < distance { 0 } else { lanes[(k + 16 - distance) % 16] }
+  }
+
+  for k in 0..16 { lanes[k] = lanes[k] +% earlier[k] }
+}
+
+fn Row.unpack_wide(self, bytes: [u8], lines: Lines, edit edges: Edges) {
+  @each_run(bytes, lines, (start, end) => add_run(edit edges, start, end))
 }
 
 // Appends a run that starts no earlier than the last one does, and joins the two if they meet.
-pub inline fn add_run(edit edges: List<u32>, start: Lines, end: Lines) {
-  if edit edges.last() is some(last) and start <= last {
-    last = max(last, u32(end))
+pub inline fn add_run(edit edges: Edges, start: Lines, end: Lines) {
+  if edges.size > 0 and start <= edges.room[edges.size - 1] {
+    edges.room[edges.size - 1] = max(edges.room[edges.size - 1], u32(end))
   } else {
     edges.push(u32(start))
     edges.push(u32(end))
   }
 }
 
-// Returns the row that covers these runs, which may overlap and come in any order.
-pub fn united(loose: [u32]) -> List<u32> {
-  var spans =
-    List.filled_by(loose.size / 2, n => Span { start: loose[2 * n], end: loose[2 * n + 1] })
+// Returns the row that covers these spans, which may overlap and come in any order.
+pub fn united(take spans: List<Span>) -> Edges {
   if not spans.is_sorted_by(span => span.start) { spans.sort_by_int(span => span.start) }
-  var edges = List<u32>()
-  edges.reserve(loose.size)
+  var edges = Edges {}
+  edges.make_room(2 * spans.size)
   for span in spans { add_run(edit edges, span.start, span.end) }
   edges
 }

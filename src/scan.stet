@@ -4,24 +4,23 @@
 // bytes before each end are gathered, and then all become numbers at once. Anything else, from a
 // mistake to a number of five digits, is left to the plain parser in syntax.stet.
 import masks
+import ./buffers { Edges }
 
 // The text needs this many bytes before the spans, and after the end of their line.
 pub const margin = 72
 
 // The most numbers that a step writes, with those to spare.
-const step_numbers = 96
+const step_numbers = 80
 
-// How many edges were read, and the position after the last span.
-pub data Scanned { edges: Size, end: Size }
-
-// Reads spans such as `7,10-12` into the start of `edges`, which grows if it has to. It doesn't
-// check their numbers, and line 0 gives a start that's past any line.
-pub inline fn spans(text: [u8], from: Size, edit edges: List<u32>) -> Scanned? {
+// Replaces `edges` with those of spans such as `7,10-12`, and returns the position after the last.
+// It doesn't check their numbers, and line 0 gives a start that's past any line.
+pub inline fn spans(text: [u8], from: Size, edit edges: Edges) -> Size? {
   require from >= margin
 
   var at = from, count: Size = 0
   loop {
-    if edges.size < count + step_numbers { edges.grow_to(2 * count + step_numbers, 0) }
+    edges.size = count
+    edges.make_room(step_numbers)
     bytes = text[at - 4..at + 68]
     digits = masks.bitmask_x64(k => bytes[4 + k] -% '0' < 10)
     commas = masks.bitmask_x64(k => bytes[4 + k] == ',')
@@ -44,7 +43,7 @@ pub inline fn spans(text: [u8], from: Size, edit edges: List<u32>) -> Scanned? {
     }
 
     at += ends.bit_width()
-    edit words = edges[count..count + step_numbers]
+    edit words = edges.room[count..count + step_numbers]
     count += 2 * ends.count_ones()
     gather(bytes, edit first_ends, edit ends, edit words[..20])
     if ends != 0 {
@@ -57,11 +56,12 @@ pub inline fn spans(text: [u8], from: Size, edit edges: List<u32>) -> Scanned? {
   }
 
   for first in 0..count by 32 {
-    edit words = edges[first..first + 32]
+    edit words = edges.room[first..first + 32]
     for k in 0..32 { words[k] = number_in(words[k]) -% u32(1 - k % 2) }
   }
 
-  Scanned { edges: count, end: at - 1 }
+  edges.size = count
+  at - 1
 }
 
 // Takes ten spans whether or not there are that many, which saves a branch that can't be predicted.

@@ -3,9 +3,9 @@ import random
 // Returns the edges, and what follows the spans.
 fn scanned(value: Str) -> (List<u32>, Text)? {
   text = "{"9".repeat(margin)}ran {value}\n{"9".repeat(margin)}"
-  var edges = List<u32>()
-  found = try spans(text, margin + 4, edit edges)
-  (copy edges[..found.edges], Text(text[found.end..margin + 4 + value.size]))
+  var edges = Edges {}
+  end = try spans(text, margin + 4, edit edges)
+  (copy edges.items(), Text(text[end..margin + 4 + value.size]))
 }
 
 fn plainly_scanned(value: Str) -> (List<u32>, Text)? {

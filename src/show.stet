@@ -1,10 +1,10 @@
 // Prints a map as the listing that packs into it (see pack.stet), a band at a time.
 import cores
 import io
+import ./buffers { Buffer, Edges }
 import ./map_file { MapFile, Part }
 import ./pages { Segment, Slab }
-import ./runs { Row }
-import ./spans { Lines, Span }
+import ./spans { Span }
 
 const part_bytes = 256 << 10
 
@@ -73,56 +73,51 @@ fn jobs_of(band: Band) -> List<Job> {
 }
 
 fn text_of(map: MapFile, band: Band, job: Job) -> List<u8> {
-  var out = Output { bytes: List.filled(7 * job.bytes, 0) }
+  var out = Buffer { room: List.filled(7 * job.bytes, 0) }, edges = Edges {}
   for lane in job.first..job.end {
     shown = band.first_test + lane
     out.add("test {map.tests.times[shown]} {map.tests.names.get(shown)}\n")
     for source in band.tests[lane] {
-      out.add_segment(map, source.segment, band.slabs[source.slab].bytes)
+      add_segment(map, source.segment, band.slabs[source.slab].bytes, edit edges, edit out)
     }
   }
 
-  out.bytes.truncate(out.size)
-  take out.bytes
+  out.room.truncate(out.size)
+  take out.room
 }
 
-// The text is the first `size` bytes. The rest is room, which may be written a word at a time.
-type Output { bytes: List<u8>, size: Size = 0 }
-
-inline fn Output.make_room(edit self, more: Size) {
-  if @bytes.size < @size + more { @bytes.grow_to(@size + more + 4096, 0) }
-}
-
-inline fn Output.add(edit self, text: [u8]) {
-  @make_room(text.size)
-  @bytes[@size..@size + text.size].copy_from(text)
-  @size += text.size
-}
-
-simd fn Output.add_segment(edit self, map: MapFile, segment: Segment, rows: [u8]) {
+// `edges` is scratch space.
+simd fn add_segment(
+  map: MapFile,
+  segment: Segment,
+  rows: [u8],
+  edit edges: Edges,
+  edit out: Buffer,
+) {
   segment.each_row(rows, (file, _, row) => {
-    @add("ran ")
     lines = map.sources.lines[file]
+    row.unpack(rows, lines, edit edges)
+    out.add("ran ")
     if lines < numerals.size {
-      @add_short_spans(row, rows, lines)
+      add_short_spans(edges.items(), edit out)
     } else {
-      @add_spans(row, rows, lines)
+      add_spans(edges.items(), edit out)
     }
 
-    @bytes[@size - 1] = ' '
-    @add(map.sources.paths.line(file))
+    out.room[out.size - 1] = ' '
+    out.add(map.sources.paths.line(file))
   })
 }
 
 // Adds a row's spans, with a comma after each.
-fn Output.add_spans(edit self, row: Row, rows: [u8], lines: Lines) {
+fn add_spans(edges: [u32], edit out: Buffer) {
   var text = ""
-  row.each_run(rows, lines, (start, end) => {
-    Span { start, end }.add_to(edit text)
+  for run in edges.chunks(2) {
+    Span { start: run[0], end: run[1] }.add_to(edit text)
     text.push(',')
-  })
+  }
 
-  @add(text)
+  out.add(text)
 }
 
 // Each number's digits and a dash, with the count of its digits in the highest byte.
@@ -131,20 +126,19 @@ const numerals: List<u64> =
 
 // Does the same for a file of up to 9,999 lines. A run of one line has its number written twice in
 // the same place, which saves a branch that can't be predicted.
-inline fn Output.add_short_spans(edit self, row: Row, rows: [u8], lines: Lines) {
-  require lines < numerals.size
-
-  @make_room(10 * min(row.count, lines) + 16)
-  edit room = @bytes[@size..]
+inline fn add_short_spans(edges: [u32], edit out: Buffer) {
+  out.make_room(5 * edges.size + 16)
+  edit room = out.room[out.size..]
   var at: Size = 0
-  row.each_run(rows, lines, (start, end) => {
+  for run in 0..edges.size / 2 {
+    (start, end) = (Int(edges[2 * run]), Int(edges[2 * run + 1]))
     (first, last) = (numerals[start + 1], numerals[end])
     room.store_le64(at, first)
     at += Int(end - start > 1) * (Int(first >> 56) + 1)
     room.store_le64(at, last)
     at += Int(last >> 56) + 1
     room[at - 1] = ','
-  })
+  }
 
-  @size += at
+  out.size += at
 }
