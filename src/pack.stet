@@ -98,12 +98,15 @@ fn unknown_keyword(entry: Entry) -> Mistake {
   entry.mistake("expected file, test or ran, but found {entry.keyword}")
 }
 
-// `edges` is scratch space. `next_file` is a guess, since `ran` lines tend to follow the files'
+// A `ran` line that's being read the fast way, and the position after it.
+data Usual { file: Size = 0, edges: Edges = Edges {}, shape: Shape = Shape {}, end: Size = 0 }
+
+// `usual` is scratch space. `next_file` is a guess, since `ran` lines tend to follow the files'
 // order.
 type Parser {
   reader: LineReader,
   coverage: CoverageBuilder = CoverageBuilder(),
-  edges: Edges = Edges {},
+  usual: List<Usual> = List.filled(16, Usual {}),
   next_file: Size = 0,
 }
 
@@ -171,28 +174,32 @@ fn add_entry(entry: Entry, sources: Sources, edit coverage: CoverageBuilder) {
   coverage.add(file, runs.united(loose))
 }
 
-// The fast way. It reads the lines in hand while they're sound `ran` lines with single spaces, and
-// returns how many were.
+// The fast way. It reads a few of the lines in hand, while they're sound `ran` lines with single
+// spaces, and returns how many were. Each stage takes all of them, so that none waits for the last.
 simd fn Parser.read_usual_lines(edit self, sources: Sources) -> Size {
   var at = @reader.at, count: Size = 0
-  while @reader.lines_from(at).starts_with("ran ") {
-    end = scan.spans(@reader.bytes, at + 4, edit @edges) else break
+  for edit line in @usual {
+    if not @reader.lines_from(at).starts_with("ran ") { break }
+    end = scan.find_spans(@reader.bytes, at + 4, edit line.edges) else break
     if @reader.bytes[end] != ' ' { break }
     (file, name_size) = find_file(@reader.lines_from(end + 1), sources, @next_file) else break
-    shape = Shape.of(@edges)
-    if shape.rises_gently() and @edges.room[@edges.size - 1] <= sources.lines[file] {
-      @coverage.add_shaped(file, @edges, shape)
-    } else {
-      @coverage.add(
-        file,
-        runs.united(checked_spans(@edges.items(), sources.lines[file]) else break),
-      )
-    }
-
     (at, count, @next_file) = (end + 1 + name_size, count + 1, file + 1)
+    (line.file, line.end) = (file, at)
   }
 
-  @reader.skip_to(at)
+  for edit line in @usual[..count] { scan.convert(edit line.edges) }
+  for edit line in @usual[..count] { line.shape = Shape.of(line.edges) }
+  for nth, line in @usual[..count] {
+    (edges, lines) = (line.edges.items(), sources.lines[line.file])
+    if line.shape.rises_gently() and edges[edges.size - 1] <= lines {
+      @coverage.add_shaped(line.file, line.edges, line.shape)
+    } else {
+      @coverage.add(line.file, runs.united(checked_spans(edges, lines) else return nth))
+    }
+
+    @reader.skip_to(line.end)
+  }
+
   count
 }
 

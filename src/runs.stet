@@ -21,7 +21,7 @@ const narrow = 16
 // Rows are read a step at a time, so this many bytes have to follow the last one.
 pub const padding = step_edges / 16 * narrow
 
-type Code = Int where 0 <= it < 16
+pub type Code = Int where 0 <= it < 16
 type Width = Int where 0 <= it <= 32
 
 // A run thus takes up to 46 bits, or else 64 that start on a byte. One word always holds it.
@@ -73,7 +73,7 @@ inline fn each_eight(edges: Edges, visit: fn([u64; 8])) {
 }
 
 // The widths that a row needs.
-pub type Shape { gap: Code, length: Code }
+pub data Shape { gap: Code = 0, length: Code = 0 }
 
 pub inline fn Shape.of(edges: Edges) -> Shape {
   var lanes = [u64(0); 8], all = u64(0)

@@ -4,7 +4,7 @@
 // bytes before each end are gathered, and then all become numbers at once. Anything else, from a
 // mistake to a number of five digits, is left to the plain parser in syntax.stet.
 import masks
-import ./buffers { Edges }
+import ./buffers { Edges, step_edges }
 
 // The text needs this many bytes before the spans, and after the end of their line.
 pub const margin = 72
@@ -12,9 +12,9 @@ pub const margin = 72
 // The most numbers that a step writes, with those to spare.
 const step_numbers = 80
 
-// Replaces `edges` with those of spans such as `7,10-12`, and returns the position after the last.
-// It doesn't check their numbers, and line 0 gives a start that's past any line.
-pub inline fn spans(text: [u8], from: Size, edit edges: Edges) -> Size? {
+// Finds the numbers of spans such as `7,10-12`, and returns the position after the last. It
+// replaces `edges` with their text, which `convert` has to be called on.
+pub inline fn find_spans(text: [u8], from: Size, edit edges: Edges) -> Size? {
   require from >= margin
 
   var at = from, count: Size = 0
@@ -55,13 +55,17 @@ pub inline fn spans(text: [u8], from: Size, edit edges: Edges) -> Size? {
     if stop != 0 { break }
   }
 
-  for first in 0..count by 32 {
-    edit words = edges.room[first..first + 32]
-    for k in 0..32 { words[k] = number_in(words[k]) -% u32(1 - k % 2) }
-  }
-
   edges.size = count
   at - 1
+}
+
+// Turns the numbers that were found into edges. It doesn't check them, and line 0 gives a start
+// that's past any line.
+pub inline fn convert(edit edges: Edges) {
+  for first in 0..edges.size by step_edges {
+    edit words = edges.room[first..first + step_edges]
+    for k in 0..step_edges { words[k] = number_in(words[k]) -% u32(1 - k % 2) }
+  }
 }
 
 // Takes ten spans whether or not there are that many, which saves a branch that can't be predicted.

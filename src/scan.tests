@@ -4,7 +4,8 @@ import random
 fn scanned(value: Str) -> (List<u32>, Text)? {
   text = "{"9".repeat(margin)}ran {value}\n{"9".repeat(margin)}"
   var edges = Edges {}
-  end = try spans(text, margin + 4, edit edges)
+  end = try find_spans(text, margin + 4, edit edges)
+  convert(edit edges)
   (copy edges.items(), Text(text[end..margin + 4 + value.size]))
 }
 

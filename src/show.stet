@@ -3,7 +3,7 @@ import cores
 import io
 import ./buffers { Buffer, Edges }
 import ./map_file { MapFile, Part }
-import ./pages { Segment, Slab }
+import ./pages { Segment, Slab, group_files }
 import ./spans { Span }
 
 const part_bytes = 256 << 10
@@ -73,12 +73,13 @@ fn jobs_of(band: Band) -> List<Job> {
 }
 
 fn text_of(map: MapFile, band: Band, job: Job) -> List<u8> {
-  var out = Buffer { room: List.filled(7 * job.bytes, 0) }, edges = Edges {}
+  var out = Buffer { room: List.filled(7 * job.bytes, 0) }
+  var rows = List.filled(group_files, Unpacked {})
   for lane in job.first..job.end {
     shown = band.first_test + lane
     out.add("test {map.tests.times[shown]} {map.tests.names.get(shown)}\n")
     for source in band.tests[lane] {
-      add_segment(map, source.segment, band.slabs[source.slab].bytes, edit edges, edit out)
+      add_segment(map, source.segment, band.slabs[source.slab].bytes, edit rows, edit out)
     }
   }
 
@@ -86,27 +87,35 @@ fn text_of(map: MapFile, band: Band, job: Job) -> List<u8> {
   take out.room
 }
 
-// `edges` is scratch space.
+data Unpacked { file: Size = 0, edges: Edges = Edges {} }
+
+// `rows` is scratch space. They're all unpacked first, so that the text never waits for one.
 simd fn add_segment(
   map: MapFile,
   segment: Segment,
-  rows: [u8],
-  edit edges: Edges,
+  bytes: [u8],
+  edit rows: [Unpacked],
   edit out: Buffer,
 ) {
-  segment.each_row(rows, (file, _, row) => {
-    lines = map.sources.lines[file]
-    row.unpack(rows, lines, edit edges)
+  var count: Size = 0
+  segment.each_row(bytes, (file, _, row) => {
+    rows[count].file = file
+    row.unpack(bytes, map.sources.lines[file], edit rows[count].edges)
+    count += 1
+  })
+
+  for row in rows[..count] {
+    edges = row.edges.items()
     out.add("ran ")
-    if lines < numerals.size {
-      add_short_spans(edges.items(), edit out)
+    if edges[edges.size - 1] < numerals.size {
+      add_short_spans(edges, edit out)
     } else {
-      add_spans(edges.items(), edit out)
+      add_spans(edges, edit out)
     }
 
     out.room[out.size - 1] = ' '
-    out.add(map.sources.paths.line(file))
-  })
+    out.add(map.sources.paths.line(row.file))
+  }
 }
 
 // Adds a row's spans, with a comma after each.
@@ -120,24 +129,25 @@ fn add_spans(edges: [u32], edit out: Buffer) {
   out.add(text)
 }
 
-// Each number's digits and a dash, with the count of its digits in the highest byte.
+// Each number's digits and a comma, with the count of those bytes in the highest.
 const numerals: List<u64> =
-  List.filled_by(10_000, n => { "{n}-".bytes.load_le64_padded() | (u64("{n}".size) << 56) })
+  List.filled_by(10_000, n => { "{n},".bytes.load_le64_padded() | (u64("{n},".size) << 56) })
 
-// Does the same for a file of up to 9,999 lines. A run of one line has its number written twice in
-// the same place, which saves a branch that can't be predicted.
+// Does the same for lines up to 9,999. A run of one line has its number written twice in the same
+// place, which saves a branch that can't be predicted.
 inline fn add_short_spans(edges: [u32], edit out: Buffer) {
   out.make_room(5 * edges.size + 16)
   edit room = out.room[out.size..]
   var at: Size = 0
   for run in 0..edges.size / 2 {
-    (start, end) = (Int(edges[2 * run]), Int(edges[2 * run + 1]))
-    (first, last) = (numerals[start + 1], numerals[end])
-    room.store_le64(at, first)
-    at += Int(end - start > 1) * (Int(first >> 56) + 1)
-    room.store_le64(at, last)
-    at += Int(last >> 56) + 1
-    room[at - 1] = ','
+    (first, last) = (numerals[edges[2 * run] + 1], numerals[edges[2 * run + 1]])
+    (first_size, last_size) = (Int(first >> 56), Int(last >> 56))
+    edit span = room[at..at + 16]
+    span.store_le64(0, first)
+    span[(first_size - 1) & 7] = '-'
+    skipped = first_size * Int(first != last)
+    span.store_le64(skipped & 7, last)
+    at += skipped + last_size
   }
 
   out.size += at
