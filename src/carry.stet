@@ -18,7 +18,7 @@ import ./relay { Relay }
 import ./runs { Row }
 
 const part_bytes = 128 << 10
-const parts_ahead = 16
+const parts_ahead = 32
 
 // Which files of a group are edited, and the plan for each of those in order.
 data Group { files: u32 = 0, plans: List<Plan> = [] }
@@ -65,7 +65,14 @@ pub fn carry(map: MapFile, revision: Revision, out: Path?) -> List<AreaSet> {
         var worker = Worker { saves }
         relay.each_job(Parts, job => worker.carry_part(map, parts[job], groups, revision.areas))
       },
-      () => collect(map, revision, out, is_in_relay: true, add => relay.each_result(Parts, add)),
+      () => collect(map, revision, out, is_in_relay: true, add => {
+        var worker = Worker { saves }
+        relay.each_result(
+          Parts,
+          job => worker.carry_part(map, parts[job], groups, revision.areas),
+          add,
+        )
+      }),
     )
   }
 }

@@ -19,7 +19,7 @@ import ./spans { Lines, Span }
 import ./suite { Suite, Test }
 import ./syntax { Entry, Mistake }
 
-const pieces_ahead = 12
+const pieces_ahead = 20
 const slab_bytes = 128 << 10
 
 // A band is held in memory to be packed or shown, so it ends early once its rows have `band_bytes`.
@@ -53,23 +53,26 @@ pub fn pack(listing: Path, out: Path, sizes: Sizes = Sizes {}) {
     )
   }
 
-  first = reader.position()
-  with Pieces = relay.new(max(size - first, 0).ceil_div(sizes.piece_bytes), pieces_ahead) {
+  cuts = Cuts { first: reader.position(), piece_bytes: sizes.piece_bytes }
+  with Pieces = relay.new(max(size - cuts.first, 0).ceil_div(cuts.piece_bytes), pieces_ahead) {
     _ = relay.run(
       Pieces,
       () => {
         var parser = Parser { reader: LineReader(size) }
-        relay.each_job(Pieces, job => {
-          start = first + job * sizes.piece_bytes
-          limit = start + sizes.piece_bytes
-          if job == 0 { parser.reader.jump(start) } else { parser.find_test(file, start, limit) }
-          parser.read_piece(file, sources, limit)
+        relay.each_job(Pieces, job => parser.read_cut(file, sources, cuts, job))
+      },
+      () => {
+        var parser = Parser { reader: LineReader(size) }
+        save(out, sources, lines, sizes, add => {
+          relay.each_result(Pieces, job => parser.read_cut(file, sources, cuts, job), add)
         })
       },
-      () => save(out, sources, lines, sizes, add => relay.each_result(Pieces, add)),
     )
   }
 }
+
+// The first piece starts at the first test, and the others wherever they happen to.
+data Cuts { first: Int, piece_bytes: Size }
 
 // Reads up to the first test, and also returns the number of lines before it.
 fn read_files(edit reader: LineReader, file: io.File) -> (Sources, Size) {
@@ -110,12 +113,15 @@ type Parser {
   next_file: Size = 0,
 }
 
-// Goes to the first test from `start` on, or stops at `limit` or past it.
-fn Parser.find_test(edit self, file: io.File, start: Size, limit: Size) {
-  @reader.seek(file, start, limit)
+fn Parser.read_cut(edit self, file: io.File, sources: Sources, cuts: Cuts, number: Size) -> Piece {
+  start = cuts.first + number * cuts.piece_bytes
+  limit = start + cuts.piece_bytes
+  if number == 0 { @reader.jump(start) } else { @reader.seek(file, start, limit) }
   while @reader.position() < limit and @reader.has_line(file) and not is_test(@reader.line()) {
     @reader.skip_line()
   }
+
+  @read_piece(file, sources, limit)
 }
 
 // Reads the tests that start before `limit`.

@@ -1,8 +1,8 @@
-// Runs numbered jobs on all cores, while one more thread takes their results in order.
+// Runs numbered jobs on all cores. One of them takes the results in order, and runs a job itself
+// whenever the next result isn't ready.
 //
-// `cores.fold` does much the same, but can't feed `io.save_with`, which sends a file to the disk as
-// it's written and so has little left to sync. Here each worker also keeps its buffers between
-// jobs.
+// `cores.fold` does much the same, but here one function takes all the results, so it can do so
+// inside a save, and each core keeps its buffers between jobs.
 import cores
 import tasks { Notify }
 
@@ -26,16 +26,16 @@ pub fn new<R: Owned>(jobs: Size, ahead: Size) -> Relay<R> {
   Relay { jobs, slots: List.filled_by(ahead, _ => none), has_room: Notify(), has_result: Notify() }
 }
 
-// Calls `produce` on each core, and returns what `consume` does. The first has to call `each_job`,
-// and the second `each_result`.
+// Returns what `consume` does on one core, and calls `produce` on the others. They have to call
+// `each_result` and `each_job`, with the same work.
 pub fn run<R: Owned, T: Copy + Owned, E: Copy>(
   relay: port Relay<R>,
   produce: concurrent fn() fails E,
   consume: concurrent fn() -> T fails E,
 ) -> T {
-  workers = min(min(cores.count(), cores.most_threads), relay.job_count())
+  threads = min(cores.count(), max(relay.job_count(), 1))
   with Answer<T> = Kept<T> { value: none } {
-    cores.each(workers + 1, core => if core == 0 { Answer<T>.put(consume()) } else { produce() })
+    cores.each(threads, core => if core == 0 { Answer<T>.put(consume()) } else { produce() })
     Answer<T>.collect() else panic("`consume` has returned")
   }
 }
@@ -60,12 +60,25 @@ pub fn each_job<R: Owned, E>(relay: port Relay<R>, work: fn(Size) -> R fails E) 
   }
 }
 
-pub fn each_result<R: Owned, E>(relay: port Relay<R>, use: fn(take R) fails E | Stopped) {
-  for _ in 0..relay.job_count() {
-    :ok(result) = take relay.result_signal().wait_for_item(() => relay.next()) else fail Stopped {}
-    use(result)
+pub fn each_result<R: Owned, E>(
+  relay: port Relay<R>,
+  work: fn(Size) -> R fails E | Stopped,
+  use: fn(take R) fails E | Stopped,
+) {
+  var left = relay.job_count()
+  while left > 0 {
+    match take relay.result_signal().wait_for_item(() => relay.next_turn()) {
+      :ok(:use(result)) => {
+        use(result)
+        left -= 1
+      }
+      :ok(:work(job)) => relay.finish(job, work(job))
+      :not_yet | :done => fail Stopped {}
+    }
   }
 }
+
+pub type Turn<R> = use(R) | work(Size)
 
 internal fn Relay.job_count(self) -> Size { @jobs }
 
@@ -86,10 +99,13 @@ internal fn Relay.finish(edit self, job: Size, take result: R) {
   if job == @taken { @has_result.wake_all() }
 }
 
-// Waking a thread is slow, so the workers sleep until half of the slots are free.
-internal fn Relay.next(edit self) -> R? {
-  result = try @slots[@taken % @slots.size].take()
-  @taken += 1
-  if @started - @taken <= @slots.size / 2 { @has_room.wake_all() }
-  result
+// Waking a thread is slow, so the other cores sleep until half of the slots are free.
+internal fn Relay.next_turn(edit self) -> Turn<R>? {
+  if take @slots[@taken % @slots.size].take() is some(result) {
+    @taken += 1
+    if @started - @taken <= @slots.size / 2 { @has_room.wake_all() }
+    return :use(result)
+  }
+
+  if @start() is some(job) and job < @jobs { :work(job) } else { none }
 }

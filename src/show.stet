@@ -3,19 +3,19 @@ import cores
 import io
 import ./buffers { Buffer, Edges }
 import ./map_file { MapFile, Part }
-import ./pages { Segment, Slab, group_files }
+import ./pages { Lane, Segment, Slab, group_files }
 import ./spans { Span }
 
 const part_bytes = 256 << 10
 
 // A job has tests until their rows come to this size. Their text is about seven times as large.
-const job_bytes = 16 << 10
+const job_bytes = 32 << 10
 
-// A segment, and which of the band's slabs it's in.
-data Source { slab: Size, segment: Segment }
+// A part of a band in memory, with its segments in the order of their tests. A lane's are those
+// from `starts[lane]` up to `starts[lane + 1]`, and their rows have `sizes[lane]` bytes.
+data Loaded { slab: Slab, segments: List<Segment>, starts: List<Size>, sizes: List<Size> }
 
-// A band in memory, with each test's segments in order.
-data Band { first_test: Size, slabs: List<Slab>, tests: List<List<Source>> }
+data Band { first_test: Size, tests: Size, parts: List<Loaded> }
 
 // The lanes from `first` up to `end`, and the size of their rows.
 data Job { first: Size, end: Size, bytes: Size }
@@ -29,7 +29,8 @@ pub fn show(map: MapFile) {
   var first_test: Size = 0, first_part: Size = 0
   for number, stored in map.bands {
     count = parts[first_part..].partition_point(part => part.band == number)
-    band = read_band(map, parts[first_part..first_part + count], first_test, stored.tests)
+    loaded = cores.map(parts[first_part..first_part + count], part => load(map, part))
+    band = Band { first_test, tests: stored.tests, parts: loaded }
     _ = cores.fold(
       jobs_of(band),
       :in_order,
@@ -44,26 +45,37 @@ pub fn show(map: MapFile) {
 
 fn print(text: [u8]) { io.with_stdout(add => add(text)) }
 
-fn read_band(map: MapFile, parts: [Part], first_test: Size, tests: Size) -> Band {
-  slabs = cores.map(parts, part => map.read(part, _ => true))
-  var by_lane = List.filled(tests, List<Source>())
-  for number, slab in slabs {
-    for page in slab.pages {
-      slab.each_segment(page, tests, map.sources.count(), (lane, segment) => {
-        by_lane[lane].push(Source { slab: number, segment })
-      })
-    }
+fn load(map: MapFile, part: Part) -> Loaded {
+  slab = map.read(part, _ => true)
+  tests = map.bands[part.band].tests
+  var found = List<(Lane, Segment)>()
+  var starts = List<Size>.filled(tests + 1, 0)
+  var sizes = List<Size>.filled(tests, 0)
+  for page in slab.pages {
+    slab.each_segment(page, tests, map.sources.count(), (lane, segment) => {
+      found.push((lane, segment))
+      starts[lane] += 1
+      sizes[lane] += segment.end - segment.start
+    })
   }
 
-  Band { first_test, slabs, tests: by_lane }
+  // This is a counting sort, which fills each lane's segments from the end.
+  for lane in 0..tests { starts[lane + 1] += starts[lane] }
+  var segments = found.map(entry => entry.1)
+  for (lane, segment) in reverse found {
+    starts[lane] -= 1
+    segments[starts[lane]] = segment
+  }
+
+  Loaded { slab, segments, starts, sizes }
 }
 
 fn jobs_of(band: Band) -> List<Job> {
   var jobs = List<Job>(), job = Job { first: 0, end: 0, bytes: 0 }
-  for sources in band.tests {
+  for lane in 0..band.tests {
     job.end += 1
-    job.bytes += sources.sum(source => source.segment.end - source.segment.start)
-    if job.bytes >= job_bytes or job.end == band.tests.size {
+    job.bytes += band.parts.sum(part => part.sizes[lane])
+    if job.bytes >= job_bytes or job.end == band.tests {
       jobs.push(job)
       job = Job { first: job.end, end: job.end, bytes: 0 }
     }
@@ -78,8 +90,10 @@ fn text_of(map: MapFile, band: Band, job: Job) -> List<u8> {
   for lane in job.first..job.end {
     shown = band.first_test + lane
     out.add("test {map.tests.times[shown]} {map.tests.names.get(shown)}\n")
-    for source in band.tests[lane] {
-      add_segment(map, source.segment, band.slabs[source.slab].bytes, edit rows, edit out)
+    for part in band.parts {
+      for segment in part.segments[part.starts[lane]..part.starts[lane + 1]] {
+        add_segment(map, segment, part.slab.bytes, edit rows, edit out)
+      }
     }
   }
 
