@@ -6,7 +6,13 @@ pub data Buffer { room: List<u8> = [], size: Size = 0 }
 pub fn Buffer.items(self) -> [u8] { @room[..@size] }
 
 pub inline fn Buffer.make_room(edit self, more: Size) {
-  if @room.size < @size + more { @room.grow_to(@size + @size / 8 + more, 0) }
+  if @room.size < @size + more { @grow(@size + more) }
+}
+
+fn Buffer.grow(edit self, least: Size) {
+  size = least + least / 4
+  @room.reserve_exact(size - @room.size)
+  @room.grow_to(size, 0)
 }
 
 pub inline fn Buffer.add(edit self, bytes: [u8]) {

@@ -28,7 +28,10 @@ data Touch { lane: u8, areas: AreaBits }
 
 // What comes of one part. If a map is being saved, the slab has a page for each of the part's,
 // though one whose lines were all removed is empty.
-data Carried { band: Size, touches: List<Touch>, slab: Slab }
+data Carried { band: Size = 0, touches: List<Touch> = [], slab: Slab = Slab {} }
+
+// All that the cores share.
+data Task { map: read MapFile, areas: [Area], groups: List<Group>, parts: List<Part>, saves: Bool }
 
 locked port Parts = Relay<Carried>
 
@@ -40,40 +43,45 @@ pub fn carry(map: MapFile, revision: Revision, out: Path?) -> List<AreaSet> {
   // A dense map's pages can't just be copied.
   parts = map.parts(part_bytes, group => groups[group].files != 0 or (saves and map.is_dense()))
 
+  task = Task { map, areas: revision.areas, groups, parts, saves }
+
   // With few pages to work on, most of the time goes to saving, which is faster outside a relay.
-  if 4 * parts.sum(part => size_of(part.pages)) <= map.bands.sum(band => size_of(band.pages)) {
-    return collect(
-      map,
-      revision,
-      out,
-      is_in_relay: false,
-      add => for round in parts.chunks(parts_ahead) {
-        for carried in take cores.map(round, part => {
-          var worker = Worker { saves }
-          worker.carry_part(map, part, groups, revision.areas)
-        }) {
-          add(carried)
-        }
-      },
-    )
+  if 4 * task.parts.sum(part => size_of(part.pages)) <= map.bands.sum(band => size_of(band.pages)) {
+    return collect(map, revision, out, is_in_relay: false, add => task.run_in_rounds(add))
   }
 
-  with Parts = relay.new(parts.size, parts_ahead) {
+  with Parts = relay.new(parts_ahead, Carried {}) {
     relay.run(
       Parts,
+      task.parts.size,
       () => {
-        var worker = Worker { saves }
-        relay.each_job(Parts, job => worker.carry_part(map, parts[job], groups, revision.areas))
+        var worker = Worker {}
+        relay.each_job(
+          Parts,
+          (job, edit carried) => worker.run(task, task.parts[job], edit carried),
+        )
       },
       () => collect(map, revision, out, is_in_relay: true, add => {
-        var worker = Worker { saves }
+        var worker = Worker {}
         relay.each_result(
           Parts,
-          job => worker.carry_part(map, parts[job], groups, revision.areas),
-          add,
+          (job, edit carried) => worker.run(task, task.parts[job], edit carried),
+          (edit carried) => add(carried),
         )
       }),
     )
+  }
+}
+
+fn Task.run_in_rounds<E>(self, add: fn(Carried) fails E | Damage | io.Error) {
+  for round in @parts.chunks(if @saves { parts_ahead / 4 } else { parts_ahead }) {
+    results = cores.map(round, part => {
+      var worker = Worker {}, carried = Carried {}
+      worker.run(self, part, edit carried)
+      carried
+    })
+
+    for carried in results { add(carried) }
   }
 }
 
@@ -101,7 +109,7 @@ fn collect<E>(
   revision: Revision,
   out: Path?,
   is_in_relay: Bool,
-  fill: fn(fn(take Carried) fails Damage | io.Error) fails E | Damage | io.Error,
+  fill: fn(fn(Carried) fails Damage | io.Error) fails E | Damage | io.Error,
 ) -> List<AreaSet> {
   var touched = Touched {}
   if out is some(path) {
@@ -182,7 +190,7 @@ data Edited { lane: Lane, head: Size, segment: Segment, end_hit: Size }
 
 // The lists are about the page in hand. `by_file` has indexes of `hits`.
 type Worker {
-  saves: Bool,
+  slab: Slab = Slab {},
   batch: Batch = Batch(),
   edited: List<Edited> = [],
   hits: List<Hit> = [],
@@ -190,28 +198,32 @@ type Worker {
   rows: Buffer = Buffer {},
 }
 
-fn Worker.carry_part(
-  edit self,
-  map: MapFile,
-  part: Part,
-  groups: [Group],
-  areas: [Area],
-) -> Carried {
-  slab = map.read(part, file => @saves or (groups[file / group_files].files & file_bit(file)) != 0)
-  if slab.pages.all(page => groups[page.group].files == 0) {
-    return Carried { band: part.band, touches: [], slab }
+fn Worker.run(edit self, task: Task, part: Part, edit carried: Carried) {
+  (map, groups) = (task.map, task.groups[..])
+  map.read(
+    part,
+    file => task.saves or (groups[file / group_files].files & file_bit(file)) != 0,
+    edit @slab,
+  )
+  carried.band = part.band
+  carried.touches.clear()
+  if @slab.pages.all(page => groups[page.group].files == 0) {
+    return swap(edit @slab, edit carried.slab)
   }
 
-  var builder = SlabBuilder(if @saves { slab.size() + slab.size() / 16 } else { 0 })
-  var touches = List<Touch>()
+  slab = replace(edit @slab, Slab {})
+  var builder = SlabBuilder(
+    replace(edit carried.slab, Slab {}),
+    if task.saves { slab.size() + slab.size() / 16 } else { 0 },
+  )
   for page in slab.pages {
     group = groups[page.group]
     @find_hits(slab, page, map.bands[part.band].tests, map.sources.count(), group.files)
-    @run_plans(slab.bytes, group, areas, edit touches)
-    if @saves { @rebuild(slab.bytes, page, edit builder) }
+    @run_plans(slab.bytes, group, task, edit carried.touches)
+    if task.saves { @rebuild(slab.bytes, page, edit builder) }
   }
 
-  Carried { band: part.band, touches, slab: builder.finish() }
+  (carried.slab, @slab) = (builder.finish(), slab)
 }
 
 fn Worker.find_hits(edit self, slab: Slab, page: Page, tests: Size, files: Size, edited: u32) {
@@ -232,13 +244,7 @@ fn Worker.find_hits(edit self, slab: Slab, page: Page, tests: Size, files: Size,
   })
 }
 
-fn Worker.run_plans(
-  edit self,
-  bytes: [u8],
-  group: Group,
-  areas: [Area],
-  edit touches: List<Touch>,
-) {
+fn Worker.run_plans(edit self, bytes: [u8], group: Group, task: Task, edit touches: List<Touch>) {
   @rows.size = 0
   var files = group.files
   for file_plan in group.plans {
@@ -246,7 +252,7 @@ fn Worker.run_plans(
     for members in of_file.chunks(block_tests) {
       @batch.clear()
       for hit in members { @batch.add(@hits[hit].row, bytes, file_plan.old_lines) }
-      @batch.run(file_plan, areas, @saves, (nth, found) => {
+      @batch.run(file_plan, task.areas, task.saves, (nth, found) => {
         touches.push(Touch { lane: u8(@hits[members[nth]].lane), areas: found })
       })
 

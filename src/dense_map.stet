@@ -88,9 +88,9 @@ pub fn Layout.read_rows(self, file: io.File, band: Size, files: [Size]) -> Slab 
     }
   }
 
-  var whole = Slab { pages: [], bytes: [] }
+  var whole = Slab {}
   coverages = List.filled_by(tests, lane => builders[lane].finish())
-  pages.each_slab(coverages, none, slab => { whole = slab })
+  pages.each_slab(coverages, none, slab => { whole = copy slab })
   whole
 }
 

@@ -100,7 +100,8 @@ test "a band's rows have the bits of its blocks, for the files that are asked fo
   }
 
   map = map_file.open("map")
-  slab = map.read(map.parts(1, _ => true)[0], file => wanted.has(file))
+  var slab = Slab {}
+  map.read(map.parts(1, _ => true)[0], file => wanted.has(file), edit slab)
   slab.each_segment(slab.pages[0], 3, 5, (lane, segment) => {
     segment.each_row(
       slab.bytes,

@@ -251,15 +251,17 @@ pub fn MapFile.parts(self, bytes: Size, is_wanted: fn(Size) -> Bool) -> List<Par
   parts
 }
 
-// Reads and checks a part. It may leave out the rows of files that aren't needed.
-pub fn MapFile.read(self, part: Part, is_needed: fn(Size) -> Bool) -> Slab {
+// Reads and checks a part, in place of what `slab` had. It may leave out the rows of files that
+// aren't needed.
+pub fn MapFile.read(self, part: Part, is_needed: fn(Size) -> Bool, edit slab: Slab) {
   if @dense is some(layout) {
     files = part.pages.flat_map(page => files_in(page.group, @sources)).filter(is_needed)
-    return layout.read_rows(@file, part.band, files)
+    slab = layout.read_rows(@file, part.band, files)
+    return
   }
 
-  size = part.pages.sum(page => page.size())
-  var slab = Slab { pages: [], bytes: List.filled(size + runs.padding, 0) }
+  slab.pages.clear()
+  slab.bytes.grow_to(part.pages.sum(page => page.size()) + runs.padding, 0)
   var filled: Size = 0, at: Size = 0
   for n, page in part.pages {
     slab.pages.push(Page { ..page, start: at, end: at + page.size() })
@@ -276,6 +278,4 @@ pub fn MapFile.read(self, part: Part, is_needed: fn(Size) -> Bool) -> Slab {
   for page in slab.pages {
     if pages.checksum(slab.bytes[page.start..page.end]) != page.checksum { fail Damage.bad_page }
   }
-
-  slab
 }

@@ -22,7 +22,7 @@ data Stored { band: Size, group: Size, bytes: List<u8> }
 fn save_pages(contents: Contents, stored: [Stored]) {
   save("map", is_in_relay: false, (edit draft, add) => {
     for page in stored {
-      var builder = SlabBuilder(0)
+      var builder = SlabBuilder()
       builder.add(page.bytes)
       builder.end_page(page.group)
       slab = builder.finish()
@@ -35,8 +35,9 @@ fn save_pages(contents: Contents, stored: [Stored]) {
 
 fn read_pages(part_bytes: Size = 100, skipped_group: Int = -1) -> List<Stored> {
   map = open("map")
+  var slab = Slab {}
   map.parts(part_bytes, group => group != skipped_group).flat_map(part => {
-    slab = map.read(part, _ => true)
+    map.read(part, _ => true, edit slab)
     slab.pages.map(page => {
       Stored { band: part.band, group: page.group, bytes: slab.bytes[page.start..page.end] }
     })

@@ -54,17 +54,24 @@ pub fn pack(listing: Path, out: Path, sizes: Sizes = Sizes {}) {
   }
 
   cuts = Cuts { first: reader.position(), piece_bytes: sizes.piece_bytes }
-  with Pieces = relay.new(max(size - cuts.first, 0).ceil_div(cuts.piece_bytes), pieces_ahead) {
+  with Pieces = relay.new(pieces_ahead, Piece {}) {
     _ = relay.run(
       Pieces,
+      max(size - cuts.first, 0).ceil_div(cuts.piece_bytes),
       () => {
         var parser = Parser { reader: LineReader(size) }
-        relay.each_job(Pieces, job => parser.read_cut(file, sources, cuts, job))
+        relay.each_job(Pieces, (job, edit piece) => {
+          piece = parser.read_cut(file, sources, cuts, job)
+        })
       },
       () => {
         var parser = Parser { reader: LineReader(size) }
         save(out, sources, lines, sizes, add => {
-          relay.each_result(Pieces, job => parser.read_cut(file, sources, cuts, job), add)
+          relay.each_result(
+            Pieces,
+            (job, edit piece) => { piece = parser.read_cut(file, sources, cuts, job) },
+            (edit piece) => add(replace(edit piece, Piece {})),
+          )
         })
       },
     )

@@ -45,8 +45,8 @@ pub data Page { group: Size, start: Size, end: Size, checksum: u32 }
 
 pub fn Page.size(self) -> Size { @end - @start }
 
-// Some pages of one band, in order and end to end, and then `runs.padding`.
-pub data Slab { pages: List<Page>, bytes: List<u8> }
+// Some pages of one band, in order and end to end, and then at least `runs.padding`.
+pub data Slab { pages: List<Page> = [], bytes: List<u8> = [] }
 
 pub fn Slab.size(self) -> Size { @pages.last()?.end else 0 }
 
@@ -79,10 +79,12 @@ pub inline fn Slab.each_segment<E>(
 
 pub type SlabBuilder { pages: List<Page> = [], bytes: List<u8> = [], page_start: Size = 0 }
 
-pub fn SlabBuilder.new(expected_bytes: Size) -> SlabBuilder {
-  var builder = SlabBuilder {}
-  builder.bytes.reserve(expected_bytes + runs.padding)
-  builder
+// Reuses the memory of a slab that's no longer needed.
+pub fn SlabBuilder.new(take used: Slab = Slab {}, expected_bytes: Size = 0) -> SlabBuilder {
+  used.pages.clear()
+  used.bytes.clear()
+  used.bytes.reserve_exact(expected_bytes + runs.padding)
+  SlabBuilder { pages: take used.pages, bytes: take used.bytes }
 }
 
 // Begins a segment, whose `size` bytes of rows have to be added next.
@@ -209,7 +211,7 @@ data Member { group: Size, lane: Lane, nth: u32 }
 
 // Arranges a band's tests as pages, and passes them on in slabs of about `slab_bytes`, or else as
 // one.
-pub fn each_slab<E>(tests: [Coverage], slab_bytes: Size?, visit: fn(take Slab) fails E) {
+pub fn each_slab<E>(tests: [Coverage], slab_bytes: Size?, visit: fn(Slab) fails E) {
   require tests.size <= band_tests
 
   var members = List<Member>()
@@ -221,7 +223,7 @@ pub fn each_slab<E>(tests: [Coverage], slab_bytes: Size?, visit: fn(take Slab) f
   }
 
   members.sort_by_int(member => member.group)
-  var builder = SlabBuilder(0)
+  var builder = SlabBuilder()
   for page in members.chunks_by(member => member.group) {
     for member in page {
       coverage = tests[member.lane]
@@ -232,7 +234,9 @@ pub fn each_slab<E>(tests: [Coverage], slab_bytes: Size?, visit: fn(take Slab) f
 
     builder.end_page(page[0].group)
     if slab_bytes is some(enough) and builder.bytes.size >= enough {
-      visit(replace(edit builder, SlabBuilder(2 * enough)).finish())
+      slab = builder.finish()
+      visit(slab)
+      builder = SlabBuilder(slab)
     }
   }
 

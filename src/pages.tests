@@ -54,7 +54,7 @@ test "a band may be full, and a test may repeat its files many times" {
 }
 
 fn slab_of(page: [u8]) -> Slab {
-  var builder = SlabBuilder(0)
+  var builder = SlabBuilder()
   builder.add(page)
   builder.end_page(0)
   builder.finish()

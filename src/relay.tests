@@ -2,33 +2,36 @@ locked port Numbers = Relay<Int>
 
 data Broken { at: Int }
 
-fn slow_square(job: Size, bad_job: Int) -> Int {
+fn slow_square(job: Size, bad_job: Int, edit square: Int) {
   _ = tasks.sleep(job * 7 % 5 * 1ms)
   if job == bad_job { fail Broken { at: job } }
-  job * job
+  square = job * job
 }
 
-// Squares some numbers, where either side may fail at one of them.
+// Squares some numbers twice, where either side may fail at one of them.
 fn squares(jobs: Size, ahead: Size, bad_job: Int = -1, bad_result: Int = -1) {
-  with Numbers = new(jobs, ahead) {
-    run(
-      Numbers,
-      () => each_job(Numbers, job => slow_square(job, bad_job)),
-      () => {
-        var taken = 0
-        each_result(
-          Numbers,
-          job => slow_square(job, bad_job),
-          square => {
-            expect square == taken * taken
-            if taken == bad_result { fail Broken { at: taken } }
-            taken += 1
-          },
-        )
+  with Numbers = new(ahead, 0) {
+    for _ in 0..2 {
+      run(
+        Numbers,
+        jobs,
+        () => each_job(Numbers, (job, edit made) => slow_square(job, bad_job, edit made)),
+        () => {
+          var taken = 0
+          each_result(
+            Numbers,
+            (job, edit made) => slow_square(job, bad_job, edit made),
+            square => {
+              expect square == taken * taken
+              if taken == bad_result { fail Broken { at: taken } }
+              taken += 1
+            },
+          )
 
-        expect taken == jobs
-      },
-    )
+          expect taken == jobs
+        },
+      )
+    }
   }
 }
 

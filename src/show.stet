@@ -4,12 +4,16 @@ import io
 import ./buffers { Buffer, Edges }
 import ./map_file { MapFile, Part }
 import ./pages { Lane, Segment, Slab, group_files }
+import ./relay { Relay }
 import ./spans { Span }
 
 const part_bytes = 256 << 10
 
 // A job has tests until their rows come to this size. Their text is about seven times as large.
 const job_bytes = 32 << 10
+const jobs_ahead = 10
+
+locked port Texts = Relay<Buffer>
 
 // A part of a band in memory, with its segments in the order of their tests. A lane's are those
 // from `starts[lane]` up to `starts[lane + 1]`, and their rows have `sizes[lane]` bytes.
@@ -27,26 +31,36 @@ pub fn show(map: MapFile) {
 
   parts = map.parts(part_bytes, _ => true)
   var first_test: Size = 0, first_part: Size = 0
-  for number, stored in map.bands {
-    count = parts[first_part..].partition_point(part => part.band == number)
-    loaded = cores.map(parts[first_part..first_part + count], part => load(map, part))
-    band = Band { first_test, tests: stored.tests, parts: loaded }
-    _ = cores.fold(
-      jobs_of(band),
-      :in_order,
-      0,
-      job => text_of(map, band, job),
-      (edit _, take text) => print(text),
-    )
-    first_test += stored.tests
-    first_part += count
+  with Texts = relay.new(jobs_ahead, Buffer {}) {
+    for number, stored in map.bands {
+      count = parts[first_part..].partition_point(part => part.band == number)
+      loaded = cores.map(parts[first_part..first_part + count], part => load(map, part))
+      show_band(map, Band { first_test, tests: stored.tests, parts: loaded })
+      first_test += stored.tests
+      first_part += count
+    }
   }
+}
+
+fn show_band(map: MapFile, band: Band) {
+  jobs = jobs_of(band)
+  _ = relay.run(
+    Texts,
+    jobs.size,
+    () => relay.each_job(Texts, (job, edit text) => write_tests(map, band, jobs[job], edit text)),
+    () => relay.each_result(
+      Texts,
+      (job, edit text) => write_tests(map, band, jobs[job], edit text),
+      (edit text) => print(text.items()),
+    ),
+  )
 }
 
 fn print(text: [u8]) { io.with_stdout(add => add(text)) }
 
 fn load(map: MapFile, part: Part) -> Loaded {
-  slab = map.read(part, _ => true)
+  var slab = Slab {}
+  map.read(part, _ => true, edit slab)
   tests = map.bands[part.band].tests
   var found = List<(Lane, Segment)>()
   var starts = List<Size>.filled(tests + 1, 0)
@@ -84,8 +98,9 @@ fn jobs_of(band: Band) -> List<Job> {
   jobs
 }
 
-fn text_of(map: MapFile, band: Band, job: Job) -> List<u8> {
-  var out = Buffer { room: List.filled(7 * job.bytes, 0) }
+fn write_tests(map: MapFile, band: Band, job: Job, edit out: Buffer) {
+  out.size = 0
+  out.make_room(7 * job.bytes)
   var rows = List.filled(group_files, Unpacked {})
   for lane in job.first..job.end {
     shown = band.first_test + lane
@@ -96,9 +111,6 @@ fn text_of(map: MapFile, band: Band, job: Job) -> List<u8> {
       }
     }
   }
-
-  out.room.truncate(out.size)
-  take out.room
 }
 
 data Unpacked { file: Size = 0, edges: Edges = Edges {} }
