@@ -18,7 +18,7 @@ import ./relay { Relay }
 import ./runs { Row }
 
 const part_bytes = 128 << 10
-const parts_ahead = 32
+const parts_ahead = 16
 
 // Which files of a group are edited, and the plan for each of those in order.
 data Group { files: u32 = 0, plans: List<Plan> = [] }
@@ -74,7 +74,7 @@ pub fn carry(map: MapFile, revision: Revision, out: Path?) -> List<AreaSet> {
 }
 
 fn Task.run_in_rounds<E>(self, add: fn(Carried) fails E | Damage | io.Error) {
-  for round in @parts.chunks(if @saves { parts_ahead / 4 } else { parts_ahead }) {
+  for round in @parts.chunks(if @saves { parts_ahead / 2 } else { 2 * parts_ahead }) {
     results = cores.map(round, part => {
       var worker = Worker {}, carried = Carried {}
       worker.run(self, part, edit carried)

@@ -88,11 +88,19 @@ fn carry_map(file: cli.File, edits_file: cli.File, options: CarryOptions) {
       refuse_overwriting(edits_file, out)
     }
 
-    touched = carry.carry(map, revision, options.out?.path())
-    text = report(map.sources, map.tests, touched, revision, options.budget)
+    var touched = carry.carry(map, revision, options.out?.path())
 
     // This comes last, so that a run that fails prints no selection.
-    io.with_stdout(print => print(text))
+    io.with_stdout(
+      print => report(
+        map.sources,
+        map.tests,
+        replace(edit touched, []),
+        revision,
+        options.budget,
+        print,
+      )
+    )
   })
 }
 

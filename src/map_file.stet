@@ -44,7 +44,7 @@ pub data Contents { paths: Text, lines: List<Lines>, tests: Suite, band_sizes: L
 
 // The system takes whole chunks of this size, at multiples of it, faster than any other writes.
 const chunk_bytes = 256 << 10
-const bytes_between_syncs = 8 << 20
+const bytes_between_syncs = 4 << 20
 
 // A map that's being saved. The first `filled` bytes of `chunk` follow those that were `written`.
 pub type Draft {

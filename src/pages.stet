@@ -83,7 +83,9 @@ pub type SlabBuilder { pages: List<Page> = [], bytes: List<u8> = [], page_start:
 pub fn SlabBuilder.new(take used: Slab = Slab {}, expected_bytes: Size = 0) -> SlabBuilder {
   used.pages.clear()
   used.bytes.clear()
-  used.bytes.reserve_exact(expected_bytes + runs.padding)
+
+  // Room that's never written takes no memory, and a slab that never grows leaves no garbage.
+  used.bytes.reserve_exact(expected_bytes.round_up(256 << 10))
   SlabBuilder { pages: take used.pages, bytes: take used.bytes }
 }
 

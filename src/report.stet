@@ -1,5 +1,6 @@
 // The report of a selection: the tests to run, and the changes that they leave unchecked.
 import bitset { BitSet }
+import io
 import ./area_set { AreaSet }
 import ./edits { Area, Revision }
 import ./select { Candidate, select }
@@ -7,14 +8,15 @@ import ./sources { Sources }
 import ./suite { Suite }
 import ./syntax { RunTime }
 
-// Selects among the tests, given the areas that each one touches, and describes the outcome.
+// Selects among the tests, given the areas that each one touches, and prints the outcome.
 pub fn report(
   sources: Sources,
   tests: Suite,
   take touched: List<AreaSet>,
   revision: Revision,
   budget: RunTime,
-) -> Text {
+  print: fn([u8]) fails io.Error,
+) {
   require touched.size == tests.count()
 
   var candidates = List<Candidate>()
@@ -29,6 +31,8 @@ pub fn report(
       text.add(if area.removed.is_empty() { "  beside " } else { "  touches " })
       describe(area, revision.path(area.file, sources), edit text)
     }
+
+    print_if_long(edit text, print)
   }
 
   quickest = quickest_tests(candidates, selection.unchecked, revision.areas.size)
@@ -41,6 +45,8 @@ pub fn report(
     } else {
       text.add("  no test touches it\n")
     }
+
+    print_if_long(edit text, print)
   }
 
   new_lines = revision.areas.sum(area => area.inserted.size())
@@ -49,7 +55,13 @@ pub fn report(
   )
   text.add("changed areas: {revision.areas.size}, with {selection.unchecked.count()} unchecked\n")
   text.add("new lines: {new_lines}, with no recorded coverage\n")
-  text
+  print(text)
+}
+
+fn print_if_long(edit text: Text, print: fn([u8]) fails io.Error) {
+  if text.size < 1 << 16 { return }
+  print(text)
+  text.clear()
 }
 
 // Adds the rest of a line.

@@ -10,8 +10,8 @@ import ./spans { Span }
 const part_bytes = 256 << 10
 
 // A job has tests until their rows come to this size. Their text is about seven times as large.
-const job_bytes = 32 << 10
-const jobs_ahead = 10
+const job_bytes = 16 << 10
+const jobs_ahead = 8
 
 locked port Texts = Relay<Buffer>
 
