@@ -18,7 +18,7 @@ import ./relay { Relay }
 import ./runs { Row }
 
 const part_bytes = 128 << 10
-const parts_ahead = 16
+const parts_per_core = 4
 
 // Which files of a group are edited, and the plan for each of those in order.
 data Group { files: u32 = 0, plans: List<Plan> = [] }
@@ -50,7 +50,7 @@ pub fn carry(map: MapFile, revision: Revision, out: Path?) -> List<AreaSet> {
     return collect(map, revision, out, is_in_relay: false, add => task.run_in_rounds(add))
   }
 
-  with Parts = relay.new(parts_ahead, Carried {}) {
+  with Parts = relay.new(parts_per_core * cores.count(), Carried {}) {
     relay.run(
       Parts,
       task.parts.size,
@@ -73,8 +73,9 @@ pub fn carry(map: MapFile, revision: Revision, out: Path?) -> List<AreaSet> {
   }
 }
 
+// A round's results are all held at once, so it's shorter if they have pages to save.
 fn Task.run_in_rounds<E>(self, add: fn(Carried) fails E | Damage | io.Error) {
-  for round in @parts.chunks(if @saves { parts_ahead / 2 } else { 2 * parts_ahead }) {
+  for round in @parts.chunks(cores.count() * (if @saves { 2 } else { 8 })) {
     results = cores.map(round, part => {
       var worker = Worker {}, carried = Carried {}
       worker.run(self, part, edit carried)
@@ -232,10 +233,14 @@ fn Worker.find_hits(edit self, slab: Slab, page: Page, tests: Size, files: Size,
   var head = page.start
   slab.each_segment(page, tests, files, (lane, segment) => {
     if (segment.files & edited) != 0 {
-      segment.each_row(slab.bytes, (file, start, row) => if (file_bit(file) & edited) != 0 {
-        @by_file[file % group_files].push(@hits.size)
-        @hits.push(Hit { lane, file, start, row })
-      })
+      segment.each_row_up_to(
+        segment.files & edited,
+        slab.bytes,
+        (file, start, row) => if (file_bit(file) & edited) != 0 {
+          @by_file[file % group_files].push(@hits.size)
+          @hits.push(Hit { lane, file, start, row })
+        },
+      )
 
       @edited.push(Edited { lane, head, segment, end_hit: @hits.size })
     }

@@ -6,6 +6,7 @@
 //
 // After the files, the listing is cut into pieces, which are read on all cores. A piece has the
 // tests whose `test` lines start in it, with all their `ran` lines.
+import cores
 import io
 import ./buffers { Edges }
 import ./line_reader { LineReader }
@@ -19,7 +20,8 @@ import ./spans { Lines, Span }
 import ./suite { Suite, Test }
 import ./syntax { Entry, Mistake }
 
-const pieces_ahead = 20
+// The other cores need enough work to last while a band is written and synced.
+const pieces_per_core = 5
 const slab_bytes = 128 << 10
 
 // A band is held in memory to be packed or shown, so it ends early once its rows have `band_bytes`.
@@ -54,7 +56,7 @@ pub fn pack(listing: Path, out: Path, sizes: Sizes = Sizes {}) {
   }
 
   cuts = Cuts { first: reader.position(), piece_bytes: sizes.piece_bytes }
-  with Pieces = relay.new(pieces_ahead, Piece {}) {
+  with Pieces = relay.new(pieces_per_core * cores.count(), Piece {}) {
     _ = relay.run(
       Pieces,
       max(size - cuts.first, 0).ceil_div(cuts.piece_bytes),

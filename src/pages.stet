@@ -26,15 +26,25 @@ pub data Segment { group: Size, files: u32, start: Size, end: Size }
 
 // Calls `visit` with each row's file, where the row starts, and its head.
 pub inline fn Segment.each_row<E>(self, bytes: [u8], visit: fn(Size, Size, Row) fails E | Damage) {
+  @each_row_up_to(@files, bytes, visit)
+}
+
+// Does the same, but stops after the last of the `wanted` files.
+pub inline fn Segment.each_row_up_to<E>(
+  self,
+  wanted: u32,
+  bytes: [u8],
+  visit: fn(Size, Size, Row) fails E | Damage,
+) {
   var at = @start, files = u64(@files)
-  while files != 0 {
+  while (files & u64(wanted)) != 0 {
     row = Row.at(bytes, at, @end)
     visit(@group * group_files + masks.first_set_bit(files), at, row)
     at = row.end
     files = masks.clear_first_set_bit(files)
   }
 
-  if at != @end { fail Damage.bad_rows }
+  if files == 0 and at != @end { fail Damage.bad_rows }
 }
 
 // Returns a file's bit in its group's segments.

@@ -11,7 +11,7 @@ const part_bytes = 256 << 10
 
 // A job has tests until their rows come to this size. Their text is about seven times as large.
 const job_bytes = 16 << 10
-const jobs_ahead = 8
+const jobs_per_core = 2
 
 locked port Texts = Relay<Buffer>
 
@@ -31,7 +31,7 @@ pub fn show(map: MapFile) {
 
   parts = map.parts(part_bytes, _ => true)
   var first_test: Size = 0, first_part: Size = 0
-  with Texts = relay.new(jobs_ahead, Buffer {}) {
+  with Texts = relay.new(jobs_per_core * cores.count(), Buffer {}) {
     for number, stored in map.bands {
       count = parts[first_part..].partition_point(part => part.band == number)
       loaded = cores.map(parts[first_part..first_part + count], part => load(map, part))
