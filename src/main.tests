@@ -180,6 +180,71 @@ test "a project of several groups matches the plain version" with scenarios {
   )
 }
 
+test "a project that has edits in just one of its groups matches the plain version" with scenarios {
+  set_time_limit(120s)
+  project = model.random_project(each(0..4), max_file_lines: 12, tests: 3, max_files: 400)
+  check_against_model(
+    project.editing_only(each(0, project.files.size / 2, project.files.size - 1)),
+    9,
+  )
+}
+
+// Gives the machine a map of two bands and five groups, and edits that empty one band's third page.
+fn with_few_edits(scene: fn(Text)) {
+  var listing = "", carried = ""
+  for file in 0..160 {
+    listing.add("file 9 f{file}\n")
+    carried.add("file {if file == 64 { 8 } else { 9 }} f{file}\n")
+  }
+
+  for number in 0..257 {
+    head = "test 1s t{number}\n"
+    listing.add(head)
+    carried.add(head)
+    for file in 0..160 by 32 {
+      if number == 256 or number == file {
+        listing.add("ran {if number == 256 { "2,4" } else { "2" }} f{file}\n")
+        if file != 64 {
+          carried.add("ran {if number == 256 { "2,4" } else { "2" }} f{file}\n")
+        }
+
+        if file == 64 and number == 256 { carried.add("ran 3 f64\n") }
+      }
+    }
+  }
+
+  with_tool(() => {
+    write_file("listing", listing)
+    write_file("edits", "remove 2 f64\n")
+    expect run_command("pack listing -o map") == CommandResult {}
+    scene(carried)
+  })
+}
+
+test "the pages around the edited ones are copied, in every band" with scenarios {
+  with_few_edits(carried => {
+    expect run_command("carry map edits -b 1h -o new").stdout.starts_with("run 1s t64\n")
+    expect run_command("show new") == CommandResult { stdout: carried }
+  })
+}
+
+test "a damaged page that would only be copied gives no new map" with scenarios {
+  with_few_edits(_ => {
+    var bytes = read_file_bytes("map") else panic("it was packed")
+    bytes[8] ^= 1
+    write_file("map", bytes)
+    expect run_command("carry map edits -b 1h").exit_code == 0
+    expect run_command("carry map edits -b 1h -o new")
+      == refusal("map: the map is damaged: a page of bits doesn't match its checksum")
+    expect read_file_bytes("new") is none
+  })
+}
+
+test "whatever fails, a map with few edits is carried whole or not at all" with scenarios {
+  set_time_limit(120s)
+  with_few_edits(_ => check_all_or_nothing("carry map edits -b 1h -o new", reads: ["show new"]))
+}
+
 const first_format_map: [u8] = embed "../example/first-format.map"
 const example_listing: [u8] = embed "../example/coverage.txt"
 

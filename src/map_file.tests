@@ -92,6 +92,21 @@ test "pages are copied and checked, wherever the chunks end" {
   expect io.read("copy") == whole
 }
 
+test "a save that syncs as it goes keeps the old map, whichever change fails" {
+  save_pages(contents_of(3, [1]), [page_at(0, 0)])
+  copy_map()
+  before = io.read("copy")
+  long = Stored { band: 0, group: 0, bytes: List.filled(bytes_between_syncs + chunk_bytes, 7) }
+  save_pages(contents_of(3, [1]), [long])
+
+  // These include the last writes before the early sync, the sync itself, and some after it.
+  Fs.failing_changes = [bytes_between_syncs / chunk_bytes + each(-1..3)]
+  expect copy_map() fails io.Error(_)
+  expect io.read("copy") == before
+  copy_map()
+  expect io.read("copy") == io.read("map")
+}
+
 fn page_at(band: Size, group: Size) -> Stored { Stored { band, group, bytes: [u8(band), 5, 5] } }
 
 test "a change to any byte is noticed, and so is a cut at any byte" {

@@ -26,6 +26,17 @@ pub fn Project.carried(self) -> Project {
   Project { files, tests }
 }
 
+// Returns the project with its edits undone, but for one file's.
+pub fn Project.editing_only(self, edited: Size) -> Project {
+  files = List.filled_by(@files.size, index => {
+    file = @files[index]
+    unchanged = List.filled(file.removed.size, false)
+    if index == edited { file } else { File { ..file, removed: unchanged, inserted: unchanged } }
+  })
+
+  Project { ..self, files }
+}
+
 fn carry_flags(ran: [Bool], file: File) -> List<Bool> {
   var surviving = Deque<Bool>()
   for line, flag in ran {

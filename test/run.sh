@@ -42,6 +42,8 @@ head -c 30 old.map > cut.map
 expect_exit 1 "$PROGRAM" carry cut.map edits --budget 1s
 expect_text err 'the map is damaged'
 
+expect_exit 0 "$PROGRAM" pack listing --out /dev/null
+
 expect_exit 2 "$PROGRAM" show missing
 expect_text err 'no such file or folder'
 
