@@ -28,8 +28,9 @@ pub fn AreaSet.drain(edit self) -> AreaSet {
 }
 
 pub fn AreaSet.to_bit_set(self) -> BitSet {
-  var whole = List.filled(if @words.last() is some(last) { last.word / 2 + 1 } else { 0 }, u64(0))
-  for each in @words {
+  var whole = List<u64>()
+  for each in reverse @words {
+    whole.grow_to(each.word / 2 + 1, 0)
     whole[each.word / 2] |= u64(each.bits) << (32 * Int(each.word % 2))
   }
 

@@ -1,8 +1,8 @@
 // The vector kernels, which work on blocks of coverage bits.
 //
-// A block has the bits of 64 lines for 64 tests, as one word for each test, with the
-// first line in the lowest bit. An edit moves every test's bits in the same way, so the masks are
-// worked out once and each test is a vector lane.
+// A block has the bits of 64 lines for 64 tests, as one word for each test, with the first line in
+// the lowest bit. An edit moves every test's bits in the same way, so the masks are worked out once
+// and each test is a vector lane.
 import masks
 import ./buffers { Edges }
 

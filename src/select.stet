@@ -24,13 +24,13 @@ fn is_better(a: Offer, b: Offer) -> Bool {
 // Keeps picking the best test that still fits, until none adds an area. The areas are numbered from
 // 0 up to `area_count`.
 pub fn select(tests: [Candidate], area_count: Size, budget: RunTime) -> Selection {
-  tested claim every pick in result.picks { pick.index < tests.size }
+  claim every pick in result.picks { pick.index < tests.size }
 
   // The selection stays within the budget.
-  tested claim total_micros(tests, result.picks) <= budget.micros()
+  claim total_micros(tests, result.picks) <= budget.micros()
 
   // Each chosen test adds an area, and it's one that it touches and the earlier choices don't.
-  tested claim every nth, pick in result.picks {
+  claim every nth, pick in result.picks {
     pick.adds.size > 0 and every area in pick.adds {
       area < area_count
         and touches(tests, pick, area)
@@ -39,7 +39,7 @@ pub fn select(tests: [Candidate], area_count: Size, budget: RunTime) -> Selectio
   }
 
   // The unchecked areas are exactly those that no chosen test touches.
-  tested claim every area: Int {
+  claim every area: Int {
     result.unchecked.has(area)
       == (0 <= area < area_count and every pick in result.picks { not touches(tests, pick, area) })
   }
@@ -83,8 +83,8 @@ fn next_best(
   unchecked: BitSet,
   time_left: RunTime,
 ) -> Size? {
-  tested claim if result is some(index) { index < tests.size and tests[index].time <= time_left }
-  tested claim if result is some(index) { tests[index].areas.to_bit_set().has_any(unchecked) }
+  claim if result is some(index) { index < tests.size and tests[index].time <= time_left }
+  claim if result is some(index) { tests[index].areas.to_bit_set().has_any(unchecked) }
 
   while queue.pop(is_better) is some(offer) {
     candidate = tests[offer.index]
