@@ -36,5 +36,7 @@
 - A test's `ran` lines may overlap, and come in any order.
 - Line numbers have 32 bits, so a map's files have at most 4,294,967,295 lines in all.
 - `--out` replaces an existing file, unless it's one of the inputs.
-- `carry` reads only the pages that it needs, so it doesn't notice damage in others. `show` reads
-  them all, and stops with an error where it finds damage.
+- Without `--out`, `carry` reads only the pages that it needs, so it doesn't notice damage in others.
+  With `--out` it reads them all. So does `show`, which stops with an error where it finds damage.
+- A map in the first format (`COVMAP1`) still opens, but `pack` and `carry` save only the second
+  (`COVMAP2`), which the first version of the program can't read.

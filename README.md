@@ -44,9 +44,21 @@ Lines are numbered from 1, and a name runs to the end of its line. Blank lines a
 Those are the numbers on the two sides of a diff, so a modified line is both removed and inserted. The order of the edits doesn't matter.
 
 ## Speed
-A map is stored as blocks of 64 lines by 64 tests. An edit moves every test's bits alike, so each test is a vector lane as a block is compacted and expanded (src/blocks.stet). The program uses AVX-512 or AVX2 where the processor has it.
+A map is stored in pages, each for a band of up to 256 tests and a group of 32 files. In a page, a test has a row for each file that it ran, with its bits packed as runs (src/runs.stet).
 
-With 9.5 million lines, 3,000 tests and 158,000 changed areas, the map has 3.6 GB. On four cores, with the map in the system's cache, `carry` took 0.5 s to select, and 3 to 3.5 s and 94 MB to save the new map too. Just copying the file took 2.9 s. `pack` and `show` need 8 bytes of memory for each source line.
+`carry` unpacks only the edited files' rows, into blocks of 64 lines by 64 tests. An edit moves every test's bits alike, so each test is a vector lane as a block is compacted and expanded (src/blocks.stet). The other pages are checked and copied, or not read at all if there's no `--out`. All three commands use every core, and AVX-512 or AVX2 where the processor has it.
+
+`slow/cycle.py` times a release cycle of 5 million lines in 10,000 files, and 5,000 tests. Its listing has 350 MB, and its map 57 MB. On four cores, with the files in the system's cache:
+
+| Step | Time | Memory |
+|-|-|-|
+| `pack` | 70 ms | 14 MB |
+| `carry --out`, for a release of 20,000 changed areas | 50 ms | 17 MB |
+| `carry`, for a commit of 200 changed areas | 3 ms | 6 MB |
+| The same with `--out` | 20 ms | 10 MB |
+| `show`, to a file | 77 ms | 13 MB |
+
+`pack` uses one core for a listing that comes through a pipe, which takes 0.4 s here. Very long files take more memory to carry (78 MB for a few of 200,000 lines), and coverage that has no runs to speak of gains little from being packed.
 
 ## What's proved, and what's tested
 Given each test's time and the areas that it touches, these are proved (src/select.stet):
@@ -56,7 +68,9 @@ Given each test's time and the areas that it touches, these are proved (src/sele
 
 The rest is only tested:
 - Surviving lines keep their bits, and new lines have none. The maps are compared with those of a line-by-line version (src/model.tests), on made-up projects. test/large.py does that for two million lines.
-- Finding the areas and their tests, choosing in greedy order, going on while a useful test still fits, and printing the report. Whole reports are compared with that version's.
+- Finding the areas and their tests, turning a test's list of areas into the set that the proofs speak of (src/area_set.stet), choosing in greedy order, going on while a useful test still fits, and printing the report. Whole reports are compared with that version's.
+- The fast reader of listings gives the plain reader's map or its first mistake, wherever the listing is cut into pieces. The vector kernels are compared with bit-by-bit loops.
+- Maps that the first version of the program saved still open.
 - Inputs are never replaced, and a new map is saved whole or not at all through kills, power losses and disk failures.
 
 Each page of a map is checked against its checksum whenever it's read.
