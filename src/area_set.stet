@@ -1,17 +1,37 @@
 // The changed areas that one test touches. Areas are numbered in the order of their files, so a
 // test's come in clusters, and only the words that have any are kept.
 import bitset { BitSet }
+import masks
+
+part proofs/area_set
+
+pub const max_areas = 32 << 32
 
 // Some of the 32 areas whose numbers start at 32 times `word`.
 pub data AreaBits { word: u32, bits: u32 }
 
-// The words are in order, and none comes twice.
-pub type AreaSet { words: List<AreaBits> = [] }
+pub spec fn AreaBits.has(self, area: Int) -> Bool { has_bit32(@bits, area - 32 * @word) }
 
-pub fn AreaSet.new() -> AreaSet { AreaSet {} }
+pub type AreaSet { words: List<AreaBits> = [] }
+  // The words are in order, and none comes twice.
+  claim every j in 0..@words.size {
+    every i in 0..j { @words[i].word < @words[j].word }
+  }
+
+pub spec fn AreaSet.has(self, area: Int) -> Bool {
+  any each in @words { each.has(area) }
+}
+
+pub fn AreaSet.new() -> AreaSet {
+  claim every area: Int { not result.has(area) }
+
+  AreaSet {}
+}
 
 // Adds areas whose word isn't before any of the set's.
 pub fn AreaSet.add(edit self, more: AreaBits) {
+  claim every area: Int { @has(area) == ((old self).has(area) or more.has(area)) }
+
   if edit @words.last() is some(last) and last.word >= more.word {
     if last.word > more.word { panic("areas are added in order") }
     last.bits |= more.bits
@@ -22,56 +42,101 @@ pub fn AreaSet.add(edit self, more: AreaBits) {
 
 // Returns a copy that has no spare room, and leaves this set empty.
 pub fn AreaSet.drain(edit self) -> AreaSet {
+  claim every area: Int { result.has(area) == (old self).has(area) and not @has(area) }
+
   exact = AreaSet { words: copy @words }
   @words.clear()
   exact
 }
 
-pub fn AreaSet.to_bit_set(self) -> BitSet {
-  var whole = List<u64>()
-  for each in reverse @words {
-    whole.grow_to(each.word / 2 + 1, 0)
-    whole[each.word / 2] |= u64(each.bits) << (32 * Int(each.word % 2))
-  }
-
-  BitSet.of_words(whole)
-}
-
 // `other` is a BitSet's key, which leaves out words of zeros at its end.
 inline fn AreaBits.shared_with(self, other: [u64]) -> u32 {
+  claim every k in 0..32 {
+    has_bit32(result, k) == (has_bit32(@bits, k) and is_set(other, 32 * @word + k))
+  }
+
   @bits & u32.wrap((other.get(@word / 2) else 0) >> (32 * Int(@word % 2)))
 }
 
 pub simd fn AreaSet.count_shared(self, other: BitSet) -> Size {
+  claim result == @shared_below(other, max_areas)
+
   key = other.key()
+  prove every n: Int { other.has(n) == is_set(key, n) }
   var count: Size = 0
-  for each in @words { count += each.shared_with(key).count_ones() }
+  for at, each in @words {
+    invariant count == @shared_below(other, @end_of(at))
+
+    proof counts_word(self, other, at, each.shared_with(key))
+    count += each.shared_with(key).count_ones()
+  }
+
+  proof counts_gap(self, other, @end_of(@words.size), max_areas)
   count
 }
 
-pub fn AreaSet.each_shared(self, other: BitSet, visit: fn(Size)) {
-  key = other.key()
-  for each in @words {
-    var bits = each.shared_with(key)
-    while bits != 0 {
-      visit(32 * Int(each.word) + bits.trailing_zeros())
-      bits &= bits - 1
-    }
-  }
+// How many of the areas before `end` are in both sets.
+pub spec fn AreaSet.shared_below(self, other: BitSet, end: Int) -> Int {
+  range_list(0, end).count(area => @has(area) and other.has(area))
 }
 
-test "it has the areas that were added, as a BitSet does" (drawn: List<u8>, others: List<u8>) {
-  var set = AreaSet()
-  for area in drawn.sorted() {
-    set.add(AreaBits { word: area / 32, bits: u32(1) << Int(area % 32) })
+// Returns the areas that are in both sets, in order.
+pub fn AreaSet.list_shared(self, other: BitSet) -> List<Size> {
+  claim every area in result { @has(area) and other.has(area) }
+  claim every area: Int {
+    if @has(area) and other.has(area) {
+      any n in result { n == area }
+    }
   }
 
-  var plain = BitSet.of(drawn.map(area => Size(area)))
-  expect set.to_bit_set().list() == plain.list()
+  claim every n in 1..result.size { result[n - 1] < result[n] }
 
-  other = BitSet.of(others.map(area => Size(area)))
-  var visited = List<Size>()
-  set.each_shared(other, area => visited.push(area))
+  key = other.key()
+  prove every n: Int { other.has(n) == is_set(key, n) }
+  var shared = List<Size>()
+  for at, each in @words {
+    invariant lists_shared(self, other, shared, @end_of(at))
+
+    spec first = 32 * each.word
+    prove every area in @end_of(at)..first { not @has(area) }
+    prove every area in first..first + 32 { @has(area) == each.has(area) }
+    var bits = u64(each.shared_with(key))
+    spec var from = 0
+    while bits != 0 {
+      invariant 0 <= from <= 32 and lists_shared(self, other, shared, first + from)
+      invariant every k in 0..64 {
+        has_bit(bits, k) == (from <= k < 32 and @has(first + k) and other.has(first + k))
+      }
+
+      bit = masks.first_set_bit(bits)
+      prove every area in first + from..first + bit { not has_bit(bits, area - first) }
+      shared.push(32 * Int(each.word) + bit)
+      spec from = bit + 1
+      bits = masks.clear_first_set_bit(bits)
+    }
+
+    prove every area in first + from..first + 32 { not has_bit(bits, area - first) }
+  }
+
+  shared
+}
+
+test "it has the areas that were added, as a BitSet does" (
+  drawn: List<u8>,
+  others: List<u8>,
+  spacing: u8,
+) {
+  spread = (Int(spacing) + 1) * each(1, 255)
+  var set = AreaSet()
+  for area in drawn.sorted().map(n => n * spread) {
+    set.add(AreaBits { word: u32(area / 32), bits: u32(1) << (area % 32) })
+  }
+
+  var plain = BitSet.of(drawn.map(n => Size(n * spread)))
+  expect set.list_shared(plain) == plain.list()
+  expect set.count_shared(BitSet().complement(256 * spread)) == plain.count()
+
+  other = BitSet.of(others.map(n => Size(n * spread)))
   plain.retain_all(other)
-  expect visited == plain.list() and set.count_shared(other) == visited.size
+  expect set.list_shared(other) == plain.list() and set.count_shared(other) == plain.count()
 }

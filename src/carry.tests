@@ -1,3 +1,4 @@
+import bitset { BitSet }
 import io
 import system { FakeDisk }
 import ./edits { EditList }
@@ -20,7 +21,9 @@ fn touched(listing: Str, edit_list: Str) -> List<List<Size>> {
   map = map_file.open("map")
   var list = EditList(map.sources)
   each_entry(edit_list, entry => list.add(entry))
-  carry(map, list.finish(), none).map(areas => areas.to_bit_set().list())
+  revision = list.finish()
+  every_area = BitSet().complement(revision.areas.size)
+  carry(map, revision, none).map(areas => areas.list_shared(every_area))
 }
 
 const two_files = """

@@ -85,11 +85,11 @@ fn describe(area: Area, path: Str, edit text: Text) {
 fn quickest_tests(candidates: [Candidate], unchecked: BitSet, area_count: Size) -> List<Size?> {
   var quickest = List<Size?>.filled(area_count, none)
   for n, candidate in candidates {
-    candidate.areas.each_shared(unchecked, area => {
+    for area in candidate.areas.list_shared(unchecked) {
       if quickest[area] is not some(best) or candidate.time < candidates[best].time {
         quickest[area] = n
       }
-    })
+    }
   }
 
   quickest

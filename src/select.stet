@@ -47,18 +47,40 @@ pub fn select(tests: [Candidate], area_count: Size, budget: RunTime) -> Selectio
   var picks = List<Pick>(), unchecked = BitSet().complement(area_count), time_left = budget
   var queue = first_offers(tests, unchecked)
   while next_best(edit queue, tests, unchecked, time_left) is some(index) {
-    var added = tests[index].areas.to_bit_set()
-    added.retain_all(unchecked)
-    picks.push(Pick { index, adds: added.list() })
-    unchecked.remove_all(added)
+    invariant total_micros(tests, picks) + time_left.micros() == budget.micros()
+
+    picks.push(Pick { index, adds: check_off(tests[index].areas, edit unchecked) })
     time_left -= tests[index].time
   }
 
   Selection { picks, unchecked }
 }
 
+// Takes a test's areas out of `unchecked`, and returns those that were there.
+fn check_off(areas: AreaSet, edit unchecked: BitSet) -> List<Size> {
+  claim every area: Int {
+    unchecked.has(area) == ((old unchecked).has(area) and not areas.has(area))
+  }
+
+  claim every area in result { areas.has(area) and (old unchecked).has(area) }
+  claim every area: Int {
+    if areas.has(area) and (old unchecked).has(area) { result.size > 0 }
+  }
+
+  added = areas.list_shared(unchecked)
+  for at, area in added {
+    invariant every n: Int {
+      unchecked.has(n) == ((old unchecked).has(n) and every k in 0..at { added[k] != n })
+    }
+
+    unchecked.remove(area)
+  }
+
+  added
+}
+
 spec fn touches(tests: [Candidate], pick: Pick, area: Int) -> Bool {
-  pick.index < tests.size and tests[pick.index].areas.to_bit_set().has(area)
+  pick.index < tests.size and tests[pick.index].areas.has(area)
 }
 
 spec fn total_micros(tests: [Candidate], picks: [Pick]) -> Int {
@@ -84,14 +106,17 @@ fn next_best(
   time_left: RunTime,
 ) -> Size? {
   claim if result is some(index) { index < tests.size and tests[index].time <= time_left }
-  claim if result is some(index) { tests[index].areas.to_bit_set().has_any(unchecked) }
+  claim if result is some(index) {
+    any area: Int { tests[index].areas.has(area) and unchecked.has(area) }
+  }
 
   while queue.pop(is_better) is some(offer) {
     candidate = tests[offer.index]
     if candidate.time > time_left { continue }
     gain = candidate.areas.count_shared(unchecked)
-    if gain == offer.gain and candidate.areas.to_bit_set().has_any(unchecked) { return offer.index }
-    if 0 < gain < offer.gain { queue.push(Offer { ..offer, gain }, is_better) }
+    if gain == 0 { continue }
+    if gain == offer.gain { return offer.index }
+    queue.push(Offer { ..offer, gain }, is_better)
   }
 
   none
