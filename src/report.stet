@@ -1,9 +1,8 @@
 // The report of a selection: the tests to run, and the changes that they leave unchecked.
-import bitset { BitSet }
 import io
 import ./area_set { AreaSet }
 import ./edits { Area, Revision }
-import ./select { Candidate, select }
+import ./select { Candidate, find_gaps, select }
 import ./sources { Sources }
 import ./suite { Suite }
 import ./syntax { RunTime }
@@ -35,12 +34,12 @@ pub fn report(
     print_if_long(edit text, print)
   }
 
-  quickest = quickest_tests(candidates, selection.unchecked, revision.areas.size)
-  for index in selection.unchecked.iter() {
-    area = revision.areas[index]
+  gaps = find_gaps(candidates, selection.unchecked, revision.areas.size)
+  for gap in gaps {
+    area = revision.areas[gap.area]
     text.add("unchecked ")
     describe(area, revision.path(area.file, sources), edit text)
-    if quickest[index] is some(n) {
+    if gap.quickest is some(n) {
       text.add("  over budget: the quickest test takes {tests.times[n]}: {tests.names.get(n)}\n")
     } else {
       text.add("  no test touches it\n")
@@ -53,7 +52,7 @@ pub fn report(
   text.add(
     "tests: {selection.picks.size} of {tests.count()}, taking {spent} of the {budget} budget\n"
   )
-  text.add("changed areas: {revision.areas.size}, with {selection.unchecked.count()} unchecked\n")
+  text.add("changed areas: {revision.areas.size}, with {gaps.size} unchecked\n")
   text.add("new lines: {new_lines}, with no recorded coverage\n")
   print(text)
 }
@@ -78,19 +77,4 @@ fn describe(area: Area, path: Str, edit text: Text) {
   }
 
   text.push('\n')
-}
-
-// Returns the quickest test that touches each unchecked area, if any does. A tie goes to the
-// earlier.
-fn quickest_tests(candidates: [Candidate], unchecked: BitSet, area_count: Size) -> List<Size?> {
-  var quickest = List<Size?>.filled(area_count, none)
-  for n, candidate in candidates {
-    for area in candidate.areas.list_shared(unchecked) {
-      if quickest[area] is not some(best) or candidate.time < candidates[best].time {
-        quickest[area] = n
-      }
-    }
-  }
-
-  quickest
 }

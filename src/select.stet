@@ -1,7 +1,9 @@
 // Picks the tests to run within a time budget.
 import bitset { BitSet }
-import ./area_set { AreaSet }
+import ./area_set { AreaSet, max_areas }
 import ./syntax { RunTime }
+
+part proofs/select
 
 // A test's running time, and the changed areas that it touches.
 pub data Candidate { time: RunTime, areas: AreaSet }
@@ -12,10 +14,13 @@ pub data Pick { index: Size, adds: List<Size> }
 pub data Selection { picks: List<Pick>, unchecked: BitSet }
 
 // A test in the queue. Its gain is how many areas it would have added when they were last counted.
-data Offer { index: Size, gain: Size, time: RunTime }
+data Offer { index: Size, gain: Gain, time: RunTime }
+type Gain = Size where it > 0
 
 // More areas for the time come first, then more areas, and then the order in the map.
 fn is_better(a: Offer, b: Offer) -> Bool {
+  claim result != b.score().is_at_least(a.score())
+
   a_rate = i128(a.gain) * b.time.micros()
   b_rate = i128(b.gain) * a.time.micros()
   (a_rate, a.gain, b.index) > (b_rate, b.gain, a.index)
@@ -44,13 +49,44 @@ pub fn select(tests: [Candidate], area_count: Size, budget: RunTime) -> Selectio
       == (0 <= area < area_count and every pick in result.picks { not touches(tests, pick, area) })
   }
 
+  // The selection goes on while a test that would add an area still fits.
+  claim every candidate in tests {
+    if any area: Int { candidate.areas.has(area) and result.unchecked.has(area) } {
+      total_micros(tests, result.picks) + candidate.time.micros() > budget.micros()
+    }
+  }
+
+  // Each choice is the greedy one.
+  claim every nth, pick in result.picks {
+    is_greedy(tests, area_count, budget, result.picks[..nth], pick.index)
+  }
+
   var picks = List<Pick>(), unchecked = BitSet().complement(area_count), time_left = budget
   var queue = first_offers(tests, unchecked)
   while next_best(edit queue, tests, unchecked, time_left) is some(index) {
     invariant total_micros(tests, picks) + time_left.micros() == budget.micros()
+    invariant is_queue(queue, tests, unchecked, time_left, taken: -1)
+    invariant every area: Int {
+      unchecked.has(area) == is_missed(tests, area_count, picks, area)
+    }
 
+    invariant every nth, pick in picks {
+      is_greedy(tests, area_count, budget, picks[..nth], pick.index)
+    }
+
+    proof best_is_greedy(tests, area_count, budget, picks, unchecked, time_left, index)
+    spec (was_unchecked, had_left) = (unchecked, time_left)
     picks.push(Pick { index, adds: check_off(tests[index].areas, edit unchecked) })
     time_left -= tests[index].time
+    proof queue_outlasts_pick(queue, tests, index, was_unchecked, had_left, unchecked, time_left)
+  }
+
+  prove every candidate in tests {
+    if gain_of(candidate, unchecked) == 0 {
+      every area: Int { not (candidate.areas.has(area) and unchecked.has(area)) }
+    }
+  } by {
+    no_gain_means_no_area(candidate, unchecked)
   }
 
   Selection { picks, unchecked }
@@ -87,13 +123,53 @@ spec fn total_micros(tests: [Candidate], picks: [Pick]) -> Int {
   picks.sum(pick => if pick.index < tests.size { tests[pick.index].time.micros() } else { 0 })
 }
 
+spec fn is_missed(tests: [Candidate], area_count: Size, picks: [Pick], area: Int) -> Bool {
+  0 <= area < area_count and every pick in picks { not touches(tests, pick, area) }
+}
+
+// How many areas a test would add to these picks.
+spec fn gain_after(tests: [Candidate], area_count: Size, picks: [Pick], index: Int) -> Int {
+  require 0 <= index < tests.size
+
+  range_list(0, max_areas)
+    .count(area => tests[index].areas.has(area) and is_missed(tests, area_count, picks, area))
+}
+
+// No test that would still fit after the picks adds more areas for its time than the chosen one. If
+// one adds them at the same rate, it adds fewer, or else as many and is no earlier in the map.
+spec fn is_greedy(
+  tests: [Candidate],
+  area_count: Size,
+  budget: RunTime,
+  picks: [Pick],
+  chosen: Int,
+) -> Bool {
+  opaque
+  0 <= chosen < tests.size and every other in 0..tests.size {
+    gain = gain_after(tests, area_count, picks, chosen)
+    other_gain = gain_after(tests, area_count, picks, other)
+    (time, other_time) = (tests[chosen].time.micros(), tests[other].time.micros())
+    if total_micros(tests, picks) + other_time <= budget.micros() {
+      gain * other_time > other_gain * time
+        or (gain * other_time == other_gain * time
+          and (gain > other_gain or (gain == other_gain and chosen <= other)))
+    }
+  }
+}
+
 fn first_offers(tests: [Candidate], unchecked: BitSet) -> Heap<Offer> {
+  claim every time_left: RunTime { is_queue(result, tests, unchecked, time_left, taken: -1) }
+
   var offers = List<Offer>()
   for index, candidate in tests {
+    invariant every offer in offers { is_hopeful(offer, tests, unchecked) }
+    invariant every n in 0..index { gain_of(tests[n], unchecked) == 0 or is_offered(offers, n) }
+
     gain = candidate.areas.count_shared(unchecked)
     if gain > 0 { offers.push(Offer { index, gain, time: candidate.time }) }
   }
 
+  proof is_better_orders(offers)
   Heap.of(offers, is_better)
 }
 
@@ -105,19 +181,100 @@ fn next_best(
   unchecked: BitSet,
   time_left: RunTime,
 ) -> Size? {
+  proved require is_queue(queue, tests, unchecked, time_left, taken: -1)
   claim if result is some(index) { index < tests.size and tests[index].time <= time_left }
   claim if result is some(index) {
     any area: Int { tests[index].areas.has(area) and unchecked.has(area) }
   }
 
-  while queue.pop(is_better) is some(offer) {
+  claim if result is some(index) { is_best(tests, unchecked, time_left, index) }
+  claim if result is some(index) { is_queue(queue, tests, unchecked, time_left, taken: index) }
+  claim if result is none {
+    every candidate in tests {
+      candidate.time > time_left or gain_of(candidate, unchecked) == 0
+    }
+  }
+
+  loop {
+    invariant is_queue(queue, tests, unchecked, time_left, taken: -1)
+
+    spec before = queue.items()
+    proof is_better_orders(before)
+    offer = try queue.pop(is_better)
+    prove is_queue(queue, tests, unchecked, time_left, taken: offer.index)
     candidate = tests[offer.index]
     if candidate.time > time_left { continue }
     gain = candidate.areas.count_shared(unchecked)
     if gain == 0 { continue }
-    if gain == offer.gain { return offer.index }
+    if gain == offer.gain {
+      proof first_offer_is_best(before, offer, tests, unchecked, time_left)
+      return offer.index
+    }
+
+    proof is_better_orders(queue.items() + [Offer { ..offer, gain }])
     queue.push(Offer { ..offer, gain }, is_better)
   }
+}
 
-  none
+// An unchecked area, and the quickest test that touches it, if any does.
+pub data Gap { area: Size, quickest: Size? }
+
+// Returns a gap for each unchecked area, in order. A tie for the quickest goes to the earlier test.
+pub fn find_gaps(tests: [Candidate], unchecked: BitSet, area_count: Size) -> List<Gap> {
+  claim result.map(gap => gap.area) == unchecked.list()
+  claim every gap in result { is_quickest(tests, gap.area, gap.quickest) }
+
+  var quickest = List<Size?>.filled(area_count, none)
+  for index, candidate in tests {
+    invariant quickest.size == area_count
+    invariant every area in 0..area_count {
+      if unchecked.has(area) { is_quickest(tests[..index], area, quickest[area]) }
+    }
+
+    shared = candidate.areas.list_shared(unchecked)
+    spec before = quickest
+    for nth, area in shared {
+      invariant quickest.size == area_count
+      invariant every n in 0..area_count {
+        quickest[n]
+          == if shared[..nth].has(n)
+              and (before[n] is not some(best)
+                or best >= index
+                or candidate.time < tests[best].time) {
+                  index
+                } else {
+                  before[n]
+                }
+      }
+
+      if quickest[area] is not some(best) or candidate.time < tests[best].time {
+        quickest[area] = index
+      }
+    }
+  }
+
+  unchecked.list().map(area => Gap { area, quickest: quickest[area] })
+}
+
+spec fn is_quickest(tests: [Candidate], area: Int, found: Size?) -> Bool {
+  best = found else return every candidate in tests { not candidate.areas.has(area) }
+  best < tests.size and tests[best].areas.has(area) and every other, candidate in tests {
+    if candidate.areas.has(area) {
+      tests[best].time < candidate.time or (tests[best].time == candidate.time and best <= other)
+    }
+  }
+}
+
+// The report says "no test touches it" or "over budget" of each gap, and that's never untrue.
+pub proof fn reasons_are_true(tests: [Candidate], area_count: Size, budget: RunTime) {
+  claim if select(tests, area_count, budget) returns selection {
+    every gap in find_gaps(tests, selection.unchecked, area_count) {
+      every candidate in tests {
+        if candidate.areas.has(gap.area) {
+          gap.quickest is not none
+            and total_micros(tests, selection.picks) + candidate.time.micros() > budget.micros()
+        }
+      }
+    }
+  }
 }

@@ -54,3 +54,14 @@ test "no area is left unchecked while a test for it would fit" (
     expect seconds > left or not areas.any(area => selection.unchecked.has(area))
   }
 }
+
+test "a gap names the quickest test that touches it, and the earlier of two" {
+  tests = [
+    candidate(9s, [0, 70_000]),
+    candidate(5s, [1, 70_000]),
+    candidate(5s, [1]),
+    candidate(1s, [2]),
+  ]
+  expect find_gaps(tests, BitSet.of([0, 1, 3, 70_000]), 70_001).map(gap => (gap.area, gap.quickest))
+    == [(0, 0), (1, 1), (3, none), (70_000, 1)]
+}
