@@ -10,13 +10,73 @@ import ./sources { Refusal, SourceFile, Sources }
 import ./spans { Lines, Span, max_lines }
 import ./syntax { Entry, Mistake }
 
+part proofs/edits
+
 // Removed and inserted lines with no surviving line between them. Each span counts from the start
 // of the file, in its own version. One of them may be empty, and then says where the other one is.
 pub data Area { file: Size, removed: Span, inserted: Span }
 
+pub spec fn is_removed(areas: [Area], file: Int, line: Int) -> Bool {
+  any area in areas { area.file == file and area.removed.has(line) }
+}
+
+pub spec fn is_inserted(areas: [Area], file: Int, line: Int) -> Bool {
+  any area in areas { area.file == file and area.inserted.has(line) }
+}
+
+// The areas are in order, and a line survives between any two of one file. So no line is in two.
+// Each has a line, and comes after as many surviving lines in one version as in the other.
+pub spec fn are_in_step(areas: [Area]) -> Bool {
+  (every j in 0..areas.size {
+    every i in 0..j { areas[i].is_before(areas[j]) }
+  })
+    and every at, area in areas {
+      area.removed.size() + area.inserted.size() > 0
+        and area.inserted.start - area.removed.start == growth_before(areas, at, area.file)
+    }
+}
+
+pub spec fn Area.is_before(self, other: Area) -> Bool {
+  @file < other.file
+    or (@file == other.file
+      and @removed.end < other.removed.start
+      and @inserted.end < other.inserted.start)
+}
+
+// How far the first `count` areas move the lines that come next in this file.
+pub spec fn growth_before(areas: [Area], count: Int, file: Int) -> Int {
+  if 0 < count <= areas.size and areas[count - 1].file == file {
+    areas[count - 1].inserted.end - areas[count - 1].removed.end
+  } else {
+    0
+  }
+}
+
 // The changed areas in order, and each file's number of lines after the edits. The files that were
 // created come after the recorded ones.
 pub data Revision { areas: List<Area>, lines: List<Lines>, created: Names }
+
+// Whether this could be a revision of files of these sizes.
+pub spec fn Revision.fits(self, old_lines: [Lines]) -> Bool {
+  have_sizes(@areas, old_lines, @lines)
+}
+
+// Each area is within both versions of its file. A file grows by as much as its last area moves the
+// lines after it, and one that has no area keeps its size.
+pub spec fn have_sizes(areas: [Area], old_lines: [Lines], new_lines: [Lines]) -> Bool {
+  old_lines.size == new_lines.size
+    and (every at, area in areas {
+      area.file < old_lines.size
+        and area.removed.end <= old_lines[area.file]
+        and area.inserted.end <= new_lines[area.file]
+        and if at + 1 == areas.size or areas[at + 1].file != area.file {
+          new_lines[area.file] - old_lines[area.file] == area.inserted.end - area.removed.end
+        }
+    })
+    and every file, count in new_lines {
+      count == old_lines[file] or any area in areas { area.file == file }
+    }
+}
 
 pub fn Revision.path(self, file: Size, recorded: Sources) -> Str {
   if file < recorded.count() {
@@ -27,7 +87,11 @@ pub fn Revision.path(self, file: Size, recorded: Sources) -> Str {
 }
 
 // A span, and the line of the edit list that named it.
-data Edit { span: Span, line_number: Size }
+data Edit { span: Span, line_number: Size } where span.start < span.end
+
+spec fn is_named(edits: [Edit], line: Int) -> Bool {
+  any each in edits { each.span.has(line) }
+}
 
 data FileEdits { removed: List<Edit> = [], inserted: List<Edit> = [] }
 
@@ -63,7 +127,7 @@ fn EditList.recorded_file(self, entry: Entry) -> Size {
 }
 
 fn EditList.create(edit self, entry: Entry) {
-  whole = Edit { span: Span { start: 0, end: entry.line_count() }, line_number: entry.line_number }
+  whole = Span { start: 0, end: entry.line_count() }
   file = SourceFile { path: entry.new_name(), lines: 0 }
   if @recorded.find(file.path) is not none {
     fail entry.mistake(Refusal.duplicate(file.path).text())
@@ -71,12 +135,39 @@ fn EditList.create(edit self, entry: Entry) {
 
   index = @recorded.count() + @created.count()
   @created.add(file) catch refusal { fail entry.mistake(refusal.text()) }
-  if not whole.span.is_empty() { @by_file[index] = FileEdits { inserted: [whole] } }
+  if not whole.is_empty() {
+    @by_file[index] = FileEdits { inserted: [Edit { span: whole, line_number: entry.line_number }] }
+  }
 }
 
 pub fn EditList.finish(self) -> Revision {
+  spec old_lines = @recorded.lines + @created.lines
+
+  // The areas have just the lines that the list names, and have each of them once.
+  claim if succeeds { are_in_step(result.areas) }
+  claim if succeeds {
+    every file: Size {
+      every line: Lines {
+        is_removed(result.areas, file, line) == is_named(@edits_of(file).removed, line)
+          and is_inserted(result.areas, file, line) == is_named(@edits_of(file).inserted, line)
+      }
+    }
+  }
+
+  // Those lines exist, and as many survive in the new version as in the old.
+  claim if succeeds { result.fits(old_lines) }
+
   var lines = @recorded.lines + @created.lines, areas = List<Area>(), total = 0, counted: Size = 0
-  for file in @by_file.keys().sorted() {
+  files = @by_file.keys().sorted()
+  prove every j in 0..files.size {
+    every i in 0..j { files[i] < files[j] }
+  }
+
+  for nth, file in files {
+    invariant are_in_step(areas) and have_sizes(areas, old_lines, lines)
+    invariant every area in areas { nth > 0 and area.file <= files[nth - 1] }
+    invariant every other: Size { @is_done(areas, other) or files[nth..].has(other) }
+
     total += lines[counted..file].sum(count => Int(count))
     if total > max_lines { fail @too_many_lines() }
 
@@ -87,14 +178,24 @@ pub fn EditList.finish(self) -> Revision {
     count = lines[file] - removed.sum(span => span.size()) + inserted.sum(span => span.size())
     check_within(edits.inserted, count, "new")
 
+    spec (before, lines_before) = (areas, lines)
     lines[file] = Lines.of(count) else fail @too_many_lines()
     counted = file
     add_areas(file, removed, inserted, edit areas)
+    proof ends_within(edits.removed, removed, lines_before[file])
+    proof ends_within(edits.inserted, inserted, count)
+    proof sizes_follow(before, areas, old_lines, lines_before, lines, file, removed, inserted)
+    prove @is_done(areas, file)
+    prove every other: Size {
+      if other != file and @is_done(before, other) { @is_done(areas, other) }
+    }
   }
 
   if total + lines[counted..].sum(count => Int(count)) > max_lines { fail @too_many_lines() }
   Revision { areas, lines, created: @created.paths }
 }
+
+spec fn EditList.edits_of(self, file: Size) -> FileEdits { @by_file.get(file) else FileEdits {} }
 
 // No one entry is at fault, so this blames the largest insertion.
 fn EditList.too_many_lines(self) -> Mistake {
@@ -105,6 +206,8 @@ fn EditList.too_many_lines(self) -> Mistake {
 }
 
 fn check_within(edits: [Edit], lines: Int, version: Str) {
+  claim succeeds == every each in edits { each.span.end <= lines }
+
   if edits.first_where(each => each.span.end > lines) is some(beyond) {
     message = "the {version} file has no line {beyond.span.end}, since it has {lines}"
     fail Mistake { line_number: beyond.line_number, message }
@@ -114,8 +217,17 @@ fn check_within(edits: [Edit], lines: Int, version: Str) {
 // Sorts the spans, and joins those that meet. A line that's named twice is refused, since it
 // suggests that two lists were run together, and the second one's numbers would be wrong.
 fn merged(edits: [Edit]) -> List<Span> {
+  claim if succeeds { are_apart(result) }
+  claim if succeeds {
+    every line: Int { is_spanned(result, line) == is_named(edits, line) }
+  }
+
   var joined = List<Span>()
-  for next in edits.sorted_by(each => each.span.start) {
+  in_order = edits.sorted_by(each => each.span.start)
+  for at, next in in_order {
+    invariant are_apart(joined)
+    invariant every line: Int { is_spanned(joined, line) == is_named(in_order[..at], line) }
+
     if joined.last() is some(last) and next.span.start <= last.end {
       if next.span.start < last.end {
         message = "line {next.span.start + 1} is listed twice"
@@ -133,9 +245,26 @@ fn merged(edits: [Edit]) -> List<Span> {
 
 // Walks through both versions of a file in step, passing the surviving lines up to each next edit.
 fn add_areas(file: Size, removed: [Span], inserted: [Span], edit areas: List<Area>) {
+  proved require are_apart(removed), are_apart(inserted), are_in_step(areas)
+  proved require every area in areas { area.file < file }
+  claim adds_areas(old areas, areas, file, removed, inserted)
+
   var old_at: Lines = 0, new_at: Lines = 0
   var removals: Size = 0, insertions: Size = 0
   while removals < removed.size or insertions < inserted.size {
+    invariant removals <= removed.size and insertions <= inserted.size
+    invariant adds_areas(old areas, areas, file, removed[..removals], inserted[..insertions])
+    invariant if areas.size == (old areas).size {
+      old_at == 0 and new_at == 0 and removals == 0 and insertions == 0
+    } else {
+      old_at == areas[areas.size - 1].removed.end
+        and new_at == areas[areas.size - 1].inserted.end
+        and (removals == removed.size or old_at < removed[removals].start)
+        and (insertions == inserted.size or new_at < inserted[insertions].start)
+    }
+
+    spec (before, were_removed, were_inserted) =
+      (areas, removed[..removals], inserted[..insertions])
     to_removal = removed.get(removals).map(span => span.start - old_at) else Int.max_value()
     to_insertion = inserted.get(insertions).map(span => span.start - new_at) else Int.max_value()
     surviving = min(to_removal, to_insertion)
@@ -157,5 +286,14 @@ fn add_areas(file: Size, removed: [Span], inserted: [Span], edit areas: List<Are
 
     (old_at, new_at) = (area.removed.end, area.inserted.end)
     areas.push(area)
+    proof one_more_area(
+      old areas,
+      before,
+      area,
+      were_removed,
+      were_inserted,
+      removed[..removals],
+      inserted[..insertions],
+    )
   }
 }

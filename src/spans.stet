@@ -16,6 +16,8 @@ pub fn Span.size(self) -> Lines { @end - @start }
 
 pub fn Span.is_empty(self) -> Bool { @start == @end }
 
+pub spec fn Span.has(self, line: Int) -> Bool { @start <= line < @end }
+
 pub fn Span.shifted(self, distance: Int) -> Span {
   Span { start: @start + distance, end: @end + distance }
 }

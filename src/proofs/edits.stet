@@ -1,0 +1,115 @@
+part of edits
+
+spec fn is_spanned(spans: [Span], line: Int) -> Bool {
+  any span in spans { span.has(line) }
+}
+
+// The spans are in order, and none is empty or meets another.
+spec fn are_apart(spans: [Span]) -> Bool {
+  (every span in spans { span.start < span.end }) and every j in 0..spans.size {
+    every i in 0..j { spans[i].end < spans[j].start }
+  }
+}
+
+spec fn size_of(spans: [Span]) -> Int { spans.sum(span => span.size()) }
+
+// The areas have just the lines that the list names in this file.
+spec fn EditList.is_done(self, areas: [Area], file: Size) -> Bool {
+  every line: Lines {
+    is_removed(areas, file, line) == is_named(@edits_of(file).removed, line)
+      and is_inserted(areas, file, line) == is_named(@edits_of(file).inserted, line)
+  }
+}
+
+// `after` is `before`, and then the areas that these spans make in a file.
+spec fn adds_areas(
+  before: [Area],
+  after: [Area],
+  file: Int,
+  removed: [Span],
+  inserted: [Span],
+) -> Bool {
+  before.size <= after.size
+    and after[..before.size] == before
+    and are_in_step(after)
+    and (every at in before.size..after.size { after[at].file == file })
+    and growth_before(after, after.size, file) == size_of(inserted) - size_of(removed)
+    and (every line: Int { is_removed(after, file, line) == is_spanned(removed, line) })
+    and (every line: Int { is_inserted(after, file, line) == is_spanned(inserted, line) })
+}
+
+spec fn plus(spans: [Span], span: Span) -> [Span] {
+  if span.start == span.end { spans } else { spans + [span] }
+}
+
+proof fn one_more_area(
+  first: [Area],
+  before: [Area],
+  area: Area,
+  were_removed: [Span],
+  were_inserted: [Span],
+  removed: [Span],
+  inserted: [Span],
+) {
+  require adds_areas(first, before, area.file, were_removed, were_inserted)
+  require removed == plus(were_removed, area.removed),
+    inserted == plus(were_inserted, area.inserted)
+  require before.size == 0 or before[before.size - 1].is_before(area)
+  require area.removed.size() + area.inserted.size() > 0
+  require area.inserted.start - area.removed.start == growth_before(before, before.size, area.file)
+  claim adds_areas(first, before + [area], area.file, removed, inserted)
+
+  prove are_in_step(before + [area])
+  prove every line: Int {
+    is_removed(before + [area], area.file, line) == is_spanned(removed, line)
+  }
+
+  prove every line: Int {
+    is_inserted(before + [area], area.file, line) == is_spanned(inserted, line)
+  }
+}
+
+proof fn ends_within(edits: [Edit], spans: [Span], lines: Int) {
+  require every each in edits { each.span.end <= lines }
+  require every line: Int { is_spanned(spans, line) == is_named(edits, line) }
+  claim every line: Int {
+    if is_spanned(spans, line) { line < lines }
+  }
+}
+
+proof fn sizes_follow(
+  before: [Area],
+  after: [Area],
+  old_lines: [Lines],
+  lines_before: [Lines],
+  lines: [Lines],
+  file: Size,
+  removed: [Span],
+  inserted: [Span],
+) {
+  require have_sizes(before, old_lines, lines_before), every area in before { area.file < file }
+  require adds_areas(before, after, file, removed, inserted)
+  require file < lines_before.size, lines.size == lines_before.size
+  require every other in 0..lines.size { other == file or lines[other] == lines_before[other] }
+  require lines[file] == lines_before[file] - size_of(removed) + size_of(inserted)
+  require every line: Int {
+    if is_spanned(removed, line) { line < lines_before[file] }
+  }
+
+  require every line: Int {
+    if is_spanned(inserted, line) { line < lines[file] }
+  }
+
+  claim have_sizes(after, old_lines, lines)
+
+  prove lines_before[file] == old_lines[file]
+
+  if after.size > before.size {
+    last = after[after.size - 1]
+    prove is_removed(after, file, last.removed.end - 1)
+      or is_inserted(after, file, last.inserted.end - 1)
+    prove last.removed.size() == 0 or is_removed(after, file, last.removed.end - 1)
+    prove last.inserted.size() == 0 or is_inserted(after, file, last.inserted.end - 1)
+    prove last.removed.end <= old_lines[file] and last.inserted.end <= lines[file]
+  }
+}
