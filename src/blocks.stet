@@ -6,6 +6,8 @@
 import masks
 import ./buffers { Edges }
 
+part proofs/networks
+
 pub const block_lines = 64
 pub const block_tests = 64
 
@@ -17,19 +19,33 @@ pub type Lane = Int where 0 <= it < 64
 // Returns a word in which `count` bits are set, starting at bit `first`.
 pub fn bit_run(first: Lane, count: Int) -> u64 {
   require 1 <= count <= 64 - first
+  claim every k in 0..64 { has_bit(result, k) == (first <= k < first + count) }
 
   (u64.max_value() >> (64 - count)) <<% first
+}
+
+// How many of a mask's bits are set before bit `k`.
+pub spec fn ones_below(mask: u64, k: Int) -> Int {
+  claim 0 <= result <= max(k, 0)
+
+  if k <= 0 { 0 } else { ones_below(mask, k - 1) + Int(has_bit(mask, k - 1)) }
 }
 
 // Packs the bits under a mask together, or spreads them out again, in six rounds of shifts. Round r
 // moves the bits in `rounds[r]` by 2^r places (Hacker's Delight, sections 7-4 and 7-5). Processors
 // can do this to a single word with PEXT and PDEP, but shifts work on a whole vector.
 type Network { mask: u64, rounds: [u64; 6] }
+  claim every round in 0..6 { @rounds[round] == moving_in(@mask, round) }
 
 // The networks of eight masks, which are worked out side by side.
 type Networks8 { masks: [u64; 8], rounds: [[u64; 8]; 6] }
+  claim every round in 0..6 {
+    every k in 0..8 { @rounds[round][k] == moving_in(@masks[k], round) }
+  }
 
 inline fn Networks8.new(group: [u64]) -> Networks8 {
+  claim every k in 0..min(group.size, 8) { result.masks[k] == group[k] }
+
   var eight = [u64(0); 8], rounds = [[u64(0); 8]; 6]
   for k, mask in group.first_items(8) { eight[k] = mask }
 
@@ -37,9 +53,29 @@ inline fn Networks8.new(group: [u64]) -> Networks8 {
   var positions = copy eight, gaps = [u64(0); 8]
   for k in 0..8 { gaps[k] = ~eight[k] <<% 1 }
   for round in 0..6 {
+    invariant every k in 0..8 {
+      positions[k] == positions_in(eight[k], round) and gaps[k] == gaps_in(eight[k], round)
+    }
+
+    invariant every done in 0..round {
+      every k in 0..8 { rounds[done][k] == moving_in(eight[k], done) }
+    }
+
     for k in 0..8 {
+      invariant every n in 0..8 {
+        positions[n] == positions_in(eight[n], round + Int(n < k))
+          and gaps[n] == gaps_in(eight[n], round + Int(n < k))
+      }
+
+      invariant every done in 0..round {
+        every n in 0..8 { rounds[done][n] == moving_in(eight[n], done) }
+      }
+
+      invariant every n in 0..k { rounds[round][n] == moving_in(eight[n], round) }
+
       var is_odd = gaps[k]
       for step in 0..6 { is_odd ^= is_odd <<% (1 << step) }
+      prove is_odd == parities(gaps[k])
       moving = is_odd & positions[k]
       rounds[round][k] = moving
       positions[k] = (positions[k] ^ moving) | (moving >> (1 << round))
@@ -51,6 +87,8 @@ inline fn Networks8.new(group: [u64]) -> Networks8 {
 }
 
 inline fn Networks8.get(self, k: Int) -> Network {
+  claim 0 <= k < 8 and result.mask == @masks[k]
+
   var rounds = [u64(0); 6]
   for round in 0..6 { rounds[round] = @rounds[round][k] }
   Network { mask: @masks[k], rounds }
@@ -58,19 +96,39 @@ inline fn Networks8.get(self, k: Int) -> Network {
 
 // Returns the word's bits that are under the mask, in order, starting at the lowest bit.
 inline fn Network.compact(self, word: u64) -> u64 {
+  claim every k in 0..64 {
+    if has_bit(@mask, k) { has_bit(result, ones_below(@mask, k)) == has_bit(word, k) }
+  }
+
+  claim every k in ones_below(@mask, 64)..64 { not has_bit(result, k) }
+
   var bits = word & @mask
   for round in 0..6 {
+    invariant is_moved(@mask, word, bits, round)
+
+    proof compacts_a_round(@mask, word, bits, round)
     moving = bits & @rounds[round]
     bits = (bits ^ moving) | (moving >> (1 << round))
   }
 
+  proof ends_packed(@mask)
   bits
 }
 
 // Returns the word's lowest bits, in order, at the mask's positions. All other bits are 0.
 inline fn Network.expand(self, word: u64) -> u64 {
+  claim every k in 0..64 {
+    has_bit(result, k) == (has_bit(@mask, k) and has_bit(word, ones_below(@mask, k)))
+  }
+
   var bits = word
-  for round in reverse 0..6 { bits ^= (bits ^ (bits <<% (1 << round))) & @rounds[round] }
+  proof ends_packed(@mask)
+  for round in reverse 0..6 {
+    invariant is_spread(@mask, word, bits, round)
+
+    proof expands_a_round(@mask, word, bits, round)
+    bits ^= (bits ^ (bits <<% (1 << round))) & @rounds[round]
+  }
 
   bits & @mask
 }
