@@ -77,6 +77,8 @@ inline fn take_runs(edges: [u32], next: Size, lines: Span, visit: fn(Lines, Line
 
 // Zeroes the first blocks of a buffer, which grows if it has to.
 fn cleared(edit buffer: List<Block>, count: Size, tests: Tests) {
+  claim count <= buffer.size and blocks.are_clear(buffer[..count], tests)
+
   buffer.grow_to(count, [0; 64])
   blocks.clear(edit buffer[..count], tests)
 }
@@ -128,7 +130,7 @@ fn Batch.find_areas(self, window: Window, areas: [Area], lines: Lines, touch: fn
 
 simd fn Batch.carry(edit self, window: Window) {
   cleared(edit @packed, window.kept.size + 2, @size)
-  blocks.compact(@bits, window.kept, @size, edit @packed)
+  blocks.compact(@bits, window.kept, @size, edit @packed[..window.kept.size + 2])
   @bits.grow_to(window.placed.size, [0; 64])
   blocks.expand(@packed, window.placed, @size, edit @bits)
 

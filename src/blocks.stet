@@ -6,7 +6,7 @@
 import masks
 import ./buffers { Edges }
 
-part proofs/networks
+part proofs/blocks, proofs/networks
 
 pub const block_lines = 64
 pub const block_tests = 64
@@ -15,6 +15,29 @@ pub type Block = [u64; 64]
 
 // The position of a line or a test in its block.
 pub type Lane = Int where 0 <= it < 64
+
+// A test's bit for a line, counting through the blocks. It's false outside them.
+pub spec fn bit_at(blocks: [Block], lane: Int, line: Int) -> Bool {
+  0 <= lane < 64 and 0 <= line < 64 * blocks.size and has_bit(blocks[line / 64][lane], line % 64)
+}
+
+// Whether a line's bit is set in a list of masks, which has one for each block.
+pub spec fn is_under(list: [u64], line: Int) -> Bool {
+  0 <= line < 64 * list.size and has_bit(list[line / 64], line % 64)
+}
+
+// How many of the lines before this one are under the masks.
+pub spec fn rank(list: [u64], line: Int) -> Int {
+  claim 0 <= result <= max(line, 0)
+
+  if line <= 0 { 0 } else { rank(list, line - 1) + Int(is_under(list, line - 1)) }
+}
+
+pub spec fn are_clear(blocks: [Block], tests: Int) -> Bool {
+  every block in blocks {
+    every lane in 0..min(tests, 64) { block[lane] == 0 }
+  }
+}
 
 // Returns a word in which `count` bits are set, starting at bit `first`.
 pub fn bit_run(first: Lane, count: Int) -> u64 {
@@ -188,6 +211,7 @@ pub type Tests = Int where 0 <= it <= block_tests
 
 inline fn load(block: Block, at: Int) -> [u64; 8] {
   require 0 <= at <= block_tests - 8
+  claim every k in 0..8 { result[k] == block[at + k] }
 
   var words = [u64(0); 8]
   for k in 0..8 { words[k] = block[at + k] }
@@ -196,14 +220,28 @@ inline fn load(block: Block, at: Int) -> [u64; 8] {
 
 inline fn store(edit block: Block, at: Int, words: [u64; 8]) {
   require 0 <= at <= block_tests - 8
+  claim every lane in 0..64 {
+    block[lane] == if at <= lane < at + 8 { words[lane - at] } else { (old block)[lane] }
+  }
 
   for k in 0..8 { block[at + k] = words[k] }
 }
 
 // Zeroes the blocks' tests that are in use.
 pub simd fn clear(edit blocks: [Block], tests: Tests) {
+  claim are_clear(blocks, tests)
+
   for vector in 0..tests.ceil_div(8) {
-    for edit block in blocks { store(edit block, 8 * vector, [u64(0); 8]) }
+    invariant are_clear(blocks, 8 * vector)
+
+    for at, edit block in blocks {
+      invariant are_clear(blocks, 8 * vector)
+      invariant every done in 0..at {
+        every lane in 0..8 * vector + 8 { blocks[done][lane] == 0 }
+      }
+
+      store(edit block, 8 * vector, [u64(0); 8])
+    }
   }
 }
 
@@ -227,47 +265,114 @@ pub simd fn finish_flips(edit blocks: [Block], tests: Tests) {
 // Packs the lines under the masks together at the start of `packed`, which has to be clear, and to
 // have a block to spare after the one that they end in.
 pub simd fn compact(blocks: [Block], kept: [u64], tests: Tests, edit packed: [Block]) {
+  proved require are_clear(packed, tests)
+  claim every lane in 0..tests {
+    every line: Int {
+      if is_under(kept, line) {
+        bit_at(packed, lane, rank(kept, line)) == bit_at(blocks, lane, line)
+      }
+    }
+  }
+
   var at: Size = 0
   for first in 0..kept.size by 8 {
+    invariant at == rank(kept, 64 * min(first, kept.size))
+      and is_packed(blocks, kept, tests, packed, min(first, kept.size))
+
     networks = Networks8(kept[first..])
     for nth in 0..min(kept.size - first, 8) {
-      network = networks.get(nth)
-      (to, shift) = (at / block_lines, at % block_lines)
-      for vector in 0..tests.ceil_div(8) {
-        var words = load(blocks[first + nth], 8 * vector), low = load(packed[to], 8 * vector)
-        for k in 0..8 { words[k] = network.compact(words[k]) }
-        for k in 0..8 { low[k] |= words[k] <<% shift }
-        for k in 0..8 { words[k] = (words[k] >> 1) >> (63 - shift) }
-        store(edit packed[to], 8 * vector, low)
-        store(edit packed[to + 1], 8 * vector, words)
-      }
+      invariant at == rank(kept, 64 * (first + nth))
+        and is_packed(blocks, kept, tests, packed, first + nth)
 
+      network = networks.get(nth)
+      spec before = packed
+      compact_block(blocks, first + nth, network, tests, edit packed, at)
+      proof packs_a_block(blocks, kept, tests, before, packed, first + nth, network)
+      proof ranks_in_block(kept, first + nth)
       at += network.mask.count_ones()
     }
   }
 }
 
+// Puts one block's kept lines after the `at` lines that are packed already.
+inline fn compact_block(
+  blocks: [Block],
+  index: Size,
+  network: Network,
+  tests: Tests,
+  edit packed: [Block],
+  at: Size,
+) {
+  claim are_appended(blocks, index, network, tests, old packed, packed, at)
+
+  (to, shift) = (at / block_lines, at % block_lines)
+  for vector in 0..tests.ceil_div(8) {
+    invariant are_appended(blocks, index, network, 8 * vector, old packed, packed, at)
+    invariant every n in 0..packed.size {
+      every lane in 8 * vector..64 { packed[n][lane] == (old packed)[n][lane] }
+    }
+
+    var words = load(blocks[index], 8 * vector), low = load(packed[to], 8 * vector)
+    for k in 0..8 { words[k] = network.compact(words[k]) }
+    for k in 0..8 { low[k] |= words[k] <<% shift }
+    for k in 0..8 { words[k] = (words[k] >> 1) >> (63 - shift) }
+    store(edit packed[to], 8 * vector, low)
+    store(edit packed[to + 1], 8 * vector, words)
+  }
+}
+
 // Spreads the packed lines out to the positions under the masks, and zeroes the other positions.
 pub simd fn expand(packed: [Block], placed: [u64], tests: Tests, edit blocks: [Block]) {
+  claim every lane in 0..tests {
+    every line in 0..64 * placed.size {
+      bit_at(blocks, lane, line)
+        == (is_under(placed, line) and bit_at(packed, lane, rank(placed, line)))
+    }
+  }
+
   var at: Size = 0
   for first in 0..placed.size by 8 {
+    invariant at == rank(placed, 64 * min(first, placed.size))
+      and is_expanded(packed, placed, tests, blocks, min(first, placed.size))
+
     networks = Networks8(placed[first..])
     for nth in 0..min(placed.size - first, 8) {
+      invariant at == rank(placed, 64 * (first + nth))
+        and is_expanded(packed, placed, tests, blocks, first + nth)
+
       network = networks.get(nth)
-      (from, shift) = (at / block_lines, at % block_lines)
-      for vector in 0..tests.ceil_div(8) {
-        var words = load(packed[from], 8 * vector)
-        high = load(packed[from + 1], 8 * vector)
-        for k in 0..8 {
-          words[k] = (words[k] >> shift) | ((high[k] <<% 1) <<% (63 - shift))
-        }
-
-        for k in 0..8 { words[k] = network.expand(words[k]) }
-        store(edit blocks[first + nth], 8 * vector, words)
-      }
-
+      spec before = blocks
+      expand_block(packed, at, network, tests, edit blocks, first + nth)
+      proof expands_a_block(packed, placed, tests, before, blocks, first + nth, network)
+      proof ranks_in_block(placed, first + nth)
       at += network.mask.count_ones()
     }
+  }
+}
+
+// Fills one block from the packed lines that start at `at`.
+inline fn expand_block(
+  packed: [Block],
+  at: Size,
+  network: Network,
+  tests: Tests,
+  edit blocks: [Block],
+  index: Size,
+) {
+  claim are_filled(packed, at, network, tests, old blocks, blocks, index)
+
+  (from, shift) = (at / block_lines, at % block_lines)
+  for vector in 0..tests.ceil_div(8) {
+    invariant are_filled(packed, at, network, 8 * vector, old blocks, blocks, index)
+
+    var words = load(packed[from], 8 * vector)
+    high = load(packed[from + 1], 8 * vector)
+    for k in 0..8 {
+      words[k] = (words[k] >> shift) | ((high[k] <<% 1) <<% (63 - shift))
+    }
+
+    for k in 0..8 { words[k] = network.expand(words[k]) }
+    store(edit blocks[index], 8 * vector, words)
   }
 }
 
