@@ -162,6 +162,10 @@ inline fn Network.expand(self, word: u64) -> u64 {
 // and so on. The words are held as eight vectors of eight, so the first three rounds swap bits
 // between two vectors, and the last three between the lanes of one.
 pub simd fn transpose(edit square: Block) {
+  claim every i in 0..64 {
+    every j in 0..64 { has_bit(square[j], i) == has_bit((old square)[i], j) }
+  }
+
   var rows = [[u64(0); 8]; 8]
   for row in 0..8 {
     for k in 0..8 { rows[row][k] = square[8 * row + k] }
