@@ -4,9 +4,9 @@
 // the lowest bit. An edit moves every test's bits in the same way, so the masks are worked out once
 // and each test is a vector lane.
 import masks
-import ./buffers { Edges }
+import ./buffers { Edges, covers, rises }
 
-part proofs/blocks, proofs/networks
+part proofs/blocks, proofs/edges, proofs/networks
 
 pub const block_lines = 64
 pub const block_tests = 64
@@ -249,20 +249,61 @@ pub simd fn clear(edit blocks: [Block], tests: Tests) {
   }
 }
 
+// What a test's bit for a line will be, once the flips are finished.
+pub spec fn is_flipped(blocks: [Block], lane: Int, line: Int) -> Bool {
+  decreases max(line, 0)
+
+  bit_at(blocks, lane, line) != (line >= 64 and is_flipped(blocks, lane, line / 64 * 64 - 1))
+}
+
 // Flips a test's bits from a line to the end of that line's block. `finish_flips` does the rest.
 pub inline fn flip_from(edit blocks: [Block], lane: Lane, line: Size) {
+  claim every other in 0..64 {
+    every n in 0..64 * blocks.size {
+      is_flipped(blocks, other, n)
+        == (is_flipped(old blocks, other, n) != (other == lane and n >= line))
+    }
+  }
+
   blocks[line / block_lines][lane] ^= u64.max_value() <<% (line % block_lines)
+  prove every other in 0..64 {
+    every n in 0..64 * blocks.size {
+      is_flipped(blocks, other, n)
+        == (is_flipped(old blocks, other, n) != (other == lane and n >= line))
+    }
+  } by {
+    flip_goes_on(old blocks, blocks, lane, line, other, n)
+  }
 }
 
 // Continues each flip through the later blocks.
 pub simd fn finish_flips(edit blocks: [Block], tests: Tests) {
+  claim every lane in 0..tests {
+    every line in 0..64 * blocks.size {
+      bit_at(blocks, lane, line) == is_flipped(old blocks, lane, line)
+    }
+  }
+
   for vector in 0..tests.ceil_div(8) {
+    invariant are_finished(old blocks, blocks, 8 * vector, 0)
+
     var before = [u64(0); 8]
-    for edit block in blocks {
+    for at, edit block in blocks {
+      invariant are_finished(old blocks, blocks, 8 * vector, at)
+      invariant every k in 0..8 { before[k] == finished(old blocks, 8 * vector + k, at - 1) }
+
       words = load(block, 8 * vector)
       for k in 0..8 { before[k] = words[k] ^ (0 -% (before[k] >> 63)) }
       store(edit block, 8 * vector, before)
     }
+  }
+
+  prove every lane in 0..tests {
+    every line in 0..64 * blocks.size {
+      bit_at(blocks, lane, line) == is_flipped(old blocks, lane, line)
+    }
+  } by {
+    finished_is_flipped(old blocks, lane, line / 64)
   }
 }
 
@@ -380,32 +421,87 @@ inline fn expand_block(
   }
 }
 
+// The edges among a test's first `count` lines.
+pub spec fn edges_before(blocks: [Block], lane: Int, first_line: Int, count: Int) -> [u32] {
+  if count <= 0 { return [] }
+  earlier = edges_before(blocks, lane, first_line, count - 1)
+  is_edge = bit_at(blocks, lane, count - 1) != bit_at(blocks, lane, count - 2)
+  if is_edge { earlier + [u32((first_line + count - 1).floor_mod(1 << 32))] } else { earlier }
+}
+
 // Appends the lines at which a test's bit differs from the one before, counting from `first_line`.
 // A run that reaches the last block's end has its edge there.
 pub inline fn add_edges(blocks: [Block], lane: Lane, first_line: u32, edit edges: Edges) {
+  claim if (old edges).fit() {
+    edges.fit()
+      and edges.list()
+        == (old edges).list() + edges_before(blocks, lane, first_line, 64 * blocks.size + 1)
+  }
+
   var carry = u64(0), line = first_line
-  for block in blocks {
-    word = block[lane]
-    var changes = word ^ ((word <<% 1) | carry), at = edges.size
-    carry = word >> 63
-    edges.make_room(block_lines)
-    edges.size += changes.count_ones()
-
-    // Writing eight whether or not there are that many saves a branch that can't be predicted. The
-    // spare ones, and the line after the last block, may be past the largest line number.
-    loop {
-      edit eight = edges.room[at..at + 8]
-      for k in 0..8 {
-        eight[k] = line +% u32(masks.first_set_bit(changes))
-        changes = masks.clear_first_set_bit(changes)
-      }
-
-      if changes == 0 { break }
-      at += 8
+  for nth, block in blocks {
+    invariant line == u32.wrap(first_line + 64 * nth)
+    invariant if (old edges).fit() {
+      edges.fit()
+        and edges.list() == (old edges).list() + edges_before(blocks, lane, first_line, 64 * nth)
     }
 
+    invariant carry == if bit_at(blocks, lane, 64 * nth - 1) { 1 } else { 0 }
+
+    word = block[lane]
+    changes = word ^ ((word <<% 1) | carry)
+    proof edges_in_block(blocks, lane, first_line, nth, carry, line)
+    carry = word >> 63
+    add_set_bits(changes, line, edit edges)
     line = line +% block_lines
   }
 
   if carry == 1 { edges.push(line) }
+}
+
+// Appends the position of each bit that's set, counting from `line`.
+inline fn add_set_bits(word: u64, line: u32, edit edges: Edges) {
+  claim edges.fit()
+  claim if (old edges).fit() {
+    edges.list() == (old edges).list() + set_bits(word, line, 64)
+  }
+
+  var rest = word, at = edges.size
+  edges.make_room(block_lines)
+  edges.size += word.count_ones()
+  proof ones_are_counted(word)
+
+  // Writing eight whether or not there are that many saves a branch that can't be predicted. The
+  // spare ones, and the line after the last block, may be past the largest line number.
+  spec start = at
+  spec listed = set_bits(word, line, 64)
+  loop {
+    invariant start <= at <= edges.size
+      and edges.size == start + listed.size
+      and start + 128 <= edges.room.size
+    invariant rest == without_lowest(word, at - start)
+    invariant every n in 0..(old edges).list().size { edges.room[n] == (old edges).room[n] }
+    invariant every n in start..at {
+      edges.room[n] == line +% u32(masks.first_set_bit(without_lowest(word, n - start)))
+    }
+
+    edit eight = edges.room[at..at + 8]
+    for k in 0..8 {
+      invariant rest == without_lowest(word, at - start + k)
+      invariant every n in 0..k {
+        eight[n] == line +% u32(masks.first_set_bit(without_lowest(word, at - start + n)))
+      }
+
+      eight[k] = line +% u32(masks.first_set_bit(rest))
+      rest = masks.clear_first_set_bit(rest)
+    }
+
+    proof lowest_go_first(word, at - start + 8)
+    if rest == 0 { break }
+    at += 8
+  }
+
+  prove every n in 0..listed.size { edges.room[start + n] == listed[n] } by {
+    nth_set_bit(word, line, n)
+  }
 }

@@ -27,6 +27,33 @@ pub const step_edges = 64
 // The edges of a row (see runs.stet), held in the same way.
 pub data Edges { room: List<u32> = [], size: Size = 0 }
 
+// The items, for a claim, which can't take it for granted that they fit their room.
+pub spec fn Edges.list(self) -> [u32] { @room[..min(@size, @room.size)] }
+
+pub spec fn Edges.fit(self) -> Bool { @size <= @room.size }
+
+// A line is covered if an odd number of edges are at or before it.
+pub spec fn covers(edges: [u32], line: Int) -> Bool { edges.count(edge => edge <= line) % 2 == 1 }
+
+pub spec fn rises(edges: [u32]) -> Bool {
+  every j in 0..edges.size {
+    every i in 0..j { edges[i] < edges[j] }
+  }
+}
+
+// Whether the edges are those of whole runs, of which none is empty or meets the next.
+pub spec fn Edges.is_row(self) -> Bool { @fit() and @size % 2 == 0 and rises(@list()) }
+
+// What `covers` comes to, for edges that rise.
+pub proof fn covers_between(edges: [u32], passed: Int, line: Int) {
+  require rises(edges), 0 <= passed <= edges.size
+  require passed == 0 or edges[passed - 1] <= line, passed == edges.size or line < edges[passed]
+  claim covers(edges, line) == (passed % 2 == 1)
+
+  prove edges[..passed].count(edge => edge <= line) == passed
+  prove edges[passed..].count(edge => edge <= line) == 0
+}
+
 pub fn Edges.of(items: [u32]) -> Edges {
   var edges = Edges {}
   for item in items { edges.push(item) }
@@ -36,10 +63,16 @@ pub fn Edges.of(items: [u32]) -> Edges {
 pub fn Edges.items(self) -> [u32] { @room[..@size] }
 
 pub inline fn Edges.make_room(edit self, more: Size) {
+  claim @size == old @size and @size + more + step_edges <= @room.size
+  claim (old @room).is_prefix_of(@room)
+
   if @room.size < @size + more + step_edges { @room.grow_to(2 * @size + more + 2 * step_edges, 0) }
 }
 
 pub inline fn Edges.push(edit self, edge: u32) {
+  claim @size == old @size + 1 and @fit()
+  claim if (old self).fit() { @list() == (old self).list() + [edge] }
+
   @make_room(1)
   @room[@size] = edge
   @size += 1
