@@ -30,7 +30,7 @@ fn run_rows(rows: [List<u32>], areas: [Area], lines: Lines) -> List<(List<u32>, 
   }
 
   batch.run(
-    Plan(areas, 0, areas.size, lines),
+    Plan(areas, 0, 0, areas.size, lines),
     areas,
     true,
     (lane, found) => for k in 0..32 {

@@ -38,7 +38,7 @@ locked port Parts = Relay<Carried>
 // Returns a set of areas for each of the map's tests, and saves the new map if `out` is given.
 pub fn carry(map: MapFile, revision: Revision, out: Path?) -> List<AreaSet> {
   saves = out is not none
-  groups = plan_groups(map, revision.areas)
+  groups = plan_groups(map, revision)
 
   // A dense map's pages can't just be copied.
   parts = map.parts(part_bytes, group => groups[group].files != 0 or (saves and map.is_dense()))
@@ -89,16 +89,19 @@ fn Task.run_in_rounds<E>(self, add: fn(Carried) fails E | Damage | io.Error) {
 fn size_of(listed: [Page]) -> Size { listed.sum(page => page.size()) }
 
 // Created files have no rows, and so need no plan. Nor does any file if there are no tests.
-fn plan_groups(map: MapFile, areas: [Area]) -> List<Group> {
-  lines = map.sources.lines
+fn plan_groups(map: MapFile, revision: Revision) -> List<Group> {
+  (lines, areas) = (map.sources.lines, revision.areas[..])
   var groups = List.filled(lines.size.ceil_div(group_files), Group {}), first: Size = 0
-  for in_file in areas.chunks_by(area => area.file) {
-    file = in_file[0].file
+  while first < areas.size {
+    invariant first == 0 or first >= areas.size or areas[first - 1].file < areas[first].file
+
+    file = areas[first].file
+    end = first + (areas[first..].find_where(area => area.file != file) else areas.size - first)
     if file >= lines.size or map.tests.count() == 0 { break }
     edit group = groups[file / group_files]
     group.files |= file_bit(file)
-    group.plans.push(Plan(areas, first, first + in_file.size, lines[file]))
-    first += in_file.size
+    group.plans.push(Plan(areas, file, first, end, lines[file]))
+    first = end
   }
 
   groups

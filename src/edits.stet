@@ -24,6 +24,24 @@ pub spec fn is_inserted(areas: [Area], file: Int, line: Int) -> Bool {
   any area in areas { area.file == file and area.inserted.has(line) }
 }
 
+// The plain, line-by-line meaning of the edits: the nth old line that isn't removed becomes the nth
+// new line that isn't inserted.
+pub spec fn is_same_line(areas: [Area], file: Int, old_line: Int, new_line: Int) -> Bool {
+  old_line >= 0
+    and not is_removed(areas, file, old_line)
+    and new_line >= 0
+    and not is_inserted(areas, file, new_line)
+    and old_survivors(areas, file, old_line) == new_survivors(areas, file, new_line)
+}
+
+pub spec fn old_survivors(areas: [Area], file: Int, end: Int) -> Int {
+  range_list(0, end).count(line => not is_removed(areas, file, line))
+}
+
+pub spec fn new_survivors(areas: [Area], file: Int, end: Int) -> Int {
+  range_list(0, end).count(line => not is_inserted(areas, file, line))
+}
+
 // The areas are in order, and a line survives between any two of one file. So no line is in two.
 // Each has a line, and comes after as many surviving lines in one version as in the other.
 pub spec fn are_in_step(areas: [Area]) -> Bool {
@@ -54,7 +72,12 @@ pub spec fn growth_before(areas: [Area], count: Int, file: Int) -> Int {
 
 // The changed areas in order, and each file's number of lines after the edits. The files that were
 // created come after the recorded ones.
-pub data Revision { areas: List<Area>, lines: List<Lines>, created: Names }
+pub type Revision {
+  pub readonly areas: List<Area>,
+  pub readonly lines: List<Lines>,
+  pub readonly created: Names,
+}
+  claim are_in_step(@areas)
 
 // Whether this could be a revision of files of these sizes.
 pub spec fn Revision.fits(self, old_lines: [Lines]) -> Bool {
@@ -143,8 +166,7 @@ fn EditList.create(edit self, entry: Entry) {
 pub fn EditList.finish(self) -> Revision {
   spec old_lines = @recorded.lines + @created.lines
 
-  // The areas have just the lines that the list names, and have each of them once.
-  claim if succeeds { are_in_step(result.areas) }
+  // The areas have just the lines that the list names.
   claim if succeeds {
     every file: Size {
       every line: Lines {

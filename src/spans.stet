@@ -1,5 +1,5 @@
 // Runs of consecutive lines.
-import ./blocks { Lane, block_lines }
+import ./blocks { block_lines }
 
 // Line numbers have 32 bits, counting through all of a map's files.
 pub const max_lines = 0xffff_ffff
@@ -50,7 +50,7 @@ pub fn Span.parse(text: Str) -> Span? {
 
 // Calls `visit` for each block that the span overlaps, with the block's number, the first of its
 // lines that's in the span, and how many are.
-pub fn Span.each_block<E>(self, visit: fn(Size, Lane, Int) fails E) {
+pub fn Span.each_block<E>(self, visit: fn(Int, Int, Int) fails E) {
   var at = @start
   while at < @end {
     count = min(@end - at, block_lines - at % block_lines)

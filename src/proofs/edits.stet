@@ -113,3 +113,30 @@ proof fn sizes_follow(
     prove last.removed.end <= old_lines[file] and last.inserted.end <= lines[file]
   }
 }
+
+// An old line is the same as at most one new line, and a new line as at most one old line.
+pub proof fn lines_pair_off(
+  areas: [Area],
+  file: Int,
+  from: Int,
+  to: Int,
+  other_from: Int,
+  other_to: Int,
+) {
+  claim if is_same_line(areas, file, from, to) and is_same_line(areas, file, other_from, other_to) {
+    (from == other_from) == (to == other_to)
+  }
+
+  survivors_grow(areas, file, min(from, other_from), max(from, other_from))
+  survivors_grow(areas, file, min(to, other_to), max(to, other_to))
+}
+
+proof fn survivors_grow(areas: [Area], file: Int, low: Int, high: Int) {
+  claim if 0 <= low < high and not is_removed(areas, file, low) {
+    old_survivors(areas, file, low) < old_survivors(areas, file, high)
+  }
+
+  claim if 0 <= low < high and not is_inserted(areas, file, low) {
+    new_survivors(areas, file, low) < new_survivors(areas, file, high)
+  }
+}
