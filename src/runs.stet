@@ -11,9 +11,11 @@
 // Each gap and length is stored less 1, as if there were an edge at -1. Eight runs fill a whole
 // number of bytes, so narrow ones are packed and unpacked eight at a time, as a vector.
 import leb128
-import ./buffers { Buffer, Edges, step_edges }
+import ./buffers { Buffer, Edges, rises, step_edges }
 import ./damage { Damage }
 import ./spans { Lines, Span }
+
+part proofs/unpack
 
 // The widest run that's taken as part of a vector, in bits.
 const narrow = 16
@@ -113,6 +115,8 @@ pub inline fn Shape.put(self, edges: Edges, edit out: Buffer) {
 
 // Returns where each of eight runs starts in its word, when two words hold four each.
 inline fn offsets(width: Narrow) -> [u64; 8] {
+  claim every k in 0..8 { result[k] == k % 4 * width }
+
   var found = [u64(0); 8]
   for k in 0..8 { found[k] = u64(u32(k % 4)) * u64(u32(width)) }
   found
@@ -162,6 +166,47 @@ pub type Row {
   start: Size,
   pub readonly end: Size,
 }
+  claim @count > 0 and is_width(@gap_width) and is_width(@length_width)
+
+spec fn is_width(width: Int) -> Bool { width < 15 or width == 32 }
+
+spec fn is_set(bytes: [u8], bit: Int) -> Bool {
+  0 <= bit < 8 * bytes.size and has_bit(bytes[bit / 8], bit % 8)
+}
+
+// The number in `width` bits, of which the lowest is at `bit`.
+spec fn number_at(bytes: [u8], bit: Int, width: Int) -> u64 {
+  opaque
+
+  require width <= 64
+  claim every k in 0..64 { has_bit(result, k) == (k < width and is_set(bytes, bit + k)) }
+
+  if width <= 0 { return 0 }
+  number_at(bytes, bit, width - 1)
+    | if is_set(bytes, bit + width - 1) { u64(1) <<% (width - 1) } else { 0 }
+}
+
+spec fn Row.first_bit(self, run: Int) -> Int { 8 * @start + run * (@gap_width + @length_width) }
+
+// A gap if n is even, and a length if it's odd.
+spec fn Row.distance(self, bytes: [u8], n: Int) -> u64 {
+  if n % 2 == 0 {
+    number_at(bytes, @first_bit(n / 2), @gap_width)
+  } else {
+    number_at(bytes, @first_bit(n / 2) + @gap_width, @length_width)
+  }
+}
+
+// The nth edge that's stored, found a bit at a time.
+pub spec fn Row.edge(self, bytes: [u8], n: Int) -> Int {
+  claim result >= min(n, -1) and (n < 0 or result >= n)
+
+  if n < 0 { -1 } else { @edge(bytes, n - 1) + 1 + @distance(bytes, n) }
+}
+
+pub spec fn Row.has_edges(self, bytes: [u8], edges: [u32]) -> Bool {
+  edges.size == 2 * @count and every n, edge in edges { edge == @edge(bytes, n) }
+}
 
 // Reads the head of the row at `at`, which has to end by `limit`.
 pub inline fn Row.at(bytes: [u8], at: Size, limit: Size) -> Row {
@@ -178,22 +223,37 @@ pub inline fn Row.at(bytes: [u8], at: Size, limit: Size) -> Row {
 
 // Calls `visit` with the start and the end of each run, and fails at one that's past `lines`.
 pub inline fn Row.each_run(self, bytes: [u8], lines: Lines, visit: fn(Lines, Lines)) {
-  width = @gap_width + @length_width
-  (gap_mask, length_mask) = ((u64(1) << @gap_width) - 1, (u64(1) << @length_width) - 1)
-  var bit = 8 * @start, earliest = 0
-  for _ in 0..@count {
-    word = bytes.load_le64(bit >> 3) >> (bit & 7)
-    start = earliest + Int(word & gap_mask)
-    end = start + 1 + Int((word >> @gap_width) & length_mask)
+  var earliest = 0
+  for run in 0..@count {
+    (start, end) = @run_at(bytes, run, earliest)
     if end > lines { fail Damage.bad_rows }
     visit(start, end)
     earliest = end + 1
-    bit += width
   }
 }
 
+// Returns a run's start and end, given where it could start at the earliest.
+inline fn Row.run_at(self, bytes: [u8], run: Lines, earliest: Int) -> (Int, Int) {
+  claim if earliest == @edge(bytes, 2 * run - 1) + 1 {
+    result.0 == @edge(bytes, 2 * run) and result.1 == @edge(bytes, 2 * run + 1)
+  }
+
+  bit = 8 * @start + run * (@gap_width + @length_width)
+  word = bytes.load_le64(bit >> 3) >> (bit & 7)
+  proof word_has_bits(bytes, bit / 8, bit % 8)
+  proof word_has_run(self, bytes, run, word)
+  start = earliest + Int(word & low_bits(@gap_width))
+  (start, start + 1 + Int((word >> @gap_width) & low_bits(@length_width)))
+}
+
+inline fn low_bits(count: Width) -> u64 { (u64(1) << count) - 1 }
+
 // Replaces `edges` with the row's, and fails if one is past `lines`.
 pub inline fn Row.unpack(self, bytes: [u8], lines: Lines, edit edges: Edges) {
+  claim succeeds == (@edge(bytes, 2 * @count - 1) <= lines)
+  claim if succeeds { edges.is_row() and @has_edges(bytes, edges.list()) }
+
+  proof edges_rise(self, bytes, 2 * @count)
   if @count > lines { fail Damage.bad_rows }
   edges.size = 0
   edges.make_room(2 * @count)
@@ -201,6 +261,7 @@ pub inline fn Row.unpack(self, bytes: [u8], lines: Lines, edit edges: Edges) {
   // With these limits the edges can't wrap around, so the last is the largest.
   if @gap_width + @length_width <= narrow and @count <= 1 << 16 {
     @unpack_narrow(bytes, edit edges.room)
+    proof narrow_edges_fit(self, bytes, 2 * @count - 1)
     edges.size = 2 * @count
     if edges.room[edges.size - 1] > lines { fail Damage.bad_rows }
   } else {
@@ -209,27 +270,28 @@ pub inline fn Row.unpack(self, bytes: [u8], lines: Lines, edit edges: Edges) {
 }
 
 inline fn Row.unpack_narrow(self, bytes: [u8], edit edges: [u32]) {
+  claim @are_unpacked(bytes, edges, 2 * @count)
+
   width: Narrow = @gap_width + @length_width
-  (gap_mask, length_mask) = ((u64(1) << @gap_width) - 1, (u64(1) << @length_width) - 1)
   shifts = offsets(width)
   var at = @start, before = [u32.max_value(); 16]
   for first in 0..2 * @count by step_edges {
+    invariant first % 64 == 0
+      and 8 * at == @first_bit(first / 2)
+      and @are_unpacked(bytes, edges, first)
+    invariant every k in 0..16 { before[k] == wrapped(@edge(bytes, first - 1)) }
+
     words = bytes[at..at + padding]
     edit step = edges[first..first + step_edges]
     for nth in 0..step_edges / 16 {
+      invariant every n in 0..16 * nth { step[n] == wrapped(@edge(bytes, first + n)) }
+      invariant every k in 0..16 { before[k] == wrapped(@edge(bytes, first + 16 * nth - 1)) }
+
       low = words.load_le64(nth * width)
       high = words.load_le64(nth * width + width / 2) >> (4 * (width % 2))
-      var pairs = [u64(0); 8], sums = [u32(0); 16]
-      for k in 0..8 {
-        pairs[k] = (if k < 4 { low } else { high }) >> Int(shifts[k] & 63)
-      }
-
-      for k in 0..8 {
-        pairs[k] = (pairs[k] & gap_mask) | (((pairs[k] >> @gap_width) & length_mask) <<% 32)
-      }
-
-      for k in 0..16 { sums[k] = u32.wrap(pairs[k / 2] >> (32 * (k % 2))) +% 1 }
-      for round in 0..4 { add_earlier(edit sums, 1 << round) }
+      proof words_have_runs(self, bytes, first / 2, at, nth, low, high)
+      var sums = running_sums(@distances_in(low, high, shifts))
+      proof sums_are_edges(self, bytes, first + 16 * nth, @distances_in(low, high, shifts), sums)
       for k in 0..16 { sums[k] = sums[k] +% before[k] }
       for k in 0..16 { step[16 * nth + k] = sums[k] }
       for k in 0..16 { before[k] = sums[15] }
@@ -237,6 +299,38 @@ inline fn Row.unpack_narrow(self, bytes: [u8], edit edges: [u32]) {
 
     at += step_edges / 16 * width
   }
+}
+
+// Returns the gaps and lengths of eight runs, of which each word has four.
+inline fn Row.distances_in(self, low: u64, high: u64, shifts: [u64; 8]) -> Vector {
+  claim every k in 0..8 {
+    word = (if k < 4 { low } else { high }) >> Int(shifts[k] & 63)
+    result[2 * k] == word & low_bits(@gap_width)
+      and result[2 * k + 1] == (word >> @gap_width) & low_bits(@length_width)
+  }
+
+  (gap_mask, length_mask) = (low_bits(@gap_width), low_bits(@length_width))
+  var pairs = [u64(0); 8], found = [u32(0); 16]
+  for k in 0..8 {
+    pairs[k] = (if k < 4 { low } else { high }) >> Int(shifts[k] & 63)
+  }
+
+  for k in 0..8 {
+    pairs[k] = (pairs[k] & gap_mask) | (((pairs[k] >> @gap_width) & length_mask) <<% 32)
+  }
+
+  for k in 0..16 { found[k] = u32.wrap(pairs[k / 2] >> (32 * (k % 2))) }
+  found
+}
+
+// Adds 1 to each lane, and then all the lanes before it.
+inline fn running_sums(lanes: Vector) -> Vector {
+  claim are_running_sums(lanes, result)
+
+  var sums = [u32(0); 16]
+  for k in 0..16 { sums[k] = lanes[k] +% 1 }
+  for round in 0..4 { add_earlier(edit sums, 1 << round) }
+  sums
 }
 
 // Adds to each lane the one that's `distance` before it.
@@ -250,7 +344,24 @@ inline fn add_earlier(edit lanes: Vector, distance: Int) {
 }
 
 fn Row.unpack_wide(self, bytes: [u8], lines: Lines, edit edges: Edges) {
-  @each_run(bytes, lines, (start, end) => add_run(edit edges, start, end))
+  proved require edges.size == 0
+  claim succeeds == (@edge(bytes, 2 * @count - 1) <= lines)
+  claim if succeeds { edges.fit() and @has_edges(bytes, edges.list()) }
+
+  proof edges_rise(self, bytes, 2 * @count)
+  var earliest = 0
+  for run in 0..@count {
+    invariant earliest == @edge(bytes, 2 * run - 1) + 1 and earliest <= lines + 1
+    invariant edges.fit()
+      and edges.size == 2 * run
+      and every n, edge in edges.list() { edge == @edge(bytes, n) }
+
+    (start, end) = @run_at(bytes, run, earliest)
+    if end > lines { fail Damage.bad_rows }
+    edges.push(u32(start))
+    edges.push(u32(end))
+    earliest = end + 1
+  }
 }
 
 // Appends a run that starts no earlier than the last one does, and joins the two if they meet.
