@@ -6,6 +6,8 @@ pub data Buffer { room: List<u8> = [], size: Size = 0 }
 pub fn Buffer.items(self) -> [u8] { @room[..@size] }
 
 pub inline fn Buffer.make_room(edit self, more: Size) {
+  claim @size == old @size and @size + more <= @room.size and (old @room).is_prefix_of(@room)
+
   if @room.size < @size + more { @grow(@size + more) }
 }
 

@@ -15,7 +15,7 @@ import ./buffers { Buffer, Edges, rises, step_edges }
 import ./damage { Damage }
 import ./spans { Lines, Span }
 
-part proofs/unpack
+part proofs/pack, proofs/unpack
 
 // The widest run that's taken as part of a vector, in bits.
 const narrow = 16
@@ -40,6 +40,14 @@ type Narrow = Int where 0 <= it <= narrow
 // The lanes of `before` are the 16 edges before them. Edges that don't rise give huge numbers.
 inline fn distances(edges: Vector, before: Vector, count: Int) -> Vector {
   require -step_edges <= count <= step_edges
+  claim every k in 0..16 {
+    result[k]
+      == if k < count {
+        edges[k] -% (if k == 0 { before[15] } else { edges[k - 1] }) -% 1
+      } else {
+        0
+      }
+  }
 
   var found = [u32(0); 16]
   limit = i32(count)
@@ -54,63 +62,149 @@ inline fn distances(edges: Vector, before: Vector, count: Int) -> Vector {
   found
 }
 
-// Calls `visit` with the distances of each eight runs, as a word for each, with its gap in the low
-// half. It goes on to the end of a step, since a loop that stopped sooner would be mispredicted.
-inline fn each_eight(edges: Edges, visit: fn([u64; 8])) {
+// Calls `visit` with the number of every eighth run, and the distances of the eight from there on,
+// as a word for each, with its gap in the low half. It goes on to the end of a step, since a loop
+// that stopped sooner would be mispredicted.
+inline fn each_eight(edges: Edges, visit: fn(Int, [u64; 8])) {
   var before = [u32.max_value(); 16]
   for first in 0..edges.size by step_edges {
+    invariant first % 64 == 0 and before[15] == edge_before(edges.room, first)
+
     step = edges.room[first..first + step_edges]
     for nth in 0..step_edges / 16 {
-      var vector = [u32(0); 16], pairs = [u64(0); 8]
-      for k in 0..16 { vector[k] = step[16 * nth + k] }
-      halves = distances(vector, before, min(edges.size - first, step_edges) - 16 * nth)
-      for k in 0..8 {
-        pairs[k] = u64(halves[2 * k]) | (u64(halves[2 * k + 1]) << 32)
-      }
+      invariant before[15] == edge_before(edges.room, first + 16 * nth)
 
-      visit(pairs)
+      var vector = [u32(0); 16]
+      for k in 0..16 { vector[k] = step[16 * nth + k] }
+      pairs = paired(distances(vector, before, min(edges.size - first, step_edges) - 16 * nth))
+      proof pairs_are_found(edges, first, nth, vector, before)
+      visit(first / 2 + 8 * nth, pairs)
       before = vector
     }
   }
+}
+
+inline fn paired(halves: Vector) -> [u64; 8] {
+  claim every k in 0..8 {
+    result[k] == u64(halves[2 * k]) | (u64(halves[2 * k + 1]) << 32)
+  }
+
+  var pairs = [u64(0); 8]
+  for k in 0..8 {
+    pairs[k] = u64(halves[2 * k]) | (u64(halves[2 * k + 1]) << 32)
+  }
+
+  pairs
 }
 
 // The widths that a row needs.
 pub data Shape { gap: Code = 0, length: Code = 0 }
 
 pub inline fn Shape.of(edges: Edges) -> Shape {
+  claim result.fits(edges.list())
+
   var lanes = [u64(0); 8], all = u64(0)
-  each_eight(edges, pairs => for k in 0..8 { lanes[k] |= pairs[k] })
-  for k in 0..8 { all |= lanes[k] }
+  each_eight(edges, (first_run, pairs) => {
+    invariant every run in 0..first_run { is_within(pair_of(edges.list(), run), lanes[run % 8]) }
+
+    spec before = lanes
+    for k in 0..8 { lanes[k] |= pairs[k] }
+    prove every k in 0..8 {
+      is_within(before[k], lanes[k]) and is_within(pairs[k], lanes[k])
+    }
+  })
+
+  for k in 0..8 {
+    invariant every n in 0..k { is_within(lanes[n], all) }
+
+    all |= lanes[k]
+  }
+
+  proof widths_are_enough(edges.list(), all)
   Shape { gap: code_for(u32.wrap(all)), length: code_for(u32(all >> 32)) }
 }
+
+// Whether each gap and length has room in its width.
+pub spec fn Shape.fits(self, edges: [u32]) -> Bool {
+  every n in 0..edges.size {
+    u64(distance_of(edges, n)) >> width_of(if n % 2 == 0 { @gap } else { @length }) == 0
+  }
+}
+
+// Whether these bytes are a stored row that has these edges, as the top of this file describes.
+pub spec fn stores(stored: [u8], edges: [u32]) -> Bool {
+  count = edges.size / 2
+  head = leb128.encoding(count)
+  if count == 0 or stored.size <= head.size or stored[..head.size] != head { return false }
+  shape = shape_at(stored, head.size)
+  stored.size == head.size + 1 + (count * shape.width() + 7) / 8
+    and shape.fits(edges)
+    and has_runs(stored[head.size + 1..], edges, shape, count)
+}
+
+// How many bits a run takes.
+inline fn Shape.width(self) -> Int { width_of(@gap) + width_of(@length) }
 
 // Whether each edge is past the one before it, and by no more than 16,384.
 pub fn Shape.rises_gently(self) -> Bool { @gap < 15 and @length < 15 }
 
 // Appends a row to `out`.
-pub simd fn put(edges: Edges, edit out: Buffer) { Shape.of(edges).put(edges, edit out) }
+pub simd fn put(edges: Edges, edit out: Buffer) {
+  claim if edges.is_row() { is_appended(old out, out, edges.list()) }
+
+  Shape.of(edges).put(edges, edit out)
+}
+
+// The row was stored after the buffer's bytes, which are as they were.
+pub spec fn is_appended(before: Buffer, after: Buffer, edges: [u32]) -> Bool {
+  before.size <= after.size <= after.room.size
+    and stores(after.room[before.size..after.size], edges)
+    and every at in 0..min(before.size, before.room.size) { after.room[at] == before.room[at] }
+}
 
 pub inline fn Shape.put(self, edges: Edges, edit out: Buffer) {
   require edges.size > 0, edges.size % 2 == 0
+  claim if edges.is_row() and @fits(edges.list()) { is_appended(old out, out, edges.list()) }
 
   count = edges.size / 2
-  (gap_width, width) = (width_of(@gap), width_of(@gap) + width_of(@length))
+  width = @width()
   size = (count * width + 7) / 8
   out.make_room(leb128.max_size + 1 + size + padding)
-  var at = out.size, rest = count
+  at = put_count(count, edit out.room, out.size)
+  out.room[at] = u8(@gap + 16 * @length)
+  out.size = at + 1 + size
+  spec headed = out.room
+  if width <= narrow {
+    pack_narrow(edges, self, edit out.room[at + 1..])
+  } else {
+    pack_wide(edges.items(), self, edit out.room[at + 1..])
+  }
+
+  prove out.room[..at + 1] == headed[..at + 1]
+  proof if edges.is_row() and @fits(edges.list()) {
+    row_is_stored(out.room, old out.size, at, edges.list(), self)
+  }
+}
+
+// Writes a varint, and returns where it ends.
+inline fn put_count(count: Size, edit out: [u8], start: Size) -> Size {
+  claim start < result <= out.size and out[start..result] == leb128.encoding(count)
+  claim out[..start] == (old out)[..start]
+
+  var at = start, rest = count
   while rest >= 0x80 {
-    out.room[at] = u8(0x80 + rest % 0x80)
+    invariant start <= at and (at == start or at <= out.size)
+    invariant every n in 0..min(start, out.size) { out[n] == (old out)[n] }
+    invariant if at <= out.size {
+      out[start..at] + leb128.encoding(rest) == leb128.encoding(count)
+    }
+
+    out[at] = u8(0x80 + rest % 0x80)
     (at, rest) = (at + 1, rest / 0x80)
   }
 
-  out.room[at] = u8(rest)
-  out.room[at + 1] = u8(@gap + 16 * @length)
-  out.size = at + 2 + size
-  if width <= narrow {
-    pack_narrow(edges, gap_width, width, edit out.room[at + 2..])
-  } else {
-    pack_wide(edges.items(), gap_width, width, edit out.room[at + 2..])
-  }
+  out[at] = u8(rest)
+  at + 1
 }
 
 // Returns where each of eight runs starts in its word, when two words hold four each.
@@ -122,35 +216,79 @@ inline fn offsets(width: Narrow) -> [u64; 8] {
   found
 }
 
-inline fn pack_narrow(edges: Edges, gap_width: Width, width: Narrow, edit out: [u8]) {
+inline fn pack_narrow(edges: Edges, shape: Shape, edit out: [u8]) {
+  claim if edges.is_row() and shape.fits(edges.list()) {
+    has_runs(out, edges.list(), shape, edges.size / 2)
+  }
+
+  width: Narrow = shape.width()
   shifts = offsets(width)
   var at: Size = 0
-  each_eight(edges, pairs => {
-    var fields = [u64(0); 8], twos = [u64(0); 8]
-    for k in 0..8 {
-      fields[k] = (pairs[k] & 0xffff_ffff) | ((pairs[k] >> 32) <<% gap_width)
+  each_eight(edges, (first_run, pairs) => {
+    invariant 8 * at == first_run * width
+    invariant if shape.fits(edges.list()) { has_runs(out, edges.list(), shape, first_run) }
+
+    (low, high) = joined(pairs, width_of(shape.gap), shifts)
+    spec before = out
+    store_halves(low, high, width, edit out, at)
+    proof if shape.fits(edges.list()) {
+      packs_eight_runs(before, out, edges.list(), shape, first_run, at, pairs)
     }
 
-    for k in 0..8 { fields[k] = fields[k] <<% Int(shifts[k] & 63) }
-    for k in 0..8 { twos[k] = fields[k] | fields[k ^ 1] }
-    for k in 0..8 { fields[k] = twos[k] | twos[k ^ 2] }
-
-    // Each shift is made in two halves, since it may be by all 64 bits.
-    edit words = out[at..at + 16]
-    words.store_le64(0, fields[0] | ((fields[4] <<% (2 * width)) <<% (2 * width)))
-    words.store_le64(8, (fields[4] >> (32 - 2 * width)) >> (32 - 2 * width))
     at += width
   })
 }
 
-fn pack_wide(edges: [u32], gap_width: Width, width: Int, edit out: [u8]) {
+// Returns two words, which have four runs each.
+inline fn joined(pairs: [u64; 8], gap_width: Width, shifts: [u64; 8]) -> (u64, u64) {
+  claim result.0 == four_runs(pairs, gap_width, shifts, 0)
+    and result.1 == four_runs(pairs, gap_width, shifts, 4)
+
+  var fields = [u64(0); 8], twos = [u64(0); 8]
+  for k in 0..8 {
+    fields[k] = (pairs[k] & 0xffff_ffff) | ((pairs[k] >> 32) <<% gap_width)
+  }
+
+  for k in 0..8 { fields[k] = fields[k] <<% Int(shifts[k] & 63) }
+  for k in 0..8 { twos[k] = fields[k] | fields[k ^ 1] }
+  for k in 0..8 { fields[k] = twos[k] | twos[k ^ 2] }
+  (fields[0], fields[4])
+}
+
+// Writes `high` just after the four runs in `low`.
+inline fn store_halves(low: u64, high: u64, width: Narrow, edit out: [u8], at: Size) {
+  claim has_halves(old out, out, at, low, high, width)
+
+  // Each shift is made in two halves, since it may be by all 64 bits.
+  edit words = out[at..at + 16]
+  words.store_le64(0, low | ((high <<% (2 * width)) <<% (2 * width)))
+  words.store_le64(8, (high >> (32 - 2 * width)) >> (32 - 2 * width))
+  proof halves_are_stored(old out, out, at, low, high, width)
+}
+
+fn pack_wide(edges: [u32], shape: Shape, edit out: [u8]) {
+  claim if shape.fits(edges) { has_runs(out, edges, shape, edges.size / 2) }
+
+  (gap_width, width) = (width_of(shape.gap), shape.width())
   var at = 0, pending = u64(0), pending_bits = 0, earliest = 0
   for run in 0..edges.size / 2 {
+    invariant at >= 0 and 0 <= pending_bits < 8 and 8 * at + pending_bits == run * width
+    invariant earliest == if run == 0 { 0 } else { edges[2 * run - 1] + 1 }
+    invariant if shape.fits(edges) {
+      has_runs(out, edges, shape, run) and is_pending(out, at, pending, pending_bits)
+    }
+
     (start, end) = (edges[2 * run], edges[2 * run + 1])
     field = u64(start - earliest) | (u64(end - start - 1) <<% gap_width)
+    prove field == field_of(edges, shape, run)
     earliest = Int(end) + 1
+    spec (before, was_pending) = (out, pending)
     pending |= field <<% pending_bits
     out.store_le64(at, pending)
+    proof if shape.fits(edges) {
+      packs_a_run(before, out, edges, shape, run, at, was_pending, pending_bits)
+    }
+
     whole_bytes = (pending_bits + width) / 8
     pending = (pending >> (4 * whole_bytes)) >> (4 * whole_bytes)
     pending_bits = (pending_bits + width) % 8
@@ -219,6 +357,18 @@ pub inline fn Row.at(bytes: [u8], at: Size, limit: Size) -> Row {
   end = next + 1 + (Int(count) * (gap_width + length_width) + 7) / 8
   if end > limit { fail Damage.bad_rows }
   Row { count: Int(count), gap_width, length_width, start: next + 1, end }
+}
+
+// A row reads back as it was stored, wherever its bytes have been copied to, and whatever follows.
+pub proof fn reads_back(edges: [u32], bytes: [u8], at: Size, end: Size, limit: Size) {
+  require at <= end <= limit, limit + padding <= bytes.size
+  require rises(edges), edges.size % 2 == 0, stores(bytes[at..end], edges)
+  claim Row.at(bytes, at, limit) returns row and row.end == end and row.has_edges(bytes, edges)
+
+  head_reads_back(edges, bytes, at, end, limit)
+  if Row.at(bytes, at, limit) returns row {
+    edges_read_back(edges, bytes, row, shape_at(bytes, row.start - 1), edges.size)
+  }
 }
 
 // Calls `visit` with the start and the end of each run, and fails at one that's past `lines`.
