@@ -46,6 +46,22 @@ pub spec fn rises(edges: [u32]) -> Bool {
 // Whether the edges are those of whole runs, of which none is empty or meets the next.
 pub spec fn Edges.is_row(self) -> Bool { @fit() and @size % 2 == 0 and rises(@list()) }
 
+// No line from `end` on is covered.
+pub spec fn Edges.ends_by(self, end: Int) -> Bool {
+  every line: Int {
+    if covers(@list(), line) { line < end }
+  }
+}
+
+pub proof fn edges_end_by(edges: Edges, end: Int) {
+  require edges.is_row(), edges.ends_by(end)
+  claim every edge in edges.list() { edge <= end }
+
+  if edges.size > 0 {
+    covers_between(edges.list(), edges.size - 1, edges.list()[edges.size - 1] - 1)
+  }
+}
+
 // What `covers` comes to, for edges that rise.
 pub proof fn covers_between(edges: [u32], passed: Int, line: Int) {
   require rises(edges), 0 <= passed <= edges.size

@@ -11,7 +11,7 @@
 // Each gap and length is stored less 1, as if there were an edge at -1. Eight runs fill a whole
 // number of bytes, so narrow ones are packed and unpacked eight at a time, as a vector.
 import leb128
-import ./buffers { Buffer, Edges, rises, step_edges }
+import ./buffers { Buffer, Edges, covers, rises, step_edges }
 import ./damage { Damage }
 import ./spans { Lines, Span }
 
@@ -516,8 +516,17 @@ fn Row.unpack_wide(self, bytes: [u8], lines: Lines, edit edges: Edges) {
 
 // Appends a run that starts no earlier than the last one does, and joins the two if they meet.
 pub inline fn add_run(edit edges: Edges, start: Lines, end: Lines) {
+  claim if (old edges).is_row() and (old edges).ends_by(start) and start < end {
+    edges.is_row() and every line: Int {
+      covers(edges.list(), line) == (covers((old edges).list(), line) or start <= line < end)
+    }
+  }
+
+  proof if edges.is_row() and edges.ends_by(start) { buffers.edges_end_by(edges, start) }
   if edges.size > 0 and start <= edges.room[edges.size - 1] {
     edges.room[edges.size - 1] = max(edges.room[edges.size - 1], u32(end))
+    prove edges.list()
+      == (old edges).list().with_item_at(edges.size - 1, edges.room[edges.size - 1])
   } else {
     edges.push(u32(start))
     edges.push(u32(end))
