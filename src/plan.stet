@@ -106,9 +106,33 @@ pub spec fn Plan.moves_plainly(self, areas: [Area], file: Int) -> Bool {
   }
 }
 
+// A test touches an area if it ran one of these old lines, as NOTES.md decides.
+pub spec fn is_witness(area: Area, file_lines: Int, line: Int) -> Bool {
+  is_beside = line == area.removed.start - 1 or line == area.removed.start
+  0 <= line < file_lines
+    and if area.removed.is_empty() { is_beside } else { area.removed.has(line) }
+}
+
+// A stretch lists each of a file's areas that has a witness in it, and no other file's. A slide has
+// no list, so it can't have a witness.
+pub spec fn Stretch.lists_areas(self, areas: [Area], file: Int, file_lines: Int) -> Bool {
+  every at, area in areas {
+    is_listed = self is :window(window) and window.first_area <= at < window.end_area
+    if is_listed {
+      area.file == file
+    } else {
+      area.file != file or every line in @old_span().start..@old_span().end {
+        not is_witness(area, file_lines, line)
+      }
+    }
+  }
+}
+
 // Returns the old lines of the area's file of which a test has to have run one, to touch the area.
 // They're the removed lines, or if there are none, the lines on either side of the insertion.
 pub fn witness_lines(area: Area, file_lines: Lines) -> Span {
+  claim every line in 0..file_lines { result.has(line) == is_witness(area, file_lines, line) }
+
   if not area.removed.is_empty() { return area.removed }
   at = area.removed.start
   Span { start: max(at - 1, 0), end: min(at + 1, file_lines) }
@@ -118,11 +142,13 @@ pub fn witness_lines(area: Area, file_lines: Lines) -> Span {
 pub fn Plan.new(areas: [Area], file: Size, first: Size, end: Size, old_lines: Lines) -> Plan {
   proved require are_in_step(areas), are_of_file(areas, file, first, end)
   claim result.old_lines == old_lines and result.moves_plainly(areas, file)
+  claim every stretch in result.stretches { stretch.lists_areas(areas, file, old_lines) }
 
   var stretches = List<Stretch>(), start: Lines = 0, new_start: Lines = 0
   stretches.reserve_exact(1)
   for nth, area in areas[first..end] {
     invariant is_planned(stretches, areas, file, start, new_start)
+    invariant slides_no_witness(stretches, areas, file, old_lines)
     invariant if nth == 0 {
       start == 0 and new_start == 0
     } else {
@@ -151,6 +177,11 @@ pub fn Plan.new(areas: [Area], file: Size, first: Size, end: Size, old_lines: Li
       new_start,
       area.removed.start - start,
     )
+    proof slides_miss_witnesses(before, stretches, areas, file, old_lines, Span {
+      start,
+      end: area.removed.start,
+    })
+
     spec middle = stretches
     add(edit stretches, area.removed, area.inserted.start, is_kept: false)
     proof plans_area(middle, stretches, areas, first + nth)
@@ -161,9 +192,15 @@ pub fn Plan.new(areas: [Area], file: Size, first: Size, end: Size, old_lines: Li
   proof lines_survive(areas, file, first, end, end, start, new_start, old_lines - start)
   keep(edit stretches, Span { start, end: old_lines }, new_start)
   proof plans_survivors(before, stretches, areas, file, start, new_start, old_lines - start)
+  proof slides_miss_witnesses(before, stretches, areas, file, old_lines, Span {
+    start,
+    end: old_lines,
+  })
+
   spec planned = stretches
   find_witnesses(edit stretches, areas, first, end, old_lines)
   proof lines_move_as_before(planned, stretches, old_lines, new_start + old_lines - start)
+  proof areas_are_listed(planned, stretches, areas, file, first, end, old_lines)
   Plan { old_lines, stretches }
 }
 
@@ -176,6 +213,7 @@ pub spec fn are_of_file(areas: [Area], file: Int, first: Int, end: Int) -> Bool 
 fn keep(edit stretches: List<Stretch>, lines: Span, new_start: Lines) {
   proved require are_end_to_end(stretches, lines.start, new_start)
   claim adds_lines(old stretches, stretches, lines, new_start, true)
+  claim slides_only_inside(old stretches, stretches, lines)
 
   if lines.size() <= window_lines / 2 {
     return add(edit stretches, lines, new_start, is_kept: true)
@@ -197,6 +235,7 @@ fn keep(edit stretches: List<Stretch>, lines: Span, new_start: Lines) {
 fn add(edit stretches: List<Stretch>, lines: Span, new_start: Lines, is_kept: Bool) {
   proved require are_end_to_end(stretches, lines.start, new_start)
   claim adds_lines(old stretches, stretches, lines, new_start, is_kept)
+  claim every line: Int { is_slid(stretches, line) == is_slid(old stretches, line) }
 
   var from = lines.start, to = new_start
   while from < lines.end {
@@ -209,6 +248,8 @@ fn add(edit stretches: List<Stretch>, lines: Span, new_start: Lines, is_kept: Bo
       new_start,
       is_kept,
     )
+
+    invariant every line: Int { is_slid(stretches, line) == is_slid(old stretches, line) }
 
     spec (before, was_from, was_to) = (stretches, from, to)
     if edit stretches.last() is some(:window(window)) and window.room(to) > 0 {
@@ -268,19 +309,43 @@ fn find_witnesses(
   end: Size,
   old_lines: Lines,
 ) {
-  claim every at, stretch in stretches { has_same_lines((old stretches)[at], stretch) }
+  proved require are_in_order(stretches), are_in_step(areas), first <= end <= areas.size
+  proved require every at in first..end { areas[at].file == areas[first].file }
+  claim every at, stretch in stretches {
+    has_same_lines((old stretches)[at], stretch) and stretch.has_range(areas, first, end, old_lines)
+  }
 
   var low = first, high = first
   for at, edit stretch in stretches {
     invariant every n, each in stretches { has_same_lines((old stretches)[n], each) }
+    invariant every n in 0..at { stretches[n].has_range(areas, first, end, old_lines) }
+    invariant first <= low <= end and first <= high <= end
+    invariant every n in first..low {
+      every line: Int {
+        if is_witness(areas[n], old_lines, line) { line < old_end_of(old stretches, at) }
+      }
+    }
 
     if edit stretch is :window(window) {
       while low < end and witness_lines(areas[low], old_lines).end <= window.lines.start {
+        invariant first <= low <= end
+        invariant every n in first..low {
+          every line: Int {
+            if is_witness(areas[n], old_lines, line) { line < window.lines.start }
+          }
+        }
+
         low += 1
       }
 
       while high < end and witness_lines(areas[high], old_lines).start < window.lines.end {
         high += 1
+      }
+
+      prove every n in high..end {
+        every line: Int {
+          if is_witness(areas[n], old_lines, line) { line >= window.lines.end }
+        }
       }
 
       (window.first_area, window.end_area) = (low, high)

@@ -246,3 +246,87 @@ proof fn lines_move_as_before(before: [Stretch], after: [Stretch], old_end: Int,
     }
   }
 }
+
+spec fn is_slid(stretches: [Stretch], line: Int) -> Bool {
+  any stretch in stretches { stretch is :slide(lines, _) and lines.has(line) }
+}
+
+// Any new slide is among these lines, and leaves out the first and the last of them.
+spec fn slides_only_inside(before: [Stretch], after: [Stretch], lines: Span) -> Bool {
+  every line: Int {
+    if is_slid(after, line) { is_slid(before, line) or lines.start < line < lines.end - 1 }
+  }
+}
+
+spec fn slides_no_witness(stretches: [Stretch], areas: [Area], file: Int, old_lines: Int) -> Bool {
+  every line: Int {
+    if is_slid(stretches, line) {
+      every area in areas { area.file != file or not is_witness(area, old_lines, line) }
+    }
+  }
+}
+
+proof fn slides_miss_witnesses(
+  before: [Stretch],
+  after: [Stretch],
+  areas: [Area],
+  file: Int,
+  old_lines: Int,
+  lines: Span,
+) {
+  require slides_no_witness(before, areas, file, old_lines),
+    slides_only_inside(before, after, lines)
+  require every area in areas {
+    area.file != file or area.removed.end <= lines.start or lines.end <= area.removed.start
+  }
+
+  claim slides_no_witness(after, areas, file, old_lines)
+}
+
+spec fn are_in_order(stretches: [Stretch]) -> Bool {
+  every at, stretch in stretches { stretch.old_span().start == old_end_of(stretches, at) }
+}
+
+// A window's list is within the file's areas, and leaves out none that has a witness in it.
+spec fn Stretch.has_range(self, areas: [Area], first: Size, end: Size, old_lines: Int) -> Bool {
+  if self is :window(window) {
+    first <= window.first_area and window.end_area <= end <= areas.size and every at in first..end {
+      window.first_area <= at < window.end_area
+        or every line in window.lines.start..window.lines.end {
+          not is_witness(areas[at], old_lines, line)
+        }
+    }
+  }
+}
+
+proof fn areas_are_listed(
+  before: [Stretch],
+  after: [Stretch],
+  areas: [Area],
+  file: Int,
+  first: Size,
+  end: Size,
+  old_lines: Int,
+) {
+  require are_of_file(areas, file, first, end),
+    slides_no_witness(before, areas, file, old_lines),
+    after.size == before.size
+  require every at, stretch in after {
+    has_same_lines(before[at], stretch) and stretch.has_range(areas, first, end, old_lines)
+  }
+
+  claim every stretch in after { stretch.lists_areas(areas, file, old_lines) }
+
+  prove every stretch in after { stretch.lists_areas(areas, file, old_lines) } by {
+    if stretch is :slide(lines, _) {
+      prove every line in lines.start..lines.end { is_slid(before, line) }
+    }
+  }
+}
+
+pub proof fn line_has_stretch(plan: Plan, line: Int, count: Int) {
+  require 0 <= count <= plan.stretches.size, 0 <= line < old_end_of(plan.stretches, count)
+  claim any stretch in plan.stretches { stretch.old_span().has(line) }
+
+  if line < old_end_of(plan.stretches, count - 1) { line_has_stretch(plan, line, count - 1) }
+}
