@@ -9,15 +9,19 @@ import ./blocks { Block, Lane, Tests, bit_at, block_lines, block_tests, is_flipp
 import ./buffers { Edges, covers, rises }
 import ./edits { Area, is_inserted, is_same_line }
 import ./plan {
-  Plan, Stretch, Window, moves, old_end_of, window_blocks, window_lines, witness_lines,
+  Plan, Stretch, Window, is_witness, line_has_stretch, moves, old_end_of, window_blocks,
+  window_lines, witness_lines,
 }
 import ./runs { Row }
 import ./spans { Lines, Span, max_lines }
 
-part proofs/batch
+part proofs/batch, proofs/find_areas
 
 // A row's edges before and after the edits. Those before `next` are in stretches that are done.
 type Track { edges: Edges = Edges {}, next: Size = 0, carried: Edges = Edges {} }
+
+// Areas that one of a batch's rows touches.
+pub data Found { lane: Lane, areas: AreaBits }
 
 // The buffers are kept from one batch to the next.
 pub type Batch {
@@ -49,14 +53,17 @@ pub simd fn Batch.add(edit self, row: Row, bytes: [u8], lines: Lines) {
 // Returns a row's edges after the edits. There are none if all its lines were removed.
 pub fn Batch.carried(self, lane: Lane) -> read Edges { @tracks[lane].carried }
 
-// Passes each row's areas to `touch` in order, though one may come twice, and carries the rows if
-// that's wanted.
-pub fn Batch.run(edit self, plan: Plan, areas: [Area], carries: Bool, touch: fn(Lane, AreaBits)) {
+// Replaces `found` with each row's areas in order, though one may come twice, and carries the rows
+// if that's wanted.
+pub fn Batch.run(edit self, plan: Plan, areas: [Area], carries: Bool, edit found: List<Found>) {
   claim keeps_rows(old self, self)
   claim if carries {
     every lane in 0..@size { is_carried(plan, @recorded(lane), @carried(lane)) }
   }
 
+  claim @has_found(found, plan.stretches, areas, plan.old_lines)
+
+  found.clear()
   for lane in 0..@size {
     invariant keeps_rows(old self, self)
     invariant every done in 0..lane { @tracks[done].next == 0 and @tracks[done].carried.size == 0 }
@@ -69,16 +76,22 @@ pub fn Batch.run(edit self, plan: Plan, areas: [Area], carries: Bool, touch: fn(
     invariant keeps_rows(old self, self) and @is_at(old_end_of(plan.stretches, at))
     invariant if carries { @has_carried(plan.stretches[..at]) }
 
-    spec before = self
+    invariant (old self).has_found(found, plan.stretches[..at], areas, plan.old_lines)
+
+    spec (before, found_before) = (self, found)
     proof if carries { carried_ends_before(self, plan, at) }
     match stretch {
       :window(window) => {
         @lay_out(window.lines)
-        @find_areas(window, areas, plan.old_lines, touch)
+        @find_areas(window, areas, plan.old_lines, edit found)
+        proof finds_in_window(old self, self, found_before, found, plan, at, areas)
         proof window_fits(plan, at, window)
         if carries { @carry(window) }
       }
-      :slide(lines, new_start) => @slide(lines, new_start, carries)
+      :slide(lines, new_start) => {
+        @slide(lines, new_start, carries)
+        proof finds_none_in_slide(old self, found, plan, at, areas)
+      }
     }
 
     proof if carries { carries_a_stretch(before, self, plan, at) }
@@ -123,6 +136,66 @@ pub proof fn keeps_bits(areas: [Area], file: Size, plan: Plan, recorded: [u32], 
     }
   } by {
     edits.lines_pair_off(areas, file, from, to, other, to)
+  }
+}
+
+pub spec fn is_found(found: [Found], lane: Int, area: Int) -> Bool {
+  any each in found { each.lane == lane and each.areas.has(area) }
+}
+
+// A row is found to touch just the areas that are listed by a window in which it ran a witness.
+pub spec fn Batch.has_found(
+  self,
+  found: [Found],
+  stretches: [Stretch],
+  areas: [Area],
+  lines: Int,
+) -> Bool {
+  (every each in found { each.lane < @size }) and every lane in 0..@size {
+    every area: Int {
+      is_found(found, lane, area)
+        == any stretch in stretches { has_witness(stretch, areas, area, lines, @recorded(lane)) }
+    }
+  }
+}
+
+pub spec fn has_witness(
+  stretch: Stretch,
+  areas: [Area],
+  area: Int,
+  lines: Int,
+  edges: [u32],
+) -> Bool {
+  stretch is :window(window)
+    and window.first_area <= area < min(window.end_area, areas.size)
+    and any line in window.lines.start..window.lines.end {
+      is_witness(areas[area], lines, line) and covers(edges, line)
+    }
+}
+
+// By a plan of `Plan.new`, `Batch.run` finds that a row touches an area just if the area is in its
+// file, and it ran one of that area's witnesses.
+pub proof fn finds_tests(
+  areas: [Area],
+  file: Size,
+  plan: Plan,
+  batch: Batch,
+  found: [Found],
+  lane: Lane,
+  area: Int,
+) {
+  require every each in areas { each.file != file or each.removed.end <= plan.old_lines }
+  require every stretch in plan.stretches { stretch.lists_areas(areas, file, plan.old_lines) }
+  require batch.has_found(found, plan.stretches, areas, plan.old_lines), lane < batch.size
+  claim is_found(found, lane, area)
+    == (0 <= area < areas.size and areas[area].file == file and any line in 0..plan.old_lines {
+      is_witness(areas[area], plan.old_lines, line) and covers(batch.recorded(lane), line)
+    })
+
+  prove every line in 0..plan.old_lines {
+    any stretch in plan.stretches { stretch.old_span().has(line) }
+  } by {
+    line_has_stretch(plan, line, plan.stretches.size)
   }
 }
 
@@ -265,32 +338,97 @@ inline fn flip_runs(
 }
 
 // Lanes that aren't in use may have old bits, which end up in words that aren't looked at.
-fn Batch.find_areas(self, window: Window, areas: [Area], lines: Lines, touch: fn(Lane, AreaBits)) {
-  var by_line = [u64(0); 64], transposed = -1, first = window.first_area
+fn Batch.find_areas(self, window: Window, areas: [Area], lines: Lines, edit found: List<Found>) {
+  claim adds_found(old found, found, @bits, @size, window, areas, lines, window.end_area)
+
+  var cache = Transposed {}, first = window.first_area
   while first < window.end_area {
+    invariant cache.is_of(@bits)
+      and window.first_area <= first
+      and (first == window.first_area or first <= window.end_area)
+    invariant adds_found(old found, found, @bits, @size, window, areas, lines, first)
+
     word = first / 32
     end = min(32 * (word + 1), window.end_area)
     var square = [u64(0); 64]
     for area in first..end {
-      witnesses = witness_lines(areas[area], lines).within(window.lines)
-      witnesses.each_block((block, first_line, count) => {
-        if block != transposed {
-          (by_line, transposed) = (@bits[block], block)
-          blocks.transpose(edit by_line)
+      invariant cache.is_of(@bits)
+      invariant every k in 0..64 {
+        every lane in 0..64 {
+          has_bit(square[k], lane)
+            == (first <= 32 * word + k < area
+              and ran_witness(@bits, lane, window, areas, 32 * word + k, lines))
         }
+      }
 
-        for rows in by_line[first_line..first_line + count] { square[area % 32] |= rows }
-      })
+      witnesses = witness_lines(areas[area], lines).within(window.lines)
+      square[area % 32] = cache.rows_that_ran(@bits, witnesses)
+      proof witnesses_are_within(@bits, window, areas, area, lines, witnesses)
     }
 
     blocks.transpose(edit square)
-    for lane in 0..@size {
-      if square[lane] != 0 {
-        touch(lane, AreaBits { word: u32(word), bits: u32(square[lane]) })
-      }
+    spec before = found
+    add_found(square, @size, u32(word), edit found)
+    proof finds_a_word(
+      old found,
+      before,
+      found,
+      @bits,
+      @size,
+      window,
+      areas,
+      lines,
+      first,
+      end,
+      square,
+    )
+    first = end
+  }
+}
+
+// The block that was transposed last, which has a word of rows for each line.
+type Transposed { block: Int = -1, by_line: Block = [0; 64] }
+
+// Returns a bit for each lane that ran any of these lines.
+inline fn Transposed.rows_that_ran(edit self, bits: [Block], lines: Span) -> u64 {
+  proved require @is_of(bits)
+  claim @is_of(bits) and are_rows(result, bits, lines.start, lines.end)
+
+  var rows = u64(0)
+  spec var done = lines.start
+  lines.each_block((block, first, count) => {
+    invariant done == 64 * block + first
+      and @is_of(bits)
+      and are_rows(rows, bits, lines.start, done)
+
+    if block != @block {
+      (@by_line, @block) = (bits[block], block)
+      blocks.transpose(edit @by_line)
     }
 
-    first = end
+    for nth, more in @by_line[first..first + count] {
+      invariant are_rows(rows, bits, lines.start, done + nth)
+
+      prove every lane in 0..64 { has_bit(more, lane) == bit_at(bits, lane, done + nth) }
+      rows |= more
+    }
+
+    spec done += count
+  })
+
+  rows
+}
+
+// Adds each lane's areas, if it has any, from a square that has a word for each lane.
+inline fn add_found(square: Block, lanes: Tests, word: u32, edit found: List<Found>) {
+  claim adds_square(old found, found, square, lanes, word)
+
+  for lane in 0..lanes {
+    invariant adds_square(old found, found, square, lane, word)
+
+    if square[lane] != 0 {
+      found.push(Found { lane, areas: AreaBits { word, bits: u32(square[lane]) } })
+    }
   }
 }
 

@@ -29,14 +29,13 @@ fn run_rows(rows: [List<u32>], areas: [Area], lines: Lines) -> List<(List<u32>, 
     batch.add(Row.at(bytes.room, 0, bytes.size), bytes.room, lines)
   }
 
-  batch.run(
-    Plan(areas, 0, 0, areas.size, lines),
-    areas,
-    true,
-    (lane, found) => for k in 0..32 {
-      if ((found.bits >> k) & 1) == 1 { touched[lane].add(32 * Int(found.word) + k) }
-    },
-  )
+  var found = List<Found>()
+  batch.run(Plan(areas, 0, 0, areas.size, lines), areas, true, edit found)
+  for each in found {
+    for k in 0..32 {
+      if ((each.areas.bits >> k) & 1) == 1 { touched[each.lane].add(32 * Int(each.areas.word) + k) }
+    }
+  }
 
   List.filled_by(rows.size, lane => (copy batch.carried(lane).items(), touched[lane]))
 }

@@ -6,7 +6,7 @@
 import cores
 import io
 import ./area_set { AreaBits, AreaSet }
-import ./batch { Batch }
+import ./batch { Batch, Found }
 import ./blocks { block_tests }
 import ./buffers { Buffer }
 import ./damage { Damage }
@@ -200,6 +200,7 @@ type Worker {
   hits: List<Hit> = [],
   by_file: List<List<Size>> = List.filled(group_files, []),
   rows: Buffer = Buffer {},
+  found: List<Found> = [],
 }
 
 fn Worker.run(edit self, task: Task, part: Part, edit carried: Carried) {
@@ -260,9 +261,10 @@ fn Worker.run_plans(edit self, bytes: [u8], group: Group, task: Task, edit touch
     for members in of_file.chunks(block_tests) {
       @batch.clear()
       for hit in members { @batch.add(@hits[hit].row, bytes, file_plan.old_lines) }
-      @batch.run(file_plan, task.areas, task.saves, (nth, found) => {
-        touches.push(Touch { lane: u8(@hits[members[nth]].lane), areas: found })
-      })
+      @batch.run(file_plan, task.areas, task.saves, edit @found)
+      for found in @found {
+        touches.push(Touch { lane: u8(@hits[members[found.lane]].lane), areas: found.areas })
+      }
 
       for nth, hit in members {
         start = @rows.size

@@ -109,8 +109,11 @@ pub spec fn Plan.moves_plainly(self, areas: [Area], file: Int) -> Bool {
 // A test touches an area if it ran one of these old lines, as NOTES.md decides.
 pub spec fn is_witness(area: Area, file_lines: Int, line: Int) -> Bool {
   is_beside = line == area.removed.start - 1 or line == area.removed.start
-  0 <= line < file_lines
-    and if area.removed.is_empty() { is_beside } else { area.removed.has(line) }
+  if area.removed.is_empty() {
+    is_beside and 0 <= line < file_lines
+  } else {
+    area.removed.has(line)
+  }
 }
 
 // A stretch lists each of a file's areas that has a witness in it, and no other file's. A slide has
@@ -131,7 +134,7 @@ pub spec fn Stretch.lists_areas(self, areas: [Area], file: Int, file_lines: Int)
 // Returns the old lines of the area's file of which a test has to have run one, to touch the area.
 // They're the removed lines, or if there are none, the lines on either side of the insertion.
 pub fn witness_lines(area: Area, file_lines: Lines) -> Span {
-  claim every line in 0..file_lines { result.has(line) == is_witness(area, file_lines, line) }
+  claim every line: Int { result.has(line) == is_witness(area, file_lines, line) }
 
   if not area.removed.is_empty() { return area.removed }
   at = area.removed.start
@@ -142,6 +145,7 @@ pub fn witness_lines(area: Area, file_lines: Lines) -> Span {
 pub fn Plan.new(areas: [Area], file: Size, first: Size, end: Size, old_lines: Lines) -> Plan {
   proved require are_in_step(areas), are_of_file(areas, file, first, end)
   claim result.old_lines == old_lines and result.moves_plainly(areas, file)
+  claim every area in areas { area.file != file or area.removed.end <= old_lines }
   claim every stretch in result.stretches { stretch.lists_areas(areas, file, old_lines) }
 
   var stretches = List<Stretch>(), start: Lines = 0, new_start: Lines = 0
