@@ -101,6 +101,26 @@ pub spec fn have_sizes(areas: [Area], old_lines: [Lines], new_lines: [Lines]) ->
     }
 }
 
+// No surviving line falls off the end of its file, and no line of a new file comes from nowhere.
+pub proof fn no_line_is_lost(revision: Revision, old_lines: [Lines], file: Size) {
+  require revision.fits(old_lines), file < old_lines.size
+  claim old_survivors(revision.areas, file, old_lines[file])
+    == new_survivors(revision.areas, file, revision.lines[file])
+  claim every from in 0..old_lines[file] {
+    is_removed(revision.areas, file, from)
+      or any to in 0..revision.lines[file] { is_same_line(revision.areas, file, from, to) }
+  }
+
+  file_is_in_step(revision.areas, old_lines, revision.lines, file, revision.areas.size)
+  prove every from in 0..old_lines[file] {
+    is_removed(revision.areas, file, from)
+      or any to in 0..revision.lines[file] { is_same_line(revision.areas, file, from, to) }
+  } by {
+    survivors_grow(revision.areas, file, from, old_lines[file])
+    survivor_has_place(revision.areas, file, from, revision.lines[file])
+  }
+}
+
 pub fn Revision.path(self, file: Size, recorded: Sources) -> Str {
   if file < recorded.count() {
     recorded.paths.get(file)

@@ -140,3 +140,73 @@ proof fn survivors_grow(areas: [Area], file: Int, low: Int, high: Int) {
     new_survivors(areas, file, low) < new_survivors(areas, file, high)
   }
 }
+
+proof fn survivor_has_place(areas: [Area], file: Int, from: Lines, end: Lines) {
+  require not is_removed(areas, file, from),
+    old_survivors(areas, file, from) < new_survivors(areas, file, end)
+  claim any to in 0..end { is_same_line(areas, file, from, to) }
+
+  if old_survivors(areas, file, from) < new_survivors(areas, file, end - 1) {
+    survivor_has_place(areas, file, from, end - 1)
+  } else {
+    prove is_same_line(areas, file, from, end - 1)
+  }
+}
+
+spec fn is_in_step(areas: [Area], file: Int, from: Int, to: Int) -> Bool {
+  old_survivors(areas, file, from) == new_survivors(areas, file, to)
+}
+
+proof fn survivors_keep_step(areas: [Area], file: Int, from: Lines, to: Lines, count: Lines) {
+  require is_in_step(areas, file, from, to)
+  require every line in from..from + count { not is_removed(areas, file, line) }
+  require every line in to..to + count { not is_inserted(areas, file, line) }
+  claim is_in_step(areas, file, from + count, to + count)
+
+  if count > 0 { survivors_keep_step(areas, file, from, to, count - 1) }
+}
+
+proof fn area_is_in_step(areas: [Area], at: Size) {
+  require are_in_step(areas), at < areas.size
+
+  spec area = areas[at]
+  claim is_in_step(areas, area.file, area.removed.end, area.inserted.end)
+
+  if at > 0 and areas[at - 1].file == area.file {
+    area_is_in_step(areas, at - 1)
+    (from, to) = (areas[at - 1].removed.end, areas[at - 1].inserted.end)
+    survivors_keep_step(areas, area.file, from, to, area.removed.start - from)
+  } else {
+    survivors_keep_step(areas, area.file, 0, 0, area.removed.start)
+  }
+
+  prove every line in area.removed.start..area.removed.end { is_removed(areas, area.file, line) }
+  prove every line in area.inserted.start..area.inserted.end { is_inserted(areas, area.file, line) }
+  prove old_survivors(areas, area.file, area.removed.end)
+    == old_survivors(areas, area.file, area.removed.start)
+  prove new_survivors(areas, area.file, area.inserted.end)
+    == new_survivors(areas, area.file, area.inserted.start)
+}
+
+// Looks back from `end` for the file's last area.
+proof fn file_is_in_step(
+  areas: [Area],
+  old_lines: [Lines],
+  new_lines: [Lines],
+  file: Size,
+  end: Size,
+) {
+  require are_in_step(areas), have_sizes(areas, old_lines, new_lines), file < old_lines.size
+  require end <= areas.size, every at in end..areas.size { areas[at].file != file }
+  claim is_in_step(areas, file, old_lines[file], new_lines[file])
+
+  if end == 0 {
+    survivors_keep_step(areas, file, 0, 0, old_lines[file])
+  } else if areas[end - 1].file == file {
+    area_is_in_step(areas, end - 1)
+    (from, to) = (areas[end - 1].removed.end, areas[end - 1].inserted.end)
+    survivors_keep_step(areas, file, from, to, old_lines[file] - from)
+  } else {
+    file_is_in_step(areas, old_lines, new_lines, file, end - 1)
+  }
+}
