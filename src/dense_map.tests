@@ -50,6 +50,19 @@ test "a map of two bands and two pages reads back" {
   expect map_file.open("map").sources == Sources.of(catalog.files)
 }
 
+test "a map is refused if it has more or fewer pages than its catalog needs" {
+  save_pages(catalog_of(3, 65), List.filled(each(1, 3), List.filled(512, u8(5))))
+  expect map_file.open("map") fails Damage.wrong_size
+}
+
+test "a map that's cut short after it's opened can't be read" {
+  save_pages(catalog_of(3, 1), [List.filled(512, u8(5))])
+  file = io.open("map")
+  (_, _, layout) = read_catalog(file)
+  io.open_to_write("map").resize(signature_bytes + 512)
+  expect layout.read_rows(file, 0, [0]) fails Damage.wrong_size
+}
+
 test "a change to any byte is noticed, and so is a cut at any byte" {
   save_pages(catalog_of(3, 1), [List.filled(512, u8(5))])
   whole = io.read("map")

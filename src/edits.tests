@@ -45,17 +45,18 @@ test "the new version has each file's new size" {
 }
 
 test complaint {
-  "delete 1 a.c"                        => "1: expected remove, insert or create, but found delete"
-  "insert 1 c.c"                        => "1: the map has no file named c.c"
-  "create 1 c.c\ninsert 1 c.c"          => "2: the map has no file named c.c"
-  "create 1 a.c"                        => "1: there's already a file named a.c"
-  "create 0 c.c\ncreate 1 c.c"          => "2: there's already a file named c.c"
-  "remove 1 a.c\nremove 6 b.c"          => "2: the old file has no line 6, since it has 5"
-  "insert 12 a.c"                       => "1: the new file has no line 12, since it has 11"
-  "insert 11 a.c\nremove 1 a.c"         => "1: the new file has no line 11, since it has 10"
-  "insert 2-4 a.c\ninsert 4 a.c"        => "2: line 4 is listed twice"
-  "remove 2,2 a.c"                      => "1: line 2 is listed twice"
-  "create 4294967280 c.c"               => "accepted"
-  "insert 1 b.c\ncreate 4294967280 c.c" => "2: the files have more than 4294967295 lines in all"
-  "insert 1-4294967295 a.c"             => "1: the files have more than 4294967295 lines in all"
+  "delete 1 a.c"                          => "1: expected remove, insert or create, but found delete"
+  "insert 1 c.c"                          => "1: the map has no file named c.c"
+  "create 1 c.c\ninsert 1 c.c"            => "2: the map has no file named c.c"
+  "create 1 a.c"                          => "1: there's already a file named a.c"
+  "create 0 c.c\ncreate 1 c.c"            => "2: there's already a file named c.c"
+  "remove 1 a.c\nremove 6 b.c"            => "2: the old file has no line 6, since it has 5"
+  "insert 12 a.c"                         => "1: the new file has no line 12, since it has 11"
+  "insert 11 a.c\nremove 1 a.c"           => "1: the new file has no line 11, since it has 10"
+  "insert 2-4 a.c\ninsert 4 a.c"          => "2: line 4 is listed twice"
+  "remove 2,2 a.c"                        => "1: line 2 is listed twice"
+  "create 4294967280 c.c"                 => "accepted"
+  "insert 1 b.c\ncreate 4294967280 c.c"   => "2: the files have more than 4294967295 lines in all"
+  "insert 1-4294967285 a.c\ncreate 1 c.c" => "1: the files have more than 4294967295 lines in all"
+  "insert 1-4294967295 a.c"               => "1: the files have more than 4294967295 lines in all"
 }

@@ -75,6 +75,8 @@ test "a mistake in a listing is named, and leaves the old map" with scenarios {
     ("test 1s t\nfile 3 a", "2: every file has to come before the first test"),
     ("test 1s t\ntest 2s t", "2: there's already a test named t"),
     ("file 3 a\nran 1 a", "2: `ran` has to come after a test"),
+    ("file 3 a\ntest 1s t\nmissed 1 a", "3: expected file, test or ran, but found missed"),
+    ("file 3 a\ntest 1s t\nran 1,3-2 a\n", "3: expected lines such as 7 or 10-12, but found `3-2`"),
     ("file 3 a\ntest 1s t\nran 1 b", "3: there's no file named b"),
     ("file 3 a\nfile 3 b\ntest 1s t\nran 2-4 a", "4: a has no line 4, since it has 3"),
   )

@@ -143,3 +143,50 @@ test "an index has to match the pages and the tests, and name each file once" {
   save_pages(Contents { ..contents_of(2, []), paths }, [])
   expect read_pages() fails Damage.bad_catalog
 }
+
+// Saves six bytes of pages with an index that's changed, but has the right checksum.
+fn save_changed_index(change: fn(edit Index)) {
+  save_pages(contents_of(64, [1]), [page_at(0, 0), page_at(0, 1)])
+  (encoded, pages_end) = trailer.read(io.open("map"))
+  var index = bytes.try_decode<Index>(encoded) else panic("it was just saved")
+  change(edit index)
+  start = io.read("map")[..pages_end].list()
+  io.save_with("map", add => {
+    add(start)
+    trailer.write(bytes.encode(index), add)
+  })
+}
+
+test "an index is refused if its pages overlap, leave a gap or are empty" {
+  (first_end, second_start) = each((12, 11), (10, 11), (8, 8), (14, 14))
+  save_changed_index((edit index) => {
+    index.bands[0].pages[0].end = first_end
+    index.bands[0].pages[1].start = second_start
+  })
+
+  expect open("map") fails Damage.wrong_size
+}
+
+test "an index is refused if it has too many lines, or can't be decoded" {
+  save_changed_index((edit index) => { index.lines[0] = u32.max_value() })
+  expect open("map") fails Damage.bad_catalog
+
+  io.save_with("map", add => {
+    add(each(signature, dense_map.signature))
+    trailer.write([0xff], add)
+  })
+
+  expect open("map") fails Damage.bad_catalog
+}
+
+// The buffers still have the page from before, and that would match its checksum.
+test "a map that's cut short after it's opened can't be read or copied" {
+  save_pages(contents_of(3, [1]), [page_at(0, 0)])
+  map = open("map")
+  part = map.parts(100, _ => true)[0]
+  var slab = Slab {}, draft = Draft {}
+  map.read(part, _ => true, edit slab)
+  io.open_to_write("map").resize(signature_bytes + 2)
+  expect map.read(part, _ => true, edit slab) fails Damage.wrong_size
+  expect draft.copy_pages(0, map, part.pages, _ => {}) fails Damage.wrong_size
+}
