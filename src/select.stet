@@ -49,6 +49,13 @@ pub fn select(tests: [Candidate], area_count: Size, budget: RunTime) -> Selectio
       == (0 <= area < area_count and every pick in result.picks { not touches(tests, pick, area) })
   }
 
+  // Every other area is listed under one of the picks.
+  claim every area in 0..area_count {
+    result.unchecked.has(area) or any pick in result.picks {
+      any added in pick.adds { added == area }
+    }
+  }
+
   // The selection goes on while a test that would add an area still fits.
   claim every candidate in tests {
     if any area: Int { candidate.areas.has(area) and result.unchecked.has(area) } {
@@ -100,7 +107,9 @@ fn check_off(areas: AreaSet, edit unchecked: BitSet) -> List<Size> {
 
   claim every area in result { areas.has(area) and (old unchecked).has(area) }
   claim every area: Int {
-    if areas.has(area) and (old unchecked).has(area) { result.size > 0 }
+    if areas.has(area) and (old unchecked).has(area) {
+      any added in result { added == area }
+    }
   }
 
   added = areas.list_shared(unchecked)
@@ -267,8 +276,9 @@ spec fn is_quickest(tests: [Candidate], area: Int, found: Size?) -> Bool {
 
 // The report says "no test touches it" or "over budget" of each gap, and that's never untrue.
 pub proof fn reasons_are_true(tests: [Candidate], area_count: Size, budget: RunTime) {
-  claim if select(tests, area_count, budget) returns selection {
-    every gap in find_gaps(tests, selection.unchecked, area_count) {
+  claim if select(tests, area_count, budget) returns selection
+      and find_gaps(tests, selection.unchecked, area_count) returns gaps {
+    every gap in gaps {
       every candidate in tests {
         if candidate.areas.has(gap.area) {
           gap.quickest is not none
