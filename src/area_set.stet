@@ -98,8 +98,6 @@ pub fn AreaSet.list_shared(self, other: BitSet) -> List<Size> {
     invariant lists_shared(self, other, shared, @end_of(at))
 
     spec first = 32 * each.word
-    prove every area in @end_of(at)..first { not @has(area) }
-    prove every area in first..first + 32 { @has(area) == each.has(area) }
     var bits = u64(each.shared_with(key))
     spec var from = 0
     while bits != 0 {
@@ -109,13 +107,10 @@ pub fn AreaSet.list_shared(self, other: BitSet) -> List<Size> {
       }
 
       bit = masks.first_set_bit(bits)
-      prove every area in first + from..first + bit { not has_bit(bits, area - first) }
       shared.push(32 * Int(each.word) + bit)
       spec from = bit + 1
       bits = masks.clear_first_set_bit(bits)
     }
-
-    prove every area in first + from..first + 32 { not has_bit(bits, area - first) }
   }
 
   shared

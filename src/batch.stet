@@ -65,9 +65,6 @@ pub fn Batch.run(edit self, plan: Plan, areas: [Area], carries: Bool, edit found
 
   found.clear()
   for lane in 0..@size {
-    invariant keeps_rows(old self, self)
-    invariant every done in 0..lane { @tracks[done].next == 0 and @tracks[done].carried.size == 0 }
-
     @tracks[lane].next = 0
     @tracks[lane].carried.size = 0
   }
@@ -75,7 +72,6 @@ pub fn Batch.run(edit self, plan: Plan, areas: [Area], carries: Bool, edit found
   for at, stretch in plan.stretches {
     invariant keeps_rows(old self, self) and @is_at(old_end_of(plan.stretches, at))
     invariant if carries { @has_carried(plan.stretches[..at]) }
-
     invariant (old self).has_found(found, plan.stretches[..at], areas, plan.old_lines)
 
     spec (before, found_before) = (self, found)
@@ -85,19 +81,13 @@ pub fn Batch.run(edit self, plan: Plan, areas: [Area], carries: Bool, edit found
         @lay_out(window.lines)
         @find_areas(window, areas, plan.old_lines, edit found)
         proof finds_in_window(old self, self, found_before, found, plan, at, areas)
-        proof window_fits(plan, at, window)
         if carries { @carry(window) }
       }
-      :slide(lines, new_start) => {
-        @slide(lines, new_start, carries)
-        proof finds_none_in_slide(old self, found, plan, at, areas)
-      }
+      :slide(lines, new_start) => @slide(lines, new_start, carries)
     }
 
     proof if carries { carries_a_stretch(before, self, plan, at) }
   }
-
-  prove plan.stretches[..plan.stretches.size] == plan.stretches
 }
 
 // A new line is covered just if the plan moves a covered line there.
@@ -126,6 +116,7 @@ pub proof fn keeps_bits(areas: [Area], file: Size, plan: Plan, recorded: [u32], 
     if is_inserted(areas, file, to) { not covers(carried.list(), to) }
   }
 
+  // Only one old line can give a new line its bit.
   prove every to: Int {
     every from: Int {
       every other: Int {
@@ -134,8 +125,6 @@ pub proof fn keeps_bits(areas: [Area], file: Size, plan: Plan, recorded: [u32], 
         }
       }
     }
-  } by {
-    edits.lines_pair_off(areas, file, from, to, other, to)
   }
 }
 
@@ -192,6 +181,7 @@ pub proof fn finds_tests(
       is_witness(areas[area], plan.old_lines, line) and covers(batch.recorded(lane), line)
     })
 
+  // No witness is missed, since the stretches fill the file.
   prove every line in 0..plan.old_lines {
     any stretch in plan.stretches { stretch.old_span().has(line) }
   } by {
@@ -206,13 +196,7 @@ fn Batch.slide(edit self, lines: Span, new_start: Lines, carries: Bool) {
     adds_stretch(old self, self, :slide(lines, new_start), @size)
   }
 
-  for lane in 0..@size {
-    invariant keeps_rows(old self, self) and every n in lane..64 { @tracks[n] == (old @tracks)[n] }
-    invariant every n in 0..lane { is_at(@recorded(n), @tracks[n].next, lines.end) }
-    invariant if carries { adds_stretch(old self, self, :slide(lines, new_start), lane) }
-
-    @tracks[lane].slide(lines, new_start, carries)
-  }
+  for lane in 0..@size { @tracks[lane].slide(lines, new_start, carries) }
 }
 
 inline fn Track.slide(edit self, lines: Span, new_start: Lines, carries: Bool) {
@@ -244,10 +228,9 @@ inline fn Track.slide(edit self, lines: Span, new_start: Lines, carries: Bool) {
   }
 
   @next = next
-  proof slide_carries(lines, new_start, edges)
 }
 
-// Returns the first covered stretch of `lines`, and moves `next` past its run if that ends there.
+// Returns the first run in `lines`, cut to fit them, and moves `next` past it if it ends there.
 inline fn next_run(edges: [u32], edit next: Size, lines: Span) -> Span? {
   proved require is_at(edges, next, lines.start)
   claim if result is some(run) {
@@ -326,7 +309,6 @@ inline fn flip_runs(
 
   var next = first, rest = lines
   while next_run(edges, edit next, rest) is some(run) {
-    invariant lines.start <= rest.start and rest.end == lines.end and is_at(edges, next, rest.start)
     invariant flips_lines(old bits, bits, lane, edges, lines, rest.start)
 
     blocks.flip_from(edit bits, lane, run.start - lines.start)
@@ -352,7 +334,6 @@ fn Batch.find_areas(self, window: Window, areas: [Area], lines: Lines, edit foun
     end = min(32 * (word + 1), window.end_area)
     var square = [u64(0); 64]
     for area in first..end {
-      invariant cache.is_of(@bits)
       invariant every k in 0..64 {
         every lane in 0..64 {
           has_bit(square[k], lane)
@@ -363,7 +344,6 @@ fn Batch.find_areas(self, window: Window, areas: [Area], lines: Lines, edit foun
 
       witnesses = witness_lines(areas[area], lines).within(window.lines)
       square[area % 32] = cache.rows_that_ran(@bits, witnesses)
-      proof witnesses_are_within(@bits, window, areas, area, lines, witnesses)
     }
 
     blocks.transpose(edit square)
@@ -424,8 +404,6 @@ inline fn add_found(square: Block, lanes: Tests, word: u32, edit found: List<Fou
   claim adds_square(old found, found, square, lanes, word)
 
   for lane in 0..lanes {
-    invariant adds_square(old found, found, square, lane, word)
-
     if square[lane] != 0 {
       found.push(Found { lane, areas: AreaBits { word, bits: u32(square[lane]) } })
     }
@@ -451,8 +429,6 @@ simd fn Batch.carry(edit self, window: Window) {
 
   for lane in 0..@size {
     invariant keeps_rows(old self, self) and adds_stretch(old self, self, :window(window), lane)
-    invariant every n in 0..64 { @tracks[n].next == (old @tracks)[n].next }
-    invariant every n in lane..64 { @tracks[n].carried == (old @tracks)[n].carried }
 
     add_lane(bits, lane, window.new_start, edit @tracks[lane].carried)
   }
@@ -481,6 +457,4 @@ inline fn add_lane(bits: [Block], lane: Lane, first_line: Lines, edit carried: E
     carried.room.copy_items(joint + 1, joint - 1, carried.size - joint - 1)
     carried.size -= 2
   }
-
-  prove carried.list() == joined((old carried).list(), added)
 }

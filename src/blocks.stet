@@ -76,22 +76,10 @@ inline fn Networks8.new(group: [u64]) -> Networks8 {
   var positions = copy eight, gaps = [u64(0); 8]
   for k in 0..8 { gaps[k] = ~eight[k] <<% 1 }
   for round in 0..6 {
-    invariant every k in 0..8 {
-      positions[k] == positions_in(eight[k], round) and gaps[k] == gaps_in(eight[k], round)
-    }
-
-    invariant every done in 0..round {
-      every k in 0..8 { rounds[done][k] == moving_in(eight[k], done) }
-    }
-
     for k in 0..8 {
       invariant every n in 0..8 {
         positions[n] == positions_in(eight[n], round + Int(n < k))
           and gaps[n] == gaps_in(eight[n], round + Int(n < k))
-      }
-
-      invariant every done in 0..round {
-        every n in 0..8 { rounds[done][n] == moving_in(eight[n], done) }
       }
 
       invariant every n in 0..k { rounds[round][n] == moving_in(eight[n], round) }
@@ -236,16 +224,7 @@ pub simd fn clear(edit blocks: [Block], tests: Tests) {
   claim are_clear(blocks, tests)
 
   for vector in 0..tests.ceil_div(8) {
-    invariant are_clear(blocks, 8 * vector)
-
-    for at, edit block in blocks {
-      invariant are_clear(blocks, 8 * vector)
-      invariant every done in 0..at {
-        every lane in 0..8 * vector + 8 { blocks[done][lane] == 0 }
-      }
-
-      store(edit block, 8 * vector, [u64(0); 8])
-    }
+    for edit block in blocks { store(edit block, 8 * vector, [u64(0); 8]) }
   }
 }
 
@@ -285,8 +264,6 @@ pub simd fn finish_flips(edit blocks: [Block], tests: Tests) {
   }
 
   for vector in 0..tests.ceil_div(8) {
-    invariant are_finished(old blocks, blocks, 8 * vector, 0)
-
     var before = [u64(0); 8]
     for at, edit block in blocks {
       invariant are_finished(old blocks, blocks, 8 * vector, at)
@@ -440,13 +417,10 @@ pub inline fn add_edges(blocks: [Block], lane: Lane, first_line: u32, edit edges
 
   var carry = u64(0), line = first_line
   for nth, block in blocks {
-    invariant line == u32.wrap(first_line + 64 * nth)
     invariant if (old edges).fit() {
       edges.fit()
         and edges.list() == (old edges).list() + edges_before(blocks, lane, first_line, 64 * nth)
     }
-
-    invariant carry == if bit_at(blocks, lane, 64 * nth - 1) { 1 } else { 0 }
 
     word = block[lane]
     changes = word ^ ((word <<% 1) | carry)

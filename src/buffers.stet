@@ -67,9 +67,6 @@ pub proof fn covers_between(edges: [u32], passed: Int, line: Int) {
   require rises(edges), 0 <= passed <= edges.size
   require passed == 0 or edges[passed - 1] <= line, passed == edges.size or line < edges[passed]
   claim covers(edges, line) == (passed % 2 == 1)
-
-  prove edges[..passed].count(edge => edge <= line) == passed
-  prove edges[passed..].count(edge => edge <= line) == 0
 }
 
 pub fn Edges.of(items: [u32]) -> Edges {

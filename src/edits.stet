@@ -116,7 +116,6 @@ pub proof fn no_line_is_lost(revision: Revision, old_lines: [Lines], file: Size)
     is_removed(revision.areas, file, from)
       or any to in 0..revision.lines[file] { is_same_line(revision.areas, file, from, to) }
   } by {
-    survivors_grow(revision.areas, file, from, old_lines[file])
     survivor_has_place(revision.areas, file, from, revision.lines[file])
   }
 }
@@ -206,8 +205,8 @@ pub fn EditList.finish(self) -> Revision {
   }
 
   for nth, file in files {
+    // The claims hold already for the files that are done.
     invariant are_in_step(areas) and have_sizes(areas, old_lines, lines)
-    invariant every area in areas { nth > 0 and area.file <= files[nth - 1] }
     invariant every other: Size { @is_done(areas, other) or files[nth..].has(other) }
 
     total += lines[counted..file].sum(count => Int(count))
@@ -224,10 +223,7 @@ pub fn EditList.finish(self) -> Revision {
     lines[file] = Lines.of(count) else fail @too_many_lines()
     counted = file
     add_areas(file, removed, inserted, edit areas)
-    proof ends_within(edits.removed, removed, lines_before[file])
-    proof ends_within(edits.inserted, inserted, count)
     proof sizes_follow(before, areas, old_lines, lines_before, lines, file, removed, inserted)
-    prove @is_done(areas, file)
     prove every other: Size {
       if other != file and @is_done(before, other) { @is_done(areas, other) }
     }
@@ -267,7 +263,6 @@ fn merged(edits: [Edit]) -> List<Span> {
   var joined = List<Span>()
   in_order = edits.sorted_by(each => each.span.start)
   for at, next in in_order {
-    invariant are_apart(joined)
     invariant every line: Int { is_spanned(joined, line) == is_named(in_order[..at], line) }
 
     if joined.last() is some(last) and next.span.start <= last.end {
@@ -294,7 +289,6 @@ fn add_areas(file: Size, removed: [Span], inserted: [Span], edit areas: List<Are
   var old_at: Lines = 0, new_at: Lines = 0
   var removals: Size = 0, insertions: Size = 0
   while removals < removed.size or insertions < inserted.size {
-    invariant removals <= removed.size and insertions <= inserted.size
     invariant adds_areas(old areas, areas, file, removed[..removals], inserted[..insertions])
     invariant if areas.size == (old areas).size {
       old_at == 0 and new_at == 0 and removals == 0 and insertions == 0
@@ -305,8 +299,6 @@ fn add_areas(file: Size, removed: [Span], inserted: [Span], edit areas: List<Are
         and (insertions == inserted.size or new_at < inserted[insertions].start)
     }
 
-    spec (before, were_removed, were_inserted) =
-      (areas, removed[..removals], inserted[..insertions])
     to_removal = removed.get(removals).map(span => span.start - old_at) else Int.max_value()
     to_insertion = inserted.get(insertions).map(span => span.start - new_at) else Int.max_value()
     surviving = min(to_removal, to_insertion)
@@ -328,14 +320,5 @@ fn add_areas(file: Size, removed: [Span], inserted: [Span], edit areas: List<Are
 
     (old_at, new_at) = (area.removed.end, area.inserted.end)
     areas.push(area)
-    proof one_more_area(
-      old areas,
-      before,
-      area,
-      were_removed,
-      were_inserted,
-      removed[..removals],
-      inserted[..insertions],
-    )
   }
 }

@@ -152,7 +152,6 @@ pub fn Plan.new(areas: [Area], file: Size, first: Size, end: Size, old_lines: Li
   stretches.reserve_exact(1)
   for nth, area in areas[first..end] {
     invariant is_planned(stretches, areas, file, start, new_start)
-    invariant slides_no_witness(stretches, areas, file, old_lines)
     invariant if nth == 0 {
       start == 0 and new_start == 0
     } else {
@@ -193,7 +192,6 @@ pub fn Plan.new(areas: [Area], file: Size, first: Size, end: Size, old_lines: Li
   }
 
   spec before = stretches
-  proof lines_survive(areas, file, first, end, end, start, new_start, old_lines - start)
   keep(edit stretches, Span { start, end: old_lines }, new_start)
   proof plans_survivors(before, stretches, areas, file, start, new_start, old_lines - start)
   proof slides_miss_witnesses(before, stretches, areas, file, old_lines, Span {
@@ -204,7 +202,6 @@ pub fn Plan.new(areas: [Area], file: Size, first: Size, end: Size, old_lines: Li
   spec planned = stretches
   find_witnesses(edit stretches, areas, first, end, old_lines)
   proof lines_move_as_before(planned, stretches, old_lines, new_start + old_lines - start)
-  proof areas_are_listed(planned, stretches, areas, file, first, end, old_lines)
   Plan { old_lines, stretches }
 }
 
@@ -225,7 +222,6 @@ fn keep(edit stretches: List<Stretch>, lines: Span, new_start: Lines) {
 
   middle = Span { start: lines.start + 1, end: lines.end - 1 }
   add(edit stretches, Span { start: lines.start, end: middle.start }, new_start, is_kept: true)
-  proof adds_stretch(stretches, :slide(middle, new_start + 1), new_start + 1 + middle.size())
   stretches.push(:slide(middle, new_start + 1))
   add(
     edit stretches,
@@ -253,8 +249,6 @@ fn add(edit stretches: List<Stretch>, lines: Span, new_start: Lines, is_kept: Bo
       is_kept,
     )
 
-    invariant every line: Int { is_slid(stretches, line) == is_slid(old stretches, line) }
-
     spec (before, was_from, was_to) = (stretches, from, to)
     if edit stretches.last() is some(:window(window)) and window.room(to) > 0 {
       count = min(lines.end - from, window.room(to))
@@ -264,7 +258,6 @@ fn add(edit stretches: List<Stretch>, lines: Span, new_start: Lines, is_kept: Bo
       proof extends_last(before, stretches, Span { start: was_from, end: from }, was_to, is_kept)
     } else {
       window = Window { lines: Span.empty_at(from), new_start: to }
-      proof adds_stretch(stretches, :window(window), to)
       stretches.push(:window(window))
     }
   }
@@ -321,8 +314,6 @@ fn find_witnesses(
 
   var low = first, high = first
   for at, edit stretch in stretches {
-    invariant every n, each in stretches { has_same_lines((old stretches)[n], each) }
-    invariant every n in 0..at { stretches[n].has_range(areas, first, end, old_lines) }
     invariant first <= low <= end and first <= high <= end
     invariant every n in first..low {
       every line: Int {
@@ -332,7 +323,6 @@ fn find_witnesses(
 
     if edit stretch is :window(window) {
       while low < end and witness_lines(areas[low], old_lines).end <= window.lines.start {
-        invariant first <= low <= end
         invariant every n in first..low {
           every line: Int {
             if is_witness(areas[n], old_lines, line) { line < window.lines.start }

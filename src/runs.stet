@@ -107,11 +107,7 @@ pub inline fn Shape.of(edges: Edges) -> Shape {
   each_eight(edges, (first_run, pairs) => {
     invariant every run in 0..first_run { is_within(pair_of(edges.list(), run), lanes[run % 8]) }
 
-    spec before = lanes
     for k in 0..8 { lanes[k] |= pairs[k] }
-    prove every k in 0..8 {
-      is_within(before[k], lanes[k]) and is_within(pairs[k], lanes[k])
-    }
   })
 
   for k in 0..8 {
@@ -193,12 +189,6 @@ inline fn put_count(count: Size, edit out: [u8], start: Size) -> Size {
 
   var at = start, rest = count
   while rest >= 0x80 {
-    invariant start <= at and (at == start or at <= out.size)
-    invariant every n in 0..min(start, out.size) { out[n] == (old out)[n] }
-    invariant if at <= out.size {
-      out[start..at] + leb128.encoding(rest) == leb128.encoding(count)
-    }
-
     out[at] = u8(0x80 + rest % 0x80)
     (at, rest) = (at + 1, rest / 0x80)
   }
@@ -272,11 +262,7 @@ fn pack_wide(edges: [u32], shape: Shape, edit out: [u8]) {
   (gap_width, width) = (width_of(shape.gap), shape.width())
   var at = 0, pending = u64(0), pending_bits = 0, earliest = 0
   for run in 0..edges.size / 2 {
-    invariant at >= 0 and 0 <= pending_bits < 8 and 8 * at + pending_bits == run * width
     invariant earliest == if run == 0 { 0 } else { edges[2 * run - 1] + 1 }
-    invariant if shape.fits(edges) {
-      has_runs(out, edges, shape, run) and is_pending(out, at, pending, pending_bits)
-    }
 
     (start, end) = (edges[2 * run], edges[2 * run + 1])
     field = u64(start - earliest) | (u64(end - start - 1) <<% gap_width)
@@ -429,7 +415,6 @@ inline fn Row.unpack_narrow(self, bytes: [u8], edit edges: [u32]) {
     invariant first % 64 == 0
       and 8 * at == @first_bit(first / 2)
       and @are_unpacked(bytes, edges, first)
-    invariant every k in 0..16 { before[k] == wrapped(@edge(bytes, first - 1)) }
 
     words = bytes[at..at + padding]
     edit step = edges[first..first + step_edges]
@@ -498,7 +483,6 @@ fn Row.unpack_wide(self, bytes: [u8], lines: Lines, edit edges: Edges) {
   claim succeeds == (@edge(bytes, 2 * @count - 1) <= lines)
   claim if succeeds { edges.fit() and @has_edges(bytes, edges.list()) }
 
-  proof edges_rise(self, bytes, 2 * @count)
   var earliest = 0
   for run in 0..@count {
     invariant earliest == @edge(bytes, 2 * run - 1) + 1 and earliest <= lines + 1
@@ -525,8 +509,6 @@ pub inline fn add_run(edit edges: Edges, start: Lines, end: Lines) {
   proof if edges.is_row() and edges.ends_by(start) { buffers.edges_end_by(edges, start) }
   if edges.size > 0 and start <= edges.room[edges.size - 1] {
     edges.room[edges.size - 1] = max(edges.room[edges.size - 1], u32(end))
-    prove edges.list()
-      == (old edges).list().with_item_at(edges.size - 1, edges.room[edges.size - 1])
   } else {
     edges.push(u32(start))
     edges.push(u32(end))

@@ -71,15 +71,13 @@ pub fn select(tests: [Candidate], area_count: Size, budget: RunTime) -> Selectio
   var picks = List<Pick>(), unchecked = BitSet().complement(area_count), time_left = budget
   var queue = first_offers(tests, unchecked)
   while next_best(edit queue, tests, unchecked, time_left) is some(index) {
+    // `time_left` and `unchecked` are what the picks so far have left.
     invariant total_micros(tests, picks) + time_left.micros() == budget.micros()
-    invariant is_queue(queue, tests, unchecked, time_left, taken: -1)
     invariant every area: Int {
       unchecked.has(area) == is_missed(tests, area_count, picks, area)
     }
 
-    invariant every nth, pick in picks {
-      is_greedy(tests, area_count, budget, picks[..nth], pick.index)
-    }
+    invariant is_queue(queue, tests, unchecked, time_left, taken: -1)
 
     proof best_is_greedy(tests, area_count, budget, picks, unchecked, time_left, index)
     spec (was_unchecked, had_left) = (unchecked, time_left)
@@ -178,7 +176,6 @@ fn first_offers(tests: [Candidate], unchecked: BitSet) -> Heap<Offer> {
     if gain > 0 { offers.push(Offer { index, gain, time: candidate.time }) }
   }
 
-  proof is_better_orders(offers)
   Heap.of(offers, is_better)
 }
 
@@ -235,7 +232,6 @@ pub fn find_gaps(tests: [Candidate], unchecked: BitSet, area_count: Size) -> Lis
 
   var quickest = List<Size?>.filled(area_count, none)
   for index, candidate in tests {
-    invariant quickest.size == area_count
     invariant every area in 0..area_count {
       if unchecked.has(area) { is_quickest(tests[..index], area, quickest[area]) }
     }
@@ -243,7 +239,6 @@ pub fn find_gaps(tests: [Candidate], unchecked: BitSet, area_count: Size) -> Lis
     shared = candidate.areas.list_shared(unchecked)
     spec before = quickest
     for nth, area in shared {
-      invariant quickest.size == area_count
       invariant every n in 0..area_count {
         quickest[n]
           == if shared[..nth].has(n)

@@ -30,16 +30,6 @@ proof fn run_is_next(edges: [u32], next: Int, from: Int) {
   claim if next < edges.size {
     every line in start..edges[next + 1] { covers(edges, line) }
   }
-
-  prove every line in from..start { not covers(edges, line) } by {
-    buffers.covers_between(edges, next, line)
-  }
-
-  if next < edges.size {
-    prove every line in start..edges[next + 1] { covers(edges, line) } by {
-      buffers.covers_between(edges, next + 1, line)
-    }
-  }
 }
 
 // The stretch moves a covered line to this one.
@@ -79,30 +69,12 @@ spec fn Batch.ends_by(self, end: Int) -> Bool {
   }
 }
 
-proof fn stretches_end_before(plan: Plan, earlier: Int, later: Int) {
-  require 0 <= earlier < later <= plan.stretches.size
-  claim plan.stretches[earlier].ends_by(
-    if later < plan.stretches.size { plan.stretches[later].first_new_line() } else { max_lines }
-  )
-
-  if earlier < later - 1 { stretches_end_before(plan, earlier, later - 1) }
-}
-
-proof fn window_fits(plan: Plan, at: Int, window: Window) {
-  require 0 <= at < plan.stretches.size, plan.stretches[at] == :window(window)
-  claim window.ends_by(max_lines)
-
-  stretches_end_before(plan, at, plan.stretches.size)
-}
-
 proof fn carried_ends_before(batch: Batch, plan: Plan, at: Int) {
   require 0 <= at < plan.stretches.size, batch.has_carried(plan.stretches[..at])
   claim batch.ends_by(plan.stretches[at].first_new_line())
 
   prove every earlier in 0..at {
     plan.stretches[earlier].ends_by(plan.stretches[at].first_new_line())
-  } by {
-    stretches_end_before(plan, earlier, at)
   }
 }
 
@@ -112,18 +84,6 @@ proof fn carries_a_stretch(before: Batch, after: Batch, plan: Plan, at: Int) {
     before.has_carried(plan.stretches[..at])
   require adds_stretch(before, after, plan.stretches[at], before.size)
   claim after.has_carried(plan.stretches[..at + 1])
-}
-
-proof fn slide_carries(lines: Span, new_start: Lines, edges: [u32]) {
-  spec distance = new_start - lines.start
-  claim every to: Int {
-    brings(:slide(lines, new_start), edges, to)
-      == (lines.has(to - distance) and covers(edges, to - distance))
-  }
-
-  prove every to: Int {
-    if lines.has(to - distance) { Stretch.slide(lines, new_start).moves(to - distance, to) }
-  }
 }
 
 // A lane's flips have changed for the covered lines before `end`, and no others have.

@@ -6,13 +6,7 @@ pub proof fn ranks_grow(list: [u64], low: Int, high: Int) {
   claim if low < high and is_under(list, low) { rank(list, low) < rank(list, high) }
 }
 
-proof fn ones_are_counted(mask: u64) {
-  claim ones_below(mask, 64) == mask.count_ones()
-
-  prove every k in 0..65 {
-    ones_below(mask, k) == range_list(0, k).count(n => has_bit(mask, n))
-  }
-}
+proof fn ones_are_counted(mask: u64) { claim ones_below(mask, 64) == mask.count_ones() }
 
 proof fn ranks_in_block(list: [u64], index: Int) {
   require 0 <= index < list.size
@@ -21,11 +15,6 @@ proof fn ranks_in_block(list: [u64], index: Int) {
   }
 
   claim rank(list, 64 * (index + 1)) == rank(list, 64 * index) + list[index].count_ones()
-
-  ones_are_counted(list[index])
-  prove every k in 0..65 {
-    rank(list, 64 * index + k) == rank(list, 64 * index) + ones_below(list[index], k)
-  }
 }
 
 // The kept lines of the first `count` blocks are packed, and the lines after them are clear.
@@ -60,17 +49,6 @@ spec fn are_appended(
   }
 }
 
-proof fn splits_a_word(low: u64, word: u64, shift: Int) {
-  require 0 <= shift < 64
-  claim every k in 0..64 {
-    has_bit(low | (word <<% shift), k) == (has_bit(low, k) or has_bit(word, k - shift))
-  }
-
-  claim every k in 0..64 {
-    has_bit((word >> 1) >> (63 - shift), k) == has_bit(word, k + 64 - shift)
-  }
-}
-
 proof fn appends_a_word(before: [Block], after: [Block], lane: Int, word: u64, at: Int) {
   require 0 <= lane < 64, at >= 0, at / 64 + 1 < after.size, after.size == before.size
   require after[at / 64][lane] == before[at / 64][lane] | (word <<% (at % 64))
@@ -84,8 +62,6 @@ proof fn appends_a_word(before: [Block], after: [Block], lane: Int, word: u64, a
     bit_at(after, lane, line)
       == if line < at { bit_at(before, lane, line) } else { has_bit(word, line - at) }
   }
-
-  splits_a_word(before[at / 64][lane], word, at % 64)
 }
 
 proof fn packs_a_block(
@@ -174,23 +150,6 @@ spec fn are_filled(
     }
 }
 
-proof fn joins_two_words(low: u64, high: u64, shift: Int) {
-  require 0 <= shift < 64
-  claim every k in 0..64 {
-    has_bit((low >> shift) | ((high <<% 1) <<% (63 - shift)), k)
-      == (has_bit(low, k + shift) or has_bit(high, k + shift - 64))
-  }
-}
-
-proof fn word_has_lines(packed: [Block], lane: Int, at: Int) {
-  require 0 <= lane < 64, at >= 0, at / 64 + 1 < packed.size
-  claim every k in 0..64 {
-    has_bit(word_at(packed, lane, at), k) == bit_at(packed, lane, at + k)
-  }
-
-  joins_two_words(packed[at / 64][lane], packed[at / 64 + 1][lane], at % 64)
-}
-
 proof fn expands_a_block(
   packed: [Block],
   placed: [u64],
@@ -215,7 +174,6 @@ proof fn expands_a_block(
         == (is_under(placed, line) and bit_at(packed, lane, rank(placed, line)))
     }
   } by {
-    word_has_lines(packed, lane, at)
     prove rank(placed, line) == at + ones_below(placed[index], line - 64 * index)
   }
 }

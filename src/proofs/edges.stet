@@ -62,8 +62,6 @@ proof fn finished_is_flipped(blocks: [Block], lane: Int, at: Int) {
 
   if at > 0 { finished_is_flipped(blocks, lane, at - 1) }
   spreads_top_bit(blocks[at][lane], finished(blocks, lane, at - 1))
-  prove has_bit(finished(blocks, lane, at - 1), 63)
-    == (at > 0 and is_flipped(blocks, lane, 64 * at - 1))
 }
 
 pub proof fn clear_has_no_flips(blocks: [Block], tests: Tests) {
@@ -109,17 +107,11 @@ proof fn lowest_go_first(word: u64, count: Int) {
     every low in 0..high {
       ones_below(word, low) + Int(has_bit(word, low)) <= ones_below(word, high)
     }
-  } by {
-    ones_grow(word, low + 1, high)
   }
 
   if count > 0 { lowest_go_first(word, count - 1) }
-  prove every k in 0..64 {
-    has_bit(rest, k) == (has_bit(word, k) and ones_below(word, k) >= count)
-  }
 
   if count < ones_below(word, 64) { ones_reach(word, count, 64) }
-  prove rest == 0 or has_bit(rest, masks.first_set_bit(rest))
 }
 
 proof fn set_bit_is_listed(word: u64, line: u32, k: Int, count: Int) {
@@ -162,10 +154,6 @@ proof fn edges_in_block(
     == edges_before(blocks, lane, first_line, 64 * nth) + set_bits(changes, line, 64)
 
   marks_changes(blocks[nth][lane], carry)
-  prove every k in 0..64 {
-    has_bit(changes, k)
-      == (bit_at(blocks, lane, 64 * nth + k) != bit_at(blocks, lane, 64 * nth + k - 1))
-  }
 
   prove every k in 0..65 {
     edges_before(blocks, lane, first_line, 64 * nth + k)

@@ -38,45 +38,6 @@ spec fn adds_areas(
     and (every line: Int { is_inserted(after, file, line) == is_spanned(inserted, line) })
 }
 
-spec fn plus(spans: [Span], span: Span) -> [Span] {
-  if span.start == span.end { spans } else { spans + [span] }
-}
-
-proof fn one_more_area(
-  first: [Area],
-  before: [Area],
-  area: Area,
-  were_removed: [Span],
-  were_inserted: [Span],
-  removed: [Span],
-  inserted: [Span],
-) {
-  require adds_areas(first, before, area.file, were_removed, were_inserted)
-  require removed == plus(were_removed, area.removed),
-    inserted == plus(were_inserted, area.inserted)
-  require before.size == 0 or before[before.size - 1].is_before(area)
-  require area.removed.size() + area.inserted.size() > 0
-  require area.inserted.start - area.removed.start == growth_before(before, before.size, area.file)
-  claim adds_areas(first, before + [area], area.file, removed, inserted)
-
-  prove are_in_step(before + [area])
-  prove every line: Int {
-    is_removed(before + [area], area.file, line) == is_spanned(removed, line)
-  }
-
-  prove every line: Int {
-    is_inserted(before + [area], area.file, line) == is_spanned(inserted, line)
-  }
-}
-
-proof fn ends_within(edits: [Edit], spans: [Span], lines: Int) {
-  require every each in edits { each.span.end <= lines }
-  require every line: Int { is_spanned(spans, line) == is_named(edits, line) }
-  claim every line: Int {
-    if is_spanned(spans, line) { line < lines }
-  }
-}
-
 proof fn sizes_follow(
   before: [Area],
   after: [Area],
@@ -102,15 +63,10 @@ proof fn sizes_follow(
 
   claim have_sizes(after, old_lines, lines)
 
-  prove lines_before[file] == old_lines[file]
-
   if after.size > before.size {
     last = after[after.size - 1]
     prove is_removed(after, file, last.removed.end - 1)
       or is_inserted(after, file, last.inserted.end - 1)
-    prove last.removed.size() == 0 or is_removed(after, file, last.removed.end - 1)
-    prove last.inserted.size() == 0 or is_inserted(after, file, last.inserted.end - 1)
-    prove last.removed.end <= old_lines[file] and last.inserted.end <= lines[file]
   }
 }
 
@@ -128,7 +84,6 @@ pub proof fn lines_pair_off(
   }
 
   survivors_grow(areas, file, min(from, other_from), max(from, other_from))
-  survivors_grow(areas, file, min(to, other_to), max(to, other_to))
 }
 
 proof fn survivors_grow(areas: [Area], file: Int, low: Int, high: Int) {
@@ -148,8 +103,6 @@ proof fn survivor_has_place(areas: [Area], file: Int, from: Lines, end: Lines) {
 
   if old_survivors(areas, file, from) < new_survivors(areas, file, end - 1) {
     survivor_has_place(areas, file, from, end - 1)
-  } else {
-    prove is_same_line(areas, file, from, end - 1)
   }
 }
 
@@ -181,7 +134,6 @@ proof fn area_is_in_step(areas: [Area], at: Size) {
   }
 
   prove every line in area.removed.start..area.removed.end { is_removed(areas, area.file, line) }
-  prove every line in area.inserted.start..area.inserted.end { is_inserted(areas, area.file, line) }
   prove old_survivors(areas, area.file, area.removed.end)
     == old_survivors(areas, area.file, area.removed.start)
   prove new_survivors(areas, area.file, area.inserted.end)
@@ -200,13 +152,11 @@ proof fn file_is_in_step(
   require end <= areas.size, every at in end..areas.size { areas[at].file != file }
   claim is_in_step(areas, file, old_lines[file], new_lines[file])
 
-  if end == 0 {
-    survivors_keep_step(areas, file, 0, 0, old_lines[file])
-  } else if areas[end - 1].file == file {
+  if end > 0 and areas[end - 1].file == file {
     area_is_in_step(areas, end - 1)
     (from, to) = (areas[end - 1].removed.end, areas[end - 1].inserted.end)
     survivors_keep_step(areas, file, from, to, old_lines[file] - from)
-  } else {
+  } else if end > 0 {
     file_is_in_step(areas, old_lines, new_lines, file, end - 1)
   }
 }

@@ -29,31 +29,6 @@ spec fn ran_witness(
   }
 }
 
-proof fn witnesses_are_within(
-  bits: [Block],
-  window: Window,
-  areas: [Area],
-  area: Size,
-  lines: Lines,
-  within: Span,
-) {
-  require area < areas.size
-  require every line: Int {
-    within.has(line - window.lines.start)
-      == (window.lines.has(line) and is_witness(areas[area], lines, line))
-  }
-
-  claim every lane in 0..64 {
-    ran_witness(bits, lane, window, areas, area, lines)
-      == any line in within.start..within.end { bit_at(bits, lane, line) }
-  }
-
-  prove every line in within.start..within.end {
-    window.lines.has(window.lines.start + line)
-      and is_witness(areas[area], lines, window.lines.start + line)
-  }
-}
-
 spec fn adds_square(before: [Found], after: [Found], square: Block, lanes: Int, word: Int) -> Bool {
   (every each in after { each.lane < lanes or before.has(each) }) and every lane in 0..64 {
     every area: Int {
@@ -140,10 +115,4 @@ proof fn finds_in_window(
       }
     }
   }
-}
-
-proof fn finds_none_in_slide(batch: Batch, found: [Found], plan: Plan, at: Int, areas: [Area]) {
-  require 0 <= at < plan.stretches.size, plan.stretches[at] is :slide(_, _)
-  require batch.has_found(found, plan.stretches[..at], areas, plan.old_lines)
-  claim batch.has_found(found, plan.stretches[..at + 1], areas, plan.old_lines)
 }

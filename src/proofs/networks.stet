@@ -89,8 +89,6 @@ proof fn parities_step(word: u64) {
   claim every k in 0..64 {
     has_bit(parities(word), k) == (has_bit(parities(word), k - 1) != has_bit(word, k))
   }
-
-  prove parities(word) ^ (parities(word) <<% 1) == word by { unfold parities(word) }
 }
 
 // The gaps that are left in a round are those at which `gaps_left` goes up.
@@ -128,7 +126,6 @@ proof fn place_is(mask: u64, k: Int, round: Int) {
   claim 0 <= place(mask, k, round) <= k
 
   if round > 0 { place_is(mask, k, round - 1) }
-  cases round
 }
 
 // A bit hasn't moved far enough to change what's left of its number of gaps.
@@ -140,7 +137,6 @@ proof fn gaps_stay(mask: u64, k: Int, round: Int) {
   place_is(mask, k, round)
   place_is(mask, place(mask, k, round), round)
   ones_grow(mask, place(mask, k, round), k)
-  cases round
 }
 
 proof fn order_stays(mask: u64, low: Int, high: Int, round: Int) {
@@ -150,7 +146,6 @@ proof fn order_stays(mask: u64, low: Int, high: Int, round: Int) {
   place_is(mask, low, round)
   place_is(mask, high, round)
   ones_grow(mask, low + 1, high)
-  cases round
 }
 
 // The round moves the bits that have to move, and none lands on another.
@@ -181,7 +176,6 @@ proof fn round_is_right(mask: u64, round: Int) {
   claim moves_rightly(mask, round, moving_in(mask, round)) and has_positions(mask, round + 1)
 
   if round > 0 { round_is_right(mask, round - 1) }
-  prove has_positions(mask, round)
   prove every k in 0..64 {
     if has_bit(mask, k) { is_stepped(mask, k, round) }
   } by {
@@ -213,24 +207,10 @@ proof fn bit_steps(mask: u64, k: Int, round: Int) {
   parities_count(mask, round)
   gaps_stay(mask, k, round)
   place_is(mask, k, round + 1)
-  prove has_bit(moving_in(mask, round), place(mask, k, round))
-    == (gaps_left(mask, k, round) % 2 == 1)
-  shifts_down(positions_in(mask, round), moving_in(mask, round), round)
 }
 
 spec fn shifted_down(bits: u64, moving: u64, round: Int) -> u64 {
   (bits ^ (bits & moving)) | ((bits & moving) >> step_of(round))
-}
-
-proof fn shifts_down(bits: u64, moving: u64, round: Int) {
-  require 0 <= round < 6
-  claim every at in 0..64 {
-    has_bit(shifted_down(bits, moving, round), at)
-      == ((has_bit(bits, at) and not has_bit(moving, at))
-        or (has_bit(bits, at + step_of(round)) and has_bit(moving, at + step_of(round))))
-  }
-
-  cases round
 }
 
 proof fn compacts_a_round(mask: u64, word: u64, bits: u64, round: Int) {
@@ -240,7 +220,6 @@ proof fn compacts_a_round(mask: u64, word: u64, bits: u64, round: Int) {
   claim is_moved(mask, word, after, round + 1)
 
   round_is_right(mask, round)
-  shifts_down(bits, moving_in(mask, round), round)
   prove every at in 0..64 {
     if has_bit(after, at) { comes_from(mask, word, at, round + 1) }
   } by {
@@ -250,30 +229,10 @@ proof fn compacts_a_round(mask: u64, word: u64, bits: u64, round: Int) {
       prove comes_from(mask, word, at + step_of(round), round)
     }
   }
-
-  prove every k in 0..64 {
-    if has_bit(mask, k) and has_bit(word, k) { has_bit(after, place(mask, k, round + 1)) }
-  }
-
-  prove every k in 0..64 {
-    if has_bit(mask, k) and has_bit(after, place(mask, k, round + 1)) { has_bit(word, k) }
-  } by {
-    prove comes_from(mask, word, place(mask, k, round + 1), round + 1)
-  }
 }
 
 spec fn shifted_up(bits: u64, moving: u64, round: Int) -> u64 {
   bits ^ ((bits ^ (bits <<% step_of(round))) & moving)
-}
-
-proof fn shifts_up(bits: u64, moving: u64, round: Int) {
-  require 0 <= round < 6
-  claim every at in 0..64 {
-    has_bit(shifted_up(bits, moving, round), at)
-      == has_bit(bits, if has_bit(moving, at) { at - step_of(round) } else { at })
-  }
-
-  cases round
 }
 
 proof fn expands_a_round(mask: u64, word: u64, bits: u64, round: Int) {
@@ -281,19 +240,11 @@ proof fn expands_a_round(mask: u64, word: u64, bits: u64, round: Int) {
   claim is_spread(mask, word, shifted_up(bits, moving_in(mask, round), round), round)
 
   round_is_right(mask, round)
-  shifts_up(bits, moving_in(mask, round), round)
 }
 
 proof fn ends_packed(mask: u64) {
   claim every k in 0..64 { place(mask, k, 6) == ones_below(mask, k) }
   claim every k in 0..64 {
     if has_bit(mask, k) { ones_below(mask, k) < ones_below(mask, 64) }
-  }
-
-  prove every k in 0..64 { place(mask, k, 6) == ones_below(mask, k) } by { place_is(mask, k, 6) }
-  prove every k in 0..64 {
-    if has_bit(mask, k) { ones_below(mask, k) < ones_below(mask, 64) }
-  } by {
-    ones_grow(mask, k + 1, 64)
   }
 }

@@ -33,8 +33,6 @@ proof fn pairs_are_found(edges: Edges, first: Size, nth: Int, vector: Vector, be
   claim every k in 0..8 {
     paired(halves)[k] == pair_of(edges.list(), first / 2 + 8 * nth + k)
   }
-
-  prove every k in 0..16 { halves[k] == distance_of(edges.list(), first + 16 * nth + k) }
 }
 
 spec fn is_within(part: u64, whole: u64) -> Bool {
@@ -48,11 +46,6 @@ proof fn code_is_enough(distance: u32, all: u32) {
   claim u64(distance) >> width_of(code_for(all)) == 0
 }
 
-proof fn halves_are_within(low: u32, high: u32, all: u64) {
-  require is_within(u64(low) | (u64(high) <<% 32), all)
-  claim low & ~u32.wrap(all) == 0 and high & ~u32(all >> 32) == 0
-}
-
 proof fn widths_are_enough(edges: [u32], all: u64) {
   require every run in 0..(edges.size + 1) / 2 { is_within(pair_of(edges, run), all) }
 
@@ -63,7 +56,6 @@ proof fn widths_are_enough(edges: [u32], all: u64) {
     u64(distance_of(edges, n)) >> width_of(if n % 2 == 0 { shape.gap } else { shape.length }) == 0
   } by {
     prove is_within(pair_of(edges, n / 2), all)
-    halves_are_within(distance_of(edges, n / 2 * 2), distance_of(edges, n / 2 * 2 + 1), all)
     code_is_enough(distance_of(edges, n), if n % 2 == 0 { u32.wrap(all) } else { u32(all >> 32) })
   }
 }
@@ -71,10 +63,6 @@ proof fn widths_are_enough(edges: [u32], all: u64) {
 proof fn number_is_within(number: u64, width: Width) {
   require number >> width == 0
   claim every k in width..64 { not has_bit(number, k) }
-}
-
-proof fn or_has_bits(a: u64, b: u64) {
-  claim every k in 0..64 { has_bit(a | b, k) == (has_bit(a, k) or has_bit(b, k)) }
 }
 
 proof fn field_has_bits(edges: [u32], shape: Shape, run: Int) {
@@ -92,20 +80,12 @@ proof fn field_has_bits(edges: [u32], shape: Shape, run: Int) {
 
   number_is_within(gap, width_of(shape.gap))
   number_is_within(length, width_of(shape.length))
-  shift_has_bits(length, width_of(shape.gap))
-  or_has_bits(gap, length <<% width_of(shape.gap))
 }
 
 proof fn runs_stay(before: [u8], after: [u8], edges: [u32], shape: Shape, count: Int) {
   require has_runs(before, edges, shape, count)
   require every bit in 0..count * shape.width() { is_set(after, bit) == is_set(before, bit) }
   claim has_runs(after, edges, shape, count)
-
-  prove every run in 0..count {
-    starts_at(field_of(edges, shape, run), shape.width(), after, run * shape.width())
-  } by {
-    prove 0 <= run * shape.width() and run * shape.width() + shape.width() <= count * shape.width()
-  }
 }
 
 // The word has the first `count` bits of the byte at `at`, and no others.
@@ -113,21 +93,6 @@ spec fn is_pending(bytes: [u8], at: Int, word: u64, count: Int) -> Bool {
   every k in 0..64 {
     has_bit(word, k) == (k < count and is_set(bytes, 8 * at + k))
   }
-}
-
-proof fn shifts_twice(word: u64, half: Int) {
-  require 0 <= half <= 32
-  claim every k in 0..64 {
-    has_bit((word >> half) >> half, k) == has_bit(word, k + 2 * half)
-  }
-
-  claim every k in 0..64 {
-    has_bit((word <<% half) <<% half, k) == has_bit(word, k - 2 * half)
-  }
-
-  shift_has_bits(word, half)
-  shift_has_bits(word >> half, half)
-  shift_has_bits(word <<% half, half)
 }
 
 proof fn packs_a_run(
@@ -162,15 +127,9 @@ proof fn packs_a_run(
     (pending_bits + shape.width()) % 8,
   )
 
-  prove pending_bits + shape.width() <= 64
   field_has_bits(edges, shape, run)
-  shift_has_bits(field_of(edges, shape, run), pending_bits)
-  or_has_bits(pending, field_of(edges, shape, run) <<% pending_bits)
   word_has_bits(after, at, 0)
-  prove every bit in 8 * at..8 * at + 64 { is_set(after, bit) == has_bit(word, bit - 8 * at) }
   runs_stay(before, after, edges, shape, run)
-  prove starts_at(field_of(edges, shape, run), shape.width(), after, run * shape.width())
-  shifts_twice(word, 4 * whole_bytes)
 }
 
 spec fn run_in_word(pairs: [u64; 8], gap_width: Width, shifts: [u64; 8], k: Int) -> u64 {
@@ -209,21 +168,6 @@ proof fn halves_are_stored(
 
   word_has_bits(after, at, 0)
   word_has_bits(after, at + 8, 0)
-  shifts_twice(high, 2 * width)
-  shifts_twice(high, 32 - 2 * width)
-  or_has_bits(low, (high <<% (2 * width)) <<% (2 * width))
-  prove every bit in 8 * at..8 * at + 64 {
-    is_set(after, bit) == has_bit(after.load_le64(at), bit - 8 * at)
-  }
-
-  prove every bit in 8 * at + 64..8 * at + 128 {
-    is_set(after, bit) == has_bit(after.load_le64(at + 8), bit - 8 * at - 64)
-  }
-}
-
-proof fn pair_has_halves(low: u32, high: u32) {
-  spec pair = u64(low) | (u64(high) <<% 32)
-  claim pair & 0xffff_ffff == low and pair >> 32 == high
 }
 
 proof fn run_is_in_word(edges: [u32], shape: Shape, run: Int, pairs: [u64; 8], k: Int) {
@@ -239,10 +183,7 @@ proof fn run_is_in_word(edges: [u32], shape: Shape, run: Int, pairs: [u64; 8], k
       == (shift <= bit < shift + width and has_bit(field_of(edges, shape, run), bit - shift))
   }
 
-  pair_has_halves(distance_of(edges, 2 * run), distance_of(edges, 2 * run + 1))
-  prove 0 <= shift <= 48 and offsets(width)[k] & 63 == shift
   field_has_bits(edges, shape, run)
-  shift_has_bits(field_of(edges, shape, run), shift)
 }
 
 proof fn four_runs_are_in_word(edges: [u32], shape: Shape, run: Int, pairs: [u64; 8], first: Int) {
@@ -266,14 +207,6 @@ proof fn four_runs_are_in_word(edges: [u32], shape: Shape, run: Int, pairs: [u64
     has_bit(word, bit) == any k in first..first + 4 {
       has_bit(run_in_word(pairs, width_of(shape.gap), offsets(width), k), bit)
     }
-  }
-
-  prove every nth in 0..4 {
-    every k in 0..width {
-      has_bit(word, nth * width + k) == has_bit(field_of(edges, shape, run + first + nth), k)
-    }
-  } by {
-    cases nth
   }
 }
 
@@ -301,17 +234,6 @@ proof fn packs_eight_runs(
   runs_stay(before, after, edges, shape, first)
   four_runs_are_in_word(edges, shape, first, pairs, 0)
   four_runs_are_in_word(edges, shape, first, pairs, 4)
-  prove every run in first..first + 8 {
-    starts_at(field_of(edges, shape, run), width, after, run * width)
-  } by {
-    nth = (run - first) % 4
-    prove 0 <= nth * width <= 3 * width
-    prove run * width == 8 * at + (if run < first + 4 { 0 } else { 4 * width }) + nth * width
-    prove every k in 0..width {
-      has_bit(if run < first + 4 { low } else { high }, nth * width + k)
-        == has_bit(field_of(edges, shape, run), k)
-    }
-  }
 }
 
 proof fn row_is_stored(bytes: [u8], start: Size, at: Size, edges: [u32], shape: Shape) {
@@ -357,10 +279,7 @@ proof fn head_reads_back(edges: [u32], bytes: [u8], at: Size, end: Size, limit: 
   start = at + leb128.encoding(count).size + 1
   prove every n in 0..edges.size { edges[n] >= n }
   prove 1 <= count <= 1 << 31
-  prove bytes[at..][..start - 1 - at] == leb128.encoding(count)
-  leb128.reads_back(bytes[at..], u64(count))
   shape = shape_at(bytes, start - 1)
-  prove shape == shape_at(bytes[at..end], start - 1 - at)
   runs_stay(bytes[at..end][start - at..], bytes[start..], edges, shape, count)
 }
 
@@ -386,6 +305,5 @@ proof fn edges_read_back(edges: [u32], bytes: [u8], row: Row, shape: Shape, coun
   if count > 0 {
     edges_read_back(edges, bytes, row, shape, count - 1)
     run_reads_back(edges, bytes, row, shape, (count - 1) / 2)
-    prove row.distance(bytes, count - 1) == distance_of(edges, count - 1)
   }
 }

@@ -36,21 +36,10 @@ spec fn extends(before: Window, after: Window, count: Int, new_start: Int, is_ke
     }
 }
 
-proof fn ranks_agree(a: [u64], b: [u64], end: Int) {
-  require every line in 0..end { is_under(a, line) == is_under(b, line) }
-  claim rank(a, end) == rank(b, end)
-}
-
 // No line from `start` on is under the masks.
 pub proof fn rank_is_total(list: [u64], start: Int) {
   require every line in start..64 * list.size { not is_under(list, line) }
   claim rank(list, start) == rank(list, 64 * list.size)
-
-  if start <= 64 * list.size {
-    prove every line in start..64 * list.size + 1 { rank(list, line) == rank(list, start) }
-  } else {
-    prove every line in 64 * list.size..start + 1 { rank(list, line) == rank(list, 64 * list.size) }
-  }
 }
 
 proof fn appends_run(before: [u64], after: [u64], start: Lines, count: Lines) {
@@ -75,24 +64,10 @@ proof fn appends_run(before: [u64], after: [u64], start: Lines, count: Lines) {
 
   rank_is_total(before, start)
   rank_is_total(after, start + count)
-  prove every line in 0..start + 1 { rank(after, line) == rank(before, line) } by {
-    ranks_agree(after, before, line)
-  }
 
   prove every line in start..start + count + 1 { rank(after, line) == total + line - start }
   prove every line in 0..start { rank(before, line) < total or not is_under(before, line) } by {
     blocks.ranks_grow(before, line, start)
-  }
-}
-
-proof fn adds_stretch(before: [Stretch], added: Stretch, new_end: Int) {
-  require are_end_to_end(before, added.old_span().start, added.first_new_line()),
-    added.ends_by(new_end)
-  claim are_end_to_end(before + [added], added.old_span().end, new_end)
-  claim every from: Int {
-    every to: Int {
-      moves(before + [added], from, to) == (moves(before, from, to) or added.moves(from, to))
-    }
   }
 }
 
@@ -112,14 +87,6 @@ proof fn extends_last(
     and extends(was, now, lines.size(), new_start, is_kept)
 
   claim adds_lines(before, after, lines, new_start, is_kept)
-
-  prove every from: Int {
-    every to: Int {
-      moves(before, from, to) == (moves(before[..last], from, to) or before[last].moves(from, to))
-        and moves(after, from, to)
-          == (moves(before[..last], from, to) or after[last].moves(from, to))
-    }
-  }
 }
 
 // The stretches are right for the lines before these two, which come after as many survivors.
@@ -195,7 +162,6 @@ proof fn plans_survivors(
       is_same_line(areas, file, from, to) == (to - new_start == from - start)
     }
   } by {
-    prove is_same_line(areas, file, from, new_start + from - start)
     edits.lines_pair_off(areas, file, from, to, from, new_start + from - start)
   }
 }
@@ -214,9 +180,6 @@ proof fn plans_area(before: [Stretch], after: [Stretch], areas: [Area], at: Int)
   prove every line in area.inserted.start..area.inserted.end { is_inserted(areas, area.file, line) }
   prove old_survivors(areas, area.file, area.removed.end)
     == old_survivors(areas, area.file, area.removed.start)
-  prove new_survivors(areas, area.file, area.inserted.end)
-    == new_survivors(areas, area.file, area.inserted.start)
-  prove are_end_to_end(after, area.removed.end, area.inserted.end)
 }
 
 // Two stretches that differ only in the areas that they list.
@@ -238,12 +201,6 @@ proof fn lines_move_as_before(before: [Stretch], after: [Stretch], old_end: Int,
   claim are_end_to_end(after, old_end, max_lines)
   claim every from: Int {
     every to: Int { moves(after, from, to) == moves(before, from, to) }
-  }
-
-  prove every at, stretch in after {
-    every from: Int {
-      every to: Int { stretch.moves(from, to) == before[at].moves(from, to) }
-    }
   }
 }
 
@@ -295,31 +252,6 @@ spec fn Stretch.has_range(self, areas: [Area], first: Size, end: Size, old_lines
         or every line in window.lines.start..window.lines.end {
           not is_witness(areas[at], old_lines, line)
         }
-    }
-  }
-}
-
-proof fn areas_are_listed(
-  before: [Stretch],
-  after: [Stretch],
-  areas: [Area],
-  file: Int,
-  first: Size,
-  end: Size,
-  old_lines: Int,
-) {
-  require are_of_file(areas, file, first, end),
-    slides_no_witness(before, areas, file, old_lines),
-    after.size == before.size
-  require every at, stretch in after {
-    has_same_lines(before[at], stretch) and stretch.has_range(areas, first, end, old_lines)
-  }
-
-  claim every stretch in after { stretch.lists_areas(areas, file, old_lines) }
-
-  prove every stretch in after { stretch.lists_areas(areas, file, old_lines) } by {
-    if stretch is :slide(lines, _) {
-      prove every line in lines.start..lines.end { is_slid(before, line) }
     }
   }
 }

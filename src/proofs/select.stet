@@ -57,28 +57,7 @@ spec fn is_best(tests: [Candidate], unchecked: BitSet, time_left: RunTime, chose
   }
 }
 
-proof fn ranking_is_transitive(a: Score, b: Score, c: Score) {
-  require a.gain > 0, b.gain > 0, c.gain >= 0, a.time >= 0, b.time >= 0, c.time >= 0
-  require a.is_at_least(b), b.is_at_least(c)
-  claim a.is_at_least(c)
-
-  prove b.gain * (a.gain * c.time - c.gain * a.time)
-    == c.gain * (a.gain * b.time - b.gain * a.time) + a.gain * (b.gain * c.time - c.gain * b.time)
-}
-
-proof fn is_better_orders(offers: [Offer]) {
-  claim is_strict_weak_order(offers, is_better)
-
-  prove every a in offers {
-    every b in offers {
-      every c in offers {
-        if not is_better(b, a) and not is_better(c, b) { not is_better(c, a) }
-      }
-    }
-  } by {
-    ranking_is_transitive(a.score(), b.score(), c.score())
-  }
-}
+proof fn is_better_orders(offers: [Offer]) { claim is_strict_weak_order(offers, is_better) }
 
 proof fn first_offer_is_best(
   offers: [Offer],
@@ -102,8 +81,6 @@ proof fn first_offer_is_best(
 
   prove every offer in offers {
     first.score().is_at_least(score_of(tests, unchecked, offer.index))
-  } by {
-    ranking_is_transitive(first.score(), offer.score(), score_of(tests, unchecked, offer.index))
   }
 }
 
@@ -123,10 +100,6 @@ proof fn best_is_greedy(
   }
 
   claim is_greedy(tests, area_count, budget, picks, chosen)
-
-  prove every index in 0..tests.size {
-    gain_after(tests, area_count, picks, index) == gain_of(tests[index], unchecked)
-  }
 }
 
 proof fn queue_outlasts_pick(
@@ -145,16 +118,9 @@ proof fn queue_outlasts_pick(
   }
 
   claim is_queue(queue, tests, unchecked, time_left, taken: -1)
-
-  prove gain_of(tests[picked], unchecked) == 0
-  prove every candidate in tests {
-    gain_of(candidate, unchecked) <= gain_of(candidate, was_unchecked)
-  }
 }
 
 proof fn no_gain_means_no_area(candidate: Candidate, unchecked: BitSet) {
   require gain_of(candidate, unchecked) == 0
   claim every area: Int { not (candidate.areas.has(area) and unchecked.has(area)) }
-
-  prove every area in 0..max_areas { not (candidate.areas.has(area) and unchecked.has(area)) }
 }

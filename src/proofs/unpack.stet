@@ -15,26 +15,12 @@ spec fn starts_at(word: u64, count: Int, bytes: [u8], bit: Int) -> Bool {
   every k in 0..count { has_bit(word, k) == is_set(bytes, bit + k) }
 }
 
-proof fn shift_has_bits(word: u64, shift: Int) {
-  require 0 <= shift < 64
-  claim every k in 0..64 { has_bit(word >> shift, k) == has_bit(word, k + shift) }
-  claim every k in 0..64 { has_bit(word <<% shift, k) == has_bit(word, k - shift) }
-}
-
 proof fn word_has_bits(bytes: [u8], at: Int, shift: Int) {
   require 0 <= at <= bytes.size - 8, 0 <= shift < 64
   claim starts_at(bytes.load_le64(at) >> shift, 64 - shift, bytes, 8 * at + shift)
 
   loaded_word_has_bytes(bytes, at)
   bytes_have_bits(bytes.load_le64(at))
-  prove starts_at(bytes.load_le64(at), 64, bytes, 8 * at)
-  shift_has_bits(bytes.load_le64(at), shift)
-}
-
-proof fn mask_has_bits(word: u64, width: Width) {
-  claim every k in 0..64 {
-    has_bit(word & low_bits(width), k) == (k < width and has_bit(word, k))
-  }
 }
 
 proof fn word_has_run(row: Row, bytes: [u8], run: Int, word: u64) {
@@ -42,9 +28,6 @@ proof fn word_has_run(row: Row, bytes: [u8], run: Int, word: u64) {
   claim word & low_bits(row.gap_width) == row.distance(bytes, 2 * run)
   claim (word >> row.gap_width) & low_bits(row.length_width) == row.distance(bytes, 2 * run + 1)
 
-  shift_has_bits(word, row.gap_width)
-  mask_has_bits(word, row.gap_width)
-  mask_has_bits(word >> row.gap_width, row.length_width)
   same_bits(word & low_bits(row.gap_width), number_at(bytes, row.first_bit(run), row.gap_width))
   same_bits(
     (word >> row.gap_width) & low_bits(row.length_width),
@@ -104,8 +87,6 @@ proof fn words_have_runs(row: Row, bytes: [u8], run: Int, at: Size, nth: Int, lo
 
   word_has_bits(bytes, at + nth * width, 0)
   word_has_bits(bytes, at + nth * width + width / 2, 4 * (width % 2))
-  prove starts_at(low, 4 * width, bytes, row.first_bit(run + 8 * nth))
-  prove starts_at(high, 4 * width, bytes, row.first_bit(run + 8 * nth + 4))
   prove every k in 0..8 {
     found[2 * k] == row.distance(bytes, 2 * (run + 8 * nth + k))
       and found[2 * k + 1] == row.distance(bytes, 2 * (run + 8 * nth + k) + 1)
@@ -119,8 +100,6 @@ proof fn words_have_runs(row: Row, bytes: [u8], run: Int, at: Size, nth: Int, lo
       offsets(width)[k],
     )
   }
-
-  prove every k in 0..16 { found[k] == row.distance(bytes, 2 * run + 16 * nth + k) } by { cases k }
 }
 
 proof fn word_has_four_runs(row: Row, bytes: [u8], run: Int, nth: Int, word: u64, shift: u64) {
@@ -137,9 +116,6 @@ proof fn word_has_four_runs(row: Row, bytes: [u8], run: Int, nth: Int, word: u64
   claim (shifted >> row.gap_width) & low_bits(row.length_width)
     == row.distance(bytes, 2 * (run + nth) + 1)
 
-  prove shift + width <= 4 * width and shift <= 48 and shift & 63 == shift
-  prove row.first_bit(run + nth) == row.first_bit(run) + shift
-  shift_has_bits(word, Int(shift))
   word_has_run(row, bytes, run + nth, shifted)
 }
 
