@@ -61,16 +61,40 @@ A map is stored in pages, each for a band of up to 256 tests and a group of 32 f
 `pack` uses one core for a listing that comes through a pipe, which takes 0.4 s here. Very long files take more memory to carry (78 MB for a few of 200,000 lines), and coverage that has no runs to speak of gains little from being packed.
 
 ## What's proved, and what's tested
-Given each test's time and the areas that it touches, these are proved (src/select.stet):
-- The chosen tests' times add up to no more than the budget.
-- Each chosen test touches an area that no earlier choice touches.
-- The areas left unchecked are exactly those that no chosen test touches.
+The proofs are about the tuned code itself, for every input. They cover calls that return: it isn't proved that the program never panics or always finishes. Their longer steps are in src/proofs/.
 
-The rest is only tested:
-- Surviving lines keep their bits, and new lines have none. The maps are compared with those of a line-by-line version (src/model.tests), on made-up projects. test/large.py does that for two million lines.
-- Finding the areas and their tests, turning a test's list of areas into the set that the proofs speak of (src/area_set.stet), choosing in greedy order, going on while a useful test still fits, and printing the report. Whole reports are compared with that version's.
-- The fast reader of listings gives the plain reader's map or its first mistake, wherever the listing is cut into pieces. The vector kernels are compared with bit-by-bit loops.
+### Proved
+**The changed areas** (`EditList.finish` and `no_line_is_lost`, in src/edits.stet). If an edit list is accepted:
+- Each line that it removes or inserts is in exactly one area, and no other line is in any.
+- Those lines exist, and every surviving line has a place within its new file.
+
+This starts from the spans that were read for each file. Reading them is only tested, and so is that a sound list is accepted.
+
+**Carrying a row,** which is one test's bits for one file (`Plan.new` in src/plan.stet, and `Batch.run`, `keeps_bits` and `finds_tests` in src/batch.stet):
+- Every surviving line keeps exactly its recorded bit. The nth old line that isn't removed becomes the nth new line that isn't inserted.
+- No new line is covered.
+- The row is found to touch an area just if it ran one of the removed lines, or, if there are none, a line beside the insertion.
+
+That takes in the plan's windows and slides, compaction, expansion and the transposes. It starts at a stored row, and ends at the carried row and its list of areas.
+
+**Storing a row** (`put`, `reads_back` and `Row.unpack`, in src/runs.stet):
+- A row that's packed as runs reads back the same, wherever its bytes are copied to.
+- Whatever the bytes are, a row that's unpacked has runs that are in order and within the number of lines that it's given.
+
+**The selection** (src/select.stet), given each test's time and its set of areas:
+- The chosen tests' times add up to no more than the budget.
+- Each chosen test touches an area that no earlier choice touches, and is the greedy choice among those that still fit.
+- The areas left unchecked are exactly those that no chosen test touches. Every other area is listed under the first choice that touches it.
+- An unchecked area is "over budget" just if some test touches it. Then none of those tests fits in the time that's left, and the one that's named is the quickest.
+
+A test's set has exactly the areas that were added to it (src/area_set.stet).
+
+### Only tested
+- What joins those parts (src/carry.stet): finding each row in its page, giving it its own file's plan and size, crediting its areas to the right test, and putting the new rows back among those that are copied. Maps are compared with those of a line-by-line version (src/model.tests), on made-up projects. test/large.py does that for two million lines.
+- Printing the report. Whole reports are compared with that version's.
+- Reading listings and edit lists, merging a test's `ran` lines into rows, and `show`. The fast reader of listings gives the plain reader's map or its first mistake, wherever the listing is cut into pieces.
 - Maps that the first version of the program saved still open.
 - Inputs are never replaced, and a new map is saved whole or not at all through kills, power losses and disk failures.
 
-Each page of a map is checked against its checksum whenever it's read.
+### Checked as it runs
+Each page of a map is checked against its checksum whenever it's read, and so is the index, which also has to match the file's size.
