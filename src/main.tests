@@ -58,6 +58,17 @@ test "a listing may have comments, CR LF, and lines that overlap in any order" w
   })
 }
 
+test "a comment doesn't have to be UTF-8" with scenarios {
+  in_latin_1 = concat(["# Pr", [u8(0xfc)], "fstand\n"])
+  with_tool(() => {
+    reported = run_command("carry map edits -b 1h")
+    write_file("listing", concat([in_latin_1, recorded]))
+    write_file("edits", concat([in_latin_1, changes]))
+    expect run_command("pack listing -o map") == CommandResult {}
+    expect run_command("carry map edits -b 1h") == reported
+  })
+}
+
 test "a map may have no files or no tests" with scenarios {
   text = each("", "file 3 a\n", "test 1s t\n")
   with_tool(() => {
