@@ -69,6 +69,28 @@ test "a comment doesn't have to be UTF-8" with scenarios {
   })
 }
 
+// Puts a comment before each line of a text, and after the last.
+fn commented(text: Str, comment: [u8]) -> List<u8> {
+  text.split('\n').list().flat_map(line => concat([comment, "\n", line, "\n"]))
+}
+
+test "comments change nothing, whatever they say and wherever they are" (
+  words: List<u8>,
+  is_indented: Bool,
+) with scenarios {
+  start = if is_indented { " \t#" } else { "#" }
+  comment = concat([start, words.filter(byte => byte is not '\n' | '\r')])
+  with_tool(() => {
+    reported = run_command("carry map edits -b 1h -o new")
+    carried = read_file_bytes("new")
+    write_file("listing", commented(recorded, comment))
+    write_file("edits", commented(changes, comment))
+    expect run_command("pack listing -o map") == CommandResult {}
+    expect run_command("carry map edits -b 1h -o new") == reported
+    expect read_file_bytes("new") == carried
+  })
+}
+
 test "a map may have no files or no tests" with scenarios {
   text = each("", "file 3 a\n", "test 1s t\n")
   with_tool(() => {
