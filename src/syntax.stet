@@ -26,8 +26,9 @@ fn first_word(text: Str) -> (Str, Str) {
 
 // Returns none for a blank line or a comment.
 pub fn Entry.parse(line: [u8], line_number: Size) -> Entry? {
-  text = line.trim().utf8() else fail Mistake { line_number, message: "the line isn't UTF-8" }
-  if text.is_empty() or text.starts_with("#") { return none }
+  trimmed = line.trim()
+  if trimmed.is_empty() or trimmed.starts_with("#") { return none }
+  text = trimmed.utf8() else fail Mistake { line_number, message: "the line isn't UTF-8" }
   (keyword, rest) = first_word(text)
   (value, name) = first_word(rest)
   entry = Entry { line_number, keyword, value, name }
