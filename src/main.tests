@@ -91,6 +91,16 @@ test "comments change nothing, whatever they say and wherever they are" (
   })
 }
 
+test "lines that end in CR alone aren't lost in a comment" with scenarios {
+  message = "1: a line has to end in LF or CR LF, but this comment has a CR alone"
+  with_tool(() => {
+    write_file("listing", "# nightly\n{recorded}".replace("\n", "\r"))
+    write_file("edits", "# release 7\n{changes}".replace("\n", "\r"))
+    expect run_command("carry map edits -b 1h -o new") == refusal("edits:{message}")
+    expect run_command("pack listing -o map") == refusal("listing:{message}")
+  })
+}
+
 test "a map may have no files or no tests" with scenarios {
   text = each("", "file 3 a\n", "test 1s t\n")
   with_tool(() => {
