@@ -1,4 +1,5 @@
 // These tests run the real main on a simulated machine.
+import random
 import ./first_format
 import ./model
 import server/scenarios {
@@ -98,6 +99,40 @@ test "lines that end in CR alone aren't lost in a comment" with scenarios {
     write_file("edits", "# release 7\n{changes}".replace("\n", "\r"))
     expect run_command("carry map edits -b 1h -o new") == refusal("edits:{message}")
     expect run_command("pack listing -o map") == refusal("listing:{message}")
+  })
+}
+
+fn line_ending(edit rng: random.Rng) -> Text {
+  if rng.chance(0.05) { "\r" } else if rng.chance(0.5) { "\n" } else { "\r\n" }
+}
+
+// Also puts a comment before some of the lines.
+fn with_mixed_endings(text: Str, edit rng: random.Rng) -> Text {
+  var mixed = ""
+  for line in text.lines() {
+    if rng.chance(0.5) { mixed.add("# note{line_ending(edit rng)}") }
+    mixed.add("{line}{line_ending(edit rng)}")
+  }
+
+  mixed
+}
+
+test "however its lines end, an input is read in full or refused" (seed: u32) with scenarios {
+  (input, text, command) = each(
+    ("listing", recorded, "pack listing -o new"),
+    ("edits", changes, "carry map edits -b 1h -o new"),
+  )
+
+  var rng = random.new(seed)
+  mixed = with_mixed_endings(text, edit rng)
+  has_cr_alone = mixed.replace("\r\n", "\n").has('\r')
+  with_tool(() => {
+    plain = run_command(command)
+    saved = read_file_bytes("new")
+    write_file(input, mixed)
+    outcome = run_command(command)
+    expect outcome == plain or (has_cr_alone and outcome.exit_code == 1 and outcome.stdout == "")
+    expect read_file_bytes("new") == saved
   })
 }
 
