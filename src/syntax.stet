@@ -27,7 +27,14 @@ fn first_word(text: Str) -> (Str, Str) {
 // Returns none for a blank line or a comment.
 pub fn Entry.parse(line: [u8], line_number: Size) -> Entry? {
   trimmed = line.trim()
-  if trimmed.is_empty() or trimmed.starts_with("#") { return none }
+  if trimmed.is_empty() { return none }
+  if trimmed.starts_with("#") {
+    // What follows a CR looks like a line of its own in an editor, so it mustn't be skipped.
+    if not trimmed.has('\r') { return none }
+    message = "a line has to end in LF or CR LF, but this comment has a CR alone"
+    fail Mistake { line_number, message }
+  }
+
   text = trimmed.utf8() else fail Mistake { line_number, message: "the line isn't UTF-8" }
   (keyword, rest) = first_word(text)
   (value, name) = first_word(rest)
