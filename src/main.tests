@@ -337,6 +337,35 @@ test "a map that the first version saved still opens" with scenarios {
   })
 }
 
+const second_format_map: [u8] = embed "../example/second-format.map"
+
+// What that map was packed from: two bands, two groups, and gaps and lengths of every width.
+fn second_format_listing() -> Text {
+  var text = ""
+  for file in 0..40 { text.add("file 99999 f{file}\n") }
+  text.add("test 1.5s wide\n")
+  for file in 0..17 {
+    first = 1 + (1 << file)
+    text.add("ran {first}-{first + (1 << (16 - file))} f{file}\n")
+  }
+
+  text.add("ran {List.filled_by(130, n => "{(n + 1) * (n + 1)}").join(",")} f39\n")
+  for n in 0..256 {
+    text.add("test {n + 1}s t{n}\n")
+    if n % 51 == 0 { text.add("ran {n + 1} f{n % 40}\n") }
+  }
+
+  text
+}
+
+// The other tests read only what this build wrote, so they'd miss a change to both sides.
+test "a map that was saved in the second format still opens, with the same bits" with scenarios {
+  with_tool(() => {
+    write_file("second", second_format_map)
+    expect run_command("show second") == CommandResult { stdout: second_format_listing() }
+  })
+}
+
 test "a project of long files matches the plain version" with scenarios {
   set_time_limit(120s)
   check_against_model(model.random_project(each(0..4), max_file_lines: 40_000, tests: 2), 20)
