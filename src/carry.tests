@@ -1,12 +1,13 @@
 import bitset { BitSet }
 import io
-import system { FakeDisk }
+import system { FakeDisk, FakeStdout }
 import ./edits { EditList }
 import ./pack { pack }
 import ./model
+import ./show
 import ./syntax { Entry }
 
-with Fs, Disk, FileInfo, FileControl = FakeDisk.new()
+with Fs, Disk, FileInfo, FileControl = FakeDisk.new(), Stdout = FakeStdout.new()
 
 fn each_entry<E>(text: Str, visit: fn(Entry) fails E) {
   for index, line in text.lines() {
@@ -58,4 +59,20 @@ test "the areas and their tests match the plain version's" (seed: u32, has_many_
     all = List.filled_by(areas.size, index => Size(index))
     expect found == all.filter(index => project.tests[n].touches(areas[index]))
   }
+}
+
+test "a row that passes its file's end is refused, though its page matches its checksum" {
+  io.save("listing", "file 5 a\ntest 1s t\nran 5 a\n")
+  pack("listing", "longer")
+  longer = map_file.open("longer")
+  map_file.save("map", is_in_relay: false, (edit draft, add) => {
+    draft.copy_pages(0, longer, longer.bands[0].pages, add)
+    Contents { paths: "a\n", lines: [4], tests: longer.tests, band_sizes: [1] }
+  })
+
+  map = map_file.open("map")
+  var list = EditList(map.sources)
+  each_entry("insert 5 a", entry => list.add(entry))
+  expect carry(map, list.finish(), none) fails Damage.bad_rows
+  expect show.show(map) fails Damage.bad_rows
 }
