@@ -40,6 +40,7 @@ pub fn Batch.new() -> Batch { Batch {} }
 pub fn Batch.clear(edit self) { @size = 0 }
 
 pub simd fn Batch.add(edit self, row: Row, bytes: [u8], lines: Lines) {
+  claim succeeds == (row.edge(bytes, 2 * row.count - 1) <= lines)
   claim if succeeds {
     @size == old @size + 1 and row.has_edges(bytes, @recorded(@size - 1))
   }

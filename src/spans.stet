@@ -14,7 +14,12 @@ pub fn Span.empty_at(position: Lines) -> Span { Span { start: position, end: pos
 
 pub fn Span.size(self) -> Lines { @end - @start }
 
-pub fn Span.is_empty(self) -> Bool { @start == @end }
+// Other claims use this too, so a slip here would change them along with the code.
+pub fn Span.is_empty(self) -> Bool {
+  claim result == not @has(@start)
+
+  @start == @end
+}
 
 pub spec fn Span.has(self, line: Int) -> Bool { @start <= line < @end }
 
