@@ -8,7 +8,15 @@
   a test may still miss the new lines, so the report says "beside" for these areas.
 - **What is greedy?** The next test is the one that adds the most areas for its time, among those
   that still fit. That isn't always the best selection: a quick test can crowd out a long one that
-  touches more.
+  touches more. With a budget of 100s, a 1s test that touches one area is picked over a 100s test
+  that touches all 99, and 98 are left "over budget". The alternative is to print the best single
+  test instead when it touches more than the greedy selection does.
+- **Should edits have to say which version they're for?** A map doesn't know its version, so any
+  edits that fit are accepted. Carrying a carried map across the same edits again moves its bits to
+  the wrong lines, with no warning. The alternative is a version's name in the map and the edit list.
+- **Should an input have to mark its end?** An empty or cut-short listing or edit list, as when the
+  program that wrote it died, is taken as complete. An empty edit list reports no changes, and an
+  empty listing replaces `--out` with an empty map. The alternative is a required last line.
 - **Should unchecked changes fail a release?** We assume that the team decides, so the exit code is
   0 whenever the report was printed.
 
@@ -28,14 +36,18 @@
 - An area counts once however large it is, and one line of it is enough to touch it. Areas never
   span two files.
 - An edit list that names a line twice on one side, or a line or a file that doesn't exist, is
-  refused. A map doesn't know which version of the source it's for, so edits for another version
-  are accepted if they fit.
+  refused.
 - A file whose lines are all removed stays in the map with 0 lines. To bring it back, use `insert`.
 - A moved line or a renamed file is a removal and an insertion, so it loses its coverage.
-- Names are compared exactly. They have to be UTF-8, with no control characters, and unique.
+- Names are compared exactly. They have to be UTF-8, with no control characters, and unique. A
+  comment doesn't have to be UTF-8.
 - A test's `ran` lines may overlap, and come in any order.
 - Line numbers have 32 bits, so a map's files have at most 4,294,967,295 lines in all.
 - `--out` replaces an existing file, unless it's one of the inputs.
+- A listing or an edit list may come through a pipe, but a map can't be read from one or saved to one.
+- `carry` saves the new map before it prints, so the map stays if the report can't be written. If
+  the output's reader has gone, as with `| head`, the exit code is 141.
+- A run that's interrupted may leave a hidden file beside `--out`, which the next save there removes.
 - Without `--out`, `carry` reads only the pages that it needs, so it doesn't notice damage in others.
   With `--out` it reads them all. So does `show`, which stops with an error where it finds damage.
 - A map in the first format (`COVMAP1`) still opens, but `pack` and `carry` save only the second

@@ -58,7 +58,7 @@ A map is stored in pages, each for a band of up to 256 tests and a group of 32 f
 | The same with `--out` | 20 ms | 10 MB |
 | `show`, to a file | 77 ms | 13 MB |
 
-`pack` uses one core for a listing that comes through a pipe, which takes 0.4 s here. Very long files take more memory to carry (78 MB for a few of 200,000 lines), and coverage that has no runs to speak of gains little from being packed.
+`pack` uses one core for a listing that comes through a pipe, which takes 0.4 s here. Very long files take more memory to carry (78 MB for a few of 200,000 lines), and coverage that has no runs to speak of gains little from being packed. A removal takes time for each of its lines, however briefly it's written: removing 4 billion takes 4 s with one test, and 14 s with 128.
 
 ## What's proved, and what's tested
 The proofs are about the tuned code itself, for every input. They cover calls that return: it isn't proved that the program never panics or always finishes. Their longer steps are in src/proofs/.
@@ -93,7 +93,7 @@ A test's set has exactly the areas that were added to it (src/area_set.stet).
 - What joins those parts (src/carry.stet): finding each row in its page, giving it its own file's plan and size, crediting its areas to the right test, and putting the new rows back among those that are copied. Maps are compared with those of a line-by-line version (src/model.tests), on made-up projects. test/large.py does that for two million lines.
 - Printing the report. Whole reports are compared with that version's.
 - Reading listings and edit lists, merging a test's `ran` lines into rows, and `show`. The fast reader of listings gives the plain reader's map or its first mistake, wherever the listing is cut into pieces.
-- Maps that the first version of the program saved still open.
+- Maps that were saved earlier still open, going by a sample of each format in example/.
 - Inputs are never replaced, and a new map is saved whole or not at all through kills, power losses and disk failures.
 
 ### Checked as it runs
