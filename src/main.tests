@@ -145,6 +145,16 @@ test "a map may have no files or no tests" with scenarios {
   })
 }
 
+test "an empty listing doesn't replace a map" with scenarios {
+  with_tool(() => {
+    before = read_file_bytes("map")
+    write_file("empty", "")
+    expect run_command("pack empty -o map")
+      == refusal("empty:1: the listing has no files and no tests, so it may be cut short")
+    expect read_file_bytes("map") == before
+  })
+}
+
 test "a mistake in a listing is named, and leaves the old map" with scenarios {
   (text, message) = each(
     ("files 3 a", "1: expected file, test or ran, but found files"),
