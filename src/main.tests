@@ -155,6 +155,41 @@ test "an empty listing doesn't replace a map" with scenarios {
   })
 }
 
+table ListingLine | text: Str {
+  blank           | ""
+  spaces          | " \t"
+  comment         | "# nightly"
+  file_left_out   | "# file 3 a"
+  test_left_out   | " #test 1s t"
+  file            | "file 3 a"
+  timed_test      | "test 1s t"
+}
+
+test "a listing replaces a map just if it has a file or a test to put in its place" (
+  drawn: List<ListingLine>,
+  has_byte_order_mark: Bool,
+  has_cr: Bool,
+) with scenarios {
+  // Each start of the listing is tried, as if its writer had died there.
+  lines = Set.of(drawn).keys().sorted_by(line => line == :timed_test)
+  with_tool(() => {
+    before = read_file_bytes("map")
+    for count in 0..=lines.size {
+      text = lines[..count].map(line => line.text).join(if has_cr { "\r\n" } else { "\n" })
+      entries = lines[..count].filter(line => line is :file | :timed_test)
+      write_file("start", if has_byte_order_mark { "\u{feff}{text}" } else { text })
+      outcome = run_command("pack start -o map")
+      if entries.is_empty() {
+        expect outcome.exit_code == 1 and outcome.stdout == ""
+        expect read_file_bytes("map") == before
+      } else {
+        expect outcome == CommandResult {}
+        expect run_command("show map").stdout == entries.map(line => "{line.text}\n").join("")
+      }
+    }
+  })
+}
+
 test "a mistake in a listing is named, and leaves the old map" with scenarios {
   (text, message) = each(
     ("files 3 a", "1: expected file, test or ran, but found files"),
