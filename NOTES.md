@@ -14,9 +14,9 @@
 - **Should edits have to say which version they're for?** A map doesn't know its version, so any
   edits that fit are accepted. Carrying a carried map across the same edits again moves its bits to
   the wrong lines, with no warning. The alternative is a version's name in the map and the edit list.
-- **Should an input have to mark its end?** An empty or cut-short listing or edit list, as when the
-  program that wrote it died, is taken as complete. An empty edit list reports no changes, and an
-  empty listing replaces `--out` with an empty map. The alternative is a required last line.
+- **Should an input have to mark its end?** A cut-short listing or edit list, as when the program
+  that wrote it died, is taken as complete. An empty edit list reports no changes. The alternative
+  is a required last line.
 - **Should unchecked changes fail a release?** We assume that the team decides, so the exit code is
   0 whenever the report was printed.
 

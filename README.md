@@ -27,7 +27,7 @@ A *changed area* is a stretch of removed and inserted lines with no surviving li
 The exit code is 0 even if changes are unchecked, 1 for a mistake in an input or a damaged map, and 2 for a wrong option or a file that can't be read or written.
 
 ## Inputs
-Lines are numbered from 1, and a name runs to the end of its line. Blank lines and lines that start with `#` are skipped. A line ends in LF or CR LF, and a comment with a CR inside it is refused, since it may be hiding other lines.
+Lines are numbered from 1, and a name runs to the end of its line. Blank lines and lines that start with `#` are skipped. A line ends in LF or CR LF, and a comment with a CR inside it is refused, since it may be hiding other lines. A listing has to have at least one `file` or `test` line.
 
 | In a listing | Means |
 |-|-|

@@ -137,7 +137,7 @@ test "however its lines end, an input is read in full or refused" (seed: u32) wi
 }
 
 test "a map may have no files or no tests" with scenarios {
-  text = each("", "file 3 a\n", "test 1s t\n")
+  text = each("file 3 a\n", "test 1s t\n")
   with_tool(() => {
     write_file("small", text)
     expect run_command("pack small -o map") == CommandResult {}
@@ -379,6 +379,16 @@ test "a map that the first version saved still opens" with scenarios {
     write_file("listing", example_listing)
     expect run_command("pack listing -o map") == CommandResult {}
     expect run_command("show first") == run_command("show map")
+  })
+}
+
+// `pack` won't make one, but it once did.
+test "a saved map with no files and no tests still opens" with scenarios {
+  with_tool(() => {
+    write_file("first", first_format.map_of(model.Project { files: [], tests: [] }))
+    write_file("edits", "")
+    expect run_command("carry first edits -b 1h -o second").exit_code == 0
+    expect run_command("show {each("first", "second")}") == CommandResult {}
   })
 }
 

@@ -42,6 +42,11 @@ pub fn pack(listing: Path, out: Path, sizes: Sizes = Sizes {}) {
   file = io.open(listing)
   var reader = LineReader.open(file)
   (sources, lines) = read_files(edit reader, file)
+  if sources.count() == 0 and not reader.has_line(file) {
+    message = "the listing has no files and no tests, so it may be cut short"
+    fail Mistake { line_number: max(lines, 1), message }
+  }
+
   if reader.size is not some(size) {
     var parser = Parser { reader }
     return save(
