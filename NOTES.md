@@ -1,24 +1,7 @@
 # Notes
 
 ## Open questions about the spec
-- **When does a test touch a changed area?** SPEC.md doesn't say. If the area removes lines, the
-  test must have run one of them. Running a line beside them isn't enough, since a test can run an
-  `if` and skip the body that changed. If the area only inserts lines, the test must have run the
-  line just before or just after them, in the same file. That's the only evidence there is, and such
-  a test may still miss the new lines, so the report says "beside" for these areas.
-- **What is greedy?** The next test is the one that adds the most areas for its time, among those
-  that still fit. That isn't always the best selection: a quick test can crowd out a long one that
-  touches more. With a budget of 100s, a 1s test that touches one area is picked over a 100s test
-  that touches all 99, and 98 are left "over budget". The alternative is to print the best single
-  test instead when it touches more than the greedy selection does.
-- **Should edits have to say which version they're for?** A map doesn't know its version, so any
-  edits that fit are accepted. Carrying a carried map across the same edits again moves its bits to
-  the wrong lines, with no warning. The alternative is a version's name in the map and the edit list.
-- **Should an input have to mark its end?** A cut-short listing or edit list, as when the program
-  that wrote it died, is taken as complete. An empty edit list reports no changes. The alternative
-  is a required last line.
-- **Should unchecked changes fail a release?** We assume that the team decides, so the exit code is
-  0 whenever the report was printed.
+None.
 
 ## Rules that must always hold
 1. Every surviving line keeps exactly its recorded bits, as in a plain line-by-line version.
@@ -28,8 +11,22 @@
 5. Every changed area that no chosen test touches is reported as unchecked, and no other is.
 6. No selection or new map is made from damaged bits, or from edits that don't fit the map.
 7. The recorded map is never lost, and a new map is written whole or not at all.
+8. A map with a version is never carried across edits that aren't from that version, and damage to
+   its stored name is noticed like any other.
+9. A listing with a version is refused wherever it's cut before the end of its last line. So is an
+   edit list that's given to a map with a version.
+10. A refused input never replaces a map.
 
 ## Other rules
+- If an area removes lines, a test touches it only if it ran one of them. Running a line beside them
+  isn't enough, since a test can run an `if` and skip the body that changed. If the area only
+  inserts lines, the test must have run the line just before or just after them, in the same file.
+  Such a test may still miss the new lines, so the report says "beside" for these areas.
+- The selection is greedy: the next test is the one that adds the most areas for its time, among
+  those that still fit. That isn't always the best selection. With a budget of 100s, a 1s test that
+  touches one area is picked over a 100s test that touches all 99, and 98 are left "over budget".
+- The team decides whether unchecked changes stop a release, so the exit code is 0 whenever the
+  report was printed.
 - Tests that add areas at the same rate are ranked by how many they add, and then by their order in
   the map. A test may take `0s`, and then ranks above any that takes time.
 - The budget is for running the chosen tests one after another. Times are kept to the microsecond.
@@ -41,6 +38,18 @@
 - A moved line or a renamed file is a removal and an insertion, so it loses its coverage.
 - Names are compared exactly. They have to be UTF-8, with no control characters, and unique. A
   comment doesn't have to be UTF-8.
+- A version's name is a name like any other, so the spaces around it don't count. It needn't be new:
+  edits may lead back to an earlier version.
+- A `version`, `end`, `from` or `to` line is a mistake out of its place, twice, or without its
+  partner. Blank lines and comments may come before the first and after the last.
+- A map with a version refuses any other edit list, even an empty one, with or without `--out`. The
+  message names the map's version and any `from`, and comes before any complaint that the edits
+  don't fit.
+- `from` and `to` may be the same only in a list with no edits. Creating an empty file is an edit.
+- An input that lacks its last line, or that line's ending, "may be cut short". Only the first
+  mistake is reported, so a wrong version or a mistake on a whole line is reported in its place.
+- A listing with no `file` and no `test` line is refused, even if it has `version` and `end`. An
+  empty map that was saved earlier still opens, but what `show` prints of it doesn't pack.
 - A test's `ran` lines may overlap, and come in any order.
 - Line numbers have 32 bits, so a map's files have at most 4,294,967,295 lines in all.
 - `--out` replaces an existing file, unless it's one of the inputs.
@@ -50,5 +59,7 @@
 - A run that's interrupted may leave a hidden file beside `--out`, which the next save there removes.
 - Without `--out`, `carry` reads only the pages that it needs, so it doesn't notice damage in others.
   With `--out` it reads them all. So does `show`, which stops with an error where it finds damage.
+- `carry --out` copies an unedited row if its page's checksum is right, without unpacking it. So a bad
+  row under a forged checksum is refused only when `show` or a later `carry` unpacks it.
 - A map in the first format (`COVMAP1`) still opens, but `pack` and `carry` save only the second
   (`COVMAP2`), which the first version of the program can't read.
