@@ -67,7 +67,7 @@ test "a row that passes its file's end is refused, though its page matches its c
   longer = map_file.open("longer")
   map_file.save("map", is_in_relay: false, (edit draft, add) => {
     draft.copy_pages(0, longer, longer.bands[0].pages, add)
-    Contents { paths: "a\n", lines: [4], tests: longer.tests, band_sizes: [1] }
+    Contents { paths: "a\n", lines: [4], tests: longer.tests, band_sizes: [1], version: none }
   })
 
   map = map_file.open("map")

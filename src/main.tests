@@ -421,6 +421,14 @@ test "a map that was saved in the second format still opens, with the same bits"
   })
 }
 
+test "a map with no version is saved as it was before there were versions" with scenarios {
+  with_tool(() => {
+    write_file("listing", second_format_listing())
+    expect run_command("pack listing -o map") == CommandResult {}
+    expect read_file_bytes("map") == second_format_map.list()
+  })
+}
+
 test "a project of long files matches the plain version" with scenarios {
   set_time_limit(120s)
   check_against_model(model.random_project(each(0..4), max_file_lines: 40_000, tests: 2), 20)

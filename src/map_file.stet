@@ -2,7 +2,8 @@
 //
 //   8 bytes   the signature
 //   pages     every page of every band, in order (see pages.stet)
-//   index     the files, the tests, and each page's place and checksum, as a trailer (trailer.stet)
+//   index     the files, the tests, each page's place and checksum, and any version's name, as a
+//             trailer (trailer.stet)
 //
 // The index comes last so that a map can be written before all its tests are known. A map in the
 // first format (dense_map.stet) is read as if it were in this one.
@@ -17,7 +18,7 @@ import ./runs
 import ./sources { Refusal, Sources }
 import ./spans { Lines }
 import ./suite { Suite }
-import ./syntax { RunTime }
+import ./syntax { Name, RunTime }
 import ./damage { Damage }
 import ./trailer { signature_bytes }
 
@@ -39,8 +40,20 @@ data Index {
 
 Index is Bytes { is_saved = true }
 
+// A map with no version has a bare index, so builds that don't know of versions can still read it.
+// They refuse this one, and so can't carry it across the wrong edits.
+data VersionedIndex { version: Name, index: Index }
+
+VersionedIndex is Bytes { is_saved = true }
+
 // What a map has besides its pages.
-pub data Contents { paths: Text, lines: List<Lines>, tests: Suite, band_sizes: List<BandSize> }
+pub data Contents {
+  paths: Text,
+  lines: List<Lines>,
+  tests: Suite,
+  band_sizes: List<BandSize>,
+  version: Name?,
+}
 
 // The system takes whole chunks of this size, at multiples of it, faster than any other writes.
 const chunk_bytes = 256 << 10
@@ -86,14 +99,26 @@ fn write<E>(
 ) {
   var draft = Draft {}
   draft.add_bytes(signature, add)
-  Contents { paths, lines, tests, band_sizes } = fill(edit draft, add)
+  Contents { paths, lines, tests, band_sizes, version } = fill(edit draft, add)
   add(draft.chunk[..draft.filled])
 
   draft.by_band.grow_to(band_sizes.size, [])
   var bands = List<Band>()
   for n, saved in take draft.by_band { bands.push(Band { tests: band_sizes[n], pages: saved }) }
   index = Index { paths, lines, test_names: tests.names.text, times: tests.times, bands }
-  trailer.write(bytes.encode(index), add)
+  trailer.write(encode_index(index, version), add)
+}
+
+fn encode_index(take index: Index, take version: Name?) -> List<u8> {
+  name = version else return bytes.encode(index)
+  bytes.encode(VersionedIndex { version: name, index })
+}
+
+fn decode_index(encoded: [u8]) -> (Index, Name?) {
+  if take bytes.try_decode<Index>(encoded) is some(index) { return (index, none) }
+  VersionedIndex { version, index } =
+    bytes.try_decode<VersionedIndex>(encoded) else fail Damage.bad_catalog
+  (index, version)
 }
 
 pub fn Draft.add_page(edit self, band: Size, slab: Slab, page: Page, add: fn([u8]) fails io.Error) {
@@ -163,6 +188,7 @@ pub type MapFile {
   pub readonly sources: Sources,
   pub readonly tests: Suite,
   pub readonly bands: List<Band>,
+  pub readonly version: Name?,
   file: io.File,
   dense: dense_map.Layout?,
 }
@@ -174,15 +200,14 @@ pub fn open(path: Path) -> MapFile {
   if start != signature.bytes { fail Damage.not_a_map }
 
   (encoded, pages_end) = trailer.read(file)
-  Index { paths, lines, test_names, times, bands } =
-    bytes.try_decode<Index>(encoded) else fail Damage.bad_catalog
+  (Index { paths, lines, test_names, times, bands }, version) = decode_index(encoded)
   sources = Sources.of_columns(names_of(paths, lines.size), lines) catch Refusal(_) {
     fail Damage.bad_catalog
   }
 
   tests = Suite { names: names_of(test_names, times.size), times }
   check_bands(bands, sources.count(), tests.count(), pages_end)
-  MapFile { sources, tests, bands, file, dense: none }
+  MapFile { sources, tests, bands, version, file, dense: none }
 }
 
 fn names_of(take text: Text, count: Size) -> Names {
@@ -218,7 +243,7 @@ fn open_dense(take file: io.File) -> MapFile {
 
   bands =
     tests.times.chunks(dense_map.band_tests).map(band => Band { tests: band.size, pages: guesses })
-  MapFile { sources, tests, bands, file, dense: layout }
+  MapFile { sources, tests, bands, version: none, file, dense: layout }
 }
 
 fn files_in(group: Size, sources: Sources) -> List<Size> {

@@ -14,6 +14,7 @@ fn contents_of(files: Size, take band_sizes: List<BandSize>) -> Contents {
       time: 1s,
     })),
     band_sizes,
+    version: none,
   }
 }
 
@@ -59,6 +60,11 @@ test "the wanted pages read back, in parts of any size, past a band that has non
   expect open("map").sources.lines == contents.lines
 }
 
+test "a map's version reads back, and so does the lack of one" (version: Name?) {
+  save_pages(Contents { ..contents_of(3, [1]), version }, [page_at(0, 0)])
+  expect open("map").version == version
+}
+
 fn copy_map() {
   map = open("map")
   save("copy", is_in_relay: true, (edit draft, add) => {
@@ -69,6 +75,7 @@ fn copy_map() {
       lines: map.sources.lines,
       tests: map.tests,
       band_sizes,
+      version: map.version,
     }
   })
 }
@@ -110,7 +117,8 @@ test "a save that syncs as it goes keeps the old map, whichever change fails" {
 fn page_at(band: Size, group: Size) -> Stored { Stored { band, group, bytes: [u8(band), 5, 5] } }
 
 test "a change to any byte is noticed, and so is a cut at any byte" {
-  save_pages(contents_of(3, [1]), [page_at(0, 0)])
+  version: Name? = each(none, "release 4.1")
+  save_pages(Contents { ..contents_of(3, [1]), version }, [page_at(0, 0)])
   whole = io.read("map")
   for at in 0..whole.size {
     var changed = copy whole
@@ -174,6 +182,17 @@ test "an index is refused if it has too many lines, or can't be decoded" {
   io.save_with("map", add => {
     add(each(signature, dense_map.signature))
     trailer.write([0xff], add)
+  })
+
+  expect open("map") fails Damage.bad_catalog
+}
+
+test "an index is refused if its version isn't a name, though it matches its checksum" {
+  save_pages(Contents { ..contents_of(3, []), version: "4.1" }, [])
+  encoded = trailer.read(io.open("map")).0
+  io.save_with("map", add => {
+    add(signature)
+    trailer.write(encoded.replace("4.1", each("4\n1", "41 ")), add)
   })
 
   expect open("map") fails Damage.bad_catalog

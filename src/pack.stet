@@ -256,6 +256,7 @@ fn save<E>(
       lines: sources.lines,
       tests: packer.tests,
       band_sizes: packer.band_sizes,
+      version: none,
     }
   })
 }
