@@ -130,7 +130,7 @@ fn collect<E>(
       copier.copy_up_to(map, map.bands.size, 0, edit draft, add)
       paths = map.sources.paths.text + revision.created.text
       band_sizes = map.bands.map(band => band.tests)
-      Contents { paths, lines: revision.lines, tests: map.tests, band_sizes, version: none }
+      Contents { paths, lines: revision.lines, tests: map.tests, band_sizes, version: revision.to }
     })
   } else {
     fill(carried => touched.add(map, carried))

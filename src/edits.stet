@@ -8,7 +8,7 @@
 import ./names { Names }
 import ./sources { Refusal, SourceFile, Sources }
 import ./spans { Lines, Span, max_lines }
-import ./syntax { Entry, Mistake }
+import ./syntax { Entry, Mistake, Name }
 
 part proofs/edits
 
@@ -71,11 +71,13 @@ pub spec fn growth_before(areas: [Area], count: Int, file: Int) -> Int {
 }
 
 // The changed areas in order, and each file's number of lines after the edits. The files that were
-// created come after the recorded ones.
+// created come after the recorded ones. `from` and `to` are the versions, if the list names them.
 pub type Revision {
   pub readonly areas: List<Area>,
   pub readonly lines: List<Lines>,
   pub readonly created: Names,
+  pub readonly from: Name?,
+  pub readonly to: Name?,
 }
   claim are_in_step(@areas)
 
@@ -182,7 +184,7 @@ fn EditList.create(edit self, entry: Entry) {
   }
 }
 
-pub fn EditList.finish(self) -> Revision {
+pub fn EditList.finish(self, take from: Name? = none, take to: Name? = none) -> Revision {
   spec old_lines = @recorded.lines + @created.lines
 
   // The areas have just the lines that the list names.
@@ -230,7 +232,7 @@ pub fn EditList.finish(self) -> Revision {
   }
 
   if total + lines[counted..].sum(count => Int(count)) > max_lines { fail @too_many_lines() }
-  Revision { areas, lines, created: @created.paths }
+  Revision { areas, lines, created: @created.paths, from, to }
 }
 
 spec fn EditList.edits_of(self, file: Size) -> FileEdits { @by_file.get(file) else FileEdits {} }

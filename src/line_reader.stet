@@ -16,6 +16,7 @@ pub type LineReader {
   offset: Size = 0,
   pub readonly size: Size?,
   has_ended: Bool = false,
+  was_given_newline: Bool = false,
 }
 
 pub fn LineReader.new(size: Size?) -> LineReader {
@@ -40,6 +41,7 @@ pub fn LineReader.open(file: io.File) -> LineReader {
 // Goes to an offset where a line starts.
 pub fn LineReader.jump(edit self, offset: Size) {
   (@at, @whole, @filled, @offset, @has_ended) = (margin, margin, margin, offset, false)
+  @was_given_newline = false
 }
 
 // Goes to the first line that starts at `from` or later. It may stop short of that, at a position
@@ -68,6 +70,11 @@ pub inline fn LineReader.has_line(edit self, file: io.File) -> Bool {
 // Returns the next line, without its newline.
 pub fn LineReader.line(self) -> [u8] { @bytes[@at..@whole].cut('\n').0 }
 
+// Whether the next line has a newline in the file. Only the last may lack one.
+pub fn LineReader.has_ending(self) -> Bool {
+  not @was_given_newline or @at + @line().size + 1 < @whole
+}
+
 pub fn LineReader.skip_line(edit self) { @at += @line().size + 1 }
 
 // Passes a line whose newline is just before `at`.
@@ -94,6 +101,7 @@ fn LineReader.read_more(edit self, file: io.File) {
   @has_ended = count < wanted or @offset == @size
   if @has_ended and @whole < @filled {
     @bytes[@filled] = '\n'
+    @was_given_newline = true
     (@whole, @filled, @offset) = (@filled + 1, @filled + 1, @offset + 1)
   }
 }

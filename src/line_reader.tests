@@ -46,6 +46,24 @@ test "lines of any length are read, from the start or from any offset" (seed: u3
   expect rest_of(edit reader, file) == plain_lines(text).filter(line => line.0 >= from)
 }
 
+test "only a last line that has no newline lacks its ending, however often it's read" {
+  (long, last) =
+    ("x".repeat(each(0, chunk_bytes - 3, chunk_bytes - 1, chunk_bytes)), each("", "b", "b\r"))
+  io.save("text", "{long}\na\n{last}")
+  file = io.open("text")
+  var reader = LineReader(each(none, some(file.size())))
+  for _ in 0..2 {
+    var endings = List<Bool>()
+    while reader.has_line(file) {
+      endings.push(reader.has_ending())
+      reader.skip_line()
+    }
+
+    expect endings == if last == "" { [true, true] } else { [true, true, false] }
+    reader.jump(0)
+  }
+}
+
 test "a seek gives up in a line that passes its limit" {
   io.save("text", "x".repeat(9 * chunk_bytes))
   file = io.open("text")

@@ -3,14 +3,14 @@ import cli
 import io
 import system
 import ./carry
-import ./edits { EditList, Revision }
+import ./edit_file { read_revision }
 import ./pack
 import ./show
-import ./map_file { MapFile }
+import ./map_file
 import ./relay
 import ./damage { Damage }
 import ./report { report }
-import ./syntax { Entry, Mistake, RunTime }
+import ./syntax { Mistake, RunTime }
 
 // Carries recorded test coverage across source edits, and picks tests for the changed lines.
 type Command =
@@ -35,15 +35,6 @@ CarryOptions is cli.Cli { budget as "-b --budget TIME", out as "-o --out MAP" }
 data BadInput { message: Text }
 
 type OutputIsInput {}
-
-// Calls `visit` for each entry of a text file.
-fn read_entries<E>(file: cli.File, visit: fn(Entry) fails E | Mistake) {
-  var line_number: Size = 0
-  io.reader(file.path()).each_line(line => {
-    line_number += 1
-    if Entry.parse(line, line_number) is some(entry) { visit(entry) }
-  })
-}
 
 // Runs `work`, and puts the file's name in any complaint about a text file's lines.
 fn blaming_text<T, E>(file: cli.File, work: fn() -> T fails E | Mistake) -> T {
@@ -71,18 +62,10 @@ fn show_map(file: cli.File) {
   blaming_map(file, () => show.show(map_file.open(file.path())))
 }
 
-fn read_revision(map: MapFile, file: cli.File) -> Revision {
-  blaming_text(file, () => {
-    var list = EditList(map.sources)
-    read_entries(file, entry => list.add(entry))
-    list.finish()
-  })
-}
-
 fn carry_map(file: cli.File, edits_file: cli.File, options: CarryOptions) {
   blaming_map(file, () => {
     map = map_file.open(file.path())
-    revision = read_revision(map, edits_file)
+    revision = blaming_text(edits_file, () => read_revision(edits_file.path(), map))
     if options.out is some(out) {
       refuse_overwriting(file, out)
       refuse_overwriting(edits_file, out)

@@ -542,3 +542,65 @@ test "whole pages may be removed and inserted" with scenarios {
     expect run_command("show new").stdout == "file 70002 a\ntest 1s t\nran 1-2,70001 a\n"
   })
 }
+
+// Runs a command that saves to `new`, and returns its message. It has to be refused, and to leave
+// `new` as it was, or absent.
+fn complaint_of(command: Str) -> Text {
+  before = read_file_bytes("new")
+  outcome = run_command(command)
+  expect outcome.exit_code == 1 and outcome.stdout == ""
+  expect read_file_bytes("new") == before
+  outcome.stderr.trim_prefix("covmap: ").trim_suffix("\n")
+}
+
+test "a map takes the version that its edits go to, and nothing else changes" with scenarios {
+  framed = each(
+    "from 4.1\n{changes}to release  4.2\n",
+    "\u{feff}# diff\r\n\r\n from\t4.1\r\n{changes}\tto  release  4.2 \r\n\r\n# done",
+  )
+
+  with_tool(() => {
+    reported = run_command("carry map edits -b 1h -o new")
+    carried = run_command("show new").stdout
+    write_file("edits", framed)
+    expect run_command("carry map edits -b 1h -o new") == reported
+    expect run_command("show new").stdout == "version release  4.2\n{carried}end\n"
+  })
+}
+
+test "a list with no edits can give a version to a map in either format" with scenarios {
+  (saved, from) = (each(first_format_map, second_format_map), each("4.1", "none"))
+  with_tool(() => {
+    write_file("map", saved)
+    write_file("edits", "from {from}\n# nothing\nto 4.1\n")
+    expect run_command("carry map edits -b 1h -o new").exit_code == 0
+    expect run_command("show new").stdout == "version 4.1\n{run_command("show map").stdout}end\n"
+  })
+}
+
+test "a mistake in `from` or `to` is named, and gives no new map" with scenarios {
+  cut_short = "the input doesn't finish with a whole `to` line, so it may be cut short"
+  (text, message) = each(
+    ("from a\n", "1: {cut_short}"),
+    ("from a\nto b", "2: {cut_short}"),
+    ("from a\nto b\r", "2: {cut_short}"),
+    ("from a\nremove 1 src/bra", "2: {cut_short}"),
+    ("from a\ninsert 999 src/brake.c\n# to b\n", "3: {cut_short}"),
+    ("#\nfrom a", "2: the input ends at `from a`, so it may be cut short"),
+    ("create 1 c\nto b\n", "2: `to` needs `from NAME` at the start"),
+    ("create 1 c\nfrom a\nto b\n", "2: `from` has to come first, and only once"),
+    ("from a\nfrom a\nto b\n", "2: `from` has to come first, and only once"),
+    ("from a\nto b\nto b\n", "3: only comments and blank lines can come after `to`"),
+    ("from a\nto b\n\ncreate 1 c", "4: only comments and blank lines can come after `to`"),
+    ("from\nto b\n", "1: expected a version's name"),
+    ("from a\nto \n", "2: expected a version's name"),
+    ("from a\nto b\tc\n", "2: a name can't contain control characters"),
+    ("from a\nend\n", "2: expected a keyword, a value and a name"),
+    ("from a\ncreate 0 c\nto a\n", "2: `from` and `to` are both `a`, but there are edits"),
+  )
+
+  with_tool(() => {
+    write_file("edits", text)
+    expect complaint_of("carry map edits -b 1h -o new") == "edits:{message}"
+  })
+}

@@ -25,6 +25,7 @@ data Band { first_test: Size, tests: Size, parts: List<Loaded> }
 data Job { first: Size, end: Size, bytes: Size }
 
 pub fn show(map: MapFile) {
+  if map.version is some(name) { print("version {name}\n") }
   var files = ""
   for file, lines in map.sources.lines { files.add("file {lines} {map.sources.paths.get(file)}\n") }
   print(files)
@@ -40,6 +41,8 @@ pub fn show(map: MapFile) {
       first_part += count
     }
   }
+
+  if map.version is not none { print("end\n") }
 }
 
 fn show_band(map: MapFile, band: Band) {

@@ -24,8 +24,11 @@ fn first_word(text: Str) -> (Str, Str) {
   (word, (rest else "").trim_start())
 }
 
-// Returns none for a blank line or a comment.
-pub fn Entry.parse(line: [u8], line_number: Size) -> Entry? {
+// The line may still have a mistake in it.
+pub fn keyword_of(content: [u8]) -> [u8] { content.cut_in(blank).0 }
+
+// Returns a line without the spaces around it, or none for a blank line or a comment.
+pub fn content_of(line: [u8], line_number: Size) -> [u8]? {
   trimmed = line.trim()
   if trimmed.is_empty() { return none }
   if trimmed.starts_with("#") {
@@ -35,7 +38,35 @@ pub fn Entry.parse(line: [u8], line_number: Size) -> Entry? {
     fail Mistake { line_number, message }
   }
 
-  text = trimmed.utf8() else fail Mistake { line_number, message: "the line isn't UTF-8" }
+  trimmed
+}
+
+fn text_of(content: [u8], line_number: Size) -> Str {
+  content.utf8() else fail Mistake { line_number, message: "the line isn't UTF-8" }
+}
+
+fn name_of(text: Str, line_number: Size) -> Name {
+  Name.of(text)
+    else fail Mistake { line_number, message: "a name can't contain control characters" }
+}
+
+// Reads a line such as `from release 4.1`, which has no value.
+pub fn version_in(content: [u8], line_number: Size) -> Name {
+  name = first_word(text_of(content, line_number)).1
+  if name.is_empty() {
+    fail Mistake { line_number, message: "expected a version's name" }
+  }
+
+  name_of(name, line_number)
+}
+
+// Returns none for a blank line or a comment.
+pub fn Entry.parse(line: [u8], line_number: Size) -> Entry? {
+  Entry.of(try content_of(line, line_number), line_number)
+}
+
+pub fn Entry.of(content: [u8], line_number: Size) -> Entry {
+  text = text_of(content, line_number)
   (keyword, rest) = first_word(text)
   (value, name) = first_word(rest)
   entry = Entry { line_number, keyword, value, name }
@@ -48,9 +79,7 @@ pub fn Entry.mistake(self, message: Str) -> Mistake {
 }
 
 // Returns the name, for a line that introduces it.
-pub fn Entry.new_name(self) -> Name {
-  Name.of(@name) else fail @mistake("a name can't contain control characters")
-}
+pub fn Entry.new_name(self) -> Name { name_of(@name, @line_number) }
 
 pub fn Entry.line_count(self) -> Lines {
   if @value.parse_digits(10) is some(count) and count <= max_lines { return count }

@@ -1,0 +1,102 @@
+// The lines that may begin and finish an input. They name its versions, and show that it's whole.
+//
+//   from release 4.1 … to release 4.2   around an edit list
+import io
+import ./line_reader { LineReader }
+import ./syntax { Entry, Mistake, Name, content_of, keyword_of, version_in }
+
+pub table Kind | opening: Str | closing: Str {
+  edit_list    | "from"       | "to"
+}
+
+// `version` is the opening line's name, if the input has that line, and `next_version` is the
+// closing line's.
+pub type Frame {
+  kind: Kind,
+  pub readonly version: Name? = none,
+  pub readonly next_version: Name? = none,
+  is_closed: Bool = false,
+}
+
+// Reads the start of an input, and its opening line if it has one. Here and below, `lines` counts
+// the lines that have been read.
+pub fn Frame.open(kind: Kind, edit reader: LineReader, file: io.File, edit lines: Size) -> Frame {
+  skip_comments(edit reader, file, edit lines)
+  if not reader.has_line(file) { return Frame { kind } }
+
+  content = reader.line().trim()
+  is_opening = keyword_of(content) == kind.opening.bytes
+  if not reader.has_ending() and (is_opening or kind.opening.starts_with(content)) {
+    message = "the input ends at `{content.utf8_lossy()}`, so it may be cut short"
+    fail Mistake { line_number: lines + 1, message }
+  }
+
+  if not is_opening { return Frame { kind } }
+  lines += 1
+  version = version_in(content, lines)
+  reader.skip_line()
+  Frame { kind, version }
+}
+
+// Reads the line in hand, and calls `visit` if it's an entry. After the closing line, it reads on
+// to the end of the input.
+pub fn Frame.read_line<E>(
+  edit self,
+  edit reader: LineReader,
+  file: io.File,
+  edit lines: Size,
+  visit: fn(Entry) fails E | Mistake | io.Error,
+) {
+  lines += 1
+
+  // This comes first, since what's left of a cut line may look like any other mistake.
+  if @version is not none and not reader.has_ending() { fail @cut_short(lines) }
+
+  content = content_of(reader.line(), lines) else return reader.skip_line()
+  keyword = keyword_of(content)
+  if keyword == @kind.closing.bytes { return @close(edit reader, file, edit lines) }
+  if keyword == @kind.opening.bytes {
+    fail Mistake {
+      line_number: lines,
+      message: "`{@kind.opening}` has to come first, and only once",
+    }
+  }
+
+  visit(Entry.of(content, lines))
+  reader.skip_line()
+}
+
+fn Frame.close(edit self, edit reader: LineReader, file: io.File, edit lines: Size) {
+  if @version is none {
+    message = "`{@kind.closing}` needs `{@kind.opening} NAME` at the start"
+    fail Mistake { line_number: lines, message }
+  }
+
+  @next_version = version_in(reader.line().trim(), lines)
+  reader.skip_line()
+  skip_comments(edit reader, file, edit lines)
+  if reader.has_line(file) {
+    message = "only comments and blank lines can come after `{@kind.closing}`"
+    fail Mistake { line_number: lines + 1, message }
+  }
+
+  @is_closed = true
+}
+
+// Has to be called at the end of the input.
+pub fn Frame.finish(self, lines: Size) {
+  if @version is not none and not @is_closed { fail @cut_short(lines) }
+}
+
+fn Frame.cut_short(self, line_number: Size) -> Mistake {
+  message = "the input doesn't finish with a whole `{@kind.closing}` line, so it may be cut short"
+  Mistake { line_number, message }
+}
+
+// Blank lines are skipped too.
+fn skip_comments(edit reader: LineReader, file: io.File, edit lines: Size) {
+  while reader.has_line(file) and content_of(reader.line(), lines + 1) is none {
+    lines += 1
+    reader.skip_line()
+  }
+}
