@@ -604,3 +604,100 @@ test "a mistake in `from` or `to` is named, and gives no new map" with scenarios
     expect complaint_of("carry map edits -b 1h -o new") == "edits:{message}"
   })
 }
+
+// Gives the machine's map the version "Prüfung 4.1".
+fn with_versioned_map(scene: fn()) {
+  with_tool(() => {
+    write_file("naming", "from none\nto Prüfung 4.1\n")
+    expect run_command("carry map naming -b 0s -o named").exit_code == 0
+    write_file("map", read_file_bytes("named") else panic("it was saved"))
+    scene()
+  })
+}
+
+test "a map with a version refuses other edits, and names both versions" with scenarios {
+  (text, line, reason) = each(
+    ("from Prüfung 4.0\n{changes}to b\n", 1, "the edits are from `Prüfung 4.0`"),
+    ("#\nfrom Prüfung 4\nremove 101 src/brake.c\nto b\n", 2, "the edits are from `Prüfung 4`"),
+    ("from prüfung 4.1\nremove 1 x\nto b\n", 1, "the edits are from `prüfung 4.1`"),
+    ("from Prüfung  4.1\nto b\n", 1, "the edits are from `Prüfung  4.1`"),
+    ("from Prüfung 4.10\nto Prüfung 4.1\n", 1, "the edits are from `Prüfung 4.10`"),
+    ("from b", 1, "the input ends at `from b`, so it may be cut short"),
+    (changes, 1, "the edits don't begin with `from`"),
+    ("#\nremove 1 x\n", 2, "the edits don't begin with `from`"),
+    ("nonsense\n", 1, "the edits don't begin with `from`"),
+    ("", 1, "the list is empty, so it may be cut short"),
+    ("# from Prüfung 4.1\n\n", 2, "the list is empty, so it may be cut short"),
+  )
+
+  with_versioned_map(() => {
+    write_file("edits", text)
+    for options in ["", "-o new"] {
+      expect complaint_of("carry map edits -b 1h {options}")
+        == "edits:{line}: the map's version is `Prüfung 4.1`, but {reason}"
+    }
+  })
+}
+
+type Release = r1 | r2 | r3
+data Step { versions: (Release, Release)?, has_edit: Bool }
+type Steps = List<Step> where it.size <= 8
+
+// Each edit inserts a first line, which fits any version, so only the names can rule one out.
+test "a map's bits move only with edits that are from its version" (steps: Steps) with scenarios {
+  with_tool(() => {
+    write_file("listing", "file 1 a\ntest 1s t\nran 1 a\n")
+    expect run_command("pack listing -o map") == CommandResult {}
+    var version: Release? = none, line = 1
+    for step in steps {
+      var text = if step.has_edit { "insert 1 a\n" } else { "" }, is_taken = version is none
+      if step.versions is some((from, to)) {
+        text = "from {from.name}\n{text}to {to.name}\n"
+        is_taken = (version is none or version == from) and not (from == to and step.has_edit)
+      }
+
+      write_file("edits", text)
+      if not is_taken {
+        _ = complaint_of("carry map edits -b 1h -o new")
+        continue
+      }
+
+      expect run_command("carry map edits -b 1h -o new").exit_code == 0
+      write_file("map", read_file_bytes("new") else panic("it was saved"))
+      (version, line) = (step.versions?.1, line + Int(step.has_edit))
+      body = "file {line} a\ntest 1s t\nran {line} a\n"
+      expect run_command("show map").stdout
+        == if version is some(now) { "version {now.name}\n{body}end\n" } else { body }
+    }
+  })
+}
+
+test "a map with a version refuses an edit list wherever it's cut" with scenarios {
+  whole =
+    "\u{feff}# diff\nfrom Prüfung 4.1\nremove 3,10-12 src/brake.c\n\ncreate 2 ü\nto 4.2\n".replace(
+      "\n",
+      each("\n", "\r\n"),
+    )
+
+  with_versioned_map(() => {
+    write_file("edits", whole)
+    expect run_command("carry map edits -b 1h -o new").exit_code == 0
+    for size in 0..whole.size {
+      write_file("edits", whole.bytes[..size])
+      message = complaint_of("carry map edits -b 1h -o new")
+
+      // Part of a byte-order mark is a mistake of its own.
+      expect message.contains("cut short") or size is 1 | 2
+    }
+  })
+}
+
+test "damage to a map's version is noticed, even if the edits are from what it now says"
+    with scenarios {
+  with_versioned_map(() => {
+    write_file("map", (read_file_bytes("map") else panic("it was saved")).replace("g 4.1", "g 4.0"))
+    write_file("edits", "from Prüfung 4.0\nto b\n")
+    expect complaint_of(each("show map", "carry map edits -b 1h", "carry map edits -b 1h -o new"))
+      == "map: the map is damaged: its list of files and tests can't be read"
+  })
+}
