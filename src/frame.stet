@@ -3,7 +3,7 @@
 //   from release 4.1 … to release 4.2   around an edit list
 import io
 import ./line_reader { LineReader }
-import ./syntax { Entry, Mistake, Name, content_of, keyword_of, version_in }
+import ./syntax { Entry, Mistake, Name, is_skipped, keyword_of, version_in }
 
 pub table Kind | opening: Str | closing: Str {
   edit_list    | "from"       | "to"
@@ -52,8 +52,8 @@ pub fn Frame.read_line<E>(
   // This comes first, since what's left of a cut line may look like any other mistake.
   if @version is not none and not reader.has_ending() { fail @cut_short(lines) }
 
-  content = content_of(reader.line(), lines) else return reader.skip_line()
-  keyword = keyword_of(content)
+  line = reader.line()
+  keyword = keyword_of(line)
   if keyword == @kind.closing.bytes { return @close(edit reader, file, edit lines) }
   if keyword == @kind.opening.bytes {
     fail Mistake {
@@ -62,7 +62,7 @@ pub fn Frame.read_line<E>(
     }
   }
 
-  visit(Entry.of(content, lines))
+  if Entry.parse(line, lines) is some(entry) { visit(entry) }
   reader.skip_line()
 }
 
@@ -72,7 +72,7 @@ fn Frame.close(edit self, edit reader: LineReader, file: io.File, edit lines: Si
     fail Mistake { line_number: lines, message }
   }
 
-  @next_version = version_in(reader.line().trim(), lines)
+  @next_version = version_in(reader.line(), lines)
   reader.skip_line()
   skip_comments(edit reader, file, edit lines)
   if reader.has_line(file) {
@@ -95,7 +95,7 @@ fn Frame.cut_short(self, line_number: Size) -> Mistake {
 
 // Blank lines are skipped too.
 fn skip_comments(edit reader: LineReader, file: io.File, edit lines: Size) {
-  while reader.has_line(file) and content_of(reader.line(), lines + 1) is none {
+  while reader.has_line(file) and is_skipped(reader.line(), lines + 1) {
     lines += 1
     reader.skip_line()
   }

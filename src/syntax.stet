@@ -25,24 +25,21 @@ fn first_word(text: Str) -> (Str, Str) {
 }
 
 // The line may still have a mistake in it.
-pub fn keyword_of(content: [u8]) -> [u8] { content.cut_in(blank).0 }
+pub fn keyword_of(line: [u8]) -> [u8] { line.trim().cut_in(blank).0 }
 
-// Returns a line without the spaces around it, or none for a blank line or a comment.
-pub fn content_of(line: [u8], line_number: Size) -> [u8]? {
+// Whether the line is blank or a comment.
+pub fn is_skipped(line: [u8], line_number: Size) -> Bool {
   trimmed = line.trim()
-  if trimmed.is_empty() { return none }
-  if trimmed.starts_with("#") {
-    // What follows a CR looks like a line of its own in an editor, so it mustn't be skipped.
-    if not trimmed.has('\r') { return none }
-    message = "a line has to end in LF or CR LF, but this comment has a CR alone"
-    fail Mistake { line_number, message }
-  }
+  if not trimmed.starts_with("#") { return trimmed.is_empty() }
 
-  trimmed
+  // What follows a CR looks like a line of its own in an editor, so it mustn't be skipped.
+  if not trimmed.has('\r') { return true }
+  message = "a line has to end in LF or CR LF, but this comment has a CR alone"
+  fail Mistake { line_number, message }
 }
 
-fn text_of(content: [u8], line_number: Size) -> Str {
-  content.utf8() else fail Mistake { line_number, message: "the line isn't UTF-8" }
+fn text_of(line: [u8], line_number: Size) -> Str {
+  line.trim().utf8() else fail Mistake { line_number, message: "the line isn't UTF-8" }
 }
 
 fn name_of(text: Str, line_number: Size) -> Name {
@@ -51,8 +48,8 @@ fn name_of(text: Str, line_number: Size) -> Name {
 }
 
 // Reads a line such as `from release 4.1`, which has no value.
-pub fn version_in(content: [u8], line_number: Size) -> Name {
-  name = first_word(text_of(content, line_number)).1
+pub fn version_in(line: [u8], line_number: Size) -> Name {
+  name = first_word(text_of(line, line_number)).1
   if name.is_empty() {
     fail Mistake { line_number, message: "expected a version's name" }
   }
@@ -62,12 +59,8 @@ pub fn version_in(content: [u8], line_number: Size) -> Name {
 
 // Returns none for a blank line or a comment.
 pub fn Entry.parse(line: [u8], line_number: Size) -> Entry? {
-  Entry.of(try content_of(line, line_number), line_number)
-}
-
-pub fn Entry.of(content: [u8], line_number: Size) -> Entry {
-  text = text_of(content, line_number)
-  (keyword, rest) = first_word(text)
+  if is_skipped(line, line_number) { return none }
+  (keyword, rest) = first_word(text_of(line, line_number))
   (value, name) = first_word(rest)
   entry = Entry { line_number, keyword, value, name }
   if name.is_empty() { fail entry.mistake("expected a keyword, a value and a name") }
