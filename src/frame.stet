@@ -1,16 +1,18 @@
 // The lines that may begin and finish an input. They name its versions, and show that it's whole.
 //
-//   from release 4.1 … to release 4.2   around an edit list
+//   version release 4.1 ... end           around a listing
+//   from release 4.1 ... to release 4.2   around an edit list
 import io
 import ./line_reader { LineReader }
 import ./syntax { Entry, Mistake, Name, is_skipped, keyword_of, version_in }
 
 pub table Kind | opening: Str | closing: Str {
+  listing      | "version"    | "end"
   edit_list    | "from"       | "to"
 }
 
-// `version` is the opening line's name, if the input has that line, and `next_version` is the
-// closing line's.
+// `version` is the opening line's name, if the input has that line, and `next_version` is the name
+// after `to`.
 pub type Frame {
   kind: Kind,
   pub readonly version: Name? = none,
@@ -72,7 +74,12 @@ fn Frame.close(edit self, edit reader: LineReader, file: io.File, edit lines: Si
     fail Mistake { line_number: lines, message }
   }
 
-  @next_version = version_in(reader.line(), lines)
+  if @kind is :edit_list {
+    @next_version = version_in(reader.line(), lines)
+  } else if reader.line().trim() != @kind.closing.bytes {
+    fail Mistake { line_number: lines, message: "expected nothing after `{@kind.closing}`" }
+  }
+
   reader.skip_line()
   skip_comments(edit reader, file, edit lines)
   if reader.has_line(file) {

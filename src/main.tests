@@ -202,6 +202,20 @@ test "a mistake in a listing is named, and leaves the old map" with scenarios {
     ("file 3 a\ntest 1s t\nran 1,3-2 a\n", "3: expected lines such as 7 or 10-12, but found `3-2`"),
     ("file 3 a\ntest 1s t\nran 1 b", "3: there's no file named b"),
     ("file 3 a\nfile 3 b\ntest 1s t\nran 2-4 a", "4: a has no line 4, since it has 3"),
+    ("version\nfile 3 a\nend\n", "1: expected a version's name"),
+    ("version a\tb\nfile 3 a\nend\n", "1: a name can't contain control characters"),
+    ("version a\nversion a\nfile 3 a\nend\n", "2: `version` has to come first, and only once"),
+    ("test 1s t\nversion a\nend\n", "2: `version` has to come first, and only once"),
+    ("test 1s t\nend\n", "2: `end` needs `version NAME` at the start"),
+    ("version a\nfile 3 a\nend a\n", "3: expected nothing after `end`"),
+    ("version a\nend\ntest 1s t", "3: only comments and blank lines can come after `end`"),
+    ("version a\ntest 1s t\nend\nend\n", "4: only comments and blank lines can come after `end`"),
+    ("version a\nend\n", "2: the listing has no files and no tests, so it may be cut short"),
+    ("from a b\nfile 3 a\nto c d\n", "1: expected file, test or ran, but found from"),
+    (
+      "version a\ntest 1s t\nend",
+      "3: the input doesn't finish with a whole `end` line, so it may be cut short",
+    ),
   )
 
   with_tool(() => {
@@ -608,9 +622,8 @@ test "a mistake in `from` or `to` is named, and gives no new map" with scenarios
 // Gives the machine's map the version "Prüfung 4.1".
 fn with_versioned_map(scene: fn()) {
   with_tool(() => {
-    write_file("naming", "from none\nto Prüfung 4.1\n")
-    expect run_command("carry map naming -b 0s -o named").exit_code == 0
-    write_file("map", read_file_bytes("named") else panic("it was saved"))
+    write_file("listing", "version Prüfung 4.1\n{recorded}end\n")
+    expect run_command("pack listing -o map") == CommandResult {}
     scene()
   })
 }
@@ -699,5 +712,50 @@ test "damage to a map's version is noticed, even if the edits are from what it n
     write_file("edits", "from Prüfung 4.0\nto b\n")
     expect complaint_of(each("show map", "carry map edits -b 1h", "carry map edits -b 1h -o new"))
       == "map: the map is damaged: its list of files and tests can't be read"
+  })
+}
+
+test "a release is carried once, and no wrong or cut input replaces its map" with scenarios {
+  start = "file 10 brake.c\ntest 30s sensor\nran 1-4 brake.c\n"
+  rest = "test 60s stop\nran 5-10 brake.c\nend\n"
+  plain_edits = "insert 3-4 brake.c\nremove 8 brake.c\n"
+  scenarios.run(main, autostart: false, () => {
+    write_file("coverage", "# nightly run\nversion release 4.1\n{start}{rest}")
+    write_file("edits", "from release 4.1\n{plain_edits}to release 4.2\n\n# done\n")
+    write_file("cut-edits", "from release 4.1\n{plain_edits}to release 4")
+    write_file("plain-edits", plain_edits)
+    write_file("empty", "")
+    write_file("cut-coverage", "version release 4.3\n{start}")
+    expect run_command("pack coverage --out old") == CommandResult {}
+    expect run_command("carry old edits --budget 5m --out new") == CommandResult {
+      stdout: """
+        run 30s sensor
+          beside brake.c: inserted 3-4
+        run 60s stop
+          touches brake.c: removed 8
+        tests: 2 of 2, taking 90s of the 300s budget
+        changed areas: 2, with 0 unchecked
+        new lines: 2, with no recorded coverage
+
+        """,
+    }
+
+    expect complaint_of("carry new edits --budget 5m").contains("4.2")
+    expect complaint_of("carry old plain-edits --budget 5m --out new").contains("4.1")
+    expect complaint_of("carry old cut-edits --budget 5m --out new").contains("cut short")
+    expect complaint_of("pack empty --out new").contains("no files and no tests")
+    expect complaint_of("pack cut-coverage --out new").contains("cut short")
+    expect run_command("show new") == CommandResult {
+      stdout: """
+        version release 4.2
+        file 11 brake.c
+        test 30s sensor
+        ran 1-2,5-6 brake.c
+        test 60s stop
+        ran 7-11 brake.c
+        end
+
+        """,
+    }
   })
 }

@@ -4,11 +4,14 @@
 //   test 90s cold start       a test and its running time
 //   ran 1-10,15 src/brake.c   lines that the test above ran
 //
+// Those may be between `version` and `end` (frame.stet).
+//
 // After the files, the listing is cut into pieces, which are read on all cores. A piece has the
 // tests whose `test` lines start in it, with all their `ran` lines.
 import cores
 import io
 import ./buffers { Edges }
+import ./frame { Frame }
 import ./line_reader { LineReader }
 import ./map_file { BandSize, Contents, Draft }
 import ./pages { Coverage, CoverageBuilder, band_tests }
@@ -18,7 +21,7 @@ import ./scan
 import ./sources { SourceFile, Sources }
 import ./spans { Lines, Span }
 import ./suite { Suite, Test }
-import ./syntax { Entry, Mistake }
+import ./syntax { Entry, Mistake, Name }
 
 // The other cores need enough work to last while a band is written and synced.
 const pieces_per_core = 5
@@ -41,16 +44,17 @@ locked port Pieces = Relay<Piece>
 pub fn pack(listing: Path, out: Path, sizes: Sizes = Sizes {}) {
   file = io.open(listing)
   var reader = LineReader.open(file)
-  (sources, lines) = read_files(edit reader, file)
+  (frame, sources, lines) = read_files(edit reader, file)
   if sources.count() == 0 and not reader.has_line(file) {
     message = "the listing has no files and no tests, so it may be cut short"
     fail Mistake { line_number: max(lines, 1), message }
   }
 
   if reader.size is not some(size) {
-    var parser = Parser { reader }
+    var parser = Parser { reader, frame }
     return save(
       out,
+      frame.version,
       sources,
       lines,
       sizes,
@@ -66,14 +70,14 @@ pub fn pack(listing: Path, out: Path, sizes: Sizes = Sizes {}) {
       Pieces,
       max(size - cuts.first, 0).ceil_div(cuts.piece_bytes),
       () => {
-        var parser = Parser { reader: LineReader(size) }
+        var parser = Parser { reader: LineReader(size), frame }
         relay.each_job(Pieces, (job, edit piece) => {
           piece = parser.read_cut(file, sources, cuts, job)
         })
       },
       () => {
-        var parser = Parser { reader: LineReader(size) }
-        save(out, sources, lines, sizes, add => {
+        var parser = Parser { reader: LineReader(size), frame }
+        save(out, frame.version, sources, lines, sizes, add => {
           relay.each_result(
             Pieces,
             (job, edit piece) => { piece = parser.read_cut(file, sources, cuts, job) },
@@ -89,21 +93,20 @@ pub fn pack(listing: Path, out: Path, sizes: Sizes = Sizes {}) {
 data Cuts { first: Int, piece_bytes: Size }
 
 // Reads up to the first test, and also returns the number of lines before it.
-fn read_files(edit reader: LineReader, file: io.File) -> (Sources, Size) {
+fn read_files(edit reader: LineReader, file: io.File) -> (Frame, Sources, Size) {
   var sources = Sources(), lines: Size = 0
+  var frame = Frame.open(:listing, edit reader, file, edit lines)
   while reader.has_line(file) and not is_test(reader.line()) {
-    lines += 1
-    if Entry.parse(reader.line(), lines) is some(entry) {
+    frame.read_line(edit reader, file, edit lines, entry => {
       if entry.keyword == "ran" { fail entry.mistake("`ran` has to come after a test") }
       if entry.keyword != "file" { fail unknown_keyword(entry) }
       added = SourceFile { path: entry.new_name(), lines: entry.line_count() }
       sources.add(added) catch refusal { fail entry.mistake(refusal.text()) }
-    }
-
-    reader.skip_line()
+    })
   }
 
-  (sources, lines)
+  if not reader.has_line(file) { frame.finish(lines) }
+  (frame, sources, lines)
 }
 
 // The line may still have a mistake in it.
@@ -122,6 +125,7 @@ data Usual { file: Size = 0, edges: Edges = Edges {}, shape: Shape = Shape {}, e
 // order.
 type Parser {
   reader: LineReader,
+  frame: Frame,
   coverage: CoverageBuilder = CoverageBuilder(),
   usual: List<Usual> = List.filled(16, Usual {}),
   next_file: Size = 0,
@@ -152,24 +156,23 @@ fn Parser.read_piece(edit self, file: io.File, sources: Sources, limit: Int) -> 
   piece
 }
 
+// The last test takes the rest of the listing with it, so that's where a cut is noticed.
 fn Parser.read_test(edit self, file: io.File, sources: Sources, edit piece: Piece) {
-  piece.lines += 1
-  entry = Entry.parse(@reader.line(), piece.lines) else panic("it's a test")
-  piece.tests.push((piece.lines, Test { name: entry.new_name(), time: entry.run_time() }))
-  @reader.skip_line()
+  @frame.read_line(edit @reader, file, edit piece.lines, entry => {
+    piece.tests.push((entry.line_number, Test { name: entry.new_name(), time: entry.run_time() }))
+  })
+
   while @reader.has_line(file) {
     usual_lines = @read_usual_lines(sources)
     piece.lines += usual_lines
     if usual_lines > 0 { continue }
     if is_test(@reader.line()) { break }
-    piece.lines += 1
-    if Entry.parse(@reader.line(), piece.lines) is some(other) {
-      add_entry(other, sources, edit @coverage)
-    }
-
-    @reader.skip_line()
+    @frame.read_line(edit @reader, file, edit piece.lines, entry => {
+      add_entry(entry, sources, edit @coverage)
+    })
   }
 
+  if not @reader.has_line(file) { @frame.finish(piece.lines) }
   piece.coverages.push(@coverage.finish())
 }
 
@@ -242,6 +245,7 @@ inline fn find_file(rest: [u8], sources: Sources, guess: Size) -> (Size, Size)? 
 // Saves the map of the pieces that `fill` adds, in order. `lines` is the number before the first.
 fn save<E>(
   out: Path,
+  version: Name?,
   sources: Sources,
   lines: Size,
   sizes: Sizes,
@@ -256,7 +260,7 @@ fn save<E>(
       lines: sources.lines,
       tests: packer.tests,
       band_sizes: packer.band_sizes,
-      version: none,
+      version,
     }
   })
 }

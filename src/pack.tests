@@ -28,6 +28,67 @@ test "pieces and bands may be cut anywhere" (seed: u32) {
   expect packed(listing.replace("\n", "\r\n").trim(), small_sizes(edit rng)) == listing
 }
 
+test "a listing with a version shows as it was, wherever its pieces are cut" (
+  seed: u32,
+  version: Name,
+) {
+  var rng = random.new(seed)
+  body = model.random_project(seed, max_file_lines: 60, tests: rng.below(8)).listing()
+  listing = "version {version}\n{body}end\n"
+  loose = "\u{feff}#\n\n{listing}\n# done".replace("\n", "\r\n")
+  expect packed(listing, small_sizes(edit rng)) == listing
+  expect packed(loose, small_sizes(edit rng)) == listing
+}
+
+// A cut may leave a sound line, part of a character, or the name of an earlier file or test.
+const cut_anywhere = """
+  # nightly
+  version ü 1
+  file 30 a
+  file 30 ab
+  test 1s t
+  ran 1,10-20 ab
+
+  test 2s tü
+  ran 2 a
+  end
+
+  """
+
+test "a listing with a version is refused wherever it's cut" {
+  whole = cut_anywhere.replace("\n", each("\n", "\r\n"))
+  sizes = Sizes { piece_bytes: each(1, 7, 999) }
+  io.save("listing", whole)
+  pack("listing", "map", sizes)
+  before = io.read("map")
+  for size in 0..whole.size {
+    io.save("listing", whole.bytes[..size])
+    var message = "accepted"
+    pack("listing", "map", sizes) catch Mistake(mistake) { message = mistake.message }
+    expect message.contains("cut short") and io.read("map") == before
+  }
+}
+
+test "`version` and `end` are taken only as a pair, around all the rest" (seed: u32) {
+  var rng = random.new(seed)
+  body = model.random_project(seed, max_file_lines: 9, tests: rng.below(4)).listing()
+  var lines = body.lines().map(line => Text(line))
+  if rng.chance(0.7) { lines.insert(0, "version 1") }
+  if rng.chance(0.7) { lines.push("end") }
+  for _ in 0..rng.below(3) {
+    lines.insert(rng.below(lines.size + 1), ["version 1", "end"][rng.below(2)])
+  }
+
+  listing = lines.join("\n") + "\n"
+  outcome = packed(listing, small_sizes(edit rng))
+  if listing == body or listing == "version 1\n{body}end\n" {
+    expect outcome == listing
+  } else {
+    // A mistake starts with its line's number.
+    expect outcome[0].is_digit() and outcome == packed(listing)
+  }
+}
+
 // An indented line is never read the fast way, and a listing this short is usually one piece.
 test "pieces that are read the fast way give the plain way's map or first mistake" (seed: u32) {
   var rng = random.new(seed)
@@ -54,7 +115,9 @@ test "the usual lines are read the fast way, up to the first that isn't usual" {
   sources = Sources.of([SourceFile { path: "a", lines: 9 }, SourceFile { path: "b", lines: 9 }])
   io.save("listing", "ran 1,3-9 a\nran 9,2-4 b\nran 5 a\r\nran  6 a\nran 7 a\n")
   file = io.open("listing")
-  var parser = Parser { reader: LineReader.open(file) }
+  var reader = LineReader.open(file), lines: Size = 0
+  frame = Frame.open(:listing, edit reader, file, edit lines)
+  var parser = Parser { reader, frame }
   expect parser.reader.has_line(file) and parser.read_usual_lines(sources) == 3
   expect parser.reader.line().trim() == "ran  6 a".bytes
 }
