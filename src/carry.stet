@@ -37,6 +37,11 @@ locked port Parts = Relay<Carried>
 
 // Returns a set of areas for each of the map's tests, and saves the new map if `out` is given.
 pub fn carry(map: MapFile, revision: Revision, out: Path?) -> List<AreaSet> {
+  // A map with a version is carried only across edits from that version, which name the next.
+  proved require if map.version is not none {
+    revision.from == map.version and revision.to is not none
+  }
+
   saves = out is not none
   groups = plan_groups(map, revision)
 

@@ -8,6 +8,9 @@ import ./map_file { MapFile }
 import ./syntax { Mistake, Name }
 
 pub fn read_revision(path: Path, map: MapFile) -> Revision {
+  claim if succeeds and map.version is not none { result.from == map.version }
+  claim if succeeds and result.from is not none { result.to is not none }
+
   file = io.open(path)
   var reader = LineReader.open(file), lines: Size = 0
   var frame = open_frame(map.version, edit reader, file, edit lines)

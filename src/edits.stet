@@ -200,6 +200,8 @@ pub fn EditList.finish(self, take from: Name? = none, take to: Name? = none) -> 
   // Those lines exist, and as many survive in the new version as in the old.
   claim if succeeds { result.fits(old_lines) }
 
+  claim if succeeds { result.from == from and result.to == to }
+
   var lines = @recorded.lines + @created.lines, areas = List<Area>(), total = 0, counted: Size = 0
   files = @by_file.keys().sorted()
   prove every j in 0..files.size {

@@ -19,6 +19,7 @@ pub type Frame {
   pub readonly next_version: Name? = none,
   is_closed: Bool = false,
 }
+  claim if @is_closed and @kind is :edit_list { @next_version is not none }
 
 // Reads the start of an input, and its opening line if it has one. Here and below, `lines` counts
 // the lines that have been read.
