@@ -92,6 +92,20 @@ report = run("carry", "old.map", "edits", "--budget", f"{budget}s", "--out", "ne
 assert run("carry", "old.map", "edits", "--budget", f"{budget}s") == report
 assert run("show", "new.map") == "".join(carried), "the carried map is wrong"
 
+# With versions it's the same, and a cut is noticed though the listing is read in many pieces.
+listing = f"version 1\n{''.join(recorded)}end\n"
+with open("listing", "w") as out:
+    out.write(listing)
+with open("edits", "w") as out:
+    out.writelines(["from 1\n", *(file.edits() for file in files), "to 2\n"])
+run("pack", "listing", "--out", "old.map")
+for size in len(listing) - 1, len(listing) - len("end\n"), len(listing) // 2:
+    os.truncate("listing", size)
+    cut = subprocess.run([os.environ["PROGRAM"], "pack", "listing", "--out", "old.map"], capture_output=True)
+    assert cut.returncode == 1 and b"cut short" in cut.stderr, "a cut wasn't noticed"
+assert run("carry", "old.map", "edits", "--budget", f"{budget}s", "--out", "new.map") == report
+assert run("show", "new.map") == f"version 2\n{''.join(carried)}end\n", "the carried map is wrong"
+
 checked, left = set(), budget
 for name, added in re.findall(r"^run \S+ (.*)\n((?:  .*\n)*)", report, re.MULTILINE):
     seconds, areas = tests[name]

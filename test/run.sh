@@ -33,6 +33,33 @@ expect_text out 'run 1s quick'
 expect_exit 0 "$PROGRAM" show new.map
 expect_text out 'ran 2,5 a.c'
 
+# Versions are checked through a pipe too, and so is each cut of an input that has one.
+{ echo 'version 1'; cat listing; echo end; } > listing-1
+{ echo 'from 1'; cat edits; echo 'to 2'; } > edits-1
+cat listing-1 | expect_exit 0 "$PROGRAM" pack /dev/stdin --out 1.map
+cat edits-1 | expect_exit 0 "$PROGRAM" carry 1.map /dev/stdin --budget 1s --out 2.map
+cat edits-1 | expect_exit 1 "$PROGRAM" carry 2.map /dev/stdin --budget 1s
+expect_text err 'version is `2`, but the edits are from `1`'
+
+# Pipes each shorter start of a file into a command, which mustn't replace 2.map.
+expect_cuts_refused() {
+  whole=$1
+  shift
+  cp 2.map kept.map
+  for size in $(seq 0 $(($(wc -c < "$whole") - 1))); do
+    head -c "$size" "$whole" | expect_exit 1 "$PROGRAM" "$@" --out 2.map
+    expect_text err 'cut short'
+    test ! -s out
+    cmp 2.map kept.map
+  done
+}
+
+expect_cuts_refused listing-1 pack /dev/stdin
+expect_cuts_refused edits-1 carry 1.map /dev/stdin --budget 1s
+
+"$PROGRAM" show 2.map | expect_exit 0 "$PROGRAM" pack /dev/stdin --out again.map
+cmp 2.map again.map
+
 # Another name for an input is still that input.
 ln -s old.map link.map
 expect_exit 2 "$PROGRAM" carry old.map edits --budget 1s --out link.map
