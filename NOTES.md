@@ -63,3 +63,5 @@ None.
   row under a forged checksum is refused only when `show` or a later `carry` unpacks it.
 - A map in the first format (`COVMAP1`) still opens, but `pack` and `carry` save only the second
   (`COVMAP2`), which the first version of the program can't read.
+- A map with a version looks damaged to a build that doesn't know of versions. One with no version
+  is still readable there.

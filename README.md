@@ -7,7 +7,7 @@ Build it with `stet build -o tmp/covmap`, and then:
     tmp/covmap carry tmp/old.map example/edits.txt --budget 5m --out tmp/new.map
     tmp/covmap show tmp/new.map
 
-`pack` turns a listing of coverage into a map, which has a bit for each line and test, and `show` turns it back. `carry` saves the updated map, unless you leave out `--out`, and prints:
+`pack` turns a listing of coverage into a map, which has a bit for each line and test, and `show` turns it back. Here the listing begins with `version release 4.1`, and the edits are `from release 4.1` and `to release 4.2`. `carry` saves the updated map as release 4.2, unless you leave out `--out`, and prints:
 
     run 30s sensor fault
       touches src/brake.c: removed 10-12, inserted 10-14
@@ -22,26 +22,42 @@ Build it with `stet build -o tmp/covmap`, and then:
     changed areas: 5, with 2 unchecked
     new lines: 32, with no recorded coverage
 
+Carrying the new map across the same edits again is refused:
+
+    covmap: example/edits.txt:1: the map's version is `release 4.2`, but the edits are from `release 4.1`
+
 A *changed area* is a stretch of removed and inserted lines with no surviving line between them. A test *touches* it if it ran one of the removed lines. If nothing was removed, a test that ran a line *beside* the insertion counts instead. Each pick is the test that adds the most areas for its time and still fits, and is printed with the areas that it adds.
 
-The exit code is 0 even if changes are unchecked, 1 for a mistake in an input or a damaged map, and 2 for a wrong option or a file that can't be read or written.
+The exit code is 0 even if changes are unchecked, 1 for a mistake in an input, edits for the wrong version or a damaged map, and 2 for a wrong option or a file that can't be read or written.
 
 ## Inputs
 Lines are numbered from 1, and a name runs to the end of its line. Blank lines and lines that start with `#` are skipped. A line ends in LF or CR LF, and a comment with a CR inside it is refused, since it may be hiding other lines. A listing has to have at least one `file` or `test` line.
 
 | In a listing | Means |
 |-|-|
-| `file 100 src/brake.c` | A file and its number of lines. All files come first |
+| `version release 4.1` | The version that was tested. It's optional, and comes first |
+| `file 100 src/brake.c` | A file and its number of lines. All files come before the tests |
 | `test 90s cold start` | A test and its running time |
 | `ran 1-20,60 src/brake.c` | Lines that the test above ran |
+| `end` | The last line of a listing that has a `version` |
 
 | In an edit list | Means |
 |-|-|
+| `from release 4.1` | The version before the edits. It comes first, and is optional unless the map has a version |
 | `remove 10-12,45 src/brake.c` | Lines that are gone, numbered as in the **old** file |
 | `insert 10-14 src/brake.c` | Lines that are new, numbered as in the **new** file |
 | `create 25 src/traction.c` | A new file and its number of lines |
+| `to release 4.2` | The version after the edits, and the last line of a list that has a `from` |
 
 Those are the numbers on the two sides of a diff, so a modified line is both removed and inserted. The order of the edits doesn't matter.
+
+### Versions
+**Without versions, a wrong or cut-short input can't be noticed.** Edits for another version are accepted if they happen to fit, and move bits to the wrong lines. A half-written input passes for a whole one. With versions:
+- A map takes only an edit list whose `from` is exactly its version, and the carried map has the `to` name. The two may be the same only in a list with no edits.
+- An input is refused unless it finishes with `end` or `to`, and that line's ending. Blank lines and comments may still come before the first line and after the last.
+- `show` prints `version` first and `end` last, so what it prints packs again.
+
+A map with no version, which includes any that was saved before there were versions, takes any edit list that fits. To give it a version, carry it with `--out` across a list that has `from` and `to`, even one with no edits.
 
 ## Speed
 A map is stored in pages, each for a band of up to 256 tests and a group of 32 files. In a page, a test has a row for each file that it ran, with its bits packed as runs (src/runs.stet).
@@ -70,6 +86,8 @@ The proofs are about the tuned code itself, for every input. They cover calls th
 
 This starts from the spans that were read for each file. Reading them is only tested, and so is that a sound list is accepted.
 
+**The version** (`read_revision` in src/edit_file.stet, and `carry` in src/carry.stet). A map with a version is carried only if the edit list's `from` is that version, and the list has a `to`. This starts from the names that were read from the map and the list. Reading them and saving the new one are only tested, and so is that the right list is accepted.
+
 **Carrying a row,** which is one test's bits for one file (`Plan.new` in src/plan.stet, and `Batch.run`, `keeps_bits` and `finds_tests` in src/batch.stet):
 - Every surviving line keeps exactly its recorded bit. The nth old line that isn't removed becomes the nth new line that isn't inserted.
 - No new line is covered.
@@ -93,8 +111,9 @@ A test's set has exactly the areas that were added to it (src/area_set.stet).
 - What joins those parts (src/carry.stet): finding each row in its page, giving it its own file's plan and size, crediting its areas to the right test, and putting the new rows back among those that are copied. Maps are compared with those of a line-by-line version (src/model.tests), on made-up projects. test/large.py does that for two million lines.
 - Printing the report. Whole reports are compared with that version's.
 - Reading listings and edit lists, merging a test's `ran` lines into rows, and `show`. The fast reader of listings gives the plain reader's map or its first mistake, wherever the listing is cut into pieces.
+- A listing with a version, or an edit list for a map with one, is refused wherever it's cut, and the map at `--out` stays. Samples are cut at every byte, in a file and through a pipe.
 - Maps that were saved earlier still open, going by a sample of each format in example/.
 - Inputs are never replaced, and a new map is saved whole or not at all through kills, power losses and disk failures.
 
 ### Checked as it runs
-Each page of a map is checked against its checksum whenever it's read, and so is the index, which also has to match the file's size.
+Each page of a map is checked against its checksum whenever it's read, and so is the index, which holds the version's name and also has to match the file's size.

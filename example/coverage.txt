@@ -1,3 +1,5 @@
+version release 4.1
+
 file 100 src/brake.c
 file 40 src/wheel.c
 
@@ -11,3 +13,5 @@ ran 30-40 src/wheel.c
 
 test 2h track day
 ran 1-90 src/brake.c
+
+end

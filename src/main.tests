@@ -392,7 +392,11 @@ test "a map that the first version saved still opens" with scenarios {
     write_file("first", first_format_map)
     write_file("listing", example_listing)
     expect run_command("pack listing -o map") == CommandResult {}
-    expect run_command("show first") == run_command("show map")
+
+    // The sample has the example's coverage, but no version.
+    listed =
+      run_command("show map").stdout.trim_prefix("version release 4.1\n").trim_suffix("end\n")
+    expect run_command("show first") == CommandResult { stdout: listed }
   })
 }
 
