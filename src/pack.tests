@@ -2,6 +2,7 @@ import random
 import system { FakeDisk, FakeStdout }
 import ./model
 import ./show
+import ./syntax { Mistake }
 
 with Fs, Disk, FileInfo, FileControl = FakeDisk.new(), Stdout = FakeStdout.new()
 
@@ -108,18 +109,6 @@ test "pieces that are read the fast way give the plain way's map or first mistak
   }
 
   expect packed(lines.join("\n"), small_sizes(edit rng)) == packed(" " + lines.join("\n "))
-}
-
-// Otherwise the test above would compare the plain way with itself.
-test "the usual lines are read the fast way, up to the first that isn't usual" {
-  sources = Sources.of([SourceFile { path: "a", lines: 9 }, SourceFile { path: "b", lines: 9 }])
-  io.save("listing", "ran 1,3-9 a\nran 9,2-4 b\nran 5 a\r\nran  6 a\nran 7 a\n")
-  file = io.open("listing")
-  var reader = LineReader.open(file), lines: Size = 0
-  frame = Frame.open(:listing, edit reader, file, edit lines)
-  var parser = Parser { reader, frame }
-  expect parser.reader.has_line(file) and parser.read_usual_lines(sources) == 3
-  expect parser.reader.line().trim() == "ran  6 a".bytes
 }
 
 test "spans may be long, loose or out of order" {

@@ -1,4 +1,4 @@
-// Prints a map as the listing that packs into it (see pack.stet), a band at a time.
+// Prints a map as the listing that packs into it (see listing.stet), a band at a time.
 import cores
 import io
 import ./buffers { Buffer, Edges }

@@ -1,0 +1,264 @@
+// Reads a listing, which is how recorded coverage comes in:
+//
+//   file 120 src/brake.c      a file and its number of lines. These all come first
+//   test 90s cold start       a test and its running time
+//   ran 1-10,15 src/brake.c   lines that the test above ran
+//
+// Those may be between `version` and `end` (frame.stet).
+//
+// After the files, the listing is cut into pieces, which are read on all cores. A piece has the
+// tests whose `test` lines start in it, with all their `ran` lines.
+import cores
+import io
+import ./buffers { Edges }
+import ./frame { Frame }
+import ./line_reader { LineReader }
+import ./pages { Coverage, CoverageBuilder }
+import ./relay { Relay }
+import ./runs { Shape }
+import ./scan
+import ./sources { SourceFile, Sources }
+import ./spans { Lines, Span }
+import ./suite { Test }
+import ./syntax { Entry, Mistake }
+
+pub const usual_piece_bytes = 1 << 20
+
+// The other cores need enough work to last while a band is written and synced.
+const pieces_per_core = 5
+
+// A listing that has been read up to its first test, which comes after `lines` lines.
+pub type Listing {
+  pub readonly frame: Frame,
+  pub readonly sources: Sources,
+  file: io.File,
+  reader: LineReader,
+  lines: Size,
+  piece_bytes: Size,
+}
+
+pub fn Listing.open(path: Path, piece_bytes: Size) -> Listing {
+  file = io.open(path)
+  var reader = LineReader.open(file), sources = Sources(), lines: Size = 0
+  var frame = Frame.open(:listing, edit reader, file, edit lines)
+  while reader.has_line(file) and not is_test(reader.line()) {
+    frame.read_line(edit reader, file, edit lines, entry => {
+      if entry.keyword == "ran" { fail entry.mistake("`ran` has to come after a test") }
+      if entry.keyword != "file" { fail unknown_keyword(entry) }
+      added = SourceFile { path: entry.new_name(), lines: entry.line_count() }
+      sources.add(added) catch refusal { fail entry.mistake(refusal.text()) }
+    })
+  }
+
+  if not reader.has_line(file) {
+    frame.finish(lines)
+    if sources.count() == 0 {
+      message = "the listing has no files and no tests, so it may be cut short"
+      fail Mistake { line_number: max(lines, 1), message }
+    }
+  }
+
+  Listing { frame, sources, file, reader, lines, piece_bytes }
+}
+
+// A piece's lines are numbered from its first test's. If it has a mistake, it stops there, and its
+// last test may have no coverage.
+pub type Piece {
+  tests: List<(Size, Test)> = [],
+  coverages: List<Coverage> = [],
+  lines: Size = 0,
+  mistake: Mistake? = none,
+}
+
+pub locked port Pieces = Relay<Piece>
+
+pub fn new_relay() -> Relay<Piece> { relay.new(pieces_per_core * cores.count(), Piece {}) }
+
+// Returns what `consume` does, while the other cores read pieces for its call of `each_test`. That
+// may thus be inside a save. A pipe is left to `each_test` alone.
+pub fn Listing.read_ahead<T: Copy + Owned, E: Copy>(
+  self,
+  consume: concurrent fn() -> T fails E | io.Error,
+) -> T {
+  relay.run(
+    Pieces,
+    max((@reader.size else 0) - @reader.position(), 0).ceil_div(@piece_bytes),
+    () => {
+      var parser = Parser { reader: LineReader(@reader.size), frame: @frame }
+      relay.each_job(Pieces, (job, edit piece) => { piece = parser.read_cut(self, job) })
+    },
+    consume,
+  )
+}
+
+// Visits the tests in order, and fails at the first mistake.
+pub fn Listing.each_test(self, visit: fn(Test, take Coverage) fails io.Error) {
+  var parser = Parser { reader: @reader, frame: @frame }, joiner = Joiner { lines: @lines }
+  if @reader.size is not none {
+    return relay.each_result(
+      Pieces,
+      (job, edit piece) => { piece = parser.read_cut(self, job) },
+      (edit piece) => joiner.add(replace(edit piece, Piece {}), visit),
+    )
+  }
+
+  while parser.reader.has_line(@file) {
+    joiner.add(parser.read_piece(@file, @sources, parser.reader.position() + @piece_bytes), visit)
+  }
+}
+
+// Takes the pieces in order, and so knows their lines' numbers and the names that came before.
+type Joiner { lines: Size, test_names: Set<Text> = Set() }
+
+fn Joiner.add(edit self, take piece: Piece, visit: fn(Test, take Coverage) fails io.Error) {
+  for (line, added) in piece.tests {
+    if not @test_names.add(added.name) {
+      fail Mistake {
+        line_number: @lines + line,
+        message: "there's already a test named {added.name}",
+      }
+    }
+  }
+
+  if piece.mistake is some(mistake) {
+    fail Mistake { ..mistake, line_number: @lines + mistake.line_number }
+  }
+
+  @lines += piece.lines
+  for nth, coverage in take piece.coverages { visit(piece.tests[nth].1, coverage) }
+}
+
+// The line may still have a mistake in it.
+fn is_test(line: [u8]) -> Bool {
+  line.trim_start().strip_prefix("test") is some(rest) and rest.first() is some(' ' | '\t')
+}
+
+fn unknown_keyword(entry: Entry) -> Mistake {
+  entry.mistake("expected file, test or ran, but found {entry.keyword}")
+}
+
+// A `ran` line that's being read the fast way, and the position after it.
+data Usual { file: Size = 0, edges: Edges = Edges {}, shape: Shape = Shape {}, end: Size = 0 }
+
+// `usual` is scratch space. `next_file` is a guess, since `ran` lines tend to follow the files'
+// order.
+type Parser {
+  reader: LineReader,
+  frame: Frame,
+  coverage: CoverageBuilder = CoverageBuilder(),
+  usual: List<Usual> = List.filled(16, Usual {}),
+  next_file: Size = 0,
+}
+
+// The first piece starts at the first test, and the others wherever they happen to.
+fn Parser.read_cut(edit self, listing: Listing, number: Size) -> Piece {
+  file = listing.file
+  start = listing.reader.position() + number * listing.piece_bytes
+  limit = start + listing.piece_bytes
+  if number == 0 { @reader.jump(start) } else { @reader.seek(file, start, limit) }
+  while @reader.position() < limit and @reader.has_line(file) and not is_test(@reader.line()) {
+    @reader.skip_line()
+  }
+
+  @read_piece(file, listing.sources, limit)
+}
+
+// Reads the tests that start before `limit`.
+fn Parser.read_piece(edit self, file: io.File, sources: Sources, limit: Int) -> Piece {
+  var piece = Piece {}
+  while @reader.position() < limit and @reader.has_line(file) {
+    @read_test(file, sources, edit piece) catch Mistake(mistake) {
+      piece.mistake = mistake
+      @coverage = CoverageBuilder()
+      break
+    }
+  }
+
+  piece
+}
+
+// The last test takes the rest of the listing with it, so that's where a cut is noticed.
+fn Parser.read_test(edit self, file: io.File, sources: Sources, edit piece: Piece) {
+  @frame.read_line(edit @reader, file, edit piece.lines, entry => {
+    piece.tests.push((entry.line_number, Test { name: entry.new_name(), time: entry.run_time() }))
+  })
+
+  while @reader.has_line(file) {
+    usual_lines = @read_usual_lines(sources)
+    piece.lines += usual_lines
+    if usual_lines > 0 { continue }
+    if is_test(@reader.line()) { break }
+    @frame.read_line(edit @reader, file, edit piece.lines, entry => {
+      add_entry(entry, sources, edit @coverage)
+    })
+  }
+
+  if not @reader.has_line(file) { @frame.finish(piece.lines) }
+  piece.coverages.push(@coverage.finish())
+}
+
+// The plain way to read one of a test's lines.
+fn add_entry(entry: Entry, sources: Sources, edit coverage: CoverageBuilder) {
+  if entry.keyword == "file" {
+    fail entry.mistake("every file has to come before the first test")
+  }
+
+  if entry.keyword != "ran" { fail unknown_keyword(entry) }
+  file = sources.find(entry.name) else fail entry.mistake("there's no file named {entry.name}")
+  lines = sources.lines[file]
+  var loose = List<Span>()
+  entry.each_span(span => {
+    if span.end > lines {
+      fail entry.mistake("{entry.name} has no line {span.end}, since it has {lines}")
+    }
+
+    loose.push(span)
+  })
+
+  coverage.add(file, runs.united(loose))
+}
+
+// The fast way. It reads a few of the lines in hand, while they're sound `ran` lines with single
+// spaces, and returns how many were. Each stage takes all of them, so that none waits for the last.
+simd fn Parser.read_usual_lines(edit self, sources: Sources) -> Size {
+  var at = @reader.at, count: Size = 0
+  for edit line in @usual {
+    if not @reader.lines_from(at).starts_with("ran ") { break }
+    end = scan.find_spans(@reader.bytes, at + 4, edit line.edges) else break
+    if @reader.bytes[end] != ' ' { break }
+    (file, name_size) = find_file(@reader.lines_from(end + 1), sources, @next_file) else break
+    (at, count, @next_file) = (end + 1 + name_size, count + 1, file + 1)
+    (line.file, line.end) = (file, at)
+  }
+
+  for edit line in @usual[..count] { scan.convert(edit line.edges) }
+  for edit line in @usual[..count] { line.shape = Shape.of(line.edges) }
+  for nth, line in @usual[..count] {
+    (edges, lines) = (line.edges.items(), sources.lines[line.file])
+    if line.shape.rises_gently() and edges[edges.size - 1] <= lines {
+      @coverage.add_shaped(line.file, line.edges, line.shape)
+    } else {
+      @coverage.add(line.file, runs.united(checked_spans(edges, lines) else return nth))
+    }
+
+    @reader.skip_to(line.end)
+  }
+
+  count
+}
+
+// Returns none unless each span has lines, and they're all in the file.
+fn checked_spans(edges: [u32], lines: Lines) -> List<Span>? {
+  if not edges.chunks(2).all(pair => pair[0] < pair[1] <= lines) { return none }
+  edges.chunks(2).map(pair => Span { start: pair[0], end: pair[1] })
+}
+
+// Returns the file whose path is the rest of a line, and the size of that with the line's ending.
+inline fn find_file(rest: [u8], sources: Sources, guess: Size) -> (Size, Size)? {
+  if guess < sources.count() and rest.starts_with(sources.paths.line(guess)) {
+    return (guess, sources.paths.line(guess).size)
+  }
+
+  path = rest.cut('\n').0
+  (try sources.find(path.strip_suffix("\r") else path), path.size + 1)
+}
