@@ -27,38 +27,62 @@ pub const usual_piece_bytes = 1 << 20
 // The other cores need enough work to last while a band is written and synced.
 const pieces_per_core = 5
 
+// The map that a listing is to refresh, and so has to fit.
+pub data Target { sources: read Sources }
+
+// A listing's files, and the place that each has in the map.
+pub data Declared { sources: Sources = Sources(), places: List<Size> = [] }
+
 // A listing that has been read up to its first test, which comes after `lines` lines.
 pub type Listing {
   pub readonly frame: Frame,
-  pub readonly sources: Sources,
+  pub readonly files: Declared,
   file: io.File,
   reader: LineReader,
   lines: Size,
   piece_bytes: Size,
 }
 
-pub fn Listing.open(path: Path, piece_bytes: Size) -> Listing {
+pub fn Listing.open(path: Path, piece_bytes: Size, target: Target? = none) -> Listing {
   file = io.open(path)
-  var reader = LineReader.open(file), sources = Sources(), lines: Size = 0
+  var reader = LineReader.open(file), files = Declared {}, lines: Size = 0
   var frame = Frame.open(:listing, edit reader, file, edit lines)
   while reader.has_line(file) and not is_test(reader.line()) {
     frame.read_line(edit reader, file, edit lines, entry => {
       if entry.keyword == "ran" { fail entry.mistake("`ran` has to come after a test") }
       if entry.keyword != "file" { fail unknown_keyword(entry) }
-      added = SourceFile { path: entry.new_name(), lines: entry.line_count() }
-      sources.add(added) catch refusal { fail entry.mistake(refusal.text()) }
+      files.add(entry, target)
     })
   }
 
   if not reader.has_line(file) {
     frame.finish(lines)
-    if sources.count() == 0 {
+    if files.sources.count() == 0 {
       message = "the listing has no files and no tests, so it may be cut short"
       fail Mistake { line_number: max(lines, 1), message }
     }
   }
 
-  Listing { frame, sources, file, reader, lines, piece_bytes }
+  Listing { frame, files, file, reader, lines, piece_bytes }
+}
+
+fn Declared.add(edit self, entry: Entry, target: Target?) {
+  added = SourceFile { path: entry.new_name(), lines: entry.line_count() }
+  place = if target is some(map) { map.place_of(added, entry) } else { @sources.count() }
+  @sources.add(added) catch refusal { fail entry.mistake(refusal.text()) }
+  @places.push(place)
+}
+
+fn Target.place_of(self, file: SourceFile, entry: Entry) -> Size {
+  place = @sources.find(file.path) else fail entry.mistake("the map has no file named {file.path}")
+  lines = @sources.lines[place]
+  if lines != file.lines {
+    fail entry.mistake(
+      "{file.path} has {lines.with_noun("line", "lines")} in the map, not {file.lines}"
+    )
+  }
+
+  place
 }
 
 // A piece's lines are numbered from its first test's. If it has a mistake, it stops there, and its
@@ -103,7 +127,7 @@ pub fn Listing.each_test(self, visit: fn(Test, take Coverage) fails io.Error) {
   }
 
   while parser.reader.has_line(@file) {
-    joiner.add(parser.read_piece(@file, @sources, parser.reader.position() + @piece_bytes), visit)
+    joiner.add(parser.read_piece(@file, @files, parser.reader.position() + @piece_bytes), visit)
   }
 }
 
@@ -160,14 +184,14 @@ fn Parser.read_cut(edit self, listing: Listing, number: Size) -> Piece {
     @reader.skip_line()
   }
 
-  @read_piece(file, listing.sources, limit)
+  @read_piece(file, listing.files, limit)
 }
 
 // Reads the tests that start before `limit`.
-fn Parser.read_piece(edit self, file: io.File, sources: Sources, limit: Int) -> Piece {
+fn Parser.read_piece(edit self, file: io.File, files: Declared, limit: Int) -> Piece {
   var piece = Piece {}
   while @reader.position() < limit and @reader.has_line(file) {
-    @read_test(file, sources, edit piece) catch Mistake(mistake) {
+    @read_test(file, files, edit piece) catch Mistake(mistake) {
       piece.mistake = mistake
       @coverage = CoverageBuilder()
       break
@@ -178,18 +202,18 @@ fn Parser.read_piece(edit self, file: io.File, sources: Sources, limit: Int) -> 
 }
 
 // The last test takes the rest of the listing with it, so that's where a cut is noticed.
-fn Parser.read_test(edit self, file: io.File, sources: Sources, edit piece: Piece) {
+fn Parser.read_test(edit self, file: io.File, files: Declared, edit piece: Piece) {
   @frame.read_line(edit @reader, file, edit piece.lines, entry => {
     piece.tests.push((entry.line_number, Test { name: entry.new_name(), time: entry.run_time() }))
   })
 
   while @reader.has_line(file) {
-    usual_lines = @read_usual_lines(sources)
+    usual_lines = @read_usual_lines(files)
     piece.lines += usual_lines
     if usual_lines > 0 { continue }
     if is_test(@reader.line()) { break }
     @frame.read_line(edit @reader, file, edit piece.lines, entry => {
-      add_entry(entry, sources, edit @coverage)
+      add_entry(entry, files, edit @coverage)
     })
   }
 
@@ -198,14 +222,15 @@ fn Parser.read_test(edit self, file: io.File, sources: Sources, edit piece: Piec
 }
 
 // The plain way to read one of a test's lines.
-fn add_entry(entry: Entry, sources: Sources, edit coverage: CoverageBuilder) {
+fn add_entry(entry: Entry, files: Declared, edit coverage: CoverageBuilder) {
   if entry.keyword == "file" {
     fail entry.mistake("every file has to come before the first test")
   }
 
   if entry.keyword != "ran" { fail unknown_keyword(entry) }
-  file = sources.find(entry.name) else fail entry.mistake("there's no file named {entry.name}")
-  lines = sources.lines[file]
+  file =
+    files.sources.find(entry.name) else fail entry.mistake("there's no file named {entry.name}")
+  lines = files.sources.lines[file]
   var loose = List<Span>()
   entry.each_span(span => {
     if span.end > lines {
@@ -215,12 +240,13 @@ fn add_entry(entry: Entry, sources: Sources, edit coverage: CoverageBuilder) {
     loose.push(span)
   })
 
-  coverage.add(file, runs.united(loose))
+  coverage.add(files.places[file], runs.united(loose))
 }
 
 // The fast way. It reads a few of the lines in hand, while they're sound `ran` lines with single
 // spaces, and returns how many were. Each stage takes all of them, so that none waits for the last.
-simd fn Parser.read_usual_lines(edit self, sources: Sources) -> Size {
+simd fn Parser.read_usual_lines(edit self, files: Declared) -> Size {
+  sources = files.sources
   var at = @reader.at, count: Size = 0
   for edit line in @usual {
     if not @reader.lines_from(at).starts_with("ran ") { break }
@@ -234,11 +260,11 @@ simd fn Parser.read_usual_lines(edit self, sources: Sources) -> Size {
   for edit line in @usual[..count] { scan.convert(edit line.edges) }
   for edit line in @usual[..count] { line.shape = Shape.of(line.edges) }
   for nth, line in @usual[..count] {
-    (edges, lines) = (line.edges.items(), sources.lines[line.file])
+    (edges, lines, place) = (line.edges.items(), sources.lines[line.file], files.places[line.file])
     if line.shape.rises_gently() and edges[edges.size - 1] <= lines {
-      @coverage.add_shaped(line.file, line.edges, line.shape)
+      @coverage.add_shaped(place, line.edges, line.shape)
     } else {
-      @coverage.add(line.file, runs.united(checked_spans(edges, lines) else return nth))
+      @coverage.add(place, runs.united(checked_spans(edges, lines) else return nth))
     }
 
     @reader.skip_to(line.end)

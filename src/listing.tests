@@ -10,6 +10,7 @@ test "the usual lines are read the fast way, up to the first that isn't usual" {
   var reader = LineReader.open(file), lines: Size = 0
   frame = Frame.open(:listing, edit reader, file, edit lines)
   var parser = Parser { reader, frame }
-  expect parser.reader.has_line(file) and parser.read_usual_lines(sources) == 3
+  expect parser.reader.has_line(file)
+    and parser.read_usual_lines(Declared { sources, places: [0, 1] }) == 3
   expect parser.reader.line().trim() == "ran  6 a".bytes
 }

@@ -7,9 +7,11 @@ import ./edit_file { read_revision }
 import ./pack
 import ./show
 import ./map_file
+import ./refresh
 import ./relay
 import ./damage { Damage }
 import ./report { report }
+import ./rerun { read_rerun }
 import ./syntax { Mistake, RunTime }
 
 // Carries recorded test coverage across source edits, and picks tests for the changed lines.
@@ -17,6 +19,7 @@ type Command =
   | pack(listing: cli.File, PackOptions)  // make a map from a listing of recorded coverage
   | show(map: cli.File)  // print a map as a listing
   | carry(map: cli.File, edits: cli.File, CarryOptions)  // update a map, and pick tests
+  | refresh(map: cli.File, listing: cli.File)  // put the coverage of rerun tests into a map
 
 data PackOptions {
   out: cli.File,  // where to save the map
@@ -87,11 +90,20 @@ fn carry_map(file: cli.File, edits_file: cli.File, options: CarryOptions) {
   })
 }
 
+fn refresh_map(file: cli.File, listing_file: cli.File) {
+  blaming_map(file, () => {
+    map = map_file.open(file.path())
+    rerun = blaming_text(listing_file, () => read_rerun(listing_file.path(), map))
+    io.with_stdout(print => refresh.report(rerun, print))
+  })
+}
+
 fn run(command: Command) {
   match command {
     :pack(listing_file, options) => pack_listing(listing_file, options.out)
     :show(map) => show_map(map)
     :carry(map, edits_file, options) => carry_map(map, edits_file, options)
+    :refresh(map, listing_file) => refresh_map(map, listing_file)
   }
 }
 

@@ -763,3 +763,56 @@ test "a release is carried once, and no wrong or cut input replaces its map" wit
     }
   })
 }
+
+const rerun_listing = """
+  file 40 src/wheel speed.c
+  test 5s traction
+  ran 5-8 src/wheel speed.c
+  test 35s sensor fault
+  ran 30-35 src/wheel speed.c
+
+  """
+
+test "a refresh reports its tests in the listing's order" with scenarios {
+  with_tool(() => {
+    write_file("rerun", rerun_listing)
+    expect run_command("refresh map rerun") == CommandResult {
+      stdout: """
+        added traction
+        replaced sensor fault
+        tests: 1 replaced, 1 added, 0 retired, 3 kept
+
+        """,
+    }
+  })
+}
+
+test "a listing that has a mistake, or doesn't fit the map, refreshes nothing" with scenarios {
+  (text, message) = each(
+    ("file 100 src/brake.c\nfile 3 a", "2: the map has no file named a"),
+    ("file 99 src/brake.c", "1: src/brake.c has 100 lines in the map, not 99"),
+    (
+      "file 100 src/brake.c\nfile 4294967295 src/empty.c",
+      "2: src/empty.c has 0 lines in the map, not 4294967295",
+    ),
+    ("file 0 src/empty.c\nfile 0 src/empty.c", "2: there's already a file named src/empty.c"),
+    ("test 1s idle\nran 1 src/brake.c", "2: there's no file named src/brake.c"),
+    (
+      "file 100 src/brake.c\ntest 1s t\nran 101 src/brake.c",
+      "3: src/brake.c has no line 101, since it has 100",
+    ),
+    ("test 1s idle\ntest 2s idle", "2: there's already a test named idle"),
+    ("test 1s t\nfile 0 src/empty.c", "2: every file has to come before the first test"),
+    ("# nothing\n", "1: the listing has no files and no tests, so it may be cut short"),
+    ("version a\nend\n", "2: the listing has no files and no tests, so it may be cut short"),
+    (
+      "version a\ntest 1s t\n",
+      "2: the input doesn't finish with a whole `end` line, so it may be cut short",
+    ),
+  )
+
+  with_tool(() => {
+    write_file("rerun", text)
+    expect complaint_of("refresh map rerun") == "rerun:{message}"
+  })
+}

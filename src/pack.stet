@@ -16,7 +16,7 @@ pub fn pack(path: Path, out: Path, sizes: Sizes = Sizes {}) {
   listed = Listing.open(path, sizes.piece_bytes)
   with Pieces = listing.new_relay() {
     _ = listed.read_ahead(() => {
-      save(out, listed.frame.version, listed.sources, sizes, add => listed.each_test(add))
+      save(out, listed.frame.version, listed.files.sources, sizes, add => listed.each_test(add))
     })
   }
 }
