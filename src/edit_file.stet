@@ -5,7 +5,7 @@ import ./edits { EditList, Revision }
 import ./frame { Frame }
 import ./line_reader { LineReader }
 import ./map_file { MapFile }
-import ./syntax { Mistake, Name }
+import ./syntax { Mistake }
 
 pub fn read_revision(path: Path, map: MapFile) -> Revision {
   claim if succeeds and map.version is not none { result.from == map.version }
@@ -13,7 +13,7 @@ pub fn read_revision(path: Path, map: MapFile) -> Revision {
 
   file = io.open(path)
   var reader = LineReader.open(file), lines: Size = 0
-  var frame = open_frame(map.version, edit reader, file, edit lines)
+  var frame = Frame.open_for(map.version, :edit_list, edit reader, file, edit lines)
   var list = EditList(map.sources), first_edit: Size? = none
   while reader.has_line(file) {
     frame.read_line(edit reader, file, edit lines, entry => {
@@ -30,27 +30,4 @@ pub fn read_revision(path: Path, map: MapFile) -> Revision {
   }
 
   list.finish(frame.version, frame.next_version)
-}
-
-// A map that has a version refuses any other list here, before an edit can fail to fit it.
-fn open_frame(version: Name?, edit reader: LineReader, file: io.File, edit lines: Size) -> Frame {
-  wanted = version else return Frame.open(:edit_list, edit reader, file, edit lines)
-  frame = Frame.open(:edit_list, edit reader, file, edit lines) catch Mistake(mistake) {
-    fail not_from(wanted, mistake.line_number, mistake.message)
-  }
-
-  if frame.version is some(from) {
-    if from != wanted { fail not_from(wanted, lines, "the edits are from `{from}`") }
-    return frame
-  }
-
-  if reader.has_line(file) {
-    fail not_from(wanted, lines + 1, "the edits don't begin with `from`")
-  }
-
-  fail not_from(wanted, max(lines, 1), "the list is empty, so it may be cut short")
-}
-
-fn not_from(version: Name, line_number: Size, reason: Str) -> Mistake {
-  Mistake { line_number, message: "the map's version is `{version}`, but {reason}" }
 }

@@ -6,9 +6,10 @@ import io
 import ./line_reader { LineReader }
 import ./syntax { Entry, Mistake, Name, is_skipped, keyword_of, version_in }
 
-pub table Kind | opening: Str | closing: Str {
-  listing      | "version"    | "end"
-  edit_list    | "from"       | "to"
+// The last three columns are for messages.
+pub table Kind | opening: Str | closing: Str | noun: Str | noun_is: Str | noun_does_not: Str {
+  listing      | "version"    | "end"        | "listing" | "listing is" | "listing doesn't"
+  edit_list    | "from"       | "to"         | "list"    | "edits are"  | "edits don't"
 }
 
 // `version` is the opening line's name, if the input has that line, and `next_version` is the name
@@ -39,6 +40,39 @@ pub fn Frame.open(kind: Kind, edit reader: LineReader, file: io.File, edit lines
   version = version_in(content, lines)
   reader.skip_line()
   Frame { kind, version }
+}
+
+// Does the same for an input to a map. If that has a version, it refuses any other input here,
+// before a line can fail to fit it.
+pub fn Frame.open_for(
+  map_version: Name?,
+  kind: Kind,
+  edit reader: LineReader,
+  file: io.File,
+  edit lines: Size,
+) -> Frame {
+  wanted = map_version else return Frame.open(kind, edit reader, file, edit lines)
+  frame = Frame.open(kind, edit reader, file, edit lines) catch Mistake(mistake) {
+    fail not_for(wanted, mistake.line_number, mistake.message)
+  }
+
+  if frame.version is some(found) {
+    if found != wanted {
+      fail not_for(wanted, lines, "the {kind.noun_is} from `{found}`")
+    }
+
+    return frame
+  }
+
+  if reader.has_line(file) {
+    fail not_for(wanted, lines + 1, "the {kind.noun_does_not} begin with `{kind.opening}`")
+  }
+
+  fail not_for(wanted, max(lines, 1), "the {kind.noun} is empty, so it may be cut short")
+}
+
+fn not_for(version: Name, line_number: Size, reason: Str) -> Mistake {
+  Mistake { line_number, message: "the map's version is `{version}`, but {reason}" }
 }
 
 // Reads the line in hand, and calls `visit` if it's an entry. After the closing line, it reads on

@@ -20,7 +20,7 @@ import ./scan
 import ./sources { SourceFile, Sources }
 import ./spans { Lines, Span }
 import ./suite { Test }
-import ./syntax { Entry, Mistake }
+import ./syntax { Entry, Mistake, Name }
 
 pub const usual_piece_bytes = 1 << 20
 
@@ -28,7 +28,7 @@ pub const usual_piece_bytes = 1 << 20
 const pieces_per_core = 5
 
 // The map that a listing is to refresh, and so has to fit.
-pub data Target { sources: read Sources }
+pub data Target { version: Name?, sources: read Sources }
 
 // A listing's files, and the place that each has in the map.
 pub data Declared { sources: Sources = Sources(), places: List<Size> = [] }
@@ -46,7 +46,7 @@ pub type Listing {
 pub fn Listing.open(path: Path, piece_bytes: Size, target: Target? = none) -> Listing {
   file = io.open(path)
   var reader = LineReader.open(file), files = Declared {}, lines: Size = 0
-  var frame = Frame.open(:listing, edit reader, file, edit lines)
+  var frame = Frame.open_for(target?.version, :listing, edit reader, file, edit lines)
   while reader.has_line(file) and not is_test(reader.line()) {
     frame.read_line(edit reader, file, edit lines, entry => {
       if entry.keyword == "ran" { fail entry.mistake("`ran` has to come after a test") }

@@ -816,3 +816,33 @@ test "a listing that has a mistake, or doesn't fit the map, refreshes nothing" w
     expect complaint_of("refresh map rerun") == "rerun:{message}"
   })
 }
+
+test "a map with a version refuses other listings, and names both versions" with scenarios {
+  (text, line, reason) = each(
+    ("version Prüfung 4.0\n{rerun_listing}end\n", 1, "the listing is from `Prüfung 4.0`"),
+    ("#\nversion Prüfung 4\nfile 99 src/brake.c\nend\n", 2, "the listing is from `Prüfung 4`"),
+    ("version Prüfung 4.10\nfile 1 x\n", 1, "the listing is from `Prüfung 4.10`"),
+    ("version b", 1, "the input ends at `version b`, so it may be cut short"),
+    (rerun_listing, 1, "the listing doesn't begin with `version`"),
+    ("#\nfile 1 x\n", 2, "the listing doesn't begin with `version`"),
+    ("", 1, "the listing is empty, so it may be cut short"),
+  )
+
+  with_versioned_map(() => {
+    write_file("rerun", text)
+    expect complaint_of("refresh map rerun")
+      == "rerun:{line}: the map's version is `Prüfung 4.1`, but {reason}"
+  })
+}
+
+test "a map with a version refuses a listing wherever it's cut" with scenarios {
+  whole = "# rerun\nversion Prüfung 4.1\n{rerun_listing}end\n".replace("\n", each("\n", "\r\n"))
+  with_versioned_map(() => {
+    write_file("rerun", whole)
+    expect run_command("refresh map rerun").exit_code == 0
+    for size in 0..whole.size {
+      write_file("rerun", whole.bytes[..size])
+      expect complaint_of("refresh map rerun").contains("cut short")
+    }
+  })
+}

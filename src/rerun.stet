@@ -16,7 +16,7 @@ pub data Rerun { listed: List<Listed>, fates: List<Fate> }
 
 pub fn read_rerun(path: Path, map: MapFile, piece_bytes: Size = usual_piece_bytes) -> Rerun {
   places = places_of(map.tests)
-  input = Listing.open(path, piece_bytes, Target { sources: map.sources })
+  input = Listing.open(path, piece_bytes, Target { version: map.version, sources: map.sources })
   with Pieces = listing.new_relay() {
     input.read_ahead(() => {
       var rerun = Rerun { listed: [], fates: List.filled(map.tests.count(), :kept) }
