@@ -6,16 +6,17 @@ import io
 import ./line_reader { LineReader }
 import ./syntax { Entry, Mistake, Name, is_skipped, keyword_of, version_in }
 
-// The last three columns are for messages.
+// A rerun is a listing that refreshes a map. The last three columns are for messages.
 pub table Kind | opening: Str | closing: Str | noun: Str | noun_is: Str | noun_does_not: Str {
   listing      | "version"    | "end"        | "listing" | "listing is" | "listing doesn't"
+  rerun        | "version"    | "end"        | "listing" | "listing is" | "listing doesn't"
   edit_list    | "from"       | "to"         | "list"    | "edits are"  | "edits don't"
 }
 
 // `version` is the opening line's name, if the input has that line, and `next_version` is the name
 // after `to`.
 pub type Frame {
-  kind: Kind,
+  pub readonly kind: Kind,
   pub readonly version: Name? = none,
   pub readonly next_version: Name? = none,
   is_closed: Bool = false,
@@ -99,7 +100,12 @@ pub fn Frame.read_line<E>(
     }
   }
 
-  if Entry.parse(line, lines) is some(entry) { visit(entry) }
+  if @kind is :rerun and keyword == "retire".bytes {
+    visit(Entry.parse_without_value(line, lines))
+  } else if Entry.parse(line, lines) is some(entry) {
+    visit(entry)
+  }
+
   reader.skip_line()
 }
 

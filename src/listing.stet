@@ -4,14 +4,15 @@
 //   test 90s cold start       a test and its running time
 //   ran 1-10,15 src/brake.c   lines that the test above ran
 //
-// Those may be between `version` and `end` (frame.stet).
+// Those may be between `version` and `end` (frame.stet). A listing that refreshes a map may also
+// have lines such as `retire track day` among its files.
 //
 // After the files, the listing is cut into pieces, which are read on all cores. A piece has the
 // tests whose `test` lines start in it, with all their `ran` lines.
 import cores
 import io
 import ./buffers { Edges }
-import ./frame { Frame }
+import ./frame { Frame, Kind }
 import ./line_reader { LineReader }
 import ./pages { Coverage, CoverageBuilder }
 import ./relay { Relay }
@@ -27,8 +28,8 @@ pub const usual_piece_bytes = 1 << 20
 // The other cores need enough work to last while a band is written and synced.
 const pieces_per_core = 5
 
-// The map that a listing is to refresh, and so has to fit.
-pub data Target { version: Name?, sources: read Sources }
+// The map that a listing is to refresh, and so has to fit. `tests` has each one's place.
+pub data Target { version: Name?, sources: read Sources, tests: read Map<Text, Size> }
 
 // A listing's files, and the place that each has in the map.
 pub data Declared { sources: Sources = Sources(), places: List<Size> = [] }
@@ -37,6 +38,7 @@ pub data Declared { sources: Sources = Sources(), places: List<Size> = [] }
 pub type Listing {
   pub readonly frame: Frame,
   pub readonly files: Declared,
+  pub readonly retired: Set<Text>,
   file: io.File,
   reader: LineReader,
   lines: Size,
@@ -46,24 +48,30 @@ pub type Listing {
 pub fn Listing.open(path: Path, piece_bytes: Size, target: Target? = none) -> Listing {
   file = io.open(path)
   var reader = LineReader.open(file), files = Declared {}, lines: Size = 0
-  var frame = Frame.open_for(target?.version, :listing, edit reader, file, edit lines)
+  var retired = Set<Text>()
+  kind: Kind = if target is none { :listing } else { :rerun }
+  var frame = Frame.open_for(target?.version, kind, edit reader, file, edit lines)
   while reader.has_line(file) and not is_test(reader.line()) {
     frame.read_line(edit reader, file, edit lines, entry => {
       if entry.keyword == "ran" { fail entry.mistake("`ran` has to come after a test") }
-      if entry.keyword != "file" { fail unknown_keyword(entry) }
+      if entry.keyword == "retire" and target is some(map) {
+        return map.retire(entry, edit retired)
+      }
+
+      if entry.keyword != "file" { fail unknown_keyword(entry, kind) }
       files.add(entry, target)
     })
   }
 
   if not reader.has_line(file) {
     frame.finish(lines)
-    if files.sources.count() == 0 {
+    if files.sources.count() == 0 and retired.is_empty() {
       message = "the listing has no files and no tests, so it may be cut short"
       fail Mistake { line_number: max(lines, 1), message }
     }
   }
 
-  Listing { frame, files, file, reader, lines, piece_bytes }
+  Listing { frame, files, retired, file, reader, lines, piece_bytes }
 }
 
 fn Declared.add(edit self, entry: Entry, target: Target?) {
@@ -83,6 +91,12 @@ fn Target.place_of(self, file: SourceFile, entry: Entry) -> Size {
   }
 
   place
+}
+
+fn Target.retire(self, entry: Entry, edit retired: Set<Text>) {
+  name = entry.new_name()
+  if not @tests.has(name) { fail entry.mistake("the map has no test named {name}") }
+  if not retired.add(name) { fail entry.mistake("{name} is already retired") }
 }
 
 // A piece's lines are numbered from its first test's. If it has a mistake, it stops there, and its
@@ -117,7 +131,8 @@ pub fn Listing.read_ahead<T: Copy + Owned, E: Copy>(
 
 // Visits the tests in order, and fails at the first mistake.
 pub fn Listing.each_test(self, visit: fn(Test, take Coverage) fails io.Error) {
-  var parser = Parser { reader: @reader, frame: @frame }, joiner = Joiner { lines: @lines }
+  var parser = Parser { reader: @reader, frame: @frame }
+  var joiner = Joiner { lines: @lines, retired: @retired }
   if @reader.size is not none {
     return relay.each_result(
       Pieces,
@@ -132,15 +147,20 @@ pub fn Listing.each_test(self, visit: fn(Test, take Coverage) fails io.Error) {
 }
 
 // Takes the pieces in order, and so knows their lines' numbers and the names that came before.
-type Joiner { lines: Size, test_names: Set<Text> = Set() }
+type Joiner { lines: Size, retired: read Set<Text>, test_names: Set<Text> = Set() }
 
 fn Joiner.add(edit self, take piece: Piece, visit: fn(Test, take Coverage) fails io.Error) {
   for (line, added) in piece.tests {
-    if not @test_names.add(added.name) {
+    line_number = @lines + line
+    if @retired.has(added.name) {
       fail Mistake {
-        line_number: @lines + line,
-        message: "there's already a test named {added.name}",
+        line_number,
+        message: "{added.name} is retired, so it can't have a `test` line",
       }
+    }
+
+    if not @test_names.add(added.name) {
+      fail Mistake { line_number, message: "there's already a test named {added.name}" }
     }
   }
 
@@ -157,8 +177,9 @@ fn is_test(line: [u8]) -> Bool {
   line.trim_start().strip_prefix("test") is some(rest) and rest.first() is some(' ' | '\t')
 }
 
-fn unknown_keyword(entry: Entry) -> Mistake {
-  entry.mistake("expected file, test or ran, but found {entry.keyword}")
+fn unknown_keyword(entry: Entry, kind: Kind) -> Mistake {
+  first = if kind is :rerun { "file, retire" } else { "file" }
+  entry.mistake("expected {first}, test or ran, but found {entry.keyword}")
 }
 
 // A `ran` line that's being read the fast way, and the position after it.
@@ -203,6 +224,7 @@ fn Parser.read_piece(edit self, file: io.File, files: Declared, limit: Int) -> P
 
 // The last test takes the rest of the listing with it, so that's where a cut is noticed.
 fn Parser.read_test(edit self, file: io.File, files: Declared, edit piece: Piece) {
+  kind = @frame.kind
   @frame.read_line(edit @reader, file, edit piece.lines, entry => {
     piece.tests.push((entry.line_number, Test { name: entry.new_name(), time: entry.run_time() }))
   })
@@ -213,7 +235,7 @@ fn Parser.read_test(edit self, file: io.File, files: Declared, edit piece: Piece
     if usual_lines > 0 { continue }
     if is_test(@reader.line()) { break }
     @frame.read_line(edit @reader, file, edit piece.lines, entry => {
-      add_entry(entry, files, edit @coverage)
+      add_entry(entry, kind, files, edit @coverage)
     })
   }
 
@@ -222,12 +244,16 @@ fn Parser.read_test(edit self, file: io.File, files: Declared, edit piece: Piece
 }
 
 // The plain way to read one of a test's lines.
-fn add_entry(entry: Entry, files: Declared, edit coverage: CoverageBuilder) {
+fn add_entry(entry: Entry, kind: Kind, files: Declared, edit coverage: CoverageBuilder) {
   if entry.keyword == "file" {
     fail entry.mistake("every file has to come before the first test")
   }
 
-  if entry.keyword != "ran" { fail unknown_keyword(entry) }
+  if entry.keyword == "retire" and kind is :rerun {
+    fail entry.mistake("every `retire` has to come before the first test")
+  }
+
+  if entry.keyword != "ran" { fail unknown_keyword(entry, kind) }
   file =
     files.sources.find(entry.name) else fail entry.mistake("there's no file named {entry.name}")
   lines = files.sources.lines[file]

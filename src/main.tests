@@ -193,6 +193,9 @@ test "a listing replaces a map just if it has a file or a test to put in its pla
 test "a mistake in a listing is named, and leaves the old map" with scenarios {
   (text, message) = each(
     ("files 3 a", "1: expected file, test or ran, but found files"),
+    ("file 3 a\nretire track day", "2: expected file, test or ran, but found retire"),
+    ("test 1s t\nretire track day", "2: expected file, test or ran, but found retire"),
+    ("retire t", "1: expected a keyword, a value and a name"),
     ("file 3 a\nfile 4 a", "2: there's already a file named a"),
     ("file 4294967295 a\nfile 1 b", "2: the files have more than 4294967295 lines in all"),
     ("test 1s t\nfile 3 a", "2: every file has to come before the first test"),
@@ -765,7 +768,9 @@ test "a release is carried once, and no wrong or cut input replaces its map" wit
 }
 
 const rerun_listing = """
+  retire track day
   file 40 src/wheel speed.c
+  retire idle
   test 5s traction
   ran 5-8 src/wheel speed.c
   test 35s sensor fault
@@ -778,9 +783,11 @@ test "a refresh reports its tests in the listing's order" with scenarios {
     write_file("rerun", rerun_listing)
     expect run_command("refresh map rerun") == CommandResult {
       stdout: """
+        retired track day
+        retired idle
         added traction
         replaced sensor fault
-        tests: 1 replaced, 1 added, 0 retired, 3 kept
+        tests: 1 replaced, 1 added, 2 retired, 1 kept
 
         """,
     }
@@ -803,6 +810,14 @@ test "a listing that has a mistake, or doesn't fit the map, refreshes nothing" w
     ),
     ("test 1s idle\ntest 2s idle", "2: there's already a test named idle"),
     ("test 1s t\nfile 0 src/empty.c", "2: every file has to come before the first test"),
+    ("retire track", "1: the map has no test named track"),
+    ("retire track  day", "1: the map has no test named track  day"),
+    ("retire ", "1: expected a name after `retire`"),
+    ("retire a\u{1b}b", "1: a name can't contain control characters"),
+    ("retire idle\n retire\tidle \r\n", "2: idle is already retired"),
+    ("retire idle\ntest 1s idle\nran 1 x", "2: idle is retired, so it can't have a `test` line"),
+    ("test 1s t\nretire idle", "2: every `retire` has to come before the first test"),
+    ("retired 1 idle", "1: expected file, retire, test or ran, but found retired"),
     ("# nothing\n", "1: the listing has no files and no tests, so it may be cut short"),
     ("version a\nend\n", "2: the listing has no files and no tests, so it may be cut short"),
     (

@@ -9,17 +9,31 @@ import ./suite { Suite, Test }
 pub data Listed { recorded: Test, coverage: Coverage, is_added: Bool }
 
 // What becomes of a map's test. One that's replaced has the index of the listed one.
-pub type Fate = kept | replaced(Size)
+pub type Fate = kept | retired | replaced(Size)
 
 // There's a fate for each of the map's tests.
-pub data Rerun { listed: List<Listed>, fates: List<Fate> }
+pub data Rerun { retired: List<Text>, listed: List<Listed>, fates: List<Fate> }
 
 pub fn read_rerun(path: Path, map: MapFile, piece_bytes: Size = usual_piece_bytes) -> Rerun {
   places = places_of(map.tests)
-  input = Listing.open(path, piece_bytes, Target { version: map.version, sources: map.sources })
+  input = Listing.open(path, piece_bytes, Target {
+    version: map.version,
+    sources: map.sources,
+    tests: places,
+  })
+
   with Pieces = listing.new_relay() {
     input.read_ahead(() => {
-      var rerun = Rerun { listed: [], fates: List.filled(map.tests.count(), :kept) }
+      var rerun = Rerun {
+        retired: input.retired.keys(),
+        listed: [],
+        fates: List.filled(map.tests.count(), :kept),
+      }
+
+      for name in input.retired {
+        rerun.fates[places.get(name) else panic("it fits the map")] = :retired
+      }
+
       input.each_test((recorded, coverage) => {
         place = places.get(recorded.name)
         if place is some(n) { rerun.fates[n] = :replaced(rerun.listed.size) }

@@ -67,6 +67,14 @@ pub fn Entry.parse(line: [u8], line_number: Size) -> Entry? {
   entry
 }
 
+// Reads a line such as `retire track day`.
+pub fn Entry.parse_without_value(line: [u8], line_number: Size) -> Entry {
+  (keyword, name) = first_word(text_of(line, line_number))
+  entry = Entry { line_number, keyword, value: "", name }
+  if name.is_empty() { fail entry.mistake("expected a name after `{keyword}`") }
+  entry
+}
+
 pub fn Entry.mistake(self, message: Str) -> Mistake {
   Mistake { line_number: @line_number, message }
 }
