@@ -94,7 +94,8 @@ fn refresh_map(file: cli.File, listing_file: cli.File) {
   blaming_map(file, () => {
     map = map_file.open(file.path())
     rerun = blaming_text(listing_file, () => read_rerun(listing_file.path(), map))
-    io.with_stdout(print => refresh.report(rerun, print))
+    counted = refresh.refresh(map, rerun)
+    io.with_stdout(print => refresh.report(map.sources, rerun, counted, print))
   })
 }
 

@@ -778,7 +778,8 @@ const rerun_listing = """
 
   """
 
-test "a refresh reports its tests in the listing's order" with scenarios {
+test "a refresh reports its tests in the listing's order, and the lines that it loses"
+    with scenarios {
   with_tool(() => {
     write_file("rerun", rerun_listing)
     expect run_command("refresh map rerun") == CommandResult {
@@ -787,7 +788,10 @@ test "a refresh reports its tests in the listing's order" with scenarios {
         retired idle
         added traction
         replaced sensor fault
+        lost src/brake.c: 21-59
+        lost src/wheel speed.c: 36-40
         tests: 1 replaced, 1 added, 2 retired, 1 kept
+        covered lines: 75 of 140, with 3 gained and 44 lost
 
         """,
     }

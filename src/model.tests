@@ -164,17 +164,104 @@ pub fn Project.edit_list(self) -> Text {
 
 // Returns a line that lists the flagged lines, or nothing if there are none.
 fn entry(keyword: Str, flags: [Bool], path: Str) -> Text {
+  runs = runs_of(flags)
+  if runs.is_empty() { "" } else { "{keyword} {runs.join(",")} {path}\n" }
+}
+
+fn runs_of(flags: [Bool]) -> List<Text> {
   var runs = List<Text>(), first = 0
   for index, flag in flags {
     if flag and flags.get(index - 1) != true { first = index + 1 }
     if flag and flags.get(index + 1) != true { runs.push(run_text(first, index + 1)) }
   }
 
-  if runs.is_empty() { "" } else { "{keyword} {runs.join(",")} {path}\n" }
+  runs
 }
 
 fn run_text(first: Int, last: Int) -> Text {
   if first == last { "{first}" } else { "{first}-{last}" }
+}
+
+// A listing that refreshes a project. It declares these files, and its tests ran no others.
+pub data Rerun { files: List<Size>, retired: List<Text>, tests: List<Test> }
+
+pub fn Rerun.listing(self, project: Project) -> Text {
+  var head = @files.map(n => "file {project.files[n].removed.size} {project.files[n].path}\n")
+  for nth, name in @retired { head.insert(min(2 * nth, head.size), "retire {name}\n") }
+  var text = head.join("")
+  for each in @tests {
+    text.add("test {each.seconds}s {each.name}\n")
+    for n in @files { text.add(entry("ran", each.ran[n], project.files[n].path)) }
+  }
+
+  text
+}
+
+pub fn Rerun.applied_to(self, project: Project) -> Project {
+  var tests = project.tests.filter(each => not @retired.has(each.name))
+  for listed in @tests {
+    if tests.find_where(each => each.name == listed.name) is some(place) {
+      tests[place] = listed
+    } else {
+      tests.push(listed)
+    }
+  }
+
+  Project { ..project, tests }
+}
+
+// Returns what the program should print.
+pub fn Rerun.report(self, project: Project) -> Text {
+  var text = @retired.map(name => "retired {name}\n").join(""), replaced = 0
+  for listed in @tests {
+    is_known = project.tests.any(each => each.name == listed.name)
+    text.add("{if is_known { "replaced" } else { "added" }} {listed.name}\n")
+    replaced += Int(is_known)
+  }
+
+  refreshed = @applied_to(project)
+  var lines = 0, covered = 0, gained = 0, lost = 0
+  for index, file in project.files {
+    var is_lost = List<Bool>()
+    for line in 0..file.removed.size {
+      was_covered = project.tests.any(each => each.ran[index][line])
+      is_covered = refreshed.tests.any(each => each.ran[index][line])
+      is_lost.push(was_covered and not is_covered)
+      lines += 1
+      covered += Int(is_covered)
+      gained += Int(is_covered and not was_covered)
+      lost += Int(is_lost[line])
+    }
+
+    if is_lost.has(true) { text.add("lost {file.path}: {runs_of(is_lost).join(",")}\n") }
+  }
+
+  (added, kept) = (@tests.size - replaced, project.tests.size - replaced - @retired.size)
+  text.add("tests: {replaced} replaced, {added} added, {@retired.size} retired, {kept} kept\n")
+  text + "covered lines: {covered} of {lines}, with {gained} gained and {lost} lost\n"
+}
+
+// The project mustn't have a created file.
+pub fn random_rerun(seed: Int, project: Project) -> Rerun {
+  var rng = random.new(seed + 1), files = List.filled_by(project.files.size, n => Size(n))
+  rng.shuffle(edit files)
+  files.truncate(rng.between(1, files.size))
+
+  var names = project.tests.map(each => each.name)
+  rng.shuffle(edit names)
+  names.truncate(rng.below(names.size + 1))
+  retired = names.split_off(rng.below(names.size + 1))
+  for n in 0..rng.below(3) { names.insert(rng.below(names.size + 1), "new {n}") }
+
+  var tests = List<Test>()
+  for name in names {
+    density = [0.0, 0.1, 0.5][rng.below(3)]
+    var ran = project.files.map(file => file.removed.map(_ => false))
+    for n in files { ran[n] = ran[n].map(_ => rng.chance(density)) }
+    tests.push(Test { name, seconds: rng.below(10), ran })
+  }
+
+  Rerun { files, retired, tests }
 }
 
 pub fn random_project(

@@ -121,10 +121,11 @@ pub fn SlabBuilder.finish(take self) -> Slab {
   Slab { pages: take @pages, bytes: take @bytes }
 }
 
-// All the rows of one test, with a segment for each group that has any, in order.
-pub type Coverage { segments: List<Segment>, rows: List<u8> }
+// All the rows of one test, with a segment for each group that has any, in order. The rows are
+// followed by `runs.padding`.
+pub type Coverage { pub readonly segments: List<Segment>, pub readonly rows: List<u8> }
 
-pub fn Coverage.size(self) -> Size { @rows.size }
+pub fn Coverage.size(self) -> Size { @rows.size - runs.padding }
 
 // Gathers a test's rows, which may come in any order and name a file again.
 pub type CoverageBuilder {
@@ -160,7 +161,12 @@ fn CoverageBuilder.add_segment(edit self, group: Size) {
 // Returns the rows, and leaves the builder empty for the next test.
 pub fn CoverageBuilder.finish(edit self) -> Coverage {
   @tidy()
-  coverage = Coverage { segments: copy @segments, rows: copy @rows.items() }
+  @rows.make_room(runs.padding)
+  coverage = Coverage {
+    segments: copy @segments,
+    rows: copy @rows.room[..@rows.size + runs.padding],
+  }
+
   @segments.clear()
   @rows.size = 0
   @tidy_size = 0

@@ -1,0 +1,39 @@
+import random
+import system { FakeDisk }
+import ./damage { Damage }
+import ./map_file { Contents }
+import ./model
+import ./pack { Sizes, pack }
+import ./rerun { read_rerun }
+
+with Fs, Disk, FileInfo, FileControl = FakeDisk.new()
+
+test "pieces, bands and jobs may be cut anywhere" (seed: u32) {
+  var rng = random.new(seed)
+  project =
+    model.random_project(seed, max_file_lines: 9, tests: rng.below(6), max_files: 100).carried()
+  drawn = model.random_rerun(seed, project)
+  io.save("listing", project.listing())
+  io.save("rerun", drawn.listing(project))
+  pack("listing", "map", Sizes { band_bytes: rng.below(400) })
+
+  map = map_file.open("map")
+  given = read_rerun("rerun", map, piece_bytes: rng.between(50, 2000))
+  var text = List<u8>()
+  report(map.sources, given, tally(map, given, job_size: rng.below(900)), more => text.extend(more))
+  expect text.utf8() == drawn.report(project)
+}
+
+test "a row that passes its file's end is refused, whatever becomes of its test" {
+  io.save("listing", "file 5 a\ntest 1s t\nran 5 a\n")
+  pack("listing", "longer")
+  longer = map_file.open("longer")
+  map_file.save("map", is_in_relay: false, (edit draft, add) => {
+    draft.copy_pages(0, longer, longer.bands[0].pages, add)
+    Contents { paths: "a\n", lines: [4], tests: longer.tests, band_sizes: [1], version: none }
+  })
+
+  io.save("rerun", each("file 4 a", "retire t", "test 1s t"))
+  map = map_file.open("map")
+  expect refresh(map, read_rerun("rerun", map)) fails Damage.bad_rows
+}
