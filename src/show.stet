@@ -1,25 +1,18 @@
 // Prints a map as the listing that packs into it (see listing.stet), a band at a time.
 import cores
 import io
+import ./bands { Band, each_band }
 import ./buffers { Buffer, Edges }
-import ./map_file { MapFile, Part }
-import ./pages { Lane, Segment, Slab, group_files }
+import ./map_file { MapFile }
+import ./pages { Segment, group_files }
 import ./relay { Relay }
 import ./spans { Span }
-
-const part_bytes = 256 << 10
 
 // A job has tests until their rows come to this size. Their text is about seven times as large.
 const job_bytes = 16 << 10
 const jobs_per_core = 2
 
 locked port Texts = Relay<Buffer>
-
-// A part of a band in memory, with its segments in the order of their tests. A lane's are those
-// from `starts[lane]` up to `starts[lane + 1]`, and their rows have `sizes[lane]` bytes.
-data Loaded { slab: Slab, segments: List<Segment>, starts: List<Size>, sizes: List<Size> }
-
-data Band { first_test: Size, tests: Size, parts: List<Loaded> }
 
 // The lanes from `first` up to `end`, and the size of their rows.
 data Job { first: Size, end: Size, bytes: Size }
@@ -30,16 +23,8 @@ pub fn show(map: MapFile) {
   for file, lines in map.sources.lines { files.add("file {lines} {map.sources.paths.get(file)}\n") }
   print(files)
 
-  parts = map.parts(part_bytes, _ => true)
-  var first_test: Size = 0, first_part: Size = 0
   with Texts = relay.new(jobs_per_core * cores.count(), Buffer {}) {
-    for number, stored in map.bands {
-      count = parts[first_part..].partition_point(part => part.band == number)
-      loaded = cores.map(parts[first_part..first_part + count], part => load(map, part))
-      show_band(map, Band { first_test, tests: stored.tests, parts: loaded })
-      first_test += stored.tests
-      first_part += count
-    }
+    each_band(map, band => show_band(map, band))
   }
 
   if map.version is not none { print("end\n") }
@@ -61,37 +46,11 @@ fn show_band(map: MapFile, band: Band) {
 
 fn print(text: [u8]) { io.with_stdout(add => add(text)) }
 
-fn load(map: MapFile, part: Part) -> Loaded {
-  var slab = Slab {}
-  map.read(part, _ => true, edit slab)
-  tests = map.bands[part.band].tests
-  var found = List<(Lane, Segment)>()
-  var starts = List<Size>.filled(tests + 1, 0)
-  var sizes = List<Size>.filled(tests, 0)
-  for page in slab.pages {
-    slab.each_segment(page, tests, map.sources.count(), (lane, segment) => {
-      found.push((lane, segment))
-      starts[lane] += 1
-      sizes[lane] += segment.end - segment.start
-    })
-  }
-
-  // This is a counting sort, which fills each lane's segments from the end.
-  for lane in 0..tests { starts[lane + 1] += starts[lane] }
-  var segments = found.map(entry => entry.1)
-  for (lane, segment) in reverse found {
-    starts[lane] -= 1
-    segments[starts[lane]] = segment
-  }
-
-  Loaded { slab, segments, starts, sizes }
-}
-
 fn jobs_of(band: Band) -> List<Job> {
   var jobs = List<Job>(), job = Job { first: 0, end: 0, bytes: 0 }
   for lane in 0..band.tests {
     job.end += 1
-    job.bytes += band.parts.sum(part => part.sizes[lane])
+    job.bytes += band.size_of(lane)
     if job.bytes >= job_bytes or job.end == band.tests {
       jobs.push(job)
       job = Job { first: job.end, end: job.end, bytes: 0 }
@@ -108,11 +67,10 @@ fn write_tests(map: MapFile, band: Band, job: Job, edit out: Buffer) {
   for lane in job.first..job.end {
     shown = band.first_test + lane
     out.add("test {map.tests.times[shown]} {map.tests.names.get(shown)}\n")
-    for part in band.parts {
-      for segment in part.segments[part.starts[lane]..part.starts[lane + 1]] {
-        add_segment(map, segment, part.slab.bytes, edit rows, edit out)
-      }
-    }
+    band.each_segment(
+      lane,
+      (segment, bytes) => add_segment(map, segment, bytes, edit rows, edit out),
+    )
   }
 }
 
