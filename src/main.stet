@@ -19,7 +19,7 @@ type Command =
   | pack(listing: cli.File, PackOptions)  // make a map from a listing of recorded coverage
   | show(map: cli.File)  // print a map as a listing
   | carry(map: cli.File, edits: cli.File, CarryOptions)  // update a map, and pick tests
-  | refresh(map: cli.File, listing: cli.File)  // put the coverage of rerun tests into a map
+  | refresh(map: cli.File, listing: cli.File, RefreshOptions)  // put rerun tests into a map
 
 data PackOptions {
   out: cli.File,  // where to save the map
@@ -30,9 +30,14 @@ data CarryOptions {
   out: cli.File?,   // where to save the updated map
 }
 
+data RefreshOptions {
+  out: cli.File?,  // where to save the refreshed map
+}
+
 Command is cli.Cli
 PackOptions is cli.Cli { out as "-o --out MAP" }
 CarryOptions is cli.Cli { budget as "-b --budget TIME", out as "-o --out MAP" }
+RefreshOptions is cli.Cli { out as "-o --out MAP" }
 
 // An input whose contents are wrong. The message says where.
 data BadInput { message: Text }
@@ -90,11 +95,16 @@ fn carry_map(file: cli.File, edits_file: cli.File, options: CarryOptions) {
   })
 }
 
-fn refresh_map(file: cli.File, listing_file: cli.File) {
+fn refresh_map(file: cli.File, listing_file: cli.File, options: RefreshOptions) {
   blaming_map(file, () => {
     map = map_file.open(file.path())
     rerun = blaming_text(listing_file, () => read_rerun(listing_file.path(), map))
-    counted = refresh.refresh(map, rerun)
+    if options.out is some(out) {
+      refuse_overwriting(file, out)
+      refuse_overwriting(listing_file, out)
+    }
+
+    counted = refresh.refresh(map, rerun, options.out?.path())
     io.with_stdout(print => refresh.report(map.sources, rerun, counted, print))
   })
 }
@@ -104,7 +114,7 @@ fn run(command: Command) {
     :pack(listing_file, options) => pack_listing(listing_file, options.out)
     :show(map) => show_map(map)
     :carry(map, edits_file, options) => carry_map(map, edits_file, options)
-    :refresh(map, listing_file) => refresh_map(map, listing_file)
+    :refresh(map, listing_file, options) => refresh_map(map, listing_file, options)
   }
 }
 

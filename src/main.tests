@@ -832,7 +832,7 @@ test "a listing that has a mistake, or doesn't fit the map, refreshes nothing" w
 
   with_tool(() => {
     write_file("rerun", text)
-    expect complaint_of("refresh map rerun") == "rerun:{message}"
+    expect complaint_of("refresh map rerun -o new") == "rerun:{message}"
   })
 }
 
@@ -849,7 +849,7 @@ test "a map with a version refuses other listings, and names both versions" with
 
   with_versioned_map(() => {
     write_file("rerun", text)
-    expect complaint_of("refresh map rerun")
+    expect complaint_of("refresh map rerun {each("", "-o new")}")
       == "rerun:{line}: the map's version is `Prüfung 4.1`, but {reason}"
   })
 }
@@ -858,10 +858,205 @@ test "a map with a version refuses a listing wherever it's cut" with scenarios {
   whole = "# rerun\nversion Prüfung 4.1\n{rerun_listing}end\n".replace("\n", each("\n", "\r\n"))
   with_versioned_map(() => {
     write_file("rerun", whole)
-    expect run_command("refresh map rerun").exit_code == 0
+    expect run_command("refresh map rerun -o new").exit_code == 0
     for size in 0..whole.size {
       write_file("rerun", whole.bytes[..size])
-      expect complaint_of("refresh map rerun").contains("cut short")
+      expect complaint_of("refresh map rerun -o new").contains("cut short")
+    }
+  })
+}
+
+// Refreshes a made-up project's map in each format, and compares it with the plain version.
+fn check_refresh(seed: Int, max_file_lines: Size, tests: Size, max_files: Size = 4) {
+  project = model.random_project(seed, max_file_lines, tests, max_files).carried()
+  drawn = model.random_rerun(seed, project)
+  reported = CommandResult { stdout: drawn.report(project) }
+  refreshed = CommandResult { stdout: drawn.applied_to(project).listing() }
+  scenarios.run(main, autostart: false, () => {
+    write_file("listing", project.listing())
+    write_file("rerun", drawn.listing(project))
+    write_file("first", first_format.map_of(project))
+    expect run_command("pack listing -o map") == CommandResult {}
+    for map in ["map", "first"] {
+      expect run_command("refresh {map} rerun") == reported
+      expect run_command("refresh {map} rerun -o new") == reported
+      expect run_command("show new") == refreshed
+    }
+  })
+}
+
+test "a small project is refreshed as in the plain version" (seed: u32) with scenarios {
+  check_refresh(seed, max_file_lines: 200, tests: Int(seed % 7))
+}
+
+test "many tests, many files and long files are refreshed as in the plain version" with scenarios {
+  set_time_limit(120s)
+  (max_file_lines, tests, max_files) =
+    each((40, 256, 4), (40, 513, 4), (20, 5, 100), (40_000, 2, 4))
+  check_refresh(each(0..3), max_file_lines, tests, max_files)
+}
+
+test "a listing of only files changes nothing, and gives a map no version" with scenarios {
+  with_tool(() => {
+    write_file("rerun", each("file 0 src/empty.c", "version 1\nfile 100 src/brake.c\nend\n"))
+    expect run_command("refresh map rerun -o new").stdout == """
+      tests: 0 replaced, 0 added, 0 retired, 4 kept
+      covered lines: 116 of 140, with 0 gained and 0 lost
+
+      """
+    expect read_file_bytes("new") == read_file_bytes("map")
+  })
+}
+
+test "every test may be retired, and the files stay" with scenarios {
+  files = each("", "file 3 a\n")
+  with_tool(() => {
+    write_file("listing", "version 1\n{files}test 1s end\ntest 1s a  b\nend\n")
+    write_file("rerun", "version 1\nretire a  b\nretire end\nend\n")
+    expect run_command("pack listing -o map") == CommandResult {}
+    expect run_command("refresh map rerun -o new").stdout.starts_with("retired a  b\nretired end\n")
+    expect run_command("show new").stdout == "version 1\n{files}end\n"
+  })
+}
+
+test "a change to any byte of a map gives no report and no refreshed map" with scenarios {
+  options = each("", "-o new")
+  with_tool(() => {
+    write_file("rerun", "retire cold start")
+    whole = read_file_bytes("map") else panic("it was packed")
+    for at in 0..whole.size {
+      var changed = copy whole
+      changed[at] ^= 1
+      write_file("map", changed)
+      expect complaint_of("refresh map rerun {options}").starts_with("map: ")
+    }
+  })
+}
+
+test "refreshing never replaces an input" with scenarios {
+  input = each("map", "rerun")
+  with_tool(() => {
+    write_file("rerun", rerun_listing)
+    before = read_file_bytes(input)
+    outcome = run_command("refresh map rerun -o ./{input}")
+    expect outcome.exit_code == 2 and outcome.stdout == "" and read_file_bytes(input) == before
+  })
+}
+
+test "whatever fails, a map is refreshed whole or not at all" with scenarios {
+  with_tool(() => {
+    write_file("rerun", rerun_listing)
+    check_all_or_nothing("refresh map rerun -o new", reads: ["show new", "show map"])
+  })
+}
+
+test "a refresh and another run act as if one ran after the other" with scenarios {
+  with_tool(() => {
+    write_file("rerun", rerun_listing)
+    check_concurrent("refresh map rerun -o new", each("carry map edits -b 1h -o new", "show new"))
+  })
+}
+
+test "a refreshed map has the rerun tests, and is carried with them" with scenarios {
+  (brake, sensor) = ("file 12 brake.c\n", "test 30s sensor\nran 1-4 brake.c\nend\n")
+  scenarios.run(main, autostart: false, () => {
+    write_file(
+      "coverage",
+      """
+        version 4.2
+        file 12 brake.c
+        file 6 wheel.c
+        file 4 lamp.c
+        test 7200s track day
+        ran 1-2,9-12 brake.c
+        ran 1 lamp.c
+        test 30s sensor
+        ran 1-2,5-6 brake.c
+        ran 1-3 wheel.c
+        test 60s stop
+        ran 7-9 brake.c
+        ran 3-4 wheel.c
+        end
+
+        """,
+    )
+    write_file(
+      "rerun",
+      """
+        version 4.2
+        file 4 lamp.c
+        retire track day
+        file 12 brake.c
+        test 5s lights
+        ran 1-3 lamp.c
+        test 35s sensor
+        ran 3-5,1-3 brake.c
+        end
+
+        """,
+    )
+    write_file("edits", "from 4.2\nremove 4,11 brake.c\ninsert 4 brake.c\nto 4.3\n")
+    write_file("stale", "version 4.1\nfile 10 brake.c\n{sensor}")
+    write_file("short", "version 4.2\nfile 11 brake.c\n{sensor}")
+    write_file("both", "version 4.2\n{brake}retire sensor\n{sensor}")
+    write_file("blank", "version 4.2\ntest 1s stop\nend\n")
+    expect run_command("pack coverage --out old") == CommandResult {}
+    expect run_command("refresh old rerun --out new") == CommandResult {
+      stdout: """
+        retired track day
+        added lights
+        replaced sensor
+        lost brake.c: 6,10-12
+        lost wheel.c: 1-2
+        tests: 1 replaced, 1 added, 1 retired, 1 kept
+        covered lines: 13 of 22, with 4 gained and 6 lost
+
+        """,
+    }
+
+    expect complaint_of("refresh old stale --out new").contains("4.1")
+    expect complaint_of("refresh old short -o new").contains("brake.c")
+    expect complaint_of("refresh old both --out new").contains("sensor is retired")
+    expect run_command("refresh new blank") == CommandResult {
+      stdout: """
+        replaced stop
+        lost brake.c: 7-9
+        lost wheel.c: 3-4
+        tests: 1 replaced, 0 added, 0 retired, 2 kept
+        covered lines: 8 of 22, with 0 gained and 5 lost
+
+        """,
+    }
+
+    expect run_command("show new") == CommandResult {
+      stdout: """
+        version 4.2
+        file 12 brake.c
+        file 6 wheel.c
+        file 4 lamp.c
+        test 35s sensor
+        ran 1-5 brake.c
+        test 60s stop
+        ran 7-9 brake.c
+        ran 3-4 wheel.c
+        test 5s lights
+        ran 1-3 lamp.c
+        end
+
+        """,
+    }
+
+    expect run_command("carry new edits --budget 5m") == CommandResult {
+      stdout: """
+        run 35s sensor
+          touches brake.c: removed 4, inserted 4
+        unchecked brake.c: removed 11
+          no test touches it
+        tests: 1 of 3, taking 35s of the 300s budget
+        changed areas: 2, with 1 unchecked
+        new lines: 1, with no recorded coverage
+
+        """,
     }
   })
 }

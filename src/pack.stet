@@ -16,20 +16,28 @@ pub fn pack(path: Path, out: Path, sizes: Sizes = Sizes {}) {
   listed = Listing.open(path, sizes.piece_bytes)
   with Pieces = listing.new_relay() {
     _ = listed.read_ahead(() => {
-      save(out, listed.frame.version, listed.files.sources, sizes, add => listed.each_test(add))
+      save(
+        out,
+        listed.frame.version,
+        listed.files.sources,
+        sizes,
+        is_in_relay: true,
+        add => listed.each_test(add),
+      )
     })
   }
 }
 
 // Saves the map of the tests that `fill` adds, in order.
-fn save<E>(
+pub fn save<E>(
   out: Path,
   version: Name?,
   sources: Sources,
   sizes: Sizes,
+  is_in_relay: Bool,
   fill: fn(fn(Test, take Coverage) fails io.Error) fails E | io.Error,
 ) {
-  map_file.save(out, is_in_relay: true, (edit draft, add) => {
+  map_file.save(out, is_in_relay, (edit draft, add) => {
     var packer = Packer { band_limit: sizes.band_bytes }
     fill((added, coverage) => packer.add(added, coverage, edit draft, add))
     if not packer.band.is_empty() { packer.write_band(edit draft, add) }

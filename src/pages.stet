@@ -152,6 +152,13 @@ pub inline fn CoverageBuilder.add_shaped(edit self, file: Size, edges: Edges, sh
   segment.end = @rows.size
 }
 
+// Copies the rows of a segment that's in some other bytes.
+pub fn CoverageBuilder.add_stored(edit self, segment: Segment, bytes: [u8]) {
+  start = @rows.size
+  @rows.add(bytes[segment.start..segment.end])
+  @segments.push(Segment { ..segment, start, end: @rows.size })
+}
+
 fn CoverageBuilder.add_segment(edit self, group: Size) {
   // Rows that repeat are merged now and then, so that they can't fill the memory.
   if @rows.size > 2 * @tidy_size + (1 << 16) { @tidy() }

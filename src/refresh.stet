@@ -1,13 +1,50 @@
 // Refreshes a map with the tests that were rerun, and reports what that changes.
 import io
+import ./bands { each_band }
 import ./line_set { count_lines }
 import ./map_file { MapFile }
+import ./pack { Sizes }
+import ./pages { CoverageBuilder }
 import ./rerun { Rerun }
 import ./sources { Sources }
 import ./spans { Span }
+import ./suite { Test }
 import ./tally { Tally, tally }
 
-pub fn refresh(map: MapFile, rerun: Rerun) -> Tally { tally(map, rerun) }
+// Saves the new map if `out` is given. That's a second pass, after every row has proved sound.
+pub fn refresh(map: MapFile, rerun: Rerun, out: Path?) -> Tally {
+  counted = tally(map, rerun)
+  if out is some(path) { save(map, rerun, path) }
+  counted
+}
+
+// The tests are put into bands afresh, as `pack` would, but a kept test's rows are only copied.
+fn save(map: MapFile, rerun: Rerun, out: Path) {
+  pack.save(out, map.version, map.sources, Sizes {}, is_in_relay: false, add => {
+    var builder = CoverageBuilder()
+    each_band(
+      map,
+      band => for lane in 0..band.tests {
+        place = band.first_test + lane
+        match rerun.fates[place] {
+          :kept => {
+            band.each_segment(lane, (segment, bytes) => builder.add_stored(segment, bytes))
+            add(
+              Test { name: map.tests.names.get(place), time: map.tests.times[place] },
+              builder.finish(),
+            )
+          }
+          :replaced(nth) => add(rerun.listed[nth].recorded, rerun.listed[nth].coverage)
+          :retired => {}
+        }
+      },
+    )
+
+    for listed in rerun.listed {
+      if listed.is_added { add(listed.recorded, listed.coverage) }
+    }
+  })
+}
 
 pub fn report(sources: Sources, rerun: Rerun, counted: Tally, print: fn([u8]) fails io.Error) {
   for name in rerun.retired { print("retired {name}\n") }

@@ -3,7 +3,6 @@ import system { FakeDisk }
 import ./damage { Damage }
 import ./map_file { Contents }
 import ./model
-import ./pack { Sizes, pack }
 import ./rerun { read_rerun }
 
 with Fs, Disk, FileInfo, FileControl = FakeDisk.new()
@@ -15,18 +14,23 @@ test "pieces, bands and jobs may be cut anywhere" (seed: u32) {
   drawn = model.random_rerun(seed, project)
   io.save("listing", project.listing())
   io.save("rerun", drawn.listing(project))
-  pack("listing", "map", Sizes { band_bytes: rng.below(400) })
+  pack.pack("listing", "map", Sizes { band_bytes: rng.below(400) })
 
   map = map_file.open("map")
   given = read_rerun("rerun", map, piece_bytes: rng.between(50, 2000))
   var text = List<u8>()
   report(map.sources, given, tally(map, given, job_size: rng.below(900)), more => text.extend(more))
   expect text.utf8() == drawn.report(project)
+
+  save(map, given, "new")
+  io.save("listing", drawn.applied_to(project).listing())
+  pack.pack("listing", "expected")
+  expect io.read("new") == io.read("expected")
 }
 
 test "a row that passes its file's end is refused, whatever becomes of its test" {
   io.save("listing", "file 5 a\ntest 1s t\nran 5 a\n")
-  pack("listing", "longer")
+  pack.pack("listing", "longer")
   longer = map_file.open("longer")
   map_file.save("map", is_in_relay: false, (edit draft, add) => {
     draft.copy_pages(0, longer, longer.bands[0].pages, add)
@@ -35,5 +39,5 @@ test "a row that passes its file's end is refused, whatever becomes of its test"
 
   io.save("rerun", each("file 4 a", "retire t", "test 1s t"))
   map = map_file.open("map")
-  expect refresh(map, read_rerun("rerun", map)) fails Damage.bad_rows
+  expect refresh(map, read_rerun("rerun", map), none) fails Damage.bad_rows
 }
