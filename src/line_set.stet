@@ -6,7 +6,7 @@ import ./runs
 import ./spans { Lines, Span }
 
 // A file gets a table once it has a run for this many lines. Fewer runs are quicker to sort.
-const lines_per_run = 16
+const lines_per_run = 8
 
 // The runs are listed in `loose` until there's a table. Then `reach` has, for each line, the
 // furthest end of a run that starts there.
@@ -51,19 +51,19 @@ inline fn mark(edit row: List<u32>, line: u32, is_covered: Bool) {
   if is_covered != (row.size % 2 == 1) { row.push(line) }
 }
 
-// Returns the lines that the first row has and the second doesn't.
-fn difference(first: [u32], second: [u32]) -> List<u32> {
-  var row = List<u32>(), in_first: Size = 0, in_second: Size = 0
-  while in_first < first.size {
-    line = if in_second < second.size {
-      min(first[in_first], second[in_second])
-    } else {
-      first[in_first]
-    }
+// What a line that's in the second of two rows does to the first.
+type Operation = add | remove
 
-    if first[in_first] == line { in_first += 1 }
+fn combine(first: [u32], operation: Operation, second: [u32]) -> List<u32> {
+  var row = List<u32>(), in_first: Size = 0, in_second: Size = 0
+  row.reserve(first.size + second.size)
+  while in_first < first.size or in_second < second.size {
+    is_first_next =
+      in_second == second.size or (in_first < first.size and first[in_first] <= second[in_second])
+    line = if is_first_next { first[in_first] } else { second[in_second] }
+    if is_first_next { in_first += 1 }
     if in_second < second.size and second[in_second] == line { in_second += 1 }
-    mark(edit row, line, in_first % 2 == 1 and in_second % 2 == 0)
+    mark(edit row, line, if in_second % 2 == 1 { operation is :add } else { in_first % 2 == 1 })
   }
 
   row
@@ -76,10 +76,9 @@ pub data Change { covered: List<u32>, gained: List<u32>, lost: List<u32> }
 // and the lines in the listing.
 pub fn compare(take kept: LineSet, take dropped: LineSet, take listed: LineSet) -> Change {
   in_both = kept.row()
-  dropped.add(in_both)
-  listed.add(in_both)
-  (before, after) = (dropped.row(), listed.row())
-  Change { gained: difference(after, before), lost: difference(before, after), covered: after }
+  (before, after) = (combine(in_both, :add, dropped.row()), combine(in_both, :add, listed.row()))
+  (gained, lost) = (combine(after, :remove, before), combine(before, :remove, after))
+  Change { covered: after, gained, lost }
 }
 
 pub fn count_lines(row: [u32]) -> Size {
