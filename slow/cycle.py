@@ -15,7 +15,7 @@ import subprocess
 import sys
 import time
 
-FILES, CORE_FILES, GROUP, TESTS, COMMITS = 10_000, 100, 20, 5_000, 10
+FILES, CORE_FILES, GROUP, TESTS, COMMITS, RERUN_TESTS = 10_000, 100, 20, 5_000, 10, 500
 rng = random.Random(1)
 
 
@@ -37,10 +37,10 @@ def ran(lines):
     return ",".join(spans)
 
 
-def write_listing(sizes):
-    with open("listing", "w") as out:
+def write_listing(name, sizes, tests):
+    with open(name, "w") as out:
         out.writelines(f"file {lines} {path(file)}\n" for file, lines in enumerate(sizes))
-        for test in range(TESTS):
+        for test in tests:
             out.write(f"test {rng.randint(5, 1800)}s suite {test // 50} case {test}\n")
             files = set(range(CORE_FILES))
             for _ in range(400 // GROUP):
@@ -69,10 +69,11 @@ def write_edits(name, sizes, file_count):
 
 def write_inputs():
     sizes = [rng.randint(50, 950) for _ in range(FILES)]
-    write_listing(sizes)
+    write_listing("listing", sizes, range(TESTS))
     write_edits("release", sizes, 2000)
     for commit in range(COMMITS):
         write_edits(f"commit{commit}", sizes, 20)
+    write_listing("rerun", sizes, rng.sample(range(TESTS), RERUN_TESTS))
 
 
 def commands():
@@ -82,7 +83,9 @@ def commands():
         old, new = ("b.map", "a.map") if commit % 2 == 0 else ("a.map", "b.map")
         yield "carry 10 commits", f"carry {old} commit{commit} --budget 1h"
         yield "carry 10 commits, --out", f"carry {old} commit{commit} --budget 1h --out {new}"
-    yield "show", f"show {new}"
+    yield "refresh", f"refresh {new} rerun"
+    yield "refresh, --out", f"refresh {new} rerun --out {old}"
+    yield "show", f"show {old}"
 
 
 def remove(name):
@@ -125,7 +128,7 @@ parser.add_argument("--rounds", type=int, default=1)
 options = parser.parse_args()
 os.makedirs(options.folder, exist_ok=True)
 os.chdir(options.folder)
-if not os.path.exists(f"commit{COMMITS - 1}"):
+if not os.path.exists("rerun"):
     write_inputs()
 
 hashes = set()

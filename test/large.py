@@ -1,5 +1,5 @@
 #!/usr/bin/env python3
-# Runs the built program, $PROGRAM, on a large made-up project, and checks its map and its selection
+# Runs the built program, $PROGRAM, on a large made-up project, and checks its maps and its reports
 # against a line-by-line version. It prints how long each command took.
 #
 # usage: large.py [FILES TESTS], where each file has about 1,000 lines
@@ -67,17 +67,19 @@ class File:
 files = [File(number) for number in range(file_count)]
 recorded = [f"file {len(file.old)} {file.path}\n" for file in files]
 carried = [f"file {len(file.new)} {file.path}\n" for file in files]
-tests = {}
+tests, coverage = {}, {}
 for number in range(test_count):
     seconds, areas = rng.randint(1, 600), set()
     tests[f"case {number}"] = (seconds, areas)
+    rows = coverage[f"case {number}"] = {}
     for listing in recorded, carried:
         listing.append(f"test {seconds}s case {number}\n")
     for index in sorted(rng.sample(range(file_count), 20)):
         file = files[index]
         ran = random_runs("01", [1, 1], 20, len(file.old))
         recorded.append(entry("ran", ran, file.path))
-        carried.append(entry("ran", file.carry(ran), file.path))
+        rows[index] = file.carry(ran)
+        carried.append(entry("ran", rows[index], file.path))
         areas.update((index, nth) for nth, lines in enumerate(file.witnesses) if "1" in ran[lines])
 
 with open("listing", "w") as out:
@@ -116,3 +118,53 @@ for name, added in re.findall(r"^run \S+ (.*)\n((?:  .*\n)*)", report, re.MULTIL
 assert left >= 0, "the selection is over budget"
 assert all(seconds > left or areas <= checked for seconds, areas in tests.values()), "a test was missed"
 assert report.count("\nunchecked ") == area_count - len(checked)
+
+
+def covered_lines():
+    """Returns a number for each file, with a bit for each line. The first line's is the highest."""
+    covered = [0] * file_count
+    for rows in coverage.values():
+        for index, ran in rows.items():
+            covered[index] |= int("0" + ran, 2)
+    return covered
+
+
+def test_lines(name, order):
+    rows = coverage[name]
+    return f"test {times[name]}s {name}\n" + "".join(entry("ran", rows[at], files[at].path) for at in order(rows))
+
+
+# The carried map is refreshed from a listing that has its files and its tests in no order.
+times, before = {name: seconds for name, (seconds, _) in tests.items()}, covered_lines()
+chosen = rng.sample(list(tests), test_count // 2)
+retired, replaced = chosen[:test_count // 10], chosen[test_count // 10:]
+listed = replaced + [f"new case {number}" for number in range(test_count // 5)]
+rng.shuffle(listed)
+for name in retired:
+    del coverage[name]
+for name in listed:
+    times[name] = rng.randint(1, 600)
+    coverage[name] = {at: random_runs("01", [1, 1], 20, len(files[at].new)) for at in rng.sample(range(file_count), 20)}
+
+head = carried[:file_count]
+with open("rerun", "w") as out:
+    out.writelines(["version 2\n", *rng.sample(head, file_count), *(f"retire {name}\n" for name in retired)])
+    out.writelines([*(test_lines(name, list) for name in listed), "end\n"])
+
+after = covered_lines()
+gained, lost = ([new & ~old for new, old in zip(*pair)] for pair in [(after, before), (before, after)])
+covered_count, gained_count, lost_count = (sum(bin(bits).count("1") for bits in each) for each in (after, gained, lost))
+expected = "".join([
+    *(f"retired {name}\n" for name in retired),
+    *(f"{'replaced' if name in tests else 'added'} {name}\n" for name in listed),
+    *(f"lost {file.path}: {entry('ran', f'{bits:0{len(file.new)}b}', file.path).split()[1]}\n"
+      for file, bits in zip(files, lost) if bits),
+    f"tests: {len(replaced)} replaced, {len(listed) - len(replaced)} added, ",
+    f"{len(retired)} retired, {test_count - len(chosen)} kept\n",
+    f"covered lines: {covered_count} of {sum(len(file.new) for file in files)}, ",
+    f"with {gained_count} gained and {lost_count} lost\n",
+])
+assert run("refresh", "new.map", "rerun") == expected, "the refresh's report is wrong"
+assert run("refresh", "new.map", "rerun", "--out", "refreshed.map") == expected
+refreshed = "".join(["version 2\n", *head, *(test_lines(name, sorted) for name in coverage), "end\n"])
+assert run("show", "refreshed.map") == refreshed, "the refreshed map is wrong"

@@ -60,9 +60,22 @@ expect_cuts_refused edits-1 carry 1.map /dev/stdin --budget 1s
 "$PROGRAM" show 2.map | expect_exit 0 "$PROGRAM" pack /dev/stdin --out again.map
 cmp 2.map again.map
 
+# A rerun's listing may come through a pipe too. The new lines are then covered.
+printf 'version 2\nfile 10 a.c\nretire quick\ntest 2s slow\nran 3-5 a.c\nend\n' > rerun-2
+cat rerun-2 | expect_exit 0 "$PROGRAM" refresh again.map /dev/stdin --out refreshed.map
+expect_text out 'lost a.c: 2'
+expect_text out 'covered lines: 3 of 10, with 2 gained and 1 lost'
+expect_exit 0 "$PROGRAM" show refreshed.map
+grep -v retire rerun-2 | diff - out
+cat rerun-2 | expect_exit 1 "$PROGRAM" refresh 1.map /dev/stdin
+expect_text err 'version is `1`, but the listing is from `2`'
+expect_cuts_refused rerun-2 refresh again.map /dev/stdin
+
 # Another name for an input is still that input.
 ln -s old.map link.map
 expect_exit 2 "$PROGRAM" carry old.map edits --budget 1s --out link.map
+expect_text err "can't be one of the inputs"
+expect_exit 2 "$PROGRAM" refresh old.map listing --out link.map
 expect_text err "can't be one of the inputs"
 
 head -c 30 old.map > cut.map
@@ -70,6 +83,7 @@ expect_exit 1 "$PROGRAM" carry cut.map edits --budget 1s
 expect_text err 'the map is damaged'
 
 expect_exit 0 "$PROGRAM" pack listing --out /dev/null
+expect_exit 0 "$PROGRAM" refresh old.map listing --out /dev/null
 
 expect_exit 2 "$PROGRAM" show missing
 expect_text err 'no such file or folder'
