@@ -13,6 +13,9 @@ import ./tally { Tally, tally }
 
 // Saves the new map if `out` is given. That's a second pass, after every row has proved sound.
 pub fn refresh(map: MapFile, rerun: Rerun, out: Path?) -> Tally {
+  // A map with a version takes coverage only from a listing of that version.
+  proved require if map.version is not none { rerun.version == map.version }
+
   counted = tally(map, rerun)
   if out is some(path) { save(map, rerun, path) }
   counted
@@ -22,26 +25,24 @@ pub fn refresh(map: MapFile, rerun: Rerun, out: Path?) -> Tally {
 fn save(map: MapFile, rerun: Rerun, out: Path) {
   pack.save(out, map.version, map.sources, Sizes {}, is_in_relay: false, add => {
     var builder = CoverageBuilder()
-    each_band(
-      map,
-      band => for lane in 0..band.tests {
+    each_band(map, band => {
+      for lane in 0..band.tests {
         place = band.first_test + lane
         match rerun.fates[place] {
           :kept => {
+            // allow(slow-guard): it's checked just once for each name
+            kept = Test { name: map.tests.names.get(place), time: map.tests.times[place] }
             band.each_segment(lane, (segment, bytes) => builder.add_stored(segment, bytes))
-            add(
-              Test { name: map.tests.names.get(place), time: map.tests.times[place] },
-              builder.finish(),
-            )
+            add(kept, builder.finish())
           }
           :replaced(nth) => add(rerun.listed[nth].recorded, rerun.listed[nth].coverage)
           :retired => {}
         }
-      },
-    )
+      }
+    })
 
     for listed in rerun.listed {
-      if listed.is_added { add(listed.recorded, listed.coverage) }
+      if listed.is_added() { add(listed.recorded, listed.coverage) }
     }
   })
 }
@@ -49,14 +50,14 @@ fn save(map: MapFile, rerun: Rerun, out: Path) {
 pub fn report(sources: Sources, rerun: Rerun, counted: Tally, print: fn([u8]) fails io.Error) {
   for name in rerun.retired { print("retired {name}\n") }
   for listed in rerun.listed {
-    print("{if listed.is_added { "added" } else { "replaced" }} {listed.recorded.name}\n")
+    print("{if listed.is_added() { "added" } else { "replaced" }} {listed.recorded.name}\n")
   }
 
   for loss in counted.losses {
     print("lost {sources.paths.get(loss.file)}: {spans_text(loss.lines)}\n")
   }
 
-  added = rerun.listed.count(listed => listed.is_added)
+  added = rerun.listed.count(listed => listed.is_added())
   kept = rerun.fates.count(fate => fate is :kept)
   (replaced, retired) = (rerun.listed.size - added, rerun.retired.size)
   lost = counted.losses.sum(loss => count_lines(loss.lines))

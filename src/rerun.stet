@@ -4,43 +4,47 @@ import ./listing { Listing, Pieces, Target, usual_piece_bytes }
 import ./map_file { MapFile }
 import ./pages { Coverage }
 import ./suite { Suite, Test }
+import ./syntax { Name }
 
-// The coverage has the map's numbers for its files.
-pub data Listed { recorded: Test, coverage: Coverage, is_added: Bool }
+// The coverage has the map's numbers for its files. `replaces` is the place of the map's test.
+pub data Listed { recorded: Test, coverage: Coverage, replaces: Size? }
+
+pub fn Listed.is_added(self) -> Bool { @replaces is none }
 
 // What becomes of a map's test. One that's replaced has the index of the listed one.
 pub type Fate = kept | retired | replaced(Size)
 
 // There's a fate for each of the map's tests.
-pub data Rerun { retired: List<Text>, listed: List<Listed>, fates: List<Fate> }
+pub data Rerun { version: Name?, retired: List<Text>, listed: List<Listed>, fates: List<Fate> }
 
 pub fn read_rerun(path: Path, map: MapFile, piece_bytes: Size = usual_piece_bytes) -> Rerun {
-  places = places_of(map.tests)
-  input = Listing.open(path, piece_bytes, Target {
-    version: map.version,
-    sources: map.sources,
-    tests: places,
-  })
+  claim if succeeds and map.version is not none { result.version == map.version }
 
+  places = places_of(map.tests)
+  target = Target { version: map.version, sources: map.sources, tests: places }
+  input = Listing.open(path, piece_bytes, target)
+  listed = read_tests(input, places)
+  var fates = List<Fate>.filled(map.tests.count(), :kept)
+  for name in input.retired {
+    fates[places.get(name) else panic("it fits the map")] = :retired
+  }
+
+  for nth, each in listed {
+    if each.replaces is some(place) { fates[place] = :replaced(nth) }
+  }
+
+  Rerun { version: input.frame.version, retired: input.retired.keys(), listed, fates }
+}
+
+fn read_tests(input: Listing, places: Map<Text, Size>) -> List<Listed> {
   with Pieces = listing.new_relay() {
     input.read_ahead(() => {
-      var rerun = Rerun {
-        retired: input.retired.keys(),
-        listed: [],
-        fates: List.filled(map.tests.count(), :kept),
-      }
-
-      for name in input.retired {
-        rerun.fates[places.get(name) else panic("it fits the map")] = :retired
-      }
-
+      var listed = List<Listed>()
       input.each_test((recorded, coverage) => {
-        place = places.get(recorded.name)
-        if place is some(n) { rerun.fates[n] = :replaced(rerun.listed.size) }
-        rerun.listed.push(Listed { recorded, coverage, is_added: place is none })
+        listed.push(Listed { recorded, coverage, replaces: places.get(recorded.name) })
       })
 
-      rerun
+      listed
     })
   }
 }
