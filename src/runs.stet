@@ -498,10 +498,21 @@ fn Row.unpack_wide(self, bytes: [u8], lines: Lines, edit edges: Edges) {
   }
 }
 
+// No run starts after this line.
+spec fn starts_by(edges: Edges, line: Int) -> Bool {
+  edges.list().size < 2 or edges.list()[edges.list().size - 2] <= line
+}
+
 // Appends a run that starts no earlier than the last one does, and joins the two if they meet.
 pub inline fn add_run(edit edges: Edges, start: Lines, end: Lines) {
   claim if (old edges).is_row() and (old edges).ends_by(start) and start < end {
     edges.is_row() and every line: Int {
+      covers(edges.list(), line) == (covers((old edges).list(), line) or start <= line < end)
+    }
+  }
+
+  claim if (old edges).is_row() and starts_by(old edges, start) and start < end {
+    edges.is_row() and starts_by(edges, start) and every line: Int {
       covers(edges.list(), line) == (covers((old edges).list(), line) or start <= line < end)
     }
   }
@@ -515,11 +526,29 @@ pub inline fn add_run(edit edges: Edges, start: Lines, end: Lines) {
   }
 }
 
+pub spec fn any_has(spans: [Span], line: Int) -> Bool {
+  any span in spans { span.has(line) }
+}
+
 // Returns the row that covers these spans, which may overlap and come in any order.
 pub fn united(take spans: List<Span>) -> Edges {
+  claim if every span in old spans { span.start < span.end } {
+    result.is_row() and every line: Int { covers(result.list(), line) == any_has(old spans, line) }
+  }
+
+  spec have_lines = every span in spans { span.start < span.end }
   if not spans.is_sorted_by(span => span.start) { spans.sort_by_int(span => span.start) }
   var edges = Edges {}
   edges.make_room(2 * spans.size)
-  for span in spans { add_run(edit edges, span.start, span.end) }
+  for nth, span in spans {
+    invariant if have_lines {
+      edges.is_row()
+        and (nth == spans.size or starts_by(edges, spans[nth].start))
+        and every line: Int { covers(edges.list(), line) == any_has(spans[..nth], line) }
+    }
+
+    add_run(edit edges, span.start, span.end)
+  }
+
   edges
 }
