@@ -42,11 +42,6 @@ pub inline fn LineSet.add(edit self, row: [u32]) {
   if @reach.is_empty() { return @add_loose(row) }
   edit reach = @reach[..]
   for run in 0..row.size / 2 {
-    invariant every end in reach { end <= @lines }
-    invariant every line: Int {
-      reaches(reach, line) == (reaches(old @reach, line) or covers(row[..2 * run], line))
-    }
-
     proof covers_next_run(row, run)
     extend(edit reach, row[2 * run], row[2 * run + 1])
   }
@@ -57,12 +52,10 @@ fn LineSet.add_loose(edit self, row: [u32]) {
   claim every line: Int { @has(line) == ((old self).has(line) or covers(row, line)) }
 
   for run in 0..row.size / 2 {
-    invariant every span in @loose { span.start < span.end <= @lines }
     invariant every line: Int {
       runs.any_has(@loose, line) == (runs.any_has(old @loose, line) or covers(row[..2 * run], line))
     }
 
-    proof covers_next_run(row, run)
     @loose.push(Span { start: row[2 * run], end: row[2 * run + 1] })
   }
 
@@ -70,7 +63,6 @@ fn LineSet.add_loose(edit self, row: [u32]) {
 
   @reach = List.filled(@lines + 1, 0)
   for nth, span in @loose {
-    invariant every end in @reach { end <= @lines }
     invariant every line: Int { reaches(@reach, line) == runs.any_has(@loose[..nth], line) }
 
     extend(edit @reach, u32(span.start), u32(span.end))
@@ -96,7 +88,6 @@ pub fn LineSet.row(take self) -> List<u32> {
 
   var row = List<u32>(), furthest = u32(0)
   for line, end in @reach {
-    invariant rises(row) and every edge in row { edge < line }
     invariant every at in 0..line { @reach[at] <= furthest }
     invariant furthest == 0 or any at in 0..line { @reach[at] == furthest }
     invariant every earlier: Int {
@@ -144,8 +135,8 @@ fn combine(first: [u32], operation: Operation, second: [u32]) -> List<u32> {
   spec var last = -1
   row.reserve(first.size + second.size)
   while in_first < first.size or in_second < second.size {
+    // Both rows have been walked up to the line `last`.
     invariant has_passed(first, in_first, last) and has_passed(second, in_second, last)
-    invariant rises(row) and every edge in row { edge <= last }
     invariant (row.size % 2 == 1)
       == if in_second % 2 == 1 { operation is :add } else { in_first % 2 == 1 }
     invariant every at: Int {

@@ -25,8 +25,6 @@ proof fn covers_up_to_next(row: [u32], passed: Int, from: Int) {
   require rises(row), has_passed(row, passed, from)
   claim every line: Int {
     if from <= line and is_before_next(row, passed, line) { covers(row, line) == (passed % 2 == 1) }
-  } by {
-    covers_between(row, passed, line)
   }
 }
 
