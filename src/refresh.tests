@@ -4,6 +4,7 @@ import ./damage { Damage }
 import ./map_file { Contents }
 import ./model
 import ./rerun { read_rerun }
+import ./suite { Suite }
 
 with Fs, Disk, FileInfo, FileControl = FakeDisk.new()
 
@@ -40,4 +41,15 @@ test "a row that passes its file's end is refused, whatever becomes of its test"
   io.save("rerun", each("file 4 a", "retire t", "test 1s t"))
   map = map_file.open("map")
   expect refresh(map, read_rerun("rerun", map), none) fails Damage.bad_rows
+}
+
+// Otherwise a listing could replace or retire one of them, and leave the other.
+test "a map that has two tests of one name is refused" {
+  tests = Suite.of(List.filled(2, Test { name: "t", time: 1s }))
+  map_file.save("map", is_in_relay: false, (edit _draft, _) => {
+    Contents { paths: "", lines: [], tests, band_sizes: [2], version: none }
+  })
+
+  io.save("rerun", "retire t")
+  expect read_rerun("rerun", map_file.open("map")) fails Damage.bad_catalog
 }
