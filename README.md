@@ -1,11 +1,13 @@
 # covmap
-Carries recorded test coverage across source edits, and picks the tests to rerun within a time budget.
+Carries recorded test coverage across source edits, picks the tests to rerun within a time budget, and takes in what they record.
 
 Build it with `stet build -o tmp/covmap`, and then:
 
     tmp/covmap pack example/coverage.txt --out tmp/old.map
     tmp/covmap carry tmp/old.map example/edits.txt --budget 5m --out tmp/new.map
-    tmp/covmap show tmp/new.map
+    # Rerun the chosen tests, and list what they ran, as in example/rerun.txt.
+    tmp/covmap refresh tmp/new.map example/rerun.txt --out tmp/fresh.map
+    tmp/covmap show tmp/fresh.map
 
 `pack` turns a listing of coverage into a map, which has a bit for each line and test, and `show` turns it back. Here the listing begins with `version release 4.1`, and the edits are `from release 4.1` and `to release 4.2`. `carry` saves the updated map as release 4.2, unless you leave out `--out`, and prints:
 
@@ -28,15 +30,27 @@ Carrying the new map across the same edits again is refused:
 
 A *changed area* is a stretch of removed and inserted lines with no surviving line between them. A test *touches* it if it ran one of the removed lines. If nothing was removed, a test that ran a line *beside* the insertion counts instead. Each pick is the test that adds the most areas for its time and still fits, and is printed with the areas that it adds.
 
-The exit code is 0 even if changes are unchecked, 1 for a mistake in an input, edits for the wrong version or a damaged map, and 2 for a wrong option or a file that can't be read or written.
+A carried map has no coverage for its new lines. So once tests have been rerun on release 4.2, `refresh` puts what they recorded into the map, which is then ready to be carried to the next release. Here it also adds a test and retires one, and prints:
+
+    retired track day
+    replaced sensor fault
+    added traction
+    lost src/brake.c: 23-60
+    tests: 1 replaced, 1 added, 1 retired, 1 kept
+    covered lines: 103 of 167, with 30 gained and 38 lost
+
+A line is *covered* if any test in the map ran it. It's *lost* if it was covered and no longer is, and *gained* the other way round. Leave out `--out` to see the same report before anything is saved.
+
+The exit code is 0 even if changes are unchecked or lines are lost, 1 for a mistake in an input, an input for the wrong version or a damaged map, and 2 for a wrong option or a file that can't be read or written.
 
 ## Inputs
-Lines are numbered from 1, and a name runs to the end of its line. Blank lines and lines that start with `#` are skipped. A line ends in LF or CR LF, and a comment with a CR inside it is refused, since it may be hiding other lines. A listing has to have at least one `file` or `test` line.
+Lines are numbered from 1, and a name runs to the end of its line. Blank lines and lines that start with `#` are skipped. A line ends in LF or CR LF, and a comment with a CR inside it is refused, since it may be hiding other lines. A listing has to have at least one `file`, `test` or `retire` line.
 
 | In a listing | Means |
 |-|-|
 | `version release 4.1` | The version that was tested. It's optional, and comes first |
 | `file 100 src/brake.c` | A file and its number of lines. All files come before the tests |
+| `retire track day` | A test to take out of the map. It's only for `refresh`, and comes before the tests |
 | `test 90s cold start` | A test and its running time |
 | `ran 1-20,60 src/brake.c` | Lines that the test above ran |
 | `end` | The last line of a listing that has a `version` |
@@ -51,18 +65,26 @@ Lines are numbered from 1, and a name runs to the end of its line. Blank lines a
 
 Those are the numbers on the two sides of a diff, so a modified line is both removed and inserted. The order of the edits doesn't matter.
 
+### Refreshing
+- The listing's `file` lines may be any of the map's files, in any order, with the map's numbers of lines. A `ran` line needs its file declared. The map's files never change.
+- A test that the map has keeps its place. Its time and **all** its coverage are replaced, even in files that the listing doesn't declare. Other tests are added at the end, and those that the listing doesn't name are kept.
+- It's a mistake to retire a test that the map lacks, to retire it twice, or to give it a `test` line too.
+
 ### Versions
 **Without versions, a wrong or cut-short input can't be noticed.** Edits for another version are accepted if they happen to fit, and move bits to the wrong lines. A half-written input passes for a whole one. With versions:
 - A map takes only an edit list whose `from` is exactly its version, and the carried map has the `to` name. The two may be the same only in a list with no edits.
+- It's refreshed only from a listing of exactly its version, and keeps that version.
 - An input is refused unless it finishes with `end` or `to`, and that line's ending. Blank lines and comments may still come before the first line and after the last.
 - `show` prints `version` first and `end` last, so what it prints packs again.
 
-A map with no version, which includes any that was saved before there were versions, takes any edit list that fits. To give it a version, carry it with `--out` across a list that has `from` and `to`, even one with no edits.
+A map with no version, which includes any that was saved before there were versions, takes any edit list or listing that fits. Refreshing leaves it with none. To give it a version, carry it with `--out` across a list that has `from` and `to`, even one with no edits.
 
 ## Speed
 A map is stored in pages, each for a band of up to 256 tests and a group of 32 files. In a page, a test has a row for each file that it ran, with its bits packed as runs (src/runs.stet).
 
-`carry` unpacks only the edited files' rows, into blocks of 64 lines by 64 tests. An edit moves every test's bits alike, so each test is a vector lane as a block is compacted and expanded (src/blocks.stet). The other pages are checked and copied, or not read at all if there's no `--out`. All three commands use every core, and AVX-512 or AVX2 where the processor has it.
+`carry` unpacks only the edited files' rows, into blocks of 64 lines by 64 tests. An edit moves every test's bits alike, so each test is a vector lane as a block is compacted and expanded (src/blocks.stet). The other pages are checked and copied, or not read at all if there's no `--out`. All the commands use every core, and AVX-512 or AVX2 where the processor has it.
+
+`refresh` holds the listing's rows in memory, packed. It unpacks the map a few files at a time to count their lines (src/tally.stet). With `--out` it then reads the map again, and copies the kept tests' rows.
 
 `slow/cycle.py` times a release cycle of 5 million lines in 10,000 files, and 5,000 tests. Its listing has 350 MB, and its map 57 MB. On four cores, with the files in the system's cache:
 
@@ -74,7 +96,9 @@ A map is stored in pages, each for a band of up to 256 tests and a group of 32 f
 | The same with `--out` | 20 ms | 10 MB |
 | `show`, to a file | 77 ms | 13 MB |
 
-`pack` uses one core for a listing that comes through a pipe, which takes 0.4 s here. Very long files take more memory to carry (78 MB for a few of 200,000 lines), and coverage that has no runs to speak of gains little from being packed. A removal takes time for each of its lines, however briefly it's written: removing 4 billion takes 4 s with one test, and 14 s with 128.
+Refreshing 500 of those tests was timed on a slower machine, where `show` and then `pack` take about 300 ms. It takes 83 ms and 19 MB, or 145 ms and 26 MB with `--out`. It's only about as quick as those two if the map has very little coverage, a million files, or all its lines in one file. A map in the first format is unpacked twice to save it.
+
+`pack` and `refresh` use one core for a listing that comes through a pipe, which takes `pack` 0.4 s here. Very long files take more memory to carry (78 MB for a few of 200,000 lines), and coverage that has no runs to speak of gains little from being packed. A removal takes time for each of its lines, however briefly it's written: removing 4 billion takes 4 s with one test, and 14 s with 128.
 
 ## What's proved, and what's tested
 The proofs are about the tuned code itself, for every input. They cover calls that return: it isn't proved that the program never panics or always finishes. Their longer steps are in src/proofs/.
@@ -87,6 +111,14 @@ The proofs are about the tuned code itself, for every input. They cover calls th
 This starts from the spans that were read for each file. Reading them is only tested, and so is that a sound list is accepted.
 
 **The version** (`read_revision` in src/edit_file.stet, and `carry` in src/carry.stet). A map with a version is carried only if the edit list's `from` is that version, and the list has a `to`. This starts from the names that were read from the map and the list. Reading them and saving the new one are only tested, and so is that the right list is accepted.
+
+**A refresh's version** (`read_rerun` in src/rerun.stet, and `refresh` in src/refresh.stet). A map with a version is refreshed only from a listing whose `version` is the same. This too starts from the names that were read. That the listing is whole, and that the right one is accepted, are only tested.
+
+**A file's lost lines** (`LineSet`, `compare` and `count_lines`, in src/line_set.stet). Take the rows that one file has in the kept tests, in those that are replaced or retired, and in the listing:
+- The lost lines are exactly those that were covered and no longer are. The gained and the covered lines are exact too.
+- Each of those is counted correctly.
+
+Sorting each row into the right file and the right one of those three, adding up the files' counts and printing them are only tested.
 
 **Carrying a row,** which is one test's bits for one file (`Plan.new` in src/plan.stet, and `Batch.run`, `keeps_bits` and `finds_tests` in src/batch.stet):
 - Every surviving line keeps exactly its recorded bit. The nth old line that isn't removed becomes the nth new line that isn't inserted.
@@ -109,7 +141,8 @@ A test's set has exactly the areas that were added to it (src/area_set.stet).
 
 ### Only tested
 - What joins those parts (src/carry.stet): finding each row in its page, giving it its own file's plan and size, crediting its areas to the right test, and putting the new rows back among those that are copied. Maps are compared with those of a line-by-line version (src/model.tests), on made-up projects. test/large.py does that for two million lines.
-- Printing the report. Whole reports are compared with that version's.
+- After a refresh, each listed test has exactly the listing's lines and time, and every kept test has its old ones. Maps of both formats are refreshed and compared with that version's, also in test/large.py.
+- Printing the reports. Whole reports are compared with that version's.
 - Reading listings and edit lists, merging a test's `ran` lines into rows, and `show`. The fast reader of listings gives the plain reader's map or its first mistake, wherever the listing is cut into pieces.
 - A listing with a version, or an edit list for a map with one, is refused wherever it's cut, and the map at `--out` stays. Samples are cut at every byte, in a file and through a pipe.
 - Maps that were saved earlier still open, going by a sample of each format in example/.
