@@ -1,7 +1,10 @@
 # Notes
 
 ## Open questions about the spec
-None.
+- What should `--first` do with a test that doesn't fit in the time that's left, or that adds no
+  changed area? Its ticket says that the named tests are picked, but picking that one would break
+  rule 3 or 4, which come from SPEC.md. So it's passed over, with a line on standard error, and the
+  run goes on. Would the team rather have such a run refused, or those two rules relaxed?
 
 ## Rules that must always hold
 1. Every surviving line keeps exactly its recorded bits, as in a plain line-by-line version.
@@ -23,15 +26,22 @@ None.
 13. A map with a version never takes coverage from another version, or from a listing that's cut
     short.
 14. A refresh never changes a map's version, gives it one, or changes its files.
+15. No other test is picked ahead of one that `--first` names.
+16. The saved map is the same with and without `--first`.
 
 ## Other rules
 - If an area removes lines, a test touches it only if it ran one of them. Running a line beside them
   isn't enough, since a test can run an `if` and skip the body that changed. If the area only
   inserts lines, the test must have run the line just before or just after them, in the same file.
   Such a test may still miss the new lines, so the report says "beside" for these areas.
-- The selection is greedy: the next test is the one that adds the most areas for its time, among
-  those that still fit. That isn't always the best selection. With a budget of 100s, a 1s test that
-  touches one area is picked over a 100s test that touches all 99, and 98 are left "over budget".
+- After the named tests, the selection is greedy: the next test is the one that adds the most areas
+  for its time, among those that still fit. That isn't always the best selection. With a budget of
+  100s, a 1s test that touches one area is picked over a 100s test that touches all 99, and 98 are
+  left "over budget".
+- A named test that's passed over takes none of the budget, and later names still have their turns.
+  If it neither adds an area nor fits, the reason given is that it adds none.
+- The names of `--first` are checked before the edit list is read, and only the first wrong one is
+  reported. With `--first`, a map that has two tests of one name is refused as damaged.
 - The team decides whether unchecked changes stop a release, so the exit code is 0 whenever the
   report was printed.
 - Tests that add areas at the same rate are ranked by how many they add, and then by their order in
