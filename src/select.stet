@@ -11,7 +11,11 @@ pub data Candidate { time: RunTime, areas: AreaSet }
 // A chosen test's index, and the areas that it's the first to touch.
 pub data Pick { index: Size, adds: List<Size> }
 
-pub data Selection { picks: List<Pick>, unchecked: BitSet }
+// What came of a named test. One that's over budget has the time that was left for it.
+pub type Turn = picked | adds_nothing | over_budget(RunTime)
+
+// There's a turn for each named test.
+pub data Selection { picks: List<Pick>, unchecked: BitSet, turns: List<Turn> }
 
 // A test in the queue. Its gain is how many areas it would have added when they were last counted.
 data Offer { index: Size, gain: Gain, time: RunTime }
@@ -26,9 +30,14 @@ fn is_better(a: Offer, b: Offer) -> Bool {
   (a_rate, a.gain, b.index) > (b_rate, b.gain, a.index)
 }
 
-// Keeps picking the best test that still fits, until none adds an area. The areas are numbered from
-// 0 up to `area_count`.
-pub fn select(tests: [Candidate], area_count: Size, budget: RunTime) -> Selection {
+// Gives each named test its turn, and then keeps picking the best test that still fits, until none
+// adds an area. The areas are numbered from 0 up to `area_count`.
+pub fn select(
+  tests: [Candidate],
+  area_count: Size,
+  budget: RunTime,
+  named: [Size] = [],
+) -> Selection {
   claim every pick in result.picks { pick.index < tests.size }
 
   // The selection stays within the budget.
@@ -63,12 +72,21 @@ pub fn select(tests: [Candidate], area_count: Size, budget: RunTime) -> Selectio
     }
   }
 
-  // Each choice is the greedy one.
+  // Each choice that wasn't named is the greedy one.
   claim every nth, pick in result.picks {
-    is_greedy(tests, area_count, budget, result.picks[..nth], pick.index)
+    named.has(pick.index) or is_greedy(tests, area_count, budget, result.picks[..nth], pick.index)
   }
 
   var picks = List<Pick>(), unchecked = BitSet().complement(area_count), time_left = budget
+  var turns = List<Turn>()
+  for index in named {
+    turn = turn_of(tests[index], unchecked, time_left)
+    turns.push(turn)
+    if turn is not :picked { continue }
+    picks.push(Pick { index, adds: check_off(tests[index].areas, edit unchecked) })
+    time_left -= tests[index].time
+  }
+
   var queue = first_offers(tests, unchecked)
   while next_best(edit queue, tests, unchecked, time_left) is some(index) {
     // `time_left` and `unchecked` are what the picks so far have left.
@@ -94,7 +112,13 @@ pub fn select(tests: [Candidate], area_count: Size, budget: RunTime) -> Selectio
     no_gain_means_no_area(candidate, unchecked)
   }
 
-  Selection { picks, unchecked }
+  Selection { picks, unchecked, turns }
+}
+
+// Being named outranks any other test, but a pick still has to add an area and to fit.
+fn turn_of(candidate: Candidate, unchecked: BitSet, time_left: RunTime) -> Turn {
+  if candidate.areas.count_shared(unchecked) == 0 { return :adds_nothing }
+  if candidate.time > time_left { :over_budget(time_left) } else { :picked }
 }
 
 // Takes a test's areas out of `unchecked`, and returns those that were there.

@@ -40,6 +40,32 @@ test "the longest times don't overflow" {
   expect picked([candidate(longest, [0]), candidate(longest, [1, 2])], longest) == [1]
 }
 
+test "named tests come first in their order, and the others are ranked by what they leave" {
+  tests = [candidate(1s, [0, 1]), candidate(2s, [1, 2]), candidate(9s, [0]), candidate(8s, [0, 3])]
+  expect select(tests, 4, 1h).picks.map(pick => pick.index) == [0, 1, 3]
+
+  selection = select(tests, 4, 1h, named: [2, 3, 1])
+  expect selection.turns == [:picked, :picked, :picked]
+  expect selection.picks.map(pick => (pick.index, pick.adds)) == [(2, [0]), (3, [3]), (1, [1, 2])]
+  expect select(tests, 4, 1h, named: [3]).picks.map(pick => pick.index) == [3, 1]
+}
+
+test "a named test that doesn't fit is passed over, and the next has its turn" {
+  tests = [candidate(6s, [0]), candidate(5s, [1]), candidate(4s, [2]), candidate(0s, [3])]
+  selection = select(tests, 4, 10s, named: [0, 1, 2])
+  expect selection.turns == [:picked, :over_budget(4s), :picked]
+  expect selection.picks.map(pick => pick.index) == [0, 2, 3]
+  expect select(tests, 4, 6s - 1us, named: [0]).turns == [:over_budget(6s - 1us)]
+}
+
+test "a named test that adds no area is passed over, and takes none of the budget" {
+  time = each(0s, 5s, 1h)
+  tests = [candidate(5s, [0, 1]), candidate(time, [1]), candidate(time, []), candidate(5s, [2])]
+  selection = select(tests, 4, 10s, named: [2, 0, 1])
+  expect selection.turns == [:adds_nothing, :picked, :adds_nothing]
+  expect selection.picks.map(pick => pick.index) == [0, 3]
+}
+
 type Area = Int where 0 <= it < 70
 type Seconds = Int where 0 <= it <= 9
 
