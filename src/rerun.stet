@@ -1,9 +1,8 @@
 // Reads the listing of some tests that were rerun, and matches them with a map's.
-import ./damage { Damage }
 import ./listing { Listing, Pieces, Target, usual_piece_bytes }
 import ./map_file { MapFile }
 import ./pages { Coverage }
-import ./suite { Suite, Test }
+import ./suite { Test }
 import ./syntax { Name }
 
 // The coverage has the map's numbers for its files. `replaces` is the place of the map's test.
@@ -20,7 +19,7 @@ pub data Rerun { version: Name?, retired: List<Text>, listed: List<Listed>, fate
 pub fn read_rerun(path: Path, map: MapFile, piece_bytes: Size = usual_piece_bytes) -> Rerun {
   claim if succeeds and map.version is not none { result.version == map.version }
 
-  places = places_of(map.tests)
+  places = map.tests.places()
   target = Target { version: map.version, sources: map.sources, tests: places }
   input = Listing.open(path, piece_bytes, target)
   listed = read_tests(input, places)
@@ -47,11 +46,4 @@ fn read_tests(input: Listing, places: Map<Text, Size>) -> List<Listed> {
       listed
     })
   }
-}
-
-fn places_of(tests: Suite) -> Map<Text, Size> {
-  var places = Map<Text, Size>()
-  for n in 0..tests.count() { places[tests.names.get(n)] = n }
-  if places.size < tests.count() { fail Damage.bad_catalog }
-  places
 }

@@ -1,4 +1,5 @@
 // The tests of a map, in order.
+import ./damage { Damage }
 import ./names { Names }
 import ./syntax { Name, RunTime }
 
@@ -17,4 +18,12 @@ pub fn Suite.count(self) -> Size { @times.size }
 pub fn Suite.add(edit self, added: Test) {
   @names.add(added.name)
   @times.push(added.time)
+}
+
+// Returns each test's index by its name.
+pub fn Suite.places(self) -> Map<Text, Size> {
+  var places = Map<Text, Size>()
+  for n in 0..@count() { places[@names.get(n)] = n }
+  if places.size < @count() { fail Damage.bad_catalog }
+  places
 }
