@@ -12,6 +12,7 @@ import ./relay
 import ./damage { Damage }
 import ./report { report }
 import ./rerun { read_rerun }
+import ./suite { Suite }
 import ./syntax { Mistake, RunTime }
 
 // Carries recorded test coverage across source edits, and picks tests for the changed lines.
@@ -26,8 +27,9 @@ data PackOptions {
 }
 
 data CarryOptions {
-  budget: RunTime,  // how long the chosen tests may take in all, such as 90m
-  out: cli.File?,   // where to save the updated map
+  budget: RunTime,           // how long the chosen tests may take in all, such as 90m
+  first: List<cli.AnyText>,  // a test to pick first, if it fits and adds a changed area
+  out: cli.File?,            // where to save the updated map
 }
 
 data RefreshOptions {
@@ -36,13 +38,18 @@ data RefreshOptions {
 
 Command is cli.Cli
 PackOptions is cli.Cli { out as "-o --out MAP" }
-CarryOptions is cli.Cli { budget as "-b --budget TIME", out as "-o --out MAP" }
+
+CarryOptions is cli.Cli {
+  budget as "-b --budget TIME", first as "--first NAME", out as "-o --out MAP"
+}
+
 RefreshOptions is cli.Cli { out as "-o --out MAP" }
 
 // An input whose contents are wrong. The message says where.
 data BadInput { message: Text }
 
-type OutputIsInput {}
+// An option that's wrong for these inputs.
+data BadOption { message: Text }
 
 // Runs `work`, and puts the file's name in any complaint about a text file's lines.
 fn blaming_text<T, E>(file: cli.File, work: fn() -> T fails E | Mistake) -> T {
@@ -58,7 +65,27 @@ fn blaming_map<E>(file: cli.File, work: fn() fails E | Damage) {
 
 // Recorded coverage is slow to make again, so an input is never replaced.
 fn refuse_overwriting(input: cli.File, out: cli.File) {
-  if io.is_same_file(input.path(), out.path()) { fail OutputIsInput {} }
+  if io.is_same_file(input.path(), out.path()) {
+    fail BadOption { message: "--out can't be one of the inputs" }
+  }
+}
+
+// Returns the indexes of the tests that `--first` names, in the order given.
+fn find_named(tests: Suite, names: [cli.AnyText]) -> List<Size> {
+  if names.is_empty() { return [] }
+  places = tests.places()
+  var named = Set<Size>()
+  for name in names.map(given => given.text()) {
+    place = places.get(name)
+      else fail BadOption { message: "--first: the map has no test `{name}`" }
+    if named.has(place) {
+      fail BadOption { message: "--first: `{name}` is given twice" }
+    }
+
+    named.add(place)
+  }
+
+  named.keys()
 }
 
 fn pack_listing(listing_file: cli.File, out: cli.File) {
@@ -73,6 +100,7 @@ fn show_map(file: cli.File) {
 fn carry_map(file: cli.File, edits_file: cli.File, options: CarryOptions) {
   blaming_map(file, () => {
     map = map_file.open(file.path())
+    named = find_named(map.tests, options.first)
     revision = blaming_text(edits_file, () => read_revision(edits_file.path(), map))
     if options.out is some(out) {
       refuse_overwriting(file, out)
@@ -89,6 +117,7 @@ fn carry_map(file: cli.File, edits_file: cli.File, options: CarryOptions) {
         replace(edit touched, []),
         revision,
         options.budget,
+        named,
         print,
       )
     )
@@ -123,7 +152,7 @@ fn main() -> u8 {
   run(command) catch failure {
     return match failure {
       BadInput(bad) => io.report(1, "covmap: {system.unquoted_line(bad.message)}")
-      OutputIsInput(_) => cli.report(cli.invalid("covmap", "--out can't be one of the inputs"))
+      BadOption(bad) => cli.report(cli.invalid("covmap", system.unquoted_line(bad.message)))
       relay.Stopped(_) => io.report(2, "covmap: the work was stopped")
       io.Error(e) => io.report(2, "covmap: {e}")
     }

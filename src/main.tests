@@ -1060,3 +1060,177 @@ test "a refreshed map has the rerun tests, and is carried with them" with scenar
     }
   })
 }
+
+const brake_tests = """
+  version 4.1
+  file 100 brake.c
+  file 40 wheel.c
+  test 5s pedal
+  ran 8-12 brake.c
+  test 20s sensor fault
+  ran 30-40 wheel.c
+  test 60s cold start
+  ran 1-20,60-100 brake.c
+  test 100s track day
+  ran 1-90 brake.c
+  end
+
+  """
+
+// Gives the machine a map in which quick tests outrank `track day`, and edits that it touches.
+fn with_brake_changes(scene: fn()) {
+  with_tool(() => {
+    write_file("listing", brake_tests)
+    write_file("edits", "from 4.1\nremove 10,45,70,95 brake.c\ninsert 41-42 wheel.c\nto 4.2\n")
+    expect run_command("pack listing --out map") == CommandResult {}
+    scene()
+  })
+}
+
+test "a named test gets the time that quicker ones would have used" with scenarios {
+  with_brake_changes(() => {
+    expect run_command("carry map edits --budget 130s") == CommandResult {
+      stdout: """
+        run 5s pedal
+          touches brake.c: removed 10
+        run 20s sensor fault
+          beside wheel.c: inserted 41-42
+        run 60s cold start
+          touches brake.c: removed 70
+          touches brake.c: removed 95
+        unchecked brake.c: removed 45
+          over budget: the quickest test takes 100s: track day
+        tests: 3 of 4, taking 85s of the 130s budget
+        changed areas: 5, with 1 unchecked
+        new lines: 2, with no recorded coverage
+
+        """,
+    }
+
+    expect run_command("carry map edits --budget 130s --first 'track day'") == CommandResult {
+      stdout: """
+        run 100s track day
+          touches brake.c: removed 10
+          touches brake.c: removed 45
+          touches brake.c: removed 70
+        run 20s sensor fault
+          beside wheel.c: inserted 41-42
+        unchecked brake.c: removed 95
+          over budget: the quickest test takes 60s: cold start
+        tests: 2 of 4, taking 120s of the 130s budget
+        changed areas: 5, with 1 unchecked
+        new lines: 2, with no recorded coverage
+
+        """,
+    }
+  })
+}
+
+test "the selection goes on from a named test with the usual ranking" with scenarios {
+  with_brake_changes(() => {
+    expect run_command("carry map edits --first 'cold start' --budget 5m") == CommandResult {
+      stdout: """
+        run 60s cold start
+          touches brake.c: removed 10
+          touches brake.c: removed 70
+          touches brake.c: removed 95
+        run 20s sensor fault
+          beside wheel.c: inserted 41-42
+        run 100s track day
+          touches brake.c: removed 45
+        tests: 3 of 4, taking 180s of the 300s budget
+        changed areas: 5, with 0 unchecked
+        new lines: 2, with no recorded coverage
+
+        """,
+    }
+  })
+}
+
+test "named tests are picked in the order given, and the saved map is the same" with scenarios {
+  with_brake_changes(() => {
+    first = "--first 'track day' --first 'cold start'"
+    expect run_command("carry map edits {first} --budget 5m --out new") == CommandResult {
+      stdout: """
+        run 100s track day
+          touches brake.c: removed 10
+          touches brake.c: removed 45
+          touches brake.c: removed 70
+        run 60s cold start
+          touches brake.c: removed 95
+        run 20s sensor fault
+          beside wheel.c: inserted 41-42
+        tests: 3 of 4, taking 180s of the 300s budget
+        changed areas: 5, with 0 unchecked
+        new lines: 2, with no recorded coverage
+
+        """,
+    }
+
+    expect run_command("show new") == CommandResult {
+      stdout: """
+        version 4.2
+        file 96 brake.c
+        file 42 wheel.c
+        test 5s pedal
+        ran 8-11 brake.c
+        test 20s sensor fault
+        ran 30-40 wheel.c
+        test 60s cold start
+        ran 1-19,58-96 brake.c
+        test 100s track day
+        ran 1-87 brake.c
+        end
+
+        """,
+    }
+
+    expect run_command("carry map edits --budget 5m --out plain").exit_code == 0
+    expect read_file_bytes("plain") == read_file_bytes("new")
+  })
+}
+
+// Checks that these options are refused with this message, and that nothing is saved.
+fn check_wrong_first(options: Str, message: Str) {
+  with_brake_changes(() => {
+    if each(false, true) { write_file("new", "an earlier map") }
+    before = read_file_bytes("new")
+    outcome = run_command("carry map edits --budget 5m {options} --out new")
+    expect outcome.exit_code == 2 and outcome.stdout == ""
+    expect outcome.stderr == "covmap: --first: {message} (see --help)\n"
+    expect read_file_bytes("new") == before
+  })
+}
+
+test "a name that isn't exactly a test's is a wrong option" with scenarios {
+  name = each("track", "Track day", "track day ", "pedal,track day", "", "x".repeat(2000))
+  earlier = each("", "--first pedal")
+  check_wrong_first("{earlier} --first '{name}'", "the map has no test `{name}`")
+}
+
+test "a name that's given twice is a wrong option, even if it wouldn't be picked" with scenarios {
+  name = each("track day", "pedal")
+  check_wrong_first(
+    "--first '{name}' --first 'cold start' --first '{name}'",
+    "`{name}` is given twice",
+  )
+}
+
+test "any test's name can be given to --first" with scenarios {
+  name = each("-o", "--help", "a,b", "a=b", "Prüfung  2")
+  with_tool(() => {
+    write_file("listing", "file 2 a\ntest 1s quick\nran 1 a\ntest 9s {name}\nran 2 a\n")
+    write_file("edits", "remove 1-2 a\n")
+    expect run_command("pack listing -o map") == CommandResult {}
+    expect run_command("carry map edits -b 1h --first '{name}'").stdout
+      .starts_with("run 9s {name}\n")
+  })
+}
+
+test "only carry has --first, and its help describes it" with scenarios {
+  command = each("pack listing -o new", "show map", "refresh map listing")
+  with_brake_changes(() => {
+    expect run_command("{command} --first pedal").exit_code == 2
+    expect run_command("carry --help").stdout.contains("--first NAME")
+  })
+}

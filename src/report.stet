@@ -7,20 +7,22 @@ import ./sources { Sources }
 import ./suite { Suite }
 import ./syntax { RunTime }
 
-// Selects among the tests, given the areas that each one touches, and prints the outcome.
+// Selects among the tests, given the areas that each one touches, and prints the outcome. `named`
+// has the indexes of the tests to pick first.
 pub fn report(
   sources: Sources,
   tests: Suite,
   take touched: List<AreaSet>,
   revision: Revision,
   budget: RunTime,
+  named: [Size],
   print: fn([u8]) fails io.Error,
 ) {
   require touched.size == tests.count()
 
   var candidates = List<Candidate>()
   for n, areas in take touched { candidates.push(Candidate { time: tests.times[n], areas }) }
-  selection = select(candidates, revision.areas.size, budget)
+  selection = select(candidates, revision.areas.size, budget, named)
   var text = "", spent = 0s
   for pick in selection.picks {
     spent += tests.times[pick.index]
