@@ -119,6 +119,7 @@ fn carry_map(file: cli.File, edits_file: cli.File, options: CarryOptions) {
         options.budget,
         named,
         print,
+        message => io.print_error("covmap: {message}"),
       )
     )
   })

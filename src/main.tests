@@ -1234,3 +1234,31 @@ test "only carry has --first, and its help describes it" with scenarios {
     expect run_command("carry --help").stdout.contains("--first NAME")
   })
 }
+
+test "a named test that doesn't fit is passed over with a warning" with scenarios {
+  with_brake_changes(() => {
+    expect run_command("carry map edits -b 130s --first 'track day' --first 'cold start' -o new")
+      == CommandResult {
+        stdout: run_command("carry map edits -b 130s --first 'track day' -o other").stdout,
+        stderr: "covmap: --first: `cold start` wasn't picked: "
+          + "it takes 60s, with 30s of the budget left\n",
+      }
+
+    expect read_file_bytes("new") == read_file_bytes("other")
+    expect run_command("carry map edits -b 99s --first 'track day'") == CommandResult {
+      stdout: run_command("carry map edits -b 99s").stdout,
+      stderr: "covmap: --first: `track day` wasn't picked: "
+        + "it takes 100s, with 99s of the budget left\n",
+    }
+  })
+}
+
+test "a named test that adds no changed area is passed over with a warning" with scenarios {
+  with_brake_changes(() => {
+    if each(false, true) { write_file("edits", "from 4.1\nremove 45 brake.c\nto 4.2\n") }
+    expect run_command("carry map edits -b 5m --first 'track day' --first pedal") == CommandResult {
+      stdout: run_command("carry map edits -b 5m --first 'track day'").stdout,
+      stderr: "covmap: --first: `pedal` wasn't picked: it adds no changed area\n",
+    }
+  })
+}

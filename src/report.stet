@@ -2,13 +2,13 @@
 import io
 import ./area_set { AreaSet }
 import ./edits { Area, Revision }
-import ./select { Candidate, find_gaps, select }
+import ./select { Candidate, Turn, find_gaps, select }
 import ./sources { Sources }
 import ./suite { Suite }
 import ./syntax { RunTime }
 
 // Selects among the tests, given the areas that each one touches, and prints the outcome. `named`
-// has the indexes of the tests to pick first.
+// has the indexes of the tests to pick first, and `warn` gets a message for each that isn't picked.
 pub fn report(
   sources: Sources,
   tests: Suite,
@@ -17,12 +17,19 @@ pub fn report(
   budget: RunTime,
   named: [Size],
   print: fn([u8]) fails io.Error,
+  warn: fn(Str),
 ) {
   require touched.size == tests.count()
 
   var candidates = List<Candidate>()
   for n, areas in take touched { candidates.push(Candidate { time: tests.times[n], areas }) }
   selection = select(candidates, revision.areas.size, budget, named)
+  for nth, index in named {
+    if why_passed_over(selection.turns[nth], tests.times[index]) is some(reason) {
+      warn("--first: `{tests.names.get(index)}` wasn't picked: {reason}")
+    }
+  }
+
   var text = "", spent = 0s
   for pick in selection.picks {
     spent += tests.times[pick.index]
@@ -57,6 +64,14 @@ pub fn report(
   text.add("changed areas: {revision.areas.size}, with {gaps.size} unchecked\n")
   text.add("new lines: {new_lines}, with no recorded coverage\n")
   print(text)
+}
+
+fn why_passed_over(turn: Turn, time: RunTime) -> Text? {
+  match turn {
+    :picked => none
+    :adds_nothing => "it adds no changed area"
+    :over_budget(time_left) => "it takes {time}, with {time_left} of the budget left"
+  }
 }
 
 fn print_if_long(edit text: Text, print: fn([u8]) fails io.Error) {
