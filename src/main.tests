@@ -1262,3 +1262,49 @@ test "a named test that adds no changed area is passed over with a warning" with
     }
   })
 }
+
+// Names some of a made-up project's tests, and compares what comes out with the plain version.
+fn check_first(seed: Int, tests: Size) {
+  project = model.random_project(seed, max_file_lines: 60, tests: tests)
+  var rng = random.new(seed + 1), first = copy project.tests
+  rng.shuffle(edit first)
+  first.truncate(rng.between(1, 6))
+  budget = rng.below(30)
+  options = first.map(each => "--first {each.name}").join(" ")
+  reported = project.report(budget, first)
+  picked = reported.lines().filter_map(line => line.strip_prefix("run ")?.words().last())
+  passed_over = first.map(each => each.name).filter(name => not picked.has(name))
+  scenarios.run(main, autostart: false, () => {
+    write_file("listing", project.listing())
+    write_file("edits", project.edit_list())
+    write_file("dense", first_format.map_of(project))
+    expect run_command("pack listing -o map") == CommandResult {}
+    for map in ["map", "dense"] {
+      outcome = run_command("carry {map} edits -b {budget}s {options} -o new")
+      expect outcome.exit_code == 0 and outcome.stdout == reported
+      expect outcome.stderr.lines().map(line => Text(line.split('`').get(1) else "")) == passed_over
+      expect run_command("carry {map} edits -b {budget}s {options}") == outcome
+      expect run_command("carry {map} edits -b {budget}s -o plain").exit_code == 0
+      expect read_file_bytes("new") == read_file_bytes("plain")
+    }
+  })
+}
+
+test "named tests are picked as in the plain version" (seed: u32) with scenarios {
+  check_first(seed, tests: 1 + Int(seed % 9))
+}
+
+test "named tests are picked from any band as in the plain version" with scenarios {
+  check_first(each(0..4), tests: 513)
+}
+
+test "a name can't be looked up in a map that has two tests of one name" with scenarios {
+  twice = List.filled(2, model.Test { name: "t", seconds: 1, ran: [] })
+  with_tool(() => {
+    write_file("map", first_format.map_of(model.Project { files: [], tests: twice }))
+    write_file("edits", "")
+    expect run_command("carry map edits -b 1h").exit_code == 0
+    expect complaint_of("carry map edits -b 1h --first t -o new")
+      == "map: the map is damaged: its list of files and tests can't be read"
+  })
+}

@@ -86,10 +86,10 @@ pub fn Test.touches(self, area: Area) -> Bool {
 }
 
 // Returns what the program should print. It counts every test's gain again for each pick.
-pub fn Project.report(self, budget: Int) -> Text {
+pub fn Project.report(self, budget: Int, first: [Test] = []) -> Text {
   areas = @areas()
   var text = "", unchecked = copy areas, spent = 0, picks = 0
-  while @best_test(unchecked, budget - spent) is some(best) {
+  while @next_test(first, unchecked, budget - spent) is some(best) {
     text.add("run {best.seconds}s {best.name}\n")
     for area in unchecked.filter(area => best.touches(area)) {
       text.add("  {if area.removed.is_empty() { "beside" } else { "touches" }} {@describe(area)}\n")
@@ -113,6 +113,15 @@ pub fn Project.report(self, budget: Int) -> Text {
   text.add("tests: {picks} of {@tests.size}, taking {spent}s of the {budget}s budget\n")
   text.add("changed areas: {areas.size}, with {unchecked.size} unchecked\n")
   text + "new lines: {new_lines}, with no recorded coverage\n"
+}
+
+// Before every pick, it looks again for a named test that fits and adds an area.
+fn Project.next_test(self, first: [Test], unchecked: [Area], seconds_left: Int) -> Test? {
+  for each in first {
+    if each.seconds <= seconds_left and unchecked.any(area => each.touches(area)) { return each }
+  }
+
+  @best_test(unchecked, seconds_left)
 }
 
 fn Project.best_test(self, unchecked: [Area], seconds_left: Int) -> Test? {
