@@ -72,14 +72,36 @@ pub fn select(
     }
   }
 
-  // Each choice that wasn't named is the greedy one.
+  // The picks begin with the named tests in their order, less those that add nothing or don't fit.
+  claim result.turns.size == named.size
+  claim are_turns(tests, area_count, budget, named, result.turns, result.picks)
+
+  // Each choice after those is the greedy one.
   claim every nth, pick in result.picks {
-    named.has(pick.index) or is_greedy(tests, area_count, budget, result.picks[..nth], pick.index)
+    nth < picked_count(result.turns)
+      or is_greedy(tests, area_count, budget, result.picks[..nth], pick.index)
+  }
+
+  // No other test is picked ahead of a named one.
+  claim every nth, pick in result.picks {
+    if named.has(pick.index) {
+      every earlier in 0..nth { named.has(result.picks[earlier].index) }
+    }
   }
 
   var picks = List<Pick>(), unchecked = BitSet().complement(area_count), time_left = budget
   var turns = List<Turn>()
-  for index in named {
+  for at, index in named {
+    invariant total_micros(tests, picks) + time_left.micros() == budget.micros()
+    invariant every area: Int {
+      unchecked.has(area) == is_missed(tests, area_count, picks, area)
+    }
+
+    invariant turns.size == at and picks.size == picked_count(turns)
+    invariant are_turns(tests, area_count, budget, named, turns, picks)
+    invariant every pick in picks { named.has(pick.index) }
+    invariant every n in named[..at] { is_out(tests, unchecked, time_left, n) }
+
     turn = turn_of(tests[index], unchecked, time_left)
     turns.push(turn)
     if turn is not :picked { continue }
@@ -96,6 +118,9 @@ pub fn select(
     }
 
     invariant is_queue(queue, tests, unchecked, time_left, taken: -1)
+    invariant are_turns(tests, area_count, budget, named, turns, picks)
+    invariant every nth, pick in picks { named.has(pick.index) == (nth < picked_count(turns)) }
+    invariant every n in named { is_out(tests, unchecked, time_left, n) }
 
     proof best_is_greedy(tests, area_count, budget, picks, unchecked, time_left, index)
     spec (was_unchecked, had_left) = (unchecked, time_left)
@@ -117,6 +142,9 @@ pub fn select(
 
 // Being named outranks any other test, but a pick still has to add an area and to fit.
 fn turn_of(candidate: Candidate, unchecked: BitSet, time_left: RunTime) -> Turn {
+  claim (result is :adds_nothing)
+    == every area: Int { not (candidate.areas.has(area) and unchecked.has(area)) }
+
   if candidate.areas.count_shared(unchecked) == 0 { return :adds_nothing }
   if candidate.time > time_left { :over_budget(time_left) } else { :picked }
 }
@@ -156,6 +184,48 @@ spec fn total_micros(tests: [Candidate], picks: [Pick]) -> Int {
 
 spec fn is_missed(tests: [Candidate], area_count: Size, picks: [Pick], area: Int) -> Bool {
   0 <= area < area_count and every pick in picks { not touches(tests, pick, area) }
+}
+
+spec fn picked_count(turns: [Turn]) -> Int { turns.count(turn => turn is :picked) }
+
+// Each turn is the right one after the picks of the earlier turns, and if its test is picked,
+// that's the next pick.
+spec fn are_turns(
+  tests: [Candidate],
+  area_count: Size,
+  budget: RunTime,
+  named: [Size],
+  turns: [Turn],
+  picks: [Pick],
+) -> Bool {
+  turns.size <= named.size and picked_count(turns) <= picks.size and every nth, turn in turns {
+    earlier = picked_count(turns[..nth])
+    earlier <= picks.size
+      and is_turn(tests, area_count, budget, picks[..earlier], named[nth], turn)
+      and if turn is :picked { earlier < picks.size and picks[earlier].index == named[nth] }
+  }
+}
+
+spec fn is_turn(
+  tests: [Candidate],
+  area_count: Size,
+  budget: RunTime,
+  picks: [Pick],
+  index: Size,
+  turn: Turn,
+) -> Bool {
+  if index >= tests.size { return false }
+  left = budget.micros() - total_micros(tests, picks)
+  fits = tests[index].time.micros() <= left
+  adds = any area: Int {
+    tests[index].areas.has(area) and is_missed(tests, area_count, picks, area)
+  }
+
+  match turn {
+    :picked => adds and fits
+    :adds_nothing => not adds
+    :over_budget(time_left) => adds and not fits and time_left.micros() == left
+  }
 }
 
 // How many areas a test would add to these picks.

@@ -124,3 +124,10 @@ proof fn no_gain_means_no_area(candidate: Candidate, unchecked: BitSet) {
   require gain_of(candidate, unchecked) == 0
   claim every area: Int { not (candidate.areas.has(area) and unchecked.has(area)) }
 }
+
+// The test can't be picked now, and so never can be.
+spec fn is_out(tests: [Candidate], unchecked: BitSet, time_left: RunTime, index: Size) -> Bool {
+  index < tests.size
+    and (tests[index].time > time_left
+      or every area: Int { not (tests[index].areas.has(area) and unchecked.has(area)) })
+}
