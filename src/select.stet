@@ -99,8 +99,6 @@ pub fn select(
 
     invariant turns.size == at and picks.size == picked_count(turns)
     invariant are_turns(tests, area_count, budget, named, turns, picks)
-    invariant every pick in picks { named.has(pick.index) }
-    invariant every n in named[..at] { is_out(tests, unchecked, time_left, n) }
 
     turn = turn_of(tests[index], unchecked, time_left)
     turns.push(turn)
@@ -111,15 +109,20 @@ pub fn select(
 
   var queue = first_offers(tests, unchecked)
   while next_best(edit queue, tests, unchecked, time_left) is some(index) {
-    // `time_left` and `unchecked` are what the picks so far have left.
+    // `time_left` is what the picks so far have left.
     invariant total_micros(tests, picks) + time_left.micros() == budget.micros()
+
+    // So is `unchecked`.
     invariant every area: Int {
       unchecked.has(area) == is_missed(tests, area_count, picks, area)
     }
 
+    // No test that could be picked is missing from the queue.
     invariant is_queue(queue, tests, unchecked, time_left, taken: -1)
     invariant are_turns(tests, area_count, budget, named, turns, picks)
     invariant every nth, pick in picks { named.has(pick.index) == (nth < picked_count(turns)) }
+
+    // A named test that was passed over can't be picked later, since time and areas only run out.
     invariant every n in named { is_out(tests, unchecked, time_left, n) }
 
     proof best_is_greedy(tests, area_count, budget, picks, unchecked, time_left, index)
