@@ -367,8 +367,13 @@ spec fn is_quickest(tests: [Candidate], area: Int, found: Size?) -> Bool {
 }
 
 // The report says "no test touches it" or "over budget" of each gap, and that's never untrue.
-pub proof fn reasons_are_true(tests: [Candidate], area_count: Size, budget: RunTime) {
-  claim if select(tests, area_count, budget) returns selection
+pub proof fn reasons_are_true(
+  tests: [Candidate],
+  area_count: Size,
+  budget: RunTime,
+  named: [Size],
+) {
+  claim if select(tests, area_count, budget, named) returns selection
       and find_gaps(tests, selection.unchecked, area_count) returns gaps {
     every gap in gaps {
       every candidate in tests {
