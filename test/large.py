@@ -3,6 +3,7 @@
 # against a line-by-line version. It prints how long each command took.
 #
 # usage: large.py [FILES TESTS], where each file has about 1,000 lines
+import filecmp
 import itertools
 import os
 import random
@@ -108,16 +109,41 @@ for size in len(listing) - 1, len(listing) - len("end\n"), len(listing) // 2:
 assert run("carry", "old.map", "edits", "--budget", f"{budget}s", "--out", "new.map") == report
 assert run("show", "new.map") == f"version 2\n{''.join(carried)}end\n", "the carried map is wrong"
 
-checked, left = set(), budget
-for name, added in re.findall(r"^run \S+ (.*)\n((?:  .*\n)*)", report, re.MULTILINE):
-    seconds, areas = tests[name]
-    assert added.count("\n") == len(areas - checked) > 0, f"{name} adds the wrong areas"
-    checked |= areas
-    left -= seconds
 
-assert left >= 0, "the selection is over budget"
-assert all(seconds > left or areas <= checked for seconds, areas in tests.values()), "a test was missed"
-assert report.count("\nunchecked ") == area_count - len(checked)
+def checked_picks(report):
+    """Checks a report's selection, and returns the names of its picks."""
+    picks, checked, left = [], set(), budget
+    for name, added in re.findall(r"^run \S+ (.*)\n((?:  .*\n)*)", report, re.MULTILINE):
+        seconds, areas = tests[name]
+        assert added.count("\n") == len(areas - checked) > 0, f"{name} adds the wrong areas"
+        picks.append(name)
+        checked |= areas
+        left -= seconds
+
+    assert left >= 0, "the selection is over budget"
+    assert all(seconds > left or areas <= checked for seconds, areas in tests.values()), "a test was missed"
+    assert report.count("\nunchecked ") == area_count - len(checked)
+    return picks
+
+
+checked_picks(report)
+
+# A few tests are named, and then all of them, which is far more than fit.
+for first in list(tests)[:-6:-1], list(tests)[::-1]:
+    head, checked, left = [], set(), budget
+    for name in first:
+        seconds, areas = tests[name]
+        if seconds <= left and not areas <= checked:
+            head.append(name)
+            checked |= areas
+            left -= seconds
+
+    command = ["carry", "old.map", "edits", "--budget", f"{budget}s", "--out", "first.map"]
+    named = subprocess.run([os.environ["PROGRAM"], *command, *(f"--first={name}" for name in first)],
+                           capture_output=True, text=True, check=True)
+    assert checked_picks(named.stdout)[:len(head)] == head, "the named tests aren't first"
+    assert re.findall("`(.*)` wasn't picked", named.stderr) == [name for name in first if name not in head]
+    assert filecmp.cmp("first.map", "new.map", shallow=False), "--first changed the map"
 
 
 def covered_lines():
