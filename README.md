@@ -30,6 +30,20 @@ Carrying the new map across the same edits again is refused:
 
 A *changed area* is a stretch of removed and inserted lines with no surviving line between them. A test *touches* it if it ran one of the removed lines. If nothing was removed, a test that ran a line *beside* the insertion counts instead. Each pick is the test that adds the most areas for its time and still fits, and is printed with the areas that it adds.
 
+To put a trusted test at the head of the run, name it with `--first`. With `--budget 3h --first "track day"`, the report above begins:
+
+    run 7200s track day
+      touches src/brake.c: removed 10-12, inserted 10-14
+      touches src/brake.c: removed 45
+    run 30s sensor fault
+      beside src/wheel.c: inserted 41-42
+
+`--first` may be given several times. The named tests are picked in that order, whatever their rank, and the selection goes on from there. The option is for one run, and doesn't change the saved map. It takes a test's whole name, exactly. A name that the map lacks, or that's given twice, is a wrong option, so there's no report and nothing is saved.
+
+**A named test still has to fit in the time that's left, and to add a changed area.** If it doesn't, it's passed over, the run goes on, and standard error says why:
+
+    covmap: --first: `track day` wasn't picked: it takes 7200s, with 300s of the budget left
+
 A carried map has no coverage for its new lines. So once tests have been rerun on release 4.2, `refresh` puts what they recorded into the map, which is then ready to be carried to the next release. Here it also adds a test and retires one, and prints:
 
     retired track day
@@ -131,9 +145,11 @@ That takes in the plan's windows and slides, compaction, expansion and the trans
 - A row that's packed as runs reads back the same, wherever its bytes are copied to.
 - Whatever the bytes are, a row that's unpacked has runs that are in order and within the number of lines that it's given.
 
-**The selection** (src/select.stet), given each test's time and its set of areas:
+**The selection** (src/select.stet), given each test's time and its set of areas, and which tests are named:
 - The chosen tests' times add up to no more than the budget.
-- Each chosen test touches an area that no earlier choice touches, and is the greedy choice among those that still fit.
+- Each chosen test touches an area that no earlier choice touches.
+- The named tests are chosen first, in the order given, and no other test is ahead of one that's chosen. One is passed over just if it adds no area or doesn't fit when its turn comes, and the reason that's recorded is true.
+- Each choice after those is the greedy one among the tests that still fit.
 - The areas left unchecked are exactly those that no chosen test touches. Every other area is listed under the first choice that touches it.
 - An unchecked area is "over budget" just if some test touches it. Then none of those tests fits in the time that's left, and the one that's named is the quickest.
 
@@ -142,6 +158,7 @@ A test's set has exactly the areas that were added to it (src/area_set.stet).
 ### Only tested
 - What joins those parts (src/carry.stet): finding each row in its page, giving it its own file's plan and size, crediting its areas to the right test, and putting the new rows back among those that are copied. Maps are compared with those of a line-by-line version (src/model.tests), on made-up projects. test/large.py does that for two million lines.
 - After a refresh, each listed test has exactly the listing's lines and time, and every kept test has its old ones. Maps of both formats are refreshed and compared with that version's, also in test/large.py.
+- Finding the tests that `--first` names, refusing a wrong name, and printing why a test was passed over. Saved maps are compared with and without `--first`, byte for byte.
 - Printing the reports. Whole reports are compared with that version's.
 - Reading listings and edit lists, merging a test's `ran` lines into rows, and `show`. The fast reader of listings gives the plain reader's map or its first mistake, wherever the listing is cut into pieces.
 - A listing with a version, or an edit list for a map with one, is refused wherever it's cut, and the map at `--out` stays. Samples are cut at every byte, in a file and through a pipe.
