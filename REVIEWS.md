@@ -1,0 +1,43 @@
+# Reviews
+
+## 2027-01-09, at 97306f7
+**No bug was found.**
+
+### What was tried
+- About 4,600 random projects, against a line-by-line model written apart from the program's own.
+  Each was packed, and then carried and refreshed up to five times. Every report, `--first` warning
+  and shown map matched. They had ties, `0s` tests, names such as `--out 1` and `test 1s 2`, CR LF,
+  long comments and pipes. Some began in the first format, and some ran on one core.
+- The example's inputs cut at every byte, and a map cut or damaged at every byte: all were refused.
+  22,000 garbled inputs gave no panic.
+- `--out` as a link to an input, a folder or a device. Pipes that stall for 150 s, `show` piped into
+  `refresh`, three runs saving to one name, kills, a failing write, and inputs changed while in use.
+- Files of 4,294,967,295 lines, a million files, and a million changed areas with 5,000 tests, which
+  takes `carry` under a second. A million tests *and* a million areas in one file take it 80 s, or
+  over 100 s with `--out`. No real team is likely to have that, so it isn't counted as a bug.
+- Not tried: a processor without AVX-512.
+
+### For the owner to decide
+README.md or NOTES.md allows each of these, but each could hurt a user.
+
+1. **A test that `--first` names can be left out, with exit code 0.** On the example,
+   `--budget 5m --first "track day"` prints the same report as without `--first`. Only standard error
+   says so, and a script that runs the `run` lines won't notice. The same goes for a named test that
+   adds no area. This is NOTES.md's open question. Should such a run fail, or the report say so?
+2. **`pack --out` replaces a recorded map without asking, even one with a version.** The listing
+   `file 1 a` replaced the example's map, with exit code 0. And when a map with no version had one
+   damaged page, `show M | pack /dev/stdin --out M` left 1,536 of its 5,000 tests, in a map that now
+   looks sound. `show` complained and exited with 1, but `pack` exited with 0. Should a listing with
+   no version be allowed to replace a map?
+3. **A map with no version takes an empty or repeated edit list.** An empty one, as when the diff
+   tool dies, reports "changed areas: 0, with 0 unchecked". Carrying twice across `remove 3 a.c`
+   removes two lines. Both exit with 0. Should `carry` warn that the map has no version?
+4. **A refresh can drop a test's coverage of a whole file, with no `lost` line.** `quick` (1s) ran
+   files `a` and `b`, and `slow` (2h) ran `b`. Refreshing `quick` from a listing that declares only
+   `a` reports "0 gained and 0 lost", and the next change to `b` is "over budget" at 5m. Should the
+   report say when a test loses lines in files that the listing doesn't declare?
+5. **One line checks an area of any size.** With all 100 lines of a file rewritten, a test that ran
+   half of them gives "0 unchecked". Should the report show how much of an area was run?
+
+Greedy's poor case, a bad row under a forged checksum, and damage in a page that `carry` doesn't read
+all behave as NOTES.md says. The owner has settled the first two, and the last changes no report.
