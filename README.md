@@ -115,51 +115,48 @@ Refreshing 500 of those tests was timed on a slower machine, where `show` and th
 `pack` and `refresh` use one core for a listing that comes through a pipe, which takes `pack` 0.4 s here. Very long files take more memory to carry (78 MB for a few of 200,000 lines), and coverage that has no runs to speak of gains little from being packed. A removal takes time for each of its lines, however briefly it's written: removing 4 billion takes 4 s with one test, and 14 s with 128.
 
 ## What's proved, and what's tested
-The proofs are about the tuned code itself, for every input. They cover calls that return: it isn't proved that the program never panics or always finishes. Their longer steps are in src/proofs/.
+The proofs are about the tuned code itself, for every input. It isn't proved that the program never panics or always finishes. The longer proofs are in src/proofs/.
+
+**Each proof covers one step of a command.** Reading the inputs, handing each step the right data, printing and saving are only tested. So is that a sound input is accepted.
 
 ### Proved
+A *row* is one test's coverage of one file.
+
 **The changed areas** (`EditList.finish` and `no_line_is_lost`, in src/edits.stet). If an edit list is accepted:
 - Each line that it removes or inserts is in exactly one area, and no other line is in any.
 - Those lines exist, and every surviving line has a place within its new file.
 
-This starts from the spans that were read for each file. Reading them is only tested, and so is that a sound list is accepted.
+**Versions** (`read_revision` in src/edit_file.stet, `carry` in src/carry.stet, `read_rerun` in src/rerun.stet, and `refresh` in src/refresh.stet). A map with a version:
+- is carried only if the edit list's `from` is that version, and the list has a `to`.
+- is refreshed only from a listing whose `version` is the same.
 
-**The version** (`read_revision` in src/edit_file.stet, and `carry` in src/carry.stet). A map with a version is carried only if the edit list's `from` is that version, and the list has a `to`. This starts from the names that were read from the map and the list. Reading them and saving the new one are only tested, and so is that the right list is accepted.
+**Carrying a row** (`Plan.new` in src/plan.stet, and `Batch.run`, `keeps_bits` and `finds_tests` in src/batch.stet), including the SIMD compaction, expansion and transposes:
+- Every surviving line keeps exactly its recorded bit. The nth old line that isn't removed becomes the nth new line that isn't inserted.
+- No new line is covered.
+- The test touches an area if it ran one of the removed lines, or, where none was removed, a line beside the insertion. It touches no other area.
 
-**A refresh's version** (`read_rerun` in src/rerun.stet, and `refresh` in src/refresh.stet). A map with a version is refreshed only from a listing whose `version` is the same. This too starts from the names that were read. That the listing is whole, and that the right one is accepted, are only tested.
+**Storing a row** (`put`, `reads_back` and `Row.unpack`, in src/runs.stet):
+- A row that's packed reads back the same.
+- Even from damaged bytes, a row that's unpacked has its lines in order, and none past the end of its file.
 
-**A file's lost lines** (`LineSet`, `compare` and `count_lines`, in src/line_set.stet). Take the rows that one file has in the kept tests, in those that are replaced or retired, and in the listing:
+**The selection** (src/select.stet and src/area_set.stet), given each test's time and the areas that it touches:
+- The picks' times add up to no more than the budget.
+- Each pick touches an area that no earlier pick touches.
+- The tests that `--first` names get their turns before any other, in the order given. Each is picked unless it adds no area or doesn't fit in the time that's left, and then the reason given is true.
+- Each later pick adds the most areas for its time, among the tests that still fit.
+- The unchecked areas are exactly those that no pick touches. Every other area is listed under the first pick that touches it.
+- An unchecked area is "over budget" if any test touches it, and otherwise "no test touches it". None of the tests that touch it fits in the time that's left, and the one shown is the quickest.
+
+**A refresh's lost lines** (`LineSet`, `compare` and `count_lines`, in src/line_set.stet). For one file, given its rows in the kept tests, in the replaced and retired ones, and in the listing:
 - The lost lines are exactly those that were covered and no longer are. The gained and the covered lines are exact too.
 - Each of those is counted correctly.
 
-Sorting each row into the right file and the right one of those three, adding up the files' counts and printing them are only tested.
-
-**Carrying a row,** which is one test's bits for one file (`Plan.new` in src/plan.stet, and `Batch.run`, `keeps_bits` and `finds_tests` in src/batch.stet):
-- Every surviving line keeps exactly its recorded bit. The nth old line that isn't removed becomes the nth new line that isn't inserted.
-- No new line is covered.
-- The row is found to touch an area just if it ran one of the removed lines, or, if there are none, a line beside the insertion.
-
-That takes in the plan's windows and slides, compaction, expansion and the transposes. It starts at a stored row, and ends at the carried row and its list of areas.
-
-**Storing a row** (`put`, `reads_back` and `Row.unpack`, in src/runs.stet):
-- A row that's packed as runs reads back the same, wherever its bytes are copied to.
-- Whatever the bytes are, a row that's unpacked has runs that are in order and within the number of lines that it's given.
-
-**The selection** (src/select.stet), given each test's time and its set of areas, and which tests are named:
-- The chosen tests' times add up to no more than the budget.
-- Each chosen test touches an area that no earlier choice touches.
-- The named tests are chosen first, in the order given, and no other test is ahead of one that's chosen. One is passed over just if it adds no area or doesn't fit when its turn comes, and the reason that's recorded is true.
-- Each choice after those is the greedy one among the tests that still fit.
-- The areas left unchecked are exactly those that no chosen test touches. Every other area is listed under the first choice that touches it.
-- An unchecked area is "over budget" just if some test touches it. Then none of those tests fits in the time that's left, and the one that's named is the quickest.
-
-A test's set has exactly the areas that were added to it (src/area_set.stet).
-
 ### Only tested
-- What joins those parts (src/carry.stet): finding each row in its page, giving it its own file's plan and size, crediting its areas to the right test, and putting the new rows back among those that are copied. Maps are compared with those of a line-by-line version (src/model.tests), on made-up projects. test/large.py does that for two million lines.
-- After a refresh, each listed test has exactly the listing's lines and time, and every kept test has its old ones. Maps of both formats are refreshed and compared with that version's, also in test/large.py.
+- Carrying a whole map (src/carry.stet): finding each row, giving it its own file's edits, crediting its areas to the right test, and saving the new rows and version with the rows that weren't edited. Maps are compared with those of a line-by-line version (src/model.tests), on made-up projects. test/large.py does that for two million lines.
+- After a refresh, each listed test has exactly the listing's lines and time, and every kept test has its old ones. Maps of both formats are refreshed and compared with the line-by-line version's, also in test/large.py.
+- Sorting a refresh's rows by file and by kind of test, and adding up the files' counts (src/tally.stet).
 - Finding the tests that `--first` names, refusing a wrong name, and printing why a test was passed over. Saved maps are compared with and without `--first`, byte for byte.
-- Printing the reports. Whole reports are compared with that version's.
+- Printing the reports. Whole reports are compared with the line-by-line version's.
 - Reading listings and edit lists, merging a test's `ran` lines into rows, and `show`. The fast reader of listings gives the plain reader's map or its first mistake, wherever the listing is cut into pieces.
 - A listing with a version, or an edit list for a map with one, is refused wherever it's cut, and the map at `--out` stays. Samples are cut at every byte, in a file and through a pipe.
 - Maps that were saved earlier still open, going by a sample of each format in example/.
