@@ -1,5 +1,47 @@
 # Reviews
 
+## 2027-01-09, at e43d20b (a second review of the same code)
+**No bug was found.** This one looked where the review below didn't.
+
+### What was tried
+- Other processors: the code for AVX2 (a `--no-avx512` build, and the plain one under valgrind), and
+  for older ones (a scratch copy of the binary, with its processor check switched off). 1 to 64 cores.
+- About 16,000 random histories of pack, carry, refresh and show, mixing those builds, against a new
+  model that works on ranges of lines. They had up to 600 tests, gaps and runs at the edges of blocks,
+  windows and bit widths, edits near line 4,294,967,295, and shuffled `ran` lines. All matched.
+- Failures that race between cores. About 2,400 runs on large damaged maps, and 2,500 on listings with
+  mistakes or cuts where the cores' pieces meet. Each was refused, a listing at its first wrong line.
+  None hung or changed `--out`.
+- Failing reads, syncs, renames and thread starts, and signals during a piped `pack`. `--out` was
+  always the old map or the whole new one, and no failure gave a wrong answer with exit code 0.
+- A named pipe whose writer comes late, a terminal, non-blocking and closed streams, odd times, and
+  odd Unicode in names.
+- Awkward but likely sizes: a raw trace of 10 million `ran` lines, 200,000 tests in 100,000 files with
+  30,000 `--first` names, and a reformat of a million areas with 50,000 tied tests. None took over 2 s.
+- Not tried: ARM, or a user other than root.
+
+### For the owner to decide
+README.md or NOTES.md allows each of these, but each could hurt a user. The five in the review below
+are still open.
+
+1. **A version doesn't protect a map from a diff tool that dies.** With the example's map,
+   `{ echo from release 4.1; false; echo to release 4.2; }` gives a list that's accepted. `carry`
+   reports "changed areas: 0, with 0 unchecked", exits with 0, and saves the unmoved bits as release
+   4.2. Should a list that changes the version have to say that it has no edits?
+2. **A test that isn't rerun loses each modified line, so a trusted one can stop being picked.**
+   `quick` (1s) and `slow` (2h) both ran all of `a.c`. Modify line 5, carry, and refresh the one pick,
+   `quick`, which reports "0 lost". When line 5 changes again, `--budget 3h --first slow` passes over
+   `slow`, since "it adds no changed area". Should the report say which tests' coverage has gone stale?
+3. **Wholly new code can count as checked.** A test ran all 10 lines of `a.c`, and `insert 11-510 a.c`
+   adds functions at its end. The report says "beside" and "500, with no recorded coverage", but also
+   "0 unchecked". The same 500 lines in a new file are unchecked. Should "beside" be counted apart?
+4. **Renaming a file drops all its coverage from the saved map.** On the example,
+   `remove 1-100 src/brake.c` with `create 100 src/brakes.c` leaves the two-hour `track day` with no
+   lines at all, so it's never picked until someone reruns it. Should an edit list have `rename`?
+5. **`carry --out` replaces a refreshed map without asking,** as `pack` does. Repeating README.md's
+   `carry` with `--out tmp/fresh.map` exits with 0, and leaves a map of the same version without the
+   rerun's coverage. Should it refuse to replace a map that already has the `to` version?
+
 ## 2027-01-09, at 97306f7
 **No bug was found.**
 
