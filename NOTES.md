@@ -1,10 +1,7 @@
 # Notes
 
 ## Open questions about the spec
-- What should `--first` do with a test that doesn't fit in the time that's left, or that adds no
-  changed area? Its ticket says that the named tests are picked, but picking that one would break
-  rule 3 or 4, which come from SPEC.md. So it's passed over, with a line on standard error, and the
-  run goes on. Would the team rather have such a run refused, or those two rules relaxed?
+None.
 
 ## Rules that must always hold
 1. Every surviving line keeps exactly its recorded bits, as in a plain line-by-line version.
@@ -26,7 +23,8 @@
 13. A map with a version never takes coverage from another version, or from a listing that's cut
     short.
 14. A refresh never changes a map's version, gives it one, or changes its files.
-15. No other test is picked ahead of one that `--first` names.
+15. No other test is picked ahead of one that `--first` names. A named test that would break rule 3
+    or 4 is passed over.
 16. The saved map is the same with and without `--first`.
 
 ## Other rules

@@ -1,5 +1,9 @@
 # Reviews
 
+The owner has settled all the questions below. The behavior stays as built, apart from three faults
+that a ticket asked to have fixed: an edit list with no edits, what `show` prints of a damaged map,
+and a refresh that drops a file.
+
 ## 2027-01-09, at e43d20b (a second review of the same code)
 **No bug was found.** This one looked where the review below didn't.
 
