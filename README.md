@@ -75,6 +75,7 @@ Lines are numbered from 1, and a name runs to the end of its line. Blank lines a
 | `remove 10-12,45 src/brake.c` | Lines that are gone, numbered as in the **old** file |
 | `insert 10-14 src/brake.c` | Lines that are new, numbered as in the **new** file |
 | `create 25 src/traction.c` | A new file and its number of lines |
+| `unchanged` | Nothing changed. It stands alone, in place of the edits. It's a mistake twice, or in a list that has an edit |
 | `to release 4.2` | The version after the edits, and the last line of a list that has a `from` |
 
 Those are the numbers on the two sides of a diff, so a modified line is both removed and inserted. The order of the edits doesn't matter.

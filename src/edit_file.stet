@@ -1,5 +1,5 @@
 // Reads an edit list's file, whose entries (edits.stet) may be between `from` and `to`
-// (frame.stet).
+// (frame.stet). It may have the line `unchanged` in their place.
 import io
 import ./edits { EditList, Revision }
 import ./frame { Frame }
@@ -14,11 +14,20 @@ pub fn read_revision(path: Path, map: MapFile) -> Revision {
   file = io.open(path)
   var reader = LineReader.open(file), lines: Size = 0
   var frame = Frame.open_for(map.version, :edit_list, edit reader, file, edit lines)
-  var list = EditList(map.sources), first_edit: Size? = none
+  var list = EditList(map.sources), first_edit: Size? = none, says_unchanged = false
   while reader.has_line(file) {
     frame.read_line(edit reader, file, edit lines, entry => {
-      list.add(entry)
-      first_edit = first_edit else entry.line_number
+      if entry.keyword == "unchanged" {
+        if says_unchanged { fail entry.mistake("`unchanged` can come only once") }
+        says_unchanged = true
+      } else {
+        list.add(entry)
+        first_edit = first_edit else entry.line_number
+      }
+
+      if says_unchanged and first_edit is not none {
+        fail entry.mistake("a list can't have both `unchanged` and an edit")
+      }
     })
   }
 
@@ -29,5 +38,5 @@ pub fn read_revision(path: Path, map: MapFile) -> Revision {
     fail Mistake { line_number, message: "`from` and `to` are both `{from}`, but there are edits" }
   }
 
-  list.finish(frame.version, frame.next_version)
+  list.finish(frame.version, frame.next_version, says_unchanged)
 }

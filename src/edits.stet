@@ -78,6 +78,7 @@ pub type Revision {
   pub readonly created: Names,
   pub readonly from: Name?,
   pub readonly to: Name?,
+  pub readonly says_unchanged: Bool,
 }
   claim are_in_step(@areas)
 
@@ -184,7 +185,12 @@ fn EditList.create(edit self, entry: Entry) {
   }
 }
 
-pub fn EditList.finish(self, take from: Name? = none, take to: Name? = none) -> Revision {
+pub fn EditList.finish(
+  self,
+  take from: Name? = none,
+  take to: Name? = none,
+  says_unchanged: Bool = false,
+) -> Revision {
   spec old_lines = @recorded.lines + @created.lines
 
   // The areas have just the lines that the list names.
@@ -200,7 +206,9 @@ pub fn EditList.finish(self, take from: Name? = none, take to: Name? = none) -> 
   // Those lines exist, and as many survive in the new version as in the old.
   claim if succeeds { result.fits(old_lines) }
 
-  claim if succeeds { result.from == from and result.to == to }
+  claim if succeeds {
+    result.from == from and result.to == to and result.says_unchanged == says_unchanged
+  }
 
   var lines = @recorded.lines + @created.lines, areas = List<Area>(), total = 0, counted: Size = 0
   files = @by_file.keys().sorted()
@@ -234,7 +242,7 @@ pub fn EditList.finish(self, take from: Name? = none, take to: Name? = none) -> 
   }
 
   if total + lines[counted..].sum(count => Int(count)) > max_lines { fail @too_many_lines() }
-  Revision { areas, lines, created: @created.paths, from, to }
+  Revision { areas, lines, created: @created.paths, from, to, says_unchanged }
 }
 
 spec fn EditList.edits_of(self, file: Size) -> FileEdits { @by_file.get(file) else FileEdits {} }

@@ -102,6 +102,8 @@ pub fn Frame.read_line<E>(
 
   if @kind is :rerun and keyword == "retire".bytes {
     visit(Entry.parse_without_value(line, lines))
+  } else if @kind is :edit_list and keyword == "unchanged".bytes {
+    visit(Entry.parse_keyword(line, lines))
   } else if Entry.parse(line, lines) is some(entry) {
     visit(entry)
   }

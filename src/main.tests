@@ -196,6 +196,8 @@ test "a mistake in a listing is named, and leaves the old map" with scenarios {
     ("file 3 a\nretire track day", "2: expected file, test or ran, but found retire"),
     ("test 1s t\nretire track day", "2: expected file, test or ran, but found retire"),
     ("retire t", "1: expected a keyword, a value and a name"),
+    ("unchanged\n", "1: expected a keyword, a value and a name"),
+    ("file 3 a\ntest 1s t\nunchanged\n", "3: expected a keyword, a value and a name"),
     ("file 3 a\nfile 4 a", "2: there's already a file named a"),
     ("file 4294967295 a\nfile 1 b", "2: the files have more than 4294967295 lines in all"),
     ("test 1s t\nfile 3 a", "2: every file has to come before the first test"),
@@ -626,6 +628,45 @@ test "a mistake in `from` or `to` is named, and gives no new map" with scenarios
   })
 }
 
+const all_clear = """
+  tests: 0 of 4, taking 0s of the 300s budget
+  changed areas: 0, with 0 unchecked
+  new lines: 0, with no recorded coverage
+
+  """
+
+test "a list that says `unchanged` moves no bits" with scenarios {
+  line = each("unchanged", "unchanged\n", "\u{feff}# diff\r\n\t unchanged \r\n\r\n# done")
+  with_tool(() => {
+    write_file("edits", line)
+    expect run_command("carry map edits -b 5m -o new") == CommandResult { stdout: all_clear }
+    expect read_file_bytes("new") == read_file_bytes("map")
+  })
+}
+
+test "a mistake in `unchanged` is named, and gives no new map" with scenarios {
+  both = "a list can't have both `unchanged` and an edit"
+  cut_short = "the input doesn't finish with a whole `to` line, so it may be cut short"
+  (text, message) = each(
+    ("unchanged\n\nunchanged", "3: `unchanged` can come only once"),
+    ("from a\nunchanged\nunchanged\nto a\n", "3: `unchanged` can come only once"),
+    ("remove 3 src/brake.c\nunchanged\n", "2: {both}"),
+    ("unchanged\ninsert 3 src/brake.c\n", "2: {both}"),
+    ("from a\nunchanged\ncreate 0 c\nto b\n", "3: {both}"),
+    ("unchanged src/brake.c\n", "1: expected nothing after `unchanged`"),
+    ("unchanged 1-9 src/brake.c\n", "1: expected nothing after `unchanged`"),
+    ("unchanged\nfrom a\nto b\n", "2: `from` has to come first, and only once"),
+    ("from a\nto b\nunchanged\n", "3: only comments and blank lines can come after `to`"),
+    ("from a\nunchanged\n", "2: {cut_short}"),
+    ("from a\nunchanged", "2: {cut_short}"),
+  )
+
+  with_tool(() => {
+    write_file("edits", text)
+    expect complaint_of("carry map edits -b 1h -o new") == "edits:{message}"
+  })
+}
+
 // Gives the machine's map the version "Prüfung 4.1".
 fn with_versioned_map(scene: fn()) {
   with_tool(() => {
@@ -644,6 +685,7 @@ test "a map with a version refuses other edits, and names both versions" with sc
     ("from Prüfung 4.10\nto Prüfung 4.1\n", 1, "the edits are from `Prüfung 4.10`"),
     ("from b", 1, "the input ends at `from b`, so it may be cut short"),
     (changes, 1, "the edits don't begin with `from`"),
+    ("unchanged\n", 1, "the edits don't begin with `from`"),
     ("#\nremove 1 x\n", 2, "the edits don't begin with `from`"),
     ("nonsense\n", 1, "the edits don't begin with `from`"),
     ("", 1, "the list is empty, so it may be cut short"),
@@ -821,6 +863,8 @@ test "a listing that has a mistake, or doesn't fit the map, refreshes nothing" w
     ("retire idle\n retire\tidle \r\n", "2: idle is already retired"),
     ("retire idle\ntest 1s idle\nran 1 x", "2: idle is retired, so it can't have a `test` line"),
     ("test 1s t\nretire idle", "2: every `retire` has to come before the first test"),
+    ("retire idle\nunchanged\n", "2: expected a keyword, a value and a name"),
+    ("test 1s idle\nunchanged\n", "2: expected a keyword, a value and a name"),
     ("retired 1 idle", "1: expected file, retire, test or ran, but found retired"),
     ("# nothing\n", "1: the listing has no files and no tests, so it may be cut short"),
     ("version a\nend\n", "2: the listing has no files and no tests, so it may be cut short"),

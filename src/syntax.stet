@@ -75,6 +75,14 @@ pub fn Entry.parse_without_value(line: [u8], line_number: Size) -> Entry {
   entry
 }
 
+// Reads a line such as `unchanged`.
+pub fn Entry.parse_keyword(line: [u8], line_number: Size) -> Entry {
+  (keyword, rest) = first_word(text_of(line, line_number))
+  entry = Entry { line_number, keyword, value: "", name: "" }
+  if not rest.is_empty() { fail entry.mistake("expected nothing after `{keyword}`") }
+  entry
+}
+
 pub fn Entry.mistake(self, message: Str) -> Mistake {
   Mistake { line_number: @line_number, message }
 }
