@@ -1352,3 +1352,51 @@ test "a name can't be looked up in a map that has two tests of one name" with sc
       == "map: the map is damaged: its list of files and tests can't be read"
   })
 }
+
+const five_files = """
+  version 4.1
+  file 10 a.c
+  file 10 b.c
+  file 6 c.c
+  file 4 d.c
+  file 4 e.c
+  test 1s quick
+  ran 1-10 a.c
+  ran 1-10 b.c
+  ran 1-3 c.c
+  test 20s mid
+  ran 2-4 b.c
+  ran 1-2 d.c
+  test 7200s slow
+  ran 1-10 b.c
+  test 5s old
+  ran 5 b.c
+  ran 1-4 e.c
+  end
+
+  """
+
+test "a diff tool that dies gives no all-clear, and a list that says `unchanged` does"
+    with scenarios {
+  scenarios.run(main, autostart: false, () => {
+    write_file("coverage", five_files)
+    write_file("dead", "from 4.1\n# the diff goes here\nto 4.2\n")
+    write_file("same", "from 4.1\nunchanged\nto 4.2\n")
+    write_file("mixed", "from 4.1\nremove 3 a.c\nunchanged\nto 4.3\n")
+    expect run_command("pack coverage --out old") == CommandResult {}
+    expect complaint_of("carry old dead --budget 5m --out new").contains("no edits")
+    expect run_command("carry old same --budget 5m --out new")
+      == CommandResult { stdout: all_clear }
+    expect complaint_of("carry old mixed --budget 5m --out new").contains("both")
+    expect run_command("show new").stdout == five_files.replace("4.1", "4.2")
+  })
+}
+
+test "an empty edit list gives no all-clear for a map with no version" with scenarios {
+  scenarios.run(main, autostart: false, () => {
+    write_file("coverage", "file 10 a.c\ntest 1s quick\nran 1-5 a.c\n")
+    write_file("empty", "")
+    expect run_command("pack coverage --out plain") == CommandResult {}
+    expect complaint_of("carry plain empty --budget 5m").contains("no edits")
+  })
+}
