@@ -42,6 +42,11 @@ pub fn carry(map: MapFile, revision: Revision, out: Path?) -> List<AreaSet> {
     revision.from == map.version and revision.to is not none
   }
 
+  // A list that changes no line and creates no file is carried only if it says so itself.
+  proved require if revision.areas.is_empty() and revision.created.is_empty() {
+    revision.says_unchanged or (revision.from is not none and revision.from == revision.to)
+  }
+
   saves = out is not none
   groups = plan_groups(map, revision)
 

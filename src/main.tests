@@ -734,6 +734,49 @@ test "a map's bits move only with edits that are from its version" (steps: Steps
   })
 }
 
+table EditLine | text: Str                | is_edit: Bool {
+  blank        | ""                       | false
+  left_out     | "# remove 1 src/brake.c" | false
+  not_said     | "# unchanged"            | false
+  unchanged    | "unchanged"              | false
+  removal      | "remove 1 src/brake.c"   | true
+  insertion    | "insert 1 src/empty.c"   | true
+  new_file     | "create 2 c"             | true
+  empty_file   | "create 0 d"             | true
+}
+
+test "a list is carried just if it either has edits or says that nothing changed" (
+  drawn: List<EditLine>,
+  has_version: Bool,
+  versions: (Release, Release)?,
+  saves: Bool,
+) with scenarios {
+  lines = Set.of(drawn).keys()
+  command = "carry map edits -b 1h {if saves { "-o new" } else { "" }}"
+  names_one_version = versions is some((from, to)) and from == to
+  with_tool(() => {
+    if has_version and versions is some((from, _)) {
+      write_file("listing", "version {from.name}\n{recorded}end\n")
+      expect run_command("pack listing -o map") == CommandResult {}
+    }
+
+    // Each start of the edits is tried, as if the diff tool had died there and its script gone on.
+    for count in reverse 0..=lines.size {
+      var text = lines[..count].map(line => "{line.text}\n").join("")
+      if versions is some((from, to)) { text = "from {from.name}\n{text}to {to.name}\n" }
+      write_file("edits", text)
+      has_edit = lines[..count].any(line => line.is_edit)
+      says_nothing_changed = lines[..count].has(:unchanged) or names_one_version
+      if has_edit != says_nothing_changed {
+        expect run_command(command).exit_code == 0
+      } else {
+        message = complaint_of(command)
+        expect (message.contains("no edits") and message.contains("`unchanged`")) == not has_edit
+      }
+    }
+  })
+}
+
 test "a map with a version refuses an edit list wherever it's cut" with scenarios {
   whole =
     "\u{feff}# diff\nfrom Prüfung 4.1\nremove 3,10-12 src/brake.c\n\ncreate 2 ü\nto 4.2\n".replace(

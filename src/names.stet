@@ -30,6 +30,8 @@ simd fn is_printable_ascii(bytes: [u8]) -> Bool {
 
 pub fn Names.count(self) -> Size { @starts.size - 1 }
 
+pub fn Names.is_empty(self) -> Bool { @text.is_empty() }
+
 pub fn Names.get(self, n: Size) -> Str { @text[@starts[n]..@starts[n + 1] - 1] }
 
 // Returns a name with its newline.
