@@ -26,6 +26,7 @@ None.
 15. No other test is picked ahead of one that `--first` names. A named test that would break rule 3
     or 4 is passed over.
 16. The saved map is the same with and without `--first`.
+17. A list with no edits is never carried unless it says that nothing changed.
 
 ## Other rules
 - If an area removes lines, a test touches it only if it ran one of them. Running a line beside them
@@ -64,6 +65,8 @@ None.
 - `from` and `to` may be the same only in a list with no edits. Creating an empty file is an edit.
 - An input that lacks its last line, or that line's ending, "may be cut short". Only the first
   mistake is reported, so a wrong version or a mistake on a whole line is reported in its place.
+- A list has "no edits" only if nothing else is wrong with it, so a wrong version or a missing last
+  line is reported instead. `unchanged` is allowed even where `from` and `to` are the same.
 - A listing with no `file`, `test` or `retire` line is refused, even if it has `version` and `end`.
   An empty map still opens, but what `show` prints of it doesn't pack. It may have been saved
   earlier, or come from retiring every test of a map with no files.

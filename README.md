@@ -80,6 +80,8 @@ Lines are numbered from 1, and a name runs to the end of its line. Blank lines a
 
 Those are the numbers on the two sides of a diff, so a modified line is both removed and inserted. The order of the edits doesn't matter.
 
+A list with no edits is refused, unless it has `unchanged`, or its `from` and `to` are the same. **But a list that lacks only some of its edits can't be noticed.** So a script must print `to` only if its diff tool succeeded, and the same goes for `unchanged`.
+
 ### Refreshing
 - The listing's `file` lines may be any of the map's files, in any order, with the map's numbers of lines. A `ran` line needs its file declared. The map's files never change.
 - A test that the map has keeps its place. Its time and **all** its coverage are replaced, even in files that the listing doesn't declare. Other tests are added at the end, and those that the listing doesn't name are kept.
@@ -92,7 +94,7 @@ Those are the numbers on the two sides of a diff, so a modified line is both rem
 - An input is refused unless it finishes with `end` or `to`, and that line's ending. Blank lines and comments may still come before the first line and after the last.
 - `show` prints `version` first and `end` last, so what it prints packs again.
 
-A map with no version, which includes any that was saved before there were versions, takes any edit list or listing that fits. Refreshing leaves it with none. To give it a version, carry it with `--out` across a list that has `from` and `to`, even one with no edits.
+A map with no version, which includes any that was saved before there were versions, takes any edit list or listing that fits. Refreshing leaves it with none. To give it a version, carry it with `--out` across a list that has `from` and `to`, with `unchanged` between them if there are no edits.
 
 ## Speed
 A map is stored in pages, each for a band of up to 256 tests and a group of 32 files. In a page, a test has a row for each file that it ran, with its bits packed as runs (src/runs.stet).
@@ -130,6 +132,8 @@ A *row* is one test's coverage of one file.
 **Versions** (`read_revision` in src/edit_file.stet, `carry` in src/carry.stet, `read_rerun` in src/rerun.stet, and `refresh` in src/refresh.stet). A map with a version:
 - is carried only if the edit list's `from` is that version, and the list has a `to`.
 - is refreshed only from a listing whose `version` is the same.
+
+**No edits** (`read_revision` and `carry`). A list that changes no line and creates no file is carried only if it has `unchanged`, or its `from` and `to` are the same. Recognizing those lines is only tested.
 
 **Carrying a row** (`Plan.new` in src/plan.stet, and `Batch.run`, `keeps_bits` and `finds_tests` in src/batch.stet), including the SIMD compaction, expansion and transposes:
 - Every surviving line keeps exactly its recorded bit. The nth old line that isn't removed becomes the nth new line that isn't inserted.

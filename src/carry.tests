@@ -1,28 +1,20 @@
 import bitset { BitSet }
 import io
 import system { FakeDisk, FakeStdout }
-import ./edits { EditList }
+import ./edit_file { read_revision }
 import ./pack { pack }
 import ./model
 import ./show
-import ./syntax { Entry }
 
 with Fs, Disk, FileInfo, FileControl = FakeDisk.new(), Stdout = FakeStdout.new()
-
-fn each_entry<E>(text: Str, visit: fn(Entry) fails E) {
-  for index, line in text.lines() {
-    if Entry.parse(line, index + 1) is some(entry) { visit(entry) }
-  }
-}
 
 // Returns the areas that each test touches.
 fn touched(listing: Str, edit_list: Str) -> List<List<Size>> {
   io.save("listing", listing)
   pack("listing", "map")
   map = map_file.open("map")
-  var list = EditList(map.sources)
-  each_entry(edit_list, entry => list.add(entry))
-  revision = list.finish()
+  io.save("edits", edit_list)
+  revision = read_revision("edits", map)
   every_area = BitSet().complement(revision.areas.size)
   carry(map, revision, none).map(areas => areas.list_shared(every_area))
 }
@@ -71,8 +63,7 @@ test "a row that passes its file's end is refused, though its page matches its c
   })
 
   map = map_file.open("map")
-  var list = EditList(map.sources)
-  each_entry("insert 5 a", entry => list.add(entry))
-  expect carry(map, list.finish(), none) fails Damage.bad_rows
+  io.save("edits", "insert 5 a")
+  expect carry(map, read_revision("edits", map), none) fails Damage.bad_rows
   expect show.show(map) fails Damage.bad_rows
 }

@@ -10,6 +10,9 @@ import ./syntax { Mistake }
 pub fn read_revision(path: Path, map: MapFile) -> Revision {
   claim if succeeds and map.version is not none { result.from == map.version }
   claim if succeeds and result.from is not none { result.to is not none }
+  claim if succeeds and result.areas.is_empty() and result.created.is_empty() {
+    result.says_unchanged or (result.from is not none and result.from == result.to)
+  }
 
   file = io.open(path)
   var reader = LineReader.open(file), lines: Size = 0
@@ -38,5 +41,15 @@ pub fn read_revision(path: Path, map: MapFile) -> Revision {
     fail Mistake { line_number, message: "`from` and `to` are both `{from}`, but there are edits" }
   }
 
-  list.finish(frame.version, frame.next_version, says_unchanged)
+  revision = list.finish(frame.version, frame.next_version, says_unchanged)
+
+  // A diff tool that dies leaves no edits either, so only the list's own word is taken for it.
+  has_edits = not revision.areas.is_empty() or not revision.created.is_empty()
+  names_one_version = frame.version is not none and frame.version == frame.next_version
+  if not (has_edits or says_unchanged or names_one_version) {
+    message = "the list has no edits, so it needs the line `unchanged` if nothing changed"
+    fail Mistake { line_number: max(lines, 1), message }
+  }
+
+  revision
 }

@@ -409,7 +409,7 @@ test "a map that the first version saved still opens" with scenarios {
 test "a saved map with no files and no tests still opens" with scenarios {
   with_tool(() => {
     write_file("first", first_format.map_of(model.Project { files: [], tests: [] }))
-    write_file("edits", "")
+    write_file("edits", "unchanged\n")
     expect run_command("carry first edits -b 1h -o second").exit_code == 0
     expect run_command("show {each("first", "second")}") == CommandResult {}
   })
@@ -514,7 +514,7 @@ test "the report has the chosen tests, and why each other change is unchecked" w
 
 test "with no edits, the map is unchanged and nothing is picked" with scenarios {
   with_tool(() => {
-    write_file("edits", "")
+    write_file("edits", "unchanged\n")
     expect run_command("carry map edits -b 1h -o new").stdout
       .starts_with("tests: 0 of 4, taking 0s")
     expect read_file_bytes("new") == read_file_bytes("map")
@@ -592,10 +592,11 @@ test "a map takes the version that its edits go to, and nothing else changes" wi
 }
 
 test "a list with no edits can give a version to a map in either format" with scenarios {
-  (saved, from) = (each(first_format_map, second_format_map), each("4.1", "none"))
+  saved = each(first_format_map, second_format_map)
+  start = each("from 4.1\n", "from 4.1\nunchanged\n", "from none\nunchanged\n")
   with_tool(() => {
     write_file("map", saved)
-    write_file("edits", "from {from}\n# nothing\nto 4.1\n")
+    write_file("edits", "{start}# nothing\nto 4.1\n")
     expect run_command("carry map edits -b 1h -o new").exit_code == 0
     expect run_command("show new").stdout == "version 4.1\n{run_command("show map").stdout}end\n"
   })
@@ -618,6 +619,10 @@ test "a mistake in `from` or `to` is named, and gives no new map" with scenarios
     ("from\nto b\n", "1: expected a version's name"),
     ("from a\nto \n", "2: expected a version's name"),
     ("from a\nto b\tc\n", "2: a name can't contain control characters"),
+    (
+      "from a\n# the diff\nto b\n",
+      "3: the list has no edits, so it needs the line `unchanged` if nothing changed",
+    ),
     ("from a\nend\n", "2: expected a keyword, a value and a name"),
     ("from a\ncreate 0 c\nto a\n", "2: `from` and `to` are both `a`, but there are edits"),
   )
@@ -712,7 +717,8 @@ test "a map's bits move only with edits that are from its version" (steps: Steps
     expect run_command("pack listing -o map") == CommandResult {}
     var version: Release? = none, line = 1
     for step in steps {
-      var text = if step.has_edit { "insert 1 a\n" } else { "" }, is_taken = version is none
+      var text = if step.has_edit { "insert 1 a\n" } else { "unchanged\n" }
+      var is_taken = version is none
       if step.versions is some((from, to)) {
         text = "from {from.name}\n{text}to {to.name}\n"
         is_taken = (version is none or version == from) and not (from == to and step.has_edit)
@@ -1389,7 +1395,7 @@ test "a name can't be looked up in a map that has two tests of one name" with sc
   twice = List.filled(2, model.Test { name: "t", seconds: 1, ran: [] })
   with_tool(() => {
     write_file("map", first_format.map_of(model.Project { files: [], tests: twice }))
-    write_file("edits", "")
+    write_file("edits", "unchanged\n")
     expect run_command("carry map edits -b 1h").exit_code == 0
     expect complaint_of("carry map edits -b 1h --first t -o new")
       == "map: the map is damaged: its list of files and tests can't be read"

@@ -162,13 +162,14 @@ pub fn Project.listing(self) -> Text {
 }
 
 pub fn Project.edit_list(self) -> Text {
-  @files
+  edits = @files
     .map(file => if file.is_created {
       "create {file.inserted.size} {file.path}\n"
     } else {
       entry("insert", file.inserted, file.path) + entry("remove", file.removed, file.path)
     })
     .join("")
+  if edits.is_empty() { "unchanged\n" } else { edits }
 }
 
 // Returns a line that lists the flagged lines, or nothing if there are none.
