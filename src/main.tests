@@ -1449,3 +1449,22 @@ test "an empty edit list gives no all-clear for a map with no version" with scen
     expect complaint_of("carry plain empty --budget 5m").contains("no edits")
   })
 }
+
+test "what's shown of a damaged map neither packs nor refreshes" with scenarios {
+  saved = each(first_format_map, second_format_map)
+  with_tool(() => {
+    var damaged = saved.list()
+    damaged[8] ^= 1
+    write_file("map", damaged)
+    write_file("new", saved)
+    shown = run_command("show map")
+    expect shown.exit_code == 1
+    expect shown.stderr
+      == "covmap: map: the map is damaged: a page of bits doesn't match its checksum\n"
+
+    write_file("shown", shown.stdout)
+    write_file("sound", saved)
+    expect complaint_of("pack shown -o new").starts_with("shown:")
+    expect complaint_of("refresh sound shown -o new").starts_with("shown:")
+  })
+}

@@ -82,6 +82,21 @@ head -c 30 old.map > cut.map
 expect_exit 1 "$PROGRAM" carry cut.map edits --budget 1s
 expect_text err 'the map is damaged'
 
+# What's shown of a map that's damaged halfway doesn't replace it, even through a pipe.
+{ echo 'file 9 a.c'; seq 5000 | sed 's/.*/test 1s t&\nran 2-4 a.c/'; } > many
+expect_exit 0 "$PROGRAM" pack many --out sound.map
+cp sound.map damaged.map
+printf '\377' | dd of=damaged.map bs=1 seek=20000 conv=notrunc status=none
+cp damaged.map kept.map
+expect_exit 1 "$PROGRAM" show damaged.map
+expect_text err "doesn't match its checksum"
+for command in pack 'refresh sound.map'; do
+  "$PROGRAM" show damaged.map 2> /dev/null |
+    expect_exit 1 "$PROGRAM" $command /dev/stdin --out damaged.map
+  test ! -s out
+  cmp damaged.map kept.map
+done
+
 expect_exit 0 "$PROGRAM" pack listing --out /dev/null
 expect_exit 0 "$PROGRAM" refresh old.map listing --out /dev/null
 
