@@ -1,0 +1,87 @@
+import random
+import system { FakeDisk, FakeStdout }
+import ./first_format
+import ./map_file { Contents }
+import ./model
+import ./pack { Sizes, pack }
+import ./rerun { read_rerun }
+import ./syntax { Mistake }
+
+with Fs, Disk, FileInfo, FileControl = FakeDisk.new(), Stdout = FakeStdout.new()
+
+type Format = first | second | second_with_version
+
+// Saves a made-up project as the map `sound`, and returns its listing.
+fn save_sound_map(seed: Int, format: Format) -> Text {
+  var rng = random.new(seed)
+  tests = if rng.chance(0.1) { 70 } else { rng.below(6) }
+  project = model.random_project(seed, max_file_lines: 9, tests: tests, max_files: 40).carried()
+  body = project.listing()
+  listing = if format is :second_with_version { "version 1\n{body}end\n" } else { body }
+  if format is :first {
+    io.save("sound", first_format.map_of(project))
+  } else {
+    io.save("listing", listing)
+    pack("listing", "sound", Sizes { band_bytes: rng.below(400) })
+  }
+
+  listing
+}
+
+// Returns whether the whole map was shown.
+fn try_to_show(path: Path) -> Bool {
+  Stdout.out.clear()
+  show(map_file.open(path)) catch _ { return false }
+  true
+}
+
+fn expect_output_refused() {
+  io.save("shown", Stdout.out)
+  expect pack("shown", "new") fails Mistake(_)
+  expect read_rerun("shown", map_file.open("sound")) fails Mistake(_)
+}
+
+test "nothing that's shown of a changed or cut map is a listing" (seed: u32, format: Format) {
+  _ = save_sound_map(seed, format)
+  var rng = random.new(seed), bytes = io.read("sound")
+  at = rng.below(bytes.size)
+  if rng.chance(0.1) { bytes.truncate(at) } else { bytes[at] ^= u8(1) << rng.below(8) }
+  io.save("damaged", bytes)
+  expect not try_to_show("damaged")
+  expect_output_refused()
+}
+
+// Its pages match their checksums, so the damage is found only as a test's text is being written.
+test "nor is anything that's shown of a map whose rows don't fit its files" (
+  seed: u32,
+  has_version: Bool,
+) {
+  listing = save_sound_map(seed, if has_version { :second_with_version } else { :second })
+  map = map_file.open("sound")
+  var lines = copy map.sources.lines
+  file = Int(seed) % lines.size
+  lines[file] = 0
+  map_file.save("damaged", is_in_relay: false, (edit draft, add) => {
+    for number, band in map.bands { draft.copy_pages(number, map, band.pages, add) }
+    (paths, band_sizes) = (map.sources.paths.text, map.bands.map(band => band.tests))
+    Contents { paths, lines, tests: map.tests, band_sizes, version: map.version }
+  })
+
+  ending = " {map.sources.paths.get(file)}"
+  was_run = listing.lines().any(line => line.starts_with("ran ") and line.ends_with(ending))
+  expect try_to_show("damaged") == not was_run
+  if was_run { expect_output_refused() }
+}
+
+test "whichever read fails, what's shown is the whole map or isn't a listing" {
+  listing = save_sound_map(each(0..12), each(Format.all))
+  for passing in 0..1000 {
+    Fs.failing_calls = [passing]
+    is_whole = try_to_show("sound")
+    has_failed = replace(edit Fs.failing_calls, []).is_empty()
+    if is_whole { expect Stdout.out == listing.bytes } else { expect_output_refused() }
+    if not has_failed { return }
+  }
+
+  panic("a map this small takes fewer calls")
+}
