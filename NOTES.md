@@ -27,6 +27,7 @@ None.
     or 4 is passed over.
 16. The saved map is the same with and without `--first`.
 17. A list with no edits is never carried unless it says that nothing changed.
+18. Nothing that `show` prints of a damaged or unreadable map is accepted as a listing.
 
 ## Other rules
 - If an area removes lines, a test touches it only if it ran one of them. Running a line beside them

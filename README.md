@@ -55,6 +55,8 @@ A carried map has no coverage for its new lines. So once tests have been rerun o
 
 A line is *covered* if any test in the map ran it. It's *lost* if it was covered and no longer is, and *gained* the other way round. Leave out `--out` to see the same report before anything is saved.
 
+If `show` finds damage or can't read the map, it prints nothing or finishes with a line that begins `incomplete listing:`. Either way, `pack` and `refresh` refuse its output. **But if `show` is killed, or its output can't be written, only a version reveals it.**
+
 The exit code is 0 even if changes are unchecked or lines are lost, 1 for a mistake in an input, an input for the wrong version or a damaged map, and 2 for a wrong option or a file that can't be read or written.
 
 ## Inputs
@@ -164,6 +166,7 @@ A *row* is one test's coverage of one file.
 - Printing the reports. Whole reports are compared with the line-by-line version's.
 - Reading listings and edit lists, merging a test's `ran` lines into rows, and `show`. The fast reader of listings gives the plain reader's map or its first mistake, wherever the listing is cut into pieces.
 - A listing with a version, or an edit list for a map with one, is refused wherever it's cut, and the map at `--out` stays. Samples are cut at every byte, in a file and through a pipe.
+- What `show` prints of a damaged or unreadable map is refused as a listing. Maps of both formats are changed at a random bit and cut, and each read is made to fail. The second is also given bad rows under good checksums.
 - Maps that were saved earlier still open, going by a sample of each format in example/.
 - Inputs are never replaced, and a new map is saved whole or not at all through kills, power losses and disk failures.
 

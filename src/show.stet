@@ -17,7 +17,19 @@ locked port Texts = Relay<Buffer>
 // The lanes from `first` up to `end`, and the size of their rows.
 data Job { first: Size, end: Size, bytes: Size }
 
+// The start of a listing with no version is a listing too, and a pipe carries no exit code. So
+// after a failure the output finishes with this, which no listing may have.
+const incomplete = "incomplete listing: the rest of the map couldn't be shown\n"
+
 pub fn show(map: MapFile) {
+  print_listing(map) catch failure {
+    // Unlike `print`, this can't end the program if the reader has gone, and so hide the failure.
+    io.write_stdout(incomplete) catch _ {}
+    fail failure
+  }
+}
+
+fn print_listing(map: MapFile) {
   if map.version is some(name) { print("version {name}\n") }
   var files = ""
   for file, lines in map.sources.lines { files.add("file {lines} {map.sources.paths.get(file)}\n") }
