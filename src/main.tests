@@ -879,6 +879,7 @@ test "a refresh reports its tests in the listing's order, and the lines that it 
         retired idle
         added traction
         replaced sensor fault
+        dropped src/brake.c: 1 of the replaced tests ran it, but the listing doesn't declare it
         lost src/brake.c: 21-59
         lost src/wheel speed.c: 36-40
         tests: 1 replaced, 1 added, 2 retired, 1 kept
@@ -1099,6 +1100,7 @@ test "a refreshed map has the rerun tests, and is carried with them" with scenar
         retired track day
         added lights
         replaced sensor
+        dropped wheel.c: 1 of the replaced tests ran it, but the listing doesn't declare it
         lost brake.c: 6,10-12
         lost wheel.c: 1-2
         tests: 1 replaced, 1 added, 1 retired, 1 kept
@@ -1113,6 +1115,8 @@ test "a refreshed map has the rerun tests, and is carried with them" with scenar
     expect run_command("refresh new blank") == CommandResult {
       stdout: """
         replaced stop
+        dropped brake.c: 1 of the replaced tests ran it, but the listing doesn't declare it
+        dropped wheel.c: 1 of the replaced tests ran it, but the listing doesn't declare it
         lost brake.c: 7-9
         lost wheel.c: 3-4
         tests: 1 replaced, 0 added, 0 retired, 2 kept
@@ -1466,5 +1470,81 @@ test "what's shown of a damaged map neither packs nor refreshes" with scenarios 
     write_file("sound", saved)
     expect complaint_of("pack shown -o new").starts_with("shown:")
     expect complaint_of("refresh sound shown -o new").starts_with("shown:")
+  })
+}
+
+test "a refresh names a file that it drops, though another test still covers it" with scenarios {
+  with_tool(() => {
+    write_file(
+      "listing",
+      "file 3 a\nfile 3 b\ntest 1s quick\nran 1-3 a\nran 1-3 b\ntest 2h slow\nran 1-3 b\n",
+    )
+    write_file("rerun", "file 3 a\ntest 1s quick\nran 1-3 a\n")
+    expect run_command("pack listing -o map") == CommandResult {}
+    expect run_command("refresh map rerun {each("", "-o new")}") == CommandResult {
+      stdout: """
+        replaced quick
+        dropped b: 1 of the replaced tests ran it, but the listing doesn't declare it
+        tests: 1 replaced, 0 added, 0 retired, 1 kept
+        covered lines: 6 of 6, with 0 gained and 0 lost
+
+        """,
+    }
+  })
+}
+
+test "a dropped file counts its replaced tests, and not retired or kept ones" with scenarios {
+  scenarios.run(main, autostart: false, () => {
+    write_file("coverage", five_files.replace("4.1", "4.2"))
+    write_file(
+      "rerun",
+      """
+        version 4.2
+        file 4 d.c
+        file 10 a.c
+        retire old
+        test 25s mid
+        ran 3 a.c
+        test 1s quick
+        ran 1-10 a.c
+        end
+
+        """,
+    )
+    expect run_command("pack coverage --out new") == CommandResult {}
+    expect run_command("refresh new rerun --out fresh") == CommandResult {
+      stdout: """
+        retired old
+        replaced mid
+        replaced quick
+        dropped b.c: 2 of the replaced tests ran it, but the listing doesn't declare it
+        dropped c.c: 1 of the replaced tests ran it, but the listing doesn't declare it
+        lost c.c: 1-3
+        lost d.c: 1-2
+        lost e.c: 1-4
+        tests: 2 replaced, 0 added, 1 retired, 1 kept
+        covered lines: 20 of 34, with 0 gained and 9 lost
+
+        """,
+    }
+
+    expect run_command("show fresh") == CommandResult {
+      stdout: """
+        version 4.2
+        file 10 a.c
+        file 10 b.c
+        file 6 c.c
+        file 4 d.c
+        file 4 e.c
+        test 1s quick
+        ran 1-10 a.c
+        test 25s mid
+        ran 3 a.c
+        test 7200s slow
+        ran 1-10 b.c
+        end
+
+        """,
+    }
   })
 }
