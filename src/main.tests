@@ -990,6 +990,42 @@ test "many tests, many files and long files are refreshed as in the plain versio
   check_refresh(each(0..3), max_file_lines, tests, max_files)
 }
 
+// Returns the name and the path of each test and file that a map with no version has lines for.
+fn rows_in(map: Str) -> List<(Text, Text)> {
+  var rows = List<(Text, Text)>(), name = ""
+  for line in run_command("show {map}").stdout.lines() {
+    words = line.words().list()
+    if words[0] == "test" { name = words[2..].join(" ") }
+    if words[0] == "ran" { rows.push((name, words[2..].join(" "))) }
+  }
+
+  rows
+}
+
+// This goes by the saved maps, and not by the plain version. The first is carried, which may have
+// removed all that a test ran of a file.
+test "a test that stays loses a whole file only if it's declared or reported as dropped" (seed: u32)
+    with scenarios {
+  project = model.random_project(seed, max_file_lines: 9, tests: Int(seed % 7), max_files: 40)
+  carried = project.carried()
+  drawn = model.random_rerun(seed, carried)
+  declared = drawn.files.map(n => carried.files[n].path)
+  scenarios.run(main, autostart: false, () => {
+    write_file("listing", project.listing())
+    write_file("edits", project.edit_list())
+    write_file("rerun", drawn.listing(carried))
+    expect run_command("pack listing -o old") == CommandResult {}
+    expect run_command("carry old edits -b 0s -o map").exit_code == 0
+    dropped = run_command("refresh map rerun -o new").stdout
+      .lines()
+      .filter_map(line => line.strip_prefix("dropped ").map(rest => Text(rest.cut(':').0)))
+
+    after = rows_in("new")
+    gone = rows_in("map").filter(row => not after.has(row) and not drawn.retired.has(row.0))
+    expect Set.of(dropped) == Set.of(gone.map(row => row.1).filter(path => not declared.has(path)))
+  })
+}
+
 test "a listing of only files changes nothing, and gives a map no version" with scenarios {
   with_tool(() => {
     write_file("rerun", each("file 0 src/empty.c", "version 1\nfile 100 src/brake.c\nend\n"))

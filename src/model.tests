@@ -229,6 +229,15 @@ pub fn Rerun.report(self, project: Project) -> Text {
     replaced += Int(is_known)
   }
 
+  as_recorded = project.tests.filter(each => @tests.any(listed => listed.name == each.name))
+  for index, file in project.files {
+    count = as_recorded.count(each => each.ran[index].has(true))
+    if count > 0 and not @files.has(index) {
+      text.add("dropped {file.path}: {count} of the replaced tests ran it, ")
+      text.add("but the listing doesn't declare it\n")
+    }
+  }
+
   refreshed = @applied_to(project)
   var lines = 0, covered = 0, gained = 0, lost = 0
   for index, file in project.files {

@@ -3,6 +3,7 @@
 # against a line-by-line version. It prints how long each command took.
 #
 # usage: large.py [FILES TESTS], where each file has about 1,000 lines
+import collections
 import filecmp
 import itertools
 import os
@@ -160,21 +161,25 @@ def test_lines(name, order):
     return f"test {times[name]}s {name}\n" + "".join(entry("ran", rows[at], files[at].path) for at in order(rows))
 
 
-# The carried map is refreshed from a listing that has its files and its tests in no order.
+# The carried map is refreshed from a listing that has its files and its tests in no order, and that
+# leaves out some files.
 times, before = {name: seconds for name, (seconds, _) in tests.items()}, covered_lines()
 chosen = rng.sample(list(tests), test_count // 2)
 retired, replaced = chosen[:test_count // 10], chosen[test_count // 10:]
 listed = replaced + [f"new case {number}" for number in range(test_count // 5)]
 rng.shuffle(listed)
+declared = rng.sample(range(file_count), file_count * 9 // 10)
+replaced_rows = collections.Counter(at for name in replaced for at, ran in coverage[name].items() if "1" in ran)
+dropped = sorted(replaced_rows.keys() - declared)
 for name in retired:
     del coverage[name]
 for name in listed:
     times[name] = rng.randint(1, 600)
-    coverage[name] = {at: random_runs("01", [1, 1], 20, len(files[at].new)) for at in rng.sample(range(file_count), 20)}
+    coverage[name] = {at: random_runs("01", [1, 1], 20, len(files[at].new)) for at in rng.sample(declared, 20)}
 
 head = carried[:file_count]
 with open("rerun", "w") as out:
-    out.writelines(["version 2\n", *rng.sample(head, file_count), *(f"retire {name}\n" for name in retired)])
+    out.writelines(["version 2\n", *(head[at] for at in declared), *(f"retire {name}\n" for name in retired)])
     out.writelines([*(test_lines(name, list) for name in listed), "end\n"])
 
 after = covered_lines()
@@ -183,6 +188,8 @@ covered_count, gained_count, lost_count = (sum(bin(bits).count("1") for bits in 
 expected = "".join([
     *(f"retired {name}\n" for name in retired),
     *(f"{'replaced' if name in tests else 'added'} {name}\n" for name in listed),
+    *(f"dropped {files[at].path}: {replaced_rows[at]} of the replaced tests ran it, but the listing doesn't declare it\n"
+      for at in dropped),
     *(f"lost {file.path}: {entry('ran', f'{bits:0{len(file.new)}b}', file.path).split()[1]}\n"
       for file, bits in zip(files, lost) if bits),
     f"tests: {len(replaced)} replaced, {len(listed) - len(replaced)} added, ",
