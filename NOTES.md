@@ -28,6 +28,8 @@ None.
 16. The saved map is the same with and without `--first`.
 17. A list with no edits is never carried unless it says that nothing changed.
 18. Nothing that `show` prints of a damaged or unreadable map is accepted as a listing.
+19. A refresh's `dropped` lines name exactly the undeclared files in which a replaced test loses
+    coverage.
 
 ## Other rules
 - If an area removes lines, a test touches it only if it ran one of them. Running a line beside them

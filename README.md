@@ -87,6 +87,10 @@ A list with no edits is refused, unless it has `unchanged`, or its `from` and `t
 ### Refreshing
 - The listing's `file` lines may be any of the map's files, in any order, with the map's numbers of lines. A `ran` line needs its file declared. The map's files never change.
 - A test that the map has keeps its place. Its time and **all** its coverage are replaced, even in files that the listing doesn't declare. Other tests are added at the end, and those that the listing doesn't name are kept.
+- The report has a line for each undeclared file that a replaced test had run, even if other tests still cover it. These come in the map's order, before any `lost` line, and don't count retired or kept tests:
+
+      dropped src/wheel.c: 1 of the replaced tests ran it, but the listing doesn't declare it
+
 - It's a mistake to retire a test that the map lacks, to retire it twice, or to give it a `test` line too.
 
 ### Versions
@@ -162,6 +166,7 @@ A *row* is one test's coverage of one file.
 - Carrying a whole map (src/carry.stet): finding each row, giving it its own file's edits, crediting its areas to the right test, and saving the new rows and version with the rows that weren't edited. Maps are compared with those of a line-by-line version (src/model.tests), on made-up projects. test/large.py does that for two million lines.
 - After a refresh, each listed test has exactly the listing's lines and time, and every kept test has its old ones. Maps of both formats are refreshed and compared with the line-by-line version's, also in test/large.py.
 - Sorting a refresh's rows by file and by kind of test, and adding up the files' counts (src/tally.stet).
+- The `dropped` lines name exactly the undeclared files in which a replaced test loses coverage. They're compared with the line-by-line version's, and with what differs between the saved maps.
 - Finding the tests that `--first` names, refusing a wrong name, and printing why a test was passed over. Saved maps are compared with and without `--first`, byte for byte.
 - Printing the reports. Whole reports are compared with the line-by-line version's.
 - Reading listings and edit lists, merging a test's `ran` lines into rows, and `show`. The fast reader of listings gives the plain reader's map or its first mistake, wherever the listing is cut into pieces.

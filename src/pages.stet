@@ -24,6 +24,15 @@ pub type Lane = Int where 0 <= it < band_tests
 // One test's rows for one group, which are in some bytes from `start` up to `end`.
 pub data Segment { group: Size, files: u32, start: Size, end: Size }
 
+// Calls `visit` with each row's file.
+pub inline fn Segment.each_file(self, visit: fn(Size)) {
+  var files = u64(@files)
+  while files != 0 {
+    visit(@group * group_files + masks.first_set_bit(files))
+    files = masks.clear_first_set_bit(files)
+  }
+}
+
 // Calls `visit` with each row's file, where the row starts, and its head.
 pub inline fn Segment.each_row<E>(self, bytes: [u8], visit: fn(Size, Size, Row) fails E | Damage) {
   @each_row_up_to(@files, bytes, visit)

@@ -53,6 +53,11 @@ pub fn report(sources: Sources, rerun: Rerun, counted: Tally, print: fn([u8]) fa
     print("{if listed.is_added() { "added" } else { "replaced" }} {listed.recorded.name}\n")
   }
 
+  for omission in counted.omissions {
+    print("dropped {sources.paths.get(omission.file)}: {omission.tests} of the replaced tests ")
+    print("ran it, but the listing doesn't declare it\n")
+  }
+
   for loss in counted.losses {
     print("lost {sources.paths.get(loss.file)}: {spans_text(loss.lines)}\n")
   }

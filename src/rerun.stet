@@ -13,8 +13,14 @@ pub fn Listed.is_added(self) -> Bool { @replaces is none }
 // What becomes of a map's test. One that's replaced has the index of the listed one.
 pub type Fate = kept | retired | replaced(Size)
 
-// There's a fate for each of the map's tests.
-pub data Rerun { version: Name?, retired: List<Text>, listed: List<Listed>, fates: List<Fate> }
+// There's a fate for each of the map's tests, and `is_declared` has a flag for each of its files.
+pub data Rerun {
+  version: Name?,
+  retired: List<Text>,
+  listed: List<Listed>,
+  fates: List<Fate>,
+  is_declared: List<Bool>,
+}
 
 pub fn read_rerun(path: Path, map: MapFile, piece_bytes: Size = usual_piece_bytes) -> Rerun {
   claim if succeeds and map.version is not none { result.version == map.version }
@@ -32,7 +38,10 @@ pub fn read_rerun(path: Path, map: MapFile, piece_bytes: Size = usual_piece_byte
     if each.replaces is some(place) { fates[place] = :replaced(nth) }
   }
 
-  Rerun { version: input.frame.version, retired: input.retired.keys(), listed, fates }
+  var is_declared = List.filled(map.sources.count(), false)
+  for place in input.files.places { is_declared[place] = true }
+
+  Rerun { version: input.frame.version, retired: input.retired.keys(), listed, fates, is_declared }
 }
 
 fn read_tests(input: Listing, places: Map<Text, Size>) -> List<Listed> {

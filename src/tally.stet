@@ -1,5 +1,5 @@
-// Counts the lines that a refresh covers, gains and loses. It unpacks every row of the map, and so
-// finds any damage.
+// Counts the lines that a refresh covers, gains and loses, and finds the files that its listing
+// omits. It unpacks every row of the map, and so finds any damage.
 //
 // A line's fate depends on every test, but on no other file. So a job takes a few groups of files
 // through all the bands, and only those files' lines are held at once.
@@ -16,7 +16,15 @@ const usual_job_size = 32 << 10
 // The lost lines are a row's edges (see runs.stet).
 pub data Loss { file: Size, lines: List<u32> }
 
-pub data Tally { covered: Size = 0, gained: Size = 0, losses: List<Loss> = [] }
+// A file that the listing doesn't declare, though this many of the replaced tests ran it.
+pub data Omission { file: Size, tests: Size }
+
+pub data Tally {
+  covered: Size = 0,
+  gained: Size = 0,
+  losses: List<Loss> = [],
+  omissions: List<Omission> = [],
+}
 
 // The files from `first` up to `end`, with their pages in each band, and their segments in each
 // listed test.
@@ -32,6 +40,7 @@ pub fn tally(map: MapFile, rerun: Rerun, job_size: Size = usual_job_size) -> Tal
     total.covered += part.covered
     total.gained += part.gained
     total.losses.append(part.losses)
+    total.omissions.append(part.omissions)
   }
 
   total
@@ -68,6 +77,7 @@ fn jobs_of(map: MapFile, rerun: Rerun, job_size: Size) -> List<Job> {
 // `first_tests` has the place of each band's first test.
 fn run(job: Job, map: MapFile, first_tests: [Size], rerun: Rerun) -> Tally {
   var kept = Sets(map, job), dropped = Sets(map, job), listed = Sets(map, job), slab = Slab {}
+  var replaced_rows = List<Size>.filled(job.end - job.first, 0)
   for part in job.parts {
     map.read(part, _ => true, edit slab)
     fates = rerun.fates[first_tests[part.band]..first_tests[part.band + 1]]
@@ -75,6 +85,9 @@ fn run(job: Job, map: MapFile, first_tests: [Size], rerun: Rerun) -> Tally {
       slab.each_segment(page, fates.size, map.sources.count(), (lane, segment) => {
         edit sets = if fates[lane] is :kept { kept } else { dropped }
         sets.add(segment, slab.bytes)
+        if fates[lane] is :replaced(_) {
+          segment.each_file(file => { replaced_rows[file - job.first] += 1 })
+        }
       })
     }
   }
@@ -87,6 +100,9 @@ fn run(job: Job, map: MapFile, first_tests: [Size], rerun: Rerun) -> Tally {
     found.covered += count_lines(change.covered)
     found.gained += count_lines(change.gained)
     if not change.lost.is_empty() { found.losses.push(Loss { file, lines: change.lost }) }
+
+    tests = replaced_rows[file - job.first]
+    if tests > 0 and not rerun.is_declared[file] { found.omissions.push(Omission { file, tests }) }
   }
 
   found
