@@ -1,5 +1,6 @@
 import random
 import system { FakeDisk, FakeStdout }
+import ./damage { Damage }
 import ./first_format
 import ./map_file { Contents }
 import ./model
@@ -84,4 +85,15 @@ test "whichever read fails, what's shown is the whole map or isn't a listing" {
   }
 
   panic("a map this small takes fewer calls")
+}
+
+test "the damage is what's reported, even if the reader has gone before the last line" {
+  io.save("listing", "file 3 a\ntest 1s t\nran 2 a\n")
+  pack("listing", "map")
+  var bytes = io.read("map")
+  bytes[8] ^= 1
+  io.save("map", bytes)
+  Stdout.write_unbuffered.answer_next(:failed(:closed))
+  expect show(map_file.open("map")) fails Damage.bad_page
+  expect Stdout.out == "file 3 a\n".bytes
 }
