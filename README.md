@@ -100,7 +100,7 @@ A list with no edits is refused, unless it has `unchanged`, or its `from` and `t
 - An input is refused unless it finishes with `end` or `to`, and that line's ending. Blank lines and comments may still come before the first line and after the last.
 - `show` prints `version` first and `end` last, so what it prints packs again.
 
-A map with no version, which includes any that was saved before there were versions, takes any edit list or listing that fits. Refreshing leaves it with none. To give it a version, carry it with `--out` across a list that has `from` and `to`, with `unchanged` between them if there are no edits.
+A map with no version, which includes any that was saved before there were versions, takes an edit list or a listing of any version, or of none, if it fits. Refreshing leaves it with none. To give it a version, carry it with `--out` across a list that has `from` and `to`, with `unchanged` between them if there are no edits.
 
 ## Speed
 A map is stored in pages, each for a band of up to 256 tests and a group of 32 files. In a page, a test has a row for each file that it ran, with its bits packed as runs (src/runs.stet).
@@ -139,7 +139,7 @@ A *row* is one test's coverage of one file.
 - is carried only if the edit list's `from` is that version, and the list has a `to`.
 - is refreshed only from a listing whose `version` is the same.
 
-**No edits** (`read_revision` and `carry`). A list that changes no line and creates no file is carried only if it has `unchanged`, or its `from` and `to` are the same. Recognizing those lines is only tested.
+**No edits** (`read_revision` and `carry`). A list that changes no line and creates no file is carried only if it has `unchanged`, or its `from` and `to` are the same. That holds because it's checked on every call. Recognizing those lines is only tested.
 
 **Carrying a row** (`Plan.new` in src/plan.stet, and `Batch.run`, `keeps_bits` and `finds_tests` in src/batch.stet), including the SIMD compaction, expansion and transposes:
 - Every surviving line keeps exactly its recorded bit. The nth old line that isn't removed becomes the nth new line that isn't inserted.
