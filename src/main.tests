@@ -3,7 +3,7 @@ import random
 import ./first_format
 import ./model
 import server/scenarios {
-  CommandResult, check_all_or_nothing, check_concurrent, read_file, read_file_bytes, run_command,
+  CommandResult, check_all_or_nothing, check_concurrent, main_host, read_file_bytes, run_command,
   write_file,
 }
 
@@ -41,8 +41,17 @@ fn with_tool(scene: fn()) {
   })
 }
 
-fn refusal(message: Str) -> CommandResult {
-  CommandResult { exit_code: 1, stderr: "covmap: {message}\n" }
+fn all_files() -> Map<Text, List<u8>> { main_host().edit_disk(disk => copy disk.files) }
+
+// Runs a command that has to be refused, and returns its message. It mustn't print a report, or
+// change, add or remove any file.
+fn refusal_of(command: Str, exit_code: Int = 1) -> Text {
+  before = all_files()
+  outcome = run_command(command)
+  expect outcome.exit_code == exit_code and outcome.stdout == ""
+  expect all_files() == before
+  outcome.stderr.strip_prefix("covmap: ")?.strip_suffix("\n")
+    else panic("expected a message, but found `{outcome.stderr}`")
 }
 
 test "a map shows as the listing that it was packed from" with scenarios {
@@ -97,8 +106,8 @@ test "lines that end in CR alone aren't lost in a comment" with scenarios {
   with_tool(() => {
     write_file("listing", "# nightly\n{recorded}".replace("\n", "\r"))
     write_file("edits", "# release 7\n{changes}".replace("\n", "\r"))
-    expect run_command("carry map edits -b 1h -o new") == refusal("edits:{message}")
-    expect run_command("pack listing -o map") == refusal("listing:{message}")
+    expect refusal_of("carry map edits -b 1h -o new") == "edits:{message}"
+    expect refusal_of("pack listing -o map") == "listing:{message}"
   })
 }
 
@@ -130,8 +139,11 @@ test "however its lines end, an input is read in full or refused" (seed: u32) wi
     plain = run_command(command)
     saved = read_file_bytes("new")
     write_file(input, mixed)
-    outcome = run_command(command)
-    expect outcome == plain or (has_cr_alone and outcome.exit_code == 1 and outcome.stdout == "")
+    if run_command(command) != plain {
+      expect has_cr_alone
+      _ = refusal_of(command)
+    }
+
     expect read_file_bytes("new") == saved
   })
 }
@@ -147,11 +159,9 @@ test "a map may have no files or no tests" with scenarios {
 
 test "an empty listing doesn't replace a map" with scenarios {
   with_tool(() => {
-    before = read_file_bytes("map")
     write_file("empty", "")
-    expect run_command("pack empty -o map")
-      == refusal("empty:1: the listing has no files and no tests, so it may be cut short")
-    expect read_file_bytes("map") == before
+    expect refusal_of("pack empty -o map")
+      == "empty:1: the listing has no files and no tests, so it may be cut short"
   })
 }
 
@@ -173,17 +183,14 @@ test "a listing replaces a map just if it has a file or a test to put in its pla
   // Each start of the listing is tried, as if its writer had died there.
   lines = Set.of(drawn).keys().sorted_by(line => line == :timed_test)
   with_tool(() => {
-    before = read_file_bytes("map")
     for count in 0..=lines.size {
       text = lines[..count].map(line => line.text).join(if has_cr { "\r\n" } else { "\n" })
       entries = lines[..count].filter(line => line is :file | :timed_test)
       write_file("start", if has_byte_order_mark { "\u{feff}{text}" } else { text })
-      outcome = run_command("pack start -o map")
       if entries.is_empty() {
-        expect outcome.exit_code == 1 and outcome.stdout == ""
-        expect read_file_bytes("map") == before
+        _ = refusal_of("pack start -o map")
       } else {
-        expect outcome == CommandResult {}
+        expect run_command("pack start -o map") == CommandResult {}
         expect run_command("show map").stdout == entries.map(line => "{line.text}\n").join("")
       }
     }
@@ -224,25 +231,30 @@ test "a mistake in a listing is named, and leaves the old map" with scenarios {
   )
 
   with_tool(() => {
-    before = read_file_bytes("map")
     write_file("bad", text)
-    expect run_command("pack bad -o map") == refusal("bad:{message}")
-    expect read_file_bytes("map") == before
+    expect refusal_of("pack bad -o map") == "bad:{message}"
   })
 }
 
 test "a file that's missing, or isn't a map, is refused" with scenarios {
   with_tool(() => {
-    expect run_command("show listing") == refusal("listing: it isn't a coverage map")
-    expect run_command("show x")
-      == CommandResult { exit_code: 2, stderr: "covmap: \"x\": no such file or folder\n" }
+    expect refusal_of("show listing") == "listing: it isn't a coverage map"
+    expect refusal_of("show x", exit_code: 2) == "\"x\": no such file or folder"
   })
 }
 
-test "a listing isn't replaced by its own map" with scenarios {
+test "no command replaces one of its inputs" with scenarios {
+  command = each(
+    "pack listing -o ./listing",
+    "carry map edits -b 1h -o ./map",
+    "carry map edits -b 1h -o ./edits",
+    "refresh map rerun -o ./map",
+    "refresh map rerun -o ./rerun",
+  )
+
   with_tool(() => {
-    expect run_command("pack listing -o ./listing").exit_code == 2
-    expect read_file("listing") == recorded
+    write_file("rerun", rerun_listing)
+    expect refusal_of(command, exit_code: 2) == "--out can't be one of the inputs (see --help)"
   })
 }
 
@@ -378,9 +390,8 @@ test "a damaged page that would only be copied gives no new map" with scenarios 
     bytes[8] ^= 1
     write_file("map", bytes)
     expect run_command("carry map edits -b 1h").exit_code == 0
-    expect run_command("carry map edits -b 1h -o new")
-      == refusal("map: the map is damaged: a page of bits doesn't match its checksum")
-    expect read_file_bytes("new") is none
+    expect refusal_of("carry map edits -b 1h -o new")
+      == "map: the map is damaged: a page of bits doesn't match its checksum"
   })
 }
 
@@ -460,9 +471,8 @@ test "a project of long files matches the plain version" with scenarios {
 test "edits that don't fit the map give no new map" with scenarios {
   with_tool(() => {
     write_file("edits", "insert 1 src/brake.c\nremove 101 src/brake.c\n")
-    expect run_command("carry map edits -b 1h -o new")
-      == refusal("edits:2: the old file has no line 101, since it has 100")
-    expect read_file_bytes("new") is none
+    expect refusal_of("carry map edits -b 1h -o new")
+      == "edits:2: the old file has no line 101, since it has 100"
   })
 }
 
@@ -471,18 +481,8 @@ test "a damaged page gives no selection and no new map" with scenarios {
     var bytes = read_file_bytes("map") else panic("it was packed")
     bytes[8] ^= 1
     write_file("map", bytes)
-    expect run_command("carry map edits -b 1h {each("-o new", "")}")
-      == refusal("map: the map is damaged: a page of bits doesn't match its checksum")
-    expect read_file_bytes("new") is none
-  })
-}
-
-test "carrying never replaces an input" with scenarios {
-  input = each("map", "edits")
-  with_tool(() => {
-    before = read_file_bytes(input)
-    expect run_command("carry map edits -b 1h -o ./{input}").exit_code == 2
-    expect read_file_bytes(input) == before
+    expect refusal_of("carry map edits -b 1h {each("-o new", "")}")
+      == "map: the map is damaged: a page of bits doesn't match its checksum"
   })
 }
 
@@ -533,8 +533,7 @@ test "a carried map can be carried again, and its new lines are still uncovered"
 test "a budget has to be given, as a time that isn't negative" with scenarios {
   options = each("", "--budget=-1s", "--budget=soon")
   with_tool(() => {
-    outcome = run_command("carry map edits {options}")
-    expect outcome.exit_code == 2 and outcome.stdout == "" and outcome.stderr.contains("--budget")
+    expect refusal_of("carry map edits {options}", exit_code: 2).contains("--budget")
   })
 }
 
@@ -564,16 +563,6 @@ test "whole pages may be removed and inserted" with scenarios {
     expect run_command("carry map edits -b 1s -o new").stdout.contains("2, with 0 unchecked")
     expect run_command("show new").stdout == "file 70002 a\ntest 1s t\nran 1-2,70001 a\n"
   })
-}
-
-// Runs a command that saves to `new`, and returns its message. It has to be refused, and to leave
-// `new` as it was, or absent.
-fn complaint_of(command: Str) -> Text {
-  before = read_file_bytes("new")
-  outcome = run_command(command)
-  expect outcome.exit_code == 1 and outcome.stdout == ""
-  expect read_file_bytes("new") == before
-  outcome.stderr.trim_prefix("covmap: ").trim_suffix("\n")
 }
 
 test "a map takes the version that its edits go to, and nothing else changes" with scenarios {
@@ -629,7 +618,7 @@ test "a mistake in `from` or `to` is named, and gives no new map" with scenarios
 
   with_tool(() => {
     write_file("edits", text)
-    expect complaint_of("carry map edits -b 1h -o new") == "edits:{message}"
+    expect refusal_of("carry map edits -b 1h -o new") == "edits:{message}"
   })
 }
 
@@ -668,7 +657,7 @@ test "a mistake in `unchanged` is named, and gives no new map" with scenarios {
 
   with_tool(() => {
     write_file("edits", text)
-    expect complaint_of("carry map edits -b 1h -o new") == "edits:{message}"
+    expect refusal_of("carry map edits -b 1h -o new") == "edits:{message}"
   })
 }
 
@@ -700,7 +689,7 @@ test "a map with a version refuses other edits, and names both versions" with sc
   with_versioned_map(() => {
     write_file("edits", text)
     for options in ["", "-o new"] {
-      expect complaint_of("carry map edits -b 1h {options}")
+      expect refusal_of("carry map edits -b 1h {options}")
         == "edits:{line}: the map's version is `Prüfung 4.1`, but {reason}"
     }
   })
@@ -726,7 +715,7 @@ test "a map's bits move only with edits that are from its version" (steps: Steps
 
       write_file("edits", text)
       if not is_taken {
-        _ = complaint_of("carry map edits -b 1h -o new")
+        _ = refusal_of("carry map edits -b 1h -o new")
         continue
       }
 
@@ -776,7 +765,7 @@ test "a list is carried just if it either has edits or says that nothing changed
       if has_edit != says_nothing_changed {
         expect run_command(command).exit_code == 0
       } else {
-        message = complaint_of(command)
+        message = refusal_of(command)
         expect (message.contains("no edits") and message.contains("`unchanged`")) == not has_edit
       }
     }
@@ -795,7 +784,7 @@ test "a map with a version refuses an edit list wherever it's cut" with scenario
     expect run_command("carry map edits -b 1h -o new").exit_code == 0
     for size in 0..whole.size {
       write_file("edits", whole.bytes[..size])
-      message = complaint_of("carry map edits -b 1h -o new")
+      message = refusal_of("carry map edits -b 1h -o new")
 
       // Part of a byte-order mark is a mistake of its own.
       expect message.contains("cut short") or size is 1 | 2
@@ -808,7 +797,7 @@ test "damage to a map's version is noticed, even if the edits are from what it n
   with_versioned_map(() => {
     write_file("map", (read_file_bytes("map") else panic("it was saved")).replace("g 4.1", "g 4.0"))
     write_file("edits", "from Prüfung 4.0\nto b\n")
-    expect complaint_of(each("show map", "carry map edits -b 1h", "carry map edits -b 1h -o new"))
+    expect refusal_of(each("show map", "carry map edits -b 1h", "carry map edits -b 1h -o new"))
       == "map: the map is damaged: its list of files and tests can't be read"
   })
 }
@@ -838,11 +827,11 @@ test "a release is carried once, and no wrong or cut input replaces its map" wit
         """,
     }
 
-    expect complaint_of("carry new edits --budget 5m").contains("4.2")
-    expect complaint_of("carry old plain-edits --budget 5m --out new").contains("4.1")
-    expect complaint_of("carry old cut-edits --budget 5m --out new").contains("cut short")
-    expect complaint_of("pack empty --out new").contains("no files and no tests")
-    expect complaint_of("pack cut-coverage --out new").contains("cut short")
+    expect refusal_of("carry new edits --budget 5m").contains("4.2")
+    expect refusal_of("carry old plain-edits --budget 5m --out new").contains("4.1")
+    expect refusal_of("carry old cut-edits --budget 5m --out new").contains("cut short")
+    expect refusal_of("pack empty --out new").contains("no files and no tests")
+    expect refusal_of("pack cut-coverage --out new").contains("cut short")
     expect run_command("show new") == CommandResult {
       stdout: """
         version release 4.2
@@ -926,7 +915,7 @@ test "a listing that has a mistake, or doesn't fit the map, refreshes nothing" w
 
   with_tool(() => {
     write_file("rerun", text)
-    expect complaint_of("refresh map rerun -o new") == "rerun:{message}"
+    expect refusal_of("refresh map rerun -o new") == "rerun:{message}"
   })
 }
 
@@ -943,7 +932,7 @@ test "a map with a version refuses other listings, and names both versions" with
 
   with_versioned_map(() => {
     write_file("rerun", text)
-    expect complaint_of("refresh map rerun {each("", "-o new")}")
+    expect refusal_of("refresh map rerun {each("", "-o new")}")
       == "rerun:{line}: the map's version is `Prüfung 4.1`, but {reason}"
   })
 }
@@ -955,7 +944,7 @@ test "a map with a version refuses a listing wherever it's cut" with scenarios {
     expect run_command("refresh map rerun -o new").exit_code == 0
     for size in 0..whole.size {
       write_file("rerun", whole.bytes[..size])
-      expect complaint_of("refresh map rerun -o new").contains("cut short")
+      expect refusal_of("refresh map rerun -o new").contains("cut short")
     }
   })
 }
@@ -1058,18 +1047,8 @@ test "a change to any byte of a map gives no report and no refreshed map" with s
       var changed = copy whole
       changed[at] ^= 1
       write_file("map", changed)
-      expect complaint_of("refresh map rerun {options}").starts_with("map: ")
+      expect refusal_of("refresh map rerun {options}").starts_with("map: ")
     }
-  })
-}
-
-test "refreshing never replaces an input" with scenarios {
-  input = each("map", "rerun")
-  with_tool(() => {
-    write_file("rerun", rerun_listing)
-    before = read_file_bytes(input)
-    outcome = run_command("refresh map rerun -o ./{input}")
-    expect outcome.exit_code == 2 and outcome.stdout == "" and read_file_bytes(input) == before
   })
 }
 
@@ -1145,9 +1124,9 @@ test "a refreshed map has the rerun tests, and is carried with them" with scenar
         """,
     }
 
-    expect complaint_of("refresh old stale --out new").contains("4.1")
-    expect complaint_of("refresh old short -o new").contains("brake.c")
-    expect complaint_of("refresh old both --out new").contains("sensor is retired")
+    expect refusal_of("refresh old stale --out new").contains("4.1")
+    expect refusal_of("refresh old short -o new").contains("brake.c")
+    expect refusal_of("refresh old both --out new").contains("sensor is retired")
     expect run_command("refresh new blank") == CommandResult {
       stdout: """
         replaced stop
@@ -1327,11 +1306,8 @@ test "named tests are picked in the order given, and the saved map is the same" 
 fn check_wrong_first(options: Str, message: Str) {
   with_brake_changes(() => {
     if each(false, true) { write_file("new", "an earlier map") }
-    before = read_file_bytes("new")
-    outcome = run_command("carry map edits --budget 5m {options} --out new")
-    expect outcome.exit_code == 2 and outcome.stdout == ""
-    expect outcome.stderr == "covmap: --first: {message} (see --help)\n"
-    expect read_file_bytes("new") == before
+    expect refusal_of("carry map edits --budget 5m {options} --out new", exit_code: 2)
+      == "--first: {message} (see --help)"
   })
 }
 
@@ -1363,7 +1339,7 @@ test "any test's name can be given to --first" with scenarios {
 test "only carry has --first, and its help describes it" with scenarios {
   command = each("pack listing -o new", "show map", "refresh map listing")
   with_brake_changes(() => {
-    expect run_command("{command} --first pedal").exit_code == 2
+    _ = refusal_of("{command} --first pedal", exit_code: 2)
     expect run_command("carry --help").stdout.contains("--first NAME")
   })
 }
@@ -1437,7 +1413,7 @@ test "a name can't be looked up in a map that has two tests of one name" with sc
     write_file("map", first_format.map_of(model.Project { files: [], tests: twice }))
     write_file("edits", "unchanged\n")
     expect run_command("carry map edits -b 1h").exit_code == 0
-    expect complaint_of("carry map edits -b 1h --first t -o new")
+    expect refusal_of("carry map edits -b 1h --first t -o new")
       == "map: the map is damaged: its list of files and tests can't be read"
   })
 }
@@ -1473,10 +1449,10 @@ test "a diff tool that dies gives no all-clear, and a list that says `unchanged`
     write_file("same", "from 4.1\nunchanged\nto 4.2\n")
     write_file("mixed", "from 4.1\nremove 3 a.c\nunchanged\nto 4.3\n")
     expect run_command("pack coverage --out old") == CommandResult {}
-    expect complaint_of("carry old dead --budget 5m --out new").contains("no edits")
+    expect refusal_of("carry old dead --budget 5m --out new").contains("no edits")
     expect run_command("carry old same --budget 5m --out new")
       == CommandResult { stdout: all_clear }
-    expect complaint_of("carry old mixed --budget 5m --out new").contains("both")
+    expect refusal_of("carry old mixed --budget 5m --out new").contains("both")
     expect run_command("show new").stdout == five_files.replace("4.1", "4.2")
   })
 }
@@ -1486,7 +1462,7 @@ test "an empty edit list gives no all-clear for a map with no version" with scen
     write_file("coverage", "file 10 a.c\ntest 1s quick\nran 1-5 a.c\n")
     write_file("empty", "")
     expect run_command("pack coverage --out plain") == CommandResult {}
-    expect complaint_of("carry plain empty --budget 5m").contains("no edits")
+    expect refusal_of("carry plain empty --budget 5m").contains("no edits")
   })
 }
 
@@ -1504,8 +1480,8 @@ test "what's shown of a damaged map neither packs nor refreshes" with scenarios 
 
     write_file("shown", shown.stdout)
     write_file("sound", saved)
-    expect complaint_of("pack shown -o new").starts_with("shown:")
-    expect complaint_of("refresh sound shown -o new").starts_with("shown:")
+    expect refusal_of("pack shown -o new").starts_with("shown:")
+    expect refusal_of("refresh sound shown -o new").starts_with("shown:")
   })
 }
 
