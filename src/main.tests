@@ -33,13 +33,20 @@ const changes = """
 
   """
 
-// Runs a test's commands on a machine that has the two texts above, and the listing's map.
-fn with_tool(scene: fn()) {
-  scenarios.run(main, autostart: false, files: [("listing", recorded), ("edits", changes)], () => {
+// Runs a test's commands on a machine that has no files.
+fn with_machine(scene: fn()) { scenarios.run(main, autostart: false, scene) }
+
+// Gives the machine a listing and an edit list, and the `map` that the listing packs into.
+fn with_map(listing: [u8], edits: [u8], scene: fn()) {
+  with_machine(() => {
+    write_file("listing", listing)
+    write_file("edits", edits)
     expect run_command("pack listing -o map") == CommandResult {}
     scene()
   })
 }
+
+fn with_sample(scene: fn()) { with_map(recorded, changes, scene) }
 
 fn all_files() -> Map<Text, List<u8>> { main_host().edit_disk(disk => copy disk.files) }
 
@@ -55,13 +62,13 @@ fn refusal_of(command: Str, exit_code: Int = 1) -> Text {
 }
 
 test "a map shows as the listing that it was packed from" with scenarios {
-  with_tool(() => {
+  with_sample(() => {
     expect run_command("show map").stdout == recorded.replace("0.5s", "500ms")
   })
 }
 
 test "a listing may have comments, CR LF, and lines that overlap in any order" with scenarios {
-  with_tool(() => {
+  with_sample(() => {
     write_file("loose", "# nightly\r\nfile 9 a\r\n\r\ntest 1m t\r\nran 9,2-4 a\r\nran 3-5 a")
     expect run_command("pack loose -o map") == CommandResult {}
     expect run_command("show map").stdout == "file 9 a\ntest 60s t\nran 2-5,9 a\n"
@@ -70,7 +77,7 @@ test "a listing may have comments, CR LF, and lines that overlap in any order" w
 
 test "a comment doesn't have to be UTF-8" with scenarios {
   in_latin_1 = concat(["# Pr", [u8(0xfc)], "fstand\n"])
-  with_tool(() => {
+  with_sample(() => {
     reported = run_command("carry map edits -b 1h")
     write_file("listing", concat([in_latin_1, recorded]))
     write_file("edits", concat([in_latin_1, changes]))
@@ -90,7 +97,7 @@ test "comments change nothing, whatever they say and wherever they are" (
 ) with scenarios {
   start = if is_indented { " \t#" } else { "#" }
   comment = concat([start, words.filter(byte => byte is not '\n' | '\r')])
-  with_tool(() => {
+  with_sample(() => {
     reported = run_command("carry map edits -b 1h -o new")
     carried = read_file_bytes("new")
     write_file("listing", commented(recorded, comment))
@@ -103,7 +110,7 @@ test "comments change nothing, whatever they say and wherever they are" (
 
 test "lines that end in CR alone aren't lost in a comment" with scenarios {
   message = "1: a line has to end in LF or CR LF, but this comment has a CR alone"
-  with_tool(() => {
+  with_sample(() => {
     write_file("listing", "# nightly\n{recorded}".replace("\n", "\r"))
     write_file("edits", "# release 7\n{changes}".replace("\n", "\r"))
     expect refusal_of("carry map edits -b 1h -o new") == "edits:{message}"
@@ -135,7 +142,7 @@ test "however its lines end, an input is read in full or refused" (seed: u32) wi
   var rng = random.new(seed)
   mixed = with_mixed_endings(text, edit rng)
   has_cr_alone = mixed.replace("\r\n", "\n").has('\r')
-  with_tool(() => {
+  with_sample(() => {
     plain = run_command(command)
     saved = read_file_bytes("new")
     write_file(input, mixed)
@@ -150,7 +157,7 @@ test "however its lines end, an input is read in full or refused" (seed: u32) wi
 
 test "a map may have no files or no tests" with scenarios {
   text = each("file 3 a\n", "test 1s t\n")
-  with_tool(() => {
+  with_sample(() => {
     write_file("small", text)
     expect run_command("pack small -o map") == CommandResult {}
     expect run_command("show map") == CommandResult { stdout: text }
@@ -158,7 +165,7 @@ test "a map may have no files or no tests" with scenarios {
 }
 
 test "an empty listing doesn't replace a map" with scenarios {
-  with_tool(() => {
+  with_sample(() => {
     write_file("empty", "")
     expect refusal_of("pack empty -o map")
       == "empty:1: the listing has no files and no tests, so it may be cut short"
@@ -182,7 +189,7 @@ test "a listing replaces a map just if it has a file or a test to put in its pla
 ) with scenarios {
   // Each start of the listing is tried, as if its writer had died there.
   lines = Set.of(drawn).keys().sorted_by(line => line == :timed_test)
-  with_tool(() => {
+  with_sample(() => {
     for count in 0..=lines.size {
       text = lines[..count].map(line => line.text).join(if has_cr { "\r\n" } else { "\n" })
       entries = lines[..count].filter(line => line is :file | :timed_test)
@@ -230,14 +237,14 @@ test "a mistake in a listing is named, and leaves the old map" with scenarios {
     ),
   )
 
-  with_tool(() => {
+  with_sample(() => {
     write_file("bad", text)
     expect refusal_of("pack bad -o map") == "bad:{message}"
   })
 }
 
 test "a file that's missing, or isn't a map, is refused" with scenarios {
-  with_tool(() => {
+  with_sample(() => {
     expect refusal_of("show listing") == "listing: it isn't a coverage map"
     expect refusal_of("show x", exit_code: 2) == "\"x\": no such file or folder"
   })
@@ -252,21 +259,21 @@ test "no command replaces one of its inputs" with scenarios {
     "refresh map rerun -o ./rerun",
   )
 
-  with_tool(() => {
+  with_sample(() => {
     write_file("rerun", rerun_listing)
     expect refusal_of(command, exit_code: 2) == "--out can't be one of the inputs (see --help)"
   })
 }
 
 test "whatever fails, a map is packed whole or not at all" with scenarios {
-  with_tool(() => {
+  with_sample(() => {
     write_file("other", "file 3 a\ntest 1s t\nran 2 a\n")
     check_all_or_nothing("pack other -o map", reads: ["show map"])
   })
 }
 
 test "surviving lines keep their bits, and new lines have none" with scenarios {
-  with_tool(() => {
+  with_sample(() => {
     expect run_command("carry map edits -b 1h -o new").exit_code == 0
     expect run_command("show new").stdout == """
       file 101 src/brake.c
@@ -287,62 +294,52 @@ test "surviving lines keep their bits, and new lines have none" with scenarios {
   })
 }
 
-// Packs and carries a made-up project, and compares what comes out with the plain version. It does
-// the same with a map in the first format.
-fn check_against_model(project: model.Project, budget: Int) {
+// Gives the machine a made-up project's edits, and runs the scene with the name of its map in each
+// format.
+fn with_each_format(project: model.Project, scene: fn(Str)) {
+  with_map(project.listing(), project.edit_list(), () => {
+    write_file("first", first_format.map_of(project))
+    for map in ["map", "first"] { scene(map) }
+  })
+}
+
+// Shows and carries a made-up project, and compares what comes out with the plain version.
+fn check_carry(project: model.Project, budget: Int) {
   listed = CommandResult { stdout: project.listing() }
   reported = CommandResult { stdout: project.report(budget) }
   carried = CommandResult { stdout: project.carried().listing() }
-  scenarios.run(main, autostart: false, () => {
-    write_file("listing", listed.stdout)
-    write_file("edits", project.edit_list())
-    write_file("first", first_format.map_of(project))
-    expect run_command("pack listing -o map") == CommandResult {}
-    for map in ["map", "first"] {
-      expect run_command("show {map}") == listed
-      expect run_command("carry {map} edits -b {budget}s") == reported
-      expect run_command("carry {map} edits -b {budget}s -o new") == reported
-      expect run_command("show new") == carried
-    }
+  with_each_format(project, map => {
+    expect run_command("show {map}") == listed
+    expect run_command("carry {map} edits -b {budget}s") == reported
+    expect run_command("carry {map} edits -b {budget}s -o new") == reported
+    expect run_command("show new") == carried
   })
 }
 
 test "a small project matches the plain version" (seed: u32) with scenarios {
-  check_against_model(
-    model.random_project(seed, max_file_lines: 200, tests: Int(seed % 7)),
-    Int(seed % 23),
-  )
+  check_carry(model.random_project(seed, max_file_lines: 200, tests: Int(seed % 7)), Int(seed % 23))
 }
 
 test "a project of several batches matches the plain version" (seed: u32) with scenarios {
-  check_against_model(
+  check_carry(
     model.random_project(seed, max_file_lines: 40, tests: 63 + Int(seed % 70)),
     Int(seed % 23),
   )
 }
 
 test "a project of several bands matches the plain version" with scenarios {
-  check_against_model(
-    model.random_project(each(0..3), max_file_lines: 40, tests: each(256, 513)),
-    9,
-  )
+  check_carry(model.random_project(each(0..3), max_file_lines: 40, tests: each(256, 513)), 9)
 }
 
 test "a project of several groups matches the plain version" with scenarios {
   set_time_limit(120s)
-  check_against_model(
-    model.random_project(each(0..8), max_file_lines: 20, tests: 5, max_files: 100),
-    9,
-  )
+  check_carry(model.random_project(each(0..8), max_file_lines: 20, tests: 5, max_files: 100), 9)
 }
 
 test "a project that has edits in just one of its groups matches the plain version" with scenarios {
   set_time_limit(120s)
   project = model.random_project(each(0..4), max_file_lines: 12, tests: 3, max_files: 400)
-  check_against_model(
-    project.editing_only(each(0, project.files.size / 2, project.files.size - 1)),
-    9,
-  )
+  check_carry(project.editing_only(each(0, project.files.size / 2, project.files.size - 1)), 9)
 }
 
 // Gives the machine a map of two bands and five groups, and edits that empty one band's third page.
@@ -369,12 +366,7 @@ fn with_few_edits(scene: fn(Text)) {
     }
   }
 
-  with_tool(() => {
-    write_file("listing", listing)
-    write_file("edits", "remove 2 f64\n")
-    expect run_command("pack listing -o map") == CommandResult {}
-    scene(carried)
-  })
+  with_map(listing, "remove 2 f64\n", () => scene(carried))
 }
 
 test "the pages around the edited ones are copied, in every band" with scenarios {
@@ -404,7 +396,7 @@ const first_format_map: [u8] = embed "../example/first-format.map"
 const example_listing: [u8] = embed "../example/coverage.txt"
 
 test "a map that the first version saved still opens" with scenarios {
-  with_tool(() => {
+  with_sample(() => {
     write_file("first", first_format_map)
     write_file("listing", example_listing)
     expect run_command("pack listing -o map") == CommandResult {}
@@ -418,7 +410,7 @@ test "a map that the first version saved still opens" with scenarios {
 
 // `pack` won't make one, but it once did.
 test "a saved map with no files and no tests still opens" with scenarios {
-  with_tool(() => {
+  with_sample(() => {
     write_file("first", first_format.map_of(model.Project { files: [], tests: [] }))
     write_file("edits", "unchanged\n")
     expect run_command("carry first edits -b 1h -o second").exit_code == 0
@@ -449,14 +441,14 @@ fn second_format_listing() -> Text {
 
 // The other tests read only what this build wrote, so they'd miss a change to both sides.
 test "a map that was saved in the second format still opens, with the same bits" with scenarios {
-  with_tool(() => {
+  with_sample(() => {
     write_file("second", second_format_map)
     expect run_command("show second") == CommandResult { stdout: second_format_listing() }
   })
 }
 
 test "a map with no version is saved as it was before there were versions" with scenarios {
-  with_tool(() => {
+  with_sample(() => {
     write_file("listing", second_format_listing())
     expect run_command("pack listing -o map") == CommandResult {}
     expect read_file_bytes("map") == second_format_map.list()
@@ -465,11 +457,11 @@ test "a map with no version is saved as it was before there were versions" with 
 
 test "a project of long files matches the plain version" with scenarios {
   set_time_limit(120s)
-  check_against_model(model.random_project(each(0..4), max_file_lines: 40_000, tests: 2), 20)
+  check_carry(model.random_project(each(0..4), max_file_lines: 40_000, tests: 2), 20)
 }
 
 test "edits that don't fit the map give no new map" with scenarios {
-  with_tool(() => {
+  with_sample(() => {
     write_file("edits", "insert 1 src/brake.c\nremove 101 src/brake.c\n")
     expect refusal_of("carry map edits -b 1h -o new")
       == "edits:2: the old file has no line 101, since it has 100"
@@ -477,7 +469,7 @@ test "edits that don't fit the map give no new map" with scenarios {
 }
 
 test "a damaged page gives no selection and no new map" with scenarios {
-  with_tool(() => {
+  with_sample(() => {
     var bytes = read_file_bytes("map") else panic("it was packed")
     bytes[8] ^= 1
     write_file("map", bytes)
@@ -487,13 +479,13 @@ test "a damaged page gives no selection and no new map" with scenarios {
 }
 
 test "whatever fails, a map is carried whole or not at all" with scenarios {
-  with_tool(() => check_all_or_nothing("carry map edits -b 1h -o new", reads: [
+  with_sample(() => check_all_or_nothing("carry map edits -b 1h -o new", reads: [
     "show new", "show map",
   ]))
 }
 
 test "the report has the chosen tests, and why each other change is unchecked" with scenarios {
-  with_tool(() => {
+  with_sample(() => {
     expect run_command("carry map edits --budget 1m").stdout == """
       run 30s sensor fault
         touches src/brake.c: removed 10-12, inserted 10-14
@@ -513,7 +505,7 @@ test "the report has the chosen tests, and why each other change is unchecked" w
 }
 
 test "with no edits, the map is unchanged and nothing is picked" with scenarios {
-  with_tool(() => {
+  with_sample(() => {
     write_file("edits", "unchanged\n")
     expect run_command("carry map edits -b 1h -o new").stdout
       .starts_with("tests: 0 of 4, taking 0s")
@@ -522,7 +514,7 @@ test "with no edits, the map is unchanged and nothing is picked" with scenarios 
 }
 
 test "a carried map can be carried again, and its new lines are still uncovered" with scenarios {
-  with_tool(() => {
+  with_sample(() => {
     expect run_command("carry map edits -b 1h -o new").exit_code == 0
     write_file("later", "remove 11 src/brake.c")
     expect run_command("carry new later -b 9h").stdout
@@ -532,13 +524,13 @@ test "a carried map can be carried again, and its new lines are still uncovered"
 
 test "a budget has to be given, as a time that isn't negative" with scenarios {
   options = each("", "--budget=-1s", "--budget=soon")
-  with_tool(() => {
+  with_sample(() => {
     expect refusal_of("carry map edits {options}", exit_code: 2).contains("--budget")
   })
 }
 
 test "two runs that save to one name act as if one ran after the other" with scenarios {
-  with_tool(() => {
+  with_sample(() => {
     write_file("other", "remove 1 src/brake.c")
     second = each("carry map other -b 1h -o new", "show new")
     check_concurrent("carry map edits -b 1h -o new", second)
@@ -546,20 +538,15 @@ test "two runs that save to one name act as if one ran after the other" with sce
 }
 
 test "a map with no tests can have the most lines" with scenarios {
-  with_tool(() => {
-    write_file("huge", "file 4294967295 a\n")
-    write_file("edits", "remove 1 a\ninsert 4294967295 a\n")
-    expect run_command("pack huge -o map") == CommandResult {}
+  with_map("file 4294967295 a\n", "remove 1 a\ninsert 4294967295 a\n", () => {
     expect run_command("carry map edits -b 1h -o new").stdout.contains("2, with 2 unchecked")
     expect run_command("show new").stdout == "file 4294967295 a\n"
   })
 }
 
 test "whole pages may be removed and inserted" with scenarios {
-  with_tool(() => {
-    write_file("long", "file 60000 a\ntest 1s t\nran 1-40000,59999 a\n")
-    write_file("edits", "remove 2-39999 a\ninsert 3-50002 a\n")
-    expect run_command("pack long -o map") == CommandResult {}
+  listing = "file 60000 a\ntest 1s t\nran 1-40000,59999 a\n"
+  with_map(listing, "remove 2-39999 a\ninsert 3-50002 a\n", () => {
     expect run_command("carry map edits -b 1s -o new").stdout.contains("2, with 0 unchecked")
     expect run_command("show new").stdout == "file 70002 a\ntest 1s t\nran 1-2,70001 a\n"
   })
@@ -571,7 +558,7 @@ test "a map takes the version that its edits go to, and nothing else changes" wi
     "\u{feff}# diff\r\n\r\n from\t4.1\r\n{changes}\tto  release  4.2 \r\n\r\n# done",
   )
 
-  with_tool(() => {
+  with_sample(() => {
     reported = run_command("carry map edits -b 1h -o new")
     carried = run_command("show new").stdout
     write_file("edits", framed)
@@ -583,7 +570,7 @@ test "a map takes the version that its edits go to, and nothing else changes" wi
 test "a list with no edits can give a version to a map in either format" with scenarios {
   saved = each(first_format_map, second_format_map)
   start = each("from 4.1\n", "from 4.1\nunchanged\n", "from none\nunchanged\n")
-  with_tool(() => {
+  with_sample(() => {
     write_file("map", saved)
     write_file("edits", "{start}# nothing\nto 4.1\n")
     expect run_command("carry map edits -b 1h -o new").exit_code == 0
@@ -616,7 +603,7 @@ test "a mistake in `from` or `to` is named, and gives no new map" with scenarios
     ("from a\ncreate 0 c\nto a\n", "2: `from` and `to` are both `a`, but there are edits"),
   )
 
-  with_tool(() => {
+  with_sample(() => {
     write_file("edits", text)
     expect refusal_of("carry map edits -b 1h -o new") == "edits:{message}"
   })
@@ -631,7 +618,7 @@ const all_clear = """
 
 test "a list that says `unchanged` moves no bits" with scenarios {
   line = each("unchanged", "unchanged\n", "\u{feff}# diff\r\n\t unchanged \r\n\r\n# done")
-  with_tool(() => {
+  with_sample(() => {
     write_file("edits", line)
     expect run_command("carry map edits -b 5m -o new") == CommandResult { stdout: all_clear }
     expect read_file_bytes("new") == read_file_bytes("map")
@@ -655,7 +642,7 @@ test "a mistake in `unchanged` is named, and gives no new map" with scenarios {
     ("from a\nunchanged", "2: {cut_short}"),
   )
 
-  with_tool(() => {
+  with_sample(() => {
     write_file("edits", text)
     expect refusal_of("carry map edits -b 1h -o new") == "edits:{message}"
   })
@@ -663,11 +650,7 @@ test "a mistake in `unchanged` is named, and gives no new map" with scenarios {
 
 // Gives the machine's map the version "Prüfung 4.1".
 fn with_versioned_map(scene: fn()) {
-  with_tool(() => {
-    write_file("listing", "version Prüfung 4.1\n{recorded}end\n")
-    expect run_command("pack listing -o map") == CommandResult {}
-    scene()
-  })
+  with_map("version Prüfung 4.1\n{recorded}end\n", changes, scene)
 }
 
 test "a map with a version refuses other edits, and names both versions" with scenarios {
@@ -701,7 +684,7 @@ type Steps = List<Step> where it.size <= 8
 
 // Each edit inserts a first line, which fits any version, so only the names can rule one out.
 test "a map's bits move only with edits that are from its version" (steps: Steps) with scenarios {
-  with_tool(() => {
+  with_sample(() => {
     write_file("listing", "file 1 a\ntest 1s t\nran 1 a\n")
     expect run_command("pack listing -o map") == CommandResult {}
     var version: Release? = none, line = 1
@@ -749,7 +732,7 @@ test "a list is carried just if it either has edits or says that nothing changed
   lines = Set.of(drawn).keys()
   command = "carry map edits -b 1h {if saves { "-o new" } else { "" }}"
   names_one_version = versions is some((from, to)) and from == to
-  with_tool(() => {
+  with_sample(() => {
     if has_version and versions is some((from, _)) {
       write_file("listing", "version {from.name}\n{recorded}end\n")
       expect run_command("pack listing -o map") == CommandResult {}
@@ -806,7 +789,7 @@ test "a release is carried once, and no wrong or cut input replaces its map" wit
   start = "file 10 brake.c\ntest 30s sensor\nran 1-4 brake.c\n"
   rest = "test 60s stop\nran 5-10 brake.c\nend\n"
   plain_edits = "insert 3-4 brake.c\nremove 8 brake.c\n"
-  scenarios.run(main, autostart: false, () => {
+  with_machine(() => {
     write_file("coverage", "# nightly run\nversion release 4.1\n{start}{rest}")
     write_file("edits", "from release 4.1\n{plain_edits}to release 4.2\n\n# done\n")
     write_file("cut-edits", "from release 4.1\n{plain_edits}to release 4")
@@ -860,7 +843,7 @@ const rerun_listing = """
 
 test "a refresh reports its tests in the listing's order, and the lines that it loses"
     with scenarios {
-  with_tool(() => {
+  with_sample(() => {
     write_file("rerun", rerun_listing)
     expect run_command("refresh map rerun") == CommandResult {
       stdout: """
@@ -913,7 +896,7 @@ test "a listing that has a mistake, or doesn't fit the map, refreshes nothing" w
     ),
   )
 
-  with_tool(() => {
+  with_sample(() => {
     write_file("rerun", text)
     expect refusal_of("refresh map rerun -o new") == "rerun:{message}"
   })
@@ -955,16 +938,11 @@ fn check_refresh(seed: Int, max_file_lines: Size, tests: Size, max_files: Size =
   drawn = model.random_rerun(seed, project)
   reported = CommandResult { stdout: drawn.report(project) }
   refreshed = CommandResult { stdout: drawn.applied_to(project).listing() }
-  scenarios.run(main, autostart: false, () => {
-    write_file("listing", project.listing())
+  with_each_format(project, map => {
     write_file("rerun", drawn.listing(project))
-    write_file("first", first_format.map_of(project))
-    expect run_command("pack listing -o map") == CommandResult {}
-    for map in ["map", "first"] {
-      expect run_command("refresh {map} rerun") == reported
-      expect run_command("refresh {map} rerun -o new") == reported
-      expect run_command("show new") == refreshed
-    }
+    expect run_command("refresh {map} rerun") == reported
+    expect run_command("refresh {map} rerun -o new") == reported
+    expect run_command("show new") == refreshed
   })
 }
 
@@ -999,7 +977,7 @@ test "a test that stays loses a whole file only if it's declared or reported as 
   carried = project.carried()
   drawn = model.random_rerun(seed, carried)
   declared = drawn.files.map(n => carried.files[n].path)
-  scenarios.run(main, autostart: false, () => {
+  with_machine(() => {
     write_file("listing", project.listing())
     write_file("edits", project.edit_list())
     write_file("rerun", drawn.listing(carried))
@@ -1016,7 +994,7 @@ test "a test that stays loses a whole file only if it's declared or reported as 
 }
 
 test "a listing of only files changes nothing, and gives a map no version" with scenarios {
-  with_tool(() => {
+  with_sample(() => {
     write_file("rerun", each("file 0 src/empty.c", "version 1\nfile 100 src/brake.c\nend\n"))
     expect run_command("refresh map rerun -o new").stdout == """
       tests: 0 replaced, 0 added, 0 retired, 4 kept
@@ -1029,7 +1007,7 @@ test "a listing of only files changes nothing, and gives a map no version" with 
 
 test "every test may be retired, and the files stay" with scenarios {
   files = each("", "file 3 a\n")
-  with_tool(() => {
+  with_sample(() => {
     write_file("listing", "version 1\n{files}test 1s end\ntest 1s a  b\nend\n")
     write_file("rerun", "version 1\nretire a  b\nretire end\nend\n")
     expect run_command("pack listing -o map") == CommandResult {}
@@ -1040,7 +1018,7 @@ test "every test may be retired, and the files stay" with scenarios {
 
 test "a change to any byte of a map gives no report and no refreshed map" with scenarios {
   options = each("", "-o new")
-  with_tool(() => {
+  with_sample(() => {
     write_file("rerun", "retire cold start")
     whole = read_file_bytes("map") else panic("it was packed")
     for at in 0..whole.size {
@@ -1053,14 +1031,14 @@ test "a change to any byte of a map gives no report and no refreshed map" with s
 }
 
 test "whatever fails, a map is refreshed whole or not at all" with scenarios {
-  with_tool(() => {
+  with_sample(() => {
     write_file("rerun", rerun_listing)
     check_all_or_nothing("refresh map rerun -o new", reads: ["show new", "show map"])
   })
 }
 
 test "a refresh and another run act as if one ran after the other" with scenarios {
-  with_tool(() => {
+  with_sample(() => {
     write_file("rerun", rerun_listing)
     check_concurrent("refresh map rerun -o new", each("carry map edits -b 1h -o new", "show new"))
   })
@@ -1068,7 +1046,7 @@ test "a refresh and another run act as if one ran after the other" with scenario
 
 test "a refreshed map has the rerun tests, and is carried with them" with scenarios {
   (brake, sensor) = ("file 12 brake.c\n", "test 30s sensor\nran 1-4 brake.c\nend\n")
-  scenarios.run(main, autostart: false, () => {
+  with_machine(() => {
     write_file(
       "coverage",
       """
@@ -1191,12 +1169,8 @@ const brake_tests = """
 
 // Gives the machine a map in which quick tests outrank `track day`, and edits that it touches.
 fn with_brake_changes(scene: fn()) {
-  with_tool(() => {
-    write_file("listing", brake_tests)
-    write_file("edits", "from 4.1\nremove 10,45,70,95 brake.c\ninsert 41-42 wheel.c\nto 4.2\n")
-    expect run_command("pack listing --out map") == CommandResult {}
-    scene()
-  })
+  edits = "from 4.1\nremove 10,45,70,95 brake.c\ninsert 41-42 wheel.c\nto 4.2\n"
+  with_map(brake_tests, edits, scene)
 }
 
 test "a named test gets the time that quicker ones would have used" with scenarios {
@@ -1327,10 +1301,8 @@ test "a name that's given twice is a wrong option, even if it wouldn't be picked
 
 test "any test's name can be given to --first" with scenarios {
   name = each("-o", "--help", "a,b", "a=b", "Prüfung  2")
-  with_tool(() => {
-    write_file("listing", "file 2 a\ntest 1s quick\nran 1 a\ntest 9s {name}\nran 2 a\n")
-    write_file("edits", "remove 1-2 a\n")
-    expect run_command("pack listing -o map") == CommandResult {}
+  listing = "file 2 a\ntest 1s quick\nran 1 a\ntest 9s {name}\nran 2 a\n"
+  with_map(listing, "remove 1-2 a\n", () => {
     expect run_command("carry map edits -b 1h --first '{name}'").stdout
       .starts_with("run 9s {name}\n")
   })
@@ -1383,19 +1355,13 @@ fn check_first(seed: Int, tests: Size) {
   reported = project.report(budget, first)
   picked = reported.lines().filter_map(line => line.strip_prefix("run ")?.words().last())
   passed_over = first.map(each => each.name).filter(name => not picked.has(name))
-  scenarios.run(main, autostart: false, () => {
-    write_file("listing", project.listing())
-    write_file("edits", project.edit_list())
-    write_file("dense", first_format.map_of(project))
-    expect run_command("pack listing -o map") == CommandResult {}
-    for map in ["map", "dense"] {
-      outcome = run_command("carry {map} edits -b {budget}s {options} -o new")
-      expect outcome.exit_code == 0 and outcome.stdout == reported
-      expect outcome.stderr.lines().map(line => Text(line.split('`').get(1) else "")) == passed_over
-      expect run_command("carry {map} edits -b {budget}s {options}") == outcome
-      expect run_command("carry {map} edits -b {budget}s -o plain").exit_code == 0
-      expect read_file_bytes("new") == read_file_bytes("plain")
-    }
+  with_each_format(project, map => {
+    outcome = run_command("carry {map} edits -b {budget}s {options} -o new")
+    expect outcome.exit_code == 0 and outcome.stdout == reported
+    expect outcome.stderr.lines().map(line => Text(line.split('`').get(1) else "")) == passed_over
+    expect run_command("carry {map} edits -b {budget}s {options}") == outcome
+    expect run_command("carry {map} edits -b {budget}s -o plain").exit_code == 0
+    expect read_file_bytes("new") == read_file_bytes("plain")
   })
 }
 
@@ -1409,7 +1375,7 @@ test "named tests are picked from any band as in the plain version" with scenari
 
 test "a name can't be looked up in a map that has two tests of one name" with scenarios {
   twice = List.filled(2, model.Test { name: "t", seconds: 1, ran: [] })
-  with_tool(() => {
+  with_sample(() => {
     write_file("map", first_format.map_of(model.Project { files: [], tests: twice }))
     write_file("edits", "unchanged\n")
     expect run_command("carry map edits -b 1h").exit_code == 0
@@ -1443,7 +1409,7 @@ const five_files = """
 
 test "a diff tool that dies gives no all-clear, and a list that says `unchanged` does"
     with scenarios {
-  scenarios.run(main, autostart: false, () => {
+  with_machine(() => {
     write_file("coverage", five_files)
     write_file("dead", "from 4.1\n# the diff goes here\nto 4.2\n")
     write_file("same", "from 4.1\nunchanged\nto 4.2\n")
@@ -1458,7 +1424,7 @@ test "a diff tool that dies gives no all-clear, and a list that says `unchanged`
 }
 
 test "an empty edit list gives no all-clear for a map with no version" with scenarios {
-  scenarios.run(main, autostart: false, () => {
+  with_machine(() => {
     write_file("coverage", "file 10 a.c\ntest 1s quick\nran 1-5 a.c\n")
     write_file("empty", "")
     expect run_command("pack coverage --out plain") == CommandResult {}
@@ -1468,7 +1434,7 @@ test "an empty edit list gives no all-clear for a map with no version" with scen
 
 test "what's shown of a damaged map neither packs nor refreshes" with scenarios {
   saved = each(first_format_map, second_format_map)
-  with_tool(() => {
+  with_sample(() => {
     var damaged = saved.list()
     damaged[8] ^= 1
     write_file("map", damaged)
@@ -1486,7 +1452,7 @@ test "what's shown of a damaged map neither packs nor refreshes" with scenarios 
 }
 
 test "a refresh names a file that it drops, though another test still covers it" with scenarios {
-  with_tool(() => {
+  with_sample(() => {
     write_file(
       "listing",
       "file 3 a\nfile 3 b\ntest 1s quick\nran 1-3 a\nran 1-3 b\ntest 2h slow\nran 1-3 b\n",
@@ -1506,7 +1472,7 @@ test "a refresh names a file that it drops, though another test still covers it"
 }
 
 test "a dropped file counts its replaced tests, and not retired or kept ones" with scenarios {
-  scenarios.run(main, autostart: false, () => {
+  with_machine(() => {
     write_file("coverage", five_files.replace("4.1", "4.2"))
     write_file(
       "rerun",
