@@ -1,5 +1,5 @@
 import ./buffers { Buffer }
-import ./model
+import ./model { row_of }
 import ./spans { max_lines }
 
 fn span_of(lines: [Int], position: Int) -> Span {
@@ -8,15 +8,6 @@ fn span_of(lines: [Int], position: Int) -> Span {
   } else {
     Span { start: lines[0], end: lines[0] + lines.size }
   }
-}
-
-fn edges_of(flags: [Bool]) -> List<u32> {
-  var edges = List<u32>()
-  for line in 0..=flags.size {
-    if (flags.get(line) == true) != (flags.get(line - 1) == true) { edges.push(u32(line)) }
-  }
-
-  edges
 }
 
 // Returns each row's new edges, and the areas that it touches.
@@ -57,9 +48,9 @@ fn check_against_model(project: model.Project) {
 
   carried = project.carried()
   tests = List.filled_by(project.tests.size, n => n).filter(n => project.tests[n].ran[0].has(true))
-  rows = tests.map(n => edges_of(project.tests[n].ran[0]))
+  rows = tests.map(n => row_of(project.tests[n].ran[0]))
   for lane, (edges, touched) in run_rows(rows, areas, project.files[0].removed.size) {
-    expect edges == edges_of(carried.tests[tests[lane]].ran[0])
+    expect edges == row_of(carried.tests[tests[lane]].ran[0])
     for nth, area in plain_areas {
       expect touched.has(nth) == project.tests[tests[lane]].touches(area)
     }

@@ -2,6 +2,7 @@ import bitset { BitSet }
 import io
 import system { FakeDisk, FakeStdout }
 import ./edit_file { read_revision }
+import ./forged_map
 import ./pack { pack }
 import ./model
 import ./show
@@ -54,15 +55,7 @@ test "the areas and their tests match the plain version's" (seed: u32, has_many_
 }
 
 test "a row that passes its file's end is refused, though its page matches its checksum" {
-  io.save("listing", "file 5 a\ntest 1s t\nran 5 a\n")
-  pack("listing", "longer")
-  longer = map_file.open("longer")
-  map_file.save("map", is_in_relay: false, (edit draft, add) => {
-    draft.copy_pages(0, longer, longer.bands[0].pages, add)
-    Contents { paths: "a\n", lines: [4], tests: longer.tests, band_sizes: [1], version: none }
-  })
-
-  map = map_file.open("map")
+  map = forged_map.with_row_past_end()
   io.save("edits", "insert 5 a")
   expect carry(map, read_revision("edits", map), none) fails Damage.bad_rows
   expect show.show(map) fails Damage.bad_rows

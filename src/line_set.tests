@@ -1,14 +1,6 @@
 import random
+import ./model { row_of }
 import ./spans { max_lines }
-
-fn row_of(flags: [Bool]) -> List<u32> {
-  var row = List<u32>()
-  for line in 0..=flags.size {
-    if (flags.get(line) == true) != (flags.get(line - 1) == true) { row.push(u32(line)) }
-  }
-
-  row
-}
 
 // Returns a set of a few rows, which may be too sparse for a table, and a flag for each line.
 fn random_set(edit rng: random.Rng, lines: Lines) -> (LineSet, List<Bool>) {

@@ -188,6 +188,16 @@ fn runs_of(flags: [Bool]) -> List<Text> {
   runs
 }
 
+// Returns a row as the program holds one: the lines at which a run of flags starts or ends.
+pub fn row_of(flags: [Bool]) -> List<u32> {
+  var row = List<u32>()
+  for line in 0..=flags.size {
+    if (flags.get(line) == true) != (flags.get(line - 1) == true) { row.push(u32(line)) }
+  }
+
+  row
+}
+
 fn run_text(first: Int, last: Int) -> Text {
   if first == last { "{first}" } else { "{first}-{last}" }
 }

@@ -1,6 +1,7 @@
 import random
 import system { FakeDisk }
 import ./damage { Damage }
+import ./forged_map
 import ./map_file { Contents }
 import ./model
 import ./rerun { read_rerun }
@@ -30,16 +31,8 @@ test "pieces, bands and jobs may be cut anywhere" (seed: u32) {
 }
 
 test "a row that passes its file's end is refused, whatever becomes of its test" {
-  io.save("listing", "file 5 a\ntest 1s t\nran 5 a\n")
-  pack.pack("listing", "longer")
-  longer = map_file.open("longer")
-  map_file.save("map", is_in_relay: false, (edit draft, add) => {
-    draft.copy_pages(0, longer, longer.bands[0].pages, add)
-    Contents { paths: "a\n", lines: [4], tests: longer.tests, band_sizes: [1], version: none }
-  })
-
+  map = forged_map.with_row_past_end()
   io.save("rerun", each("file 4 a", "retire t", "test 1s t"))
-  map = map_file.open("map")
   expect refresh(map, read_rerun("rerun", map), none) fails Damage.bad_rows
 }
 

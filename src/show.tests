@@ -2,7 +2,7 @@ import random
 import system { FakeDisk, FakeStdout }
 import ./damage { Damage }
 import ./first_format
-import ./map_file { Contents }
+import ./forged_map
 import ./model
 import ./pack { Sizes, pack }
 import ./rerun { read_rerun }
@@ -62,11 +62,7 @@ test "nor is anything that's shown of a map whose rows don't fit its files" (
   var lines = copy map.sources.lines
   file = Int(seed) % lines.size
   lines[file] = 0
-  map_file.save("damaged", is_in_relay: false, (edit draft, add) => {
-    for number, band in map.bands { draft.copy_pages(number, map, band.pages, add) }
-    (paths, band_sizes) = (map.sources.paths.text, map.bands.map(band => band.tests))
-    Contents { paths, lines, tests: map.tests, band_sizes, version: map.version }
-  })
+  forged_map.save_resized("damaged", map, lines)
 
   ending = " {map.sources.paths.get(file)}"
   was_run = listing.lines().any(line => line.starts_with("ran ") and line.ends_with(ending))
