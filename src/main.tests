@@ -1,43 +1,21 @@
 // These tests run the real main on a simulated machine.
 import random
-import ./first_format
-import ./model
 import server/scenarios {
   CommandResult, check_all_or_nothing, check_concurrent, main_host, read_file_bytes, run_command,
   write_file,
 }
-
-const recorded = """
-  file 100 src/brake.c
-  file 0 src/empty.c
-  file 40 src/wheel speed.c
-  test 90s cold start
-  ran 1-20,60-100 src/brake.c
-  ran 1-5 src/wheel speed.c
-  test 30s sensor fault
-  ran 10,70 src/brake.c
-  ran 30-40 src/wheel speed.c
-  test 7200s track day
-  ran 1-90 src/brake.c
-  test 0.5s idle
-
-  """
-
-const changes = """
-  remove 10-12,95 src/brake.c
-  insert 10-14 src/brake.c
-  insert 41-42 src/wheel speed.c
-  remove 3 src/wheel speed.c
-  insert 3 src/wheel speed.c
-  create 25 src/traction.c
-
-  """
+import ./first_format
+import ./model
+import ./scenes/samples {
+  Release, changes, first_format_map, five_files, recorded, rerun_listing, second_format_map,
+  with_few_edits, with_sample,
+}
 
 // Runs a test's commands on a machine that has no files.
-fn with_machine(scene: fn()) { scenarios.run(main, autostart: false, scene) }
+pub fn with_machine(scene: fn()) { scenarios.run(main, autostart: false, scene) }
 
 // Gives the machine a listing and an edit list, and the `map` that the listing packs into.
-fn with_map(listing: [u8], edits: [u8], scene: fn()) {
+pub fn with_map(listing: [u8], edits: [u8], scene: fn()) {
   with_machine(() => {
     write_file("listing", listing)
     write_file("edits", edits)
@@ -46,13 +24,20 @@ fn with_map(listing: [u8], edits: [u8], scene: fn()) {
   })
 }
 
-fn with_sample(scene: fn()) { with_map(recorded, changes, scene) }
+// Gives the machine a made-up project's edits, and runs the scene with the name of its map in each
+// format.
+pub fn with_each_format(project: model.Project, scene: fn(Str)) {
+  with_map(project.listing(), project.edit_list(), () => {
+    write_file("first", first_format.map_of(project))
+    for map in ["map", "first"] { scene(map) }
+  })
+}
 
 fn all_files() -> Map<Text, List<u8>> { main_host().edit_disk(disk => copy disk.files) }
 
 // Runs a command that has to be refused, and returns its message. It mustn't print a report, or
 // change, add or remove any file.
-fn refusal_of(command: Str, exit_code: Int = 1) -> Text {
+pub fn refusal_of(command: Str, exit_code: Int = 1) -> Text {
   before = all_files()
   outcome = run_command(command)
   expect outcome.exit_code == exit_code and outcome.stdout == ""
@@ -61,187 +46,7 @@ fn refusal_of(command: Str, exit_code: Int = 1) -> Text {
     else panic("expected a message, but found `{outcome.stderr}`")
 }
 
-test "a map shows as the listing that it was packed from" with scenarios {
-  with_sample(() => {
-    expect run_command("show map").stdout == recorded.replace("0.5s", "500ms")
-  })
-}
-
-test "a listing may have comments, CR LF, and lines that overlap in any order" with scenarios {
-  with_sample(() => {
-    write_file("loose", "# nightly\r\nfile 9 a\r\n\r\ntest 1m t\r\nran 9,2-4 a\r\nran 3-5 a")
-    expect run_command("pack loose -o map") == CommandResult {}
-    expect run_command("show map").stdout == "file 9 a\ntest 60s t\nran 2-5,9 a\n"
-  })
-}
-
-test "a comment doesn't have to be UTF-8" with scenarios {
-  in_latin_1 = concat(["# Pr", [u8(0xfc)], "fstand\n"])
-  with_sample(() => {
-    reported = run_command("carry map edits -b 1h")
-    write_file("listing", concat([in_latin_1, recorded]))
-    write_file("edits", concat([in_latin_1, changes]))
-    expect run_command("pack listing -o map") == CommandResult {}
-    expect run_command("carry map edits -b 1h") == reported
-  })
-}
-
-// Puts a comment before each line of a text, and after the last.
-fn commented(text: Str, comment: [u8]) -> List<u8> {
-  text.split('\n').list().flat_map(line => concat([comment, "\n", line, "\n"]))
-}
-
-test "comments change nothing, whatever they say and wherever they are" (
-  words: List<u8>,
-  is_indented: Bool,
-) with scenarios {
-  start = if is_indented { " \t#" } else { "#" }
-  comment = concat([start, words.filter(byte => byte is not '\n' | '\r')])
-  with_sample(() => {
-    reported = run_command("carry map edits -b 1h -o new")
-    carried = read_file_bytes("new")
-    write_file("listing", commented(recorded, comment))
-    write_file("edits", commented(changes, comment))
-    expect run_command("pack listing -o map") == CommandResult {}
-    expect run_command("carry map edits -b 1h -o new") == reported
-    expect read_file_bytes("new") == carried
-  })
-}
-
-test "lines that end in CR alone aren't lost in a comment" with scenarios {
-  message = "1: a line has to end in LF or CR LF, but this comment has a CR alone"
-  with_sample(() => {
-    write_file("listing", "# nightly\n{recorded}".replace("\n", "\r"))
-    write_file("edits", "# release 7\n{changes}".replace("\n", "\r"))
-    expect refusal_of("carry map edits -b 1h -o new") == "edits:{message}"
-    expect refusal_of("pack listing -o map") == "listing:{message}"
-  })
-}
-
-fn line_ending(edit rng: random.Rng) -> Text {
-  if rng.chance(0.05) { "\r" } else if rng.chance(0.5) { "\n" } else { "\r\n" }
-}
-
-// Also puts a comment before some of the lines.
-fn with_mixed_endings(text: Str, edit rng: random.Rng) -> Text {
-  var mixed = ""
-  for line in text.lines() {
-    if rng.chance(0.5) { mixed.add("# note{line_ending(edit rng)}") }
-    mixed.add("{line}{line_ending(edit rng)}")
-  }
-
-  mixed
-}
-
-test "however its lines end, an input is read in full or refused" (seed: u32) with scenarios {
-  (input, text, command) = each(
-    ("listing", recorded, "pack listing -o new"),
-    ("edits", changes, "carry map edits -b 1h -o new"),
-  )
-
-  var rng = random.new(seed)
-  mixed = with_mixed_endings(text, edit rng)
-  has_cr_alone = mixed.replace("\r\n", "\n").has('\r')
-  with_sample(() => {
-    plain = run_command(command)
-    saved = read_file_bytes("new")
-    write_file(input, mixed)
-    if run_command(command) != plain {
-      expect has_cr_alone
-      _ = refusal_of(command)
-    }
-
-    expect read_file_bytes("new") == saved
-  })
-}
-
-test "a map may have no files or no tests" with scenarios {
-  text = each("file 3 a\n", "test 1s t\n")
-  with_sample(() => {
-    write_file("small", text)
-    expect run_command("pack small -o map") == CommandResult {}
-    expect run_command("show map") == CommandResult { stdout: text }
-  })
-}
-
-test "an empty listing doesn't replace a map" with scenarios {
-  with_sample(() => {
-    write_file("empty", "")
-    expect refusal_of("pack empty -o map")
-      == "empty:1: the listing has no files and no tests, so it may be cut short"
-  })
-}
-
-table ListingLine | text: Str {
-  blank           | ""
-  spaces          | " \t"
-  comment         | "# nightly"
-  file_left_out   | "# file 3 a"
-  test_left_out   | " #test 1s t"
-  file            | "file 3 a"
-  timed_test      | "test 1s t"
-}
-
-test "a listing replaces a map just if it has a file or a test to put in its place" (
-  drawn: List<ListingLine>,
-  has_byte_order_mark: Bool,
-  has_cr: Bool,
-) with scenarios {
-  // Each start of the listing is tried, as if its writer had died there.
-  lines = Set.of(drawn).keys().sorted_by(line => line == :timed_test)
-  with_sample(() => {
-    for count in 0..=lines.size {
-      text = lines[..count].map(line => line.text).join(if has_cr { "\r\n" } else { "\n" })
-      entries = lines[..count].filter(line => line is :file | :timed_test)
-      write_file("start", if has_byte_order_mark { "\u{feff}{text}" } else { text })
-      if entries.is_empty() {
-        _ = refusal_of("pack start -o map")
-      } else {
-        expect run_command("pack start -o map") == CommandResult {}
-        expect run_command("show map").stdout == entries.map(line => "{line.text}\n").join("")
-      }
-    }
-  })
-}
-
-test "a mistake in a listing is named, and leaves the old map" with scenarios {
-  (text, message) = each(
-    ("files 3 a", "1: expected file, test or ran, but found files"),
-    ("file 3 a\nretire track day", "2: expected file, test or ran, but found retire"),
-    ("test 1s t\nretire track day", "2: expected file, test or ran, but found retire"),
-    ("retire t", "1: expected a keyword, a value and a name"),
-    ("unchanged\n", "1: expected a keyword, a value and a name"),
-    ("file 3 a\ntest 1s t\nunchanged\n", "3: expected a keyword, a value and a name"),
-    ("file 3 a\nfile 4 a", "2: there's already a file named a"),
-    ("file 4294967295 a\nfile 1 b", "2: the files have more than 4294967295 lines in all"),
-    ("test 1s t\nfile 3 a", "2: every file has to come before the first test"),
-    ("test 1s t\ntest 2s t", "2: there's already a test named t"),
-    ("file 3 a\nran 1 a", "2: `ran` has to come after a test"),
-    ("file 3 a\ntest 1s t\nmissed 1 a", "3: expected file, test or ran, but found missed"),
-    ("file 3 a\ntest 1s t\nran 1,3-2 a\n", "3: expected lines such as 7 or 10-12, but found `3-2`"),
-    ("file 3 a\ntest 1s t\nran 1 b", "3: there's no file named b"),
-    ("file 3 a\nfile 3 b\ntest 1s t\nran 2-4 a", "4: a has no line 4, since it has 3"),
-    ("version\nfile 3 a\nend\n", "1: expected a version's name"),
-    ("version a\tb\nfile 3 a\nend\n", "1: a name can't contain control characters"),
-    ("version a\nversion a\nfile 3 a\nend\n", "2: `version` has to come first, and only once"),
-    ("test 1s t\nversion a\nend\n", "2: `version` has to come first, and only once"),
-    ("test 1s t\nend\n", "2: `end` needs `version NAME` at the start"),
-    ("version a\nfile 3 a\nend a\n", "3: expected nothing after `end`"),
-    ("version a\nend\ntest 1s t", "3: only comments and blank lines can come after `end`"),
-    ("version a\ntest 1s t\nend\nend\n", "4: only comments and blank lines can come after `end`"),
-    ("version a\nend\n", "2: the listing has no files and no tests, so it may be cut short"),
-    ("from a b\nfile 3 a\nto c d\n", "1: expected file, test or ran, but found from"),
-    (
-      "version a\ntest 1s t\nend",
-      "3: the input doesn't finish with a whole `end` line, so it may be cut short",
-    ),
-  )
-
-  with_sample(() => {
-    write_file("bad", text)
-    expect refusal_of("pack bad -o map") == "bad:{message}"
-  })
-}
+const example_listing: [u8] = embed "../example/coverage.txt"
 
 test "a file that's missing, or isn't a map, is refused" with scenarios {
   with_sample(() => {
@@ -294,15 +99,6 @@ test "surviving lines keep their bits, and new lines have none" with scenarios {
   })
 }
 
-// Gives the machine a made-up project's edits, and runs the scene with the name of its map in each
-// format.
-fn with_each_format(project: model.Project, scene: fn(Str)) {
-  with_map(project.listing(), project.edit_list(), () => {
-    write_file("first", first_format.map_of(project))
-    for map in ["map", "first"] { scene(map) }
-  })
-}
-
 // Shows and carries a made-up project, and compares what comes out with the plain version.
 fn check_carry(project: model.Project, budget: Int) {
   listed = CommandResult { stdout: project.listing() }
@@ -342,33 +138,6 @@ test "a project that has edits in just one of its groups matches the plain versi
   check_carry(project.editing_only(each(0, project.files.size / 2, project.files.size - 1)), 9)
 }
 
-// Gives the machine a map of two bands and five groups, and edits that empty one band's third page.
-fn with_few_edits(scene: fn(Text)) {
-  var listing = "", carried = ""
-  for file in 0..160 {
-    listing.add("file 9 f{file}\n")
-    carried.add("file {if file == 64 { 8 } else { 9 }} f{file}\n")
-  }
-
-  for number in 0..257 {
-    head = "test 1s t{number}\n"
-    listing.add(head)
-    carried.add(head)
-    for file in 0..160 by 32 {
-      if number == 256 or number == file {
-        listing.add("ran {if number == 256 { "2,4" } else { "2" }} f{file}\n")
-        if file != 64 {
-          carried.add("ran {if number == 256 { "2,4" } else { "2" }} f{file}\n")
-        }
-
-        if file == 64 and number == 256 { carried.add("ran 3 f64\n") }
-      }
-    }
-  }
-
-  with_map(listing, "remove 2 f64\n", () => scene(carried))
-}
-
 test "the pages around the edited ones are copied, in every band" with scenarios {
   with_few_edits(carried => {
     expect run_command("carry map edits -b 1h -o new").stdout.starts_with("run 1s t64\n")
@@ -392,9 +161,6 @@ test "whatever fails, a map with few edits is carried whole or not at all" with 
   with_few_edits(_ => check_all_or_nothing("carry map edits -b 1h -o new", reads: ["show new"]))
 }
 
-const first_format_map: [u8] = embed "../example/first-format.map"
-const example_listing: [u8] = embed "../example/coverage.txt"
-
 test "a map that the first version saved still opens" with scenarios {
   with_sample(() => {
     write_file("first", first_format_map)
@@ -417,8 +183,6 @@ test "a saved map with no files and no tests still opens" with scenarios {
     expect run_command("show {each("first", "second")}") == CommandResult {}
   })
 }
-
-const second_format_map: [u8] = embed "../example/second-format.map"
 
 // What that map was packed from: two bands, two groups, and gaps and lengths of every width.
 fn second_format_listing() -> Text {
@@ -678,7 +442,6 @@ test "a map with a version refuses other edits, and names both versions" with sc
   })
 }
 
-type Release = r1 | r2 | r3
 data Step { versions: (Release, Release)?, has_edit: Bool }
 type Steps = List<Step> where it.size <= 8
 
@@ -829,17 +592,6 @@ test "a release is carried once, and no wrong or cut input replaces its map" wit
     }
   })
 }
-
-const rerun_listing = """
-  retire track day
-  file 40 src/wheel speed.c
-  retire idle
-  test 5s traction
-  ran 5-8 src/wheel speed.c
-  test 35s sensor fault
-  ran 30-35 src/wheel speed.c
-
-  """
 
 test "a refresh reports its tests in the listing's order, and the lines that it loses"
     with scenarios {
@@ -1383,29 +1135,6 @@ test "a name can't be looked up in a map that has two tests of one name" with sc
       == "map: the map is damaged: its list of files and tests can't be read"
   })
 }
-
-const five_files = """
-  version 4.1
-  file 10 a.c
-  file 10 b.c
-  file 6 c.c
-  file 4 d.c
-  file 4 e.c
-  test 1s quick
-  ran 1-10 a.c
-  ran 1-10 b.c
-  ran 1-3 c.c
-  test 20s mid
-  ran 2-4 b.c
-  ran 1-2 d.c
-  test 7200s slow
-  ran 1-10 b.c
-  test 5s old
-  ran 5 b.c
-  ran 1-4 e.c
-  end
-
-  """
 
 test "a diff tool that dies gives no all-clear, and a list that says `unchanged` does"
     with scenarios {
