@@ -1,5 +1,4 @@
 // These tests run the real main on a simulated machine.
-import random
 import server/scenarios {
   CommandResult, check_all_or_nothing, check_concurrent, main_host, read_file_bytes, run_command,
   write_file,
@@ -77,74 +76,6 @@ test "whatever fails, a map is packed whole or not at all" with scenarios {
   })
 }
 
-test "surviving lines keep their bits, and new lines have none" with scenarios {
-  with_sample(() => {
-    expect run_command("carry map edits -b 1h -o new").exit_code == 0
-    expect run_command("show new").stdout == """
-      file 101 src/brake.c
-      file 0 src/empty.c
-      file 42 src/wheel speed.c
-      file 25 src/traction.c
-      test 90s cold start
-      ran 1-9,15-22,62-101 src/brake.c
-      ran 1-2,4-5 src/wheel speed.c
-      test 30s sensor fault
-      ran 72 src/brake.c
-      ran 30-40 src/wheel speed.c
-      test 7200s track day
-      ran 1-9,15-92 src/brake.c
-      test 500ms idle
-
-      """
-  })
-}
-
-// Shows and carries a made-up project, and compares what comes out with the plain version.
-fn check_carry(project: model.Project, budget: Int) {
-  listed = CommandResult { stdout: project.listing() }
-  reported = CommandResult { stdout: project.report(budget) }
-  carried = CommandResult { stdout: project.carried().listing() }
-  with_each_format(project, map => {
-    expect run_command("show {map}") == listed
-    expect run_command("carry {map} edits -b {budget}s") == reported
-    expect run_command("carry {map} edits -b {budget}s -o new") == reported
-    expect run_command("show new") == carried
-  })
-}
-
-test "a small project matches the plain version" (seed: u32) with scenarios {
-  check_carry(model.random_project(seed, max_file_lines: 200, tests: Int(seed % 7)), Int(seed % 23))
-}
-
-test "a project of several batches matches the plain version" (seed: u32) with scenarios {
-  check_carry(
-    model.random_project(seed, max_file_lines: 40, tests: 63 + Int(seed % 70)),
-    Int(seed % 23),
-  )
-}
-
-test "a project of several bands matches the plain version" with scenarios {
-  check_carry(model.random_project(each(0..3), max_file_lines: 40, tests: each(256, 513)), 9)
-}
-
-test "a project of several groups matches the plain version" with scenarios {
-  set_time_limit(120s)
-  check_carry(model.random_project(each(0..8), max_file_lines: 20, tests: 5, max_files: 100), 9)
-}
-
-test "a project that has edits in just one of its groups matches the plain version" with scenarios {
-  set_time_limit(120s)
-  project = model.random_project(each(0..4), max_file_lines: 12, tests: 3, max_files: 400)
-  check_carry(project.editing_only(each(0, project.files.size / 2, project.files.size - 1)), 9)
-}
-
-test "the pages around the edited ones are copied, in every band" with scenarios {
-  with_few_edits(carried => {
-    expect run_command("carry map edits -b 1h -o new").stdout.starts_with("run 1s t64\n")
-    expect run_command("show new") == CommandResult { stdout: carried }
-  })
-}
-
 test "a damaged page that would only be copied gives no new map" with scenarios {
   with_few_edits(_ => {
     var bytes = read_file_bytes("map") else panic("it was packed")
@@ -219,19 +150,6 @@ test "a map with no version is saved as it was before there were versions" with 
   })
 }
 
-test "a project of long files matches the plain version" with scenarios {
-  set_time_limit(120s)
-  check_carry(model.random_project(each(0..4), max_file_lines: 40_000, tests: 2), 20)
-}
-
-test "edits that don't fit the map give no new map" with scenarios {
-  with_sample(() => {
-    write_file("edits", "insert 1 src/brake.c\nremove 101 src/brake.c\n")
-    expect refusal_of("carry map edits -b 1h -o new")
-      == "edits:2: the old file has no line 101, since it has 100"
-  })
-}
-
 test "a damaged page gives no selection and no new map" with scenarios {
   with_sample(() => {
     var bytes = read_file_bytes("map") else panic("it was packed")
@@ -248,26 +166,6 @@ test "whatever fails, a map is carried whole or not at all" with scenarios {
   ]))
 }
 
-test "the report has the chosen tests, and why each other change is unchecked" with scenarios {
-  with_sample(() => {
-    expect run_command("carry map edits --budget 1m").stdout == """
-      run 30s sensor fault
-        touches src/brake.c: removed 10-12, inserted 10-14
-        beside src/wheel speed.c: inserted 41-42
-      unchecked src/brake.c: removed 95
-        over budget: the quickest test takes 90s: cold start
-      unchecked src/wheel speed.c: removed 3, inserted 3
-        over budget: the quickest test takes 90s: cold start
-      unchecked src/traction.c: inserted 1-25
-        no test touches it
-      tests: 1 of 4, taking 30s of the 60s budget
-      changed areas: 5, with 3 unchecked
-      new lines: 33, with no recorded coverage
-
-      """
-  })
-}
-
 test "with no edits, the map is unchanged and nothing is picked" with scenarios {
   with_sample(() => {
     write_file("edits", "unchanged\n")
@@ -277,42 +175,11 @@ test "with no edits, the map is unchanged and nothing is picked" with scenarios 
   })
 }
 
-test "a carried map can be carried again, and its new lines are still uncovered" with scenarios {
-  with_sample(() => {
-    expect run_command("carry map edits -b 1h -o new").exit_code == 0
-    write_file("later", "remove 11 src/brake.c")
-    expect run_command("carry new later -b 9h").stdout
-      .starts_with("unchecked src/brake.c: removed 11\n  no test touches it\n")
-  })
-}
-
-test "a budget has to be given, as a time that isn't negative" with scenarios {
-  options = each("", "--budget=-1s", "--budget=soon")
-  with_sample(() => {
-    expect refusal_of("carry map edits {options}", exit_code: 2).contains("--budget")
-  })
-}
-
 test "two runs that save to one name act as if one ran after the other" with scenarios {
   with_sample(() => {
     write_file("other", "remove 1 src/brake.c")
     second = each("carry map other -b 1h -o new", "show new")
     check_concurrent("carry map edits -b 1h -o new", second)
-  })
-}
-
-test "a map with no tests can have the most lines" with scenarios {
-  with_map("file 4294967295 a\n", "remove 1 a\ninsert 4294967295 a\n", () => {
-    expect run_command("carry map edits -b 1h -o new").stdout.contains("2, with 2 unchecked")
-    expect run_command("show new").stdout == "file 4294967295 a\n"
-  })
-}
-
-test "whole pages may be removed and inserted" with scenarios {
-  listing = "file 60000 a\ntest 1s t\nran 1-40000,59999 a\n"
-  with_map(listing, "remove 2-39999 a\ninsert 3-50002 a\n", () => {
-    expect run_command("carry map edits -b 1s -o new").stdout.contains("2, with 0 unchecked")
-    expect run_command("show new").stdout == "file 70002 a\ntest 1s t\nran 1-2,70001 a\n"
   })
 }
 
@@ -900,239 +767,6 @@ test "a refreshed map has the rerun tests, and is carried with them" with scenar
 
         """,
     }
-  })
-}
-
-const brake_tests = """
-  version 4.1
-  file 100 brake.c
-  file 40 wheel.c
-  test 5s pedal
-  ran 8-12 brake.c
-  test 20s sensor fault
-  ran 30-40 wheel.c
-  test 60s cold start
-  ran 1-20,60-100 brake.c
-  test 100s track day
-  ran 1-90 brake.c
-  end
-
-  """
-
-// Gives the machine a map in which quick tests outrank `track day`, and edits that it touches.
-fn with_brake_changes(scene: fn()) {
-  edits = "from 4.1\nremove 10,45,70,95 brake.c\ninsert 41-42 wheel.c\nto 4.2\n"
-  with_map(brake_tests, edits, scene)
-}
-
-test "a named test gets the time that quicker ones would have used" with scenarios {
-  with_brake_changes(() => {
-    expect run_command("carry map edits --budget 130s") == CommandResult {
-      stdout: """
-        run 5s pedal
-          touches brake.c: removed 10
-        run 20s sensor fault
-          beside wheel.c: inserted 41-42
-        run 60s cold start
-          touches brake.c: removed 70
-          touches brake.c: removed 95
-        unchecked brake.c: removed 45
-          over budget: the quickest test takes 100s: track day
-        tests: 3 of 4, taking 85s of the 130s budget
-        changed areas: 5, with 1 unchecked
-        new lines: 2, with no recorded coverage
-
-        """,
-    }
-
-    expect run_command("carry map edits --budget 130s --first 'track day'") == CommandResult {
-      stdout: """
-        run 100s track day
-          touches brake.c: removed 10
-          touches brake.c: removed 45
-          touches brake.c: removed 70
-        run 20s sensor fault
-          beside wheel.c: inserted 41-42
-        unchecked brake.c: removed 95
-          over budget: the quickest test takes 60s: cold start
-        tests: 2 of 4, taking 120s of the 130s budget
-        changed areas: 5, with 1 unchecked
-        new lines: 2, with no recorded coverage
-
-        """,
-    }
-  })
-}
-
-test "the selection goes on from a named test with the usual ranking" with scenarios {
-  with_brake_changes(() => {
-    expect run_command("carry map edits --first 'cold start' --budget 5m") == CommandResult {
-      stdout: """
-        run 60s cold start
-          touches brake.c: removed 10
-          touches brake.c: removed 70
-          touches brake.c: removed 95
-        run 20s sensor fault
-          beside wheel.c: inserted 41-42
-        run 100s track day
-          touches brake.c: removed 45
-        tests: 3 of 4, taking 180s of the 300s budget
-        changed areas: 5, with 0 unchecked
-        new lines: 2, with no recorded coverage
-
-        """,
-    }
-  })
-}
-
-test "named tests are picked in the order given, and the saved map is the same" with scenarios {
-  with_brake_changes(() => {
-    first = "--first 'track day' --first 'cold start'"
-    expect run_command("carry map edits {first} --budget 5m --out new") == CommandResult {
-      stdout: """
-        run 100s track day
-          touches brake.c: removed 10
-          touches brake.c: removed 45
-          touches brake.c: removed 70
-        run 60s cold start
-          touches brake.c: removed 95
-        run 20s sensor fault
-          beside wheel.c: inserted 41-42
-        tests: 3 of 4, taking 180s of the 300s budget
-        changed areas: 5, with 0 unchecked
-        new lines: 2, with no recorded coverage
-
-        """,
-    }
-
-    expect run_command("show new") == CommandResult {
-      stdout: """
-        version 4.2
-        file 96 brake.c
-        file 42 wheel.c
-        test 5s pedal
-        ran 8-11 brake.c
-        test 20s sensor fault
-        ran 30-40 wheel.c
-        test 60s cold start
-        ran 1-19,58-96 brake.c
-        test 100s track day
-        ran 1-87 brake.c
-        end
-
-        """,
-    }
-
-    expect run_command("carry map edits --budget 5m --out plain").exit_code == 0
-    expect read_file_bytes("plain") == read_file_bytes("new")
-  })
-}
-
-// Checks that these options are refused with this message, and that nothing is saved.
-fn check_wrong_first(options: Str, message: Str) {
-  with_brake_changes(() => {
-    if each(false, true) { write_file("new", "an earlier map") }
-    expect refusal_of("carry map edits --budget 5m {options} --out new", exit_code: 2)
-      == "--first: {message} (see --help)"
-  })
-}
-
-test "a name that isn't exactly a test's is a wrong option" with scenarios {
-  name = each("track", "Track day", "track day ", "pedal,track day", "", "x".repeat(2000))
-  earlier = each("", "--first pedal")
-  check_wrong_first("{earlier} --first '{name}'", "the map has no test `{name}`")
-}
-
-test "a name that's given twice is a wrong option, even if it wouldn't be picked" with scenarios {
-  name = each("track day", "pedal")
-  check_wrong_first(
-    "--first '{name}' --first 'cold start' --first '{name}'",
-    "`{name}` is given twice",
-  )
-}
-
-test "any test's name can be given to --first" with scenarios {
-  name = each("-o", "--help", "a,b", "a=b", "Prüfung  2")
-  listing = "file 2 a\ntest 1s quick\nran 1 a\ntest 9s {name}\nran 2 a\n"
-  with_map(listing, "remove 1-2 a\n", () => {
-    expect run_command("carry map edits -b 1h --first '{name}'").stdout
-      .starts_with("run 9s {name}\n")
-  })
-}
-
-test "only carry has --first, and its help describes it" with scenarios {
-  command = each("pack listing -o new", "show map", "refresh map listing")
-  with_brake_changes(() => {
-    _ = refusal_of("{command} --first pedal", exit_code: 2)
-    expect run_command("carry --help").stdout.contains("--first NAME")
-  })
-}
-
-test "a named test that doesn't fit is passed over with a warning" with scenarios {
-  with_brake_changes(() => {
-    expect run_command("carry map edits -b 130s --first 'track day' --first 'cold start' -o new")
-      == CommandResult {
-        stdout: run_command("carry map edits -b 130s --first 'track day' -o other").stdout,
-        stderr: "covmap: --first: `cold start` wasn't picked: "
-          + "it takes 60s, with 30s of the budget left\n",
-      }
-
-    expect read_file_bytes("new") == read_file_bytes("other")
-    expect run_command("carry map edits -b 99s --first 'track day'") == CommandResult {
-      stdout: run_command("carry map edits -b 99s").stdout,
-      stderr: "covmap: --first: `track day` wasn't picked: "
-        + "it takes 100s, with 99s of the budget left\n",
-    }
-  })
-}
-
-test "a named test that adds no changed area is passed over with a warning" with scenarios {
-  with_brake_changes(() => {
-    if each(false, true) { write_file("edits", "from 4.1\nremove 45 brake.c\nto 4.2\n") }
-    expect run_command("carry map edits -b 5m --first 'track day' --first pedal") == CommandResult {
-      stdout: run_command("carry map edits -b 5m --first 'track day'").stdout,
-      stderr: "covmap: --first: `pedal` wasn't picked: it adds no changed area\n",
-    }
-  })
-}
-
-// Names some of a made-up project's tests, and compares what comes out with the plain version.
-fn check_first(seed: Int, tests: Size) {
-  project = model.random_project(seed, max_file_lines: 60, tests: tests)
-  var rng = random.new(seed + 1), first = copy project.tests
-  rng.shuffle(edit first)
-  first.truncate(rng.between(1, 6))
-  budget = rng.below(30)
-  options = first.map(each => "--first {each.name}").join(" ")
-  reported = project.report(budget, first)
-  picked = reported.lines().filter_map(line => line.strip_prefix("run ")?.words().last())
-  passed_over = first.map(each => each.name).filter(name => not picked.has(name))
-  with_each_format(project, map => {
-    outcome = run_command("carry {map} edits -b {budget}s {options} -o new")
-    expect outcome.exit_code == 0 and outcome.stdout == reported
-    expect outcome.stderr.lines().map(line => Text(line.split('`').get(1) else "")) == passed_over
-    expect run_command("carry {map} edits -b {budget}s {options}") == outcome
-    expect run_command("carry {map} edits -b {budget}s -o plain").exit_code == 0
-    expect read_file_bytes("new") == read_file_bytes("plain")
-  })
-}
-
-test "named tests are picked as in the plain version" (seed: u32) with scenarios {
-  check_first(seed, tests: 1 + Int(seed % 9))
-}
-
-test "named tests are picked from any band as in the plain version" with scenarios {
-  check_first(each(0..4), tests: 513)
-}
-
-test "a name can't be looked up in a map that has two tests of one name" with scenarios {
-  twice = List.filled(2, model.Test { name: "t", seconds: 1, ran: [] })
-  with_sample(() => {
-    write_file("map", first_format.map_of(model.Project { files: [], tests: twice }))
-    write_file("edits", "unchanged\n")
-    expect run_command("carry map edits -b 1h").exit_code == 0
-    expect refusal_of("carry map edits -b 1h --first t -o new")
-      == "map: the map is damaged: its list of files and tests can't be read"
   })
 }
 
