@@ -2,7 +2,7 @@
 import server/scenarios { CommandResult, run_command, write_file }
 import ../main { refusal_of, with_each_format, with_map }
 import ../model
-import ./samples { recorded, with_few_edits, with_sample }
+import ./samples { with_few_edits, with_sample }
 
 with scenarios
 

@@ -4,7 +4,7 @@ import server/scenarios { CommandResult, read_file_bytes, run_command, write_fil
 import ../first_format
 import ../main { refusal_of, with_each_format, with_map }
 import ../model
-import ./samples { recorded, with_sample }
+import ./samples { with_sample }
 
 with scenarios
 

@@ -2,7 +2,7 @@
 import server/scenarios { CommandResult, read_file_bytes, run_command, write_file }
 import ../main { refusal_of, with_each_format, with_machine }
 import ../model
-import ./samples { recorded, rerun_listing, with_sample }
+import ./samples { rerun_listing, with_sample }
 
 with scenarios
 
