@@ -13,23 +13,38 @@ import subprocess
 import sys
 import time
 
-file_count, test_count = map(int, sys.argv[1:] or [2000, 500])
-budget = 20 * test_count
 rng = random.Random(1)
+
+# `rows` has the flags of each file that the test ran, by the file's index.
+Test = collections.namedtuple("Test", "seconds rows")
+
+
+def attempt(*arguments):
+    return subprocess.run([os.environ["PROGRAM"], *arguments], capture_output=True, text=True)
 
 
 def run(*arguments):
+    """Runs a command that has to succeed, prints how long it took, and returns its output."""
     start = time.monotonic()
     output = subprocess.check_output([os.environ["PROGRAM"], *arguments], text=True)
     print(f"{time.monotonic() - start:6.2f} s  {' '.join(arguments)}")
     return output
 
 
-def entry(keyword, flags, path):
-    """Lists the lines whose flag is 1, or returns nothing if there are none."""
+def write(name, text):
+    with open(name, "w") as out:
+        out.write(text)
+
+
+def spans(flags):
+    """Lists the lines whose flag is 1."""
     runs = [(found.start() + 1, found.end()) for found in re.finditer("1+", flags)]
-    spans = ",".join(f"{first}" if first == last else f"{first}-{last}" for first, last in runs)
-    return f"{keyword} {spans} {path}\n" if runs else ""
+    return ",".join(f"{first}" if first == last else f"{first}-{last}" for first, last in runs)
+
+
+def entry(keyword, flags, path):
+    """Returns a line of an input, or nothing if no flag is 1."""
+    return f"{keyword} {spans(flags)} {path}\n" if "1" in flags else ""
 
 
 def random_runs(letters, weights, longest, size):
@@ -66,138 +81,192 @@ class File:
         return "".join("0" if letter == "+" else next(surviving) for letter in self.new)
 
 
-files = [File(number) for number in range(file_count)]
-recorded = [f"file {len(file.old)} {file.path}\n" for file in files]
-carried = [f"file {len(file.new)} {file.path}\n" for file in files]
-tests, coverage = {}, {}
-for number in range(test_count):
-    seconds, areas = rng.randint(1, 600), set()
-    tests[f"case {number}"] = (seconds, areas)
-    rows = coverage[f"case {number}"] = {}
-    for listing in recorded, carried:
-        listing.append(f"test {seconds}s case {number}\n")
-    for index in sorted(rng.sample(range(file_count), 20)):
-        file = files[index]
-        ran = random_runs("01", [1, 1], 20, len(file.old))
-        recorded.append(entry("ran", ran, file.path))
-        rows[index] = file.carry(ran)
-        carried.append(entry("ran", rows[index], file.path))
-        areas.update((index, nth) for nth, lines in enumerate(file.witnesses) if "1" in ran[lines])
-
-with open("listing", "w") as out:
-    out.writelines(recorded)
-with open("edits", "w") as out:
-    out.writelines(file.edits() for file in files)
-
-area_count = sum(len(file.witnesses) for file in files)
-print(f"{sum(len(file.old) for file in files)} lines, {test_count} tests, {area_count} changed areas")
-run("pack", "listing", "--out", "old.map")
-report = run("carry", "old.map", "edits", "--budget", f"{budget}s", "--out", "new.map")
-assert run("carry", "old.map", "edits", "--budget", f"{budget}s") == report
-assert run("show", "new.map") == "".join(carried), "the carried map is wrong"
-
-# With versions it's the same, and a cut is noticed though the listing is read in many pieces.
-listing = f"version 1\n{''.join(recorded)}end\n"
-with open("listing", "w") as out:
-    out.write(listing)
-with open("edits", "w") as out:
-    out.writelines(["from 1\n", *(file.edits() for file in files), "to 2\n"])
-run("pack", "listing", "--out", "old.map")
-for size in len(listing) - 1, len(listing) - len("end\n"), len(listing) // 2:
-    os.truncate("listing", size)
-    cut = subprocess.run([os.environ["PROGRAM"], "pack", "listing", "--out", "old.map"], capture_output=True)
-    assert cut.returncode == 1 and b"cut short" in cut.stderr, "a cut wasn't noticed"
-assert run("carry", "old.map", "edits", "--budget", f"{budget}s", "--out", "new.map") == report
-assert run("show", "new.map") == f"version 2\n{''.join(carried)}end\n", "the carried map is wrong"
+def random_test(sizes, among):
+    """Returns a test that ran 20 of the files that it's among, in no order."""
+    seconds = rng.randint(1, 600)
+    return Test(seconds, {at: random_runs("01", [1, 1], 20, sizes[at]) for at in rng.sample(among, 20)})
 
 
-def checked_picks(report):
+class Project:
+    """Made-up files and tests, and what carrying has to make of them."""
+
+    def __init__(self, file_count, test_count):
+        self.files = [File(number) for number in range(file_count)]
+        self.old_sizes = [len(file.old) for file in self.files]
+        self.new_sizes = [len(file.new) for file in self.files]
+        self.edits = "".join(file.edits() for file in self.files)
+        self.area_count = sum(len(file.witnesses) for file in self.files)
+        self.budget = 20 * test_count
+
+        # Each of these is by the test's name.
+        self.recorded, self.carried, self.areas = {}, {}, {}
+        for number in range(test_count):
+            name, test = f"case {number}", random_test(self.old_sizes, range(file_count))
+            self.recorded[name] = test
+            self.carried[name] = Test(test.seconds, {at: self.files[at].carry(ran) for at, ran in test.rows.items()})
+            self.areas[name] = {(at, nth) for at, ran in test.rows.items()
+                                for nth, lines in enumerate(self.files[at].witnesses) if "1" in ran[lines]}
+
+        self.old_listing = self.listing(self.old_sizes, self.recorded)
+        self.new_listing = self.listing(self.new_sizes, self.carried)
+
+    def file_lines(self, sizes, indexes):
+        return "".join(f"file {sizes[at]} {self.files[at].path}\n" for at in indexes)
+
+    def test_lines(self, tests, order):
+        return "".join(f"test {test.seconds}s {name}\n"
+                       + "".join(entry("ran", test.rows[at], self.files[at].path) for at in order(test.rows))
+                       for name, test in tests.items())
+
+    def listing(self, sizes, tests):
+        """Returns what `show` prints of a map with no version."""
+        return self.file_lines(sizes, range(len(sizes))) + self.test_lines(tests, sorted)
+
+
+def checked_picks(project, report):
     """Checks a report's selection, and returns the names of its picks."""
-    picks, checked, left = [], set(), budget
+    picks, checked, left = [], set(), project.budget
     for name, added in re.findall(r"^run \S+ (.*)\n((?:  .*\n)*)", report, re.MULTILINE):
-        seconds, areas = tests[name]
-        assert added.count("\n") == len(areas - checked) > 0, f"{name} adds the wrong areas"
+        assert added.count("\n") == len(project.areas[name] - checked) > 0, f"{name} adds the wrong areas"
         picks.append(name)
-        checked |= areas
-        left -= seconds
+        checked |= project.areas[name]
+        left -= project.recorded[name].seconds
 
     assert left >= 0, "the selection is over budget"
-    assert all(seconds > left or areas <= checked for seconds, areas in tests.values()), "a test was missed"
-    assert report.count("\nunchecked ") == area_count - len(checked)
+    assert all(test.seconds > left or project.areas[name] <= checked
+               for name, test in project.recorded.items()), "a test was missed"
+    assert report.count("\nunchecked ") == project.area_count - len(checked)
     return picks
 
 
-checked_picks(report)
+def check_carry(project):
+    """Packs and carries the project with no versions, and returns the report."""
+    write("listing", project.old_listing)
+    write("edits", project.edits)
+    run("pack", "listing", "--out", "old.map")
+    carry = ["carry", "old.map", "edits", "--budget", f"{project.budget}s"]
+    report = run(*carry, "--out", "new.map")
+    assert run(*carry) == report
+    assert run("show", "new.map") == project.new_listing, "the carried map is wrong"
+    checked_picks(project, report)
+    return report
 
-# A few tests are named, and then all of them, which is far more than fit.
-for first in list(tests)[:-6:-1], list(tests)[::-1]:
-    head, checked, left = [], set(), budget
-    for name in first:
-        seconds, areas = tests[name]
+
+def check_versions(project, report):
+    """With versions the report is the same, and a cut is noticed though the listing is read in many pieces.
+
+    It leaves old.map at version 1, the edits from there, and new.map at version 2.
+    """
+    listing = f"version 1\n{project.old_listing}end\n"
+    write("listing", listing)
+    write("edits", f"from 1\n{project.edits}to 2\n")
+    run("pack", "listing", "--out", "old.map")
+    for size in len(listing) - 1, len(listing) - len("end\n"), len(listing) // 2:
+        os.truncate("listing", size)
+        cut = attempt("pack", "listing", "--out", "old.map")
+        assert cut.returncode == 1 and "cut short" in cut.stderr, "a cut wasn't noticed"
+
+    assert run("carry", "old.map", "edits", "--budget", f"{project.budget}s", "--out", "new.map") == report
+    assert run("show", "new.map") == f"version 2\n{project.new_listing}end\n", "the carried map is wrong"
+
+
+def check_first(project, names):
+    """Carries old.map with these tests named, which has to give new.map again."""
+    picked, checked, left = [], set(), project.budget
+    for name in names:
+        seconds, areas = project.recorded[name].seconds, project.areas[name]
         if seconds <= left and not areas <= checked:
-            head.append(name)
+            picked.append(name)
             checked |= areas
             left -= seconds
 
-    command = ["carry", "old.map", "edits", "--budget", f"{budget}s", "--out", "first.map"]
-    named = subprocess.run([os.environ["PROGRAM"], *command, *(f"--first={name}" for name in first)],
-                           capture_output=True, text=True, check=True)
-    assert checked_picks(named.stdout)[:len(head)] == head, "the named tests aren't first"
-    assert re.findall("`(.*)` wasn't picked", named.stderr) == [name for name in first if name not in head]
+    named = attempt("carry", "old.map", "edits", "--budget", f"{project.budget}s", "--out", "first.map",
+                    *(f"--first={name}" for name in names))
+    assert named.returncode == 0, named.stderr
+    assert checked_picks(project, named.stdout)[:len(picked)] == picked, "the named tests aren't first"
+    assert re.findall("`(.*)` wasn't picked", named.stderr) == [name for name in names if name not in picked]
     assert filecmp.cmp("first.map", "new.map", shallow=False), "--first changed the map"
 
 
-def covered_lines():
+class Rerun:
+    """A listing for the carried map. It has its files and its tests in no order, and leaves out some files."""
+
+    def __init__(self, project):
+        file_count, test_count = len(project.files), len(project.carried)
+        chosen = rng.sample(list(project.carried), test_count // 2)
+        self.retired, self.replaced = chosen[:test_count // 10], chosen[test_count // 10:]
+        names = self.replaced + [f"new case {number}" for number in range(test_count // 5)]
+        rng.shuffle(names)
+        self.declared = rng.sample(range(file_count), file_count * 9 // 10)
+        self.listed = {name: random_test(project.new_sizes, self.declared) for name in names}
+
+        # The map's tests after the refresh.
+        self.refreshed = {name: test for name, test in project.carried.items() if name not in self.retired}
+        self.refreshed.update(self.listed)
+
+
+def covered_lines(project, tests):
     """Returns a number for each file, with a bit for each line. The first line's is the highest."""
-    covered = [0] * file_count
-    for rows in coverage.values():
-        for index, ran in rows.items():
-            covered[index] |= int("0" + ran, 2)
+    covered = [0] * len(project.files)
+    for test in tests.values():
+        for at, ran in test.rows.items():
+            covered[at] |= int("0" + ran, 2)
     return covered
 
 
-def test_lines(name, order):
-    rows = coverage[name]
-    return f"test {times[name]}s {name}\n" + "".join(entry("ran", rows[at], files[at].path) for at in order(rows))
+def count_lines(covered):
+    return sum(bin(bits).count("1") for bits in covered)
 
 
-# The carried map is refreshed from a listing that has its files and its tests in no order, and that
-# leaves out some files.
-times, before = {name: seconds for name, (seconds, _) in tests.items()}, covered_lines()
-chosen = rng.sample(list(tests), test_count // 2)
-retired, replaced = chosen[:test_count // 10], chosen[test_count // 10:]
-listed = replaced + [f"new case {number}" for number in range(test_count // 5)]
-rng.shuffle(listed)
-declared = rng.sample(range(file_count), file_count * 9 // 10)
-replaced_rows = collections.Counter(at for name in replaced for at, ran in coverage[name].items() if "1" in ran)
-dropped = sorted(replaced_rows.keys() - declared)
-for name in retired:
-    del coverage[name]
-for name in listed:
-    times[name] = rng.randint(1, 600)
-    coverage[name] = {at: random_runs("01", [1, 1], 20, len(files[at].new)) for at in rng.sample(declared, 20)}
+def refresh_report(project, rerun):
+    before, after = covered_lines(project, project.carried), covered_lines(project, rerun.refreshed)
+    gained = [new & ~old for old, new in zip(before, after)]
+    lost = [old & ~new for old, new in zip(before, after)]
+    replaced_rows = collections.Counter(at for name in rerun.replaced
+                                        for at, ran in project.carried[name].rows.items() if "1" in ran)
+    replaced, retired = len(rerun.replaced), len(rerun.retired)
+    return "".join([
+        *(f"retired {name}\n" for name in rerun.retired),
+        *(f"{'replaced' if name in project.carried else 'added'} {name}\n" for name in rerun.listed),
+        *(f"dropped {project.files[at].path}: {replaced_rows[at]} of the replaced tests ran it, "
+          "but the listing doesn't declare it\n" for at in sorted(replaced_rows.keys() - rerun.declared)),
+        *(f"lost {file.path}: {spans(f'{bits:0{len(file.new)}b}')}\n"
+          for file, bits in zip(project.files, lost) if bits),
+        f"tests: {replaced} replaced, {len(rerun.listed) - replaced} added, ",
+        f"{retired} retired, {len(project.carried) - replaced - retired} kept\n",
+        f"covered lines: {count_lines(after)} of {sum(project.new_sizes)}, ",
+        f"with {count_lines(gained)} gained and {count_lines(lost)} lost\n",
+    ])
 
-head = carried[:file_count]
-with open("rerun", "w") as out:
-    out.writelines(["version 2\n", *(head[at] for at in declared), *(f"retire {name}\n" for name in retired)])
-    out.writelines([*(test_lines(name, list) for name in listed), "end\n"])
 
-after = covered_lines()
-gained, lost = ([new & ~old for new, old in zip(*pair)] for pair in [(after, before), (before, after)])
-covered_count, gained_count, lost_count = (sum(bin(bits).count("1") for bits in each) for each in (after, gained, lost))
-expected = "".join([
-    *(f"retired {name}\n" for name in retired),
-    *(f"{'replaced' if name in tests else 'added'} {name}\n" for name in listed),
-    *(f"dropped {files[at].path}: {replaced_rows[at]} of the replaced tests ran it, but the listing doesn't declare it\n"
-      for at in dropped),
-    *(f"lost {file.path}: {entry('ran', f'{bits:0{len(file.new)}b}', file.path).split()[1]}\n"
-      for file, bits in zip(files, lost) if bits),
-    f"tests: {len(replaced)} replaced, {len(listed) - len(replaced)} added, ",
-    f"{len(retired)} retired, {test_count - len(chosen)} kept\n",
-    f"covered lines: {covered_count} of {sum(len(file.new) for file in files)}, ",
-    f"with {gained_count} gained and {lost_count} lost\n",
-])
-assert run("refresh", "new.map", "rerun") == expected, "the refresh's report is wrong"
-assert run("refresh", "new.map", "rerun", "--out", "refreshed.map") == expected
-refreshed = "".join(["version 2\n", *head, *(test_lines(name, sorted) for name in coverage), "end\n"])
-assert run("show", "refreshed.map") == refreshed, "the refreshed map is wrong"
+def check_refresh(project, rerun):
+    """Refreshes new.map, which has to be at version 2."""
+    write("rerun", "".join([
+        "version 2\n",
+        project.file_lines(project.new_sizes, rerun.declared),
+        *(f"retire {name}\n" for name in rerun.retired),
+        project.test_lines(rerun.listed, list),
+        "end\n",
+    ]))
+
+    report = refresh_report(project, rerun)
+    assert run("refresh", "new.map", "rerun") == report, "the refresh's report is wrong"
+    assert run("refresh", "new.map", "rerun", "--out", "refreshed.map") == report
+    refreshed = project.listing(project.new_sizes, rerun.refreshed)
+    assert run("show", "refreshed.map") == f"version 2\n{refreshed}end\n", "the refreshed map is wrong"
+
+
+def main():
+    project = Project(*map(int, sys.argv[1:] or [2000, 500]))
+    print(f"{sum(project.old_sizes)} lines, {len(project.recorded)} tests, {project.area_count} changed areas")
+    report = check_carry(project)
+    check_versions(project, report)
+
+    # A few tests are named, and then all of them, which is far more than fit.
+    names = list(reversed(project.recorded))
+    check_first(project, names[:5])
+    check_first(project, names)
+    check_refresh(project, Rerun(project))
+
+
+main()
