@@ -15,11 +15,11 @@ pub fn read_revision(path: Path, map: MapFile) -> Revision {
   }
 
   file = io.open(path)
-  var reader = LineReader.open(file), lines: Size = 0
-  var frame = Frame.open_for(map.version, :edit_list, edit reader, file, edit lines)
+  var reader = LineReader.open(file)
+  var frame = Frame.open_for(map.version, :edit_list, edit reader)
   var list = EditList(map.sources), first_edit: Size? = none, says_unchanged = false
-  while reader.has_line(file) {
-    frame.read_line(edit reader, file, edit lines, entry => {
+  while reader.has_line() {
+    frame.read_line(edit reader, entry => {
       if entry.keyword == "unchanged" {
         if says_unchanged { fail entry.mistake("`unchanged` can come only once") }
         says_unchanged = true
@@ -34,7 +34,7 @@ pub fn read_revision(path: Path, map: MapFile) -> Revision {
     })
   }
 
-  frame.finish(lines)
+  frame.finish(reader)
   if first_edit is some(line_number)
       and frame.version is some(from)
       and frame.next_version == from {
@@ -48,7 +48,7 @@ pub fn read_revision(path: Path, map: MapFile) -> Revision {
   names_one_version = frame.version is not none and frame.version == frame.next_version
   if not (has_edits or says_unchanged or names_one_version) {
     message = "the list has no edits, so it needs the line `unchanged` if nothing changed"
-    fail Mistake { line_number: max(lines, 1), message }
+    fail Mistake { line_number: reader.last_line_number(), message }
   }
 
   revision

@@ -23,53 +23,46 @@ pub type Frame {
 }
   claim if @is_closed and @kind is :edit_list { @next_version is not none }
 
-// Reads the start of an input, and its opening line if it has one. Here and below, `lines` counts
-// the lines that have been read.
-pub fn Frame.open(kind: Kind, edit reader: LineReader, file: io.File, edit lines: Size) -> Frame {
-  skip_comments(edit reader, file, edit lines)
-  if not reader.has_line(file) { return Frame { kind } }
+// Reads the start of an input, and its opening line if it has one.
+pub fn Frame.open(kind: Kind, edit reader: LineReader) -> Frame {
+  skip_comments(edit reader)
+  if not reader.has_line() { return Frame { kind } }
 
   content = reader.line().trim()
   is_opening = keyword_of(content) == kind.opening.bytes
   if not reader.has_ending() and (is_opening or kind.opening.starts_with(content)) {
-    message = "the input ends at `{content.utf8_lossy()}`, so it may be cut short"
-    fail Mistake { line_number: lines + 1, message }
+    fail mistake_at(reader, "the input ends at `{content.utf8_lossy()}`, so it may be cut short")
   }
 
   if not is_opening { return Frame { kind } }
-  lines += 1
-  version = version_in(content, lines)
+  version = version_in(content, reader.line_number())
   reader.skip_line()
   Frame { kind, version }
 }
 
 // Does the same for an input to a map. If that has a version, it refuses any other input here,
 // before a line can fail to fit it.
-pub fn Frame.open_for(
-  map_version: Name?,
-  kind: Kind,
-  edit reader: LineReader,
-  file: io.File,
-  edit lines: Size,
-) -> Frame {
-  wanted = map_version else return Frame.open(kind, edit reader, file, edit lines)
-  frame = Frame.open(kind, edit reader, file, edit lines) catch Mistake(mistake) {
+pub fn Frame.open_for(map_version: Name?, kind: Kind, edit reader: LineReader) -> Frame {
+  wanted = map_version else return Frame.open(kind, edit reader)
+  frame = Frame.open(kind, edit reader) catch Mistake(mistake) {
     fail not_for(wanted, mistake.line_number, mistake.message)
   }
 
   if frame.version is some(found) {
     if found != wanted {
-      fail not_for(wanted, lines, "the {kind.noun_is} from `{found}`")
+      fail not_for(wanted, reader.last_line_number(), "the {kind.noun_is} from `{found}`")
     }
 
     return frame
   }
 
-  if reader.has_line(file) {
-    fail not_for(wanted, lines + 1, "the {kind.noun_does_not} begin with `{kind.opening}`")
+  if reader.has_line() {
+    reason = "the {kind.noun_does_not} begin with `{kind.opening}`"
+    fail not_for(wanted, reader.line_number(), reason)
   }
 
-  fail not_for(wanted, max(lines, 1), "the {kind.noun} is empty, so it may be cut short")
+  reason = "the {kind.noun} is empty, so it may be cut short"
+  fail not_for(wanted, reader.last_line_number(), reason)
 }
 
 fn not_for(version: Name, line_number: Size, reason: Str) -> Mistake {
@@ -81,61 +74,53 @@ fn not_for(version: Name, line_number: Size, reason: Str) -> Mistake {
 pub fn Frame.read_line<E>(
   edit self,
   edit reader: LineReader,
-  file: io.File,
-  edit lines: Size,
   visit: fn(Entry) fails E | Mistake | io.Error,
 ) {
-  lines += 1
+  (line, number) = (reader.line(), reader.line_number())
 
   // This comes first, since what's left of a cut line may look like any other mistake.
-  if @version is not none and not reader.has_ending() { fail @cut_short(lines) }
+  if @version is not none and not reader.has_ending() { fail @cut_short(number) }
 
-  line = reader.line()
   keyword = keyword_of(line)
-  if keyword == @kind.closing.bytes { return @close(edit reader, file, edit lines) }
+  if keyword == @kind.closing.bytes { return @close(edit reader) }
   if keyword == @kind.opening.bytes {
-    fail Mistake {
-      line_number: lines,
-      message: "`{@kind.opening}` has to come first, and only once",
-    }
+    fail mistake_at(reader, "`{@kind.opening}` has to come first, and only once")
   }
 
   if @kind is :rerun and keyword == "retire".bytes {
-    visit(Entry.parse_without_value(line, lines))
+    visit(Entry.parse_without_value(line, number))
   } else if @kind is :edit_list and keyword == "unchanged".bytes {
-    visit(Entry.parse_keyword(line, lines))
-  } else if Entry.parse(line, lines) is some(entry) {
+    visit(Entry.parse_keyword(line, number))
+  } else if Entry.parse(line, number) is some(entry) {
     visit(entry)
   }
 
   reader.skip_line()
 }
 
-fn Frame.close(edit self, edit reader: LineReader, file: io.File, edit lines: Size) {
+fn Frame.close(edit self, edit reader: LineReader) {
   if @version is none {
-    message = "`{@kind.closing}` needs `{@kind.opening} NAME` at the start"
-    fail Mistake { line_number: lines, message }
+    fail mistake_at(reader, "`{@kind.closing}` needs `{@kind.opening} NAME` at the start")
   }
 
   if @kind is :edit_list {
-    @next_version = version_in(reader.line(), lines)
+    @next_version = version_in(reader.line(), reader.line_number())
   } else if reader.line().trim() != @kind.closing.bytes {
-    fail Mistake { line_number: lines, message: "expected nothing after `{@kind.closing}`" }
+    fail mistake_at(reader, "expected nothing after `{@kind.closing}`")
   }
 
   reader.skip_line()
-  skip_comments(edit reader, file, edit lines)
-  if reader.has_line(file) {
-    message = "only comments and blank lines can come after `{@kind.closing}`"
-    fail Mistake { line_number: lines + 1, message }
+  skip_comments(edit reader)
+  if reader.has_line() {
+    fail mistake_at(reader, "only comments and blank lines can come after `{@kind.closing}`")
   }
 
   @is_closed = true
 }
 
 // Has to be called at the end of the input.
-pub fn Frame.finish(self, lines: Size) {
-  if @version is not none and not @is_closed { fail @cut_short(lines) }
+pub fn Frame.finish(self, reader: LineReader) {
+  if @version is not none and not @is_closed { fail @cut_short(reader.last_line_number()) }
 }
 
 fn Frame.cut_short(self, line_number: Size) -> Mistake {
@@ -143,10 +128,12 @@ fn Frame.cut_short(self, line_number: Size) -> Mistake {
   Mistake { line_number, message }
 }
 
+// Blames the line in hand.
+fn mistake_at(reader: LineReader, message: Str) -> Mistake {
+  Mistake { line_number: reader.line_number(), message }
+}
+
 // Blank lines are skipped too.
-fn skip_comments(edit reader: LineReader, file: io.File, edit lines: Size) {
-  while reader.has_line(file) and is_skipped(reader.line(), lines + 1) {
-    lines += 1
-    reader.skip_line()
-  }
+fn skip_comments(edit reader: LineReader) {
+  while reader.has_line() and is_skipped(reader.line(), reader.line_number()) { reader.skip_line() }
 }

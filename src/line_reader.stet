@@ -7,8 +7,11 @@ const byte_order_mark = "\u{feff}"
 
 // The lines in hand are the bytes from `at` up to `whole`, and part of the next goes on to
 // `filled`. There's a margin on either side. `offset` is where the next read starts. A file is read
-// up to the `size` that it had at first, and a pipe has none.
+// up to the `size` that it had at first, and a pipe has none. `lines` counts those that were
+// passed.
 pub type LineReader {
+  pub readonly file: read io.File,
+  pub readonly lines: Size = 0,
   pub readonly bytes: List<u8>,
   pub readonly at: Size = margin,
   whole: Size = margin,
@@ -19,8 +22,9 @@ pub type LineReader {
   was_given_newline: Bool = false,
 }
 
-pub fn LineReader.new(size: Size?) -> LineReader {
+pub fn LineReader.new(file: io.File, size: Size?) -> LineReader {
   LineReader {
+    file,
     bytes: List.filled(2 * margin + min(size else chunk_bytes, chunk_bytes) + 1, 0),
     size,
   }
@@ -30,8 +34,8 @@ pub fn LineReader.new(size: Size?) -> LineReader {
 pub fn LineReader.open(file: io.File) -> LineReader {
   // Some files, such as those in /proc, have contents although their size is 0.
   stat = file.stat()
-  var reader = LineReader(if stat.kind is :file and stat.size > 0 { stat.size } else { none })
-  if reader.has_line(file) and reader.line().starts_with(byte_order_mark) {
+  var reader = LineReader(file, if stat.kind is :file and stat.size > 0 { stat.size } else { none })
+  if reader.has_line() and reader.line().starts_with(byte_order_mark) {
     reader.at += byte_order_mark.size
   }
 
@@ -46,12 +50,12 @@ pub fn LineReader.jump(edit self, offset: Size) {
 
 // Goes to the first line that starts at `from` or later. It may stop short of that, at a position
 // past `limit`, so that a very long line isn't read to its end by everyone who lands in it.
-pub fn LineReader.seek(edit self, file: io.File, from: Size, limit: Size) {
+pub fn LineReader.seek(edit self, from: Size, limit: Size) {
   require from > 0
 
   @jump(from - 1)
   loop {
-    @read_more(file)
+    @read_more()
     if @at < @whole { return @skip_line() }
     @at = @filled
     if @has_ended or @offset > limit { return }
@@ -62,8 +66,8 @@ pub fn LineReader.seek(edit self, file: io.File, from: Size, limit: Size) {
 pub fn LineReader.position(self) -> Int { @offset - (@filled - @at) }
 
 // Reads on if it has to, and returns false at the end of the file.
-pub inline fn LineReader.has_line(edit self, file: io.File) -> Bool {
-  while @at >= @whole and not @has_ended { @read_more(file) }
+pub inline fn LineReader.has_line(edit self) -> Bool {
+  while @at >= @whole and not @has_ended { @read_more() }
   @at < @whole
 }
 
@@ -75,16 +79,25 @@ pub fn LineReader.has_ending(self) -> Bool {
   not @was_given_newline or @at + @line().size + 1 < @whole
 }
 
-pub fn LineReader.skip_line(edit self) { @at += @line().size + 1 }
+// Returns the number of the next line.
+pub fn LineReader.line_number(self) -> Size { @lines + 1 }
+
+// Returns the number of the last line that was passed, or 1 if there was none.
+pub fn LineReader.last_line_number(self) -> Size { max(@lines, 1) }
+
+// Numbers the lines from 1 again.
+pub fn LineReader.restart_count(edit self) { @lines = 0 }
+
+pub fn LineReader.skip_line(edit self) { @skip_to(@at + @line().size + 1) }
 
 // Passes a line whose newline is just before `at`.
-pub fn LineReader.skip_to(edit self, at: Size) { @at = at }
+pub fn LineReader.skip_to(edit self, at: Size) { (@at, @lines) = (at, @lines + 1) }
 
 // Returns the whole lines from `at` on.
 pub fn LineReader.lines_from(self, at: Size) -> [u8] { @bytes[at..@whole] }
 
 // A last line that has no newline is given one.
-fn LineReader.read_more(edit self, file: io.File) {
+fn LineReader.read_more(edit self) {
   kept = @filled - @at
   @bytes.copy_items(@at, margin, kept)
   if 2 * kept > @bytes.size - 2 * margin { @bytes.grow_by(kept + 1, 0) }
@@ -92,8 +105,8 @@ fn LineReader.read_more(edit self, file: io.File) {
 
   room = @bytes.size - margin - 1 - @filled
   wanted = if @size is some(size) { min(room, size - @offset) } else { room }
-  count = file.read_at(@offset, edit @bytes[@filled..@filled + wanted])
-  if count < wanted and @size is not none { fail file.error(:busy) }
+  count = @file.read_at(@offset, edit @bytes[@filled..@filled + wanted])
+  if count < wanted and @size is not none { fail @file.error(:busy) }
   if @bytes[@filled..@filled + count].find_last('\n') is some(last) { @whole = @filled + last + 1 }
   @filled += count
   @offset += count

@@ -34,25 +34,21 @@ pub data Target { version: Name?, sources: read Sources, tests: read Map<Text, S
 // A listing's files, and the place that each has in the map.
 pub data Declared { sources: Sources = Sources(), places: List<Size> = [] }
 
-// A listing that has been read up to its first test, which comes after `lines` lines.
+// A listing that has been read up to its first test.
 pub type Listing {
   pub readonly frame: Frame,
   pub readonly files: Declared,
   pub readonly retired: Set<Text>,
-  file: io.File,
   reader: LineReader,
-  lines: Size,
   piece_bytes: Size,
 }
 
-pub fn Listing.open(path: Path, piece_bytes: Size, target: Target? = none) -> Listing {
-  file = io.open(path)
-  var reader = LineReader.open(file), files = Declared {}, lines: Size = 0
-  var retired = Set<Text>()
+pub fn Listing.open(file: io.File, piece_bytes: Size, target: Target? = none) -> Listing {
+  var reader = LineReader.open(file), files = Declared {}, retired = Set<Text>()
   kind: Kind = if target is none { :listing } else { :rerun }
-  var frame = Frame.open_for(target?.version, kind, edit reader, file, edit lines)
-  while reader.has_line(file) and not is_test(reader.line()) {
-    frame.read_line(edit reader, file, edit lines, entry => {
+  var frame = Frame.open_for(target?.version, kind, edit reader)
+  while reader.has_line() and not is_test(reader.line()) {
+    frame.read_line(edit reader, entry => {
       if entry.keyword == "ran" { fail entry.mistake("`ran` has to come after a test") }
       if entry.keyword == "retire" and target is some(map) {
         return map.retire(entry, edit retired)
@@ -63,15 +59,15 @@ pub fn Listing.open(path: Path, piece_bytes: Size, target: Target? = none) -> Li
     })
   }
 
-  if not reader.has_line(file) {
-    frame.finish(lines)
+  if not reader.has_line() {
+    frame.finish(reader)
     if files.sources.count() == 0 and retired.is_empty() {
       message = "the listing has no files and no tests, so it may be cut short"
-      fail Mistake { line_number: max(lines, 1), message }
+      fail Mistake { line_number: reader.last_line_number(), message }
     }
   }
 
-  Listing { frame, files, retired, file, reader, lines, piece_bytes }
+  Listing { frame, files, retired, reader, piece_bytes }
 }
 
 fn Declared.add(edit self, entry: Entry, target: Target?) {
@@ -122,7 +118,7 @@ pub fn Listing.read_ahead<T: Copy + Owned, E: Copy>(
     Pieces,
     max((@reader.size else 0) - @reader.position(), 0).ceil_div(@piece_bytes),
     () => {
-      var parser = Parser { reader: LineReader(@reader.size), frame: @frame }
+      var parser = Parser { reader: LineReader(@reader.file, @reader.size), frame: @frame }
       relay.each_job(Pieces, (job, edit piece) => { piece = parser.read_cut(self, job) })
     },
     consume,
@@ -132,7 +128,7 @@ pub fn Listing.read_ahead<T: Copy + Owned, E: Copy>(
 // Visits the tests in order, and fails at the first mistake.
 pub fn Listing.each_test(self, visit: fn(Test, take Coverage) fails io.Error) {
   var parser = Parser { reader: @reader, frame: @frame }
-  var joiner = Joiner { lines: @lines, retired: @retired }
+  var joiner = Joiner { lines: @reader.lines, retired: @retired }
   if @reader.size is not none {
     return relay.each_result(
       Pieces,
@@ -141,8 +137,8 @@ pub fn Listing.each_test(self, visit: fn(Test, take Coverage) fails io.Error) {
     )
   }
 
-  while parser.reader.has_line(@file) {
-    joiner.add(parser.read_piece(@file, @files, parser.reader.position() + @piece_bytes), visit)
+  while parser.reader.has_line() {
+    joiner.add(parser.read_piece(@files, parser.reader.position() + @piece_bytes), visit)
   }
 }
 
@@ -197,49 +193,46 @@ type Parser {
 
 // The first piece starts at the first test, and the others wherever they happen to.
 fn Parser.read_cut(edit self, listing: Listing, number: Size) -> Piece {
-  file = listing.file
   start = listing.reader.position() + number * listing.piece_bytes
   limit = start + listing.piece_bytes
-  if number == 0 { @reader.jump(start) } else { @reader.seek(file, start, limit) }
-  while @reader.position() < limit and @reader.has_line(file) and not is_test(@reader.line()) {
+  if number == 0 { @reader.jump(start) } else { @reader.seek(start, limit) }
+  while @reader.position() < limit and @reader.has_line() and not is_test(@reader.line()) {
     @reader.skip_line()
   }
 
-  @read_piece(file, listing.files, limit)
+  @read_piece(listing.files, limit)
 }
 
 // Reads the tests that start before `limit`.
-fn Parser.read_piece(edit self, file: io.File, files: Declared, limit: Int) -> Piece {
+fn Parser.read_piece(edit self, files: Declared, limit: Int) -> Piece {
   var piece = Piece {}
-  while @reader.position() < limit and @reader.has_line(file) {
-    @read_test(file, files, edit piece) catch Mistake(mistake) {
+  @reader.restart_count()
+  while @reader.position() < limit and @reader.has_line() {
+    @read_test(files, edit piece) catch Mistake(mistake) {
       piece.mistake = mistake
       @coverage = CoverageBuilder()
       break
     }
   }
 
+  piece.lines = @reader.lines
   piece
 }
 
 // The last test takes the rest of the listing with it, so that's where a cut is noticed.
-fn Parser.read_test(edit self, file: io.File, files: Declared, edit piece: Piece) {
+fn Parser.read_test(edit self, files: Declared, edit piece: Piece) {
   kind = @frame.kind
-  @frame.read_line(edit @reader, file, edit piece.lines, entry => {
+  @frame.read_line(edit @reader, entry => {
     piece.tests.push((entry.line_number, Test { name: entry.new_name(), time: entry.run_time() }))
   })
 
-  while @reader.has_line(file) {
-    usual_lines = @read_usual_lines(files)
-    piece.lines += usual_lines
-    if usual_lines > 0 { continue }
+  while @reader.has_line() {
+    if @read_usual_lines(files) > 0 { continue }
     if is_test(@reader.line()) { break }
-    @frame.read_line(edit @reader, file, edit piece.lines, entry => {
-      add_entry(entry, kind, files, edit @coverage)
-    })
+    @frame.read_line(edit @reader, entry => { add_entry(entry, kind, files, edit @coverage) })
   }
 
-  if not @reader.has_line(file) { @frame.finish(piece.lines) }
+  if not @reader.has_line() { @frame.finish(@reader) }
   piece.coverages.push(@coverage.finish())
 }
 

@@ -13,7 +13,8 @@ const slab_bytes = 128 << 10
 pub data Sizes { piece_bytes: Size = usual_piece_bytes, band_bytes: Size = 4 << 20 }
 
 pub fn pack(path: Path, out: Path, sizes: Sizes = Sizes {}) {
-  listed = Listing.open(path, sizes.piece_bytes)
+  file = io.open(path)
+  listed = Listing.open(file, sizes.piece_bytes)
   with Pieces = listing.new_relay() {
     _ = listed.read_ahead(() => {
       save(

@@ -1,4 +1,5 @@
 // Reads the listing of some tests that were rerun, and matches them with a map's.
+import io
 import ./listing { Listing, Pieces, Target, usual_piece_bytes }
 import ./map_file { MapFile }
 import ./pages { Coverage }
@@ -27,7 +28,8 @@ pub fn read_rerun(path: Path, map: MapFile, piece_bytes: Size = usual_piece_byte
 
   places = map.tests.places()
   target = Target { version: map.version, sources: map.sources, tests: places }
-  input = Listing.open(path, piece_bytes, target)
+  file = io.open(path)
+  input = Listing.open(file, piece_bytes, target)
   listed = read_tests(input, places)
   var fates = List<Fate>.filled(map.tests.count(), :kept)
   for name in input.retired {
