@@ -19,17 +19,18 @@ pub fn read_revision(path: Path, map: MapFile) -> Revision {
   var frame = Frame.open_for(map.version, :edit_list, edit reader)
   var list = EditList(map.sources), first_edit: Size? = none, says_unchanged = false
   while reader.has_line() {
-    frame.read_line(edit reader, entry => {
-      if entry.keyword == "unchanged" {
-        if says_unchanged { fail entry.mistake("`unchanged` can come only once") }
+    frame.read_line(edit reader, line => {
+      if line.keyword == "unchanged" {
+        if not line.rest.is_empty() { fail line.mistake("expected nothing after `unchanged`") }
+        if says_unchanged { fail line.mistake("`unchanged` can come only once") }
         says_unchanged = true
       } else {
-        list.add(entry)
-        first_edit = first_edit else entry.line_number
+        list.add(line.entry())
+        first_edit = first_edit else line.number
       }
 
       if says_unchanged and first_edit is not none {
-        fail entry.mistake("a list can't have both `unchanged` and an edit")
+        fail line.mistake("a list can't have both `unchanged` and an edit")
       }
     })
   }

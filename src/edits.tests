@@ -1,12 +1,12 @@
+import ./syntax { Line }
+
 const recorded = [SourceFile { path: "a.c", lines: 10 }, SourceFile { path: "b.c", lines: 5 }]
 
 // Applies an edit list to those two files.
 fn revise(text: Str) -> Revision {
   sources = Sources.of(recorded)
   var list = EditList(sources)
-  for index, line in text.lines() {
-    if Entry.parse(line, index + 1) is some(entry) { list.add(entry) }
-  }
+  for index, line in text.lines() { list.add(Line.parse(line, index + 1).entry()) }
 
   list.finish()
 }

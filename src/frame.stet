@@ -4,12 +4,11 @@
 //   from release 4.1 ... to release 4.2   around an edit list
 import io
 import ./line_reader { LineReader }
-import ./syntax { Entry, Mistake, Name, is_skipped, keyword_of, version_in }
+import ./syntax { Line, Mistake, Name, is_skipped, keyword_of }
 
-// A rerun is a listing that refreshes a map. The last three columns are for messages.
+// The last three columns are for messages.
 pub table Kind | opening: Str | closing: Str | noun: Str | noun_is: Str | noun_does_not: Str {
   listing      | "version"    | "end"        | "listing" | "listing is" | "listing doesn't"
-  rerun        | "version"    | "end"        | "listing" | "listing is" | "listing doesn't"
   edit_list    | "from"       | "to"         | "list"    | "edits are"  | "edits don't"
 }
 
@@ -35,7 +34,7 @@ pub fn Frame.open(kind: Kind, edit reader: LineReader) -> Frame {
   }
 
   if not is_opening { return Frame { kind } }
-  version = version_in(content, reader.line_number())
+  version = version_in(reader)
   reader.skip_line()
   Frame { kind, version }
 }
@@ -69,12 +68,12 @@ fn not_for(version: Name, line_number: Size, reason: Str) -> Mistake {
   Mistake { line_number, message: "the map's version is `{version}`, but {reason}" }
 }
 
-// Reads the line in hand, and calls `visit` if it's an entry. After the closing line, it reads on
-// to the end of the input.
+// Reads the line in hand, and calls `visit` unless it's blank, a comment or the closing line. After
+// that one, it reads on to the end of the input.
 pub fn Frame.read_line<E>(
   edit self,
   edit reader: LineReader,
-  visit: fn(Entry) fails E | Mistake | io.Error,
+  visit: fn(Line) fails E | Mistake | io.Error,
 ) {
   (line, number) = (reader.line(), reader.line_number())
 
@@ -87,14 +86,7 @@ pub fn Frame.read_line<E>(
     fail mistake_at(reader, "`{@kind.opening}` has to come first, and only once")
   }
 
-  if @kind is :rerun and keyword == "retire".bytes {
-    visit(Entry.parse_without_value(line, number))
-  } else if @kind is :edit_list and keyword == "unchanged".bytes {
-    visit(Entry.parse_keyword(line, number))
-  } else if Entry.parse(line, number) is some(entry) {
-    visit(entry)
-  }
-
+  if not is_skipped(line, number) { visit(Line.parse(line, number)) }
   reader.skip_line()
 }
 
@@ -104,7 +96,7 @@ fn Frame.close(edit self, edit reader: LineReader) {
   }
 
   if @kind is :edit_list {
-    @next_version = version_in(reader.line(), reader.line_number())
+    @next_version = version_in(reader)
   } else if reader.line().trim() != @kind.closing.bytes {
     fail mistake_at(reader, "expected nothing after `{@kind.closing}`")
   }
@@ -126,6 +118,11 @@ pub fn Frame.finish(self, reader: LineReader) {
 fn Frame.cut_short(self, line_number: Size) -> Mistake {
   message = "the input doesn't finish with a whole `{@kind.closing}` line, so it may be cut short"
   Mistake { line_number, message }
+}
+
+// Reads the line in hand, which is one such as `from release 4.1`.
+fn version_in(reader: LineReader) -> Name {
+  Line.parse(reader.line(), reader.line_number()).name("a version's name")
 }
 
 // Blames the line in hand.

@@ -12,7 +12,7 @@
 import cores
 import io
 import ./buffers { Edges }
-import ./frame { Frame, Kind }
+import ./frame { Frame }
 import ./line_reader { LineReader }
 import ./pages { Coverage, CoverageBuilder }
 import ./relay { Relay }
@@ -21,7 +21,7 @@ import ./scan
 import ./sources { SourceFile, Sources }
 import ./spans { Lines, Span }
 import ./suite { Test }
-import ./syntax { Entry, Mistake, Name }
+import ./syntax { Entry, Line, Mistake, Name }
 
 pub const usual_piece_bytes = 1 << 20
 
@@ -34,28 +34,28 @@ pub data Target { version: Name?, sources: read Sources, tests: read Map<Text, S
 // A listing's files, and the place that each has in the map.
 pub data Declared { sources: Sources = Sources(), places: List<Size> = [] }
 
-// A listing that has been read up to its first test.
+// A listing that has been read up to its first test. It's a rerun if it has a `target`.
 pub type Listing {
   pub readonly frame: Frame,
   pub readonly files: Declared,
   pub readonly retired: Set<Text>,
+  target: Target?,
   reader: LineReader,
   piece_bytes: Size,
 }
 
 pub fn Listing.open(file: io.File, piece_bytes: Size, target: Target? = none) -> Listing {
   var reader = LineReader.open(file), files = Declared {}, retired = Set<Text>()
-  kind: Kind = if target is none { :listing } else { :rerun }
-  var frame = Frame.open_for(target?.version, kind, edit reader)
+  var frame = Frame.open_for(target?.version, :listing, edit reader)
   while reader.has_line() and not is_test(reader.line()) {
-    frame.read_line(edit reader, entry => {
-      if entry.keyword == "ran" { fail entry.mistake("`ran` has to come after a test") }
-      if entry.keyword == "retire" and target is some(map) {
-        return map.retire(entry, edit retired)
+    frame.read_line(edit reader, line => {
+      if line.keyword == "retire" and target is some(map) { return map.retire(line, edit retired) }
+      entry = line.entry()
+      match entry.keyword {
+        "file" => files.add(entry, target)
+        "ran" => fail entry.mistake("`ran` has to come after a test")
+        else => fail unknown_keyword(entry, target)
       }
-
-      if entry.keyword != "file" { fail unknown_keyword(entry, kind) }
-      files.add(entry, target)
     })
   }
 
@@ -67,7 +67,7 @@ pub fn Listing.open(file: io.File, piece_bytes: Size, target: Target? = none) ->
     }
   }
 
-  Listing { frame, files, retired, reader, piece_bytes }
+  Listing { frame, files, retired, target, reader, piece_bytes }
 }
 
 fn Declared.add(edit self, entry: Entry, target: Target?) {
@@ -89,10 +89,12 @@ fn Target.place_of(self, file: SourceFile, entry: Entry) -> Size {
   place
 }
 
-fn Target.retire(self, entry: Entry, edit retired: Set<Text>) {
-  name = entry.new_name()
-  if not @tests.has(name) { fail entry.mistake("the map has no test named {name}") }
-  if not retired.add(name) { fail entry.mistake("{name} is already retired") }
+const name_after_retire = "a name after `retire`"
+
+fn Target.retire(self, line: Line, edit retired: Set<Text>) {
+  name = line.name(name_after_retire)
+  if not @tests.has(name) { fail line.mistake("the map has no test named {name}") }
+  if not retired.add(name) { fail line.mistake("{name} is already retired") }
 }
 
 // A piece's lines are numbered from its first test's. If it has a mistake, it stops there, and its
@@ -138,7 +140,7 @@ pub fn Listing.each_test(self, visit: fn(Test, take Coverage) fails io.Error) {
   }
 
   while parser.reader.has_line() {
-    joiner.add(parser.read_piece(@files, parser.reader.position() + @piece_bytes), visit)
+    joiner.add(parser.read_piece(self, parser.reader.position() + @piece_bytes), visit)
   }
 }
 
@@ -173,8 +175,8 @@ fn is_test(line: [u8]) -> Bool {
   line.trim_start().strip_prefix("test") is some(rest) and rest.first() is some(' ' | '\t')
 }
 
-fn unknown_keyword(entry: Entry, kind: Kind) -> Mistake {
-  first = if kind is :rerun { "file, retire" } else { "file" }
+fn unknown_keyword(entry: Entry, target: Target?) -> Mistake {
+  first = if target is none { "file" } else { "file, retire" }
   entry.mistake("expected {first}, test or ran, but found {entry.keyword}")
 }
 
@@ -200,15 +202,15 @@ fn Parser.read_cut(edit self, listing: Listing, number: Size) -> Piece {
     @reader.skip_line()
   }
 
-  @read_piece(listing.files, limit)
+  @read_piece(listing, limit)
 }
 
 // Reads the tests that start before `limit`.
-fn Parser.read_piece(edit self, files: Declared, limit: Int) -> Piece {
+fn Parser.read_piece(edit self, listing: Listing, limit: Int) -> Piece {
   var piece = Piece {}
   @reader.restart_count()
   while @reader.position() < limit and @reader.has_line() {
-    @read_test(files, edit piece) catch Mistake(mistake) {
+    @read_test(listing, edit piece) catch Mistake(mistake) {
       piece.mistake = mistake
       @coverage = CoverageBuilder()
       break
@@ -220,16 +222,16 @@ fn Parser.read_piece(edit self, files: Declared, limit: Int) -> Piece {
 }
 
 // The last test takes the rest of the listing with it, so that's where a cut is noticed.
-fn Parser.read_test(edit self, files: Declared, edit piece: Piece) {
-  kind = @frame.kind
-  @frame.read_line(edit @reader, entry => {
-    piece.tests.push((entry.line_number, Test { name: entry.new_name(), time: entry.run_time() }))
+fn Parser.read_test(edit self, listing: Listing, edit piece: Piece) {
+  @frame.read_line(edit @reader, line => {
+    entry = line.entry()
+    piece.tests.push((line.number, Test { name: entry.new_name(), time: entry.run_time() }))
   })
 
   while @reader.has_line() {
-    if @read_usual_lines(files) > 0 { continue }
+    if @read_usual_lines(listing.files) > 0 { continue }
     if is_test(@reader.line()) { break }
-    @frame.read_line(edit @reader, entry => { add_entry(entry, kind, files, edit @coverage) })
+    @frame.read_line(edit @reader, line => listing.read_plainly(line, edit @coverage))
   }
 
   if not @reader.has_line() { @frame.finish(@reader) }
@@ -237,19 +239,23 @@ fn Parser.read_test(edit self, files: Declared, edit piece: Piece) {
 }
 
 // The plain way to read one of a test's lines.
-fn add_entry(entry: Entry, kind: Kind, files: Declared, edit coverage: CoverageBuilder) {
-  if entry.keyword == "file" {
-    fail entry.mistake("every file has to come before the first test")
+fn Listing.read_plainly(self, line: Line, edit coverage: CoverageBuilder) {
+  if line.keyword == "retire" and @target is not none {
+    line.check_has_rest(name_after_retire)
+    fail line.mistake("every `retire` has to come before the first test")
   }
 
-  if entry.keyword == "retire" and kind is :rerun {
-    fail entry.mistake("every `retire` has to come before the first test")
+  entry = line.entry()
+  match entry.keyword {
+    "ran" => @files.add_row(entry, edit coverage)
+    "file" => fail entry.mistake("every file has to come before the first test")
+    else => fail unknown_keyword(entry, @target)
   }
+}
 
-  if entry.keyword != "ran" { fail unknown_keyword(entry, kind) }
-  file =
-    files.sources.find(entry.name) else fail entry.mistake("there's no file named {entry.name}")
-  lines = files.sources.lines[file]
+fn Declared.add_row(self, entry: Entry, edit coverage: CoverageBuilder) {
+  file = @sources.find(entry.name) else fail entry.mistake("there's no file named {entry.name}")
+  lines = @sources.lines[file]
   var loose = List<Span>()
   entry.each_span(span => {
     if span.end > lines {
@@ -259,7 +265,7 @@ fn add_entry(entry: Entry, kind: Kind, files: Declared, edit coverage: CoverageB
     loose.push(span)
   })
 
-  coverage.add(files.places[file], runs.united(loose))
+  coverage.add(@places[file], runs.united(loose))
 }
 
 // The fast way. It reads a few of the lines in hand, while they're sound `ran` lines with single

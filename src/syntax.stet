@@ -1,5 +1,5 @@
-// The syntax that coverage listings and edit lists share. Each line is `KEYWORD VALUE NAME`, where
-// the name runs to the end of the line, so it may contain spaces.
+// The syntax that coverage listings and edit lists share. A line is a keyword and the rest, which
+// is usually `VALUE NAME`. A name runs to the end of the line, so it may contain spaces.
 import time
 import ./spans { Lines, Span, max_lines }
 
@@ -11,6 +11,10 @@ pub type Name = Text where is_name(it)
 
 pub type RunTime = Duration where it >= 0s, "can't be negative"
 
+// A line that isn't blank or a comment. Whoever knows the keyword says what the rest has to be.
+pub data Line { number: Size, keyword: Str, rest: Str }
+
+// A line of the form `KEYWORD VALUE NAME`.
 pub data Entry { line_number: Size, keyword: Str, value: Str, name: Str }
 
 fn is_name(text: Str) -> Bool {
@@ -38,49 +42,35 @@ pub fn is_skipped(line: [u8], line_number: Size) -> Bool {
   fail Mistake { line_number, message }
 }
 
-fn text_of(line: [u8], line_number: Size) -> Str {
-  line.trim().utf8() else fail Mistake { line_number, message: "the line isn't UTF-8" }
-}
-
 fn name_of(text: Str, line_number: Size) -> Name {
   Name.of(text)
     else fail Mistake { line_number, message: "a name can't contain control characters" }
 }
 
-// Reads a line such as `from release 4.1`, which has no value.
-pub fn version_in(line: [u8], line_number: Size) -> Name {
-  name = first_word(text_of(line, line_number)).1
-  if name.is_empty() {
-    fail Mistake { line_number, message: "expected a version's name" }
-  }
-
-  name_of(name, line_number)
+pub fn Line.parse(bytes: [u8], number: Size) -> Line {
+  text = bytes.trim().utf8()
+    else fail Mistake { line_number: number, message: "the line isn't UTF-8" }
+  (keyword, rest) = first_word(text)
+  Line { number, keyword, rest }
 }
 
-// Returns none for a blank line or a comment.
-pub fn Entry.parse(line: [u8], line_number: Size) -> Entry? {
-  if is_skipped(line, line_number) { return none }
-  (keyword, rest) = first_word(text_of(line, line_number))
-  (value, name) = first_word(rest)
-  entry = Entry { line_number, keyword, value, name }
-  if name.is_empty() { fail entry.mistake("expected a keyword, a value and a name") }
-  entry
+pub fn Line.mistake(self, message: Str) -> Mistake { Mistake { line_number: @number, message } }
+
+// Reads a line such as `ran 1-3 src/brake.c`.
+pub fn Line.entry(self) -> Entry {
+  (value, name) = first_word(@rest)
+  if name.is_empty() { fail @mistake("expected a keyword, a value and a name") }
+  Entry { line_number: @number, keyword: @keyword, value, name }
 }
 
-// Reads a line such as `retire track day`.
-pub fn Entry.parse_without_value(line: [u8], line_number: Size) -> Entry {
-  (keyword, name) = first_word(text_of(line, line_number))
-  entry = Entry { line_number, keyword, value: "", name }
-  if name.is_empty() { fail entry.mistake("expected a name after `{keyword}`") }
-  entry
+// Reads a line such as `from release 4.1`. `expected` describes the name, in case it's missing.
+pub fn Line.name(self, expected: Str) -> Name {
+  @check_has_rest(expected)
+  name_of(@rest, @number)
 }
 
-// Reads a line such as `unchanged`.
-pub fn Entry.parse_keyword(line: [u8], line_number: Size) -> Entry {
-  (keyword, rest) = first_word(text_of(line, line_number))
-  entry = Entry { line_number, keyword, value: "", name: "" }
-  if not rest.is_empty() { fail entry.mistake("expected nothing after `{keyword}`") }
-  entry
+pub fn Line.check_has_rest(self, expected: Str) {
+  if @rest.is_empty() { fail @mistake("expected {expected}") }
 }
 
 pub fn Entry.mistake(self, message: Str) -> Mistake {

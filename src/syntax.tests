@@ -8,15 +8,17 @@ fn spans_in(value: Str) -> List<Text> {
   found
 }
 
+fn entry_in(line: [u8], number: Size) -> Entry { Line.parse(line, number).entry() }
+
 test "a name runs to the end of its line" {
-  expect Entry.parse(" ran \t1-3  my file.c ", 4)
+  expect entry_in(" ran \t1-3  my file.c ", 4)
     == Entry { line_number: 4, keyword: "ran", value: "1-3", name: "my file.c" }
 }
 
-expect Entry.parse("  ", 1) is none
-expect Entry.parse("# ran 1 a.c", 1) is none
-expect Entry.parse("ran 1", 9) fails Mistake { line_number: 9, .. }
-expect Entry.parse(concat(["ran 1 ", [u8(0xff)]]), 9) fails Mistake { line_number: 9, .. }
+expect is_skipped("  ", 1)
+expect is_skipped("# ran 1 a.c", 1)
+expect entry_in("ran 1", 9) fails Mistake { line_number: 9, .. }
+expect entry_in(concat(["ran 1 ", [u8(0xff)]]), 9) fails Mistake { line_number: 9, .. }
 
 expect entry_with("1", "bremse/prüfung.c").new_name() == "bremse/prüfung.c"
 expect entry_with("1", "a\tb").new_name() fails Mistake { .. }

@@ -179,6 +179,7 @@ test "a listing that has a mistake, or doesn't fit the map, refreshes nothing" {
     ("retire idle\n retire\tidle \r\n", "2: idle is already retired"),
     ("retire idle\ntest 1s idle\nran 1 x", "2: idle is retired, so it can't have a `test` line"),
     ("test 1s t\nretire idle", "2: every `retire` has to come before the first test"),
+    ("test 1s t\nretire", "2: expected a name after `retire`"),
     ("retire idle\nunchanged\n", "2: expected a keyword, a value and a name"),
     ("test 1s idle\nunchanged\n", "2: expected a keyword, a value and a name"),
     ("retired 1 idle", "1: expected file, retire, test or ran, but found retired"),
