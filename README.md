@@ -135,11 +135,11 @@ A *row* is one test's coverage of one file.
 - Each line that it removes or inserts is in exactly one area, and no other line is in any.
 - Those lines exist, and every surviving line has a place within its new file.
 
-**Versions** (`read_revision` in src/edit_file.stet, `carry` in src/carry.stet, `read_rerun` in src/rerun.stet, and `refresh` in src/refresh.stet). A map with a version:
+**Versions** (`read_edit_file` in src/edit_file.stet, `carry` in src/carry.stet, `read_rerun` in src/rerun.stet, and `refresh` in src/refresh.stet). A map with a version:
 - is carried only if the edit list's `from` is that version, and the list has a `to`.
 - is refreshed only from a listing whose `version` is the same.
 
-**No edits** (`read_revision` and `carry`). A list that changes no line and creates no file is carried only if it has `unchanged`, or its `from` and `to` are the same. That holds because it's checked on every call. Recognizing those lines is only tested.
+**No edits** (`read_edit_file` and `carry`). A list that changes no line and creates no file is carried only if it has `unchanged`, or its `from` and `to` are the same. That holds because it's checked on every call. Recognizing those lines is only tested.
 
 **Carrying a row** (`Plan.new` in src/plan.stet, and `Batch.run`, `keeps_bits` and `finds_tests` in src/batch.stet), including the SIMD compaction, expansion and transposes:
 - Every surviving line keeps exactly its recorded bit. The nth old line that isn't removed becomes the nth new line that isn't inserted.

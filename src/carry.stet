@@ -10,6 +10,7 @@ import ./batch { Batch, Found }
 import ./blocks { block_tests }
 import ./buffers { Buffer }
 import ./damage { Damage }
+import ./edit_file { EditFile }
 import ./edits { Area, Revision }
 import ./map_file { Contents, Draft, MapFile, Part }
 import ./pages { Lane, Page, Segment, Slab, SlabBuilder, band_tests, file_bit, group_files }
@@ -36,28 +37,26 @@ data Task { map: read MapFile, areas: [Area], groups: List<Group>, parts: List<P
 locked port Parts = Relay<Carried>
 
 // Returns a set of areas for each of the map's tests, and saves the new map if `out` is given.
-pub fn carry(map: MapFile, revision: Revision, out: Path?) -> List<AreaSet> {
+pub fn carry(map: MapFile, edits: EditFile, out: Path?) -> List<AreaSet> {
   // A map with a version is carried only across edits from that version, which name the next.
-  proved require if map.version is not none {
-    revision.from == map.version and revision.to is not none
-  }
+  proved require if map.version is not none { edits.from == map.version and edits.to is not none }
 
   // A list that changes no line and creates no file is carried only if it says so itself.
-  proved require if revision.areas.is_empty() and revision.created.is_empty() {
-    revision.says_unchanged or (revision.from is not none and revision.from == revision.to)
+  proved require if edits.revision.areas.is_empty() and edits.revision.created.is_empty() {
+    edits.says_unchanged or (edits.from is not none and edits.from == edits.to)
   }
 
   saves = out is not none
-  groups = plan_groups(map, revision)
+  groups = plan_groups(map, edits.revision)
 
   // A dense map's pages can't just be copied.
   parts = map.parts(part_bytes, group => groups[group].files != 0 or (saves and map.is_dense()))
 
-  task = Task { map, areas: revision.areas, groups, parts, saves }
+  task = Task { map, areas: edits.revision.areas, groups, parts, saves }
 
   // With few pages to work on, most of the time goes to saving, which is faster outside a relay.
   if 4 * task.parts.sum(part => size_of(part.pages)) <= map.bands.sum(band => size_of(band.pages)) {
-    return collect(map, revision, out, is_in_relay: false, add => task.run_in_rounds(add))
+    return collect(map, edits, out, is_in_relay: false, add => task.run_in_rounds(add))
   }
 
   with Parts = relay.new(parts_per_core * cores.count(), Carried {}) {
@@ -71,7 +70,7 @@ pub fn carry(map: MapFile, revision: Revision, out: Path?) -> List<AreaSet> {
           (job, edit carried) => worker.run(task, task.parts[job], edit carried),
         )
       },
-      () => collect(map, revision, out, is_in_relay: true, add => {
+      () => collect(map, edits, out, is_in_relay: true, add => {
         var worker = Worker {}
         relay.each_result(
           Parts,
@@ -120,7 +119,7 @@ fn plan_groups(map: MapFile, revision: Revision) -> List<Group> {
 // Gathers what comes of the parts, which `fill` adds in order.
 fn collect<E>(
   map: MapFile,
-  revision: Revision,
+  edits: EditFile,
   out: Path?,
   is_in_relay: Bool,
   fill: fn(fn(Carried) fails Damage | io.Error) fails E | Damage | io.Error,
@@ -138,9 +137,15 @@ fn collect<E>(
       })
 
       copier.copy_up_to(map, map.bands.size, 0, edit draft, add)
-      paths = map.sources.paths.text + revision.created.text
+      paths = map.sources.paths.text + edits.revision.created.text
       band_sizes = map.bands.map(band => band.tests)
-      Contents { paths, lines: revision.lines, tests: map.tests, band_sizes, version: revision.to }
+      Contents {
+        paths,
+        lines: edits.revision.lines,
+        tests: map.tests,
+        band_sizes,
+        version: edits.to,
+      }
     })
   } else {
     fill(carried => touched.add(map, carried))

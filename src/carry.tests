@@ -1,7 +1,7 @@
 import bitset { BitSet }
 import io
 import system { FakeDisk, FakeStdout }
-import ./edit_file { read_revision }
+import ./edit_file { read_edit_file }
 import ./forged_map
 import ./pack { pack }
 import ./model
@@ -15,9 +15,9 @@ fn touched(listing: Str, edit_list: Str) -> List<List<Size>> {
   pack("listing", "map")
   map = map_file.open("map")
   io.save("edits", edit_list)
-  revision = read_revision("edits", map)
-  every_area = BitSet().complement(revision.areas.size)
-  carry(map, revision, none).map(areas => areas.list_shared(every_area))
+  edits = read_edit_file("edits", map)
+  every_area = BitSet().complement(edits.revision.areas.size)
+  carry(map, edits, none).map(areas => areas.list_shared(every_area))
 }
 
 const two_files = """
@@ -57,6 +57,6 @@ test "the areas and their tests match the plain version's" (seed: u32, has_many_
 test "a row that passes its file's end is refused, though its page matches its checksum" {
   map = forged_map.with_row_past_end()
   io.save("edits", "insert 5 a")
-  expect carry(map, read_revision("edits", map), none) fails Damage.bad_rows
+  expect carry(map, read_edit_file("edits", map), none) fails Damage.bad_rows
   expect show.show(map) fails Damage.bad_rows
 }

@@ -5,12 +5,20 @@ import ./edits { EditList, Revision }
 import ./frame { Frame }
 import ./line_reader { LineReader }
 import ./map_file { MapFile }
-import ./syntax { Mistake }
+import ./syntax { Mistake, Name }
 
-pub fn read_revision(path: Path, map: MapFile) -> Revision {
+// The edits, and what the list says about them. `from` and `to` are the versions, if it names them.
+pub type EditFile {
+  pub readonly revision: Revision,
+  pub readonly from: Name?,
+  pub readonly to: Name?,
+  pub readonly says_unchanged: Bool,
+}
+
+pub fn read_edit_file(path: Path, map: MapFile) -> EditFile {
   claim if succeeds and map.version is not none { result.from == map.version }
   claim if succeeds and result.from is not none { result.to is not none }
-  claim if succeeds and result.areas.is_empty() and result.created.is_empty() {
+  claim if succeeds and result.revision.areas.is_empty() and result.revision.created.is_empty() {
     result.says_unchanged or (result.from is not none and result.from == result.to)
   }
 
@@ -42,7 +50,7 @@ pub fn read_revision(path: Path, map: MapFile) -> Revision {
     fail Mistake { line_number, message: "`from` and `to` are both `{from}`, but there are edits" }
   }
 
-  revision = list.finish(frame.version, frame.next_version, says_unchanged)
+  revision = list.finish()
 
   // A diff tool that dies leaves no edits either, so only the list's own word is taken for it.
   has_edits = not revision.areas.is_empty() or not revision.created.is_empty()
@@ -52,5 +60,5 @@ pub fn read_revision(path: Path, map: MapFile) -> Revision {
     fail Mistake { line_number: reader.last_line_number(), message }
   }
 
-  revision
+  EditFile { revision, from: frame.version, to: frame.next_version, says_unchanged }
 }

@@ -8,7 +8,7 @@
 import ./names { Names }
 import ./sources { Refusal, SourceFile, Sources }
 import ./spans { Lines, Span, max_lines }
-import ./syntax { Entry, Mistake, Name }
+import ./syntax { Entry, Mistake }
 
 part proofs/edits
 
@@ -71,14 +71,11 @@ pub spec fn growth_before(areas: [Area], count: Int, file: Int) -> Int {
 }
 
 // The changed areas in order, and each file's number of lines after the edits. The files that were
-// created come after the recorded ones. `from` and `to` are the versions, if the list names them.
+// created come after the recorded ones.
 pub type Revision {
   pub readonly areas: List<Area>,
   pub readonly lines: List<Lines>,
   pub readonly created: Names,
-  pub readonly from: Name?,
-  pub readonly to: Name?,
-  pub readonly says_unchanged: Bool,
 }
   claim are_in_step(@areas)
 
@@ -185,12 +182,7 @@ fn EditList.create(edit self, entry: Entry) {
   }
 }
 
-pub fn EditList.finish(
-  self,
-  take from: Name? = none,
-  take to: Name? = none,
-  says_unchanged: Bool = false,
-) -> Revision {
+pub fn EditList.finish(self) -> Revision {
   spec old_lines = @recorded.lines + @created.lines
 
   // The areas have just the lines that the list names.
@@ -205,10 +197,6 @@ pub fn EditList.finish(
 
   // Those lines exist, and as many survive in the new version as in the old.
   claim if succeeds { result.fits(old_lines) }
-
-  claim if succeeds {
-    result.from == from and result.to == to and result.says_unchanged == says_unchanged
-  }
 
   var lines = @recorded.lines + @created.lines, areas = List<Area>(), total = 0, counted: Size = 0
   files = @by_file.keys().sorted()
@@ -242,7 +230,7 @@ pub fn EditList.finish(
   }
 
   if total + lines[counted..].sum(count => Int(count)) > max_lines { fail @too_many_lines() }
-  Revision { areas, lines, created: @created.paths, from, to, says_unchanged }
+  Revision { areas, lines, created: @created.paths }
 }
 
 spec fn EditList.edits_of(self, file: Size) -> FileEdits { @by_file.get(file) else FileEdits {} }

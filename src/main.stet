@@ -3,7 +3,7 @@ import cli
 import io
 import system
 import ./carry
-import ./edit_file { read_revision }
+import ./edit_file { read_edit_file }
 import ./pack
 import ./show
 import ./map_file
@@ -101,13 +101,13 @@ fn carry_map(file: cli.File, edits_file: cli.File, options: CarryOptions) {
   blaming_map(file, () => {
     map = map_file.open(file.path())
     named = find_named(map.tests, options.first)
-    revision = blaming_text(edits_file, () => read_revision(edits_file.path(), map))
+    edits = blaming_text(edits_file, () => read_edit_file(edits_file.path(), map))
     if options.out is some(out) {
       refuse_overwriting(file, out)
       refuse_overwriting(edits_file, out)
     }
 
-    var touched = carry.carry(map, revision, options.out?.path())
+    var touched = carry.carry(map, edits, options.out?.path())
 
     // This comes last, so that a run that fails prints no selection.
     io.with_stdout(
@@ -115,7 +115,7 @@ fn carry_map(file: cli.File, edits_file: cli.File, options: CarryOptions) {
         map.sources,
         map.tests,
         replace(edit touched, []),
-        revision,
+        edits.revision,
         options.budget,
         named,
         print,
