@@ -12,7 +12,7 @@ import ./buffers { Buffer }
 import ./damage { Damage }
 import ./edit_file { EditFile }
 import ./edits { Area, Revision }
-import ./map_file { Contents, Draft, MapFile, Part }
+import ./map_file { Contents, Destination, Draft, MapFile, Part }
 import ./pages { Lane, Page, Segment, Slab, SlabBuilder, band_tests, file_bit, group_files }
 import ./plan { Plan }
 import ./relay { Relay }
@@ -56,9 +56,11 @@ pub fn carry(map: MapFile, edits: EditFile, out: Path?) -> List<AreaSet> {
 
   // With few pages to work on, most of the time goes to saving, which is faster outside a relay.
   if 4 * task.parts.sum(part => size_of(part.pages)) <= map.bands.sum(band => size_of(band.pages)) {
-    return collect(map, edits, out, is_in_relay: false, add => task.run_in_rounds(add))
+    destination = out.map(path => Destination { path, syncing: :in_background })
+    return collect(map, edits, destination, add => task.run_in_rounds(add))
   }
 
+  destination = out.map(path => Destination { path, syncing: :now_and_then })
   with Parts = relay.new(parts_per_core * cores.count(), Carried {}) {
     relay.run(
       Parts,
@@ -70,7 +72,7 @@ pub fn carry(map: MapFile, edits: EditFile, out: Path?) -> List<AreaSet> {
           (job, edit carried) => worker.run(task, task.parts[job], edit carried),
         )
       },
-      () => collect(map, edits, out, is_in_relay: true, add => {
+      () => collect(map, edits, destination, add => {
         var worker = Worker {}
         relay.each_result(
           Parts,
@@ -120,13 +122,12 @@ fn plan_groups(map: MapFile, revision: Revision) -> List<Group> {
 fn collect<E>(
   map: MapFile,
   edits: EditFile,
-  out: Path?,
-  is_in_relay: Bool,
+  out: Destination?,
   fill: fn(fn(Carried) fails Damage | io.Error) fails E | Damage | io.Error,
 ) -> List<AreaSet> {
   var touched = Touched {}
-  if out is some(path) {
-    map_file.save(path, is_in_relay, (edit draft, add) => {
+  if out is some(destination) {
+    map_file.save(destination, (edit draft, add) => {
       var copier = Copier {}
       fill(carried => {
         touched.add(map, carried)

@@ -67,21 +67,25 @@ pub type Draft {
   by_band: List<List<Page>> = [],
 }
 
+// How a save sends its bytes to the disk as it goes, so that its last sync is short. That happens
+// in the background, except inside a relay. So a save there has to sync now and then, while the
+// other threads work.
+pub type Syncing = in_background | now_and_then
+
+// Where a map is to be saved, and how.
+pub data Destination { path: Path, syncing: Syncing = :in_background }
+
 // Saves a map, all or nothing. `fill` adds the pages in order, and returns the rest.
-//
-// A save sends its bytes to the disk as it goes, so that its last sync is short, but not inside a
-// relay. There we sync now and then, while the other threads work.
 pub fn save<E>(
-  path: Path,
-  is_in_relay: Bool,
+  out: Destination,
   fill: fn(edit Draft, fn([u8]) fails io.Error) -> Contents fails E | io.Error,
 ) {
   // Only `save_with` can write to /dev/null.
-  if not is_in_relay or io.stat(path)?.kind == :char_device {
-    return io.save_with(path, add => write(add, fill))
+  if out.syncing is :in_background or io.stat(out.path)?.kind == :char_device {
+    return io.save_with(out.path, add => write(add, fill))
   }
 
-  file_changes.save_by_writer(path, writer => {
+  file_changes.save_by_writer(out.path, writer => {
     var synced: Size = 0
     write(bytes => {
       writer.add(bytes)

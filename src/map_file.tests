@@ -21,7 +21,7 @@ fn contents_of(files: Size, take band_sizes: List<BandSize>) -> Contents {
 data Stored { band: Size, group: Size, bytes: List<u8> }
 
 fn save_pages(contents: Contents, stored: [Stored]) {
-  save("map", is_in_relay: false, (edit draft, add) => {
+  save(Destination { path: "map" }, (edit draft, add) => {
     for page in stored {
       var builder = SlabBuilder()
       builder.add(page.bytes)
@@ -67,7 +67,7 @@ test "a map's version reads back, and so does the lack of one" (version: Name?) 
 
 fn copy_map() {
   map = open("map")
-  save("copy", is_in_relay: true, (edit draft, add) => {
+  save(Destination { path: "copy", syncing: :now_and_then }, (edit draft, add) => {
     for number, band in map.bands { draft.copy_pages(number, map, band.pages, add) }
     band_sizes = map.bands.map(band => band.tests)
     Contents {

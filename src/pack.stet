@@ -1,7 +1,7 @@
 // Makes a map from a listing (listing.stet).
 import io
 import ./listing { Listing, Pieces, usual_piece_bytes }
-import ./map_file { BandSize, Contents, Draft }
+import ./map_file { BandSize, Contents, Destination, Draft }
 import ./pages { Coverage, band_tests }
 import ./sources { Sources }
 import ./suite { Suite, Test }
@@ -15,30 +15,24 @@ pub data Sizes { piece_bytes: Size = usual_piece_bytes, band_bytes: Size = 4 << 
 pub fn pack(path: Path, out: Path, sizes: Sizes = Sizes {}) {
   file = io.open(path)
   listed = Listing.open(file, sizes.piece_bytes)
+  destination = Destination { path: out, syncing: :now_and_then }
+  (version, sources) = (listed.frame.version, listed.files.sources)
   with Pieces = listing.new_relay() {
-    _ = listed.read_ahead(() => {
-      save(
-        out,
-        listed.frame.version,
-        listed.files.sources,
-        sizes,
-        is_in_relay: true,
-        add => listed.each_test(add),
-      )
-    })
+    _ = listed.read_ahead(
+      () => save(destination, version, sources, sizes, add => listed.each_test(add))
+    )
   }
 }
 
 // Saves the map of the tests that `fill` adds, in order.
 pub fn save<E>(
-  out: Path,
+  out: Destination,
   version: Name?,
   sources: Sources,
   sizes: Sizes,
-  is_in_relay: Bool,
   fill: fn(fn(Test, take Coverage) fails io.Error) fails E | io.Error,
 ) {
-  map_file.save(out, is_in_relay, (edit draft, add) => {
+  map_file.save(out, (edit draft, add) => {
     var packer = Packer { band_limit: sizes.band_bytes }
     fill((added, coverage) => packer.add(added, coverage, edit draft, add))
     if not packer.band.is_empty() { packer.write_band(edit draft, add) }

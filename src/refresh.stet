@@ -2,7 +2,7 @@
 import io
 import ./bands { each_band }
 import ./line_set { count_lines }
-import ./map_file { MapFile }
+import ./map_file { Destination, MapFile }
 import ./pack { Sizes }
 import ./pages { CoverageBuilder }
 import ./rerun { Rerun }
@@ -23,7 +23,7 @@ pub fn refresh(map: MapFile, rerun: Rerun, out: Path?) -> Tally {
 
 // The tests are put into bands afresh, as `pack` would, but a kept test's rows are only copied.
 fn save(map: MapFile, rerun: Rerun, out: Path) {
-  pack.save(out, map.version, map.sources, Sizes {}, is_in_relay: false, add => {
+  pack.save(Destination { path: out }, map.version, map.sources, Sizes {}, add => {
     var builder = CoverageBuilder()
     each_band(map, band => {
       for lane in 0..band.tests {

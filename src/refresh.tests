@@ -39,7 +39,7 @@ test "a row that passes its file's end is refused, whatever becomes of its test"
 // Otherwise a listing could replace or retire one of them, and leave the other.
 test "a map that has two tests of one name is refused" {
   tests = Suite.of(List.filled(2, Test { name: "t", time: 1s }))
-  map_file.save("map", is_in_relay: false, (edit _draft, _) => {
+  map_file.save(Destination { path: "map" }, (edit _draft, _) => {
     Contents { paths: "", lines: [], tests, band_sizes: [2], version: none }
   })
 
