@@ -12,7 +12,8 @@ import ./buffers { Buffer }
 import ./damage { Damage }
 import ./edit_file { EditFile }
 import ./edits { Area, Revision }
-import ./map_file { Contents, Destination, Draft, MapFile, Part }
+import ./map_file { Contents, Destination, MapFile, Part }
+import ./page_copier { PageCopier }
 import ./pages { Lane, Page, Segment, Slab, SlabBuilder, band_tests, file_bit, group_files }
 import ./plan { Plan }
 import ./relay { Relay }
@@ -27,9 +28,9 @@ data Group { files: u32 = 0, plans: List<Plan> = [] }
 // Areas that a test of the part's band touches.
 data Touch { lane: u8, areas: AreaBits }
 
-// What comes of one part. If a map is being saved, the slab has a page for each of the part's,
-// though one whose lines were all removed is empty.
-data Carried { band: Size = 0, touches: List<Touch> = [], slab: Slab = Slab {} }
+// What comes of the part with this number. If a map is being saved, the slab has the part's new
+// pages, and one whose lines were all removed is empty.
+data Carried { part: Size = 0, touches: List<Touch> = [], slab: Slab = Slab {} }
 
 // All that the cores share.
 data Task { map: read MapFile, areas: [Area], groups: List<Group>, parts: List<Part>, saves: Bool }
@@ -48,16 +49,14 @@ pub fn carry(map: MapFile, edits: EditFile, out: Path?) -> List<AreaSet> {
 
   saves = out is not none
   groups = plan_groups(map, edits.revision)
-
-  // A dense map's pages can't just be copied.
-  parts = map.parts(part_bytes, group => groups[group].files != 0 or (saves and map.is_dense()))
-
+  reads_all = saves and not map.can_copy_pages()
+  parts = map.parts(part_bytes, group => reads_all or groups[group].files != 0)
   task = Task { map, areas: edits.revision.areas, groups, parts, saves }
 
   // With few pages to work on, most of the time goes to saving, which is faster outside a relay.
   if 4 * task.parts.sum(part => size_of(part.pages)) <= map.bands.sum(band => size_of(band.pages)) {
     destination = out.map(path => Destination { path, syncing: :in_background })
-    return collect(map, edits, destination, add => task.run_in_rounds(add))
+    return collect(task, edits, destination, add => task.run_in_rounds(add))
   }
 
   destination = out.map(path => Destination { path, syncing: :now_and_then })
@@ -67,16 +66,13 @@ pub fn carry(map: MapFile, edits: EditFile, out: Path?) -> List<AreaSet> {
       task.parts.size,
       () => {
         var worker = Worker {}
-        relay.each_job(
-          Parts,
-          (job, edit carried) => worker.run(task, task.parts[job], edit carried),
-        )
+        relay.each_job(Parts, (job, edit carried) => worker.run(task, job, edit carried))
       },
-      () => collect(map, edits, destination, add => {
+      () => collect(task, edits, destination, add => {
         var worker = Worker {}
         relay.each_result(
           Parts,
-          (job, edit carried) => worker.run(task, task.parts[job], edit carried),
+          (job, edit carried) => worker.run(task, job, edit carried),
           (edit carried) => add(carried),
         )
       }),
@@ -86,10 +82,11 @@ pub fn carry(map: MapFile, edits: EditFile, out: Path?) -> List<AreaSet> {
 
 // A round's results are all held at once, so it's shorter if they have pages to save.
 fn Task.run_in_rounds<E>(self, add: fn(Carried) fails E | Damage | io.Error) {
-  for round in @parts.chunks(cores.count() * (if @saves { 2 } else { 8 })) {
-    results = cores.map(round, part => {
+  numbers = List.filled_by(@parts.size, number => Size(number))
+  for round in numbers.chunks(cores.count() * (if @saves { 2 } else { 8 })) {
+    results = cores.map(round, number => {
       var worker = Worker {}, carried = Carried {}
-      worker.run(self, part, edit carried)
+      worker.run(self, number, edit carried)
       carried
     })
 
@@ -120,24 +117,22 @@ fn plan_groups(map: MapFile, revision: Revision) -> List<Group> {
 
 // Gathers what comes of the parts, which `fill` adds in order.
 fn collect<E>(
-  map: MapFile,
+  task: Task,
   edits: EditFile,
   out: Destination?,
   fill: fn(fn(Carried) fails Damage | io.Error) fails E | Damage | io.Error,
 ) -> List<AreaSet> {
+  map = task.map
   var touched = Touched {}
   if out is some(destination) {
     map_file.save(destination, (edit draft, add) => {
-      var copier = Copier {}
+      var copier = PageCopier(map)
       fill(carried => {
-        touched.add(map, carried)
-        for page in carried.slab.pages {
-          copier.copy_up_to(map, carried.band, page.group, edit draft, add)
-          if page.size() > 0 { draft.add_page(carried.band, carried.slab, page, add) }
-        }
+        touched.add(task, carried)
+        copier.replace(task.parts[carried.part], carried.slab, edit draft, add)
       })
 
-      copier.copy_up_to(map, map.bands.size, 0, edit draft, add)
+      copier.finish(edit draft, add)
       paths = map.sources.paths.text + edits.revision.created.text
       band_sizes = map.bands.map(band => band.tests)
       Contents {
@@ -149,36 +144,11 @@ fn collect<E>(
       }
     })
   } else {
-    fill(carried => touched.add(map, carried))
+    fill(carried => touched.add(task, carried))
   }
 
   touched.go_to(map, map.bands.size)
   take touched.done
-}
-
-// The first of the recorded pages that hasn't been copied or replaced.
-type Copier { band: Size = 0, page: Size = 0 }
-
-// Copies the pages before a band's page for a group, and passes over that one.
-fn Copier.copy_up_to(
-  edit self,
-  map: MapFile,
-  band: Size,
-  group: Size,
-  edit draft: Draft,
-  add: fn([u8]) fails io.Error,
-) {
-  if map.is_dense() { return }
-  while @band < band {
-    draft.copy_pages(@band, map, map.bands[@band].pages[@page..], add)
-    (@band, @page) = (@band + 1, 0)
-  }
-
-  if map.bands.get(band) is some(current) {
-    end = current.pages.partition_point(page => page.group < group)
-    draft.copy_pages(band, map, current.pages[@page..end], add)
-    @page = end + 1
-  }
 }
 
 // The sets of the tests before `band`, and the sets that are growing for its lanes.
@@ -188,8 +158,8 @@ type Touched {
   lanes: List<AreaSet> = List.filled(band_tests, AreaSet()),
 }
 
-fn Touched.add(edit self, map: MapFile, carried: Carried) {
-  @go_to(map, carried.band)
+fn Touched.add(edit self, task: Task, carried: Carried) {
+  @go_to(task.map, task.parts[carried.part].band)
   for touch in carried.touches { @lanes[touch.lane].add(touch.areas) }
 }
 
@@ -219,14 +189,14 @@ type Worker {
   found: List<Found> = [],
 }
 
-fn Worker.run(edit self, task: Task, part: Part, edit carried: Carried) {
-  (map, groups) = (task.map, task.groups[..])
+fn Worker.run(edit self, task: Task, number: Size, edit carried: Carried) {
+  (map, groups, part) = (task.map, task.groups[..], task.parts[number])
   map.read(
     part,
     file => task.saves or (groups[file / group_files].files & file_bit(file)) != 0,
     edit @slab,
   )
-  carried.band = part.band
+  carried.part = number
   carried.touches.clear()
   if @slab.pages.all(page => groups[page.group].files == 0) {
     return swap(edit @slab, edit carried.slab)

@@ -139,7 +139,7 @@ pub fn Draft.copy_pages(
   run: [Page],
   add: fn([u8]) fails io.Error,
 ) {
-  require not map.is_dense()
+  require map.can_copy_pages()
 
   @list_pages(band, run)
   var at = run.first()?.start else 0, next: Size = 0, sum = u32(0)
@@ -255,7 +255,8 @@ fn files_in(group: Size, sources: Sources) -> List<Size> {
   List.filled_by(min(sources.count() - first, group_files), n => first + n)
 }
 
-pub fn MapFile.is_dense(self) -> Bool { @dense is not none }
+// The first format's pages have to be read, which turns them into this one's.
+pub fn MapFile.can_copy_pages(self) -> Bool { @dense is none }
 
 // Some pages of a band, to be read together.
 pub data Part { band: Size, pages: List<Page> }
