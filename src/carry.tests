@@ -1,6 +1,7 @@
 import bitset { BitSet }
 import io
 import system { FakeDisk, FakeStdout }
+import ./damage { Damage }
 import ./edit_file { read_edit_file }
 import ./forged_map
 import ./pack { pack }
