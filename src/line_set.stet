@@ -162,25 +162,25 @@ fn combine(first: [u32], operation: Operation, second: [u32]) -> List<u32> {
 // What a refresh does to a file. Each is a row.
 pub data Change { covered: List<u32>, gained: List<u32>, lost: List<u32> }
 
-// Takes the lines of the tests that are kept, the old lines of those that are replaced or retired,
-// and the lines in the listing.
-pub fn compare(take kept: LineSet, take dropped: LineSet, take listed: LineSet) -> Change {
+// Takes the lines of the tests that are kept, the old lines of the outgoing ones, which are
+// replaced or retired, and the lines in the listing.
+pub fn compare(take kept: LineSet, take outgoing: LineSet, take listed: LineSet) -> Change {
   claim is_row(result.covered) and is_row(result.gained) and is_row(result.lost)
   claim every line: Int {
-    was_covered = (old kept).has(line) or (old dropped).has(line)
+    was_covered = (old kept).has(line) or (old outgoing).has(line)
     is_covered = (old kept).has(line) or (old listed).has(line)
     covers(result.covered, line) == is_covered
       and covers(result.gained, line) == (is_covered and not was_covered)
       and covers(result.lost, line) == (was_covered and not is_covered)
   }
 
-  // No line that a dropped test ran goes out of coverage without being reported.
+  // No line that an outgoing test ran goes out of coverage without being reported.
   claim every line: Int {
-    if (old dropped).has(line) { covers(result.covered, line) or covers(result.lost, line) }
+    if (old outgoing).has(line) { covers(result.covered, line) or covers(result.lost, line) }
   }
 
   in_both = kept.row()
-  (before, after) = (combine(in_both, :add, dropped.row()), combine(in_both, :add, listed.row()))
+  (before, after) = (combine(in_both, :add, outgoing.row()), combine(in_both, :add, listed.row()))
   (gained, lost) = (combine(after, :remove, before), combine(before, :remove, after))
   Change { covered: after, gained, lost }
 }

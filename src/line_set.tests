@@ -19,11 +19,11 @@ fn random_set(edit rng: random.Rng, lines: Lines) -> (LineSet, List<Bool>) {
 test "a comparison matches one that goes line by line" (seed: u32, lines: u8) {
   var rng = random.new(seed)
   (kept, is_kept) = random_set(edit rng, lines)
-  (dropped, is_dropped) = random_set(edit rng, lines)
+  (outgoing, is_outgoing) = random_set(edit rng, lines)
   (listed, is_listed) = random_set(edit rng, lines)
-  before = List.filled_by(lines, line => is_kept[line] or is_dropped[line])
+  before = List.filled_by(lines, line => is_kept[line] or is_outgoing[line])
   after = List.filled_by(lines, line => is_kept[line] or is_listed[line])
-  expect compare(kept, dropped, listed) == Change {
+  expect compare(kept, outgoing, listed) == Change {
     covered: row_of(after),
     gained: row_of(List.filled_by(lines, line => after[line] and not before[line])),
     lost: row_of(List.filled_by(lines, line => before[line] and not after[line])),
@@ -33,10 +33,10 @@ test "a comparison matches one that goes line by line" (seed: u32, lines: u8) {
 }
 
 test "a file with the most lines needs no table for a few runs" {
-  var dropped = LineSet(max_lines), listed = LineSet(max_lines)
-  dropped.add([0, max_lines])
+  var outgoing = LineSet(max_lines), listed = LineSet(max_lines)
+  outgoing.add([0, max_lines])
   listed.add([1, max_lines - 1])
-  expect dropped.reach.is_empty()
-  expect compare(LineSet(max_lines), dropped, listed)
+  expect outgoing.reach.is_empty()
+  expect compare(LineSet(max_lines), outgoing, listed)
     == Change { covered: [1, max_lines - 1], gained: [], lost: [0, 1, max_lines - 1, max_lines] }
 }

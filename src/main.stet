@@ -3,14 +3,15 @@ import cli
 import io
 import system
 import ./carry
+import ./carry_report
 import ./edit_file { read_edit_file }
 import ./pack
 import ./show
 import ./map_file
 import ./refresh
+import ./refresh_report
 import ./relay
 import ./damage { Damage }
-import ./report { report }
 import ./rerun { read_rerun }
 import ./suite { Suite }
 import ./syntax { Mistake, RunTime }
@@ -111,7 +112,7 @@ fn carry_map(file: cli.File, edits_file: cli.File, options: CarryOptions) {
 
     // This comes last, so that a run that fails prints no selection.
     io.with_stdout(
-      print => report(
+      print => carry_report.report(
         map.sources,
         map.tests,
         replace(edit touched, []),
@@ -135,7 +136,7 @@ fn refresh_map(file: cli.File, listing_file: cli.File, options: RefreshOptions) 
     }
 
     counted = refresh.refresh(map, rerun, options.out?.path())
-    io.with_stdout(print => refresh.report(map.sources, rerun, counted, print))
+    io.with_stdout(print => refresh_report.report(map.sources, rerun, counted, print))
   })
 }
 

@@ -1,9 +1,11 @@
+import io
 import random
 import system { FakeDisk }
 import ./damage { Damage }
 import ./forged_map
 import ./map_file { Contents }
 import ./model
+import ./refresh_report { report }
 import ./rerun { read_rerun }
 import ./suite { Suite }
 

@@ -1,5 +1,5 @@
-// Counts the lines that a refresh covers, gains and loses, and finds the files that its listing
-// omits. It unpacks every row of the map, and so finds any damage.
+// Counts the lines that a refresh covers, gains and loses, and finds the files that it
+// drops. It unpacks every row of the map, and so finds any damage.
 //
 // A line's fate depends on every test, but on no other file. So a job takes a few groups of files
 // through all the bands, and only those files' lines are held at once.
@@ -17,13 +17,13 @@ const usual_job_size = 32 << 10
 pub data Loss { file: Size, lines: List<u32> }
 
 // A file that the listing doesn't declare, though this many of the replaced tests ran it.
-pub data Omission { file: Size, tests: Size }
+pub data DroppedFile { file: Size, tests: Size }
 
 pub data Tally {
   covered: Size = 0,
   gained: Size = 0,
   losses: List<Loss> = [],
-  omissions: List<Omission> = [],
+  dropped: List<DroppedFile> = [],
 }
 
 // The files from `first` up to `end`, with their pages in each band, and their segments in each
@@ -40,7 +40,7 @@ pub fn tally(map: MapFile, rerun: Rerun, job_size: Size = usual_job_size) -> Tal
     total.covered += part.covered
     total.gained += part.gained
     total.losses.append(part.losses)
-    total.omissions.append(part.omissions)
+    total.dropped.append(part.dropped)
   }
 
   total
@@ -74,16 +74,17 @@ fn jobs_of(map: MapFile, rerun: Rerun, job_size: Size) -> List<Job> {
   jobs
 }
 
-// `first_tests` has the place of each band's first test.
+// `first_tests` has the place of each band's first test. The outgoing tests are those that are
+// replaced or retired.
 fn run(job: Job, map: MapFile, first_tests: [Size], rerun: Rerun) -> Tally {
-  var kept = Sets(map, job), dropped = Sets(map, job), listed = Sets(map, job), slab = Slab {}
+  var kept = Sets(map, job), outgoing = Sets(map, job), listed = Sets(map, job), slab = Slab {}
   var replaced_rows = List<Size>.filled(job.end - job.first, 0)
   for part in job.parts {
     map.read(part, _ => true, edit slab)
     fates = rerun.fates[first_tests[part.band]..first_tests[part.band + 1]]
     for page in slab.pages {
       slab.each_segment(page, fates.size, map.sources.count(), (lane, segment) => {
-        edit sets = if fates[lane] is :kept { kept } else { dropped }
+        edit sets = if fates[lane] is :kept { kept } else { outgoing }
         sets.add(segment, slab.bytes)
         if fates[lane] is :replaced(_) {
           segment.each_file(file => { replaced_rows[file - job.first] += 1 })
@@ -96,13 +97,13 @@ fn run(job: Job, map: MapFile, first_tests: [Size], rerun: Rerun) -> Tally {
 
   var found = Tally {}
   for file in job.first..job.end {
-    change = compare(kept.remove(file), dropped.remove(file), listed.remove(file))
+    change = compare(kept.remove(file), outgoing.remove(file), listed.remove(file))
     found.covered += count_lines(change.covered)
     found.gained += count_lines(change.gained)
     if not change.lost.is_empty() { found.losses.push(Loss { file, lines: change.lost }) }
 
     tests = replaced_rows[file - job.first]
-    if tests > 0 and not rerun.is_declared[file] { found.omissions.push(Omission { file, tests }) }
+    if tests > 0 and not rerun.is_declared[file] { found.dropped.push(DroppedFile { file, tests }) }
   }
 
   found

@@ -1,4 +1,4 @@
-// The report of a selection: the tests to run, and the changes that they leave unchecked.
+// The report of `carry`: the tests to run, and the changes that they leave unchecked.
 import io
 import ./area_set { AreaSet }
 import ./edits { Area, Revision }
