@@ -46,21 +46,21 @@ fn new_contents(map: MapFile, edits: EditFile) -> Contents {
   }
 }
 
-// The sets of the tests before `band`, and the sets that are growing for its lanes.
+// The sets of the tests before `band`, and the sets that are growing for its seats.
 type Touched {
   done: List<AreaSet> = [],
   band: Size = 0,
-  lanes: List<AreaSet> = List.filled(band_tests, AreaSet()),
+  seats: List<AreaSet> = List.filled(band_tests, AreaSet()),
 }
 
 fn Touched.add(edit self, task: Task, carried: Carried) {
   @go_to(task.map, task.parts[carried.part].band)
-  for touch in carried.touches { @lanes[touch.lane].add(touch.areas) }
+  for touch in carried.touches { @seats[touch.seat].add(touch.areas) }
 }
 
 fn Touched.go_to(edit self, map: MapFile, band: Size) {
   for passed in map.bands[@band..band] {
-    for edit set in @lanes[..passed.tests] { @done.push(set.drain()) }
+    for edit set in @seats[..passed.tests] { @done.push(set.drain()) }
   }
 
   @band = band

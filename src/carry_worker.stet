@@ -5,11 +5,11 @@ import ./batch { Batch, Found }
 import ./blocks { block_tests }
 import ./buffers { Buffer }
 import ./carry_task { Group, Task }
-import ./pages { Lane, Page, Segment, Slab, SlabBuilder, file_bit, group_files }
+import ./pages { Seat, Page, Segment, Slab, SlabBuilder, file_bit, group_files }
 import ./runs { Row }
 
 // Areas that a test of the part's band touches.
-pub data Touch { lane: u8, areas: AreaBits }
+pub data Touch { seat: u8, areas: AreaBits }
 
 // What comes of the part with this number. If a map is being saved, the slab has the part's new
 // pages, and one whose lines were all removed is empty.
@@ -17,10 +17,10 @@ pub data Carried { part: Size = 0, touches: List<Touch> = [], slab: Slab = Slab 
 
 // An edited file's row, which starts at `start` in its slab. `carried` is where its new version
 // starts and ends in the worker's `rows`.
-data Hit { lane: Lane, file: Size, start: Size, row: Row, carried: (Size, Size) = (0, 0) }
+data Hit { seat: Seat, file: Size, start: Size, row: Row, carried: (Size, Size) = (0, 0) }
 
 // A segment with hits, which are those up to `end_hit`. Its head starts at `head`.
-data Edited { lane: Lane, head: Size, segment: Segment, end_hit: Size }
+data Edited { seat: Seat, head: Size, segment: Segment, end_hit: Size }
 
 // The lists are about the page in hand. `by_file` has indexes of `hits`.
 pub type Worker {
@@ -67,18 +67,18 @@ fn Worker.find_hits(edit self, slab: Slab, page: Page, tests: Size, files: Size,
   @edited.clear()
   @hits.clear()
   var head = page.start
-  slab.each_segment(page, tests, files, (lane, segment) => {
+  slab.each_segment(page, tests, files, (seat, segment) => {
     if (segment.files & edited) != 0 {
       segment.each_row_up_to(
         segment.files & edited,
         slab.bytes,
         (file, start, row) => if (file_bit(file) & edited) != 0 {
           @by_file[file % group_files].push(@hits.size)
-          @hits.push(Hit { lane, file, start, row })
+          @hits.push(Hit { seat, file, start, row })
         },
       )
 
-      @edited.push(Edited { lane, head, segment, end_hit: @hits.size })
+      @edited.push(Edited { seat, head, segment, end_hit: @hits.size })
     }
 
     head = segment.end
@@ -95,7 +95,7 @@ fn Worker.run_plans(edit self, bytes: [u8], group: Group, task: Task, edit touch
       for hit in members { @batch.add(@hits[hit].row, bytes, file_plan.old_lines) }
       @batch.run(file_plan, task.edits.revision.areas, task.saves, edit @found)
       for found in @found {
-        touches.push(Touch { lane: u8(@hits[members[found.lane]].lane), areas: found.areas })
+        touches.push(Touch { seat: u8(@hits[members[found.lane]].seat), areas: found.areas })
       }
 
       for nth, hit in members {
@@ -122,7 +122,7 @@ fn Worker.rebuild(self, bytes: [u8], page: Page, edit builder: SlabBuilder) {
     }
 
     builder.add(bytes[copied..edited.head])
-    if files != 0 { builder.add_head(edited.lane, files, size) }
+    if files != 0 { builder.add_head(edited.seat, files, size) }
     copied = edited.segment.start
     for hit in hits {
       builder.add(bytes[copied..hit.start])

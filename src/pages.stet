@@ -4,7 +4,7 @@
 // group, and is what's read and checked. Rows without a bit aren't stored, and nor are pages
 // without a row. A page has a segment for each test that ran any of its files, in order:
 //
-//   1 byte     the test's lane, which is its position in the band
+//   1 byte     the test's seat in the band
 //   4 bytes    a bit for each file of the group that it ran
 //   a varint   the size of the rows
 //   the rows   one for each of those files, in order (see runs.stet)
@@ -19,7 +19,8 @@ import ./spans { Span, max_lines }
 pub const band_tests = 256
 pub const group_files = 32
 
-pub type Lane = Int where 0 <= it < band_tests
+// A test's position in its band.
+pub type Seat = Int where 0 <= it < band_tests
 
 // One test's rows for one group, which are in some bytes from `start` up to `end`.
 pub data Segment { group: Size, files: u32, start: Size, end: Size }
@@ -78,21 +79,21 @@ pub inline fn Slab.each_segment<E>(
   page: Page,
   tests: Size,
   files: Size,
-  visit: fn(Lane, Segment) fails E | Damage,
+  visit: fn(Seat, Segment) fails E | Damage,
 ) {
   bytes = @bytes[..page.end]
   files_in_group = min(files - page.group * group_files, group_files)
-  var at: Int = page.start, first_free_lane = 0
+  var at: Int = page.start, first_free_seat = 0
   while at < bytes.size {
-    lane = Int(bytes[at])
+    seat = Int(bytes[at])
     ran = bytes.le32(at + 1) else fail Damage.bad_rows
     at += 5
     size = leb128.read(bytes, edit at) else fail Damage.bad_rows
-    if not first_free_lane <= lane < tests { fail Damage.bad_rows }
+    if not first_free_seat <= seat < tests { fail Damage.bad_rows }
     if ran.bit_width() > files_in_group or size > u64(bytes.size - at) { fail Damage.bad_rows }
-    visit(lane, Segment { group: page.group, files: ran, start: at, end: at + Int(size) })
+    visit(seat, Segment { group: page.group, files: ran, start: at, end: at + Int(size) })
     at += Int(size)
-    first_free_lane = lane + 1
+    first_free_seat = seat + 1
   }
 }
 
@@ -109,8 +110,8 @@ pub fn SlabBuilder.new(take used: Slab = Slab {}, expected_bytes: Size = 0) -> S
 }
 
 // Begins a segment, whose `size` bytes of rows have to be added next.
-pub inline fn SlabBuilder.add_head(edit self, lane: Lane, files: u32, size: Size) {
-  @bytes.push(u8(lane))
+pub inline fn SlabBuilder.add_head(edit self, seat: Seat, files: u32, size: Size) {
+  @bytes.push(u8(seat))
   @bytes.put_le32(files)
   leb128.put(edit @bytes, u64(size))
 }
@@ -241,7 +242,7 @@ fn merge_rows(places: [Place], rows: [u8], edit out: Buffer) {
 }
 
 // A segment of a band's test, by its position in that test's coverage.
-data Member { group: Size, lane: Lane, nth: u32 }
+data Member { group: Size, seat: Seat, nth: u32 }
 
 // Arranges a band's tests as pages, and passes them on in slabs of about `slab_bytes`, or else as
 // one.
@@ -250,9 +251,9 @@ pub fn each_slab<E>(tests: [Coverage], slab_bytes: Size?, visit: fn(Slab) fails 
 
   var members = List<Member>()
   members.reserve(tests.sum(coverage => coverage.segments.size))
-  for lane, coverage in tests {
+  for seat, coverage in tests {
     for nth, segment in coverage.segments {
-      members.push(Member { group: segment.group, lane, nth: u32(nth) })
+      members.push(Member { group: segment.group, seat, nth: u32(nth) })
     }
   }
 
@@ -260,9 +261,9 @@ pub fn each_slab<E>(tests: [Coverage], slab_bytes: Size?, visit: fn(Slab) fails 
   var builder = SlabBuilder()
   for page in members.chunks_by(member => member.group) {
     for member in page {
-      coverage = tests[member.lane]
+      coverage = tests[member.seat]
       segment = coverage.segments[member.nth]
-      builder.add_head(member.lane, segment.files, segment.end - segment.start)
+      builder.add_head(member.seat, segment.files, segment.end - segment.start)
       builder.add(coverage.rows[segment.start..segment.end])
     }
 

@@ -8,11 +8,11 @@ type Bits = Set<(Int, Int, Int)>
 fn bits_in(slab: Slab, tests: Size, files: Size = file_count) -> Bits {
   var bits: Bits = Set()
   for page in slab.pages {
-    slab.each_segment(page, tests, files, (lane, segment) => {
+    slab.each_segment(page, tests, files, (seat, segment) => {
       segment.each_row(
         slab.bytes,
         (file, _, row) => row.each_run(slab.bytes, 1000, (start, end) => {
-          for line in start..end { expect bits.add((lane, file, line)) }
+          for line in start..end { expect bits.add((seat, file, line)) }
         }),
       )
     })
@@ -23,12 +23,12 @@ fn bits_in(slab: Slab, tests: Size, files: Size = file_count) -> Bits {
 
 fn check_rows(seed: Int, tests: Size, max_rows: Size) {
   var rng = random.new(seed), expected: Bits = Set(), builder = CoverageBuilder()
-  band = List.filled_by(tests, lane => {
+  band = List.filled_by(tests, seat => {
     for _ in 0..rng.between(max_rows / 2, max_rows) {
       (file, start) = (rng.below(file_count), rng.below(300))
       end = start + rng.between(1, 4)
       builder.add(file, Edges.of([u32(start), u32(end)]))
-      for line in start..end { expected.add((lane, file, line)) }
+      for line in start..end { expected.add((seat, file, line)) }
     }
 
     builder.finish()

@@ -22,13 +22,13 @@ fn save(map: MapFile, rerun: Rerun, out: Path) {
   pack.save(Destination { path: out }, map.version, map.sources, Sizes {}, add => {
     var builder = CoverageBuilder()
     each_band(map, band => {
-      for lane in 0..band.tests {
-        place = band.first_test + lane
+      for seat in 0..band.tests {
+        place = band.first_test + seat
         match rerun.fates[place] {
           :kept => {
             // allow(slow-guard): it's checked just once for each name
             kept = Test { name: map.tests.names.get(place), time: map.tests.times[place] }
-            band.each_segment(lane, (segment, bytes) => builder.add_stored(segment, bytes))
+            band.each_segment(seat, (segment, bytes) => builder.add_stored(segment, bytes))
             add(kept, builder.finish())
           }
           :replaced(nth) => add(rerun.listed[nth].recorded, rerun.listed[nth].coverage)

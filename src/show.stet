@@ -1,7 +1,7 @@
 // Prints a map as the listing that packs into it (see listing.stet), a band at a time.
 import cores
 import io
-import ./bands { Band, each_band }
+import ./bands { LoadedBand, each_band }
 import ./buffers { Buffer, Edges }
 import ./map_file { MapFile }
 import ./pages { Segment, group_files }
@@ -14,7 +14,7 @@ const jobs_per_core = 2
 
 locked port Texts = Relay<Buffer>
 
-// The lanes from `first` up to `end`, and the size of their rows.
+// The seats from `first` up to `end`, and the size of their rows.
 data Job { first: Size, end: Size, bytes: Size }
 
 // The start of a listing with no version is a listing too, and a pipe carries no exit code. So
@@ -42,7 +42,7 @@ fn print_listing(map: MapFile) {
   if map.version is not none { print("end\n") }
 }
 
-fn show_band(map: MapFile, band: Band) {
+fn show_band(map: MapFile, band: LoadedBand) {
   jobs = jobs_of(band)
   _ = relay.run(
     Texts,
@@ -58,11 +58,11 @@ fn show_band(map: MapFile, band: Band) {
 
 fn print(text: [u8]) { io.with_stdout(add => add(text)) }
 
-fn jobs_of(band: Band) -> List<Job> {
+fn jobs_of(band: LoadedBand) -> List<Job> {
   var jobs = List<Job>(), job = Job { first: 0, end: 0, bytes: 0 }
-  for lane in 0..band.tests {
+  for seat in 0..band.tests {
     job.end += 1
-    job.bytes += band.size_of(lane)
+    job.bytes += band.size_of(seat)
     if job.bytes >= job_bytes or job.end == band.tests {
       jobs.push(job)
       job = Job { first: job.end, end: job.end, bytes: 0 }
@@ -72,15 +72,15 @@ fn jobs_of(band: Band) -> List<Job> {
   jobs
 }
 
-fn write_tests(map: MapFile, band: Band, job: Job, edit out: Buffer) {
+fn write_tests(map: MapFile, band: LoadedBand, job: Job, edit out: Buffer) {
   out.size = 0
   out.make_room(7 * job.bytes)
   var rows = List.filled(group_files, Unpacked {})
-  for lane in job.first..job.end {
-    shown = band.first_test + lane
+  for seat in job.first..job.end {
+    shown = band.first_test + seat
     out.add("test {map.tests.times[shown]} {map.tests.names.get(shown)}\n")
     band.each_segment(
-      lane,
+      seat,
       (segment, bytes) => add_segment(map, segment, bytes, edit rows, edit out),
     )
   }

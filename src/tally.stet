@@ -83,10 +83,10 @@ fn run(job: Job, map: MapFile, first_tests: [Size], rerun: Rerun) -> Tally {
     map.read(part, _ => true, edit slab)
     fates = rerun.fates[first_tests[part.band]..first_tests[part.band + 1]]
     for page in slab.pages {
-      slab.each_segment(page, fates.size, map.sources.count(), (lane, segment) => {
-        edit sets = if fates[lane] is :kept { kept } else { outgoing }
+      slab.each_segment(page, fates.size, map.sources.count(), (seat, segment) => {
+        edit sets = if fates[seat] is :kept { kept } else { outgoing }
         sets.add(segment, slab.bytes)
-        if fates[lane] is :replaced(_) {
+        if fates[seat] is :replaced(_) {
           segment.each_file(file => { replaced_rows[file - job.first] += 1 })
         }
       })
