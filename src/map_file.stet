@@ -6,12 +6,12 @@
 //             trailer (trailer.stet)
 //
 // The index comes last so that a map can be written before all its tests are known. A map in the
-// first format (dense_map.stet) is read as if it were in this one.
+// first format (first_format_reader.stet) is read as if it were in this one.
 import bytes { Bytes }
 import crc
 import file_changes
 import io
-import ./dense_map
+import ./first_format_reader
 import ./names { Names }
 import ./pages { Page, Slab, band_tests, group_files }
 import ./runs
@@ -121,7 +121,7 @@ fn encode_index(take index: Index, take version: Name?) -> List<u8> {
 fn decode_index(encoded: [u8]) -> (Index, Name?) {
   if take bytes.try_decode<Index>(encoded) is some(index) { return (index, none) }
   VersionedIndex { version, index } =
-    bytes.try_decode<VersionedIndex>(encoded) else fail Damage.bad_catalog
+    bytes.try_decode<VersionedIndex>(encoded) else fail Damage.bad_trailer
   (index, version)
 }
 
@@ -194,29 +194,29 @@ pub type MapFile {
   pub readonly bands: List<Band>,
   pub readonly version: Name?,
   file: io.File,
-  dense: dense_map.Layout?,
+  first_format: first_format_reader.Layout?,
 }
 
 pub fn open(path: Path) -> MapFile {
   file = io.open(path)
   start = file.read_exact(0, signature_bytes) else fail Damage.not_a_map
-  if start == dense_map.signature.bytes { return open_dense(file) }
+  if start == first_format_reader.signature.bytes { return open_first_format(file) }
   if start != signature.bytes { fail Damage.not_a_map }
 
   (encoded, pages_end) = trailer.read(file)
   (Index { paths, lines, test_names, times, bands }, version) = decode_index(encoded)
   sources = Sources.of_columns(names_of(paths, lines.size), lines) catch Refusal(_) {
-    fail Damage.bad_catalog
+    fail Damage.bad_trailer
   }
 
   tests = Suite { names: names_of(test_names, times.size), times }
   check_bands(bands, sources.count(), tests.count(), pages_end)
-  MapFile { sources, tests, bands, version, file, dense: none }
+  MapFile { sources, tests, bands, version, file, first_format: none }
 }
 
 fn names_of(take text: Text, count: Size) -> Names {
-  names = Names.parse(text) else fail Damage.bad_catalog
-  if names.count() != count { fail Damage.bad_catalog }
+  names = Names.parse(text) else fail Damage.bad_trailer
+  if names.count() != count { fail Damage.bad_trailer }
   names
 }
 
@@ -226,7 +226,7 @@ fn check_bands(bands: [Band], files: Size, tests: Size, pages_end: Size) {
   for band in bands {
     var next_group = 0
     for page in band.pages {
-      if not next_group <= page.group < files.ceil_div(group_files) { fail Damage.bad_catalog }
+      if not next_group <= page.group < files.ceil_div(group_files) { fail Damage.bad_trailer }
       if page.start != at or page.end <= at { fail Damage.wrong_size }
       (at, next_group) = (page.end, page.group + 1)
     }
@@ -236,8 +236,8 @@ fn check_bands(bands: [Band], files: Size, tests: Size, pages_end: Size) {
 }
 
 // Any group with lines may have a page, whose size is guessed as a byte for each line.
-fn open_dense(take file: io.File) -> MapFile {
-  (sources, tests, layout) = dense_map.read_catalog(file)
+fn open_first_format(take file: io.File) -> MapFile {
+  (sources, tests, layout) = first_format_reader.read_catalog(file)
   var guesses = List<Page>()
   for group in 0..sources.count().ceil_div(group_files) {
     members = files_in(group, sources)
@@ -245,9 +245,9 @@ fn open_dense(take file: io.File) -> MapFile {
     if start < end { guesses.push(Page { group, start, end, checksum: 0 }) }
   }
 
-  bands =
-    tests.times.chunks(dense_map.band_tests).map(band => Band { tests: band.size, pages: guesses })
-  MapFile { sources, tests, bands, version: none, file, dense: layout }
+  bands = tests.times.chunks(first_format_reader.band_tests)
+    .map(band => Band { tests: band.size, pages: guesses })
+  MapFile { sources, tests, bands, version: none, file, first_format: layout }
 }
 
 fn files_in(group: Size, sources: Sources) -> List<Size> {
@@ -256,7 +256,7 @@ fn files_in(group: Size, sources: Sources) -> List<Size> {
 }
 
 // The first format's pages have to be read, which turns them into this one's.
-pub fn MapFile.can_copy_pages(self) -> Bool { @dense is none }
+pub fn MapFile.can_copy_pages(self) -> Bool { @first_format is none }
 
 // Some pages of a band, to be read together.
 pub data Part { band: Size, pages: List<Page> }
@@ -284,7 +284,7 @@ pub fn MapFile.parts(self, bytes: Size, is_wanted: fn(Size) -> Bool) -> List<Par
 // Reads and checks a part, in place of what `slab` had. It may leave out the rows of files that
 // aren't needed.
 pub fn MapFile.read(self, part: Part, is_needed: fn(Size) -> Bool, edit slab: Slab) {
-  if @dense is some(layout) {
+  if @first_format is some(layout) {
     files = part.pages.flat_map(page => files_in(page.group, @sources)).filter(is_needed)
     slab = layout.read_rows(@file, part.band, files)
     return

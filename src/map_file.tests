@@ -142,14 +142,14 @@ test "pages that changed places, or a byte that went missing, are noticed" {
 test "an index has to match the pages and the tests, and name each file once" {
   stored: List<Stored> = each([page_at(0, 1)], [page_at(0, 0), page_at(0, 0)])
   save_pages(contents_of(32, [1]), stored)
-  expect read_pages() fails Damage.bad_catalog
+  expect read_pages() fails Damage.bad_trailer
 
   save_pages(Contents { ..contents_of(3, [2]), band_sizes: [1] }, [])
   expect read_pages() fails Damage.wrong_size
 
   paths = each("a.c\na.c\n", "a.c\n", "a.c\nb\tc\n")
   save_pages(Contents { ..contents_of(2, []), paths }, [])
-  expect read_pages() fails Damage.bad_catalog
+  expect read_pages() fails Damage.bad_trailer
 }
 
 // Saves six bytes of pages with an index that's changed, but has the right checksum.
@@ -177,14 +177,14 @@ test "an index is refused if its pages overlap, leave a gap or are empty" {
 
 test "an index is refused if it has too many lines, or can't be decoded" {
   save_changed_index((edit index) => { index.lines[0] = u32.max_value() })
-  expect open("map") fails Damage.bad_catalog
+  expect open("map") fails Damage.bad_trailer
 
   io.save_with("map", add => {
-    add(each(signature, dense_map.signature))
+    add(each(signature, first_format_reader.signature))
     trailer.write([0xff], add)
   })
 
-  expect open("map") fails Damage.bad_catalog
+  expect open("map") fails Damage.bad_trailer
 }
 
 test "an index is refused if its version isn't a name, though it matches its checksum" {
@@ -195,7 +195,7 @@ test "an index is refused if its version isn't a name, though it matches its che
     trailer.write(encoded.replace("4.1", each("4\n1", "41 ")), add)
   })
 
-  expect open("map") fails Damage.bad_catalog
+  expect open("map") fails Damage.bad_trailer
 }
 
 // The buffers still have the page from before, and that would match its checksum.

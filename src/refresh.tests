@@ -46,5 +46,5 @@ test "a map that has two tests of one name is refused" {
   })
 
   io.save("rerun", "retire t")
-  expect read_rerun("rerun", map_file.open("map")) fails Damage.bad_catalog
+  expect read_rerun("rerun", map_file.open("map")) fails Damage.bad_trailer
 }

@@ -24,6 +24,6 @@ pub fn Suite.add(edit self, added: Test) {
 pub fn Suite.places(self) -> Map<Text, Size> {
   var places = Map<Text, Size>()
   for n in 0..@count() { places[@names.get(n)] = n }
-  if places.size < @count() { fail Damage.bad_catalog }
+  if places.size < @count() { fail Damage.bad_trailer }
   places
 }

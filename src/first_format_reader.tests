@@ -89,7 +89,7 @@ test "a catalog has to match the pages, and name each file once" {
 
   file = SourceFile { path: "a.c", lines: 1 }
   save_pages(Catalog { files: [file, file], tests: [] }, [])
-  expect read_pages() fails Damage.bad_catalog
+  expect read_pages() fails Damage.bad_trailer
 }
 
 test "a band's rows have the bits of its blocks, for the files that are asked for" {

@@ -45,8 +45,8 @@ pub type Layout { pub readonly spans: List<Span>, lines: Lines, tests: Size }
 
 pub fn read_catalog(file: io.File) -> (Sources, Suite, Layout) {
   (encoded, pages_end) = trailer.read(file)
-  Catalog { files, tests } = bytes.try_decode<Catalog>(encoded) else fail Damage.bad_catalog
-  sources = Sources.of(files) catch _ { fail Damage.bad_catalog }
+  Catalog { files, tests } = bytes.try_decode<Catalog>(encoded) else fail Damage.bad_trailer
+  sources = Sources.of(files) catch _ { fail Damage.bad_trailer }
   size = tests.size.ceil_div(band_tests).checked_mul(stored_band_bytes(sources.total_lines))
   if size != pages_end - signature_bytes { fail Damage.wrong_size }
 
