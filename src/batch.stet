@@ -222,6 +222,7 @@ inline fn Track.slide(edit self, lines: Span, new_start: Lines, carries: Bool) {
     }
 
     if carries {
+      proof buffers.edges_end_by(@carried, run.start + distance)
       runs.add_run(edit @carried, run.start + distance, run.end + distance)
     }
 

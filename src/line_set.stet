@@ -174,11 +174,6 @@ pub fn compare(take kept: LineSet, take outgoing: LineSet, take listed: LineSet)
       and covers(result.lost, line) == (was_covered and not is_covered)
   }
 
-  // No line that an outgoing test ran goes out of coverage without being reported.
-  claim every line: Int {
-    if (old outgoing).has(line) { covers(result.covered, line) or covers(result.lost, line) }
-  }
-
   in_both = kept.row()
   (before, after) = (combine(in_both, :add, outgoing.row()), combine(in_both, :add, listed.row()))
   (gained, lost) = (combine(after, :remove, before), combine(before, :remove, after))

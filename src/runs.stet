@@ -505,19 +505,12 @@ spec fn starts_by(edges: Edges, line: Int) -> Bool {
 
 // Appends a run that starts no earlier than the last one does, and joins the two if they meet.
 pub inline fn add_run(edit edges: Edges, start: Lines, end: Lines) {
-  claim if (old edges).is_row() and (old edges).ends_by(start) and start < end {
-    edges.is_row() and every line: Int {
-      covers(edges.list(), line) == (covers((old edges).list(), line) or start <= line < end)
-    }
-  }
-
   claim if (old edges).is_row() and starts_by(old edges, start) and start < end {
     edges.is_row() and starts_by(edges, start) and every line: Int {
       covers(edges.list(), line) == (covers((old edges).list(), line) or start <= line < end)
     }
   }
 
-  proof if edges.is_row() and edges.ends_by(start) { buffers.edges_end_by(edges, start) }
   if edges.size > 0 and start <= edges.room[edges.size - 1] {
     edges.room[edges.size - 1] = max(edges.room[edges.size - 1], u32(end))
   } else {
