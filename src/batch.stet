@@ -9,8 +9,7 @@ import ./blocks { Block, Lane, Tests, bit_at, block_lines, block_tests, is_flipp
 import ./buffers { Edges, covers, rises }
 import ./edits { Area, is_inserted, is_same_line }
 import ./plan {
-  Plan, Stretch, Window, is_witness, line_has_stretch, moves, old_end_of, window_blocks,
-  window_lines, witness_lines,
+  Plan, Stretch, Window, is_witness, moves, old_end_of, window_blocks, window_lines, witness_lines,
 }
 import ./runs { Row }
 import ./spans { Lines, Span, max_lines }
@@ -185,8 +184,6 @@ pub proof fn finds_tests(
   // No witness is missed, since the stretches fill the file.
   prove every line in 0..plan.old_lines {
     any stretch in plan.stretches { stretch.old_span().has(line) }
-  } by {
-    line_has_stretch(plan, line, plan.stretches.size)
   }
 }
 
@@ -330,6 +327,9 @@ fn Batch.find_areas(self, window: Window, areas: [Area], lines: Lines, edit foun
     invariant cache.is_of(@bits)
       and window.first_area <= first
       and (first == window.first_area or first <= window.end_area)
+
+    // The areas before `first` are done. The prover can do without this, but it's why the claim
+    // holds.
     invariant adds_found(old found, found, @bits, @size, window, areas, lines, first)
 
     word = first / 32

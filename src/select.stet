@@ -119,7 +119,6 @@ pub fn select(
 
     // No test that could be picked is missing from the queue.
     invariant is_queue(queue, tests, unchecked, time_left, taken: -1)
-    invariant are_turns(tests, area_count, budget, named, turns, picks)
     invariant every nth, pick in picks { named.has(pick.index) == (nth < picked_count(turns)) }
 
     // A named test that was passed over can't be picked later, since time and areas only run out.

@@ -104,8 +104,6 @@ proof fn packs_a_block(
       if is_under(kept, line) {
         bit_at(after, lane, rank(kept, line)) == bit_at(blocks, lane, line)
       }
-    } by {
-      prove rank(kept, line) == at + ones_below(kept[index], line - 64 * index)
     }
   }
 }

@@ -177,7 +177,6 @@ proof fn plans_area(before: [Stretch], after: [Stretch], areas: [Area], at: Int)
   claim is_planned(after, areas, area.file, area.removed.end, area.inserted.end)
 
   prove every line in area.removed.start..area.removed.end { is_removed(areas, area.file, line) }
-  prove every line in area.inserted.start..area.inserted.end { is_inserted(areas, area.file, line) }
   prove old_survivors(areas, area.file, area.removed.end)
     == old_survivors(areas, area.file, area.removed.start)
 }
@@ -254,11 +253,4 @@ spec fn Stretch.has_range(self, areas: [Area], first: Size, end: Size, old_lines
         }
     }
   }
-}
-
-pub proof fn line_has_stretch(plan: Plan, line: Int, count: Int) {
-  require 0 <= count <= plan.stretches.size, 0 <= line < old_end_of(plan.stretches, count)
-  claim any stretch in plan.stretches { stretch.old_span().has(line) }
-
-  if line < old_end_of(plan.stretches, count - 1) { line_has_stretch(plan, line, count - 1) }
 }
