@@ -97,6 +97,10 @@ for command in pack 'refresh sound.map'; do
   cmp damaged.map kept.map
 done
 
+# That map's listing is more than a pipe holds, so `show` notices that its reader has gone.
+{ "$PROGRAM" show sound.map || echo $? > code; } | true
+expect_text code 141
+
 expect_exit 0 "$PROGRAM" pack listing --out /dev/null
 expect_exit 0 "$PROGRAM" refresh old.map listing --out /dev/null
 
