@@ -40,9 +40,10 @@ These are the rules that neither SPEC.md nor README.md gives.
   1. A wrong name for `--first` comes before anything in the edit list.
   2. A map with a version refuses an input of another version or of none, even an empty one, and
      with or without `--out`. The message names the map's version, and any that the input has.
-  3. A mistake on a whole line comes next.
+  3. A mistake that one whole line shows comes next.
   4. An input that lacks its last line, or that line's ending, "may be cut short".
-  5. A list has "no edits" only if nothing else is wrong with it.
+  5. Then come edits that name a line twice, or a line that doesn't exist.
+  6. A list has "no edits" only if nothing else is wrong with it.
 
 ### Maps
 - A file whose lines are all removed stays in the map with 0 lines. To bring it back, use `insert`.

@@ -106,7 +106,7 @@ pub spec fn Plan.moves_plainly(self, areas: [Area], file: Int) -> Bool {
   }
 }
 
-// A test touches an area if it ran one of these old lines, as NOTES.md decides.
+// A test touches an area if it ran one of these old lines, as README.md says.
 pub spec fn is_witness(area: Area, file_lines: Int, line: Int) -> Bool {
   is_beside = line == area.removed.start - 1 or line == area.removed.start
   if area.removed.is_empty() {
